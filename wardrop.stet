@@ -4,6 +4,12 @@
 pub module
 
 import ./src/curves
+import ./src/networks
+import ./src/problems
 
 pub type Curve = curves.Curve
 pub type Goal = curves.Goal
+pub type Demand = networks.Demand
+pub type Link = networks.Link
+pub type Network = networks.Network
+pub type Problem = problems.Problem

@@ -1,0 +1,23 @@
+// Why a call was refused. Links and demands are named by their index in the caller's list.
+
+pub type Problem =
+  | bad_size
+  | bad_link_end(Int)
+  | bad_curve(Int)
+  | no_such_link(Int)
+  | bad_demand_end(Int)
+  | bad_amount(Int)
+
+Problem is Shown {
+  fn text(self) -> Text {
+    match self {
+      :bad_size => "a network needs a count of nodes, and of links, from 0 to 2^32 - 1"
+      :bad_link_end(link) => "link {link} starts or ends at a node that isn't in the network"
+      :bad_curve(link) => "link {link} has a curve with a parameter that's out of range"
+      :no_such_link(link) => "the network has no link {link}"
+      :bad_demand_end(demand) =>
+        "demand {demand} starts or ends at a node that isn't in the network"
+      :bad_amount(demand) => "demand {demand} has an amount that's negative or not finite"
+    }
+  }
+}
