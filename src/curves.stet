@@ -59,6 +59,12 @@ pub fn Curve.is_valid(self) -> Bool {
   }
 }
 
+// Whether the curve is neither negative nor falling at this load, as a valid built-in one never is.
+internal fn Curve.behaves_at(self, load: F64) -> Bool {
+  :custom(custom) = @shape else return true
+  custom.delay(load) >= 0.0 and custom.slope(load) >= 0.0
+}
+
 // The delay that each unit of flow suffers at this load.
 pub fn Curve.delay(self, load: F64) -> F64 { @cost(:selfish, load).value }
 

@@ -7,6 +7,7 @@ pub type Problem =
   | no_such_link(Int)
   | bad_demand_end(Int)
   | bad_amount(Int)
+  | bad_delay(Int)
 
 Problem is Shown {
   fn text(self) -> Text {
@@ -18,6 +19,8 @@ Problem is Shown {
       :bad_demand_end(demand) =>
         "demand {demand} starts or ends at a node that isn't in the network"
       :bad_amount(demand) => "demand {demand} has an amount that's negative or not finite"
+      :bad_delay(link) =>
+        "link {link} has a delay that's negative, falling or not finite at its load"
     }
   }
 }

@@ -1,0 +1,149 @@
+// Moves a demand's flow from its dearer routes to its cheapest, and keeps the links' costs up to
+// date as it goes.
+
+import ./curves { Goal }
+import ./networks { Link }
+import ./problems { Problem }
+import ./routes { Route }
+import ./shortest { path_cost }
+
+// A step may turn a route's advantage into a disadvantage of this share of it. Newton's method
+// often overshoots a little, and correcting that would cost more than it gains.
+const allowed_overshoot = 0.25
+
+// The state of every link under one goal.
+internal type Traffic {
+  links: [Link],
+  goal: Goal,
+  loads: List<F64>,
+  pub readonly costs: List<F64>,
+  slopes: List<F64>,
+  // The links that a shift takes flow off, and those that it puts flow on.
+  leaving: List<u32> = [],
+  joining: List<u32> = [],
+  // Scratch space for comparing two paths. It's all false between shifts.
+  is_marked: List<Bool>,
+}
+
+internal fn Traffic.new(links: [Link], goal: Goal, take loads: List<F64>) -> Traffic fails Problem {
+  var costs = List<F64>(), slopes = List<F64>()
+  for index, link in links {
+    cost = link.curve.cost(goal, loads[index])
+    if not (cost.value.is_finite() and link.curve.behaves_at(loads[index])) {
+      fail :bad_delay(index)
+    }
+
+    costs.push(cost.value)
+    slopes.push(cost.slope)
+  }
+
+  Traffic { links, goal, loads, costs, slopes, is_marked: List.filled(links.size, false) }
+}
+
+// Shifts flow to the cheapest of one demand's routes. It returns their excess before that, which is
+// what their flow paid above the cheapest one's cost. If that's `negligible`, nothing moves.
+internal fn Traffic.balance(edit self, edit routes: [Route], negligible: F64) -> F64 {
+  var cheapest = 0, least = F64.infinity(), flow = 0.0, excess = 0.0
+  for index, route in routes {
+    cost = path_cost(route.links, @costs)
+    if cost >= least {
+      excess += route.flow * (cost - least)
+    } else {
+      if flow > 0.0 { excess += flow * (least - cost) }
+      (cheapest, least) = (index, cost)
+    }
+
+    flow += route.flow
+  }
+
+  if excess <= negligible { return excess }
+  for index in 0..routes.size {
+    if index == cheapest or routes[index].flow == 0.0 { continue }
+    moved = @shift(routes[index].links, routes[cheapest].links, routes[index].flow)
+    routes[index].flow -= moved
+    routes[cheapest].flow += moved
+  }
+
+  excess
+}
+
+// Moves up to `available` from one path to the other, until they cost about the same, and returns
+// how much it moved.
+fn Traffic.shift(edit self, from: [u32], to: [u32], available: F64) -> F64 {
+  @find_difference(from, to)
+  leaving_cost = path_cost(@leaving, @costs)
+  advantage = leaving_cost - path_cost(@joining, @costs)
+  if not (advantage > F64.epsilon() * leaving_cost) { return 0.0 }
+
+  step = @find_step(advantage, available)
+  for link in @leaving { @loads[link] = less(@loads[link], step) }
+  for link in @joining { @loads[link] += step }
+  step
+}
+
+// Links that both paths cross keep their load, so a shift leaves them out.
+fn Traffic.find_difference(edit self, from: [u32], to: [u32]) {
+  @leaving.clear()
+  @joining.clear()
+  for link in from { @is_marked[link] = true }
+  for link in to {
+    if not replace(edit @is_marked[link], false) { @joining.push(link) }
+  }
+
+  for link in from {
+    if replace(edit @is_marked[link], false) { @leaving.push(link) }
+  }
+}
+
+// Chooses how much to move, and leaves the costs as they'll be once it has moved. Newton's step
+// nearly always does. Where the slopes mislead, a search takes over.
+fn Traffic.find_step(edit self, advantage: F64, available: F64) -> F64 {
+  slope = path_cost(@leaving, @slopes) + path_cost(@joining, @slopes)
+  guess = if slope.is_finite() and slope > 0.0 {
+    min(advantage / slope, available)
+  } else {
+    available
+  }
+
+  if @advantage_after(guess) >= -allowed_overshoot * advantage { return guess }
+
+  // The right step can be smaller by any number of powers of ten, as on a curve like load^0.1. So
+  // after one plain halving this halves the floats that are left, which takes at most 64 tries.
+  var too_small = 0.0, too_large = guess, step = guess / 2.0
+  while too_small < step < too_large {
+    remaining = @advantage_after(step)
+    if remaining.abs() <= allowed_overshoot * advantage { return step }
+    if remaining > 0.0 { too_small = step } else { too_large = step }
+    step = F64.from_bits((too_small.bits() + too_large.bits()) / 2)
+  }
+
+  _ = @advantage_after(too_small)
+  too_small
+}
+
+// Sets the costs to what they'd be after this step, and returns how much cheaper the joining links
+// would still be.
+fn Traffic.advantage_after(edit self, step: F64) -> F64 {
+  var advantage = 0.0
+  for index in 0..@leaving.size {
+    link = @leaving[index]
+    advantage += @reprice(link, less(@loads[link], step))
+  }
+
+  for index in 0..@joining.size {
+    link = @joining[index]
+    advantage -= @reprice(link, @loads[link] + step)
+  }
+
+  advantage
+}
+
+fn Traffic.reprice(edit self, link: u32, load: F64) -> F64 {
+  cost = @links[link].curve.cost(@goal, load)
+  @costs[link] = cost.value
+  @slopes[link] = cost.slope
+  cost.value
+}
+
+// A running load has rounding errors, so taking off its last route can leave a hair below zero.
+fn less(load: F64, step: F64) -> F64 { max(load - step, 0.0) }

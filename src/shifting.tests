@@ -1,0 +1,56 @@
+import ./curves { Curve }
+
+// Starts with all of the flow on the first of two parallel links, which share a third.
+fn balanced(first: Curve, second: Curve, amount: F64, times: Int) -> List<F64> {
+  links = [first, second, Curve.linear(1.0, 100.0)].map(curve => Link { from: 0, to: 0, curve })
+  var routes = [Route { links: [2, 0], flow: amount }, Route { links: [2, 1], flow: 0.0 }]
+  var traffic = Traffic(links, :selfish, [amount, 0.0, amount])
+  for _ in 0..times { _ = traffic.balance(edit routes, 0.0) }
+
+  expect traffic.loads == [routes[0].flow, routes[1].flow, amount]
+  expect traffic.costs == List.filled_by(3, i => links[i].curve.delay(traffic.loads[i]))
+  routes.map(route => route.flow)
+}
+
+test "one step balances straight lines" {
+  expect balanced(Curve.linear(0.0, 1.0), Curve.linear(2.0, 1.0), 10.0, 1) == [6.0, 4.0]
+}
+
+test "a route that's dearer even when empty loses all its flow" {
+  expect balanced(Curve.constant(2.0), Curve.constant(1.0), 10.0, 1) == [0.0, 10.0]
+  expect balanced(Curve.linear(20.0, 1.0), Curve.linear(1.0, 1.0), 10.0, 1) == [0.0, 10.0]
+}
+
+test "a curve that's flat when empty and then overflows isn't flooded" {
+  flows = balanced(Curve.constant(2.0), Curve.bpr(1.0, 1.0, alpha: 1.0, power: 400.0), 1000.0, 20)
+  expect flows[1].is_near(1.0, 1e-12)
+}
+
+test "a curve that's vertical when empty gets its tiny share" {
+  flows = balanced(Curve.constant(1.001), Curve.bpr(1.0, 1.0, alpha: 1.0, power: 0.1), 1.0, 20)
+  expect flows[1].is_near(1e-30, 1e-39)
+}
+
+test "balancing returns the excess, and leaves a negligible one alone" {
+  links = [5.0, 2.0, 3.0].map(delay => Link { from: 0, to: 1, curve: Curve.constant(delay) })
+  var routes = List.filled_by(3, link => Route { links: [u32(link)], flow: 2.0 })
+  var traffic = Traffic(links, :selfish, [2.0, 2.0, 2.0])
+  expect traffic.balance(edit routes, 8.0) == 8.0
+  expect traffic.balance(edit routes, 7.0) == 8.0
+  expect routes.map(route => route.flow) == [0.0, 6.0, 0.0]
+}
+
+fn falling(load: F64) -> F64 { 10.0 - load }
+fn minus_one(_load: F64) -> F64 { -1.0 }
+fn zero(_load: F64) -> F64 { 0.0 }
+
+test "a delay that's falling, negative or infinite is refused" {
+  goal = each(Goal.all)
+  for curve in [
+    Curve.custom(falling, minus_one),
+    Curve.custom(minus_one, zero),
+    Curve.linear(0.0, 1e308),
+  ] {
+    expect Traffic([Link { from: 0, to: 1, curve }], goal, [2.0]) fails :bad_delay(0)
+  }
+}
