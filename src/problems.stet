@@ -8,6 +8,7 @@ pub type Problem =
   | bad_demand_end(Int)
   | bad_amount(Int)
   | bad_delay(Int)
+  | out_of_range
 
 Problem is Shown {
   fn text(self) -> Text {
@@ -21,6 +22,7 @@ Problem is Shown {
       :bad_amount(demand) => "demand {demand} has an amount that's negative or not finite"
       :bad_delay(link) =>
         "link {link} has a delay that's negative, falling or not finite at its load"
+      :out_of_range => "the total delay is too large or too small for a float, so use other units"
     }
   }
 }

@@ -1,0 +1,87 @@
+// Compares the routes in use with the cheapest paths at the current costs. That measures the gap,
+// and finds the routes to try next.
+
+import parallel
+import ./networks { Demand, Exit, Network }
+import ./problems { Problem }
+import ./reach
+import ./routes { Route }
+import ./shortest { Tree, path_cost }
+
+// What stays the same from one survey to the next.
+internal type Surveyor { exits: List<List<Exit>>, demands: [Demand], origins: List<Origin> }
+
+// A node, and the demands from it that have flow to send and a path to send it on.
+data Origin { node: Int, demands: List<Int> }
+
+// A path that's cheaper than every route that its demand has.
+internal data Shortcut { demand: Int, links: List<u32> }
+
+internal data Survey {
+  // What all the flow pays, and how much of that it would save on the cheapest paths.
+  cost: F64 = 0.0,
+  excess: F64 = 0.0,
+  // Whether any route is dearer than it need be. Tiny products round to 0, so `excess` may not say.
+  has_detour: Bool = false,
+  shortcuts: List<Shortcut> = [],
+}
+
+internal fn Surveyor.new(network: Network, demands: [Demand], is_served: [Bool]) -> Surveyor {
+  var origins = List<Origin>()
+  for node, group in reach.by_origin(network.node_count, demands) {
+    sending = group.filter(demand => is_served[demand] and demands[demand].amount > 0.0)
+    if not sending.is_empty() { origins.push(Origin { node, demands: sending }) }
+  }
+
+  Surveyor { exits: network.exits(), demands, origins }
+}
+
+// The origins are searched side by side, but added up in order, so the answer is the same on any
+// number of cores.
+internal fn Surveyor.survey(self, routes: [List<Route>], link_costs: [F64]) -> Survey
+    fails Problem {
+  parts = parallel.map(@origins, origin => @survey_from(origin, routes, link_costs))
+  var whole = Survey {}
+  for part in take parts {
+    whole.cost += part.cost
+    whole.excess += part.excess
+    whole.has_detour = whole.has_detour or part.has_detour
+    whole.shortcuts.append(part.shortcuts)
+  }
+
+  whole
+}
+
+fn Surveyor.survey_from(self, origin: Origin, routes: [List<Route>], link_costs: [F64]) -> Survey
+    fails Problem {
+  tree = Tree(@exits, link_costs, origin.node, origin.demands.map(demand => @demands[demand].to))
+  var survey = Survey {}
+  for demand in origin.demands {
+    target = @demands[demand].to
+    least = tree.cost_to(target)
+    if not least.is_finite() { fail :out_of_range }
+
+    var has_cheapest = false
+    for route in routes[demand] {
+      cost = path_cost(route.links, link_costs)
+      survey.cost += route.flow * cost
+      survey.excess += route.flow * (cost - least)
+      if cost > least { survey.has_detour = true } else { has_cheapest = true }
+    }
+
+    if not has_cheapest {
+      survey.shortcuts.push(Shortcut { demand, links: tree.path_to(target) })
+    }
+  }
+
+  survey
+}
+
+// The relative gap, from 0 to 1. A total that overflowed or underflowed is refused, since it would
+// make any arrangement look converged.
+internal fn Survey.gap(self) -> F64 fails Problem {
+  if not @cost.is_finite() { fail :out_of_range }
+  if not @has_detour { return 0.0 }
+  if @cost < F64.smallest_normal() { fail :out_of_range }
+  @excess / @cost
+}

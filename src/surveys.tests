@@ -1,0 +1,28 @@
+import ./curves { Curve }
+import ./networks { Link }
+
+// One demand, split evenly over the first two of three parallel links.
+fn survey_of(flow: F64, link_costs: [F64]) -> Survey {
+  network = Network(2, List.filled(3, Link { from: 0, to: 1, curve: Curve.constant(0.0) }))
+  demands = [Demand { from: 0, to: 1, amount: 2.0 * flow }]
+  routes: List<Route> = [Route { links: [0], flow }, Route { links: [1], flow }]
+  Surveyor(network, demands, [true]).survey([routes], link_costs)
+}
+
+test "the gap counts a cheaper path that isn't in use, and offers it" {
+  survey = survey_of(2.0, [3.0, 5.0, 1.0])
+  expect survey.gap() == 0.75
+  expect survey.shortcuts == [Shortcut { demand: 0, links: [2] }]
+}
+
+test "a path that only ties with a route in use isn't offered" {
+  survey = survey_of(2.0, [5.0, 3.0, 3.0])
+  expect survey.gap() == 0.25 and survey.shortcuts.is_empty()
+}
+
+expect survey_of(2.0, [0.0, 0.0, 0.0]).gap() == 0.0
+
+test "totals beyond a float's range are refused, and not taken for a gap of 0" {
+  scale = each(1e-200, 1e200)
+  expect survey_of(scale, [scale, scale, 0.5 * scale]).gap() fails :out_of_range
+}
