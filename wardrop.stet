@@ -6,6 +6,8 @@ pub module
 import ./src/curves
 import ./src/networks
 import ./src/problems
+import ./src/routes
+import ./src/solver
 
 pub type Curve = curves.Curve
 pub type Goal = curves.Goal
@@ -13,3 +15,20 @@ pub type Demand = networks.Demand
 pub type Link = networks.Link
 pub type Network = networks.Network
 pub type Problem = problems.Problem
+pub type Route = routes.Route
+pub type Options = solver.Options
+pub type Assignment = solver.Assignment
+
+// Spreads the demands over the network. Running out of rounds isn't a failure, so look at
+// `is_converged`, and at `unserved` for the demands that have no path.
+pub fn assign(
+  network: Network,
+  demands: [Demand],
+  goal: Goal = :selfish,
+  options: Options = Options {},
+) -> Assignment fails Problem {
+  claim if succeeds { result.is_sound(network, demands, options) }
+  claim if succeeds { result.is_converged or result.rounds == options.max_rounds }
+
+  solver.solve(network, demands, goal, options, List.filled(demands.size, List<Route>()))
+}

@@ -7,6 +7,7 @@ pub type Problem =
   | no_such_link(Int)
   | bad_demand_end(Int)
   | bad_amount(Int)
+  | bad_options
   | bad_delay(Int)
   | out_of_range
 
@@ -20,6 +21,7 @@ Problem is Shown {
       :bad_demand_end(demand) =>
         "demand {demand} starts or ends at a node that isn't in the network"
       :bad_amount(demand) => "demand {demand} has an amount that's negative or not finite"
+      :bad_options => "the tolerance must be finite, and neither it nor max_rounds may be negative"
       :bad_delay(link) =>
         "link {link} has a delay that's negative, falling or not finite at its load"
       :out_of_range => "the total delay is too large or too small for a float, so use other units"

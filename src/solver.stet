@@ -1,0 +1,172 @@
+// Alternates between finding the cheapest paths and shifting flow toward them.
+
+import math
+import ./curves { Goal, is_amount }
+import ./networks { Demand, Network }
+import ./problems { Problem }
+import ./reach
+import ./routes { Route, carries, is_carried, link_loads, load_on, settle }
+import ./shifting { Traffic }
+import ./surveys { Shortcut, Surveyor }
+
+// A sweep over the known routes is much cheaper than a survey. So a round keeps sweeping until it
+// has cut the excess to this share of what its survey found, or has made this many sweeps.
+const sweep_target = 0.05
+const max_sweeps = 30
+
+pub data Options {
+  // The work stops once the gap is no more than this.
+  tolerance: F64 = 1e-6,
+  // It also stops after this many rounds of shifting flow, converged or not.
+  max_rounds: Int = 1000,
+}
+
+// Where the flow goes. Links and demands are numbered as they were given.
+pub data Assignment {
+  is_converged: Bool,
+  // The share of all the cost that would be saved if every unit of flow paid only what its demand's
+  // cheapest path costs. The cost is the delay, or for a plan the marginal delay.
+  gap: F64,
+  rounds: Int,
+  // The sum of load times delay, over all links.
+  total_delay: F64,
+  // For each link, its load and its delay at that load.
+  loads: List<F64>,
+  delays: List<F64>,
+  // For each demand, the routes that carry some of it.
+  routes: List<List<Route>>,
+  // The demands that have no path, in order.
+  unserved: List<Int>,
+}
+
+// How long one of this assignment's routes takes.
+pub fn Assignment.route_delay(self, route: Route) -> F64 {
+  math.sum_of(route.links, link => @delays[link])
+}
+
+// The rules that every answer obeys, whether or not it converged.
+pub spec fn Assignment.is_sound(
+  self,
+  network: Network,
+  demands: [Demand],
+  options: Options,
+) -> Bool {
+  @is_converged == (@gap <= options.tolerance)
+    and @routes.size == demands.size
+    and @loads.size == network.links.size
+    and (every link, load in @loads { identical(load, load_on(link, @routes)) })
+    and (every index in @unserved { 0 <= index < demands.size })
+    and every index, demand in demands {
+      if reach.has_path(network, demand.from, demand.to) {
+        not @unserved.has(index) and carries(network, @routes[index], demand)
+      } else {
+        @unserved.has(index) and @routes[index].is_empty()
+      }
+    }
+}
+
+// `start` has the routes to begin from, for each demand. If any demand has none, it begins on its
+// cheapest path.
+pub fn solve(
+  network: Network,
+  demands: [Demand],
+  goal: Goal,
+  options: Options,
+  take start: List<List<Route>>,
+) -> Assignment fails Problem {
+  require start.size == demands.size
+  claim if succeeds { result.is_sound(network, demands, options) }
+  claim if succeeds { result.is_converged or result.rounds == options.max_rounds }
+
+  if not is_amount(options.tolerance) or options.max_rounds < 0 { fail :bad_options }
+  network.check_demands(demands)
+  is_served = reach.served(network, demands)
+  surveyor = Surveyor(network, demands, is_served)
+
+  var routes = start, rounds = 0
+  first = Traffic(network.links, goal, link_loads(network.links.size, routes))
+  add_routes(edit routes, demands, surveyor.survey(routes, first.costs).shortcuts)
+  loop {
+    invariant routes.size == demands.size and 0 <= rounds <= options.max_rounds
+    decreases options.max_rounds - rounds
+
+    // Each round adds the loads up afresh, so the gap is measured on exactly what's returned.
+    for index, edit its_routes in routes { settle(edit its_routes, demands[index].amount) }
+    loads = link_loads(network.links.size, routes)
+    var traffic = Traffic(network.links, goal, loads)
+    survey = surveyor.survey(routes, traffic.costs)
+    gap = survey.gap()
+    is_converged = gap <= options.tolerance
+    if is_converged or rounds == options.max_rounds {
+      check_routes(network, demands, is_served, routes)
+      delays = List.filled_by(loads.size, link => network.links[link].curve.delay(loads[link]))
+      total_delay = math.dot(loads, delays)
+      if not total_delay.is_finite() { fail :out_of_range }
+      unserved = unserved_among(is_served)
+      return Assignment { is_converged, gap, rounds, total_delay, loads, delays, routes, unserved }
+    }
+
+    add_routes(edit routes, demands, survey.shortcuts)
+    sweep(edit traffic, edit routes, survey.excess * sweep_target)
+    rounds += 1
+  }
+}
+
+// A demand's first route takes all of it, and later ones start empty.
+fn add_routes(edit routes: [List<Route>], demands: [Demand], take shortcuts: List<Shortcut>) {
+  for shortcut in take shortcuts {
+    edit its_routes = routes[shortcut.demand]
+    flow = if its_routes.is_empty() { demands[shortcut.demand].amount } else { 0.0 }
+    its_routes.push(Route { links: shortcut.links, flow })
+  }
+}
+
+// Balances the demands in turn, over and over, until their excess on known routes meets the target.
+fn sweep(edit traffic: Traffic, edit routes: [List<Route>], target: F64) {
+  var split = List<Int>()
+  for demand, its_routes in routes {
+    if its_routes.size > 1 { split.push(demand) }
+  }
+
+  // Together, the demands that are passed over can't use up the target.
+  negligible = 0.5 * target / F64(split.size)
+  for _ in 0..max_sweeps {
+    var excess = 0.0
+    for demand in split { excess += traffic.balance(edit routes[demand], negligible) }
+    if excess <= target { return }
+  }
+}
+
+// The search and the shifting aren't proved, so their work is checked before anyone sees it.
+fn check_routes(network: Network, demands: [Demand], is_served: [Bool], routes: [List<Route>]) {
+  require is_served.size == demands.size, routes.size == demands.size
+  claim every index, demand in demands {
+    if is_served[index] {
+      carries(network, routes[index], demand)
+    } else {
+      routes[index].is_empty()
+    }
+  }
+
+  for index, demand in demands {
+    is_right = if is_served[index] {
+      is_carried(network, routes[index], demand)
+    } else {
+      routes[index].is_empty()
+    }
+
+    if not is_right { panic("the solver's routes don't match their demand") }
+  }
+}
+
+fn unserved_among(is_served: [Bool]) -> List<Int> {
+  claim every index in result { 0 <= index < is_served.size }
+  claim every index, served in is_served { result.has(index) == not served }
+
+  var unserved = List<Int>()
+  for index, served in is_served {
+    if not served { unserved.push(index) }
+  }
+
+  unserved
+}

@@ -1,0 +1,108 @@
+const exact = Options { tolerance: 1e-13 }
+
+fn link(from: Int, to: Int, take curve: Curve) -> Link { Link { from, to, curve } }
+fn demand(from: Int, to: Int, amount: F64) -> Demand { Demand { from, to, amount } }
+
+fn are_near(found: [F64], expected: [F64]) -> Bool {
+  found.size == expected.size and every i, x in found { x.is_near(expected[i], 1e-6) }
+}
+
+fn side_by_side(curves: [Curve]) -> Network { Network(2, curves.map(curve => link(0, 1, curve))) }
+
+// Pigou's example: a wide, slow road beside a short one that jams.
+fn pigou() -> Network { side_by_side([Curve.constant(1.0), Curve.linear(0.0, 1.0)]) }
+
+// Braess's example, whose link 4 is a free shortcut between the two routes.
+fn braess() -> Network {
+  Network(4, [
+    link(0, 1, Curve.linear(0.0, 0.01)),
+    link(1, 3, Curve.constant(45.0)),
+    link(0, 2, Curve.constant(45.0)),
+    link(2, 3, Curve.linear(0.0, 0.01)),
+    link(1, 2, Curve.constant(0.0)),
+  ])
+}
+
+test "selfish travelers all take the short road, and a planner sends half" {
+  selfish = assign(pigou(), [demand(0, 1, 1.0)])
+  expect selfish.is_converged and selfish.loads == [0.0, 1.0] and selfish.total_delay == 1.0
+
+  planned = assign(pigou(), [demand(0, 1, 1.0)], :planned)
+  expect planned.is_converged and planned.loads == [0.5, 0.5] and planned.total_delay == 0.75
+  expect planned.delays == [1.0, 0.5]
+}
+
+test "every route in use takes equally long" {
+  found = assign(braess(), [demand(0, 3, 6000.0)], options: exact)
+  expect found.is_converged and are_near(found.loads, [4500.0, 1500.0, 1500.0, 4500.0, 3000.0])
+  expect are_near(found.routes[0].map(route => found.route_delay(route)), [90.0, 90.0, 90.0])
+}
+
+test "a plan for two queues follows the square-root rule" {
+  network = side_by_side([Curve.queue(0.0, 9.0), Curve.queue(0.0, 4.0)])
+  expect are_near(assign(network, [demand(0, 1, 8.0)], :selfish, exact).loads, [6.5, 1.5])
+  expect are_near(assign(network, [demand(0, 1, 8.0)], :planned, exact).loads, [6.0, 2.0])
+}
+
+fn power_of(load: F64, power: F64) -> F64 { load.pow(power) }
+fn slope_of(load: F64, power: F64) -> F64 { power * load.pow(power - 1.0) }
+
+test "a custom curve works under both goals" {
+  power = each(0.5, 3.0)
+  network =
+    side_by_side([Curve.custom(power_of(_, power), slope_of(_, power)), Curve.constant(1.0)])
+  expect are_near(assign(network, [demand(0, 1, 5.0)], :selfish, exact).loads, [1.0, 4.0])
+
+  best = (power + 1.0).pow(-1.0 / power)
+  expect are_near(assign(network, [demand(0, 1, 5.0)], :planned, exact).loads, [best, 5.0 - best])
+}
+
+test "only demands with no path are unserved, whatever their amounts" {
+  demands = [demand(1, 0, 5.0), demand(0, 1, 0.0), demand(1, 1, 2.0), demand(1, 0, 0.0)]
+  found = assign(pigou(), demands)
+  expect found.unserved == [0, 3] and found.loads == [0.0, 0.0]
+  expect found.routes == [[], [], [Route { links: [], flow: 2.0 }], []]
+  expect found.is_converged and found.gap == 0.0 and found.total_delay == 0.0
+}
+
+expect assign(Network(0, []), []).is_converged
+
+test "running out of rounds is reported, with the gap that's left" {
+  found = assign(pigou(), [demand(0, 1, 4.0)], options: Options { max_rounds: 0 })
+  expect not found.is_converged and found.rounds == 0
+  expect found.loads == [0.0, 4.0] and found.gap == 0.75
+  expect assign(pigou(), [demand(0, 1, 4.0)], options: Options {
+    tolerance: 0.75,
+    max_rounds: 0,
+  }).is_converged
+}
+
+fn cliff(load: F64) -> F64 {
+  if load < 1.0 { 0.0 } else { 10.0 }
+}
+
+fn flat(_load: F64) -> F64 { 0.0 }
+
+test "a curve with a jump has no equilibrium, and none is claimed" {
+  network = side_by_side([Curve.custom(cliff, flat), Curve.constant(5.0)])
+  found = assign(network, [demand(0, 1, 2.0)], options: Options { max_rounds: 20 })
+  expect not found.is_converged and found.rounds == 20 and found.gap > 0.1
+}
+
+test "bad input is refused" {
+  tolerance = each(-1.0, F64.nan(), F64.infinity())
+  expect assign(pigou(), [], options: Options { tolerance }) fails :bad_options
+  expect assign(pigou(), [], options: Options { max_rounds: -1 }) fails :bad_options
+  expect assign(pigou(), [demand(0, 2, 1.0)]) fails :bad_demand_end(0)
+  expect assign(pigou(), [demand(0, 1, tolerance)]) fails :bad_amount(0)
+}
+
+test "a path whose delay overflows is refused, and not called unserved" {
+  network = Network(3, [link(0, 1, Curve.constant(1e308)), link(1, 2, Curve.constant(1e308))])
+  expect assign(network, [demand(0, 2, 1.0)]) fails :out_of_range
+}
+
+test "a load that overflows is refused" {
+  network = side_by_side([Curve.bpr(0.0, 1.0)])
+  expect assign(network, [demand(0, 1, 1e308), demand(0, 1, 1e308)]) fails :out_of_range
+}
