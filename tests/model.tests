@@ -1,0 +1,156 @@
+// Judges answers on small networks by listing every path. It has its own formulas for the curves,
+// and uses only the package's public calls.
+
+import random
+import wardrop { Assignment, Curve, Demand, Goal, Link, Network, Options }
+
+const node_count = 6
+
+// A link whose delay is `base * (1 + (load / capacity)^power)`, or `load / capacity` if base is 0.
+data Road { from: Int, to: Int, base: F64, capacity: F64, power: F64, is_open: Bool }
+data World { roads: List<Road>, demands: List<Demand> }
+
+fn Road.cost(self, goal: Goal, load: F64) -> F64 {
+  ratio = load / @capacity
+  if @base == 0.0 {
+    return if goal is :planned { 2.0 * ratio } else { ratio }
+  }
+
+  @base * (1.0 + ratio.pow(@power) * if goal is :planned { @power + 1.0 } else { 1.0 })
+}
+
+fn Road.link(self) -> Link {
+  curve = if @base == 0.0 {
+    Curve.linear(0.0, 1.0 / @capacity)
+  } else {
+    Curve.bpr(@base, @capacity, 1.0, @power)
+  }
+
+  Link { from: @from, to: @to, curve }
+}
+
+// Small whole numbers make ties common.
+fn World.new(seed: Int) -> World {
+  var rng = random.new(seed), roads = List<Road>(), demands = List<Demand>()
+  for _ in 0..rng.below(20) {
+    roads.push(Road {
+      from: rng.below(node_count),
+      to: rng.below(node_count),
+      base: F64(rng.below(4)),
+      capacity: F64(1 + rng.below(5)),
+      power: [0.0, 0.5, 1.0, 2.0, 4.0][rng.below(5)],
+      is_open: rng.chance(0.9),
+    })
+  }
+
+  for _ in 0..rng.below(10) {
+    demands.push(Demand {
+      from: rng.below(node_count),
+      to: rng.below(node_count),
+      amount: F64(rng.below(12)) / 3.0,
+    })
+  }
+
+  World { roads, demands }
+}
+
+fn World.network(self) -> Network {
+  closed = List.filled_by(@roads.size, index => index).filter(index => not @roads[index].is_open)
+  Network(node_count, @roads.map(road => road.link())).without(closed)
+}
+
+fn World.paths(self, from: Int, to: Int, visited: [Int] = []) -> List<List<u32>> {
+  if from == to { return [[]] }
+  var found = List<List<u32>>()
+  for index, road in @roads {
+    if not road.is_open or road.from != from or road.to == from or visited.has(road.to) { continue }
+    for rest in @paths(road.to, to, visited + [from]) { found.push([u32(index)] + rest) }
+  }
+
+  found
+}
+
+fn add_up(xs: [F64]) -> F64 {
+  var total = 0.0
+  for x in xs { total += x }
+  total
+}
+
+fn is_close(a: F64, b: F64) -> Bool { a.is_near(b, 1e-13 * b.abs()) }
+
+fn World.judge(self, found: Assignment, goal: Goal, options: Options) {
+  var loads = List.filled(@roads.size, 0.0), unserved = List<Int>(), least_total = 0.0
+  costs = List.filled_by(@roads.size, link => @roads[link].cost(goal, found.loads[link]))
+  for index, demand in @demands {
+    paths = @paths(demand.from, demand.to)
+    routes = found.routes[index]
+    expect routes.all(route => route.flow > 0.0 and paths.has(route.links))
+    expect Set.of(routes.map(route => route.links)).size == routes.size
+    least = paths.map(path => add_up(path.map(link => costs[link]))).min_by(cost => cost) else {
+      unserved.push(index)
+      continue
+    }
+
+    expect is_close(add_up(routes.map(route => route.flow)), demand.amount)
+    least_total += demand.amount * least
+    for route in routes {
+      for link in route.links { loads[link] += route.flow }
+    }
+  }
+
+  expect found.unserved == unserved
+
+  var total = 0.0, total_delay = 0.0
+  for link, road in @roads {
+    expect is_close(found.loads[link], loads[link])
+    expect is_close(found.delays[link], road.cost(:selfish, loads[link]))
+    total += loads[link] * costs[link]
+    total_delay += loads[link] * road.cost(:selfish, loads[link])
+  }
+
+  expect is_close(found.total_delay, total_delay)
+  expect found.gap.is_near(if total == 0.0 { 0.0 } else { 1.0 - least_total / total }, 1e-13)
+  expect found.is_converged == (found.gap <= options.tolerance)
+}
+
+test "an answer obeys the rules however early the work stops" (seed: Int) {
+  world = World(seed)
+  for goal in Goal.all {
+    for max_rounds in 0..3 {
+      options = Options { max_rounds }
+      world.judge(wardrop.assign(world.network(), world.demands, goal, options), goal, options)
+    }
+  }
+}
+
+test "every small network converges tightly" {
+  options = Options { tolerance: 1e-11 }
+  world = World(each(0..1000))
+  for goal in Goal.all {
+    found = wardrop.assign(world.network(), world.demands, goal, options)
+    expect found.is_converged
+    world.judge(found, goal, options)
+  }
+}
+
+// This judges a plan by total delay alone, so it doesn't share the idea of a marginal cost.
+test "moving flow to another path never improves a plan" (seed: Int) {
+  world = World(seed)
+  plan = wardrop.assign(world.network(), world.demands, :planned, Options { tolerance: 1e-11 })
+  for index, demand in world.demands {
+    for route in plan.routes[index] {
+      for path in world.paths(demand.from, demand.to) {
+        var loads = copy plan.loads
+        for link in route.links { loads[link] -= route.flow / 100.0 }
+        for link in path { loads[link] += route.flow / 100.0 }
+        total = add_up(
+          List.filled_by(
+            loads.size,
+            link => loads[link] * world.roads[link].cost(:selfish, loads[link]),
+          )
+        )
+        expect total >= plan.total_delay * (1.0 - 1e-10)
+      }
+    }
+  }
+}
