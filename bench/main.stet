@@ -1,0 +1,65 @@
+// Times both goals on a congested street grid, with a demand between every two of its zones.
+// The arguments are the grid's side, the number of zones and the tolerance, as in `100 300 1e-5`.
+
+import random
+import wardrop { Curve, Demand, Goal, Link, Network, Options }
+
+// Every fifth street is a main road, which is quicker and wider.
+fn street_grid(side: Int, edit rng: random.Rng) -> Network {
+  var links = List<Link>()
+  for street in 0..side {
+    (delay, capacity) = if street % 5 == 0 { (0.5, 2400.0) } else { (1.0, 600.0) }
+    for block in 0..side - 1 {
+      across = street * side + block
+      down = block * side + street
+      for (a, b) in [(across, across + 1), (down, down + side)] {
+        curve = Curve.bpr(delay * (1.0 + rng.float()), capacity)
+        links.push(Link { from: a, to: b, curve })
+        links.push(Link { from: b, to: a, curve })
+      }
+    }
+  }
+
+  Network(side * side, links)
+}
+
+// The total grows with the side, as the capacity across the grid does, so any size is about as busy.
+fn trips(side: Int, zone_count: Int, edit rng: random.Rng) -> List<Demand> {
+  zones = List.filled_by(zone_count, _ => rng.below(side * side))
+  mean = 2500.0 * F64(side) / F64(zone_count * zone_count)
+  var demands = List<Demand>()
+  for from in zones {
+    for to in zones { demands.push(Demand { from, to, amount: 2.0 * mean * rng.float() }) }
+  }
+
+  demands
+}
+
+fn main() -> u8 {
+  [side_text, zones_text, tolerance_text] = Env.args() else return usage()
+  side = side_text.to_int() else return usage()
+  zone_count = zones_text.to_int() else return usage()
+  tolerance = tolerance_text.to_float() else return usage()
+  if not (1 <= side <= 65_535 and 1 <= zone_count <= side * side) { return usage() }
+
+  var rng = random.new(1)
+  network = street_grid(side, edit rng)
+  demands = trips(side, zone_count, edit rng)
+  Console.print("{network.links.size} links, {demands.size} demands")
+  for goal in Goal.all {
+    start = Clock.monotonic()
+    found = wardrop.assign(network, demands, goal, Options { tolerance })
+    seconds = (Clock.monotonic() - start).float_seconds()
+    route_count = found.routes.sum(routes => routes.size)
+    Console.print("{goal.name}: total delay {found.total_delay.to_fixed(0)} on {route_count} routes")
+    Console.print("  gap {found.gap} after {found.rounds} rounds and {seconds.to_fixed(2)} s")
+    if not found.is_converged { return 1 }
+  }
+
+  0
+}
+
+fn usage() -> u8 {
+  Log.line("usage: bench SIDE ZONES TOLERANCE")
+  2
+}
