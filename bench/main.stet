@@ -23,13 +23,16 @@ fn street_grid(side: Int, edit rng: random.Rng) -> Network {
   Network(side * side, links)
 }
 
-// The total grows with the side, as the capacity across the grid does, so any size is about as busy.
+// The total grows with the side, as the capacity across the grid does, so any size is about as
+// busy.
 fn trips(side: Int, zone_count: Int, edit rng: random.Rng) -> List<Demand> {
   zones = List.filled_by(zone_count, _ => rng.below(side * side))
   mean = 2500.0 * F64(side) / F64(zone_count * zone_count)
   var demands = List<Demand>()
   for from in zones {
-    for to in zones { demands.push(Demand { from, to, amount: 2.0 * mean * rng.float() }) }
+    for to in zones {
+      demands.push(Demand { from, to, amount: 2.0 * mean * rng.float() })
+    }
   }
 
   demands
@@ -51,7 +54,9 @@ fn main() -> u8 {
     found = wardrop.assign(network, demands, goal, Options { tolerance })
     seconds = (Clock.monotonic() - start).float_seconds()
     route_count = found.routes.sum(routes => routes.size)
-    Console.print("{goal.name}: total delay {found.total_delay.to_fixed(0)} on {route_count} routes")
+    Console.print(
+      "{goal.name}: total delay {found.total_delay.to_fixed(0)} on {route_count} routes"
+    )
     Console.print("  gap {found.gap} after {found.rounds} rounds and {seconds.to_fixed(2)} s")
     if not found.is_converged { return 1 }
   }

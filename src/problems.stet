@@ -24,7 +24,7 @@ Problem is Shown {
       :bad_options => "the tolerance must be finite, and neither it nor max_rounds may be negative"
       :bad_delay(link) =>
         "link {link} has a delay that's negative, falling or not finite at its load"
-      :out_of_range => "the total delay is too large or too small for a float, so use other units"
+      :out_of_range => "the total demand or delay is beyond a float's range, so use other units"
     }
   }
 }

@@ -80,6 +80,10 @@ pub fn solve(
 
   if not is_amount(options.tolerance) or options.max_rounds < 0 { fail :bad_options }
   network.check_demands(demands)
+
+  // Rounding can take a sum of flows a little past the total demand, and that mustn't overflow.
+  if math.sum_of(demands, demand => demand.amount) > F64.max_value() / 2.0 { fail :out_of_range }
+
   is_served = reach.served(network, demands)
   surveyor = Surveyor(network, demands, is_served)
 

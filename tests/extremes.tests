@@ -1,0 +1,57 @@
+// Numbers from all over a float's range. A call may refuse them as out of range, but it mustn't
+// panic, or return something that isn't a number.
+
+import random
+import wardrop { Curve, Demand, Goal, Link, Network, Options }
+
+fn extreme(edit rng: random.Rng) -> F64 {
+  ends = [5e-324, F64.smallest_normal(), 1e-200, 1e-17, 1e17, 1e200, F64.max_value()]
+  if rng.chance(0.3) { ends[rng.below(ends.size)] } else { 10.0.pow(6.0 * rng.float() - 3.0) }
+}
+
+fn any_curve(edit rng: random.Rng) -> Curve {
+  (a, b) = (extreme(edit rng), extreme(edit rng))
+  match rng.below(4) {
+    0 => Curve.linear(a, b)
+    1 => Curve.linear(0.0, b)
+    2 => Curve.queue(a, b)
+    else => Curve.bpr(a, b, extreme(edit rng), [0.01, 1.0, 4.0, 50.0][rng.below(4)])
+  }
+}
+
+test "extreme numbers are solved or refused" {
+  var answered = 0
+  for seed in 0..5000 {
+    var rng = random.new(seed)
+    links = List.filled_by(6, _ => Link {
+      from: rng.below(2),
+      to: 1 + rng.below(2),
+      curve: any_curve(edit rng),
+    })
+
+    demands =
+      List.filled_by(2, _ => Demand { from: 0, to: 1 + rng.below(2), amount: extreme(edit rng) })
+    goal = Goal.all[seed % 2]
+    found = wardrop.assign(Network(3, links), demands, goal, Options { max_rounds: 30 }) catch e {
+      expect e is :out_of_range | :bad_delay(_)
+      continue
+    }
+
+    expect 0.0 <= found.gap <= 1.0 and found.total_delay.is_finite()
+    expect (found.loads + found.delays).all(x => x.is_finite() and x >= 0.0)
+    answered += 1
+  }
+
+  expect answered > 2000
+}
+
+test "the largest demand can be split, and one whose flows could overflow is refused" {
+  slopes = [1.0, F64(each(1..20)), F64(each(1..20))]
+  links = slopes.map(slope => Link { from: 0, to: 1, curve: Curve.linear(0.0, slope * 1e-311) })
+  network = Network(2, links)
+  largest = Demand { from: 0, to: 1, amount: F64.max_value() / 2.0 }
+  expect wardrop.assign(network, [largest]).is_converged
+  expect wardrop.assign(network, [
+    Demand { ..largest, amount: F64.max_value() },
+  ]) fails :out_of_range
+}
