@@ -3,6 +3,7 @@
 
 pub module
 
+import ./src/comparisons
 import ./src/curves
 import ./src/networks
 import ./src/problems
@@ -18,6 +19,7 @@ pub type Problem = problems.Problem
 pub type Route = routes.Route
 pub type Options = solver.Options
 pub type Assignment = solver.Assignment
+pub type PlanComparison = comparisons.PlanComparison
 
 // Spreads the demands over the network. Running out of rounds isn't a failure, so look at
 // `is_converged`, and at `unserved` for the demands that have no path.
@@ -31,4 +33,13 @@ pub fn assign(
   claim if succeeds { result.is_converged or result.rounds == options.max_rounds }
 
   solver.solve(network, demands, goal, options, List.filled(demands.size, List<Route>()))
+}
+
+// Finds both the selfish equilibrium and the planned optimum.
+pub fn compare_with_plan(
+  network: Network,
+  demands: [Demand],
+  options: Options = Options {},
+) -> PlanComparison fails Problem {
+  comparisons.with_plan(network, demands, options)
 }

@@ -106,3 +106,17 @@ test "a load that overflows is refused" {
   network = side_by_side([Curve.bpr(0.0, 1.0)])
   expect assign(network, [demand(0, 1, 1e308), demand(0, 1, 1e308)]) fails :out_of_range
 }
+
+test "Pigou's example has a price of anarchy of 4/3" {
+  found = compare_with_plan(pigou(), [demand(0, 1, 1.0)])
+  expect found.price_of_anarchy == 4.0 / 3.0
+  expect found.selfish.loads == [0.0, 1.0] and found.planned.loads == [0.5, 0.5]
+}
+
+expect compare_with_plan(pigou(), []).price_of_anarchy == 1.0
+
+test "there's no price of anarchy unless both sides converged" {
+  found = compare_with_plan(pigou(), [demand(0, 1, 1.0)], Options { max_rounds: 0 })
+  expect found.selfish.is_converged and not found.planned.is_converged
+  expect found.price_of_anarchy is none
+}

@@ -154,3 +154,11 @@ test "moving flow to another path never improves a plan" (seed: Int) {
     }
   }
 }
+
+test "a plan is never worse than selfish routing" {
+  world = World(each(0..1000))
+  found = wardrop.compare_with_plan(world.network(), world.demands)
+  world.judge(found.selfish, :selfish, Options {})
+  world.judge(found.planned, :planned, Options {})
+  expect found.price_of_anarchy is some(price) and price >= 1.0
+}
