@@ -20,6 +20,8 @@ pub type Route = routes.Route
 pub type Options = solver.Options
 pub type Assignment = solver.Assignment
 pub type PlanComparison = comparisons.PlanComparison
+pub type ClosureComparison = comparisons.ClosureComparison
+pub type Effect = comparisons.Effect
 
 // Spreads the demands over the network. Running out of rounds isn't a failure, so look at
 // `is_converged`, and at `unserved` for the demands that have no path.
@@ -42,4 +44,15 @@ pub fn compare_with_plan(
   options: Options = Options {},
 ) -> PlanComparison fails Problem {
   comparisons.with_plan(network, demands, options)
+}
+
+// Spreads the demands over the network as it is, and again with these links closed.
+pub fn compare_with_closure(
+  network: Network,
+  demands: [Demand],
+  closed: [Int],
+  goal: Goal = :selfish,
+  options: Options = Options {},
+) -> ClosureComparison fails Problem {
+  comparisons.with_closure(network, demands, closed, goal, options)
 }

@@ -120,3 +120,32 @@ test "there's no price of anarchy unless both sides converged" {
   expect found.selfish.is_converged and not found.planned.is_converged
   expect found.price_of_anarchy is none
 }
+
+test "closing Braess's shortcut helps selfish travelers, and can't help a planner" {
+  demands = [demand(0, 3, 4000.0)]
+  selfish = compare_with_closure(braess(), demands, [4], options: exact)
+  expect selfish.effect is :changes_delay(gain) and gain.is_near(4000.0 * (65.0 - 80.0), 1e-6)
+  expect are_near(selfish.after.loads, [2000.0, 2000.0, 2000.0, 2000.0, 0.0])
+
+  planned = compare_with_closure(braess(), demands, [4], :planned, exact)
+  expect planned.effect is :changes_delay(loss) and loss.is_near(1250.0, 1e-6)
+}
+
+test "a closure that cuts flow off says so, though the total delay falls" {
+  demands = [demand(3, 0, 1.0), demand(0, 1, 0.0), demand(0, 1, 5.0), demand(0, 3, 1.0)]
+  found = compare_with_closure(braess(), demands, [0, 4])
+  expect found.before.unserved == [0] and found.after.unserved == [0, 1, 2]
+  expect found.effect == :strands([2])
+
+  emptied = compare_with_closure(braess(), [demand(0, 2, 5.0)], [0, 2])
+  expect emptied.after.total_delay < emptied.before.total_delay and emptied.effect == :strands([0])
+}
+
+test "a closure's effect on delay isn't given unless both sides converged" {
+  found =
+    compare_with_closure(pigou(), [demand(0, 1, 4.0)], [1], options: Options { max_rounds: 0 })
+  expect found.after.is_converged and found.effect == :not_converged
+}
+
+expect compare_with_closure(pigou(), [demand(0, 1, 4.0)], []).effect == :changes_delay(0.0)
+expect compare_with_closure(pigou(), [], [2]) fails :no_such_link(2)

@@ -1,7 +1,9 @@
 // Sets an outcome beside a planned one, or beside the one with some links closed.
 
+import ./curves { Goal }
 import ./networks { Demand, Network }
 import ./problems { Problem }
+import ./reach { has_path }
 import ./routes { Route }
 import ./solver { Assignment, Options, solve }
 
@@ -34,4 +36,59 @@ pub fn with_plan(network: Network, demands: [Demand], options: Options) -> PlanC
 
   price_of_anarchy = if selfish.is_converged and planned.is_converged { some(ratio) } else { none }
   PlanComparison { selfish, planned, price_of_anarchy }
+}
+
+pub data ClosureComparison { before: Assignment, after: Assignment, effect: Effect }
+
+// What a closure does. Flow that's cut off suffers no delay and crowds nobody, so the totals are
+// compared only if none is.
+pub type Effect =
+  // These demands had flow to send, and have lost their last path.
+  | strands(List<Int>)
+  // The total delay after, less the total before. It's negative if the closure helps.
+  | changes_delay(F64)
+  // Nobody is cut off, but one of the two assignments ran out of rounds.
+  | not_converged
+
+pub fn with_closure(
+  network: Network,
+  demands: [Demand],
+  closed: [Int],
+  goal: Goal,
+  options: Options,
+) -> ClosureComparison fails Problem {
+  claim if succeeds {
+    result.before.is_sound(network, demands, options)
+      and result.after.is_sound(network.without(closed), demands, options)
+  }
+
+  claim if succeeds {
+    every index, demand in demands {
+      (result.effect is :strands(stranded) and stranded.has(index))
+        == (demand.amount > 0.0
+          and has_path(network, demand.from, demand.to)
+          and not has_path(network.without(closed), demand.from, demand.to))
+    }
+  }
+
+  claim if succeeds and result.effect is :changes_delay(_) {
+    result.before.is_converged and result.after.is_converged
+  }
+
+  reduced = network.without(closed)
+  no_routes = List.filled(demands.size, List<Route>())
+  before = solve(network, demands, goal, options, no_routes)
+  after = solve(reduced, demands, goal, options, no_routes)
+  already_unserved = Set.of(before.unserved)
+  stranded =
+    after.unserved.filter(index => demands[index].amount > 0.0 and not already_unserved.has(index))
+  effect: Effect = if not stranded.is_empty() {
+    :strands(stranded)
+  } else if before.is_converged and after.is_converged {
+    :changes_delay(after.total_delay - before.total_delay)
+  } else {
+    :not_converged
+  }
+
+  ClosureComparison { before, after, effect }
 }
