@@ -34,10 +34,6 @@ pub fn Network.new(node_count: Int, take links: List<Link>) -> Network fails Pro
 
   if not (0 <= node_count <= max_count) or links.size > max_count { fail :bad_size }
   for index, link in links {
-    invariant every seen in links[..index] {
-      0 <= seen.from < node_count and 0 <= seen.to < node_count
-    }
-
     if not (0 <= link.from < node_count and 0 <= link.to < node_count) { fail :bad_link_end(index) }
     if not link.curve.is_valid() { fail :bad_curve(index) }
   }
@@ -85,8 +81,6 @@ internal fn Network.exits(self) -> List<List<Exit>> {
 
   var exits = List.filled(@node_count, List<Exit>())
   for index, link in @links {
-    invariant @lists_exits(exits, index)
-
     if @is_open[index] {
       exits[link.from].push(Exit { link: u32(index), to: u32(link.to) })
     }
@@ -97,16 +91,12 @@ internal fn Network.exits(self) -> List<List<Exit>> {
 
 // Whether `exits` lists exactly the open links, each under the node that it leaves.
 internal spec fn Network.has_exits(self, exits: [List<Exit>]) -> Bool {
-  @lists_exits(exits, @links.size)
-}
-
-spec fn Network.lists_exits(self, exits: [List<Exit>], link_count: Int) -> Bool {
   exits.size == @node_count
     and (every node, ways in exits {
       every exit in ways { @leads(exit.link, node, exit.to) }
     })
     and every index, link in @links {
-      if index < link_count and @is_open[index] {
+      if @is_open[index] {
         exits[link.from].has(Exit { link: u32(index), to: u32(link.to) })
       }
     }

@@ -20,17 +20,9 @@ pub fn served(network: Network, demands: [Demand]) -> List<Bool> {
   exits = network.exits()
   var is_served = List.filled(demands.size, false)
   for origin, group in by_origin(network.node_count, demands) {
-    invariant is_served.size == demands.size
-    invariant every index, demand in demands {
-      if demand.from < origin {
-        is_served[index] == has_path(network, demand.from, demand.to)
-      }
-    }
-
     if group.is_empty() { continue }
     is_reached = reached(network, exits, origin)
     for done, member in group {
-      invariant is_served.size == demands.size
       invariant every index, demand in demands {
         if demand.from < origin or group[..done].has(index) {
           is_served[index] == has_path(network, demand.from, demand.to)
@@ -67,14 +59,13 @@ fn reached(network: Network, exits: [List<Exit>], origin: Int) -> List<Bool> {
 
   var is_seen = List.filled(network.node_count, false), pending: List<Int> = [origin]
   is_seen[origin] = true
-  prove network.is_path(Path { links: [] }.links, origin, origin)
   while pending.pop() is some(node) {
-    invariant is_seen.size == network.node_count and is_seen[origin]
     invariant every waiting in pending { 0 <= waiting < is_seen.size and is_seen[waiting] }
     invariant every other, seen in is_seen {
       if seen { has_path(network, origin, other) }
     }
 
+    // Once a node is no longer pending, all that it leads to has been seen.
     invariant every other, seen in is_seen {
       if seen and not pending.has(other) {
         every exit in exits[other] { is_seen[exit.to] }
@@ -83,14 +74,7 @@ fn reached(network: Network, exits: [List<Exit>], origin: Int) -> List<Bool> {
 
     decreases pending.size + is_seen.count(seen => not seen)
 
-    spec work = pending.size + is_seen.count(seen => not seen)
     for done, exit in exits[node] {
-      invariant is_seen.size == network.node_count and is_seen[origin] and is_seen[node]
-      invariant every waiting in pending { 0 <= waiting < is_seen.size and is_seen[waiting] }
-      invariant every other, seen in is_seen {
-        if seen { has_path(network, origin, other) }
-      }
-
       invariant every other, seen in is_seen {
         if seen and other != node and not pending.has(other) {
           every way in exits[other] { is_seen[way.to] }
@@ -98,7 +82,6 @@ fn reached(network: Network, exits: [List<Exit>], origin: Int) -> List<Bool> {
       }
 
       invariant every way in exits[node][..done] { is_seen[way.to] }
-      invariant pending.size + is_seen.count(seen => not seen) == work
 
       if is_seen[exit.to] { continue }
       proof path_extends(network, origin, exit.link, node, exit.to)

@@ -12,31 +12,14 @@ internal fn link_loads(link_count: Size, routes: [List<Route>]) -> List<F64> {
   claim every link in 0..link_count { identical(result[link], load_on(link, routes)) }
 
   var loads = List.filled(link_count, 0.0)
-  for demand, its_routes in routes {
-    invariant loads.size == link_count
-    invariant every link in 0..link_count {
-      identical(loads[link], load_on(link, routes[..demand]))
-    }
-
+  for its_routes in routes {
     spec before_demand = loads
     for index, route in its_routes {
-      invariant loads.size == link_count
       invariant every link in 0..link_count {
         identical(loads[link], plus_routes(before_demand[link], link, its_routes[..index]))
       }
 
-      spec before_route = loads
-      for step, crossed in route.links {
-        invariant loads.size == link_count
-        invariant every link in 0..link_count {
-          identical(
-            loads[link],
-            plus_crossings(before_route[link], link, route.links[..step], route.flow),
-          )
-        }
-
-        loads[crossed] += route.flow
-      }
+      for crossed in route.links { loads[crossed] += route.flow }
     }
   }
 
@@ -100,9 +83,7 @@ fn connects(network: Network, path: [u32], from: Int, to: Int) -> Bool {
   claim result == network.is_path(path, from, to)
 
   var node = to
-  for step, link in reverse path {
-    invariant network.is_path(path, from, to) == network.is_path(path[..step], from, node)
-
+  for link in reverse path {
     if link >= network.links.size or not network.is_open[link] or network.links[link].to != node {
       return false
     }

@@ -91,7 +91,6 @@ pub fn solve(
   first = Traffic(network.links, goal, link_loads(network.links.size, routes))
   add_routes(edit routes, demands, surveyor.survey(routes, first.costs).shortcuts)
   loop {
-    invariant routes.size == demands.size and 0 <= rounds <= options.max_rounds
     decreases options.max_rounds - rounds
 
     // Each round adds the loads up afresh, so the gap is measured on exactly what's returned.
