@@ -1,7 +1,7 @@
 // Moves a demand's flow from its dearer routes to its cheapest, and keeps the links' costs up to
 // date as it goes.
 
-import ./curves { Goal }
+import ./curves { Goal, is_amount }
 import ./networks { Link }
 import ./problems { Problem }
 import ./routes { Route }
@@ -16,7 +16,7 @@ internal type Traffic {
   links: [Link],
   goal: Goal,
   loads: List<F64>,
-  pub readonly costs: List<F64>,
+  costs: List<F64>,
   slopes: List<F64>,
   // The links that a shift takes flow off, and those that it puts flow on.
   leaving: List<u32> = [],
@@ -38,6 +38,13 @@ internal fn Traffic.new(links: [Link], goal: Goal, take loads: List<F64>) -> Tra
   }
 
   Traffic { links, goal, loads, costs, slopes, is_marked: List.filled(links.size, false) }
+}
+
+// Each link's cost, for a search. A shift can take a custom curve to a load where it's negative,
+// and a search would then never end.
+internal fn Traffic.checked_costs(self) -> [F64] fails Problem {
+  if @costs.find_where(cost => not is_amount(cost)) is some(link) { fail :bad_delay(link) }
+  @costs
 }
 
 // Shifts flow to the cheapest of one demand's routes. It returns their excess before that, which is

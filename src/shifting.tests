@@ -54,3 +54,12 @@ test "a delay that's falling, negative or infinite is refused" {
     expect Traffic([Link { from: 0, to: 1, curve }], goal, [2.0]) fails :bad_delay(0)
   }
 }
+
+test "a cost that a shift has made negative isn't given to a search" {
+  links =
+    [Curve.constant(20.0), Curve.custom(falling, zero)].map(curve => Link { from: 0, to: 0, curve })
+  var routes = [Route { links: [0], flow: 15.0 }, Route { links: [1], flow: 0.0 }]
+  var traffic = Traffic(links, :selfish, [15.0, 0.0])
+  _ = traffic.balance(edit routes, 0.0)
+  expect traffic.checked_costs() fails :bad_delay(1)
+}

@@ -14,6 +14,10 @@ import ./surveys { Shortcut, Surveyor }
 const sweep_target = 0.05
 const max_sweeps = 30
 
+// How many origins are searched side by side. It's fixed, so that the cores don't affect the
+// answer.
+const batch_size = 16
+
 pub data Options {
   // The work stops once the gap is no more than this.
   tolerance: F64 = 1e-6,
@@ -89,7 +93,11 @@ pub fn solve(
 
   var routes = start, rounds = 0
   first = Traffic(network.links, goal, link_loads(network.links.size, routes))
-  add_routes(edit routes, demands, surveyor.survey(routes, first.costs).shortcuts)
+  add_routes(
+    edit routes,
+    demands,
+    surveyor.survey(surveyor.origins, routes, first.checked_costs()).shortcuts,
+  )
   loop {
     decreases options.max_rounds - rounds
 
@@ -97,7 +105,7 @@ pub fn solve(
     for index, edit its_routes in routes { settle(edit its_routes, demands[index].amount) }
     loads = link_loads(network.links.size, routes)
     var traffic = Traffic(network.links, goal, loads)
-    survey = surveyor.survey(routes, traffic.costs)
+    survey = surveyor.survey(surveyor.origins, routes, traffic.checked_costs())
     gap = survey.gap()
     is_converged = gap <= options.tolerance
     if is_converged or rounds == options.max_rounds {
@@ -109,9 +117,26 @@ pub fn solve(
       return Assignment { is_converged, gap, rounds, total_delay, loads, delays, routes, unserved }
     }
 
-    add_routes(edit routes, demands, survey.shortcuts)
+    explore(surveyor, edit traffic, edit routes, demands)
     sweep(edit traffic, edit routes, survey.excess * sweep_target)
     rounds += 1
+  }
+}
+
+// Offers each demand its cheapest path, and shifts flow to it. This searches a few origins at a
+// time, at the latest costs. With one search for all, everyone would be offered the same few
+// shortcuts, the first comers would fill them, and a large problem would take several times as many
+// rounds.
+fn explore(surveyor: Surveyor, edit traffic: Traffic, edit routes: [List<Route>], demands: [Demand])
+    fails Problem {
+  for batch in surveyor.origins.chunks(batch_size) {
+    survey = surveyor.survey(batch, routes, traffic.checked_costs())
+    add_routes(edit routes, demands, survey.shortcuts)
+    for origin in batch {
+      for demand in origin.demands {
+        if routes[demand].size > 1 { _ = traffic.balance(edit routes[demand], 0.0) }
+      }
+    }
   }
 }
 

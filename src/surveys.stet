@@ -9,10 +9,14 @@ import ./routes { Route }
 import ./shortest { Tree, path_cost }
 
 // What stays the same from one survey to the next.
-internal type Surveyor { exits: List<List<Exit>>, demands: [Demand], origins: List<Origin> }
+internal type Surveyor {
+  exits: List<List<Exit>>,
+  demands: [Demand],
+  pub readonly origins: List<Origin>,
+}
 
 // A node, and the demands from it that have flow to send and a path to send it on.
-data Origin { node: Int, demands: List<Int> }
+internal data Origin { node: Int, demands: List<Int> }
 
 // A path that's cheaper than every route that its demand has.
 internal data Shortcut { demand: Int, links: List<u32> }
@@ -38,9 +42,13 @@ internal fn Surveyor.new(network: Network, demands: [Demand], is_served: [Bool])
 
 // The origins are searched side by side, but added up in order, so the answer is the same on any
 // number of cores.
-internal fn Surveyor.survey(self, routes: [List<Route>], link_costs: [F64]) -> Survey
-    fails Problem {
-  parts = parallel.map(@origins, origin => @survey_from(origin, routes, link_costs))
+internal fn Surveyor.survey(
+  self,
+  origins: [Origin],
+  routes: [List<Route>],
+  link_costs: [F64],
+) -> Survey fails Problem {
+  parts = parallel.map(origins, origin => @survey_from(origin, routes, link_costs))
   var whole = Survey {}
   for part in take parts {
     whole.cost += part.cost

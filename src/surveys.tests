@@ -6,7 +6,8 @@ fn survey_of(flow: F64, link_costs: [F64]) -> Survey {
   network = Network(2, List.filled(3, Link { from: 0, to: 1, curve: Curve.constant(0.0) }))
   demands = [Demand { from: 0, to: 1, amount: 2.0 * flow }]
   routes: List<Route> = [Route { links: [0], flow }, Route { links: [1], flow }]
-  Surveyor(network, demands, [true]).survey([routes], link_costs)
+  surveyor = Surveyor(network, demands, [true])
+  surveyor.survey(surveyor.origins, [routes], link_costs)
 }
 
 test "the gap counts a cheaper path that isn't in use, and offers it" {
