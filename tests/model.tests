@@ -123,7 +123,7 @@ test "an answer obeys the rules however early the work stops" (seed: Int) {
   }
 }
 
-test "every small network converges tightly" {
+test "a thousand small networks converge tightly" {
   options = Options { tolerance: 1e-11 }
   world = World(each(0..1000))
   for goal in Goal.all {
@@ -161,4 +161,16 @@ test "a plan is never worse than selfish routing" {
   world.judge(found.selfish, :selfish, Options {})
   world.judge(found.planned, :planned, Options {})
   expect found.price_of_anarchy is some(price) and price >= 1.0
+}
+
+// These are the only seeds under 100,000 that don't reach a gap of 1e-11 in the default rounds. In
+// the first, two demands must trade places on a steep link for a gain that's nearly flat, and
+// shifting one demand at a time does that in tiny steps.
+test "the slowest networks meet the default tolerance, and are honest about a tighter one" {
+  world = World(each(2635, 9419, 40308, 42719, 87895, 93719, 95114, 96380))
+  tight = Options { tolerance: 1e-11 }
+  for goal in Goal.all {
+    expect wardrop.assign(world.network(), world.demands, goal).is_converged
+    world.judge(wardrop.assign(world.network(), world.demands, goal, tight), goal, tight)
+  }
 }
