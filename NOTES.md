@@ -12,3 +12,14 @@
 4. Every route really leads from its demand's origin to its destination, and never over a closed link.
 5. A link's load is the sum of the flows of the routes that cross it.
 6. A closure never looks like a gain just because it cut some travelers off.
+
+## Other rules
+- A demand that names a node outside the network is refused, and not listed as unserved.
+- A demand of 0 has no routes. It's still listed as unserved if it has no path, but a closure doesn't count it as cut off.
+- A demand that ends where it starts is served by one route with no links.
+- Demands with the same two ends are kept apart, each with its own routes.
+- Routes come in no particular order. Where several splits give the same loads, any one may be returned.
+- A closed link has a load of 0, and the delay that it would have when empty.
+- When there's no delay at all, the gap is 0 and the price of anarchy is 1.
+- A call fails with `:bad_delay` if a curve is negative, falling or not finite at a load that the work reaches, even in an early round.
+- It fails with `:out_of_range` if the total demand is over half the largest float, or a total delay overflows, or is too small for the gap to be measured.
