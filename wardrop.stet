@@ -43,6 +43,8 @@ pub fn compare_with_plan(
   demands: [Demand],
   options: Options = Options {},
 ) -> PlanComparison fails Problem {
+  claim if succeeds { result.is_sound(network, demands, options) }
+
   comparisons.with_plan(network, demands, options)
 }
 
@@ -54,5 +56,9 @@ pub fn compare_with_closure(
   goal: Goal = :selfish,
   options: Options = Options {},
 ) -> ClosureComparison fails Problem {
+  claim if succeeds {
+    result.is_sound(network, network.without(closed), demands, options)
+  }
+
   comparisons.with_closure(network, demands, closed, goal, options)
 }

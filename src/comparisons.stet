@@ -14,14 +14,20 @@ pub data PlanComparison {
   price_of_anarchy: F64?,
 }
 
+pub spec fn PlanComparison.is_sound(
+  self,
+  network: Network,
+  demands: [Demand],
+  options: Options,
+) -> Bool {
+  @selfish.is_sound(network, demands, options)
+    and @planned.is_sound(network, demands, options)
+    and (@price_of_anarchy is not none) == (@selfish.is_converged and @planned.is_converged)
+}
+
 pub fn with_plan(network: Network, demands: [Demand], options: Options) -> PlanComparison
     fails Problem {
-  claim if succeeds {
-    result.selfish.is_sound(network, demands, options)
-      and result.planned.is_sound(network, demands, options)
-      and (result.price_of_anarchy is not none)
-        == (result.selfish.is_converged and result.planned.is_converged)
-  }
+  claim if succeeds { result.is_sound(network, demands, options) }
 
   selfish = solve(network, demands, :selfish, options, List.filled(demands.size, List<Route>()))
 
@@ -50,6 +56,24 @@ pub type Effect =
   // Nobody is cut off, but one of the two assignments ran out of rounds.
   | not_converged
 
+pub spec fn ClosureComparison.is_sound(
+  self,
+  network: Network,
+  reduced: Network,
+  demands: [Demand],
+  options: Options,
+) -> Bool {
+  @before.is_sound(network, demands, options)
+    and @after.is_sound(reduced, demands, options)
+    and (@effect is not :changes_delay(_) or (@before.is_converged and @after.is_converged))
+    and every index, demand in demands {
+      (@effect is :strands(stranded) and stranded.has(index))
+        == (demand.amount > 0.0
+          and has_path(network, demand.from, demand.to)
+          and not has_path(reduced, demand.from, demand.to))
+    }
+}
+
 pub fn with_closure(
   network: Network,
   demands: [Demand],
@@ -58,21 +82,7 @@ pub fn with_closure(
   options: Options,
 ) -> ClosureComparison fails Problem {
   claim if succeeds {
-    result.before.is_sound(network, demands, options)
-      and result.after.is_sound(network.without(closed), demands, options)
-  }
-
-  claim if succeeds {
-    every index, demand in demands {
-      (result.effect is :strands(stranded) and stranded.has(index))
-        == (demand.amount > 0.0
-          and has_path(network, demand.from, demand.to)
-          and not has_path(network.without(closed), demand.from, demand.to))
-    }
-  }
-
-  claim if succeeds and result.effect is :changes_delay(_) {
-    result.before.is_converged and result.after.is_converged
+    result.is_sound(network, network.without(closed), demands, options)
   }
 
   reduced = network.without(closed)
