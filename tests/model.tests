@@ -6,11 +6,30 @@ import wardrop { Assignment, Curve, Demand, Goal, Link, Network, Options }
 
 const node_count = 6
 
-// A link whose delay is `base * (1 + (load / capacity)^power)`, or `load / capacity` if base is 0.
-data Road { from: Int, to: Int, base: F64, capacity: F64, power: F64, is_open: Bool }
+type Kind = street | queue | custom
+
+data Road {
+  from: Int,
+  to: Int,
+  kind: Kind = :street,
+  base: F64,
+  capacity: F64,
+  power: F64,
+  is_open: Bool,
+}
+
 data World { roads: List<Road>, demands: List<Demand> }
 
 fn Road.cost(self, goal: Goal, load: F64) -> F64 {
+  match @kind {
+    :street => @street_cost(goal, load)
+    :queue => @queue_cost(goal, load)
+    :custom => @custom_cost(goal, load)
+  }
+}
+
+// The delay is `base * (1 + (load / capacity)^power)`, or `load / capacity` if base is 0.
+fn Road.street_cost(self, goal: Goal, load: F64) -> F64 {
   ratio = load / @capacity
   if @base == 0.0 {
     return if goal is :planned { 2.0 * ratio } else { ratio }
@@ -19,11 +38,31 @@ fn Road.cost(self, goal: Goal, load: F64) -> F64 {
   @base * (1.0 + ratio.pow(@power) * if goal is :planned { @power + 1.0 } else { 1.0 })
 }
 
+// The knee is at three quarters of the capacity, so that loads fall on both sides of it.
+fn Road.queue_cost(self, goal: Goal, load: F64) -> F64 {
+  ratio = load / @capacity
+  wait = match goal {
+    :selfish => if ratio <= 0.75 { 1.0 / (1.0 - ratio) } else { 16.0 * ratio - 8.0 }
+    :planned => if ratio <= 0.75 { (1.0 - ratio).powi(-2) } else { 32.0 * ratio - 8.0 }
+  }
+
+  @base + wait / @capacity
+}
+
+// The delay is `base + load^2 / capacity`. With a base of 0, no built-in curve is like it.
+fn Road.custom_cost(self, goal: Goal, load: F64) -> F64 {
+  @base + load.powi(2) / @capacity * if goal is :planned { 3.0 } else { 1.0 }
+}
+
+fn parabola(load: F64, base: F64, capacity: F64) -> F64 { base + load * load / capacity }
+fn parabola_slope(load: F64, capacity: F64) -> F64 { 2.0 * load / capacity }
+
 fn Road.link(self) -> Link {
-  curve = if @base == 0.0 {
-    Curve.linear(0.0, 1.0 / @capacity)
-  } else {
-    Curve.bpr(@base, @capacity, 1.0, @power)
+  curve = match @kind {
+    :street if @base == 0.0 => Curve.linear(0.0, 1.0 / @capacity)
+    :street => Curve.bpr(@base, @capacity, 1.0, @power)
+    :queue => Curve.queue(@base, @capacity, knee: 0.75)
+    :custom => Curve.custom(parabola(_, @base, @capacity), parabola_slope(_, @capacity))
   }
 
   Link { from: @from, to: @to, curve }
@@ -52,6 +91,13 @@ fn World.new(seed: Int) -> World {
   }
 
   World { roads, demands }
+}
+
+// The same world, with every kind of curve.
+fn World.mixed(seed: Int) -> World {
+  var world = World(seed), rng = random.stream(seed, 1)
+  for edit road in world.roads { road.kind = Kind.all[rng.below(Kind.all.size)] }
+  world
 }
 
 fn World.network(self) -> Network {
@@ -114,7 +160,7 @@ fn World.judge(self, found: Assignment, goal: Goal, options: Options) {
 }
 
 test "an answer obeys the rules however early the work stops" (seed: Int) {
-  world = World(seed)
+  world = each(World(seed), World.mixed(seed))
   for goal in Goal.all {
     for max_rounds in 0..3 {
       options = Options { max_rounds }
@@ -125,7 +171,8 @@ test "an answer obeys the rules however early the work stops" (seed: Int) {
 
 test "a thousand small networks converge tightly" {
   options = Options { tolerance: 1e-11 }
-  world = World(each(0..1000))
+  seed = each(0..1000)
+  world = each(World(seed), World.mixed(seed))
   for goal in Goal.all {
     found = wardrop.assign(world.network(), world.demands, goal, options)
     expect found.is_converged
@@ -135,7 +182,7 @@ test "a thousand small networks converge tightly" {
 
 // This judges a plan by total delay alone, so it doesn't share the idea of a marginal cost.
 test "moving flow to another path never improves a plan" (seed: Int) {
-  world = World(seed)
+  world = each(World(seed), World.mixed(seed))
   plan = wardrop.assign(world.network(), world.demands, :planned, Options { tolerance: 1e-11 })
   for index, demand in world.demands {
     for route in plan.routes[index] {
@@ -156,7 +203,8 @@ test "moving flow to another path never improves a plan" (seed: Int) {
 }
 
 test "a plan is never worse than selfish routing" {
-  world = World(each(0..1000))
+  seed = each(0..1000)
+  world = each(World(seed), World.mixed(seed))
   found = wardrop.compare_with_plan(world.network(), world.demands)
   world.judge(found.selfish, :selfish, Options {})
   world.judge(found.planned, :planned, Options {})
