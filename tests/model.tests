@@ -2,7 +2,7 @@
 // and uses only the package's public calls.
 
 import random
-import wardrop { Assignment, Curve, Demand, Goal, Link, Network, Options }
+import wardrop { Assignment, Curve, Demand, Effect, Goal, Link, Network, Options }
 
 const node_count = 6
 
@@ -103,6 +103,12 @@ fn World.mixed(seed: Int) -> World {
 fn World.network(self) -> Network {
   closed = List.filled_by(@roads.size, index => index).filter(index => not @roads[index].is_open)
   Network(node_count, @roads.map(road => road.link())).without(closed)
+}
+
+fn World.without(self, closed: [Int]) -> World {
+  var reduced = copy self
+  for road in closed { reduced.roads[road].is_open = false }
+  reduced
 }
 
 fn World.paths(self, from: Int, to: Int, visited: [Int] = []) -> List<List<u32>> {
@@ -209,6 +215,53 @@ test "a plan is never worse than selfish routing" {
   world.judge(found.selfish, :selfish, Options {})
   world.judge(found.planned, :planned, Options {})
   expect found.price_of_anarchy is some(price) and price >= 1.0
+  expect found.price_of_anarchy is some(ratio)
+    and is_close(ratio * found.planned.total_delay, found.selfish.total_delay)
+}
+
+fn World.judge_closure(self, closed: [Int], goal: Goal, options: Options) -> Effect {
+  reduced = @without(closed)
+  found = wardrop.compare_with_closure(@network(), @demands, closed, goal, options)
+  @judge(found.before, goal, options)
+  reduced.judge(found.after, goal, options)
+
+  var stranded = List<Int>()
+  for index, demand in @demands {
+    had_path = not @paths(demand.from, demand.to).is_empty()
+    has_path = not reduced.paths(demand.from, demand.to).is_empty()
+    if demand.amount > 0.0 and had_path and not has_path { stranded.push(index) }
+  }
+
+  if not stranded.is_empty() {
+    expect found.effect == :strands(stranded)
+  } else if found.before.is_converged and found.after.is_converged {
+    change = found.after.total_delay - found.before.total_delay
+    expect found.effect == :changes_delay(change)
+
+    // A planner could have left those links empty, so closing them is never a gain.
+    expect goal is :selfish or change >= -5.0 * options.tolerance * found.before.total_delay
+  } else {
+    expect found.effect == :not_converged
+  }
+
+  found.effect
+}
+
+test "a closure has the effect that the model expects" {
+  goal = each(Goal.all)
+  var effects = List<Effect>()
+  for seed in 0..500 {
+    world = World.mixed(seed)
+    var rng = random.stream(seed, 2)
+    closed = List.filled_by(min(rng.below(4), world.roads.size), _ => rng.below(world.roads.size))
+    for max_rounds in [0, 1000] {
+      effects.push(world.judge_closure(closed, goal, Options { max_rounds }))
+    }
+  }
+
+  expect effects.any(effect => effect is :strands(stranded) and stranded.size > 2)
+  expect effects.any(effect => effect is :changes_delay(change) and change > 1.0)
+  expect effects.has(:not_converged)
 }
 
 // These are the only seeds under 100,000 that don't reach a gap of 1e-11 in the default rounds. In
