@@ -4,8 +4,6 @@
 import random
 import wardrop { Assignment, Curve, Demand, Effect, Goal, Link, Network, Options }
 
-const node_count = 6
-
 type Kind = street | queue | custom
 
 data Road {
@@ -18,7 +16,7 @@ data Road {
   is_open: Bool,
 }
 
-data World { roads: List<Road>, demands: List<Demand> }
+data World { node_count: Int, roads: List<Road>, demands: List<Demand> }
 
 fn Road.cost(self, goal: Goal, load: F64) -> F64 {
   match @kind {
@@ -70,6 +68,7 @@ fn Road.link(self) -> Link {
 
 // Small whole numbers make ties common.
 fn World.new(seed: Int) -> World {
+  node_count = 6
   var rng = random.new(seed), roads = List<Road>(), demands = List<Demand>()
   for _ in 0..rng.below(20) {
     roads.push(Road {
@@ -90,7 +89,7 @@ fn World.new(seed: Int) -> World {
     })
   }
 
-  World { roads, demands }
+  World { node_count, roads, demands }
 }
 
 // The same world, with every kind of curve.
@@ -100,9 +99,36 @@ fn World.mixed(seed: Int) -> World {
   world
 }
 
+// A two-way ring with a few chords, which has many origins but few enough paths to list. Each node
+// sends two demands, and they're listed in no order.
+fn World.ring(node_count: Int, seed: Int) -> World {
+  var rng = random.new(seed), ends = List<(Int, Int)>(), demands = List<Demand>()
+  for node in 0..node_count {
+    next = (node + 1) % node_count
+    ends.extend([(node, next), (next, node)])
+    for _ in 0..2 {
+      demands.push(Demand { from: node, to: rng.below(node_count), amount: 0.1 + rng.float() })
+    }
+  }
+
+  for _ in 0..4 { ends.push((rng.below(node_count), rng.below(node_count))) }
+  rng.shuffle(edit demands)
+  roads = ends.map(((from, to)) => Road {
+    from,
+    to,
+    kind: Kind.all[rng.below(Kind.all.size)],
+    base: F64(rng.below(4)),
+    capacity: F64(5 + rng.below(10)),
+    power: [0.5, 1.0, 4.0][rng.below(3)],
+    is_open: true,
+  })
+
+  World { node_count, roads, demands }
+}
+
 fn World.network(self) -> Network {
   closed = List.filled_by(@roads.size, index => index).filter(index => not @roads[index].is_open)
-  Network(node_count, @roads.map(road => road.link())).without(closed)
+  Network(@node_count, @roads.map(road => road.link())).without(closed)
 }
 
 fn World.without(self, closed: [Int]) -> World {
@@ -262,6 +288,14 @@ test "a closure has the effect that the model expects" {
   expect effects.any(effect => effect is :strands(stranded) and stranded.size > 2)
   expect effects.any(effect => effect is :changes_delay(change) and change > 1.0)
   expect effects.has(:not_converged)
+}
+
+// The solver searches 16 origins at a time.
+test "every origin is served, in full batches and in a last short one" {
+  world = World.ring(each(15, 16, 17, 32, 33, 40), each(0..3))
+  goal = each(Goal.all)
+  _ = world.judge_closure([0], goal, Options { max_rounds: 1 })
+  expect world.judge_closure([0], goal, Options { tolerance: 1e-9 }) is :changes_delay(_)
 }
 
 // These are the only seeds under 100,000 that don't reach a gap of 1e-11 in the default rounds. In
