@@ -1,0 +1,49 @@
+// Solves one problem on all of the machine's cores, and then on fewer and fewer. Every number of
+// the answer has to stay the same. This is a script so that the threads are real ones.
+
+import cores
+import io
+import random
+import wardrop { Curve, Demand, Link, Network, Options }
+
+const node_count = 600
+
+// A ring, so that every demand has a path, and many links across it.
+fn tangle(edit rng: random.Rng) -> Network {
+  var links = List<Link>()
+  for from in 0..node_count {
+    for to in [(from + 1) % node_count, rng.below(node_count), rng.below(node_count)] {
+      links.push(Link { from, to, curve: Curve.bpr(1.0 + rng.float(), 5.0) })
+    }
+  }
+
+  Network(node_count, links)
+}
+
+fn main() -> u8 {
+  if cores.count() == 1 {
+    skip_file = Env.get("SKIP_FILE") else return 1
+    io.save("{skip_file}", "this machine has only one core")
+    return 0
+  }
+
+  var rng = random.new(1)
+  network = tangle(edit rng)
+  demands = List.filled_by(3000, _ => Demand {
+    from: rng.below(node_count),
+    to: rng.below(node_count),
+    amount: rng.float(),
+  })
+
+  options = Options { max_rounds: 4 }
+  expected = wardrop.compare_with_plan(network, demands, options)
+  for count in [3, 2, 1] {
+    cores.at_most(count)
+    if wardrop.compare_with_plan(network, demands, options) != expected {
+      Log.line("the answer is different on {cores.count()} cores")
+      return 1
+    }
+  }
+
+  0
+}
