@@ -57,6 +57,14 @@ test "a custom curve works under both goals" {
   expect are_near(assign(network, [demand(0, 1, 5.0)], :planned, exact).loads, [best, 5.0 - best])
 }
 
+test "a free link takes all the flow from one whose delay only fades to nothing" {
+  power = each(2.0, 4.0)
+  network =
+    side_by_side([Curve.custom(power_of(_, power), slope_of(_, power)), Curve.constant(0.0)])
+  found = assign(network, [demand(0, 1, 1.0)], each(Goal.all))
+  expect found.is_converged and found.loads == [0.0, 1.0]
+}
+
 test "only demands with no path are unserved, whatever their amounts" {
   demands = [demand(1, 0, 5.0), demand(0, 1, 0.0), demand(1, 1, 2.0), demand(1, 0, 0.0)]
   found = assign(pigou(), demands)

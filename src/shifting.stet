@@ -105,8 +105,13 @@ fn Traffic.find_difference(edit self, from: [u32], to: [u32]) {
 // Chooses how much to move, and leaves the costs as they'll be once it has moved. Newton's step
 // nearly always does. Where the slopes mislead, a search takes over.
 fn Traffic.find_step(edit self, advantage: F64, available: F64) -> F64 {
-  slope = path_cost(@leaving, @slopes) + path_cost(@joining, @slopes)
-  guess = if slope.is_finite() and slope > 0.0 {
+  joining_slope = path_cost(@joining, @slopes)
+  slope = path_cost(@leaving, @slopes) + joining_slope
+
+  // Free links should get everything. Newton's method would only take a share off a curve like
+  // load^2 each time, and the gap would stay at 1 until the costs underflowed.
+  is_free = joining_slope == 0.0 and path_cost(@joining, @costs) == 0.0
+  guess = if slope.is_finite() and slope > 0.0 and not is_free {
     min(advantage / slope, available)
   } else {
     available

@@ -4,7 +4,9 @@
 import random
 import wardrop { Assignment, Curve, Demand, Effect, Goal, Link, Network, Options }
 
-type Kind = street | queue | custom
+type Kind = street | queue | custom | free
+
+const slowing_kinds = [Kind.street, :queue, :custom]
 
 data Road {
   from: Int,
@@ -23,6 +25,7 @@ fn Road.cost(self, goal: Goal, load: F64) -> F64 {
     :street => @street_cost(goal, load)
     :queue => @queue_cost(goal, load)
     :custom => @custom_cost(goal, load)
+    :free => 0.0
   }
 }
 
@@ -61,6 +64,7 @@ fn Road.link(self) -> Link {
     :street => Curve.bpr(@base, @capacity, 1.0, @power)
     :queue => Curve.queue(@base, @capacity, knee: 0.75)
     :custom => Curve.custom(parabola(_, @base, @capacity), parabola_slope(_, @capacity))
+    :free => Curve.constant(0.0)
   }
 
   Link { from: @from, to: @to, curve }
@@ -95,7 +99,7 @@ fn World.new(seed: Int) -> World {
 // The same world, with every kind of curve.
 fn World.mixed(seed: Int) -> World {
   var world = World(seed), rng = random.stream(seed, 1)
-  for edit road in world.roads { road.kind = Kind.all[rng.below(Kind.all.size)] }
+  for edit road in world.roads { road.kind = slowing_kinds[rng.below(slowing_kinds.size)] }
   world
 }
 
@@ -116,7 +120,7 @@ fn World.ring(node_count: Int, seed: Int) -> World {
   roads = ends.map(((from, to)) => Road {
     from,
     to,
-    kind: Kind.all[rng.below(Kind.all.size)],
+    kind: slowing_kinds[rng.below(slowing_kinds.size)],
     base: F64(rng.below(4)),
     capacity: F64(5 + rng.below(10)),
     power: [0.5, 1.0, 4.0][rng.below(3)],
@@ -209,6 +213,20 @@ test "a thousand small networks converge tightly" {
     found = wardrop.assign(world.network(), world.demands, goal, options)
     expect found.is_converged
     world.judge(found, goal, options)
+  }
+}
+
+test "networks that cost nothing when empty converge too" {
+  var world = World.mixed(each(0..1000))
+  for edit road in world.roads {
+    road.base = 0.0
+    if road.kind is :queue { road.kind = :free }
+  }
+
+  for goal in Goal.all {
+    found = wardrop.assign(world.network(), world.demands, goal)
+    expect found.is_converged
+    world.judge(found, goal, Options {})
   }
 }
 
