@@ -5,7 +5,7 @@ import ./networks { Demand, Network }
 import ./problems { Problem }
 import ./reach { has_path }
 import ./routes { Route }
-import ./solver { Assignment, Options, solve }
+import ./solver { Assignment, Options, is_increasing, solve }
 
 pub data PlanComparison {
   selfish: Assignment,
@@ -23,6 +23,13 @@ pub spec fn PlanComparison.is_sound(
   @selfish.is_sound(network, demands, options)
     and @planned.is_sound(network, demands, options)
     and (@price_of_anarchy is not none) == (@selfish.is_converged and @planned.is_converged)
+    and if @price_of_anarchy is some(price) {
+      if @selfish.total_delay == @planned.total_delay {
+        price == 1.0
+      } else {
+        identical(price, @selfish.total_delay / @planned.total_delay)
+      }
+    }
 }
 
 pub fn with_plan(network: Network, demands: [Demand], options: Options) -> PlanComparison
@@ -65,7 +72,15 @@ pub spec fn ClosureComparison.is_sound(
 ) -> Bool {
   @before.is_sound(network, demands, options)
     and @after.is_sound(reduced, demands, options)
-    and (@effect is not :changes_delay(_) or (@before.is_converged and @after.is_converged))
+    and match @effect {
+      :strands(stranded) => not stranded.is_empty()
+        and is_increasing(stranded)
+        and every index in stranded { 0 <= index < demands.size }
+      :changes_delay(change) => @before.is_converged
+        and @after.is_converged
+        and identical(change, @after.total_delay - @before.total_delay)
+      :not_converged => not (@before.is_converged and @after.is_converged)
+    }
     and every index, demand in demands {
       (@effect is :strands(stranded) and stranded.has(index))
         == (demand.amount > 0.0

@@ -14,10 +14,20 @@ data Queue { latency: F64, capacity: F64, knee: F64 }
 data Custom { delay: fn(F64) -> F64, slope: fn(F64) -> F64 }
 
 // A delay that's the same at any load.
-pub fn Curve.constant(delay: F64) -> Curve { Curve.linear(delay, 0.0) }
+pub fn Curve.constant(delay: F64) -> Curve {
+  claim every load: F64 {
+    if result.is_valid() and is_amount(load) { result.delay(load) == delay }
+  }
+
+  Curve.linear(delay, 0.0)
+}
 
 // `free_delay + slope * load`.
 pub fn Curve.linear(free_delay: F64, slope: F64) -> Curve {
+  claim every load: F64 {
+    if result.is_valid() and is_amount(load) { result.delay(load) == free_delay + slope * load }
+  }
+
   Curve { shape: :linear(Linear { free_delay, slope }) }
 }
 
@@ -37,6 +47,8 @@ pub fn Curve.queue(latency: F64, capacity: F64, knee: F64 = 0.99) -> Curve {
 // delay must be continuous, never fall, and be finite up to the total of the demands. For a plan to
 // be the best one, `load * delay(load)` must be convex too.
 pub fn Curve.custom(take delay: fn(F64) -> F64, take slope: fn(F64) -> F64) -> Curve {
+  claim every load: F64 { identical(result.delay(load), delay(load)) }
+
   Curve { shape: :custom(Custom { delay, slope }) }
 }
 

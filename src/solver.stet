@@ -59,7 +59,13 @@ pub spec fn Assignment.is_sound(
     and @routes.size == demands.size
     and @loads.size == network.links.size
     and (every link, load in @loads { identical(load, load_on(link, @routes)) })
+    and @delays.size == @loads.size
+    and (every link, load in @loads {
+      identical(@delays[link], network.links[link].curve.delay(load))
+    })
+    and identical(@total_delay, sum_of_products(@loads, @delays))
     and (every index in @unserved { 0 <= index < demands.size })
+    and is_increasing(@unserved)
     and every index, demand in demands {
       if reach.has_path(network, demand.from, demand.to) {
         not @unserved.has(index) and carries(network, @routes[index], demand)
@@ -67,6 +73,20 @@ pub spec fn Assignment.is_sound(
         @unserved.has(index) and @routes[index].is_empty()
       }
     }
+}
+
+// Whether the indexes are in order, with no repeats.
+pub spec fn is_increasing(indexes: [Int]) -> Bool {
+  every later in 0..indexes.size {
+    every earlier in 0..later { indexes[earlier] < indexes[later] }
+  }
+}
+
+spec fn sum_of_products(loads: [F64], delays: [F64]) -> F64 {
+  require loads.size <= delays.size
+
+  load = loads.last() else return 0.0
+  sum_of_products(loads[..loads.size - 1], delays) + load * delays[loads.size - 1]
 }
 
 // `start` has the routes to begin from, for each demand. If any demand has none, it begins on its
@@ -111,7 +131,7 @@ pub fn solve(
     if is_converged or rounds == options.max_rounds {
       check_routes(network, demands, is_served, routes)
       delays = List.filled_by(loads.size, link => network.links[link].curve.delay(loads[link]))
-      total_delay = math.dot(loads, delays)
+      total_delay = total_delay_of(loads, delays)
       if not total_delay.is_finite() { fail :out_of_range }
       unserved = unserved_among(is_served)
       return Assignment { is_converged, gap, rounds, total_delay, loads, delays, routes, unserved }
@@ -187,7 +207,17 @@ fn check_routes(network: Network, demands: [Demand], is_served: [Bool], routes: 
   }
 }
 
+fn total_delay_of(loads: [F64], delays: [F64]) -> F64 {
+  require loads.size == delays.size
+  claim identical(result, sum_of_products(loads, delays))
+
+  var total = 0.0
+  for link, load in loads { total += load * delays[link] }
+  total
+}
+
 fn unserved_among(is_served: [Bool]) -> List<Int> {
+  claim is_increasing(result)
   claim every index in result { 0 <= index < is_served.size }
   claim every index, served in is_served { result.has(index) == not served }
 
