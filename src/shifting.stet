@@ -13,7 +13,7 @@ const allowed_overshoot = 0.25
 
 // The state of every link under one goal.
 internal type Traffic {
-  links: [Link],
+  pub readonly links: [Link],
   goal: Goal,
   loads: List<F64>,
   costs: List<F64>,
@@ -24,6 +24,8 @@ internal type Traffic {
   // Scratch space for comparing two paths. It's all false between shifts.
   is_marked: List<Bool>,
 }
+  claim @costs.size == @links.size
+  claim every method { identical(@links, old @links) }
 
 internal fn Traffic.new(links: [Link], goal: Goal, take loads: List<F64>) -> Traffic fails Problem {
   var costs = List<F64>(), slopes = List<F64>()
@@ -43,6 +45,10 @@ internal fn Traffic.new(links: [Link], goal: Goal, take loads: List<F64>) -> Tra
 // Each link's cost, for a search. A shift can take a custom curve to a load where it's negative,
 // and a search would then never end.
 internal fn Traffic.checked_costs(self) -> [F64] fails Problem {
+  claim if succeeds {
+    result.size == @links.size and every cost in result { is_amount(cost) }
+  }
+
   if @costs.find_where(cost => not is_amount(cost)) is some(link) { fail :bad_delay(link) }
   @costs
 }

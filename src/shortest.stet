@@ -1,10 +1,19 @@
 // Dijkstra's search. The graph library's takes only whole costs, and rounding to those would put a
 // floor under the gap.
 
-import ./networks { Exit }
+part proofs/shortest
+
+import ./networks { Exit, Network }
+import ./reach { Path }
 
 // The cheapest paths from one origin.
-internal type Tree { origin: Int, costs: List<F64>, arrivals: List<Arrival> }
+internal type Tree {
+  origin: Int,
+  costs: List<F64>,
+  arrivals: List<Arrival>,
+  paths: ProofOnly<List<Path>>,
+}
+  claim spells_out(@arrivals, @paths, @costs, @origin)
 
 // The last step of the cheapest path to a node.
 data Arrival { link: u32, from: u32 }
@@ -12,43 +21,192 @@ data Candidate { cost: F64, node: u32 }
 
 fn is_cheaper(a: Candidate, b: Candidate) -> Bool { a.cost < b.cost }
 
-// Searches until it has reached every target, so the tree can only be asked about those. No link's
-// cost may be negative.
-internal fn Tree.new(exits: [List<Exit>], link_costs: [F64], origin: Int, targets: [Int]) -> Tree {
-  var costs = List.filled(exits.size, F64.infinity())
-  var arrivals = List.filled(exits.size, Arrival { link: 0, from: 0 })
-  var is_target = List.filled(exits.size, false), targets_left = 0
-  for target in targets {
-    if not replace(edit is_target[target], true) { targets_left += 1 }
+// The sum of the links' costs, added from the start of the path.
+pub spec fn cost_of(path: [u32], link_costs: [F64]) -> F64 {
+  last = path.last() else return 0.0
+  cost_of(path[..path.size - 1], link_costs) + (link_costs.get(last) else 0.0)
+}
+
+pub spec fn no_path_is_under(
+  network: Network,
+  link_costs: [F64],
+  from: Int,
+  to: Int,
+  cost: F64,
+) -> Bool {
+  every path: Path {
+    if network.is_path(path.links, from, to) { cost <= cost_of(path.links, link_costs) }
+  }
+}
+
+// Searches until it has reached every target, so the tree can only be asked about those.
+internal fn Tree.new(
+  network: Network,
+  exits: [List<Exit>],
+  link_costs: [F64],
+  origin: Int,
+  targets: [Int],
+) -> Tree {
+  proved require network.has_exits(exits) and network.has_node(origin)
+  proved require every target in targets { network.has_node(target) }
+  proved require link_costs.size == network.links.size and every cost in link_costs { cost >= 0.0 }
+  claim terminates
+  claim result.node_count() == network.node_count
+  claim every target in targets {
+    no_path_is_under(network, link_costs, origin, target, result.cost_to(target))
+  }
+
+  claim every target in targets {
+    result.cost_to(target) == F64.infinity()
+      or (network.is_path(result.path(target), origin, target)
+        and identical(result.cost_to(target), cost_of(result.path(target), link_costs)))
+  }
+
+  var costs = List.filled(network.node_count, F64.infinity())
+  var arrivals = List.filled(network.node_count, Arrival { link: 0, from: 0 })
+  var is_settled = List.filled(network.node_count, false)
+  var is_awaited = List.filled(network.node_count, false), targets_left = 0
+  for done, target in targets {
+    invariant targets_left == is_awaited.count(awaited => awaited)
+    invariant every earlier in targets[..done] { is_awaited[earlier] }
+
+    if not replace(edit is_awaited[target], true) { targets_left += 1 }
   }
 
   var frontier = Heap<Candidate>()
   costs[origin] = 0.0
-  frontier.push(Candidate { cost: 0.0, node: u32(origin) }, is_cheaper)
-  while targets_left > 0 and frontier.pop(is_cheaper) is some(nearest) {
-    if nearest.cost > costs[nearest.node] { continue }
-    if is_target[nearest.node] { targets_left -= 1 }
-    for exit in exits[nearest.node] {
-      cost = nearest.cost + link_costs[exit.link]
+  offer(edit frontier, Candidate { cost: 0.0, node: u32(origin) })
+  spec var paths = range_list(0, network.node_count).map(_ => Path { links: [] })
+
+  // The cost of the node that was settled last.
+  spec var horizon = 0.0
+  while targets_left > 0 and take_nearest(edit frontier) is some(nearest) {
+    invariant spells_out(arrivals, paths, costs, origin)
+    invariant are_priced(network, link_costs, origin, paths, costs)
+    invariant every node, cost in costs {
+      cost == F64.infinity() or node == origin or is_settled[arrivals[node].from]
+    }
+
+    invariant horizon >= 0.0 and costs[origin] == 0.0
+    invariant is_split_at(horizon, costs, is_settled)
+    invariant is_frontier(frontier.items(), costs, is_settled)
+    invariant every node, settled in is_settled {
+      if settled {
+        every exit in exits[node] { costs[exit.to] <= costs[node] + link_costs[exit.link] }
+      }
+    }
+
+    invariant targets_left == is_awaited.count(awaited => awaited)
+    invariant every target in targets { is_awaited[target] or is_settled[target] }
+    decreases (is_settled.count(settled => not settled), frontier.size)
+
+    if replace(edit is_settled[nearest.node], true) { continue }
+    if replace(edit is_awaited[nearest.node], false) { targets_left -= 1 }
+    so_far = costs[nearest.node]
+    prove so_far == nearest.cost
+    spec horizon = so_far
+    for done, exit in exits[nearest.node] {
+      invariant spells_out(arrivals, paths, costs, origin)
+      invariant are_priced(network, link_costs, origin, paths, costs)
+      invariant every node, cost in costs {
+        cost == F64.infinity() or node == origin or is_settled[arrivals[node].from]
+      }
+
+      invariant costs[origin] == 0.0 and identical(costs[nearest.node], so_far)
+      invariant is_split_at(horizon, costs, is_settled)
+      invariant is_frontier(frontier.items(), costs, is_settled)
+      invariant every node, settled in is_settled {
+        if settled and node != nearest.node {
+          every way in exits[node] { costs[way.to] <= costs[node] + link_costs[way.link] }
+        }
+      }
+
+      invariant every way in exits[nearest.node][..done] {
+        costs[way.to] <= so_far + link_costs[way.link]
+      }
+
+      cost = so_far + link_costs[exit.link]
+      prove cost >= so_far
       if cost < costs[exit.to] {
+        prove not is_settled[exit.to]
         costs[exit.to] = cost
         arrivals[exit.to] = Arrival { link: exit.link, from: nearest.node }
-        frontier.push(Candidate { cost, node: exit.to }, is_cheaper)
+        spec paths =
+          paths.with_item_at(exit.to, Path { links: paths[nearest.node].links + [exit.link] })
+        offer(edit frontier, Candidate { cost, node: exit.to })
       }
     }
   }
 
-  Tree { origin, costs, arrivals }
+  spec limit = if targets_left > 0 { F64.infinity() } else { horizon }
+  prove is_split_at(limit, costs, is_settled)
+  prove every target in targets {
+    no_path_is_under(network, link_costs, origin, target, costs[target])
+  } by {
+    prove costs[target] <= limit
+    prove every path: Path {
+      if network.is_path(path.links, origin, target) {
+        costs[target] <= cost_of(path.links, link_costs)
+      }
+    } by {
+      no_path_beats_settled(
+        network, link_costs, costs, is_settled, limit, path.links, origin, target,
+      )
+    }
+  }
+
+  Tree { origin, costs, arrivals, paths: proof_only(paths) }
+}
+
+fn offer(edit frontier: Heap<Candidate>, candidate: Candidate) {
+  proved require is_queue(frontier.items()) and candidate.cost >= 0.0
+  claim is_queue(frontier.items())
+  claim every item in frontier.items() { item == candidate or (old frontier).items().has(item) }
+  claim every item in (old frontier).items() { frontier.items().has(item) }
+  claim frontier.items().has(candidate)
+
+  frontier.push(candidate, is_cheaper)
+}
+
+fn take_nearest(edit frontier: Heap<Candidate>) -> Candidate? {
+  proved require is_queue(frontier.items())
+  claim is_queue(frontier.items())
+  claim if result is some(nearest) {
+    frontier.size == old frontier.size - 1
+      and (old frontier).items().has(nearest)
+      and (every item in frontier.items() { (old frontier).items().has(item) })
+      and every item in (old frontier).items() {
+        nearest.cost <= item.cost and (item == nearest or frontier.items().has(item))
+      }
+  } else {
+    frontier.size == 0 and old frontier.size == 0
+  }
+
+  frontier.pop(is_cheaper)
+}
+
+internal spec fn Tree.node_count(self) -> Int { @costs.size }
+
+internal spec fn Tree.path(self, target: Int) -> [u32] {
+  require 0 <= target < @node_count()
+
+  @paths[target].links
 }
 
 // This is infinite if there's no path, or if its cost overflows.
 internal fn Tree.cost_to(self, target: Int) -> F64 { @costs[target] }
 
 internal fn Tree.path_to(self, target: Int) -> List<u32> {
-  require @cost_to(target).is_finite()
+  proved require 0 <= target < @node_count() and @cost_to(target) != F64.infinity()
+  claim terminates
+  claim result == @path(target)
 
   var path = List<u32>(), node = target
   while node != @origin {
+    invariant 0 <= node < @costs.size and @costs[node] != F64.infinity()
+    invariant @path(node) + path.reversed() == @path(target)
+    decreases @paths[node].links.size
+
     path.push(@arrivals[node].link)
     node = @arrivals[node].from
   }
@@ -61,6 +219,8 @@ internal fn Tree.path_to(self, target: Int) -> List<u32> {
 // This adds in the same order as the search, so even after rounding no path costs less than the
 // tree's.
 internal fn path_cost(path: [u32], link_costs: [F64]) -> F64 {
+  claim identical(result, cost_of(path, link_costs))
+
   var total = 0.0
   for link in path { total += link_costs[link] }
   total

@@ -1,5 +1,5 @@
 import ./curves { Curve }
-import ./networks { Link, Network }
+import ./networks { Link }
 
 type Node = Int where 0 <= it < 6
 
@@ -17,7 +17,8 @@ test "the search agrees with relaxing every link over and over" (
     }
   }
 
-  tree = Tree(Network(6, links).exits(), link_costs, 0, targets.map(node => Int(node)))
+  network = Network(6, links)
+  tree = Tree(network, network.exits(), link_costs, 0, targets.map(node => Int(node)))
   for target in targets {
     expect tree.cost_to(target) == least[target]
     if not least[target].is_finite() { continue }

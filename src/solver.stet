@@ -149,6 +149,8 @@ pub fn solve(
 // rounds.
 fn explore(surveyor: Surveyor, edit traffic: Traffic, edit routes: [List<Route>], demands: [Demand])
     fails Problem {
+  proved require traffic.links.size == surveyor.network.links.size
+
   for batch in surveyor.origins.chunks(batch_size) {
     survey = surveyor.survey(batch, routes, traffic.checked_costs())
     add_routes(edit routes, demands, survey.shortcuts)

@@ -10,13 +10,22 @@ import ./shortest { Tree, path_cost }
 
 // What stays the same from one survey to the next.
 internal type Surveyor {
+  pub readonly network: read Network,
   exits: List<List<Exit>>,
-  demands: [Demand],
+  pub readonly demands: [Demand],
   pub readonly origins: List<Origin>,
 }
+  claim @network.has_exits(@exits)
+  claim every demand in @demands { @network.has_node(demand.to) }
+  claim every origin in @origins { origin.fits(@network, @demands) }
 
 // A node, and the demands from it that have flow to send and a path to send it on.
 internal data Origin { node: Int, demands: List<Int> }
+
+internal spec fn Origin.fits(self, network: Network, demands: [Demand]) -> Bool {
+  network.has_node(@node)
+    and every index in @demands { 0 <= index < demands.size and demands[index].from == @node }
+}
 
 // A path that's cheaper than every route that its demand has.
 internal data Shortcut { demand: Int, links: List<u32> }
@@ -31,13 +40,19 @@ internal data Survey {
 }
 
 internal fn Surveyor.new(network: Network, demands: [Demand], is_served: [Bool]) -> Surveyor {
+  proved require every demand in demands {
+    network.has_node(demand.from) and network.has_node(demand.to)
+  }
+
+  claim identical(result.network, network) and identical(result.demands, demands)
+
   var origins = List<Origin>()
   for node, group in reach.by_origin(network.node_count, demands) {
     sending = group.filter(demand => is_served[demand] and demands[demand].amount > 0.0)
     if not sending.is_empty() { origins.push(Origin { node, demands: sending }) }
   }
 
-  Surveyor { exits: network.exits(), demands, origins }
+  Surveyor { network, exits: network.exits(), demands, origins }
 }
 
 // The origins are searched side by side, but added up in order, so the answer is the same on any
@@ -48,6 +63,9 @@ internal fn Surveyor.survey(
   routes: [List<Route>],
   link_costs: [F64],
 ) -> Survey fails Problem {
+  proved require every origin in origins { origin.fits(@network, @demands) }
+  proved require link_costs.size == @network.links.size and every cost in link_costs { cost >= 0.0 }
+
   parts = parallel.map(origins, origin => @survey_from(origin, routes, link_costs))
   var whole = Survey {}
   for part in take parts {
@@ -62,7 +80,16 @@ internal fn Surveyor.survey(
 
 fn Surveyor.survey_from(self, origin: Origin, routes: [List<Route>], link_costs: [F64]) -> Survey
     fails Problem {
-  tree = Tree(@exits, link_costs, origin.node, origin.demands.map(demand => @demands[demand].to))
+  proved require origin.fits(@network, @demands)
+  proved require link_costs.size == @network.links.size and every cost in link_costs { cost >= 0.0 }
+
+  tree = Tree(
+    @network,
+    @exits,
+    link_costs,
+    origin.node,
+    origin.demands.map(demand => @demands[demand].to),
+  )
   var survey = Survey {}
   for demand in origin.demands {
     target = @demands[demand].to
