@@ -1,6 +1,7 @@
 // The routes that carry a demand, the loads that they put on links, and the rules that they obey.
 
 import ./networks { Demand, Network }
+import ./reach { has_path }
 
 // The links that some of a demand's flow crosses, in order. There are none if the demand ends where
 // it starts.
@@ -44,52 +45,92 @@ spec fn plus_crossings(load: F64, link: Int, path: [u32], flow: F64) -> F64 {
 }
 
 // Drops the routes that carry nothing, and gives the busiest one whatever the others leave of the
-// amount, so that rounding errors can't build up from one round to the next.
+// amount, so that rounding errors can't build up from one round to the next. It goes last.
 internal fn settle(edit routes: List<Route>, amount: F64) {
+  proved require amount >= 0.0 and amount.is_finite()
+  claim if (old routes).is_empty() { routes.is_empty() } else { add_up_to(routes, amount) }
+  claim every route in routes {
+    any earlier in old routes { earlier.links == route.links }
+  }
+
+  if amount == 0.0 { routes.clear() }
+  var busiest = routes.remove(routes.find_max_by(route => route.flow) else return)
   routes.retain(route => route.flow > 0.0)
-  busiest = routes.find_max_by(route => route.flow) else return
-  routes[busiest].flow = 0.0
-  routes[busiest].flow = amount - total_flow(routes)
+
+  // Rounding could only leave the busiest nothing if there were many millions of routes.
+  while total_flow(routes) >= amount {
+    decreases routes.size
+
+    _ = routes.pop()
+  }
+
+  others = total_flow(routes)
+  prove 0.0 <= others < amount
+  proof remainder_restores(others, amount)
+  busiest.flow = amount - others
+  routes.push(busiest)
 }
 
-pub fn total_flow(routes: [Route]) -> F64 {
+fn total_flow(routes: [Route]) -> F64 {
+  claim identical(result, flow_of(routes))
+
   var total = 0.0
   for route in routes { total += route.flow }
   total
 }
 
-// Whether the flows add up to the amount, to within one rounding for each route.
-pub fn adds_up(routes: [Route], amount: F64) -> Bool {
-  (total_flow(routes) - amount).abs() <= F64(routes.size) * F64.epsilon() * amount
+// The sum of the routes' flows, added in order.
+pub spec fn flow_of(routes: [Route]) -> F64 {
+  claim if every route in routes { route.flow > 0.0 } { result >= 0.0 }
+
+  last = routes.last() else return 0.0
+  flow_of(routes[..routes.size - 1]) + last.flow
+}
+
+// Every flow is positive, and the last is what the others leave of the amount. The prover can only
+// bound a rounding error for numbers of moderate size, so that part has a range.
+pub spec fn add_up_to(routes: [Route], amount: F64) -> Bool {
+  last = routes.last() else return amount == 0.0
+  (every route in routes { route.flow > 0.0 })
+    and identical(last.flow, amount - flow_of(routes[..routes.size - 1]))
+    and if 1e-50 <= amount <= 1e50 { is_within_rounding(flow_of(routes), amount) }
+}
+
+spec fn is_within_rounding(total: F64, amount: F64) -> Bool {
+  opaque
+
+  (total - amount).abs() <= 2.0 * F64.epsilon() * amount
+}
+
+proof fn remainder_restores(part: F64, whole: F64) {
+  require 0.0 <= part < whole
+  claim if 1e-50 <= whole <= 1e50 { is_within_rounding(part + (whole - part), whole) }
 }
 
 // Whether the routes carry all of a demand, each along a real path.
 pub spec fn carries(network: Network, routes: [Route], demand: Demand) -> Bool {
-  adds_up(routes, demand.amount) and every route in routes {
-    route.flow > 0.0 and network.is_path(route.links, demand.from, demand.to)
+  add_up_to(routes, demand.amount)
+    and every route in routes { serves(network, route.links, demand) }
+}
+
+// Whether this is a path for the demand, which goes nowhere if it ends where it starts.
+pub spec fn serves(network: Network, path: [u32], demand: Demand) -> Bool {
+  network.is_path(path, demand.from, demand.to) and path.is_empty() == (demand.from == demand.to)
+}
+
+// Whether the demand has flow to send, and a path to send it on.
+pub spec fn sends(network: Network, demand: Demand) -> Bool {
+  demand.amount > 0.0 and has_path(network, demand.from, demand.to)
+}
+
+// What's true of the routes throughout the work, whatever their flows.
+pub spec fn are_routes(network: Network, demands: [Demand], routes: [List<Route>]) -> Bool {
+  routes.size == demands.size and every index, demand in demands {
+    (routes[index].is_empty() or sends(network, demand))
+      and every route in routes[index] { serves(network, route.links, demand) }
   }
 }
 
-internal fn is_carried(network: Network, routes: [Route], demand: Demand) -> Bool {
-  claim result == carries(network, routes, demand)
-
-  adds_up(routes, demand.amount)
-    and routes.all(
-      route => route.flow > 0.0 and connects(network, route.links, demand.from, demand.to)
-    )
-}
-
-fn connects(network: Network, path: [u32], from: Int, to: Int) -> Bool {
-  claim result == network.is_path(path, from, to)
-
-  var node = to
-  for link in reverse path {
-    if link >= network.links.size or not network.is_open[link] or network.links[link].to != node {
-      return false
-    }
-
-    node = network.links[link].from
-  }
-
-  node == from
+internal spec fn have_same_paths(routes: [Route], others: [Route]) -> Bool {
+  routes.size == others.size and every index, route in routes { route.links == others[index].links }
 }

@@ -1,10 +1,12 @@
-import ./curves { Curve }
-import ./networks { Link }
-
 fn route(take links: List<u32>, flow: F64) -> Route { Route { links, flow } }
 
 expect link_loads(4, [[route([0, 1], 1.0), route([2], 2.0)], [], [route([1], 4.0)]])
   == [1.0, 5.0, 2.0, 0.0]
+
+// To within one rounding for each route, and two at most.
+fn adds_up(routes: [Route], amount: F64) -> Bool {
+  (total_flow(routes) - amount).abs() <= F64(min(routes.size, 2)) * F64.epsilon() * amount
+}
 
 test "settling drops empty routes, and corrects the busiest" {
   var routes: List<Route> = [route([0], 1.0), route([1], 0.0), route([2], 3.001)]
@@ -19,16 +21,18 @@ test "settled flows add up" (shares: List<u32>) {
   expect adds_up(routes, amount) and routes.all(route => route.flow > 0.0)
 }
 
-test "the check refuses lost flow, negative flow and broken paths" {
-  curve = Curve.constant(1.0)
-  network = Network(3, [(0, 1), (1, 2), (0, 2)].map(((from, to)) => Link { from, to, curve }))
-  demand = Demand { from: 0, to: 2, amount: 3.0 }
-  expect is_carried(network, [route([0, 1], 1.0), route([2], 2.0)], demand)
-  expect not is_carried(network, [], demand)
-  expect not is_carried(network, [route([2], 3.0 + each(-1e-14, 1e-14, F64.nan()))], demand)
-  expect not is_carried(network, [route([0, 1], -1.0), route([2], 4.0)], demand)
-  expect not is_carried(network.without([2]), [route([2], 3.0)], demand)
+test "any flows are settled to an amount of any size" (shares: List<F64>, digits: u32) {
+  for exponent in [-1074, -1060, -1022, -1000, -500, 0, 500, 1000, 1022] {
+    amount = (1.0 + F64(digits) / 4.3e9).ldexp(exponent)
+    var routes = shares.map(share => route([], share * amount / 7.0))
+    routes.push(route([], amount / 3.0))
+    settle(edit routes, amount)
+    expect adds_up(routes, amount) and routes.all(route => route.flow > 0.0)
+  }
+}
 
-  broken: List<List<u32>> = [[], [0], [1], [1, 0], [0, 2], [3]]
-  expect not broken.any(links => is_carried(network, [route(links, 3.0)], demand))
+test "the busiest route keeps some flow, even if the others have drifted past the amount" {
+  var routes: List<Route> = [route([0], 3.0), route([1], 2.0), route([2], 2.0)]
+  settle(edit routes, 4.0)
+  expect routes == [route([1], 2.0), route([0], 2.0)]
 }

@@ -4,7 +4,7 @@
 import ./curves { Goal, is_amount }
 import ./networks { Link }
 import ./problems { Problem }
-import ./routes { Route }
+import ./routes { Route, have_same_paths }
 import ./shortest { path_cost }
 
 // A step may turn a route's advantage into a disadvantage of this share of it. Newton's method
@@ -56,6 +56,8 @@ internal fn Traffic.checked_costs(self) -> [F64] fails Problem {
 // Shifts flow to the cheapest of one demand's routes. It returns their excess before that, which is
 // what their flow paid above the cheapest one's cost. If that's `negligible`, nothing moves.
 internal fn Traffic.balance(edit self, edit routes: [Route], negligible: F64) -> F64 {
+  claim have_same_paths(routes, old routes)
+
   var cheapest = 0, least = F64.infinity(), flow = 0.0, excess = 0.0
   for index, route in routes {
     cost = path_cost(route.links, @costs)

@@ -51,7 +51,7 @@ internal fn Tree.new(
   proved require every target in targets { network.has_node(target) }
   proved require link_costs.size == network.links.size and every cost in link_costs { cost >= 0.0 }
   claim terminates
-  claim result.node_count() == network.node_count
+  claim result.node_count() == network.node_count and result.path(origin).is_empty()
   claim every target in targets {
     no_path_is_under(network, link_costs, origin, target, result.cost_to(target))
   }

@@ -5,9 +5,9 @@ import ./curves { Goal, is_amount }
 import ./networks { Demand, Network }
 import ./problems { Problem }
 import ./reach
-import ./routes { Route, carries, is_carried, link_loads, load_on, settle }
+import ./routes { Route, are_routes, carries, have_same_paths, link_loads, load_on, sends, settle }
 import ./shifting { Traffic }
-import ./surveys { Shortcut, Surveyor }
+import ./surveys { Origin, Surveyor }
 
 // A sweep over the known routes is much cheaper than a survey. So a round keeps sweeping until it
 // has cut the excess to this share of what its survey found, or has made this many sweeps.
@@ -98,7 +98,7 @@ pub fn solve(
   options: Options,
   take start: List<List<Route>>,
 ) -> Assignment fails Problem {
-  require start.size == demands.size
+  proved require are_routes(network, demands, start)
   claim if succeeds { result.is_sound(network, demands, options) }
   claim if succeeds { result.is_converged or result.rounds == options.max_rounds }
 
@@ -113,23 +113,19 @@ pub fn solve(
 
   var routes = start, rounds = 0
   first = Traffic(network.links, goal, link_loads(network.links.size, routes))
-  add_routes(
-    edit routes,
-    demands,
-    surveyor.survey(surveyor.origins, routes, first.checked_costs()).shortcuts,
-  )
+  add_routes(surveyor, surveyor.origins, edit routes, first)
   loop {
+    invariant are_all_routed(network, demands, routes)
     decreases options.max_rounds - rounds
 
     // Each round adds the loads up afresh, so the gap is measured on exactly what's returned.
-    for index, edit its_routes in routes { settle(edit its_routes, demands[index].amount) }
+    settle_all(network, demands, edit routes)
     loads = link_loads(network.links.size, routes)
     var traffic = Traffic(network.links, goal, loads)
     survey = surveyor.survey(surveyor.origins, routes, traffic.checked_costs())
     gap = survey.gap()
     is_converged = gap <= options.tolerance
     if is_converged or rounds == options.max_rounds {
-      check_routes(network, demands, is_served, routes)
       delays = List.filled_by(loads.size, link => network.links[link].curve.delay(loads[link]))
       total_delay = total_delay_of(loads, delays)
       if not total_delay.is_finite() { fail :out_of_range }
@@ -137,7 +133,7 @@ pub fn solve(
       return Assignment { is_converged, gap, rounds, total_delay, loads, delays, routes, unserved }
     }
 
-    explore(surveyor, edit traffic, edit routes, demands)
+    explore(surveyor, edit traffic, edit routes)
     sweep(edit traffic, edit routes, survey.excess * sweep_target)
     rounds += 1
   }
@@ -147,13 +143,13 @@ pub fn solve(
 // time, at the latest costs. With one search for all, everyone would be offered the same few
 // shortcuts, the first comers would fill them, and a large problem would take several times as many
 // rounds.
-fn explore(surveyor: Surveyor, edit traffic: Traffic, edit routes: [List<Route>], demands: [Demand])
-    fails Problem {
+fn explore(surveyor: Surveyor, edit traffic: Traffic, edit routes: [List<Route>]) fails Problem {
   proved require traffic.links.size == surveyor.network.links.size
+  proved require are_all_routed(surveyor.network, surveyor.demands, routes)
+  claim are_all_routed(surveyor.network, surveyor.demands, routes)
 
   for batch in surveyor.origins.chunks(batch_size) {
-    survey = surveyor.survey(batch, routes, traffic.checked_costs())
-    add_routes(edit routes, demands, survey.shortcuts)
+    add_routes(surveyor, batch, edit routes, traffic)
     for origin in batch {
       for demand in origin.demands {
         if routes[demand].size > 1 { _ = traffic.balance(edit routes[demand], 0.0) }
@@ -162,17 +158,36 @@ fn explore(surveyor: Surveyor, edit traffic: Traffic, edit routes: [List<Route>]
   }
 }
 
-// A demand's first route takes all of it, and later ones start empty.
-fn add_routes(edit routes: [List<Route>], demands: [Demand], take shortcuts: List<Shortcut>) {
-  for shortcut in take shortcuts {
+// Gives each demand from these origins its cheapest path. A demand's first route takes all of it,
+// and later ones start empty.
+fn add_routes(surveyor: Surveyor, origins: [Origin], edit routes: [List<Route>], traffic: Traffic)
+    fails Problem {
+  proved require traffic.links.size == surveyor.network.links.size
+  proved require every origin in origins { origin.fits(surveyor.network, surveyor.demands) }
+  proved require are_routes(surveyor.network, surveyor.demands, routes)
+  claim are_routes(surveyor.network, surveyor.demands, routes)
+  claim every demand, its_routes in routes { its_routes.size >= (old routes)[demand].size }
+  claim if succeeds {
+    every origin in origins {
+      every demand in origin.demands { not routes[demand].is_empty() }
+    }
+  }
+
+  survey = surveyor.survey(origins, routes, traffic.checked_costs())
+  spec offered = survey.shortcuts
+  for done, shortcut in take survey.shortcuts {
+    invariant every added in offered[..done] { not routes[added.demand].is_empty() }
+
     edit its_routes = routes[shortcut.demand]
-    flow = if its_routes.is_empty() { demands[shortcut.demand].amount } else { 0.0 }
+    flow = if its_routes.is_empty() { surveyor.demands[shortcut.demand].amount } else { 0.0 }
     its_routes.push(Route { links: shortcut.links, flow })
   }
 }
 
 // Balances the demands in turn, over and over, until their excess on known routes meets the target.
 fn sweep(edit traffic: Traffic, edit routes: [List<Route>], target: F64) {
+  claim every demand, its_routes in routes { have_same_paths(its_routes, (old routes)[demand]) }
+
   var split = List<Int>()
   for demand, its_routes in routes {
     if its_routes.size > 1 { split.push(demand) }
@@ -187,25 +202,20 @@ fn sweep(edit traffic: Traffic, edit routes: [List<Route>], target: F64) {
   }
 }
 
-// The search and the shifting aren't proved, so their work is checked before anyone sees it.
-fn check_routes(network: Network, demands: [Demand], is_served: [Bool], routes: [List<Route>]) {
-  require is_served.size == demands.size, routes.size == demands.size
+fn settle_all(network: Network, demands: [Demand], edit routes: [List<Route>]) {
+  proved require are_all_routed(network, demands, routes)
+  proved require every demand in demands { is_amount(demand.amount) }
+  claim are_all_routed(network, demands, routes)
   claim every index, demand in demands {
-    if is_served[index] {
-      carries(network, routes[index], demand)
-    } else {
-      routes[index].is_empty()
-    }
+    if reach.has_path(network, demand.from, demand.to) { carries(network, routes[index], demand) }
   }
 
-  for index, demand in demands {
-    is_right = if is_served[index] {
-      is_carried(network, routes[index], demand)
-    } else {
-      routes[index].is_empty()
-    }
+  for index, edit its_routes in routes { settle(edit its_routes, demands[index].amount) }
+}
 
-    if not is_right { panic("the solver's routes don't match their demand") }
+spec fn are_all_routed(network: Network, demands: [Demand], routes: [List<Route>]) -> Bool {
+  are_routes(network, demands, routes) and every index, demand in demands {
+    if sends(network, demand) { not routes[index].is_empty() }
   }
 }
 

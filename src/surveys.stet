@@ -4,8 +4,8 @@
 import parallel
 import ./networks { Demand, Exit, Network }
 import ./problems { Problem }
-import ./reach
-import ./routes { Route }
+import ./reach { has_path }
+import ./routes { Route, sends, serves }
 import ./shortest { Tree, path_cost }
 
 // What stays the same from one survey to the next.
@@ -18,17 +18,29 @@ internal type Surveyor {
   claim @network.has_exits(@exits)
   claim every demand in @demands { @network.has_node(demand.to) }
   claim every origin in @origins { origin.fits(@network, @demands) }
+  claim every index, demand in @demands {
+    if sends(@network, demand) {
+      any origin in @origins { origin.demands.has(index) }
+    }
+  }
 
 // A node, and the demands from it that have flow to send and a path to send it on.
 internal data Origin { node: Int, demands: List<Int> }
 
 internal spec fn Origin.fits(self, network: Network, demands: [Demand]) -> Bool {
-  network.has_node(@node)
-    and every index in @demands { 0 <= index < demands.size and demands[index].from == @node }
+  network.has_node(@node) and every index in @demands {
+    0 <= index < demands.size and demands[index].from == @node and sends(network, demands[index])
+  }
 }
 
 // A path that's cheaper than every route that its demand has.
 internal data Shortcut { demand: Int, links: List<u32> }
+
+internal spec fn Shortcut.fits(self, network: Network, demands: [Demand]) -> Bool {
+  0 <= @demand < demands.size
+    and sends(network, demands[@demand])
+    and serves(network, @links, demands[@demand])
+}
 
 internal data Survey {
   // What all the flow pays, and how much of that it would save on the cheapest paths.
@@ -39,15 +51,35 @@ internal data Survey {
   shortcuts: List<Shortcut> = [],
 }
 
+// Each of these demands has a route already, or is offered one.
+internal spec fn Survey.leaves_none_out(self, demands: [Int], routes: [List<Route>]) -> Bool {
+  every demand in demands {
+    0 <= demand < routes.size
+      and (not routes[demand].is_empty()
+        or any shortcut in @shortcuts { shortcut.demand == demand })
+  }
+}
+
 internal fn Surveyor.new(network: Network, demands: [Demand], is_served: [Bool]) -> Surveyor {
   proved require every demand in demands {
     network.has_node(demand.from) and network.has_node(demand.to)
+  }
+
+  proved require is_served.size == demands.size
+  proved require every index, demand in demands {
+    is_served[index] == has_path(network, demand.from, demand.to)
   }
 
   claim identical(result.network, network) and identical(result.demands, demands)
 
   var origins = List<Origin>()
   for node, group in reach.by_origin(network.node_count, demands) {
+    invariant every index, demand in demands {
+      if demand.from < node and sends(network, demand) {
+        any origin in origins { origin.demands.has(index) }
+      }
+    }
+
     sending = group.filter(demand => is_served[demand] and demands[demand].amount > 0.0)
     if not sending.is_empty() { origins.push(Origin { node, demands: sending }) }
   }
@@ -65,6 +97,13 @@ internal fn Surveyor.survey(
 ) -> Survey fails Problem {
   proved require every origin in origins { origin.fits(@network, @demands) }
   proved require link_costs.size == @network.links.size and every cost in link_costs { cost >= 0.0 }
+  claim if succeeds {
+    every shortcut in result.shortcuts { shortcut.fits(@network, @demands) }
+  }
+
+  claim if succeeds {
+    every origin in origins { result.leaves_none_out(origin.demands, routes) }
+  }
 
   parts = parallel.map(origins, origin => @survey_from(origin, routes, link_costs))
   var whole = Survey {}
@@ -82,6 +121,11 @@ fn Surveyor.survey_from(self, origin: Origin, routes: [List<Route>], link_costs:
     fails Problem {
   proved require origin.fits(@network, @demands)
   proved require link_costs.size == @network.links.size and every cost in link_costs { cost >= 0.0 }
+  claim if succeeds {
+    every shortcut in result.shortcuts { shortcut.fits(@network, @demands) }
+  }
+
+  claim if succeeds { result.leaves_none_out(origin.demands, routes) }
 
   tree = Tree(
     @network,
