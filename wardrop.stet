@@ -31,7 +31,7 @@ pub fn assign(
   goal: Goal = :selfish,
   options: Options = Options {},
 ) -> Assignment fails Problem {
-  claim if succeeds { result.is_sound(network, demands, options) }
+  claim if succeeds { result.is_sound(network, demands, goal, options) }
   claim if succeeds { result.is_converged or result.rounds == options.max_rounds }
 
   solver.solve(network, demands, goal, options, List.filled(demands.size, List<Route>()))
@@ -57,7 +57,7 @@ pub fn compare_with_closure(
   options: Options = Options {},
 ) -> ClosureComparison fails Problem {
   claim if succeeds {
-    result.is_sound(network, network.without(closed), demands, options)
+    result.is_sound(network, network.without(closed), demands, goal, options)
   }
 
   comparisons.with_closure(network, demands, closed, goal, options)

@@ -20,8 +20,8 @@ pub spec fn PlanComparison.is_sound(
   demands: [Demand],
   options: Options,
 ) -> Bool {
-  @selfish.is_sound(network, demands, options)
-    and @planned.is_sound(network, demands, options)
+  @selfish.is_sound(network, demands, :selfish, options)
+    and @planned.is_sound(network, demands, :planned, options)
     and (@price_of_anarchy is not none) == (@selfish.is_converged and @planned.is_converged)
     and if @price_of_anarchy is some(price) {
       if @selfish.total_delay == @planned.total_delay {
@@ -68,10 +68,11 @@ pub spec fn ClosureComparison.is_sound(
   network: Network,
   reduced: Network,
   demands: [Demand],
+  goal: Goal,
   options: Options,
 ) -> Bool {
-  @before.is_sound(network, demands, options)
-    and @after.is_sound(reduced, demands, options)
+  @before.is_sound(network, demands, goal, options)
+    and @after.is_sound(reduced, demands, goal, options)
     and match @effect {
       :strands(stranded) => not stranded.is_empty()
         and is_increasing(stranded)
@@ -97,7 +98,7 @@ pub fn with_closure(
   options: Options,
 ) -> ClosureComparison fails Problem {
   claim if succeeds {
-    result.is_sound(network, network.without(closed), demands, options)
+    result.is_sound(network, network.without(closed), demands, goal, options)
   }
 
   reduced = network.without(closed)

@@ -45,6 +45,9 @@ pub fn by_origin(node_count: Size, demands: [Demand]) -> List<List<Int>> {
   }
 
   claim every index, demand in demands { result[demand.from].has(index) }
+  claim every origin, group in result {
+    group == range_list(0, demands.size).filter(index => demands[index].from == origin)
+  }
 
   var groups = List.filled(node_count, List<Int>())
   for index, demand in demands { groups[demand.from].push(index) }

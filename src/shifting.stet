@@ -2,6 +2,7 @@
 // date as it goes.
 
 import ./curves { Goal, is_amount }
+import ./gaps { costs_at }
 import ./networks { Link }
 import ./problems { Problem }
 import ./routes { Route, have_same_paths }
@@ -16,7 +17,7 @@ internal type Traffic {
   pub readonly links: [Link],
   goal: Goal,
   loads: List<F64>,
-  costs: List<F64>,
+  pub readonly costs: List<F64>,
   slopes: List<F64>,
   // The links that a shift takes flow off, and those that it puts flow on.
   leaving: List<u32> = [],
@@ -28,6 +29,11 @@ internal type Traffic {
   claim every method { identical(@links, old @links) }
 
 internal fn Traffic.new(links: [Link], goal: Goal, take loads: List<F64>) -> Traffic fails Problem {
+  proved require loads.size == links.size
+  claim if succeeds {
+    identical(result.links, links) and identical(result.costs, costs_at(links, goal, loads))
+  }
+
   var costs = List<F64>(), slopes = List<F64>()
   for index, link in links {
     cost = link.curve.cost(goal, loads[index])
@@ -46,7 +52,7 @@ internal fn Traffic.new(links: [Link], goal: Goal, take loads: List<F64>) -> Tra
 // and a search would then never end.
 internal fn Traffic.checked_costs(self) -> [F64] fails Problem {
   claim if succeeds {
-    result.size == @links.size and every cost in result { is_amount(cost) }
+    identical(result, @costs) and every cost in result { is_amount(cost) }
   }
 
   if @costs.find_where(cost => not is_amount(cost)) is some(link) { fail :bad_delay(link) }

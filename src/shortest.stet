@@ -23,8 +23,31 @@ fn is_cheaper(a: Candidate, b: Candidate) -> Bool { a.cost < b.cost }
 
 // The sum of the links' costs, added from the start of the path.
 pub spec fn cost_of(path: [u32], link_costs: [F64]) -> F64 {
+  claim not identical(result, -0.0)
+  claim if every cost in link_costs { cost >= 0.0 } { result >= 0.0 }
+
   last = path.last() else return 0.0
   cost_of(path[..path.size - 1], link_costs) + (link_costs.get(last) else 0.0)
+}
+
+// What the cheapest path costs: the one float that some path costs, and that none is under.
+pub spec fn least_cost(network: Network, link_costs: [F64], from: Int, to: Int) -> F64 {
+  opaque
+
+  all_floats().first_where(cost => is_least(network, link_costs, from, to, cost))
+    else F64.infinity()
+}
+
+spec fn all_floats() -> [F64] {
+  opaque
+
+  range_list(0, 1 << 64).map(bits => F64.from_bits(u64(bits)))
+}
+
+pub spec fn is_least(network: Network, link_costs: [F64], from: Int, to: Int, cost: F64) -> Bool {
+  no_path_is_under(network, link_costs, from, to, cost) and any path: Path {
+    network.is_path(path.links, from, to) and identical(cost, cost_of(path.links, link_costs))
+  }
 }
 
 pub spec fn no_path_is_under(

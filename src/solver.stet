@@ -2,6 +2,7 @@
 
 import math
 import ./curves { Goal, is_amount }
+import ./gaps { costs_at, is_gap }
 import ./networks { Demand, Network }
 import ./problems { Problem }
 import ./reach
@@ -53,12 +54,14 @@ pub spec fn Assignment.is_sound(
   self,
   network: Network,
   demands: [Demand],
+  goal: Goal,
   options: Options,
 ) -> Bool {
   @is_converged == (@gap <= options.tolerance)
     and @routes.size == demands.size
     and @loads.size == network.links.size
     and (every link, load in @loads { identical(load, load_on(link, @routes)) })
+    and is_gap(@gap, network, demands, @routes, costs_at(network.links, goal, @loads))
     and @delays.size == @loads.size
     and (every link, load in @loads {
       identical(@delays[link], network.links[link].curve.delay(load))
@@ -99,7 +102,7 @@ pub fn solve(
   take start: List<List<Route>>,
 ) -> Assignment fails Problem {
   proved require are_routes(network, demands, start)
-  claim if succeeds { result.is_sound(network, demands, options) }
+  claim if succeeds { result.is_sound(network, demands, goal, options) }
   claim if succeeds { result.is_converged or result.rounds == options.max_rounds }
 
   if not is_amount(options.tolerance) or options.max_rounds < 0 { fail :bad_options }

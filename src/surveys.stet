@@ -2,11 +2,12 @@
 // and finds the routes to try next.
 
 import parallel
+import ./gaps { Tally, has_least, senders_by_origin, tally_of, tally_of_group, tally_of_groups }
 import ./networks { Demand, Exit, Network }
 import ./problems { Problem }
 import ./reach { has_path }
 import ./routes { Route, sends, serves }
-import ./shortest { Tree, path_cost }
+import ./shortest { Tree, is_least, is_the_least, least_cost, path_cost }
 
 // What stays the same from one survey to the next.
 internal type Surveyor {
@@ -16,6 +17,7 @@ internal type Surveyor {
   pub readonly origins: List<Origin>,
 }
   claim @network.has_exits(@exits)
+  claim groups_of(@origins) == senders_by_origin(@network, @demands, @network.node_count)
   claim every demand in @demands { @network.has_node(demand.to) }
   claim every origin in @origins { origin.fits(@network, @demands) }
   claim every index, demand in @demands {
@@ -33,6 +35,8 @@ internal spec fn Origin.fits(self, network: Network, demands: [Demand]) -> Bool 
   }
 }
 
+spec fn groups_of(origins: [Origin]) -> [List<Int>] { origins.map(origin => origin.demands) }
+
 // A path that's cheaper than every route that its demand has.
 internal data Shortcut { demand: Int, links: List<u32> }
 
@@ -49,6 +53,10 @@ internal data Survey {
   // Whether any route is dearer than it need be. Tiny products round to 0, so `excess` may not say.
   has_detour: Bool = false,
   shortcuts: List<Shortcut> = [],
+}
+
+internal spec fn Survey.tally(self) -> Tally {
+  Tally { cost: @cost, excess: @excess, has_detour: @has_detour }
 }
 
 // Each of these demands has a route already, or is offered one.
@@ -74,6 +82,7 @@ internal fn Surveyor.new(network: Network, demands: [Demand], is_served: [Bool])
 
   var origins = List<Origin>()
   for node, group in reach.by_origin(network.node_count, demands) {
+    invariant groups_of(origins) == senders_by_origin(network, demands, node)
     invariant every index, demand in demands {
       if demand.from < node and sends(network, demand) {
         any origin in origins { origin.demands.has(index) }
@@ -81,6 +90,7 @@ internal fn Surveyor.new(network: Network, demands: [Demand], is_served: [Bool])
     }
 
     sending = group.filter(demand => is_served[demand] and demands[demand].amount > 0.0)
+    prove sending == group.filter(index => sends(network, demands[index]))
     if not sending.is_empty() { origins.push(Origin { node, demands: sending }) }
   }
 
@@ -105,9 +115,24 @@ internal fn Surveyor.survey(
     every origin in origins { result.leaves_none_out(origin.demands, routes) }
   }
 
+  claim if succeeds and origins == @origins {
+    identical(result.tally(), tally_of(@network, @demands, routes, link_costs))
+  }
+
+  claim if succeeds {
+    every origin in origins {
+      every demand in origin.demands { has_least(@network, link_costs, @demands[demand]) }
+    }
+  }
+
   parts = parallel.map(origins, origin => @survey_from(origin, routes, link_costs))
   var whole = Survey {}
-  for part in take parts {
+  for done, part in take parts {
+    invariant identical(
+      whole.tally(),
+      tally_of_groups(@network, @demands, routes, link_costs, groups_of(origins)[..done]),
+    )
+
     whole.cost += part.cost
     whole.excess += part.excess
     whole.has_detour = whole.has_detour or part.has_detour
@@ -127,6 +152,17 @@ fn Surveyor.survey_from(self, origin: Origin, routes: [List<Route>], link_costs:
 
   claim if succeeds { result.leaves_none_out(origin.demands, routes) }
 
+  claim if succeeds {
+    identical(
+      result.tally(),
+      tally_of_group(@network, @demands, routes, link_costs, origin.demands),
+    )
+  }
+
+  claim if succeeds {
+    every demand in origin.demands { has_least(@network, link_costs, @demands[demand]) }
+  }
+
   tree = Tree(
     @network,
     @exits,
@@ -135,19 +171,17 @@ fn Surveyor.survey_from(self, origin: Origin, routes: [List<Route>], link_costs:
     origin.demands.map(demand => @demands[demand].to),
   )
   var survey = Survey {}
-  for demand in origin.demands {
+  for done, demand in origin.demands {
+    invariant identical(
+      survey.tally(),
+      tally_of_group(@network, @demands, routes, link_costs, origin.demands[..done]),
+    )
+
     target = @demands[demand].to
     least = tree.cost_to(target)
     if not least.is_finite() { fail :out_of_range }
-
-    var has_cheapest = false
-    for route in routes[demand] {
-      cost = path_cost(route.links, link_costs)
-      survey.cost += route.flow * cost
-      survey.excess += route.flow * (cost - least)
-      if cost > least { survey.has_detour = true } else { has_cheapest = true }
-    }
-
+    proof is_the_least(@network, link_costs, origin.node, target, tree.path(target))
+    has_cheapest = survey.count(routes[demand], link_costs, least)
     if not has_cheapest {
       survey.shortcuts.push(Shortcut { demand, links: tree.path_to(target) })
     }
@@ -156,9 +190,29 @@ fn Surveyor.survey_from(self, origin: Origin, routes: [List<Route>], link_costs:
   survey
 }
 
+// Counts one demand's routes, and returns whether any is as cheap as its cheapest path.
+fn Survey.count(edit self, routes: [Route], link_costs: [F64], least: F64) -> Bool {
+  claim identical(@tally(), (old self).tally().plus(routes, link_costs, least))
+  claim @shortcuts == old @shortcuts
+  claim if result { not routes.is_empty() }
+
+  var has_cheapest = false
+  for route in routes {
+    cost = path_cost(route.links, link_costs)
+    @cost += route.flow * cost
+    @excess += route.flow * (cost - least)
+    if cost > least { @has_detour = true } else { has_cheapest = true }
+  }
+
+  has_cheapest
+}
+
 // The relative gap, from 0 to 1. A total that overflowed or underflowed is refused, since it would
 // make any arrangement look converged.
 internal fn Survey.gap(self) -> F64 fails Problem {
+  claim if succeeds { identical(result, @tally().gap()) }
+  claim succeeds == @tally().is_in_range()
+
   if not @cost.is_finite() { fail :out_of_range }
   if not @has_detour { return 0.0 }
   if @cost < F64.smallest_normal() { fail :out_of_range }

@@ -96,3 +96,28 @@ proof fn no_path_beats_settled(
     }
   }
 }
+
+internal proof fn is_the_least(
+  network: Network,
+  link_costs: [F64],
+  from: Int,
+  to: Int,
+  path: [u32],
+) {
+  require network.is_path(path, from, to), every cost in link_costs { cost >= 0.0 }
+  require no_path_is_under(network, link_costs, from, to, cost_of(path, link_costs))
+  claim identical(least_cost(network, link_costs, from, to), cost_of(path, link_costs))
+  claim is_least(network, link_costs, from, to, least_cost(network, link_costs, from, to))
+
+  least = cost_of(Path { links: path }.links, link_costs)
+  prove is_least(network, link_costs, from, to, least)
+  prove all_floats().size == 1 << 64 and identical(all_floats()[least.bits()], least) by {
+    unfold all_floats()
+  }
+
+  prove every other: F64 {
+    if is_least(network, link_costs, from, to, other) { identical(other, least) }
+  }
+
+  unfold least_cost(network, link_costs, from, to)
+}

@@ -1,0 +1,120 @@
+// What the gap means. Nothing here runs: it's what the surveys are proved to work out. Floats give
+// another sum in another order, so it says the order too.
+
+import ./curves { Goal }
+import ./networks { Demand, Link, Network }
+import ./routes { Route, sends }
+import ./shortest { cost_of, is_least, least_cost }
+
+// What some flow pays, how much of that it would save on the cheapest paths, and whether any of it
+// is on a dearer one.
+pub spec data Tally { cost: F64 = 0.0, excess: F64 = 0.0, has_detour: Bool = false }
+
+pub spec fn Tally.gap(self) -> F64 {
+  if @has_detour { @excess / @cost } else { 0.0 }
+}
+
+pub spec fn Tally.is_in_range(self) -> Bool {
+  @cost.is_finite() and if @has_detour { @cost >= F64.smallest_normal() }
+}
+
+// Whether this is the gap of these routes, against each demand's cheapest path.
+pub spec fn is_gap(
+  gap: F64,
+  network: Network,
+  demands: [Demand],
+  routes: [List<Route>],
+  link_costs: [F64],
+) -> Bool {
+  tally = tally_of(network, demands, routes, link_costs)
+  identical(gap, tally.gap())
+    and tally.is_in_range()
+    and (every cost in link_costs { cost >= 0.0 })
+    and every demand in demands {
+      if sends(network, demand) { has_least(network, link_costs, demand) }
+    }
+}
+
+internal spec fn has_least(network: Network, link_costs: [F64], demand: Demand) -> Bool {
+  least = least_cost(network, link_costs, demand.from, demand.to)
+  least.is_finite() and is_least(network, link_costs, demand.from, demand.to, least)
+}
+
+// Each link's cost at these loads.
+pub spec fn costs_at(links: [Link], goal: Goal, loads: [F64]) -> [F64] {
+  require loads.size == links.size
+
+  range_list(0, links.size).map(link => links[link].curve.cost(goal, loads[link]).value)
+}
+
+pub spec fn tally_of(
+  network: Network,
+  demands: [Demand],
+  routes: [List<Route>],
+  link_costs: [F64],
+) -> Tally {
+  tally_of_groups(
+    network,
+    demands,
+    routes,
+    link_costs,
+    senders_by_origin(network, demands, network.node_count),
+  )
+}
+
+// The demands that send flow, in a group for each of the first nodes that has any.
+internal spec fn senders_by_origin(
+  network: Network,
+  demands: [Demand],
+  node_count: Int,
+) -> [List<Int>] {
+  if node_count <= 0 { return [] }
+  earlier = senders_by_origin(network, demands, node_count - 1)
+  group = range_list(0, demands.size)
+    .filter(index => demands[index].from == node_count - 1)
+    .filter(index => sends(network, demands[index]))
+  if group.is_empty() { earlier } else { earlier + [group] }
+}
+
+internal spec fn tally_of_groups(
+  network: Network,
+  demands: [Demand],
+  routes: [List<Route>],
+  link_costs: [F64],
+  groups: [List<Int>],
+) -> Tally {
+  last = groups.last() else return Tally {}
+  earlier = tally_of_groups(network, demands, routes, link_costs, groups[..groups.size - 1])
+  part = tally_of_group(network, demands, routes, link_costs, last)
+  Tally {
+    cost: earlier.cost + part.cost,
+    excess: earlier.excess + part.excess,
+    has_detour: earlier.has_detour or part.has_detour,
+  }
+}
+
+internal spec fn tally_of_group(
+  network: Network,
+  demands: [Demand],
+  routes: [List<Route>],
+  link_costs: [F64],
+  group: [Int],
+) -> Tally {
+  last = group.last() else return Tally {}
+  earlier = tally_of_group(network, demands, routes, link_costs, group[..group.size - 1])
+  if not (0 <= last < demands.size and last < routes.size) { return earlier }
+  least = least_cost(network, link_costs, demands[last].from, demands[last].to)
+  earlier.plus(routes[last], link_costs, least)
+}
+
+// Adds one demand's routes, where `least` is what its cheapest path costs.
+internal spec fn Tally.plus(self, routes: [Route], link_costs: [F64], least: F64) -> Tally {
+  last = routes.last() else return self
+  earlier = @plus(routes[..routes.size - 1], link_costs, least)
+  cost = cost_of(last.links, link_costs)
+  Tally {
+    cost: earlier.cost + last.flow * cost,
+    excess: earlier.excess + last.flow * (cost - least),
+    has_detour: earlier.has_detour or cost > least,
+  }
+}
