@@ -1,10 +1,13 @@
 // What the gap means. Nothing here runs: it's what the surveys are proved to work out. Floats give
 // another sum in another order, so it says the order too.
 
+part proofs/gaps
+
 import ./curves { Goal }
 import ./networks { Demand, Link, Network }
-import ./routes { Route, sends }
-import ./shortest { cost_of, is_least, least_cost }
+import ./reach { Path }
+import ./routes { Route, are_routes, sends }
+import ./shortest { cost_of, is_least, least_cost, no_path_is_under }
 
 // What some flow pays, how much of that it would save on the cheapest paths, and whether any of it
 // is on a dearer one.
@@ -38,6 +41,39 @@ pub spec fn is_gap(
 internal spec fn has_least(network: Network, link_costs: [F64], demand: Demand) -> Bool {
   least = least_cost(network, link_costs, demand.from, demand.to)
   least.is_finite() and is_least(network, link_costs, demand.from, demand.to, least)
+}
+
+// No route's flow would save more than this share of all the cost, on any other path.
+pub spec fn no_switch_saves_over(
+  share: F64,
+  network: Network,
+  demands: [Demand],
+  routes: [List<Route>],
+  link_costs: [F64],
+) -> Bool {
+  total = tally_of(network, demands, routes, link_costs).cost
+  routes.size == demands.size and every index, demand in demands {
+    every route in routes[index] {
+      route_saves_at_most(share, total, network, demand, route, link_costs)
+    }
+  }
+}
+
+spec fn route_saves_at_most(
+  share: F64,
+  total: F64,
+  network: Network,
+  demand: Demand,
+  route: Route,
+  link_costs: [F64],
+) -> Bool {
+  cost = cost_of(route.links, link_costs)
+  every path: Path {
+    if network.is_path(path.links, demand.from, demand.to)
+        and cost_of(path.links, link_costs) < cost {
+      route.flow * (cost - cost_of(path.links, link_costs)) / total <= share
+    }
+  }
 }
 
 // Each link's cost at these loads.

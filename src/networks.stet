@@ -64,10 +64,14 @@ pub fn Network.without(self, closed: [Int]) -> Network fails Problem {
 
 internal fn Network.has_node(self, node: Int) -> Bool { 0 <= node < @node_count }
 
+pub spec fn Network.can_take(self, demands: [Demand]) -> Bool {
+  every demand in demands {
+    @has_node(demand.from) and @has_node(demand.to) and is_amount(demand.amount)
+  }
+}
+
 internal fn Network.check_demands(self, demands: [Demand]) fails Problem {
-  claim succeeds == demands.all(
-    demand => @has_node(demand.from) and @has_node(demand.to) and is_amount(demand.amount)
-  )
+  claim succeeds == @can_take(demands)
 
   for index, demand in demands {
     if not (@has_node(demand.from) and @has_node(demand.to)) { fail :bad_demand_end(index) }

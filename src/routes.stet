@@ -81,7 +81,9 @@ fn total_flow(routes: [Route]) -> F64 {
 
 // The sum of the routes' flows, added in order.
 pub spec fn flow_of(routes: [Route]) -> F64 {
-  claim if every route in routes { route.flow > 0.0 } { result >= 0.0 }
+  claim if every route in routes { route.flow > 0.0 } {
+    result >= 0.0 and every route in routes { route.flow <= result }
+  }
 
   last = routes.last() else return 0.0
   flow_of(routes[..routes.size - 1]) + last.flow
@@ -91,7 +93,7 @@ pub spec fn flow_of(routes: [Route]) -> F64 {
 // bound a rounding error for numbers of moderate size, so that part has a range.
 pub spec fn add_up_to(routes: [Route], amount: F64) -> Bool {
   last = routes.last() else return amount == 0.0
-  (every route in routes { route.flow > 0.0 })
+  (every route in routes { 0.0 < route.flow <= amount })
     and identical(last.flow, amount - flow_of(routes[..routes.size - 1]))
     and if 1e-50 <= amount <= 1e50 { is_within_rounding(flow_of(routes), amount) }
 }

@@ -58,6 +58,7 @@ pub spec fn Assignment.is_sound(
   options: Options,
 ) -> Bool {
   @is_converged == (@gap <= options.tolerance)
+    and network.can_take(demands)
     and @routes.size == demands.size
     and @loads.size == network.links.size
     and (every link, load in @loads { identical(load, load_on(link, @routes)) })

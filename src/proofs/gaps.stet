@@ -1,0 +1,221 @@
+// Why a gap can't hide a route that's too dear: no step of a tally makes its excess smaller.
+
+part of gaps
+
+spec fn Tally.is_a_share(self) -> Bool { 0.0 <= @excess <= @cost }
+
+spec fn Tally.includes(self, route: Route, link_costs: [F64], least: F64) -> Bool {
+  cost = cost_of(route.links, link_costs)
+  route.flow * (cost - least) <= @excess and if cost > least { @has_detour }
+}
+
+spec fn are_countable(routes: [Route], link_costs: [F64], least: F64) -> Bool {
+  least.is_finite() and least >= 0.0 and every route in routes {
+    route.flow > 0.0 and route.flow.is_finite() and least <= cost_of(route.links, link_costs)
+  }
+}
+
+spec fn is_countable(
+  network: Network,
+  demands: [Demand],
+  routes: [List<Route>],
+  link_costs: [F64],
+  index: Int,
+) -> Bool {
+  0 <= index < demands.size
+    and index < routes.size
+    and are_countable(
+      routes[index],
+      link_costs,
+      least_cost(network, link_costs, demands[index].from, demands[index].to),
+    )
+}
+
+spec fn Tally.includes_all(
+  self,
+  network: Network,
+  demand: Demand,
+  routes: [Route],
+  link_costs: [F64],
+) -> Bool {
+  every route in routes {
+    @includes(route, link_costs, least_cost(network, link_costs, demand.from, demand.to))
+  }
+}
+
+proof fn saving_is_a_share(flow: F64, cost: F64, least: F64) {
+  require flow > 0.0, flow.is_finite(), least.is_finite(), 0.0 <= least <= cost
+  claim 0.0 <= flow * (cost - least) <= flow * cost
+
+  prove 0.0 <= cost - least <= cost
+}
+
+proof fn shares_add(part: F64, whole: F64, more_part: F64, more_whole: F64) {
+  require 0.0 <= part <= whole, 0.0 <= more_part <= more_whole
+  claim part <= part + more_part, more_part <= part + more_part
+  claim part + more_part <= whole + more_whole
+
+  prove part + more_part <= whole + more_part
+}
+
+proof fn routes_are_included(start: Tally, routes: [Route], link_costs: [F64], least: F64) {
+  spec tally = start.plus(routes, link_costs, least)
+
+  require start.is_a_share(), are_countable(routes, link_costs, least)
+
+  claim tally.is_a_share(), start.excess <= tally.excess, if start.has_detour { tally.has_detour }
+  claim every route in routes { tally.includes(route, link_costs, least) }
+
+  if routes.last() is some(last) {
+    routes_are_included(start, routes[..routes.size - 1], link_costs, least)
+    earlier = start.plus(routes[..routes.size - 1], link_costs, least)
+    cost = cost_of(last.links, link_costs)
+    saving_is_a_share(last.flow, cost, least)
+    shares_add(earlier.excess, earlier.cost, last.flow * (cost - least), last.flow * cost)
+  }
+}
+
+proof fn group_is_included(
+  network: Network,
+  demands: [Demand],
+  routes: [List<Route>],
+  link_costs: [F64],
+  group: [Int],
+) {
+  spec tally = tally_of_group(network, demands, routes, link_costs, group)
+
+  require every index in group { is_countable(network, demands, routes, link_costs, index) }
+
+  claim tally.is_a_share()
+  claim every index in group {
+    tally.includes_all(network, demands[index], routes[index], link_costs)
+  }
+
+  if group.last() is some(last) {
+    group_is_included(network, demands, routes, link_costs, group[..group.size - 1])
+    earlier = tally_of_group(network, demands, routes, link_costs, group[..group.size - 1])
+    least = least_cost(network, link_costs, demands[last].from, demands[last].to)
+    routes_are_included(earlier, routes[last], link_costs, least)
+  }
+}
+
+proof fn groups_are_included(
+  network: Network,
+  demands: [Demand],
+  routes: [List<Route>],
+  link_costs: [F64],
+  groups: [List<Int>],
+) {
+  spec tally = tally_of_groups(network, demands, routes, link_costs, groups)
+
+  require every group in groups {
+    every index in group { is_countable(network, demands, routes, link_costs, index) }
+  }
+
+  claim tally.is_a_share()
+  claim every group in groups {
+    every index in group {
+      tally.includes_all(network, demands[index], routes[index], link_costs)
+    }
+  }
+
+  if groups.last() is some(last) {
+    groups_are_included(network, demands, routes, link_costs, groups[..groups.size - 1])
+    group_is_included(network, demands, routes, link_costs, last)
+    earlier = tally_of_groups(network, demands, routes, link_costs, groups[..groups.size - 1])
+    part = tally_of_group(network, demands, routes, link_costs, last)
+    shares_add(earlier.excess, earlier.cost, part.excess, part.cost)
+  }
+}
+
+proof fn senders_are_grouped(network: Network, demands: [Demand], node_count: Int) {
+  spec groups = senders_by_origin(network, demands, node_count)
+
+  claim every group in groups {
+    every index in group { 0 <= index < demands.size and sends(network, demands[index]) }
+  }
+
+  claim every index, demand in demands {
+    if sends(network, demand) and 0 <= demand.from < node_count {
+      any group in groups { group.has(index) }
+    }
+  }
+
+  if node_count > 0 { senders_are_grouped(network, demands, node_count - 1) }
+}
+
+proof fn saving_is_bounded(flow: F64, cost: F64, other: F64, least: F64, excess: F64, total: F64) {
+  require flow > 0.0, flow.is_finite(), 0.0 <= least <= other < cost
+  require flow * (cost - least) <= excess, total > 0.0, total.is_finite()
+  claim flow * (cost - other) / total <= excess / total
+
+  prove 0.0 <= cost - other <= cost - least
+  prove flow * (cost - other) <= flow * (cost - least)
+}
+
+pub proof fn gap_hides_nothing(
+  gap: F64,
+  network: Network,
+  demands: [Demand],
+  routes: [List<Route>],
+  link_costs: [F64],
+) {
+  require is_gap(gap, network, demands, routes, link_costs), are_routes(network, demands, routes)
+  require every demand in demands { network.has_node(demand.from) }
+  require every its_routes in routes {
+    every route in its_routes { route.flow > 0.0 and route.flow.is_finite() }
+  }
+
+  claim 0.0 <= gap <= 1.0
+  claim no_switch_saves_over(gap, network, demands, routes, link_costs)
+
+  senders_are_grouped(network, demands, network.node_count)
+  prove every index, demand in demands {
+    if sends(network, demand) { is_countable(network, demands, routes, link_costs, index) }
+  } by {
+    least = least_cost(network, link_costs, demand.from, demand.to)
+    prove every route in routes[index] {
+      least <= cost_of(Path { links: route.links }.links, link_costs)
+    }
+  }
+
+  groups_are_included(
+    network,
+    demands,
+    routes,
+    link_costs,
+    senders_by_origin(network, demands, network.node_count),
+  )
+  tally = tally_of(network, demands, routes, link_costs)
+  prove every index, demand in demands {
+    every route in routes[index] {
+      route_saves_at_most(gap, tally.cost, network, demand, route, link_costs)
+    }
+  } by {
+    least = least_cost(network, link_costs, demand.from, demand.to)
+    prove sends(network, demand)
+    prove tally.includes_all(network, demand, routes[index], link_costs)
+    included_route_saves_little(tally, network, demand, route, link_costs, least)
+  }
+}
+
+proof fn included_route_saves_little(
+  tally: Tally,
+  network: Network,
+  demand: Demand,
+  route: Route,
+  link_costs: [F64],
+  least: F64,
+) {
+  require tally.is_in_range(), tally.includes(route, link_costs, least)
+  require route.flow > 0.0, route.flow.is_finite(), least >= 0.0
+  require no_path_is_under(network, link_costs, demand.from, demand.to, least)
+  claim route_saves_at_most(tally.gap(), tally.cost, network, demand, route, link_costs)
+
+  cost = cost_of(route.links, link_costs)
+  prove every other: F64 {
+    if least <= other < cost { route.flow * (cost - other) / tally.cost <= tally.gap() }
+  } by {
+    saving_is_bounded(route.flow, cost, other, least, tally.excess, tally.cost)
+  }
+}
