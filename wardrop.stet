@@ -8,7 +8,7 @@ import ./src/curves
 import ./src/networks
 import ./src/problems
 import ./src/routes
-import ./src/solver
+import ./src/solver { is_fair_refusal }
 
 pub type Curve = curves.Curve
 pub type Goal = curves.Goal
@@ -33,6 +33,7 @@ pub fn assign(
 ) -> Assignment fails Problem {
   claim if succeeds { result.is_sound(network, demands, goal, options) }
   claim if succeeds { result.is_converged or result.rounds == options.max_rounds }
+  claim if fails problem { is_fair_refusal(problem, network, demands, options) }
 
   solver.solve(network, demands, goal, options, List.filled(demands.size, List<Route>()))
 }
@@ -44,6 +45,7 @@ pub fn compare_with_plan(
   options: Options = Options {},
 ) -> PlanComparison fails Problem {
   claim if succeeds { result.is_sound(network, demands, options) }
+  claim if fails problem { is_fair_refusal(problem, network, demands, options) }
 
   comparisons.with_plan(network, demands, options)
 }
@@ -58,6 +60,10 @@ pub fn compare_with_closure(
 ) -> ClosureComparison fails Problem {
   claim if succeeds {
     result.is_sound(network, network.without(closed), demands, goal, options)
+  }
+
+  claim if fails problem {
+    network.lacks_link(closed, problem) or is_fair_refusal(problem, network, demands, options)
   }
 
   comparisons.with_closure(network, demands, closed, goal, options)

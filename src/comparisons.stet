@@ -5,7 +5,7 @@ import ./networks { Demand, Network }
 import ./problems { Problem }
 import ./reach { has_path }
 import ./routes { Route }
-import ./solver { Assignment, Options, is_increasing, solve }
+import ./solver { Assignment, Options, is_fair_refusal, is_increasing, solve }
 
 pub data PlanComparison {
   selfish: Assignment,
@@ -35,6 +35,7 @@ pub spec fn PlanComparison.is_sound(
 pub fn with_plan(network: Network, demands: [Demand], options: Options) -> PlanComparison
     fails Problem {
   claim if succeeds { result.is_sound(network, demands, options) }
+  claim if fails problem { is_fair_refusal(problem, network, demands, options) }
 
   selfish = solve(network, demands, :selfish, options, List.filled(demands.size, List<Route>()))
 
@@ -99,6 +100,10 @@ pub fn with_closure(
 ) -> ClosureComparison fails Problem {
   claim if succeeds {
     result.is_sound(network, network.without(closed), demands, goal, options)
+  }
+
+  claim if fails problem {
+    network.lacks_link(closed, problem) or is_fair_refusal(problem, network, demands, options)
   }
 
   reduced = network.without(closed)

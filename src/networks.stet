@@ -26,6 +26,11 @@ pub type Network {
 
 // Parallel links, loops and nodes with no links are all allowed.
 pub fn Network.new(node_count: Int, take links: List<Link>) -> Network fails Problem {
+  claim succeeds
+    == (0 <= node_count <= max_count and links.size <= max_count and every link in links {
+      0 <= link.from < node_count and 0 <= link.to < node_count and link.curve.is_valid()
+    })
+
   claim if succeeds {
     result.node_count == node_count
       and identical(result.links, old links)
@@ -45,6 +50,7 @@ pub fn Network.new(node_count: Int, take links: List<Link>) -> Network fails Pro
 // The same network with these links closed. Every link keeps its number.
 pub fn Network.without(self, closed: [Int]) -> Network fails Problem {
   claim fails == closed.any(link => not (0 <= link < @links.size))
+  claim if fails problem { @lacks_link(closed, problem) }
   claim if succeeds {
     result.node_count == @node_count
       and identical(result.links, @links)
@@ -62,6 +68,11 @@ pub fn Network.without(self, closed: [Int]) -> Network fails Problem {
   Network { ..self, is_open }
 }
 
+// Whether the problem names one of these links, which really isn't in the network.
+pub spec fn Network.lacks_link(self, links: [Int], problem: Problem) -> Bool {
+  problem is :no_such_link(link) and links.has(link) and not (0 <= link < @links.size)
+}
+
 internal fn Network.has_node(self, node: Int) -> Bool { 0 <= node < @node_count }
 
 pub spec fn Network.can_take(self, demands: [Demand]) -> Bool {
@@ -70,8 +81,19 @@ pub spec fn Network.can_take(self, demands: [Demand]) -> Bool {
   }
 }
 
+// Whether the problem names a demand that really has that fault.
+pub spec fn Network.has_bad_demand(self, demands: [Demand], problem: Problem) -> Bool {
+  match problem {
+    :bad_demand_end(index) =>
+      demands.get(index) is some(demand) and not (@has_node(demand.from) and @has_node(demand.to))
+    :bad_amount(index) => demands.get(index) is some(demand) and not is_amount(demand.amount)
+    else => false
+  }
+}
+
 internal fn Network.check_demands(self, demands: [Demand]) fails Problem {
   claim succeeds == @can_take(demands)
+  claim if fails problem { @has_bad_demand(demands, problem) }
 
   for index, demand in demands {
     if not (@has_node(demand.from) and @has_node(demand.to)) { fail :bad_demand_end(index) }

@@ -11,6 +11,11 @@ pub type Problem =
   | bad_delay(Int)
   | out_of_range
 
+// Whether it's about the numbers that the work reached, on a network with this many links.
+pub spec fn Problem.is_numeric(self, link_count: Int) -> Bool {
+  self is :out_of_range or (self is :bad_delay(link) and 0 <= link < link_count)
+}
+
 Problem is Shown {
   fn text(self) -> Text {
     match self {

@@ -30,6 +30,7 @@ internal type Traffic {
 
 internal fn Traffic.new(links: [Link], goal: Goal, take loads: List<F64>) -> Traffic fails Problem {
   proved require loads.size == links.size
+  claim if fails problem { problem.is_numeric(links.size) }
   claim if succeeds {
     identical(result.links, links) and identical(result.costs, costs_at(links, goal, loads))
   }
@@ -51,6 +52,7 @@ internal fn Traffic.new(links: [Link], goal: Goal, take loads: List<F64>) -> Tra
 // Each link's cost, for a search. A shift can take a custom curve to a load where it's negative,
 // and a search would then never end.
 internal fn Traffic.checked_costs(self) -> [F64] fails Problem {
+  claim if fails problem { problem.is_numeric(@links.size) }
   claim if succeeds {
     identical(result, @costs) and every cost in result { is_amount(cost) }
   }

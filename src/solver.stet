@@ -79,6 +79,21 @@ pub spec fn Assignment.is_sound(
     }
 }
 
+// A refusal names a real fault in the input, unless it's about the numbers that the work reached.
+pub spec fn is_fair_refusal(
+  problem: Problem,
+  network: Network,
+  demands: [Demand],
+  options: Options,
+) -> Bool {
+  match problem {
+    :bad_options => not (0.0 <= options.tolerance < F64.infinity()) or options.max_rounds < 0
+    :bad_demand_end(_) | :bad_amount(_) => network.has_bad_demand(demands, problem)
+    :bad_delay(_) | :out_of_range => problem.is_numeric(network.links.size)
+    :bad_size | :bad_link_end(_) | :bad_curve(_) | :no_such_link(_) => false
+  }
+}
+
 // Whether the indexes are in order, with no repeats.
 pub spec fn is_increasing(indexes: [Int]) -> Bool {
   every later in 0..indexes.size {
@@ -105,6 +120,7 @@ pub fn solve(
   proved require are_routes(network, demands, start)
   claim if succeeds { result.is_sound(network, demands, goal, options) }
   claim if succeeds { result.is_converged or result.rounds == options.max_rounds }
+  claim if fails problem { is_fair_refusal(problem, network, demands, options) }
 
   if not is_amount(options.tolerance) or options.max_rounds < 0 { fail :bad_options }
   network.check_demands(demands)
@@ -150,6 +166,7 @@ pub fn solve(
 fn explore(surveyor: Surveyor, edit traffic: Traffic, edit routes: [List<Route>]) fails Problem {
   proved require traffic.links.size == surveyor.network.links.size
   proved require are_all_routed(surveyor.network, surveyor.demands, routes)
+  claim if fails problem { problem.is_numeric(surveyor.network.links.size) }
   claim are_all_routed(surveyor.network, surveyor.demands, routes)
 
   for batch in surveyor.origins.chunks(batch_size) {
@@ -169,6 +186,7 @@ fn add_routes(surveyor: Surveyor, origins: [Origin], edit routes: [List<Route>],
   proved require traffic.links.size == surveyor.network.links.size
   proved require every origin in origins { origin.fits(surveyor.network, surveyor.demands) }
   proved require are_routes(surveyor.network, surveyor.demands, routes)
+  claim if fails problem { problem.is_numeric(surveyor.network.links.size) }
   claim are_routes(surveyor.network, surveyor.demands, routes)
   claim every demand, its_routes in routes { its_routes.size >= (old routes)[demand].size }
   claim if succeeds {

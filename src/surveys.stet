@@ -107,6 +107,7 @@ internal fn Surveyor.survey(
 ) -> Survey fails Problem {
   proved require every origin in origins { origin.fits(@network, @demands) }
   proved require link_costs.size == @network.links.size and every cost in link_costs { cost >= 0.0 }
+  claim if fails { fails :out_of_range }
   claim if succeeds {
     every shortcut in result.shortcuts { shortcut.fits(@network, @demands) }
   }
@@ -146,6 +147,7 @@ fn Surveyor.survey_from(self, origin: Origin, routes: [List<Route>], link_costs:
     fails Problem {
   proved require origin.fits(@network, @demands)
   proved require link_costs.size == @network.links.size and every cost in link_costs { cost >= 0.0 }
+  claim if fails { fails :out_of_range }
   claim if succeeds {
     every shortcut in result.shortcuts { shortcut.fits(@network, @demands) }
   }
