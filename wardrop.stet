@@ -3,6 +3,9 @@
 
 pub module
 
+must only panic explicitly
+must terminate
+
 import ./src/comparisons
 import ./src/curves
 import ./src/networks
@@ -31,6 +34,7 @@ pub fn assign(
   goal: Goal = :selfish,
   options: Options = Options {},
 ) -> Assignment fails Problem {
+  claim terminates
   claim if succeeds { result.is_sound(network, demands, goal, options) }
   claim if succeeds { result.is_converged or result.rounds == options.max_rounds }
   claim if fails problem { is_fair_refusal(problem, network, demands, options) }
@@ -44,6 +48,7 @@ pub fn compare_with_plan(
   demands: [Demand],
   options: Options = Options {},
 ) -> PlanComparison fails Problem {
+  claim terminates
   claim if succeeds { result.is_sound(network, demands, options) }
   claim if fails problem { is_fair_refusal(problem, network, demands, options) }
 
@@ -58,6 +63,7 @@ pub fn compare_with_closure(
   goal: Goal = :selfish,
   options: Options = Options {},
 ) -> ClosureComparison fails Problem {
+  claim terminates
   claim if succeeds {
     result.is_sound(network, network.without(closed), demands, goal, options)
   }

@@ -135,9 +135,15 @@ pub spec fn Network.leads(self, link: Int, from: Int, to: Int) -> Bool {
 
 // Whether these are open links that lead, end to end, from one node to the other.
 pub spec fn Network.is_path(self, path: [u32], from: Int, to: Int) -> Bool {
+  claim if result { are_below(path, @links.size) }
+
   last = path.last() else return from == to
   last < @links.size
     and @is_open[last]
     and @links[last].to == to
     and @is_path(path[..path.size - 1], from, @links[last].from)
+}
+
+pub spec fn are_below(links: [u32], link_count: Int) -> Bool {
+  every link in links { link < link_count }
 }

@@ -11,7 +11,9 @@ pub spec fn has_path(network: Network, from: Int, to: Int) -> Bool {
 
 // For each demand, whether it has a path.
 pub fn served(network: Network, demands: [Demand]) -> List<Bool> {
-  require demands.all(demand => network.has_node(demand.from) and network.has_node(demand.to))
+  proved require demands.all(
+    demand => network.has_node(demand.from) and network.has_node(demand.to)
+  )
   claim result.size == demands.size
   claim every index, demand in demands {
     result[index] == has_path(network, demand.from, demand.to)
@@ -38,7 +40,7 @@ pub fn served(network: Network, demands: [Demand]) -> List<Bool> {
 
 // For each node, the indexes of the demands that start there, which can all share one search.
 pub fn by_origin(node_count: Size, demands: [Demand]) -> List<List<Int>> {
-  require demands.all(demand => 0 <= demand.from < node_count)
+  proved require demands.all(demand => 0 <= demand.from < node_count)
   claim result.size == node_count
   claim every origin, group in result {
     every index in group { 0 <= index < demands.size and demands[index].from == origin }
@@ -62,7 +64,8 @@ fn reached(network: Network, exits: [List<Exit>], origin: Int) -> List<Bool> {
 
   var is_seen = List.filled(network.node_count, false), pending: List<Int> = [origin]
   is_seen[origin] = true
-  while pending.pop() is some(node) {
+  for visited in 0..network.node_count {
+    invariant pending.size + is_seen.count(seen => not seen) == network.node_count - visited
     invariant every waiting in pending { 0 <= waiting < is_seen.size and is_seen[waiting] }
     invariant every other, seen in is_seen {
       if seen { has_path(network, origin, other) }
@@ -75,9 +78,9 @@ fn reached(network: Network, exits: [List<Exit>], origin: Int) -> List<Bool> {
       }
     }
 
-    decreases pending.size + is_seen.count(seen => not seen)
-
+    node = pending.pop() else break
     for done, exit in exits[node] {
+      invariant pending.size + is_seen.count(seen => not seen) == network.node_count - visited - 1
       invariant every other, seen in is_seen {
         if seen and other != node and not pending.has(other) {
           every way in exits[other] { is_seen[way.to] }

@@ -1,6 +1,6 @@
 // The routes that carry a demand, the loads that they put on links, and the rules that they obey.
 
-import ./networks { Demand, Network }
+import ./networks { Demand, Network, are_below }
 import ./reach { has_path }
 
 // The links that some of a demand's flow crosses, in order. There are none if the demand ends where
@@ -9,6 +9,7 @@ pub data Route { links: List<u32>, flow: F64 }
 
 // Each link's load, given each demand's routes.
 internal fn link_loads(link_count: Size, routes: [List<Route>]) -> List<F64> {
+  proved require every its_routes in routes { stay_below(its_routes, link_count) }
   claim result.size == link_count
   claim every link in 0..link_count { identical(result[link], load_on(link, routes)) }
 
@@ -58,11 +59,7 @@ internal fn settle(edit routes: List<Route>, amount: F64) {
   routes.retain(route => route.flow > 0.0)
 
   // Rounding could only leave the busiest nothing if there were many millions of routes.
-  while total_flow(routes) >= amount {
-    decreases routes.size
-
-    _ = routes.pop()
-  }
+  while not routes.is_empty() and total_flow(routes) >= amount { _ = routes.pop() }
 
   others = total_flow(routes)
   prove 0.0 <= others < amount
@@ -135,4 +132,8 @@ pub spec fn are_routes(network: Network, demands: [Demand], routes: [List<Route>
 
 internal spec fn have_same_paths(routes: [Route], others: [Route]) -> Bool {
   routes.size == others.size and every index, route in routes { route.links == others[index].links }
+}
+
+internal spec fn stay_below(routes: [Route], link_count: Int) -> Bool {
+  every route in routes { are_below(route.links, link_count) }
 }

@@ -1,11 +1,13 @@
 // Moves a demand's flow from its dearer routes to its cheapest, and keeps the links' costs up to
 // date as it goes.
 
+must not panic
+
 import ./curves { Goal, is_amount }
 import ./gaps { costs_at }
-import ./networks { Link }
+import ./networks { Link, are_below }
 import ./problems { Problem }
-import ./routes { Route, have_same_paths }
+import ./routes { Route, have_same_paths, stay_below }
 import ./shortest { path_cost }
 
 // A step may turn a route's advantage into a disadvantage of this share of it. Newton's method
@@ -25,7 +27,9 @@ internal type Traffic {
   // Scratch space for comparing two paths. It's all false between shifts.
   is_marked: List<Bool>,
 }
-  claim @costs.size == @links.size
+  claim @loads.size == @links.size and @costs.size == @links.size
+  claim @slopes.size == @links.size and @is_marked.size == @links.size
+  claim are_below(@leaving, @links.size) and are_below(@joining, @links.size)
   claim every method { identical(@links, old @links) }
 
 internal fn Traffic.new(links: [Link], goal: Goal, take loads: List<F64>) -> Traffic fails Problem {
@@ -64,10 +68,13 @@ internal fn Traffic.checked_costs(self) -> [F64] fails Problem {
 // Shifts flow to the cheapest of one demand's routes. It returns their excess before that, which is
 // what their flow paid above the cheapest one's cost. If that's `negligible`, nothing moves.
 internal fn Traffic.balance(edit self, edit routes: [Route], negligible: F64) -> F64 {
+  proved require stay_below(routes, @links.size)
   claim have_same_paths(routes, old routes)
 
   var cheapest = 0, least = F64.infinity(), flow = 0.0, excess = 0.0
   for index, route in routes {
+    invariant cheapest == 0 or 0 <= cheapest < routes.size
+
     cost = path_cost(route.links, @costs)
     if cost >= least {
       excess += route.flow * (cost - least)
@@ -93,6 +100,8 @@ internal fn Traffic.balance(edit self, edit routes: [Route], negligible: F64) ->
 // Moves up to `available` from one path to the other, until they cost about the same, and returns
 // how much it moved.
 fn Traffic.shift(edit self, from: [u32], to: [u32], available: F64) -> F64 {
+  proved require are_below(from, @links.size) and are_below(to, @links.size)
+
   @find_difference(from, to)
   leaving_cost = path_cost(@leaving, @costs)
   advantage = leaving_cost - path_cost(@joining, @costs)
@@ -106,6 +115,8 @@ fn Traffic.shift(edit self, from: [u32], to: [u32], available: F64) -> F64 {
 
 // Links that both paths cross keep their load, so a shift leaves them out.
 fn Traffic.find_difference(edit self, from: [u32], to: [u32]) {
+  proved require are_below(from, @links.size) and are_below(to, @links.size)
+
   @leaving.clear()
   @joining.clear()
   for link in from { @is_marked[link] = true }
@@ -138,7 +149,10 @@ fn Traffic.find_step(edit self, advantage: F64, available: F64) -> F64 {
   // The right step can be smaller by any number of powers of ten, as on a curve like load^0.1. So
   // after one plain halving this halves the floats that are left, which takes at most 64 tries.
   var too_small = 0.0, too_large = guess, step = guess / 2.0
-  while too_small < step < too_large {
+  for _ in 0..=64 {
+    invariant too_small >= 0.0 and too_small.bits() < 1 << 63
+
+    if not (too_small < step < too_large) { break }
     remaining = @advantage_after(step)
     if remaining.abs() <= allowed_overshoot * advantage { return step }
     if remaining > 0.0 { too_small = step } else { too_large = step }
@@ -167,6 +181,8 @@ fn Traffic.advantage_after(edit self, step: F64) -> F64 {
 }
 
 fn Traffic.reprice(edit self, link: u32, load: F64) -> F64 {
+  proved require link < @links.size
+
   cost = @links[link].curve.cost(@goal, load)
   @costs[link] = cost.value
   @slopes[link] = cost.slope

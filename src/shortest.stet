@@ -3,7 +3,7 @@
 
 part proofs/shortest
 
-import ./networks { Exit, Network }
+import ./networks { Exit, Network, are_below }
 import ./reach { Path }
 
 // The cheapest paths from one origin.
@@ -14,6 +14,7 @@ internal type Tree {
   paths: ProofOnly<List<Path>>,
 }
   claim spells_out(@arrivals, @paths, @costs, @origin)
+  claim every path in @paths { path.links.size <= @costs.size }
 
 // The last step of the cheapest path to a node.
 data Arrival { link: u32, from: u32 }
@@ -73,7 +74,6 @@ internal fn Tree.new(
   proved require network.has_exits(exits) and network.has_node(origin)
   proved require every target in targets { network.has_node(target) }
   proved require link_costs.size == network.links.size and every cost in link_costs { cost >= 0.0 }
-  claim terminates
   claim result.node_count() == network.node_count and result.path(origin).is_empty()
   claim every target in targets {
     no_path_is_under(network, link_costs, origin, target, result.cost_to(target))
@@ -103,7 +103,9 @@ internal fn Tree.new(
 
   // The cost of the node that was settled last.
   spec var horizon = 0.0
-  while targets_left > 0 and take_nearest(edit frontier) is some(nearest) {
+  for settled_count in 0..network.node_count {
+    invariant is_settled.count(settled => not settled) == network.node_count - settled_count
+    invariant every path in paths { path.links.size <= settled_count }
     invariant spells_out(arrivals, paths, costs, origin)
     invariant are_priced(network, link_costs, origin, paths, costs)
     invariant every node, cost in costs {
@@ -121,14 +123,16 @@ internal fn Tree.new(
 
     invariant targets_left == is_awaited.count(awaited => awaited)
     invariant every target in targets { is_awaited[target] or is_settled[target] }
-    decreases (is_settled.count(settled => not settled), frontier.size)
 
-    if replace(edit is_settled[nearest.node], true) { continue }
+    if targets_left == 0 { break }
+    nearest = take_unsettled(edit frontier, proof_only(costs), is_settled) else break
+    is_settled[nearest.node] = true
     if replace(edit is_awaited[nearest.node], false) { targets_left -= 1 }
     so_far = costs[nearest.node]
-    prove so_far == nearest.cost
     spec horizon = so_far
     for done, exit in exits[nearest.node] {
+      invariant every path in paths { path.links.size <= settled_count + 1 }
+      invariant paths[nearest.node].links.size <= settled_count
       invariant spells_out(arrivals, paths, costs, origin)
       invariant are_priced(network, link_costs, origin, paths, costs)
       invariant every node, cost in costs {
@@ -181,6 +185,33 @@ internal fn Tree.new(
   Tree { origin, costs, arrivals, paths: proof_only(paths) }
 }
 
+// A node is offered again whenever it gets cheaper, so this passes over those that are settled.
+fn take_unsettled(
+  edit frontier: Heap<Candidate>,
+  costs: ProofOnly<List<F64>>,
+  is_settled: [Bool],
+) -> Candidate? {
+  proved require is_frontier(frontier.items(), costs, is_settled)
+  claim if result is some(nearest) {
+    nearest.node < costs.size
+      and not is_settled[nearest.node]
+      and costs[nearest.node] < F64.infinity()
+      and is_frontier(frontier.items(), costs, is_settled.with_item_at(nearest.node, true))
+      and every node, cost in costs { is_settled[node] or costs[nearest.node] <= cost }
+  } else {
+    every node, cost in costs { is_settled[node] or cost == F64.infinity() }
+  }
+
+  for _ in 0..frontier.size {
+    invariant is_frontier(frontier.items(), costs, is_settled)
+
+    nearest = try take_nearest(edit frontier)
+    if not is_settled[nearest.node] { return nearest }
+  }
+
+  none
+}
+
 fn offer(edit frontier: Heap<Candidate>, candidate: Candidate) {
   proved require is_queue(frontier.items()) and candidate.cost >= 0.0
   claim is_queue(frontier.items())
@@ -217,19 +248,23 @@ internal spec fn Tree.path(self, target: Int) -> [u32] {
 }
 
 // This is infinite if there's no path, or if its cost overflows.
-internal fn Tree.cost_to(self, target: Int) -> F64 { @costs[target] }
+internal fn Tree.cost_to(self, target: Int) -> F64 {
+  proved require 0 <= target < @node_count()
+
+  @costs[target]
+}
 
 internal fn Tree.path_to(self, target: Int) -> List<u32> {
   proved require 0 <= target < @node_count() and @cost_to(target) != F64.infinity()
-  claim terminates
   claim result == @path(target)
 
   var path = List<u32>(), node = target
-  while node != @origin {
+  for steps in 0..@costs.size {
     invariant 0 <= node < @costs.size and @costs[node] != F64.infinity()
     invariant @path(node) + path.reversed() == @path(target)
-    decreases @paths[node].links.size
+    invariant @path(node).size <= @costs.size - steps
 
+    if node == @origin { break }
     path.push(@arrivals[node].link)
     node = @arrivals[node].from
   }
@@ -242,6 +277,7 @@ internal fn Tree.path_to(self, target: Int) -> List<u32> {
 // This adds in the same order as the search, so even after rounding no path costs less than the
 // tree's.
 internal fn path_cost(path: [u32], link_costs: [F64]) -> F64 {
+  proved require are_below(path, link_costs.size)
   claim identical(result, cost_of(path, link_costs))
 
   var total = 0.0

@@ -6,8 +6,11 @@ import ./gaps { costs_at, is_gap }
 import ./networks { Demand, Network }
 import ./problems { Problem }
 import ./reach
-import ./routes { Route, are_routes, carries, have_same_paths, link_loads, load_on, sends, settle }
+import ./routes {
+  Route, are_routes, carries, have_same_paths, link_loads, load_on, sends, settle, stay_below,
+}
 import ./shifting { Traffic }
+import ./shortest { cost_of, path_cost }
 import ./surveys { Origin, Surveyor }
 
 // A sweep over the known routes is much cheaper than a survey. So a round keeps sweeping until it
@@ -46,7 +49,10 @@ pub data Assignment {
 
 // How long one of this assignment's routes takes.
 pub fn Assignment.route_delay(self, route: Route) -> F64 {
-  math.sum_of(route.links, link => @delays[link])
+  claim identical(result, cost_of(route.links, @delays))
+
+  if route.links.any(link => link >= @delays.size) { panic("the route is from another network") }
+  path_cost(route.links, @delays)
 }
 
 // The rules that every answer obeys, whether or not it converged.
@@ -208,6 +214,7 @@ fn add_routes(surveyor: Surveyor, origins: [Origin], edit routes: [List<Route>],
 
 // Balances the demands in turn, over and over, until their excess on known routes meets the target.
 fn sweep(edit traffic: Traffic, edit routes: [List<Route>], target: F64) {
+  proved require every its_routes in routes { stay_below(its_routes, traffic.links.size) }
   claim every demand, its_routes in routes { have_same_paths(its_routes, (old routes)[demand]) }
 
   var split = List<Int>()

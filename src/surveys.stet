@@ -1,12 +1,14 @@
 // Compares the routes in use with the cheapest paths at the current costs. That measures the gap,
 // and finds the routes to try next.
 
+must not panic
+
 import parallel
 import ./gaps { Tally, has_least, senders_by_origin, tally_of, tally_of_group, tally_of_groups }
 import ./networks { Demand, Exit, Network }
 import ./problems { Problem }
 import ./reach { has_path }
-import ./routes { Route, sends, serves }
+import ./routes { Route, are_routes, sends, serves, stay_below }
 import ./shortest { Tree, is_least, is_the_least, least_cost, path_cost }
 
 // What stays the same from one survey to the next.
@@ -107,6 +109,7 @@ internal fn Surveyor.survey(
 ) -> Survey fails Problem {
   proved require every origin in origins { origin.fits(@network, @demands) }
   proved require link_costs.size == @network.links.size and every cost in link_costs { cost >= 0.0 }
+  proved require are_routes(@network, @demands, routes)
   claim if fails { fails :out_of_range }
   claim if succeeds {
     every shortcut in result.shortcuts { shortcut.fits(@network, @demands) }
@@ -147,6 +150,7 @@ fn Surveyor.survey_from(self, origin: Origin, routes: [List<Route>], link_costs:
     fails Problem {
   proved require origin.fits(@network, @demands)
   proved require link_costs.size == @network.links.size and every cost in link_costs { cost >= 0.0 }
+  proved require are_routes(@network, @demands, routes)
   claim if fails { fails :out_of_range }
   claim if succeeds {
     every shortcut in result.shortcuts { shortcut.fits(@network, @demands) }
@@ -194,6 +198,7 @@ fn Surveyor.survey_from(self, origin: Origin, routes: [List<Route>], link_costs:
 
 // Counts one demand's routes, and returns whether any is as cheap as its cheapest path.
 fn Survey.count(edit self, routes: [Route], link_costs: [F64], least: F64) -> Bool {
+  proved require stay_below(routes, link_costs.size)
   claim identical(@tally(), (old self).tally().plus(routes, link_costs, least))
   claim @shortcuts == old @shortcuts
   claim if result { not routes.is_empty() }
