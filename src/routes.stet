@@ -34,12 +34,12 @@ pub spec fn load_on(link: Int, routes: [List<Route>]) -> F64 {
   plus_routes(load_on(link, routes[..routes.size - 1]), link, last)
 }
 
-spec fn plus_routes(load: F64, link: Int, routes: [Route]) -> F64 {
+internal spec fn plus_routes(load: F64, link: Int, routes: [Route]) -> F64 {
   last = routes.last() else return load
   plus_crossings(plus_routes(load, link, routes[..routes.size - 1]), link, last.links, last.flow)
 }
 
-spec fn plus_crossings(load: F64, link: Int, path: [u32], flow: F64) -> F64 {
+internal spec fn plus_crossings(load: F64, link: Int, path: [u32], flow: F64) -> F64 {
   last = path.last() else return load
   before = plus_crossings(load, link, path[..path.size - 1], flow)
   if last == link { before + flow } else { before }

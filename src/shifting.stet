@@ -5,6 +5,7 @@ must not panic
 
 import ./curves { Goal, is_amount }
 import ./gaps { costs_at }
+import ./moderation { are_bounded, are_within, is_bounded_at, max_amount, max_cost, max_load }
 import ./networks { Link, are_below }
 import ./problems { Problem }
 import ./routes { Route, have_same_paths, stay_below }
@@ -32,8 +33,13 @@ internal type Traffic {
   claim are_below(@leaving, @links.size) and are_below(@joining, @links.size)
   claim every method { identical(@links, old @links) }
 
+internal spec fn Traffic.is_bounded(self) -> Bool {
+  are_bounded(@links) and are_within(@loads, max_load) and are_within(@costs, max_cost)
+}
+
 internal fn Traffic.new(links: [Link], goal: Goal, take loads: List<F64>) -> Traffic fails Problem {
   proved require loads.size == links.size
+  claim if are_bounded(links) and are_within(loads, max_load) { succeeds and result.is_bounded() }
   claim if fails problem { problem.is_numeric(links.size) }
   claim if succeeds {
     identical(result.links, links) and identical(result.costs, costs_at(links, goal, loads))
@@ -41,6 +47,8 @@ internal fn Traffic.new(links: [Link], goal: Goal, take loads: List<F64>) -> Tra
 
   var costs = List<F64>(), slopes = List<F64>()
   for index, link in links {
+    invariant if are_bounded(links) and are_within(loads, max_load) { are_within(costs, max_cost) }
+
     cost = link.curve.cost(goal, loads[index])
     if not (cost.value.is_finite() and link.curve.behaves_at(loads[index])) {
       fail :bad_delay(index)
@@ -56,6 +64,7 @@ internal fn Traffic.new(links: [Link], goal: Goal, take loads: List<F64>) -> Tra
 // Each link's cost, for a search. A shift can take a custom curve to a load where it's negative,
 // and a search would then never end.
 internal fn Traffic.checked_costs(self) -> [F64] fails Problem {
+  claim if @is_bounded() { succeeds }
   claim if fails problem { problem.is_numeric(@links.size) }
   claim if succeeds {
     identical(result, @costs) and every cost in result { is_amount(cost) }
@@ -67,9 +76,10 @@ internal fn Traffic.checked_costs(self) -> [F64] fails Problem {
 
 // Shifts flow to the cheapest of one demand's routes. It returns their excess before that, which is
 // what their flow paid above the cheapest one's cost. If that's `negligible`, nothing moves.
-internal fn Traffic.balance(edit self, edit routes: [Route], negligible: F64) -> F64 {
+internal fn Traffic.balance(edit self, edit routes: [Route], amount: F64, negligible: F64) -> F64 {
   proved require stay_below(routes, @links.size)
   claim have_same_paths(routes, old routes)
+  claim if (old self).is_bounded() and 0.0 <= amount <= max_amount { @is_bounded() }
 
   var cheapest = 0, least = F64.infinity(), flow = 0.0, excess = 0.0
   for index, route in routes {
@@ -88,8 +98,12 @@ internal fn Traffic.balance(edit self, edit routes: [Route], negligible: F64) ->
 
   if excess <= negligible { return excess }
   for index in 0..routes.size {
-    if index == cheapest or routes[index].flow == 0.0 { continue }
-    moved = @shift(routes[index].links, routes[cheapest].links, routes[index].flow)
+    invariant if (old self).is_bounded() and 0.0 <= amount <= max_amount { @is_bounded() }
+
+    // Rounding can leave a route a hair more than the whole amount.
+    available = min(routes[index].flow, amount)
+    if index == cheapest or not (available > 0.0) { continue }
+    moved = @shift(routes[index].links, routes[cheapest].links, available)
     routes[index].flow -= moved
     routes[cheapest].flow += moved
   }
@@ -101,16 +115,34 @@ internal fn Traffic.balance(edit self, edit routes: [Route], negligible: F64) ->
 // how much it moved.
 fn Traffic.shift(edit self, from: [u32], to: [u32], available: F64) -> F64 {
   proved require are_below(from, @links.size) and are_below(to, @links.size)
+  claim if (old self).is_bounded() and 0.0 <= available <= max_amount { @is_bounded() }
 
   @find_difference(from, to)
   leaving_cost = path_cost(@leaving, @costs)
   advantage = leaving_cost - path_cost(@joining, @costs)
-  if not (advantage > F64.epsilon() * leaving_cost) { return 0.0 }
+  if not (advantage > F64.epsilon() * leaving_cost.abs()) { return 0.0 }
 
   step = @find_step(advantage, available)
-  for link in @leaving { @loads[link] = less(@loads[link], step) }
-  for link in @joining { @loads[link] += step }
+  @move_load(step)
   step
+}
+
+fn Traffic.move_load(edit self, step: F64) {
+  spec is_small = are_within(old @loads, max_load) and 0.0 <= step <= max_amount
+
+  claim if (old self).is_bounded() and is_small { @is_bounded() }
+
+  for link in @leaving {
+    invariant if is_small { are_within(@loads, max_load) }
+
+    @loads[link] = less(@loads[link], step)
+  }
+
+  for link in @joining {
+    invariant if is_small { are_within(@loads, max_load) }
+
+    @loads[link] = more(@loads[link], step)
+  }
 }
 
 // Links that both paths cross keep their load, so a shift leaves them out.
@@ -132,6 +164,10 @@ fn Traffic.find_difference(edit self, from: [u32], to: [u32]) {
 // Chooses how much to move, and leaves the costs as they'll be once it has moved. Newton's step
 // nearly always does. Where the slopes mislead, a search takes over.
 fn Traffic.find_step(edit self, advantage: F64, available: F64) -> F64 {
+  proved require advantage > 0.0
+  claim if 0.0 <= available { 0.0 <= result <= available }
+  claim if (old self).is_bounded() and 0.0 <= available <= max_amount { @is_bounded() }
+
   joining_slope = path_cost(@joining, @slopes)
   slope = path_cost(@leaving, @slopes) + joining_slope
 
@@ -151,6 +187,8 @@ fn Traffic.find_step(edit self, advantage: F64, available: F64) -> F64 {
   var too_small = 0.0, too_large = guess, step = guess / 2.0
   for _ in 0..=64 {
     invariant too_small >= 0.0 and too_small.bits() < 1 << 63
+    invariant if 0.0 <= available { too_small <= available and too_large <= available }
+    invariant if (old self).is_bounded() and 0.0 <= available <= max_amount { @is_bounded() }
 
     if not (too_small < step < too_large) { break }
     remaining = @advantage_after(step)
@@ -166,15 +204,21 @@ fn Traffic.find_step(edit self, advantage: F64, available: F64) -> F64 {
 // Sets the costs to what they'd be after this step, and returns how much cheaper the joining links
 // would still be.
 fn Traffic.advantage_after(edit self, step: F64) -> F64 {
+  claim if (old self).is_bounded() and 0.0 <= step <= max_amount { @is_bounded() }
+
   var advantage = 0.0
   for index in 0..@leaving.size {
+    invariant if (old self).is_bounded() and 0.0 <= step <= max_amount { @is_bounded() }
+
     link = @leaving[index]
     advantage += @reprice(link, less(@loads[link], step))
   }
 
   for index in 0..@joining.size {
+    invariant if (old self).is_bounded() and 0.0 <= step <= max_amount { @is_bounded() }
+
     link = @joining[index]
-    advantage -= @reprice(link, @loads[link] + step)
+    advantage -= @reprice(link, more(@loads[link], step))
   }
 
   advantage
@@ -182,6 +226,7 @@ fn Traffic.advantage_after(edit self, step: F64) -> F64 {
 
 fn Traffic.reprice(edit self, link: u32, load: F64) -> F64 {
   proved require link < @links.size
+  claim if (old self).is_bounded() and 0.0 <= load <= max_load { @is_bounded() }
 
   cost = @links[link].curve.cost(@goal, load)
   @costs[link] = cost.value
@@ -190,4 +235,14 @@ fn Traffic.reprice(edit self, link: u32, load: F64) -> F64 {
 }
 
 // A running load has rounding errors, so taking off its last route can leave a hair below zero.
-fn less(load: F64, step: F64) -> F64 { max(load - step, 0.0) }
+fn less(load: F64, step: F64) -> F64 {
+  claim if 0.0 <= load <= max_load and 0.0 <= step <= max_amount { 0.0 <= result <= max_load }
+
+  max(load - step, 0.0)
+}
+
+fn more(load: F64, step: F64) -> F64 {
+  claim if 0.0 <= load <= max_load and 0.0 <= step <= max_amount { 0.0 <= result <= max_load }
+
+  load + step
+}

@@ -3,6 +3,7 @@
 import math
 import ./curves { Goal, is_amount }
 import ./gaps { costs_at, is_gap }
+import ./moderation { are_small, cannot_overflow, loads_are_bounded }
 import ./networks { Demand, Network }
 import ./problems { Problem }
 import ./reach
@@ -95,7 +96,8 @@ pub spec fn is_fair_refusal(
   match problem {
     :bad_options => not (0.0 <= options.tolerance < F64.infinity()) or options.max_rounds < 0
     :bad_demand_end(_) | :bad_amount(_) => network.has_bad_demand(demands, problem)
-    :bad_delay(_) | :out_of_range => problem.is_numeric(network.links.size)
+    :bad_delay(link) => 0 <= link < network.links.size and not cannot_overflow(network, demands)
+    :out_of_range => true
     :bad_size | :bad_link_end(_) | :bad_curve(_) | :no_such_link(_) => false
   }
 }
@@ -124,6 +126,10 @@ pub fn solve(
   take start: List<List<Route>>,
 ) -> Assignment fails Problem {
   proved require are_routes(network, demands, start)
+  proved require every index, demand in demands {
+    every route in start[index] { 0.0 < route.flow <= demand.amount }
+  }
+
   claim if succeeds { result.is_sound(network, demands, goal, options) }
   claim if succeeds { result.is_converged or result.rounds == options.max_rounds }
   claim if fails problem { is_fair_refusal(problem, network, demands, options) }
@@ -138,7 +144,9 @@ pub fn solve(
   surveyor = Surveyor(network, demands, is_served)
 
   var routes = start, rounds = 0
-  first = Traffic(network.links, goal, link_loads(network.links.size, routes))
+  first_loads = link_loads(network.links.size, routes)
+  proof loads_are_bounded(first_loads, routes)
+  first = Traffic(network.links, goal, first_loads)
   add_routes(surveyor, surveyor.origins, edit routes, first)
   loop {
     invariant are_all_routed(network, demands, routes)
@@ -147,6 +155,7 @@ pub fn solve(
     // Each round adds the loads up afresh, so the gap is measured on exactly what's returned.
     settle_all(network, demands, edit routes)
     loads = link_loads(network.links.size, routes)
+    proof loads_are_bounded(loads, routes)
     var traffic = Traffic(network.links, goal, loads)
     survey = surveyor.survey(surveyor.origins, routes, traffic.checked_costs())
     gap = survey.gap()
@@ -160,7 +169,7 @@ pub fn solve(
     }
 
     explore(surveyor, edit traffic, edit routes)
-    sweep(edit traffic, edit routes, survey.excess * sweep_target)
+    sweep(edit traffic, edit routes, demands, survey.excess * sweep_target)
     rounds += 1
   }
 }
@@ -173,16 +182,47 @@ fn explore(surveyor: Surveyor, edit traffic: Traffic, edit routes: [List<Route>]
   proved require traffic.links.size == surveyor.network.links.size
   proved require are_all_routed(surveyor.network, surveyor.demands, routes)
   claim if fails problem { problem.is_numeric(surveyor.network.links.size) }
+  claim if (old traffic).is_bounded() and cannot_overflow(surveyor.network, surveyor.demands) {
+    traffic.is_bounded() and (succeeds or fails :out_of_range)
+  }
+
   claim are_all_routed(surveyor.network, surveyor.demands, routes)
 
   for batch in surveyor.origins.chunks(batch_size) {
     add_routes(surveyor, batch, edit routes, traffic)
     for origin in batch {
-      for demand in origin.demands {
-        if routes[demand].size > 1 { _ = traffic.balance(edit routes[demand], 0.0) }
-      }
+      invariant are_all_routed(surveyor.network, surveyor.demands, routes)
+
+      prove origin.fits(surveyor.network, surveyor.demands)
+      _ = balance_each(edit traffic, edit routes, surveyor.demands, origin.demands, 0.0)
     }
   }
+}
+
+// Balances the chosen demands in turn, and returns their excess.
+fn balance_each(
+  edit traffic: Traffic,
+  edit routes: [List<Route>],
+  demands: [Demand],
+  chosen: [Int],
+  negligible: F64,
+) -> F64 {
+  proved require routes.size == demands.size and every index in chosen { 0 <= index < demands.size }
+  proved require every its_routes in routes { stay_below(its_routes, traffic.links.size) }
+  claim identical(traffic.links, old traffic.links)
+  claim if (old traffic).is_bounded() and are_small(demands) { traffic.is_bounded() }
+  claim every demand, its_routes in routes { have_same_paths(its_routes, (old routes)[demand]) }
+
+  var excess = 0.0
+  for demand in chosen {
+    invariant if (old traffic).is_bounded() and are_small(demands) { traffic.is_bounded() }
+
+    if routes[demand].size > 1 {
+      excess += traffic.balance(edit routes[demand], demands[demand].amount, negligible)
+    }
+  }
+
+  excess
 }
 
 // Gives each demand from these origins its cheapest path. A demand's first route takes all of it,
@@ -193,6 +233,7 @@ fn add_routes(surveyor: Surveyor, origins: [Origin], edit routes: [List<Route>],
   proved require every origin in origins { origin.fits(surveyor.network, surveyor.demands) }
   proved require are_routes(surveyor.network, surveyor.demands, routes)
   claim if fails problem { problem.is_numeric(surveyor.network.links.size) }
+  claim if traffic.is_bounded() { succeeds or fails :out_of_range }
   claim are_routes(surveyor.network, surveyor.demands, routes)
   claim every demand, its_routes in routes { its_routes.size >= (old routes)[demand].size }
   claim if succeeds {
@@ -213,8 +254,11 @@ fn add_routes(surveyor: Surveyor, origins: [Origin], edit routes: [List<Route>],
 }
 
 // Balances the demands in turn, over and over, until their excess on known routes meets the target.
-fn sweep(edit traffic: Traffic, edit routes: [List<Route>], target: F64) {
+fn sweep(edit traffic: Traffic, edit routes: [List<Route>], demands: [Demand], target: F64) {
+  proved require routes.size == demands.size
   proved require every its_routes in routes { stay_below(its_routes, traffic.links.size) }
+  claim if (old traffic).is_bounded() and are_small(demands) { traffic.is_bounded() }
+
   claim every demand, its_routes in routes { have_same_paths(its_routes, (old routes)[demand]) }
 
   var split = List<Int>()
@@ -225,9 +269,7 @@ fn sweep(edit traffic: Traffic, edit routes: [List<Route>], target: F64) {
   // Together, the demands that are passed over can't use up the target.
   negligible = 0.5 * target / F64(split.size)
   for _ in 0..max_sweeps {
-    var excess = 0.0
-    for demand in split { excess += traffic.balance(edit routes[demand], negligible) }
-    if excess <= target { return }
+    if balance_each(edit traffic, edit routes, demands, split, negligible) <= target { return }
   }
 }
 
