@@ -8,6 +8,7 @@ must terminate
 
 import ./src/comparisons
 import ./src/curves
+import ./src/moderation { is_moderate }
 import ./src/networks
 import ./src/problems
 import ./src/routes
@@ -26,6 +27,11 @@ pub type PlanComparison = comparisons.PlanComparison
 pub type ClosureComparison = comparisons.ClosureComparison
 pub type Effect = comparisons.Effect
 
+// The input that's proved never to be refused.
+pub spec fn is_acceptable(network: Network, demands: [Demand], options: Options) -> Bool {
+  options.is_valid() and network.can_take(demands) and is_moderate(network, demands)
+}
+
 // Spreads the demands over the network. Running out of rounds isn't a failure, so look at
 // `is_converged`, and at `unserved` for the demands that have no path.
 pub fn assign(
@@ -35,6 +41,7 @@ pub fn assign(
   options: Options = Options {},
 ) -> Assignment fails Problem {
   claim terminates
+  claim if is_acceptable(network, demands, options) { succeeds }
   claim if succeeds { result.is_sound(network, demands, goal, options) }
   claim if succeeds { result.is_converged or result.rounds == options.max_rounds }
   claim if fails problem { is_fair_refusal(problem, network, demands, options) }
@@ -49,6 +56,7 @@ pub fn compare_with_plan(
   options: Options = Options {},
 ) -> PlanComparison fails Problem {
   claim terminates
+  claim if is_acceptable(network, demands, options) { succeeds }
   claim if succeeds { result.is_sound(network, demands, options) }
   claim if fails problem { is_fair_refusal(problem, network, demands, options) }
 
@@ -64,6 +72,11 @@ pub fn compare_with_closure(
   options: Options = Options {},
 ) -> ClosureComparison fails Problem {
   claim terminates
+  claim if is_acceptable(network, demands, options)
+      and every link in closed { 0 <= link < network.links.size } {
+    succeeds
+  }
+
   claim if succeeds {
     result.is_sound(network, network.without(closed), demands, goal, options)
   }

@@ -1,6 +1,7 @@
 // Sets an outcome beside a planned one, or beside the one with some links closed.
 
 import ./curves { Goal }
+import ./moderation { closure_stays_moderate }
 import ./networks { Demand, Network }
 import ./problems { Problem }
 import ./reach { has_path }
@@ -107,6 +108,7 @@ pub fn with_closure(
   }
 
   reduced = network.without(closed)
+  proof closure_stays_moderate(reduced, network, demands)
   no_routes = List.filled(demands.size, List<Route>())
   before = solve(network, demands, goal, options, no_routes)
   after = solve(reduced, demands, goal, options, no_routes)

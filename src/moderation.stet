@@ -7,12 +7,57 @@
 part proofs/moderation
 
 import ./curves { Curve, Goal }
+import ./gaps {
+  Tally, costs_at, senders_are_grouped, senders_by_origin, tally_of, tally_of_group,
+  tally_of_groups,
+}
 import ./networks { Demand, Link, Network }
-import ./routes { Route, load_on, plus_crossings, plus_routes }
+import ./reach { Path, has_path }
+import ./routes {
+  Route, add_up_to, are_routes, flow_of, load_on, plus_crossings, plus_routes, sends,
+}
+import ./shortest { cost_of, least_cost, no_path_is_under }
 
+pub const min_amount = 1e-12
 pub const max_amount = 1e12
+pub const min_load = 1e-30
 pub const max_load = 1e29
+pub const min_cost = 1e-200
 pub const max_cost = 1e200
+
+// Each demand that has somewhere to go isn't tiny, and can't get there for nothing.
+pub spec fn is_moderate(network: Network, demands: [Demand]) -> Bool {
+  cannot_overflow(network, demands) and every demand in demands {
+    if demand.amount > 0.0 and demand.from != demand.to {
+      demand.amount >= min_amount and has_no_free_path(network, demand)
+    }
+  }
+}
+
+pub spec fn has_no_free_path(network: Network, demand: Demand) -> Bool {
+  every path: Path {
+    if network.is_path(path.links, demand.from, demand.to) {
+      has_costly_link(network.links, path.links)
+    }
+  }
+}
+
+pub spec fn has_costly_link(links: [Link], path: [u32]) -> Bool {
+  any link in path { link < links.size and is_costly(links[link].curve) }
+}
+
+// Unless it's nearly empty, the link costs something under either goal.
+pub spec fn is_costly(curve: Curve) -> Bool {
+  opaque
+
+  every load: F64 {
+    if min_load <= load <= max_load { is_costly_at(curve, load) }
+  }
+}
+
+pub spec fn is_costly_at(curve: Curve, load: F64) -> Bool {
+  curve.cost(:selfish, load).value >= min_cost and curve.cost(:planned, load).value >= min_cost
+}
 
 pub spec fn cannot_overflow(network: Network, demands: [Demand]) -> Bool {
   are_bounded(network.links) and are_small(demands)

@@ -1,9 +1,11 @@
 // Alternates between finding the cheapest paths and shifting flow toward them.
 
-import math
 import ./curves { Goal, is_amount }
 import ./gaps { costs_at, is_gap }
-import ./moderation { are_small, cannot_overflow, loads_are_bounded }
+import ./moderation {
+  are_bounded, are_small, are_within, cannot_overflow, delay_is_absorbed, is_moderate,
+  loads_are_bounded, max_cost, max_load, max_subtotal, tally_is_in_range,
+}
 import ./networks { Demand, Network }
 import ./problems { Problem }
 import ./reach
@@ -28,6 +30,10 @@ pub data Options {
   tolerance: F64 = 1e-6,
   // It also stops after this many rounds of shifting flow, converged or not.
   max_rounds: Int = 1000,
+}
+
+pub spec fn Options.is_valid(self) -> Bool {
+  0.0 <= @tolerance < F64.infinity() and @max_rounds >= 0
 }
 
 // Where the flow goes. Links and demands are numbered as they were given.
@@ -65,6 +71,7 @@ pub spec fn Assignment.is_sound(
   options: Options,
 ) -> Bool {
   @is_converged == (@gap <= options.tolerance)
+    and options.is_valid()
     and network.can_take(demands)
     and @routes.size == demands.size
     and @loads.size == network.links.size
@@ -86,7 +93,7 @@ pub spec fn Assignment.is_sound(
     }
 }
 
-// A refusal names a real fault in the input, unless it's about the numbers that the work reached.
+// A refusal names a real fault in the input, or else the input isn't moderate.
 pub spec fn is_fair_refusal(
   problem: Problem,
   network: Network,
@@ -94,10 +101,10 @@ pub spec fn is_fair_refusal(
   options: Options,
 ) -> Bool {
   match problem {
-    :bad_options => not (0.0 <= options.tolerance < F64.infinity()) or options.max_rounds < 0
+    :bad_options => not options.is_valid()
     :bad_demand_end(_) | :bad_amount(_) => network.has_bad_demand(demands, problem)
     :bad_delay(link) => 0 <= link < network.links.size and not cannot_overflow(network, demands)
-    :out_of_range => true
+    :out_of_range => not is_moderate(network, demands)
     :bad_size | :bad_link_end(_) | :bad_curve(_) | :no_such_link(_) => false
   }
 }
@@ -138,7 +145,7 @@ pub fn solve(
   network.check_demands(demands)
 
   // Rounding can take a sum of flows a little past the total demand, and that mustn't overflow.
-  if math.sum_of(demands, demand => demand.amount) > F64.max_value() / 2.0 { fail :out_of_range }
+  if total_amount(demands) > F64.max_value() / 2.0 { fail :out_of_range }
 
   is_served = reach.served(network, demands)
   surveyor = Surveyor(network, demands, is_served)
@@ -158,10 +165,14 @@ pub fn solve(
     proof loads_are_bounded(loads, routes)
     var traffic = Traffic(network.links, goal, loads)
     survey = surveyor.survey(surveyor.origins, routes, traffic.checked_costs())
+    proof if is_moderate(network, demands) {
+      tally_is_in_range(network, demands, routes, goal, loads)
+    }
+
     gap = survey.gap()
     is_converged = gap <= options.tolerance
     if is_converged or rounds == options.max_rounds {
-      delays = List.filled_by(loads.size, link => network.links[link].curve.delay(loads[link]))
+      delays = delays_at(network, loads)
       total_delay = total_delay_of(loads, delays)
       if not total_delay.is_finite() { fail :out_of_range }
       unserved = unserved_among(is_served)
@@ -183,7 +194,7 @@ fn explore(surveyor: Surveyor, edit traffic: Traffic, edit routes: [List<Route>]
   proved require are_all_routed(surveyor.network, surveyor.demands, routes)
   claim if fails problem { problem.is_numeric(surveyor.network.links.size) }
   claim if (old traffic).is_bounded() and cannot_overflow(surveyor.network, surveyor.demands) {
-    traffic.is_bounded() and (succeeds or fails :out_of_range)
+    traffic.is_bounded() and succeeds
   }
 
   claim are_all_routed(surveyor.network, surveyor.demands, routes)
@@ -233,7 +244,7 @@ fn add_routes(surveyor: Surveyor, origins: [Origin], edit routes: [List<Route>],
   proved require every origin in origins { origin.fits(surveyor.network, surveyor.demands) }
   proved require are_routes(surveyor.network, surveyor.demands, routes)
   claim if fails problem { problem.is_numeric(surveyor.network.links.size) }
-  claim if traffic.is_bounded() { succeeds or fails :out_of_range }
+  claim if traffic.is_bounded() { succeeds }
   claim are_routes(surveyor.network, surveyor.demands, routes)
   claim every demand, its_routes in routes { its_routes.size >= (old routes)[demand].size }
   claim if succeeds {
@@ -290,12 +301,48 @@ spec fn are_all_routed(network: Network, demands: [Demand], routes: [List<Route>
   }
 }
 
+fn total_amount(demands: [Demand]) -> F64 {
+  claim if are_small(demands) { result <= max_load }
+
+  var total = 0.0
+  for demand in demands {
+    invariant if are_small(demands) { 0.0 <= total <= max_load }
+
+    total += demand.amount
+  }
+
+  total
+}
+
+fn delays_at(network: Network, loads: [F64]) -> List<F64> {
+  proved require loads.size == network.links.size
+  claim result.size == loads.size
+  claim every link, load in loads {
+    identical(result[link], network.links[link].curve.delay(load))
+  }
+
+  claim if are_bounded(network.links) and are_within(loads, max_load) {
+    are_within(result, max_cost)
+  }
+
+  List.filled_by(loads.size, link => network.links[link].curve.delay(loads[link]))
+}
+
 fn total_delay_of(loads: [F64], delays: [F64]) -> F64 {
   require loads.size == delays.size
   claim identical(result, sum_of_products(loads, delays))
+  claim if are_within(loads, max_load) and are_within(delays, max_cost) { result.is_finite() }
 
   var total = 0.0
-  for link, load in loads { total += load * delays[link] }
+  for link, load in loads {
+    invariant if are_within(loads, max_load) and are_within(delays, max_cost) {
+      0.0 <= total <= max_subtotal
+    }
+
+    proof delay_is_absorbed(total, load, delays[link])
+    total += load * delays[link]
+  }
+
   total
 }
 

@@ -5,6 +5,7 @@ must not panic
 
 import parallel
 import ./gaps { Tally, has_least, senders_by_origin, tally_of, tally_of_group, tally_of_groups }
+import ./moderation { are_within, least_is_finite, max_cost }
 import ./networks { Demand, Exit, Network }
 import ./problems { Problem }
 import ./reach { has_path }
@@ -110,7 +111,7 @@ internal fn Surveyor.survey(
   proved require every origin in origins { origin.fits(@network, @demands) }
   proved require link_costs.size == @network.links.size and every cost in link_costs { cost >= 0.0 }
   proved require are_routes(@network, @demands, routes)
-  claim if fails { fails :out_of_range }
+  claim if fails { fails :out_of_range and not are_within(link_costs, max_cost) }
   claim if succeeds {
     every shortcut in result.shortcuts { shortcut.fits(@network, @demands) }
   }
@@ -151,7 +152,7 @@ fn Surveyor.survey_from(self, origin: Origin, routes: [List<Route>], link_costs:
   proved require origin.fits(@network, @demands)
   proved require link_costs.size == @network.links.size and every cost in link_costs { cost >= 0.0 }
   proved require are_routes(@network, @demands, routes)
-  claim if fails { fails :out_of_range }
+  claim if fails { fails :out_of_range and not are_within(link_costs, max_cost) }
   claim if succeeds {
     every shortcut in result.shortcuts { shortcut.fits(@network, @demands) }
   }
@@ -185,6 +186,7 @@ fn Surveyor.survey_from(self, origin: Origin, routes: [List<Route>], link_costs:
 
     target = @demands[demand].to
     least = tree.cost_to(target)
+    proof least_is_finite(@network, link_costs, origin.node, target, least)
     if not least.is_finite() { fail :out_of_range }
     proof is_the_least(@network, link_costs, origin.node, target, tree.path(target))
     has_cheapest = survey.count(routes[demand], link_costs, least)

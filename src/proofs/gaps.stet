@@ -128,7 +128,7 @@ proof fn groups_are_included(
   }
 }
 
-proof fn senders_are_grouped(network: Network, demands: [Demand], node_count: Int) {
+internal proof fn senders_are_grouped(network: Network, demands: [Demand], node_count: Int) {
   spec groups = senders_by_origin(network, demands, node_count)
 
   claim every group in groups {

@@ -2,11 +2,23 @@
 
 part of moderation
 
-proof fn sum_grows(a: F64, b: F64, larger_a: F64, larger_b: F64) {
+const max_path_cost = 1e217
+const max_payment = 1e230
+internal const max_subtotal = 1e247
+const max_total = 1e264
+
+internal proof fn sum_grows(a: F64, b: F64, larger_a: F64, larger_b: F64) {
   require 0.0 <= a <= larger_a, 0.0 <= b <= larger_b
   claim a <= a + b, b <= a + b, a + b <= larger_a + larger_b
 
   prove a + b <= larger_a + b
+}
+
+internal proof fn product_grows(a: F64, b: F64, larger_a: F64, larger_b: F64) {
+  require 0.0 <= a <= larger_a, 0.0 <= b <= larger_b, larger_a.is_finite(), larger_b.is_finite()
+  claim 0.0 <= a * b <= larger_a * larger_b
+
+  prove a * b <= larger_a * b
 }
 
 proof fn crossings_are_bounded(load: F64, link: Int, path: [u32], flow: F64) {
@@ -59,5 +71,272 @@ internal proof fn loads_are_bounded(loads: [F64], routes: [List<Route>]) {
 
   if every its_routes in routes { are_light(its_routes) } {
     prove every link, load in loads { 0.0 <= load <= max_load } by { load_is_bounded(link, routes) }
+  }
+}
+
+proof fn path_is_bounded(path: [u32], link_costs: [F64]) {
+  require are_within(link_costs, max_cost)
+  claim 0.0 <= cost_of(path, link_costs) <= max_path_cost
+  claim every link in path {
+    if link < link_costs.size { link_costs[link] <= cost_of(path, link_costs) }
+  }
+
+  if path.last() is some(last) {
+    path_is_bounded(path[..path.size - 1], link_costs)
+    sum_grows(
+      cost_of(path[..path.size - 1], link_costs),
+      link_costs.get(last) else 0.0,
+      max_path_cost,
+      max_cost,
+    )
+  }
+}
+
+internal proof fn least_is_finite(
+  network: Network,
+  link_costs: [F64],
+  from: Int,
+  to: Int,
+  least: F64,
+) {
+  require has_path(network, from, to), no_path_is_under(network, link_costs, from, to, least)
+  claim if are_within(link_costs, max_cost) { least <= max_path_cost }
+
+  if are_within(link_costs, max_cost) {
+    prove every path: Path { cost_of(path.links, link_costs) <= max_path_cost } by {
+      path_is_bounded(path.links, link_costs)
+    }
+  }
+}
+
+spec fn pays_for(tally: Tally, routes: [Route], link_costs: [F64]) -> Bool {
+  every route in routes { route.flow * cost_of(route.links, link_costs) <= tally.cost }
+}
+
+proof fn payments_are_bounded(start: Tally, routes: [Route], link_costs: [F64], least: F64) {
+  spec tally = start.plus(routes, link_costs, least)
+
+  require 0.0 <= start.cost <= max_subtotal, are_light(routes), are_within(link_costs, max_cost)
+
+  claim start.cost <= tally.cost <= max_subtotal, pays_for(tally, routes, link_costs)
+  claim if least >= 0.0 and every route in routes { route.links.is_empty() } {
+    tally.has_detour == start.has_detour
+  }
+
+  if routes.last() is some(last) {
+    payments_are_bounded(start, routes[..routes.size - 1], link_costs, least)
+    earlier = start.plus(routes[..routes.size - 1], link_costs, least)
+    cost = cost_of(last.links, link_costs)
+    path_is_bounded(last.links, link_costs)
+    product_grows(last.flow, cost, max_amount, max_path_cost)
+    sum_grows(earlier.cost, last.flow * cost, max_subtotal, max_payment)
+  }
+}
+
+spec fn stays_put(
+  network: Network,
+  demands: [Demand],
+  routes: [List<Route>],
+  link_costs: [F64],
+  index: Int,
+) -> Bool {
+  0 <= index < demands.size
+    and index < routes.size
+    and least_cost(network, link_costs, demands[index].from, demands[index].to) >= 0.0
+    and every route in routes[index] { route.links.is_empty() }
+}
+
+proof fn group_is_bounded(
+  network: Network,
+  demands: [Demand],
+  routes: [List<Route>],
+  link_costs: [F64],
+  group: [Int],
+) {
+  spec tally = tally_of_group(network, demands, routes, link_costs, group)
+
+  require are_within(link_costs, max_cost), every its_routes in routes { are_light(its_routes) }
+  require routes.size == demands.size, every index in group { 0 <= index < demands.size }
+
+  claim 0.0 <= tally.cost <= max_subtotal
+  claim every index in group { pays_for(tally, routes[index], link_costs) }
+  claim if every index in group { stays_put(network, demands, routes, link_costs, index) } {
+    not tally.has_detour
+  }
+
+  if group.last() is some(last) {
+    group_is_bounded(network, demands, routes, link_costs, group[..group.size - 1])
+    earlier = tally_of_group(network, demands, routes, link_costs, group[..group.size - 1])
+    least = least_cost(network, link_costs, demands[last].from, demands[last].to)
+    payments_are_bounded(earlier, routes[last], link_costs, least)
+  }
+}
+
+proof fn groups_are_bounded(
+  network: Network,
+  demands: [Demand],
+  routes: [List<Route>],
+  link_costs: [F64],
+  groups: [List<Int>],
+) {
+  spec tally = tally_of_groups(network, demands, routes, link_costs, groups)
+
+  require are_within(link_costs, max_cost), every its_routes in routes { are_light(its_routes) }
+  require routes.size == demands.size,
+    every group in groups {
+      every index in group { 0 <= index < demands.size }
+    }
+
+  claim 0.0 <= tally.cost <= max_total
+  claim every group in groups {
+    every index in group { pays_for(tally, routes[index], link_costs) }
+  }
+
+  claim if every group in groups {
+    every index in group { stays_put(network, demands, routes, link_costs, index) }
+  } {
+    not tally.has_detour
+  }
+
+  if groups.last() is some(last) {
+    groups_are_bounded(network, demands, routes, link_costs, groups[..groups.size - 1])
+    group_is_bounded(network, demands, routes, link_costs, last)
+    earlier = tally_of_groups(network, demands, routes, link_costs, groups[..groups.size - 1])
+    part = tally_of_group(network, demands, routes, link_costs, last)
+    sum_grows(earlier.cost, part.cost, max_total, max_subtotal)
+  }
+}
+
+proof fn trickles_stay_small(routes: [Route]) {
+  require every route in routes { 0.0 < route.flow <= min_load }
+  claim flow_of(routes) <= min_amount / 10.0
+
+  if routes.last() is some(last) {
+    trickles_stay_small(routes[..routes.size - 1])
+    sum_grows(flow_of(routes[..routes.size - 1]), last.flow, min_amount / 10.0, min_load)
+  }
+}
+
+proof fn some_route_is_busy(routes: [Route], amount: F64) {
+  require add_up_to(routes, amount), min_amount <= amount <= max_amount
+  claim any route in routes { route.flow >= min_load }
+
+  if every route in routes { route.flow < min_load } {
+    trickles_stay_small(routes[..routes.size - 1])
+  }
+}
+
+proof fn busy_route_pays(network: Network, demand: Demand, route: Route, goal: Goal, loads: [F64]) {
+  spec link_costs = costs_at(network.links, goal, loads)
+
+  require loads.size == network.links.size,
+    are_within(loads, max_load),
+    are_within(link_costs, max_cost)
+  require has_no_free_path(network, demand), network.is_path(route.links, demand.from, demand.to)
+  require min_load <= route.flow <= max_amount,
+    every link in route.links { route.flow <= loads[link] }
+
+  claim route.flow * cost_of(route.links, link_costs) >= F64.smallest_normal()
+
+  prove network.is_path(Path { links: route.links }.links, demand.from, demand.to)
+  prove has_costly_link(network.links, route.links)
+  prove every link in route.links {
+    if is_costly(network.links[link].curve) { link_costs[link] >= min_cost }
+  } by {
+    unfold is_costly(network.links[link].curve)
+    prove is_costly_at(network.links[link].curve, loads[link])
+  }
+
+  path_is_bounded(route.links, link_costs)
+  product_grows(min_load, min_cost, route.flow, cost_of(route.links, link_costs))
+}
+
+internal proof fn tally_is_in_range(
+  network: Network,
+  demands: [Demand],
+  routes: [List<Route>],
+  goal: Goal,
+  loads: [F64],
+) {
+  spec link_costs = costs_at(network.links, goal, loads)
+  spec tally = tally_of(network, demands, routes, link_costs)
+
+  require is_moderate(network, demands),
+    network.can_take(demands),
+    are_routes(network, demands, routes)
+  require loads.size == network.links.size,
+    are_within(loads, max_load),
+    are_within(link_costs, max_cost)
+  require every link, load in loads { identical(load, load_on(link, routes)) }
+  require every index, demand in demands {
+    if sends(network, demand) {
+      add_up_to(routes[index], demand.amount)
+        and least_cost(network, link_costs, demand.from, demand.to) >= 0.0
+    }
+  }
+
+  claim tally.is_in_range()
+
+  senders_are_grouped(network, demands, network.node_count)
+  groups_are_bounded(
+    network,
+    demands,
+    routes,
+    link_costs,
+    senders_by_origin(network, demands, network.node_count),
+  )
+  prove every index, demand in demands {
+    if sends(network, demand) and demand.from != demand.to { tally.cost >= F64.smallest_normal() }
+  } by {
+    prove pays_for(tally, routes[index], link_costs)
+    some_route_is_busy(routes[index], demand.amount)
+    if routes[index].first_where(route => route.flow >= min_load) is some(busy) {
+      prove every link in busy.links { busy.flow <= loads[link] } by {
+        load_is_bounded(link, routes)
+      }
+
+      busy_route_pays(network, demand, busy, goal, loads)
+    }
+  }
+}
+
+internal proof fn delay_is_absorbed(total: F64, load: F64, delay: F64) {
+  claim if 0.0 <= total <= max_subtotal and 0.0 <= load <= max_load and 0.0 <= delay <= max_cost {
+    0.0 <= total + load * delay <= max_subtotal
+  } by {
+    product_grows(load, delay, max_load, max_cost)
+    sum_grows(total, load * delay, max_subtotal, max_payment)
+  }
+}
+
+spec fn is_part_of(reduced: Network, network: Network) -> Bool {
+  identical(reduced.links, network.links) and every link, is_open in reduced.is_open {
+    if is_open { network.is_open[link] }
+  }
+}
+
+proof fn path_was_open(reduced: Network, network: Network, path: [u32], from: Int, to: Int) {
+  require is_part_of(reduced, network), reduced.is_path(path, from, to)
+  claim network.is_path(path, from, to)
+
+  if path.last() is some(last) {
+    path_was_open(reduced, network, path[..path.size - 1], from, network.links[last].from)
+  }
+}
+
+internal proof fn closure_stays_moderate(reduced: Network, network: Network, demands: [Demand]) {
+  require is_part_of(reduced, network)
+  claim if is_moderate(network, demands) { is_moderate(reduced, demands) }
+
+  prove every demand in demands {
+    if has_no_free_path(network, demand) { has_no_free_path(reduced, demand) }
+  } by {
+    prove every path: Path {
+      if reduced.is_path(path.links, demand.from, demand.to) {
+        has_costly_link(reduced.links, path.links)
+      }
+    } by {
+      path_was_open(reduced, network, path.links, demand.from, demand.to)
+    }
   }
 }
