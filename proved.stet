@@ -1,7 +1,11 @@
 // What follows from the calls' claims, in a user's terms.
 
-import ./wardrop { Assignment, Demand, Goal, Network, Options }
+import ./wardrop { Assignment, Curve, Demand, Goal, Network, Options }
 import ./src/gaps { costs_at, gap_hides_nothing, no_switch_saves_over }
+import ./src/moderation {
+  has_no_free_path, is_bounded, is_bounded_at, is_costly, is_costly_at, max_load, min_load,
+  product_grows, sum_grows,
+}
 
 // In an answer that converged, no route's flow could save more than the tolerance, as a share of
 // all the cost, by taking any other path. This doesn't rest on how the gap is defined.
@@ -22,4 +26,99 @@ pub proof fn converged_leaves_little_to_gain(
   }
 
   gap_hides_nothing(found.gap, network, demands, found.routes, link_costs)
+}
+
+// The rest show that ordinary networks are moderate, and so are never refused.
+
+pub proof fn costly_links_leave_no_free_path(network: Network, demand: Demand) {
+  require demand.from != demand.to, every link in network.links { is_costly(link.curve) }
+  claim has_no_free_path(network, demand)
+}
+
+pub proof fn lines_are_moderate(free_delay: F64, slope: F64) {
+  spec curve = Curve.linear(free_delay, slope)
+
+  require 0.0 <= free_delay <= 1e12, 0.0 <= slope <= 1e12
+
+  claim curve.is_valid(), is_bounded(curve)
+  claim if free_delay >= 1e-12 or slope >= 1e-12 { is_costly(curve) }
+
+  prove every load: F64 {
+    if 0.0 <= load <= max_load { is_bounded_at(curve, load) }
+  } by {
+    prove 0.0 <= slope * load <= 1e42
+    unfold Curve.linear
+    prove 0.0 <= free_delay + 1.0 * (slope * load) <= 1e43
+    prove 0.0 <= free_delay + 2.0 * (slope * load) <= 1e43
+  }
+
+  prove every load: F64 {
+    if min_load <= load <= max_load and (free_delay >= 1e-12 or slope >= 1e-12) {
+      is_costly_at(curve, load)
+    }
+  } by {
+    prove 0.0 <= slope * load <= 1e42
+    prove free_delay + 1.0 * (slope * load) >= 1e-43
+    prove free_delay + 2.0 * (slope * load) >= 1e-43
+  }
+
+  unfold is_costly(curve)
+}
+
+pub proof fn queues_are_moderate(latency: F64, capacity: F64, knee: F64) {
+  spec curve = Curve.queue(latency, capacity, knee)
+
+  require 0.0 <= latency <= 1e12, 1e-12 <= capacity <= 1e12, 0.0 <= knee <= 0.99
+
+  claim curve.is_valid(), is_bounded(curve), is_costly(curve)
+
+  prove knee * capacity <= 0.99 * capacity
+  prove capacity - 0.99 * capacity >= 5e-15
+  prove every load: F64 {
+    if 0.0 <= load <= max_load { is_bounded_at(curve, load) and is_costly_at(curve, load) }
+  } by {
+    curved_load = min(load, knee * capacity)
+    prove 0.0 <= curved_load <= 0.99 * capacity
+    prove 5e-15 <= capacity - curved_load <= 1e12
+    prove 0.0 <= load - curved_load <= max_load
+    wait = 1.0 / (capacity - curved_load)
+    prove 1e-13 <= wait <= 3e14
+    prove 0.0 <= wait * wait <= 1e29
+    delay = latency + wait + wait * wait * (load - curved_load)
+    prove 1e-14 <= delay <= 2e58
+    prove 1e-15 <= delay + load * (wait * wait) <= 4e58
+  }
+
+  unfold is_costly(curve)
+}
+
+pub proof fn roads_are_moderate(free_delay: F64, capacity: F64, alpha: F64) {
+  spec curve = Curve.bpr(free_delay, capacity, alpha)
+
+  require 0.0 <= free_delay <= 1e12, 1e-12 <= capacity <= 1e12, 0.0 <= alpha <= 1e12
+
+  claim curve.is_valid(), is_bounded(curve)
+  claim if free_delay >= 1e-12 { is_costly(curve) }
+
+  prove every load: F64 {
+    if 0.0 <= load <= max_load {
+      is_bounded_at(curve, load) and if free_delay >= 1e-12 { is_costly_at(curve, load) }
+    }
+  } by {
+    quartic_is_bounded(free_delay, free_delay * alpha * 1.0, load / capacity)
+    quartic_is_bounded(free_delay, free_delay * alpha * 5.0, load / capacity)
+  }
+
+  unfold is_costly(curve)
+}
+
+proof fn quartic_is_bounded(base: F64, scale: F64, ratio: F64) {
+  require 0.0 <= base <= 1e12, 0.0 <= scale <= 1e25, 0.0 <= ratio <= 1e42
+  claim base <= base + scale * (ratio * ratio * ratio) * ratio <= 1e200
+
+  product_grows(ratio, ratio, 1e42, 1e42)
+  product_grows(ratio * ratio, ratio, 1e85, 1e42)
+  product_grows(scale, ratio * ratio * ratio, 1e25, 1e128)
+  product_grows(scale * (ratio * ratio * ratio), ratio, 1e154, 1e42)
+  sum_grows(base, scale * (ratio * ratio * ratio) * ratio, 1e12, 1e197)
 }

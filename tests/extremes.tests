@@ -45,6 +45,19 @@ test "extreme numbers are solved or refused" {
   expect answered > 2000
 }
 
+// The proof of this leaves out the powers other than 4.
+test "the corners of the moderate range are solved" {
+  (amount, free_delay, capacity) = (each(1e-12, 1e12), each(1e-12, 1e12), each(1e-12, 1e12))
+  power = each(0.0, 0.5, 1.0, 2.5, 4.0, 8.0)
+  curves = [
+    Curve.bpr(free_delay, capacity, 0.15, power),
+    Curve.bpr(2.0 * free_delay, capacity, 0.15, power),
+  ]
+  network = Network(2, curves.map(curve => Link { from: 0, to: 1, curve }))
+  found = wardrop.compare_with_plan(network, [Demand { from: 0, to: 1, amount }])
+  expect found.price_of_anarchy is some(price) and price >= 1.0
+}
+
 test "the largest demand can be split, and one whose flows could overflow is refused" {
   slopes = [1.0, F64(each(1..20)), F64(each(1..20))]
   links = slopes.map(slope => Link { from: 0, to: 1, curve: Curve.linear(0.0, slope * 1e-311) })

@@ -7,14 +7,14 @@ const max_payment = 1e230
 internal const max_subtotal = 1e247
 const max_total = 1e264
 
-internal proof fn sum_grows(a: F64, b: F64, larger_a: F64, larger_b: F64) {
+pub proof fn sum_grows(a: F64, b: F64, larger_a: F64, larger_b: F64) {
   require 0.0 <= a <= larger_a, 0.0 <= b <= larger_b
   claim a <= a + b, b <= a + b, a + b <= larger_a + larger_b
 
   prove a + b <= larger_a + b
 }
 
-internal proof fn product_grows(a: F64, b: F64, larger_a: F64, larger_b: F64) {
+pub proof fn product_grows(a: F64, b: F64, larger_a: F64, larger_b: F64) {
   require 0.0 <= a <= larger_a, 0.0 <= b <= larger_b, larger_a.is_finite(), larger_b.is_finite()
   claim 0.0 <= a * b <= larger_a * larger_b
 
