@@ -46,7 +46,6 @@ pub proof fn lines_are_moderate(free_delay: F64, slope: F64) {
   prove every load: F64 {
     if 0.0 <= load <= max_load { is_bounded_at(curve, load) }
   } by {
-    prove 0.0 <= slope * load <= 1e42
     unfold Curve.linear
     prove 0.0 <= free_delay + 1.0 * (slope * load) <= 1e43
     prove 0.0 <= free_delay + 2.0 * (slope * load) <= 1e43
@@ -108,14 +107,13 @@ pub proof fn roads_are_moderate(free_delay: F64, capacity: F64, alpha: F64) {
     quartic_is_bounded(free_delay, free_delay * alpha * 1.0, load / capacity)
     quartic_is_bounded(free_delay, free_delay * alpha * 5.0, load / capacity)
   }
-
-  unfold is_costly(curve)
 }
 
 proof fn quartic_is_bounded(base: F64, scale: F64, ratio: F64) {
   require 0.0 <= base <= 1e12, 0.0 <= scale <= 1e25, 0.0 <= ratio <= 1e42
   claim base <= base + scale * (ratio * ratio * ratio) * ratio <= 1e200
 
+  // Each factor in turn raises the limit.
   product_grows(ratio, ratio, 1e42, 1e42)
   product_grows(ratio * ratio, ratio, 1e85, 1e42)
   product_grows(scale, ratio * ratio * ratio, 1e25, 1e128)

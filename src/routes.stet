@@ -15,12 +15,7 @@ internal fn link_loads(link_count: Size, routes: [List<Route>]) -> List<F64> {
 
   var loads = List.filled(link_count, 0.0)
   for its_routes in routes {
-    spec before_demand = loads
-    for index, route in its_routes {
-      invariant every link in 0..link_count {
-        identical(loads[link], plus_routes(before_demand[link], link, its_routes[..index]))
-      }
-
+    for route in its_routes {
       for crossed in route.links { loads[crossed] += route.flow }
     }
   }
@@ -62,7 +57,7 @@ internal fn settle(edit routes: List<Route>, amount: F64) {
   while not routes.is_empty() and total_flow(routes) >= amount { _ = routes.pop() }
 
   others = total_flow(routes)
-  prove 0.0 <= others < amount
+  prove 0.0 <= others < amount  // So what's left for the busiest is positive.
   proof remainder_restores(others, amount)
   busiest.flow = amount - others
   routes.push(busiest)

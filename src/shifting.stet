@@ -47,8 +47,6 @@ internal fn Traffic.new(links: [Link], goal: Goal, take loads: List<F64>) -> Tra
 
   var costs = List<F64>(), slopes = List<F64>()
   for index, link in links {
-    invariant if are_bounded(links) and are_within(loads, max_load) { are_within(costs, max_cost) }
-
     cost = link.curve.cost(goal, loads[index])
     if not (cost.value.is_finite() and link.curve.behaves_at(loads[index])) {
       fail :bad_delay(index)
@@ -83,8 +81,6 @@ internal fn Traffic.balance(edit self, edit routes: [Route], amount: F64, neglig
 
   var cheapest = 0, least = F64.infinity(), flow = 0.0, excess = 0.0
   for index, route in routes {
-    invariant cheapest == 0 or 0 <= cheapest < routes.size
-
     cost = path_cost(route.links, @costs)
     if cost >= least {
       excess += route.flow * (cost - least)
@@ -98,8 +94,6 @@ internal fn Traffic.balance(edit self, edit routes: [Route], amount: F64, neglig
 
   if excess <= negligible { return excess }
   for index in 0..routes.size {
-    invariant if (old self).is_bounded() and 0.0 <= amount <= max_amount { @is_bounded() }
-
     // Rounding can leave a route a hair more than the whole amount.
     available = min(routes[index].flow, amount)
     if index == cheapest or not (available > 0.0) { continue }
@@ -128,21 +122,10 @@ fn Traffic.shift(edit self, from: [u32], to: [u32], available: F64) -> F64 {
 }
 
 fn Traffic.move_load(edit self, step: F64) {
-  spec is_small = are_within(old @loads, max_load) and 0.0 <= step <= max_amount
+  claim if (old self).is_bounded() and 0.0 <= step <= max_amount { @is_bounded() }
 
-  claim if (old self).is_bounded() and is_small { @is_bounded() }
-
-  for link in @leaving {
-    invariant if is_small { are_within(@loads, max_load) }
-
-    @loads[link] = less(@loads[link], step)
-  }
-
-  for link in @joining {
-    invariant if is_small { are_within(@loads, max_load) }
-
-    @loads[link] = more(@loads[link], step)
-  }
+  for link in @leaving { @loads[link] = less(@loads[link], step) }
+  for link in @joining { @loads[link] = more(@loads[link], step) }
 }
 
 // Links that both paths cross keep their load, so a shift leaves them out.
@@ -208,15 +191,11 @@ fn Traffic.advantage_after(edit self, step: F64) -> F64 {
 
   var advantage = 0.0
   for index in 0..@leaving.size {
-    invariant if (old self).is_bounded() and 0.0 <= step <= max_amount { @is_bounded() }
-
     link = @leaving[index]
     advantage += @reprice(link, less(@loads[link], step))
   }
 
   for index in 0..@joining.size {
-    invariant if (old self).is_bounded() and 0.0 <= step <= max_amount { @is_bounded() }
-
     link = @joining[index]
     advantage -= @reprice(link, more(@loads[link], step))
   }

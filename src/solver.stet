@@ -202,9 +202,6 @@ fn explore(surveyor: Surveyor, edit traffic: Traffic, edit routes: [List<Route>]
   for batch in surveyor.origins.chunks(batch_size) {
     add_routes(surveyor, batch, edit routes, traffic)
     for origin in batch {
-      invariant are_all_routed(surveyor.network, surveyor.demands, routes)
-
-      prove origin.fits(surveyor.network, surveyor.demands)
       _ = balance_each(edit traffic, edit routes, surveyor.demands, origin.demands, 0.0)
     }
   }
@@ -226,8 +223,6 @@ fn balance_each(
 
   var excess = 0.0
   for demand in chosen {
-    invariant if (old traffic).is_bounded() and are_small(demands) { traffic.is_bounded() }
-
     if routes[demand].size > 1 {
       excess += traffic.balance(edit routes[demand], demands[demand].amount, negligible)
     }
@@ -254,10 +249,7 @@ fn add_routes(surveyor: Surveyor, origins: [Origin], edit routes: [List<Route>],
   }
 
   survey = surveyor.survey(origins, routes, traffic.checked_costs())
-  spec offered = survey.shortcuts
-  for done, shortcut in take survey.shortcuts {
-    invariant every added in offered[..done] { not routes[added.demand].is_empty() }
-
+  for shortcut in take survey.shortcuts {
     edit its_routes = routes[shortcut.demand]
     flow = if its_routes.is_empty() { surveyor.demands[shortcut.demand].amount } else { 0.0 }
     its_routes.push(Route { links: shortcut.links, flow })
@@ -305,11 +297,7 @@ fn total_amount(demands: [Demand]) -> F64 {
   claim if are_small(demands) { result <= max_load }
 
   var total = 0.0
-  for demand in demands {
-    invariant if are_small(demands) { 0.0 <= total <= max_load }
-
-    total += demand.amount
-  }
+  for demand in demands { total += demand.amount }
 
   total
 }

@@ -28,7 +28,6 @@ proof fn crossings_are_bounded(load: F64, link: Int, path: [u32], flow: F64) {
 
   if not path.is_empty() {
     crossings_are_bounded(load, link, path[..path.size - 1], flow)
-    sum_grows(plus_crossings(load, link, path[..path.size - 1], flow), flow, max_load, max_amount)
   }
 }
 
@@ -211,10 +210,7 @@ proof fn trickles_stay_small(routes: [Route]) {
   require every route in routes { 0.0 < route.flow <= min_load }
   claim flow_of(routes) <= min_amount / 10.0
 
-  if routes.last() is some(last) {
-    trickles_stay_small(routes[..routes.size - 1])
-    sum_grows(flow_of(routes[..routes.size - 1]), last.flow, min_amount / 10.0, min_load)
-  }
+  if routes.last() is some(last) { trickles_stay_small(routes[..routes.size - 1]) }
 }
 
 proof fn some_route_is_busy(routes: [Route], amount: F64) {
@@ -238,13 +234,8 @@ proof fn busy_route_pays(network: Network, demand: Demand, route: Route, goal: G
 
   claim route.flow * cost_of(route.links, link_costs) >= F64.smallest_normal()
 
-  prove network.is_path(Path { links: route.links }.links, demand.from, demand.to)
-  prove has_costly_link(network.links, route.links)
   prove every link in route.links {
     if is_costly(network.links[link].curve) { link_costs[link] >= min_cost }
-  } by {
-    unfold is_costly(network.links[link].curve)
-    prove is_costly_at(network.links[link].curve, loads[link])
   }
 
   path_is_bounded(route.links, link_costs)

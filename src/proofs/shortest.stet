@@ -88,12 +88,8 @@ proof fn no_path_beats_settled(
     middle = network.links[last].from
     no_path_beats_settled(network, link_costs, costs, is_settled, horizon, start, from, middle)
     before = cost_of(start, link_costs)
-    prove link_costs[last] >= 0.0 and costs[middle] >= 0.0
     prove identical(cost_of(path, link_costs), before + link_costs[last])
     prove before <= before + link_costs[last]
-    prove if costs[middle] <= before {
-      costs[middle] + link_costs[last] <= before + link_costs[last]
-    }
   }
 }
 
@@ -110,14 +106,5 @@ internal proof fn is_the_least(
   claim is_least(network, link_costs, from, to, least_cost(network, link_costs, from, to))
 
   least = cost_of(Path { links: path }.links, link_costs)
-  prove is_least(network, link_costs, from, to, least)
-  prove all_floats().size == 1 << 64 and identical(all_floats()[least.bits()], least) by {
-    unfold all_floats()
-  }
-
-  prove every other: F64 {
-    if is_least(network, link_costs, from, to, other) { identical(other, least) }
-  }
-
-  unfold least_cost(network, link_costs, from, to)
+  prove all_floats().size == 1 << 64 and identical(all_floats()[least.bits()], least)
 }
