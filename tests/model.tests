@@ -103,6 +103,16 @@ fn World.mixed(seed: Int) -> World {
   world
 }
 
+fn World.free_when_empty(seed: Int) -> World {
+  var world = World.mixed(seed)
+  for edit road in world.roads {
+    road.base = 0.0
+    if road.kind is :queue { road.kind = :free }
+  }
+
+  world
+}
+
 // A two-way ring with a few chords, which has many origins but few enough paths to list. Each node
 // sends two demands, and they're listed in no order.
 fn World.ring(node_count: Int, seed: Int) -> World {
@@ -217,12 +227,7 @@ test "a thousand small networks converge tightly" {
 }
 
 test "networks that cost nothing when empty converge too" {
-  var world = World.mixed(each(0..1000))
-  for edit road in world.roads {
-    road.base = 0.0
-    if road.kind is :queue { road.kind = :free }
-  }
-
+  world = World.free_when_empty(each(0..1000))
   for goal in Goal.all {
     found = wardrop.assign(world.network(), world.demands, goal)
     expect found.is_converged
@@ -316,9 +321,9 @@ test "every origin is served, in full batches and in a last short one" {
   expect world.judge_closure([0], goal, Options { tolerance: 1e-9 }) is :changes_delay(_)
 }
 
-// These are the only seeds under 100,000 that don't reach a gap of 1e-11 in the default rounds. In
-// the first, two demands must trade places on a steep link for a gain that's nearly flat, and
-// shifting one demand at a time does that in tiny steps.
+// These are the slowest seeds under 100,000, and all the others reach a gap of 1e-11 in the default
+// rounds. In the first, two demands must trade places on a steep link for a gain that's nearly
+// flat, and shifting one demand at a time does that in tiny steps.
 test "the slowest networks meet the default tolerance, and are honest about a tighter one" {
   world = World(each(2635, 9419, 40308, 42719, 87895, 93719, 95114, 96380))
   tight = Options { tolerance: 1e-11 }
@@ -326,4 +331,14 @@ test "the slowest networks meet the default tolerance, and are honest about a ti
     expect wardrop.assign(world.network(), world.demands, goal).is_converged
     world.judge(wardrop.assign(world.network(), world.demands, goal, tight), goal, tight)
   }
+}
+
+// This is the only seed under 100,000 that needs more than the default rounds.
+test "the slowest network that's free when empty is honest, and converges in the end" {
+  world = World.free_when_empty(93157)
+  goal = each(Goal.all)
+  world.judge(wardrop.assign(world.network(), world.demands, goal), goal, Options {})
+  expect wardrop.assign(world.network(), world.demands, goal, Options {
+    max_rounds: 2000,
+  }).is_converged
 }
