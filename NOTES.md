@@ -12,6 +12,8 @@
 4. Every route really leads from its demand's origin to its destination, and never over a closed link.
 5. A link's load is the sum of the flows of the routes that cross it.
 6. A closure never looks like a gain just because it cut some travelers off.
+7. Valid input of ordinary size isn't refused, and a refusal never blames something that's valid.
+8. Solving never crashes or hangs my program, and gives the same answer on any number of cores.
 
 ## Other rules
 - A demand that names a node outside the network is refused, and not listed as unserved.

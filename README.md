@@ -33,8 +33,8 @@ fn main() {
 }
 ```
 ```text
-1000 take links [1] in 30 minutes
 500 take links [0] in 30 minutes
+1000 take links [1] in 30 minutes
 selfishness costs 1.13 times as much as a plan
 closing link 0 adds 15000 minutes
 ```
@@ -53,7 +53,7 @@ Nodes are numbered from 0, and links and demands by their place in your lists. U
 
 An `Assignment` has each link's `loads` and `delays`, each demand's `routes` (with their `links` and `flow`), the `unserved` demands, `total_delay`, `gap`, `rounds` and `is_converged`. Bad input fails with a `Problem`, which names the link or demand at fault if there is one.
 
-The **gap** is the share of all the cost that would be saved if every unit of flow paid only what its demand's cheapest path costs now. The cost is the delay, or for a plan the marginal delay, which also counts the delay caused to others. The work stops when the gap meets the tolerance or the rounds run out, and the default is `Options { tolerance: 1e-6, max_rounds: 1000 }`. Running out isn't a failure, so look at `is_converged`. Before you trust a small difference between two totals, try a tighter tolerance. A very tight one can take many more rounds: of 100,000 small random networks, all reached 1e-6 in the default rounds, and all but 8 reached 1e-11.
+The **gap** is the share of all the cost that would be saved if every unit of flow paid only what its demand's cheapest path costs now. The cost is the delay, or for a plan the marginal delay, which also counts the delay caused to others. The work stops when the gap meets the tolerance or the rounds run out, and the default is `Options { tolerance: 1e-6, max_rounds: 1000 }`. Running out isn't a failure, so look at `is_converged`. Before you trust a small difference between two totals, try a tighter tolerance. A very tight one can take many more rounds: of 100,000 small random networks, all reached 1e-6 in the default rounds, and all but 7 reached 1e-11. Of 100,000 more whose links cost nothing when empty, one needed more rounds to reach 1e-6.
 
 | Curve | Delay |
 |-|-|
@@ -63,19 +63,38 @@ The **gap** is the share of all the cost that would be saved if every unit of fl
 | `Curve.queue(latency, capacity, knee = 0.99)` | `latency + 1 / (capacity - load)` up to a load of `knee * capacity`, and along its tangent from there |
 | `Curve.custom(delay, slope)` | Your own named functions of the load, for the delay and its derivative |
 
-A capacity is never a hard limit, so compare it with `loads` to find overloaded links. A custom delay must be continuous, never fall, and be finite up to the total demand. For a plan to be the best one, `load * delay` must also be convex, as it is for the other curves.
+A capacity is never a hard limit, so compare it with `loads` to find overloaded links. A custom delay must be continuous, never fall, and be finite up to the total demand and a rounding error past it. For a plan to be the best one, `load * delay` must also be convex, as it is for the other curves.
 
 ## What's proved
-Of every assignment that's returned, converged or not:
-- A demand is listed as unserved exactly when no path of open links serves it.
-- `is_converged` is true exactly when the reported gap meets the tolerance, and otherwise every allowed round was used. That the gap is measured correctly is only tested.
-- Each link's load is the floating-point sum of the flows of the returned routes that cross it.
+The proofs are about real floating-point arithmetic, so a sum here is a rounded one, in a fixed order. They assume that a custom curve's functions return, and that memory doesn't run out. The claims are in wardrop.stet and proved.stet, and no rule rests on a check at run time.
 
-A closure's effect lists exactly the demands with flow that lost their last path. A change in delay, or a price of anarchy, is given only if both sides converged.
+**Every assignment that's returned,** converged or not:
+- `unserved` lists exactly the demands that no path of open links serves, in order and once each. They have no routes, and so load no link.
+- Every other demand's routes are real paths over open links. Their flows are positive, and the last is the demand less the sum of the others. So they add up to within 2^-51 of the demand, as a share of it. That figure is proved for demands from 1e-50 to 1e50, and only tested beyond them.
+- A link's load is the sum of the flows that cross it, and its delay is its curve's at that load. `total_delay` is the sum of load times delay, and `route_delay` is the sum of a route's delays.
+- `gap` is from 0 to 1, and is the gap of the returned routes, at the returned loads, against the cheapest of all paths.
+- `is_converged` is true exactly when that gap meets the tolerance, and otherwise every allowed round was used. If it's true, then at those costs no route's flow could save more than the tolerance, as a share of all the cost, on any other path.
 
-**Checked on every call,** with a panic if it were ever false: an unserved demand has no routes, and so loads no link. A served demand's routes are real paths over open links. Their flows are positive, and add up to the demand to within 2^-52 of it for each route.
+**The comparisons:**
+- The price of anarchy is given exactly when both sides converged. It's the selfish total delay divided by the planned one, or 1 if they're equal.
+- A closure's effect is `:strands` exactly when a demand with flow lost its last path, and it lists just those, in order and once each. Otherwise it's the total delay after less the total before if both sides converged, and `:not_converged` if not.
 
-**Only tested:** the curves, the shortest paths, the gap, the delays and totals, that a plan is the best one, and that the work converges and valid input isn't refused. The tests use textbook examples, a thousand small networks judged by listing every path, and numbers from all over a float's range.
+**Every call ends, and none panics,** except `route_delay` if it's given a link that the network doesn't have.
+
+**Refusals.** `Network` and `without` refuse exactly the input that's invalid. The three main calls refuse bad options, demands and links to close, and when they name one of those, it's really at fault. They refuse valid input only with `:bad_delay` or `:out_of_range`, and never if all of these hold, however large the network is:
+- Each amount is 0, or from 1e-12 to 1e12.
+- Each curve is constant, linear, a queue with a knee of at most 0.99, or BPR with a power of 4, and its other parameters are 0 or from 1e-12 to 1e12.
+- No demand can get to another node wholly on links that have no delay at any load.
+
+The proof also covers any other curve that stays within the limits in src/moderation.stet, but nothing shows that yours does.
+
+## What's only tested
+- That the work converges, and that a plan is the best one. The shifting of flow is only proved to be harmless.
+- The BPR and queue formulas, every curve's marginal delay, and which parameters are valid. The proofs take these from the code. The constant, linear and custom delays are proved.
+- That valid input outside the limits above is accepted, and which link `Network` or `:bad_delay` blames.
+- That the answer is the same on any number of cores, by test/any_cores.stet.
+
+The tests use textbook examples, and numbers from all over a float's range. A model that lists every path judges thousands of drawn networks, with every kind of curve, with closures, and with up to 40 origins.
 
 ## Speed
 bench/main.stet times a congested street grid. Its searches use every core, and the answer doesn't depend on how many there are. On four cores:
