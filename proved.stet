@@ -64,6 +64,10 @@ pub proof fn lines_are_moderate(free_delay: F64, slope: F64) {
   unfold is_costly(curve)
 }
 
+pub proof fn constants_are_lines(delay: F64) {
+  claim identical(Curve.constant(delay), Curve.linear(delay, 0.0))
+}
+
 pub proof fn queues_are_moderate(latency: F64, capacity: F64, knee: F64) {
   spec curve = Curve.queue(latency, capacity, knee)
 
