@@ -44,6 +44,18 @@ test "a plan for two queues follows the square-root rule" {
   expect are_near(assign(network, [demand(0, 1, 8.0)], :planned, exact).loads, [6.0, 2.0])
 }
 
+test "a busy queue goes to the demand that gains more from it" {
+  network = Network(4, [
+    link(0, 3, Curve.constant(100.1)),
+    link(1, 3, Curve.constant(100.0)),
+    link(0, 2, Curve.constant(0.0)),
+    link(1, 2, Curve.constant(0.0)),
+    link(2, 3, Curve.queue(0.1, 1.0)),
+  ])
+  found = assign(network, [demand(0, 3, 1.0), demand(1, 3, 1.0)])
+  expect found.is_converged and are_near(found.loads, [0.01, 1.0, 0.99, 0.0, 0.99])
+}
+
 fn power_of(load: F64, power: F64) -> F64 { load.pow(power) }
 fn slope_of(load: F64, power: F64) -> F64 { power * load.pow(power - 1.0) }
 
