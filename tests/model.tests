@@ -15,6 +15,8 @@ data Road {
   base: F64,
   capacity: F64,
   power: F64,
+  // Loads often fall on both sides of this knee.
+  knee: F64 = 0.75,
   is_open: Bool,
 }
 
@@ -39,12 +41,14 @@ fn Road.street_cost(self, goal: Goal, load: F64) -> F64 {
   @base * (1.0 + ratio.pow(@power) * if goal is :planned { @power + 1.0 } else { 1.0 })
 }
 
-// The knee is at three quarters of the capacity, so that loads fall on both sides of it.
 fn Road.queue_cost(self, goal: Goal, load: F64) -> F64 {
   ratio = load / @capacity
+  spare = 1.0 - @knee
   wait = match goal {
-    :selfish => if ratio <= 0.75 { 1.0 / (1.0 - ratio) } else { 16.0 * ratio - 8.0 }
-    :planned => if ratio <= 0.75 { (1.0 - ratio).powi(-2) } else { 32.0 * ratio - 8.0 }
+    :selfish if ratio <= @knee => 1.0 / (1.0 - ratio)
+    :planned if ratio <= @knee => (1.0 - ratio).powi(-2)
+    :selfish => (ratio - @knee + spare) / spare.powi(2)
+    :planned => (2.0 * ratio - @knee + spare) / spare.powi(2)
   }
 
   @base + wait / @capacity
@@ -62,7 +66,7 @@ fn Road.link(self) -> Link {
   curve = match @kind {
     :street if @base == 0.0 => Curve.linear(0.0, 1.0 / @capacity)
     :street => Curve.bpr(@base, @capacity, 1.0, @power)
-    :queue => Curve.queue(@base, @capacity, knee: 0.75)
+    :queue => Curve.queue(@base, @capacity, @knee)
     :custom => Curve.custom(parabola(_, @base, @capacity), parabola_slope(_, @capacity))
     :free => Curve.constant(0.0)
   }
@@ -108,6 +112,20 @@ fn World.free_when_empty(seed: Int) -> World {
   for edit road in world.roads {
     road.base = 0.0
     if road.kind is :queue { road.kind = :free }
+  }
+
+  world
+}
+
+// Queues have the default knee, and delays and capacities differ by thousands of times. So some
+// links are nearly flat where others are very steep.
+fn World.steep(seed: Int) -> World {
+  var world = World.mixed(seed), rng = random.stream(seed, 3)
+  for edit road in world.roads {
+    road.base *= 10.0.pow(3.0 * rng.float() - 1.5)
+    road.capacity *= 10.0.pow(3.0 * rng.float() - 2.0)
+    road.knee = 0.99
+    if rng.chance(0.5) { road.kind = :queue }
   }
 
   world
@@ -235,6 +253,15 @@ test "networks that cost nothing when empty converge too" {
   }
 }
 
+test "networks with very steep links converge too" {
+  world = World.steep(each(0..5000))
+  for goal in Goal.all {
+    found = wardrop.assign(world.network(), world.demands, goal)
+    expect found.is_converged
+    world.judge(found, goal, Options {})
+  }
+}
+
 // This judges a plan by total delay alone, so it doesn't share the idea of a marginal cost.
 test "moving flow to another path never improves a plan" (seed: Int) {
   world = each(World(seed), World.mixed(seed))
@@ -321,24 +348,14 @@ test "every origin is served, in full batches and in a last short one" {
   expect world.judge_closure([0], goal, Options { tolerance: 1e-9 }) is :changes_delay(_)
 }
 
-// These are the slowest seeds under 100,000, and all the others reach a gap of 1e-11 in the default
-// rounds. In the first, two demands must trade places on a steep link for a gain that's nearly
-// flat, and shifting one demand at a time does that in tiny steps.
-test "the slowest networks meet the default tolerance, and are honest about a tighter one" {
-  world = World(each(2635, 9419, 40308, 42719, 87895, 93719, 95114, 96380))
-  tight = Options { tolerance: 1e-11 }
+// In the first, two demands must trade places on a steep link for a gain that's nearly flat.
+test "networks where one demand at a time can barely move converge tightly" {
+  seed = each(2635, 9419, 40308, 42719, 87895, 93157, 93719, 95114, 96380)
+  world = each(World(seed), World.free_when_empty(seed))
+  options = each(Options {}, Options { tolerance: 1e-11 })
   for goal in Goal.all {
-    expect wardrop.assign(world.network(), world.demands, goal).is_converged
-    world.judge(wardrop.assign(world.network(), world.demands, goal, tight), goal, tight)
+    found = wardrop.assign(world.network(), world.demands, goal, options)
+    expect found.is_converged
+    world.judge(found, goal, options)
   }
-}
-
-// This is the only seed under 100,000 that needs more than the default rounds.
-test "the slowest network that's free when empty is honest, and converges in the end" {
-  world = World.free_when_empty(93157)
-  goal = each(Goal.all)
-  world.judge(wardrop.assign(world.network(), world.demands, goal), goal, Options {})
-  expect wardrop.assign(world.network(), world.demands, goal, Options {
-    max_rounds: 2000,
-  }).is_converged
 }
