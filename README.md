@@ -53,7 +53,7 @@ Nodes are numbered from 0, and links and demands by their place in your lists. U
 
 An `Assignment` has each link's `loads` and `delays`, each demand's `routes` (with their `links` and `flow`), the `unserved` demands, `total_delay`, `gap`, `rounds` and `is_converged`. Bad input fails with a `Problem`, which names the link or demand at fault if there is one.
 
-The **gap** is the share of all the cost that would be saved if every unit of flow paid only what its demand's cheapest path costs now. The cost is the delay, or for a plan the marginal delay, which also counts the delay caused to others. The work stops when the gap meets the tolerance or the rounds run out, and the default is `Options { tolerance: 1e-6, max_rounds: 1000 }`. Running out isn't a failure, so look at `is_converged`. Before you trust a small difference between two totals, try a tighter tolerance. A very tight one can take many more rounds: of 100,000 small random networks, all reached 1e-6 in the default rounds, and all but 7 reached 1e-11. Of 100,000 more whose links cost nothing when empty, one needed more rounds to reach 1e-6.
+The **gap** is the share of all the cost that would be saved if every unit of flow paid only what its demand's cheapest path costs now. The cost is the delay, or for a plan the marginal delay, which also counts the delay caused to others. The work stops when the gap meets the tolerance or the rounds run out, and the default is `Options { tolerance: 1e-6, max_rounds: 1000 }`. Running out isn't a failure, so look at `is_converged`. Before you trust a small difference between two totals, try a tighter tolerance. Of 400,000 small random networks, some with very steep links and some with free ones, all reached 1e-6 in the default rounds, and all but one reached 1e-11.
 
 | Curve | Delay |
 |-|-|

@@ -19,7 +19,7 @@ const allowed_overshoot = 0.25
 internal type Traffic {
   pub readonly links: [Link],
   goal: Goal,
-  loads: List<F64>,
+  pub readonly loads: List<F64>,
   pub readonly costs: List<F64>,
   slopes: List<F64>,
   // The links that a shift takes flow off, and those that it puts flow on.
@@ -72,6 +72,13 @@ internal fn Traffic.checked_costs(self) -> [F64] fails Problem {
   @costs
 }
 
+// What a link would cost at another load.
+internal fn Traffic.cost_at(self, link: Int, load: F64) -> F64 {
+  proved require 0 <= link < @links.size
+
+  @links[link].curve.cost(@goal, load).value
+}
+
 // Shifts flow to the cheapest of one demand's routes. It returns their excess before that, which is
 // what their flow paid above the cheapest one's cost. If that's `negligible`, nothing moves.
 internal fn Traffic.balance(edit self, edit routes: [Route], amount: F64, negligible: F64) -> F64 {
@@ -103,6 +110,25 @@ internal fn Traffic.balance(edit self, edit routes: [Route], amount: F64, neglig
   }
 
   excess
+}
+
+// Changes the flows of one demand's routes by this much each.
+internal fn Traffic.adjust(edit self, edit routes: [Route], changes: [F64], amount: F64) {
+  proved require stay_below(routes, @links.size) and changes.size == routes.size
+  claim have_same_paths(routes, old routes)
+  claim if (old self).is_bounded() and 0.0 <= amount <= max_amount { @is_bounded() }
+
+  for index, change in changes {
+    if not (change.abs() > 0.0) { continue }
+
+    // Rounding can make a change a hair more than the whole amount.
+    step = min(change.abs(), amount)
+    routes[index].flow += if change > 0.0 { step } else { -step }
+    for link in routes[index].links {
+      @loads[link] = if change > 0.0 { more(@loads[link], step) } else { less(@loads[link], step) }
+      _ = @reprice(link, @loads[link])
+    }
+  }
 }
 
 // Moves up to `available` from one path to the other, until they cost about the same, and returns

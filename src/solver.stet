@@ -15,11 +15,15 @@ import ./routes {
 import ./shifting { Traffic }
 import ./shortest { cost_of, path_cost }
 import ./surveys { Origin, Surveyor }
+import ./trends { Trend }
 
 // A sweep over the known routes is much cheaper than a survey. So a round keeps sweeping until it
 // has cut the excess to this share of what its survey found, or has made this many sweeps.
 const sweep_target = 0.05
 const max_sweeps = 30
+
+// How many sweeps it takes to see which way the flows are drifting.
+const sweeps_per_trend = 2
 
 // How many origins are searched side by side. It's fixed, so that the cores don't affect the
 // answer.
@@ -271,9 +275,29 @@ fn sweep(edit traffic: Traffic, edit routes: [List<Route>], demands: [Demand], t
 
   // Together, the demands that are passed over can't use up the target.
   negligible = 0.5 * target / F64(split.size)
-  for _ in 0..max_sweeps {
-    if balance_each(edit traffic, edit routes, demands, split, negligible) <= target { return }
+  var earlier = flows_of(routes, split)
+  for _ in 0..max_sweeps / sweeps_per_trend {
+    var excess = 0.0
+    for _ in 0..sweeps_per_trend {
+      excess = balance_each(edit traffic, edit routes, demands, split, negligible)
+    }
+
+    if excess <= target { return }
+
+    // The next trends include this move too, so a steady drift gathers speed.
+    flows = flows_of(routes, split)
+    drift = List.filled_by(split.size, at => Trend(split[at], earlier[at], flows[at]))
+    trends.follow(drift, edit traffic, edit routes, demands)
+    earlier = flows
   }
+}
+
+fn flows_of(routes: [List<Route>], chosen: [Int]) -> List<List<F64>> {
+  proved require every demand in chosen { 0 <= demand < routes.size }
+  claim result.size == chosen.size
+  claim every at, demand in chosen { result[at].size == routes[demand].size }
+
+  chosen.map(demand => routes[demand].map(route => route.flow))
 }
 
 fn settle_all(network: Network, demands: [Demand], edit routes: [List<Route>]) {

@@ -359,3 +359,13 @@ test "networks where one demand at a time can barely move converge tightly" {
     world.judge(found, goal, options)
   }
 }
+
+// This is the only seed under 100,000, of any kind of world, that misses 1e-11.
+test "the slowest network meets the default tolerance, and is honest about a tighter one" {
+  world = World.free_when_empty(16624)
+  tight = Options { tolerance: 1e-11 }
+  for goal in Goal.all {
+    expect wardrop.assign(world.network(), world.demands, goal).is_converged
+    world.judge(wardrop.assign(world.network(), world.demands, goal, tight), goal, tight)
+  }
+}

@@ -1,0 +1,42 @@
+import ./curves { Curve }
+import ./networks { Link }
+
+test "a trend can be repeated until a route is empty" {
+  expect Trend(7, [9.0, 1.0], [8.0, 2.0]) == Trend { demand: 7, changes: [-1.0, 1.0], limit: 8.0 }
+}
+
+test "the busiest route gives what an emptied one no longer can" {
+  expect Trend(0, [1.0, 8.0, 1.0], [0.0, 8.0, 2.0]).changes == [0.0, -1.0, 1.0]
+}
+
+// Two demands of 100 each have a link of their own, and share a steep one that takes 100 as it is.
+// Each has just moved 1 of its flow, the first onto the shared link and the second off it.
+fn followed(first: Curve, second: Curve) -> List<F64> {
+  links = [first, second, Curve.linear(0.0, 1.0)].map(curve => Link { from: 0, to: 1, curve })
+  demands = List.filled(2, Demand { from: 0, to: 1, amount: 100.0 })
+  var routes = List<List<Route>>()
+  for own in 0..2 {
+    routes.push([Route { links: [u32(own)], flow: 50.0 }, Route { links: [2], flow: 50.0 }])
+  }
+
+  var traffic = Traffic(links, :selfish, [50.0, 50.0, 100.0])
+  trends = [Trend(0, [51.0, 49.0], [50.0, 50.0]), Trend(1, [49.0, 51.0], [50.0, 50.0])]
+  follow(trends, edit traffic, edit routes, demands)
+
+  shared = routes[0][1].flow + routes[1][1].flow
+  expect traffic.loads == [routes[0][0].flow, routes[1][0].flow, shared]
+  expect traffic.costs == List.filled_by(3, i => links[i].curve.delay(traffic.loads[i]))
+  traffic.loads
+}
+
+test "demands trade places entirely if that's a gain all the way" {
+  expect followed(Curve.constant(101.0), Curve.constant(100.0)) == [0.0, 100.0, 100.0]
+}
+
+test "they stop at the last repeat that's a gain" {
+  expect followed(Curve.constant(101.0), Curve.linear(29.5, 1.0)) == [29.0, 71.0, 100.0]
+}
+
+test "a trend toward dearer links isn't followed" {
+  expect followed(Curve.constant(100.0), Curve.constant(101.0)) == [50.0, 50.0, 100.0]
+}
