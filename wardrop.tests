@@ -151,6 +151,18 @@ test "closing Braess's shortcut helps selfish travelers, and can't help a planne
   expect planned.effect is :changes_delay(loss) and loss.is_near(1250.0, 1e-6)
 }
 
+test "closing a road that nobody uses is no gain" {
+  network = Network(3, [
+    link(0, 2, Curve.bpr(8.0, 1000.0)),
+    link(0, 2, Curve.bpr(11.0, 500.0)),
+    link(0, 1, Curve.bpr(2.0, 700.0)),
+    link(1, 2, Curve.bpr(3.0, 100.0)),
+  ])
+  found = compare_with_closure(network, [demand(0, 2, 2000.0), demand(1, 2, 1000.0)], [2])
+  expect found.before.loads[2] == 0.0
+  expect found.effect == :changes_delay(0.0)
+}
+
 test "a closure that cuts flow off says so, though the total delay falls" {
   demands = [demand(3, 0, 1.0), demand(0, 1, 0.0), demand(0, 1, 5.0), demand(0, 3, 1.0)]
   found = compare_with_closure(braess(), demands, [0, 4])
