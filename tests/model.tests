@@ -340,6 +340,19 @@ test "a closure has the effect that the model expects" {
   expect effects.has(:not_converged)
 }
 
+test "closing links that carry nothing changes nothing" {
+  seed = each(0..1000)
+  world = each(World(seed), World.mixed(seed), World.steep(seed))
+  options = each(Options {}, Options { tolerance: 0.01 })
+  for goal in Goal.all {
+    loads = wardrop.assign(world.network(), world.demands, goal, options).loads
+    idle = List.filled_by(loads.size, link => link).filter(link => loads[link] == 0.0)
+    found = wardrop.compare_with_closure(world.network(), world.demands, idle, goal, options)
+    expect found.effect == :changes_delay(0.0)
+    expect found.after.routes == found.before.routes
+  }
+}
+
 // The solver searches 16 origins at a time.
 test "every origin is served, in full batches and in a last short one" {
   world = World.ring(each(15, 16, 17, 32, 33, 40), each(0..3))
