@@ -11,7 +11,7 @@
 3. A demand is listed as unserved exactly when it has no path, and then it loads no link.
 4. Every route really leads from its demand's origin to its destination, and never over a closed link.
 5. A link's load is the sum of the flows of the routes that cross it.
-6. A closure never looks like a gain just because it cut some travelers off.
+6. A closure never looks like a gain just because it cut some travelers off, and closing links that carry nothing changes nothing.
 7. Valid input of ordinary size isn't refused, and a refusal never blames something that's valid.
 8. Solving never crashes or hangs my program, and gives the same answer on any number of cores.
 
@@ -21,6 +21,7 @@
 - A demand that ends where it starts is served by one route with no links.
 - Demands with the same two ends are kept apart, each with its own routes.
 - Routes come in no particular order. Where several splits give the same loads, any one may be returned.
+- The work after a closure starts from the routes before it. So `after` can differ from a plain `assign` on the closed network, as two answers that meet the tolerance can.
 - A closed link has a load of 0, and the delay that it would have when empty.
 - When there's no delay at all, the gap is 0 and the price of anarchy is 1.
 - A call fails with `:bad_delay` if a curve is negative, falling or not finite at a load that the work reaches, even in an early round.

@@ -92,6 +92,7 @@ The proof also covers any other curve that stays within the limits in src/modera
 - That the work converges, and that a plan is the best one. The shifting of flow is only proved to be harmless.
 - The BPR and queue formulas, every curve's marginal delay, and which parameters are valid. The proofs take these from the code. The constant, linear and custom delays are proved.
 - That valid input outside the limits above is accepted, and which link `Network` or `:bad_delay` blames.
+- That closing links that carry nothing changes nothing.
 - That the answer is the same on any number of cores, by test/any_cores.stet.
 
 The tests use textbook examples, and numbers from all over a float's range. A model that lists every path judges thousands of drawn networks, with every kind of curve, with closures, and with up to 40 origins.

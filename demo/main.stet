@@ -28,7 +28,7 @@ fn show(title: Str, network: Network, demands: [Demand], found: Assignment) {
       Console.print("  no way from {origin} to {Place.all[demand.to].title}")
     }
 
-    for route in found.routes[index] {
+    for route in found.routes[index].sorted_by(route => (route.flow, route.links[..])) {
       stops = route.links.map(link => " > {Place.all[network.links[link].to].title}").join("")
       minutes = found.route_delay(route).to_fixed(1)
       Console.print(

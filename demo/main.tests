@@ -15,8 +15,8 @@ test "the demo shows that the town is better off without its bridge" {
     "  no way from Island to Center",
     "Price of anarchy: 1.237",
     "Selfish, with the bridge closed: 260000 minutes in all (converged)",
-    "  2000 cars, 65.0 minutes: Suburb > South > Center",
     "  2000 cars, 65.0 minutes: Suburb > North > Center",
+    "  2000 cars, 65.0 minutes: Suburb > South > Center",
     "  no way from Island to Center",
     "Closing it changes the total by -60000 minutes.",
   ]

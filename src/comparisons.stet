@@ -4,9 +4,9 @@ import ./curves { Goal }
 import ./moderation { closure_stays_moderate }
 import ./networks { Demand, Network }
 import ./problems { Problem }
-import ./reach { has_path }
+import ./reach { Path, has_path }
 import ./routes { Route }
-import ./solver { Assignment, Options, is_fair_refusal, is_increasing, solve }
+import ./solver { Assignment, Options, can_start, is_fair_refusal, is_increasing, solve }
 
 pub data PlanComparison {
   selfish: Assignment,
@@ -109,9 +109,12 @@ pub fn with_closure(
 
   reduced = network.without(closed)
   proof closure_stays_moderate(reduced, network, demands)
-  no_routes = List.filled(demands.size, List<Route>())
-  before = solve(network, demands, goal, options, no_routes)
-  after = solve(reduced, demands, goal, options, no_routes)
+  before = solve(network, demands, goal, options, List.filled(demands.size, List<Route>()))
+
+  // Starting afresh would stop at another point within the tolerance, and that difference would
+  // pass for the closure's effect.
+  after =
+    solve(reduced, demands, goal, options, still_open(network, reduced, demands, before.routes))
   already_unserved = Set.of(before.unserved)
   stranded =
     after.unserved.filter(index => demands[index].amount > 0.0 and not already_unserved.has(index))
@@ -124,4 +127,38 @@ pub fn with_closure(
   }
 
   ClosureComparison { before, after, effect }
+}
+
+// For each demand, its routes that cross no closed link.
+fn still_open(
+  network: Network,
+  reduced: Network,
+  demands: [Demand],
+  routes: [List<Route>],
+) -> List<List<Route>> {
+  proved require identical(reduced.links, network.links) and can_start(network, demands, routes)
+  claim can_start(reduced, demands, result)
+
+  var kept = List.filled(demands.size, List<Route>())
+  for index, demand in demands {
+    for route in routes[index] {
+      if route.links.any(link => not reduced.is_open[link]) { continue }
+      proof path_stays_open(reduced, network, route.links, demand.from, demand.to)
+      kept[index].push(route)
+    }
+  }
+
+  kept
+}
+
+proof fn path_stays_open(reduced: Network, network: Network, path: [u32], from: Int, to: Int) {
+  require identical(reduced.links, network.links), network.is_path(path, from, to)
+  require every link in path { reduced.is_open[link] }
+  claim reduced.is_path(path, from, to), has_path(reduced, from, to)
+
+  if path.last() is some(last) {
+    path_stays_open(reduced, network, path[..path.size - 1], from, network.links[last].from)
+  }
+
+  prove reduced.is_path(Path { links: path }.links, from, to)
 }

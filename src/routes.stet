@@ -41,15 +41,22 @@ internal spec fn plus_crossings(load: F64, link: Int, path: [u32], flow: F64) ->
 }
 
 // Drops the routes that carry nothing, and gives the busiest one whatever the others leave of the
-// amount, so that rounding errors can't build up from one round to the next. It goes last.
+// amount, so that rounding errors can't build up from one round to the next. It goes last. Flows
+// that add up already are left exactly as they are, so that one answer can be the start of another.
 internal fn settle(edit routes: List<Route>, amount: F64) {
   proved require amount >= 0.0 and amount.is_finite()
   claim if (old routes).is_empty() { routes.is_empty() } else { add_up_to(routes, amount) }
+  claim if add_up_to(old routes, amount) { identical(routes, old routes) }
   claim every route in routes {
     any earlier in old routes { earlier.links == route.links }
   }
 
   if amount == 0.0 { routes.clear() }
+  if routes.any(route => route.flow > 0.0) {
+    routes.retain(route => route.flow > 0.0)
+    if ends_with_remainder(routes, amount) { return }
+  }
+
   var busiest = routes.remove(routes.find_max_by(route => route.flow) else return)
   routes.retain(route => route.flow > 0.0)
 
@@ -61,6 +68,16 @@ internal fn settle(edit routes: List<Route>, amount: F64) {
   proof remainder_restores(others, amount)
   busiest.flow = amount - others
   routes.push(busiest)
+}
+
+fn ends_with_remainder(routes: [Route], amount: F64) -> Bool {
+  proved require amount.is_finite() and every route in routes { route.flow > 0.0 }
+  claim result == (not routes.is_empty() and add_up_to(routes, amount))
+
+  last = routes.last() else return false
+  others = total_flow(routes[..routes.size - 1])
+  proof if others < amount { remainder_restores(others, amount) }
+  last.flow == amount - others
 }
 
 fn total_flow(routes: [Route]) -> F64 {

@@ -127,6 +127,13 @@ spec fn sum_of_products(loads: [F64], delays: [F64]) -> F64 {
   sum_of_products(loads[..loads.size - 1], delays) + load * delays[loads.size - 1]
 }
 
+// Whether the work can begin from these routes. They needn't carry all of their demands.
+pub spec fn can_start(network: Network, demands: [Demand], routes: [List<Route>]) -> Bool {
+  are_routes(network, demands, routes) and every index, demand in demands {
+    every route in routes[index] { 0.0 < route.flow <= demand.amount }
+  }
+}
+
 // `start` has the routes to begin from, for each demand. If any demand has none, it begins on its
 // cheapest path.
 pub fn solve(
@@ -136,11 +143,7 @@ pub fn solve(
   options: Options,
   take start: List<List<Route>>,
 ) -> Assignment fails Problem {
-  proved require are_routes(network, demands, start)
-  proved require every index, demand in demands {
-    every route in start[index] { 0.0 < route.flow <= demand.amount }
-  }
-
+  proved require can_start(network, demands, start)
   claim if succeeds { result.is_sound(network, demands, goal, options) }
   claim if succeeds { result.is_converged or result.rounds == options.max_rounds }
   claim if fails problem { is_fair_refusal(problem, network, demands, options) }
