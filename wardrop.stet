@@ -43,7 +43,6 @@ pub fn assign(
   claim terminates
   claim if is_acceptable(network, demands, options) { succeeds }
   claim if succeeds { result.is_sound(network, demands, goal, options) }
-  claim if succeeds { result.is_converged or result.rounds == options.max_rounds }
   claim if fails problem { is_fair_refusal(problem, network, demands, options) }
 
   solver.solve(network, demands, goal, options, List.filled(demands.size, List<Route>()))

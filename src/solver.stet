@@ -75,6 +75,8 @@ pub spec fn Assignment.is_sound(
   options: Options,
 ) -> Bool {
   @is_converged == (@gap <= options.tolerance)
+    and 0 <= @rounds <= options.max_rounds
+    and (@is_converged or @rounds == options.max_rounds)
     and options.is_valid()
     and network.can_take(demands)
     and @routes.size == demands.size
@@ -145,7 +147,6 @@ pub fn solve(
 ) -> Assignment fails Problem {
   proved require can_start(network, demands, start)
   claim if succeeds { result.is_sound(network, demands, goal, options) }
-  claim if succeeds { result.is_converged or result.rounds == options.max_rounds }
   claim if fails problem { is_fair_refusal(problem, network, demands, options) }
 
   if not is_amount(options.tolerance) or options.max_rounds < 0 { fail :bad_options }
