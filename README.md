@@ -81,7 +81,7 @@ The proofs are about real floating-point arithmetic, so a sum here is a rounded 
 
 **Every call ends, and none panics,** except `route_delay` if it's given a link that the network doesn't have.
 
-**Refusals.** `Network` and `without` refuse exactly the input that's invalid. The three main calls refuse bad options, demands and links to close, and when they name one of those, it's really at fault. They refuse valid input only with `:bad_delay` or `:out_of_range`, and never if all of these hold, however large the network is:
+**Refusals.** `Network` and `without` refuse exactly the input that's invalid. The three main calls refuse bad options, demands and links to close. Whatever a refusal names is really at fault: for `:bad_delay`, that means that the link's own curve goes outside the limits in src/moderation.stet, unless an amount is over 1e12. The main calls refuse valid input only with `:bad_delay` or `:out_of_range`, and never if all of these hold, however large the network is:
 - Each amount is 0, or from 1e-12 to 1e12.
 - Each curve is constant, linear, a queue with a knee of at most 0.99, or BPR with a power of 4, and its other parameters are 0 or from 1e-12 to 1e12.
 - No demand can get to another node wholly on links that have no delay at any load.
@@ -91,7 +91,7 @@ The proof also covers any other curve that stays within the limits in src/modera
 ## What's only tested
 - That the work converges, and that a plan is the best one. The shifting of flow is only proved to be harmless.
 - The BPR and queue formulas, every curve's marginal delay, and which parameters are valid. The proofs take these from the code. The constant, linear and custom delays are proved.
-- That valid input outside the limits above is accepted, and which link `Network` or `:bad_delay` blames.
+- That valid input outside the limits above is accepted.
 - That closing links that carry nothing changes nothing.
 - That the answer is the same on any number of cores, by test/any_cores.stet.
 

@@ -12,6 +12,7 @@ import ./gaps {
   tally_of_groups,
 }
 import ./networks { Demand, Link, Network }
+import ./problems { Problem }
 import ./reach { Path, has_path }
 import ./routes {
   Route, add_up_to, are_routes, flow_of, load_on, plus_crossings, plus_routes, sends,
@@ -82,6 +83,14 @@ pub spec fn is_bounded_at(curve: Curve, load: F64) -> Bool {
 
 internal spec fn are_bounded(links: [Link]) -> Bool {
   every link in links { is_bounded(link.curve) }
+}
+
+// Whether some curve isn't bounded, and if the problem names a link, it's that link's.
+internal spec fn is_due_to_curves(problem: Problem, links: [Link]) -> Bool {
+  match problem {
+    :bad_delay(link) => 0 <= link < links.size and not is_bounded(links[link].curve)
+    else => not are_bounded(links)
+  }
 }
 
 internal spec fn are_within(values: [F64], limit: F64) -> Bool {

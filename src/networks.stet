@@ -37,6 +37,8 @@ pub fn Network.new(node_count: Int, take links: List<Link>) -> Network fails Pro
       and result.is_open.all(is_open => is_open)
   }
 
+  claim if fails problem { is_fault_of(problem, node_count, old links) }
+
   if not (0 <= node_count <= max_count) or links.size > max_count { fail :bad_size }
   for index, link in links {
     if not (0 <= link.from < node_count and 0 <= link.to < node_count) { fail :bad_link_end(index) }
@@ -45,6 +47,17 @@ pub fn Network.new(node_count: Int, take links: List<Link>) -> Network fails Pro
 
   is_open = List.filled(links.size, true)
   Network { node_count, links, is_open }
+}
+
+// Whether the problem is a real fault in this size, or in the link that it names.
+pub spec fn is_fault_of(problem: Problem, node_count: Int, links: [Link]) -> Bool {
+  match problem {
+    :bad_size => not (0 <= node_count <= max_count and links.size <= max_count)
+    :bad_link_end(index) => links.get(index) is some(link)
+      and not (0 <= link.from < node_count and 0 <= link.to < node_count)
+    :bad_curve(index) => links.get(index) is some(link) and not link.curve.is_valid()
+    else => false
+  }
 }
 
 // The same network with these links closed. Every link keeps its number.

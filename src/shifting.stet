@@ -5,7 +5,9 @@ must not panic
 
 import ./curves { Goal, is_amount }
 import ./gaps { costs_at }
-import ./moderation { are_bounded, are_within, is_bounded_at, max_amount, max_cost, max_load }
+import ./moderation {
+  are_within, is_bounded, is_bounded_at, is_due_to_curves, max_amount, max_cost, max_load,
+}
 import ./networks { Link, are_below }
 import ./problems { Problem }
 import ./routes { Route, have_same_paths, stay_below }
@@ -33,13 +35,17 @@ internal type Traffic {
   claim are_below(@leaving, @links.size) and are_below(@joining, @links.size)
   claim every method { identical(@links, old @links) }
 
+// No load is huge, and nor is the cost of any link whose curve is bounded.
 internal spec fn Traffic.is_bounded(self) -> Bool {
-  are_bounded(@links) and are_within(@loads, max_load) and are_within(@costs, max_cost)
+  are_within(@loads, max_load) and every index, link in @links {
+    if is_bounded(link.curve) { 0.0 <= @costs[index] <= max_cost }
+  }
 }
 
 internal fn Traffic.new(links: [Link], goal: Goal, take loads: List<F64>) -> Traffic fails Problem {
   proved require loads.size == links.size
-  claim if are_bounded(links) and are_within(loads, max_load) { succeeds and result.is_bounded() }
+  claim if are_within(loads, max_load) and succeeds { result.is_bounded() }
+  claim if are_within(loads, max_load) and fails problem { is_due_to_curves(problem, links) }
   claim if fails problem { problem.is_numeric(links.size) }
   claim if succeeds {
     identical(result.links, links) and identical(result.costs, costs_at(links, goal, loads))
@@ -62,7 +68,7 @@ internal fn Traffic.new(links: [Link], goal: Goal, take loads: List<F64>) -> Tra
 // Each link's cost, for a search. A shift can take a custom curve to a load where it's negative,
 // and a search would then never end.
 internal fn Traffic.checked_costs(self) -> [F64] fails Problem {
-  claim if @is_bounded() { succeeds }
+  claim if @is_bounded() and fails problem { is_due_to_curves(problem, @links) }
   claim if fails problem { problem.is_numeric(@links.size) }
   claim if succeeds {
     identical(result, @costs) and every cost in result { is_amount(cost) }

@@ -3,7 +3,7 @@
 import ./curves { Goal, is_amount }
 import ./gaps { costs_at, is_gap }
 import ./moderation {
-  are_bounded, are_small, are_within, cannot_overflow, delay_is_absorbed, is_moderate,
+  are_bounded, are_small, are_within, delay_is_absorbed, is_bounded, is_due_to_curves, is_moderate,
   loads_are_bounded, max_cost, max_load, max_subtotal, tally_is_in_range,
 }
 import ./networks { Demand, Network }
@@ -109,7 +109,8 @@ pub spec fn is_fair_refusal(
   match problem {
     :bad_options => not options.is_valid()
     :bad_demand_end(_) | :bad_amount(_) => network.has_bad_demand(demands, problem)
-    :bad_delay(link) => 0 <= link < network.links.size and not cannot_overflow(network, demands)
+    :bad_delay(link) => 0 <= link < network.links.size
+      and not (is_bounded(network.links[link].curve) and are_small(demands))
     :out_of_range => not is_moderate(network, demands)
     :bad_size | :bad_link_end(_) | :bad_curve(_) | :no_such_link(_) => false
   }
@@ -201,8 +202,9 @@ fn explore(surveyor: Surveyor, edit traffic: Traffic, edit routes: [List<Route>]
   proved require traffic.links.size == surveyor.network.links.size
   proved require are_all_routed(surveyor.network, surveyor.demands, routes)
   claim if fails problem { problem.is_numeric(surveyor.network.links.size) }
-  claim if (old traffic).is_bounded() and cannot_overflow(surveyor.network, surveyor.demands) {
-    traffic.is_bounded() and succeeds
+  claim if (old traffic).is_bounded() and are_small(surveyor.demands) { traffic.is_bounded() }
+  claim if (old traffic).is_bounded() and are_small(surveyor.demands) and fails problem {
+    is_due_to_curves(problem, traffic.links)
   }
 
   claim are_all_routed(surveyor.network, surveyor.demands, routes)
@@ -247,7 +249,7 @@ fn add_routes(surveyor: Surveyor, origins: [Origin], edit routes: [List<Route>],
   proved require every origin in origins { origin.fits(surveyor.network, surveyor.demands) }
   proved require are_routes(surveyor.network, surveyor.demands, routes)
   claim if fails problem { problem.is_numeric(surveyor.network.links.size) }
-  claim if traffic.is_bounded() { succeeds }
+  claim if traffic.is_bounded() and fails problem { is_due_to_curves(problem, traffic.links) }
   claim are_routes(surveyor.network, surveyor.demands, routes)
   claim every demand, its_routes in routes { its_routes.size >= (old routes)[demand].size }
   claim if succeeds {
