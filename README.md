@@ -53,7 +53,9 @@ Nodes are numbered from 0, and links and demands by their place in your lists. U
 
 An `Assignment` has each link's `loads` and `delays`, each demand's `routes` (with their `links` and `flow`), the `unserved` demands, `total_delay`, `gap`, `rounds` and `is_converged`. Bad input fails with a `Problem`, which names the link or demand at fault if there is one.
 
-The **gap** is the share of all the cost that would be saved if every unit of flow paid only what its demand's cheapest path costs now. The cost is the delay, or for a plan the marginal delay, which also counts the delay caused to others. The work stops when the gap meets the tolerance or the rounds run out, and the default is `Options { tolerance: 1e-6, max_rounds: 1000 }`. Running out isn't a failure, so look at `is_converged`. Before you trust a small difference between two totals, try a tighter tolerance. Of 400,000 small random networks, some with very steep links and some with free ones, all reached 1e-6 in the default rounds, and all but one reached 1e-11.
+The **gap** is the share of all the cost that would be saved if every unit of flow paid only what its demand's cheapest path costs now. The cost is the delay, or for a plan the marginal delay, which also counts the delay caused to others. The work stops when the gap meets the tolerance or the rounds run out, and the default is `Options { tolerance: 1e-6, max_rounds: 1000 }`. Running out isn't a failure, so look at `is_converged`. A demand gains at most one route in a round, so one that spreads over hundreds of routes can need more rounds than the default. Of 400,000 small random networks, some with very steep links and some with free ones, all reached 1e-6 in the default rounds, and all but one reached 1e-11.
+
+The gap is a share of the whole, so one badly jammed link can hide what's left to gain everywhere else. And a total delay can be off by many times the tolerance, as a share of it. Before you trust a closure's effect that's small beside the totals, try a tighter tolerance.
 
 | Curve | Delay |
 |-|-|
@@ -63,7 +65,7 @@ The **gap** is the share of all the cost that would be saved if every unit of fl
 | `Curve.queue(latency, capacity, knee = 0.99)` | `latency + 1 / (capacity - load)` up to a load of `knee * capacity`, and along its tangent from there |
 | `Curve.custom(delay, slope)` | Your own named functions of the load, for the delay and its derivative |
 
-A capacity is never a hard limit, so compare it with `loads` to find overloaded links. A custom delay must be continuous, never fall, and be finite up to the total demand and a rounding error past it. For a plan to be the best one, `load * delay` must also be convex, as it is for the other curves.
+A capacity is never a hard limit, so compare it with `loads` to find overloaded links. A custom delay must be continuous, never fall, and be finite up to the total demand and a rounding error past it. For a plan to be the best one, `load * delay` must also be convex, as it is for the other curves. For a plan to converge, the slope must be continuous too, so round off the corners of a curve that's made of straight pieces.
 
 ## What's proved
 The proofs are about real floating-point arithmetic, so a sum here is a rounded one, in a fixed order. They assume that a custom curve's functions return, and that memory doesn't run out. The claims are in wardrop.stet and proved.stet, and no rule rests on a check at run time.
@@ -98,7 +100,7 @@ The proof also covers any other curve that stays within the limits in src/modera
 The tests use textbook examples, and numbers from all over a float's range. A model that lists every path judges thousands of drawn networks, with every kind of curve, with closures, and with up to 40 origins.
 
 ## Speed
-bench/main.stet times a congested street grid. Its searches use every core, and the answer doesn't depend on how many there are. On four cores:
+bench/main.stet times a congested street grid. Its searches use every core, and the answer doesn't depend on how many there are. Time grows with the number of origins times the size of the network, however short the trips are, and every node takes memory even if no link uses it. On four cores:
 
 | Links | Demands | Tolerance | Selfish | Planned | Memory |
 |-:|-:|-:|-:|-:|-:|

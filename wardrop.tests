@@ -109,6 +109,19 @@ test "a curve with a jump has no equilibrium, and none is claimed" {
   expect not found.is_converged and found.rounds == 20 and found.gap > 0.1
 }
 
+fn corner(load: F64) -> F64 { 1.0 + max(load - 5.0, 0.0) }
+
+fn corner_slope(load: F64) -> F64 {
+  if load > 5.0 { 1.0 } else { 0.0 }
+}
+
+test "a curve with a corner has an equilibrium, but a plan that sits on the corner keeps a gap" {
+  network = side_by_side([Curve.custom(corner, corner_slope), Curve.constant(3.0)])
+  found = compare_with_plan(network, [demand(0, 1, 10.0)], Options { max_rounds: 20 })
+  expect found.selfish.is_converged and are_near(found.selfish.loads, [7.0, 3.0])
+  expect not found.planned.is_converged and are_near(found.planned.loads, [5.0, 5.0])
+}
+
 test "bad input is refused" {
   tolerance = each(-1.0, F64.nan(), F64.infinity())
   expect assign(pigou(), [], options: Options { tolerance }) fails :bad_options
@@ -161,6 +174,18 @@ test "closing a road that nobody uses is no gain" {
   found = compare_with_closure(network, [demand(0, 2, 2000.0), demand(1, 2, 1000.0)], [2])
   expect found.before.loads[2] == 0.0
   expect found.effect == :changes_delay(0.0)
+}
+
+test "a jam elsewhere hides a closure's effect, until the tolerance is tighter" {
+  network = Network(4, [
+    link(0, 1, Curve.constant(30.0)),
+    link(0, 1, Curve.linear(10.0, 0.02)),
+    link(2, 3, Curve.bpr(1.0, 10.0)),
+  ])
+  demands = [demand(0, 1, 1500.0), demand(2, 3, 1500.0)]
+  loose = compare_with_closure(network, demands, [1])
+  expect loose.effect is :changes_delay(error) and error.abs() <= 1e-6 * loose.before.total_delay
+  expect compare_with_closure(network, demands, [1], options: exact).effect == :changes_delay(0.0)
 }
 
 test "a closure that cuts flow off says so, though the total delay falls" {

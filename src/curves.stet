@@ -45,7 +45,8 @@ pub fn Curve.queue(latency: F64, capacity: F64, knee: F64 = 0.99) -> Curve {
 
 // A curve of your own, from two named functions of the load: the delay, and its derivative. The
 // delay must be continuous, never fall, and be finite up to the total of the demands and a rounding
-// error past it. For a plan to be the best one, `load * delay(load)` must be convex too.
+// error past it. For a plan to be the best one, `load * delay(load)` must be convex too. For it
+// to converge, the slope mustn't jump, as it does at a corner between two straight pieces.
 pub fn Curve.custom(take delay: fn(F64) -> F64, take slope: fn(F64) -> F64) -> Curve {
   claim every load: F64 { identical(result.delay(load), delay(load)) }
 
