@@ -56,7 +56,6 @@ pub proof fn lines_are_moderate(free_delay: F64, slope: F64) {
       is_costly_at(curve, load)
     }
   } by {
-    prove 0.0 <= slope * load <= 1e42
     prove free_delay + 1.0 * (slope * load) >= 1e-43
     prove free_delay + 2.0 * (slope * load) >= 1e-43
   }
@@ -119,8 +118,8 @@ proof fn quartic_is_bounded(base: F64, scale: F64, ratio: F64) {
 
   // Each factor in turn raises the limit.
   product_grows(ratio, ratio, 1e42, 1e42)
-  product_grows(ratio * ratio, ratio, 1e85, 1e42)
+  product_grows(ratio * ratio, ratio, 1e85, 1e42)  // The cube.
   product_grows(scale, ratio * ratio * ratio, 1e25, 1e128)
-  product_grows(scale * (ratio * ratio * ratio), ratio, 1e154, 1e42)
+  product_grows(scale * (ratio * ratio * ratio), ratio, 1e154, 1e42)  // The fourth power.
   sum_grows(base, scale * (ratio * ratio * ratio) * ratio, 1e12, 1e197)
 }

@@ -4,7 +4,7 @@ import ./curves { Goal }
 import ./moderation { closure_stays_moderate }
 import ./networks { Demand, Network }
 import ./problems { Problem }
-import ./reach { Path, has_path }
+import ./reach { has_path }
 import ./routes { Route }
 import ./solver { Assignment, Options, can_start, is_fair_refusal, is_increasing, solve }
 
@@ -159,6 +159,4 @@ proof fn path_stays_open(reduced: Network, network: Network, path: [u32], from: 
   if path.last() is some(last) {
     path_stays_open(reduced, network, path[..path.size - 1], from, network.links[last].from)
   }
-
-  prove reduced.is_path(Path { links: path }.links, from, to)
 }

@@ -76,7 +76,6 @@ fn ends_with_remainder(routes: [Route], amount: F64) -> Bool {
 
   last = routes.last() else return false
   others = total_flow(routes[..routes.size - 1])
-  proof if others < amount { remainder_restores(others, amount) }
   last.flow == amount - others
 }
 
