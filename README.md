@@ -104,6 +104,6 @@ bench/main.stet times a congested street grid. Its searches use every core, and 
 
 | Links | Demands | Tolerance | Selfish | Planned | Memory |
 |-:|-:|-:|-:|-:|-:|
-| 3,480 | 10,000 | 1e-6 | 0.06 s | 0.12 s | |
-| 39,600 | 90,000 | 1e-5 | 7 s | 19 s | 130 MB |
-| 39,600 | 1,000,000 | 1e-4 | 25 s | 69 s | 1.1 GB |
+| 3,480 | 10,000 | 1e-6 | 0.06 s | 0.15 s | |
+| 39,600 | 90,000 | 1e-5 | 7 s | 15 s | 140 MB |
+| 39,600 | 1,000,000 | 1e-4 | 18 s | 39 s | 1.1 GB |
