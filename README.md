@@ -33,8 +33,8 @@ fn main() {
 }
 ```
 ```text
-500 take links [0] in 30 minutes
 1000 take links [1] in 30 minutes
+500 take links [0] in 30 minutes
 selfishness costs 1.13 times as much as a plan
 closing link 0 adds 15000 minutes
 ```
