@@ -2,10 +2,6 @@
 
 ## Open questions about the spec
 - **Which gap?** The spec doesn't define it. It's taken to be the usual relative gap: the share of all the cost that would be saved if every unit of flow paid only its demand's cheapest route's cost. It's an average, so a demand that pays a tiny share of all the cost can be far from its best route. Add a separate road at 150 times its capacity to README.md's example, and it converges with 1,500 travelers taking 40 minutes where 30 would do, so that closing link 1 seems to save 15,000 minutes when it saves none. The alternative is the worst gap of any one demand, which would take more rounds.
-- **What's "best for everyone"?** It's taken to be the least total delay, even if some travelers are then slower than others.
-- **Is a flat curve "rising"?** It's accepted, since the textbook examples need one. Only a falling curve is ruled out.
-- **Must a plan converge on a curve with corners?** It's taken that it needn't. The best plan often loads a link right up to a corner, where the marginal delay jumps, so the gap stays large and the call says that it didn't converge. The alternative is a built-in curve of straight pieces, with a gap that may use any marginal delay within the jump.
-- **Must a curve that overflows be solved, if it wouldn't at the answer?** It's refused, because the work starts with each demand wholly on one path. `Curve.bpr(1.0, 10.0, 1.0, 200.0)` with a demand of 1,000 is `:bad_delay`, even beside a road that could take the rest. The alternative is to cap the costs until the loads have spread.
 
 ## Rules that must always hold
 1. No traffic is lost or invented: a served demand's route flows are nonnegative, and add up to it within rounding.
@@ -18,6 +14,7 @@
 8. Solving never crashes or hangs my program, and gives the same answer on any number of cores.
 
 ## Other rules
+- A plan has the least total delay, even if some travelers are then slower than others.
 - A demand that names a node outside the network is refused, and not listed as unserved.
 - A demand of 0 has no routes. It's still listed as unserved if it has no path, but a closure doesn't count it as cut off.
 - A demand that ends where it starts is served by one route with no links.

@@ -65,7 +65,11 @@ The gap is a share of the whole, so one badly jammed link can hide what's left t
 | `Curve.queue(latency, capacity, knee = 0.99)` | `latency + 1 / (capacity - load)` up to a load of `knee * capacity`, and along its tangent from there |
 | `Curve.custom(delay, slope)` | Your own named functions of the load, for the delay and its derivative |
 
-A capacity is never a hard limit, so compare it with `loads` to find overloaded links. A custom delay must be continuous, never fall, and be finite up to the total demand and a rounding error past it. For a plan to be the best one, `load * delay` must also be convex, as it is for the other curves. For a plan to converge, the slope must be continuous too, so round off the corners of a curve that's made of straight pieces.
+A capacity is never a hard limit, so compare it with `loads` to find overloaded links.
+
+Every curve, of any kind, must be finite up to the total demand and a rounding error past it, and for a plan so must its marginal delay. One that overflows there may be refused with `:bad_delay`, even if it wouldn't at the answer. `Curve.bpr(1.0, 10.0, 1.0, 200.0)` with a demand of 1,000 is one.
+
+A custom delay must be continuous and never fall, though it may be flat. For a plan to be the best one, `load * delay` must also be convex, as it is for the other curves. A plan needn't converge unless the slope is continuous too, and it says so if it didn't. So round off the corners of a curve that's made of straight pieces.
 
 ## What's proved
 The proofs are about real floating-point arithmetic, so a sum here is a rounded one, in a fixed order. They assume that a custom curve's functions return, and that memory doesn't run out. The claims are in wardrop.stet and proved.stet, and no rule rests on a check at run time.

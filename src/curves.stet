@@ -4,6 +4,7 @@
 // is the arrangement with the least total delay.
 pub type Goal = selfish | planned
 
+// A curve of any kind may be refused if it overflows at a load up to the total of the demands.
 pub type Curve { shape: Shape }
 
 type Shape = linear(Linear) | bpr(Bpr) | queue(Queue) | custom(Custom)
