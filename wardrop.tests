@@ -23,6 +23,17 @@ fn braess() -> Network {
   ])
 }
 
+// README.md's example, beside a road at 150 times its capacity.
+fn jammed() -> Network {
+  Network(4, [
+    link(0, 1, Curve.constant(30.0)),
+    link(0, 1, Curve.linear(10.0, 0.02)),
+    link(2, 3, Curve.bpr(10.0, 10.0)),
+  ])
+}
+
+const jammed_demands = [demand(0, 1, 1500.0), demand(2, 3, 1500.0)]
+
 test "selfish travelers all take the short road, and a planner sends half" {
   selfish = assign(pigou(), [demand(0, 1, 1.0)])
   expect selfish.is_converged and selfish.loads == [0.0, 1.0] and selfish.total_delay == 1.0
@@ -174,6 +185,17 @@ test "closing a road that nobody uses is no gain" {
   found = compare_with_closure(network, [demand(0, 2, 2000.0), demand(1, 2, 1000.0)], [2])
   expect found.before.loads[2] == 0.0
   expect found.effect == :changes_delay(0.0)
+}
+
+test "a jammed road doesn't hide everyone else's bad routes" {
+  found = assign(jammed(), jammed_demands)
+  expect found.is_converged and are_near(found.loads, [500.0, 1000.0, 1500.0])
+
+  closure = compare_with_closure(jammed(), jammed_demands, [1])
+  expect closure.effect is :changes_delay(change) and change.abs() < 100.0
+
+  plan = assign(jammed(), jammed_demands, :planned)
+  expect plan.is_converged and are_near(plan.loads, [1000.0, 500.0, 1500.0])
 }
 
 test "a jam elsewhere hides a closure's effect, until the tolerance is tighter" {
