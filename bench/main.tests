@@ -5,3 +5,26 @@ test "a congested grid with a thousand demands converges in a few dozen rounds" 
   found = wardrop.compare_with_plan(network, demands, Options { tolerance: 1e-9, max_rounds: 60 })
   expect found.price_of_anarchy is some(price) and price > 1.01
 }
+
+// Adds a node, and a road from it to the junction.
+fn with_access_road(grid: Network, junction: Int, capacity: F64) -> Network {
+  road = Link { from: grid.node_count, to: junction, curve: Curve.bpr(1.0, capacity) }
+  Network(grid.node_count + 1, grid.links + [road])
+}
+
+// One zone's trips all leave by an access road, so its capacity shouldn't affect any load.
+test "a mistyped capacity leaves the rest of a town's loads as they were" {
+  var rng = random.new(each(0..3))
+  grid = street_grid(15, edit rng)
+  var demands = trips(15, 60, edit rng)
+  (zone, junction) = (grid.node_count, demands[0].from)
+  for edit demand in demands {
+    if demand.from == junction { demand.from = zone }
+  }
+
+  goal = each(Goal.all)
+  expected = wardrop.assign(with_access_road(grid, junction, 600.0), demands, goal)
+  found = wardrop.assign(with_access_road(grid, junction, 1.0), demands, goal)
+  expect found.is_converged
+  for link, load in found.loads { expect load.is_near(expected.loads[link], 30.0) }
+}

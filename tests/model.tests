@@ -131,6 +131,32 @@ fn World.steep(seed: Int) -> World {
   world
 }
 
+// A steep world, beside a separate one that's so overloaded that it pays nearly all the cost.
+fn World.beside_jam(seed: Int) -> World {
+  var world = World.steep(seed), rng = random.stream(seed, 4)
+  jam = World.mixed(rng.below(1_000_000))
+  overload = 10.0.pow(20.0 * rng.float())
+  first = world.node_count
+  world.node_count += jam.node_count
+  for road in jam.roads {
+    world.roads.push(Road { ..road, from: first + road.from, to: first + road.to })
+  }
+
+  for demand in jam.demands {
+    amount = overload * demand.amount
+    world.demands.push(Demand { from: first + demand.from, to: first + demand.to, amount })
+  }
+
+  world
+}
+
+// Demands of very different sizes share the same roads.
+fn World.uneven(seed: Int) -> World {
+  var world = World.steep(seed), rng = random.stream(seed, 5)
+  for edit demand in world.demands { demand.amount *= 10.0.pow(3.0 - 12.0 * rng.float()) }
+  world
+}
+
 // A two-way ring with a few chords, which has many origins but few enough paths to list. Each node
 // sends two demands, and they're listed in no order.
 fn World.ring(node_count: Int, seed: Int) -> World {
@@ -190,6 +216,7 @@ fn is_close(a: F64, b: F64) -> Bool { a.is_near(b, 1e-13 * b.abs()) }
 
 fn World.judge(self, found: Assignment, goal: Goal, options: Options) {
   var loads = List.filled(@roads.size, 0.0), unserved = List<Int>(), least_total = 0.0
+  var worst_gap = 0.0
   costs = List.filled_by(@roads.size, link => @roads[link].cost(goal, found.loads[link]))
   for index, demand in @demands {
     paths = @paths(demand.from, demand.to)
@@ -203,6 +230,11 @@ fn World.judge(self, found: Assignment, goal: Goal, options: Options) {
 
     expect is_close(add_up(routes.map(route => route.flow)), demand.amount)
     least_total += demand.amount * least
+    paid = add_up(routes.map(route => route.flow * add_up(route.links.map(link => costs[link]))))
+    if paid > 0.0 {
+      worst_gap = max(worst_gap, 1.0 - demand.amount * least / paid)
+    }
+
     for route in routes {
       for link in route.links { loads[link] += route.flow }
     }
@@ -220,7 +252,7 @@ fn World.judge(self, found: Assignment, goal: Goal, options: Options) {
 
   expect is_close(found.total_delay, total_delay)
   expect found.gap.is_near(if total == 0.0 { 0.0 } else { 1.0 - least_total / total }, 1e-13)
-  expect found.is_converged == (found.gap <= options.tolerance)
+  expect found.is_converged == (found.gap <= options.tolerance and worst_gap <= 1e-3)
 }
 
 test "an answer obeys the rules however early the work stops" (seed: Int) {
@@ -255,6 +287,16 @@ test "networks that cost nothing when empty converge too" {
 
 test "networks with very steep links converge too" {
   world = World.steep(each(0..5000))
+  for goal in Goal.all {
+    found = wardrop.assign(world.network(), world.demands, goal)
+    expect found.is_converged
+    world.judge(found, goal, Options {})
+  }
+}
+
+test "every demand is brought into line, however little of the whole cost it pays" {
+  seed = each(0..2500)
+  world = each(World.beside_jam(seed), World.uneven(seed))
   for goal in Goal.all {
     found = wardrop.assign(world.network(), world.demands, goal)
     expect found.is_converged
