@@ -34,6 +34,17 @@ fn jammed() -> Network {
 
 const jammed_demands = [demand(0, 1, 1500.0), demand(2, 3, 1500.0)]
 
+// A busy road, and far from it, two that one traveler has to split between.
+fn lopsided() -> Network {
+  Network(4, [
+    link(0, 1, Curve.constant(60.0)),
+    link(2, 3, Curve.linear(1.0, 10.0)),
+    link(2, 3, Curve.constant(2.0)),
+  ])
+}
+
+const lopsided_demands = [demand(0, 1, 1e6), demand(2, 3, 1.0)]
+
 test "selfish travelers all take the short road, and a planner sends half" {
   selfish = assign(pigou(), [demand(0, 1, 1.0)])
   expect selfish.is_converged and selfish.loads == [0.0, 1.0] and selfish.total_delay == 1.0
@@ -197,6 +208,17 @@ test "a jammed road doesn't hide everyone else's bad routes" {
   plan = assign(jammed(), jammed_demands, :planned)
   expect plan.is_converged and are_near(plan.loads, [1000.0, 500.0, 1500.0])
 }
+
+test "the worst gap shows what the gap hides" {
+  no_rounds = Options { max_rounds: 0 }
+  found = assign(jammed(), jammed_demands, :selfish, no_rounds)
+  expect found.loads == [0.0, 1500.0, 1500.0]
+  expect found.gap.is_near(1.317e-8, 1e-11) and found.worst_gap == 0.25
+  expect assign(jammed(), jammed_demands, :planned, no_rounds).worst_gap == 4.0 / 7.0
+  expect assign(lopsided(), lopsided_demands, :selfish, no_rounds).worst_gap == 9.0 / 11.0
+}
+
+expect assign(jammed(), []).worst_gap == 0.0
 
 test "a jam elsewhere hides a closure's effect, until the tolerance is tighter" {
   network = Network(4, [

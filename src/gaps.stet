@@ -1,4 +1,4 @@
-// What the gap means. Nothing here runs: it's what the surveys are proved to work out. Floats give
+// What the gaps mean. Nothing here runs: it's what the surveys are proved to work out. Floats give
 // another sum in another order, so it says the order too.
 
 part proofs/gaps
@@ -8,6 +8,9 @@ import ./networks { Demand, Link, Network }
 import ./reach { Path }
 import ./routes { Route, are_routes, sends }
 import ./shortest { cost_of, is_least, least_cost, no_path_is_under }
+
+// This is 2^600. Multiplying by it is exact, and no product of two magnified numbers underflows.
+pub const magnification = 4.149515568880993e180
 
 // What some flow pays, how much of that it would save on the cheapest paths, and whether any of it
 // is on a dearer one.
@@ -151,6 +154,29 @@ internal spec fn Tally.plus(self, routes: [Route], link_costs: [F64], least: F64
   Tally {
     cost: earlier.cost + last.flow * cost,
     excess: earlier.excess + last.flow * (cost - least),
+    has_detour: earlier.has_detour or cost > least,
+  }
+}
+
+// A demand that pays too little for a float to hold is counted in smaller units.
+internal spec fn own_tally(routes: [Route], link_costs: [F64], least: F64) -> Tally {
+  plain = scaled_tally(routes, link_costs, least, 1.0)
+  if plain.cost < F64.smallest_normal() {
+    scaled_tally(routes, link_costs, least, magnification)
+  } else {
+    plain
+  }
+}
+
+// One demand's tally, with its flows and its costs both multiplied by `scale`.
+internal spec fn scaled_tally(routes: [Route], link_costs: [F64], least: F64, scale: F64) -> Tally {
+  last = routes.last() else return Tally {}
+  earlier = scaled_tally(routes[..routes.size - 1], link_costs, least, scale)
+  cost = cost_of(last.links, link_costs)
+  if cost == 0.0 { return earlier }
+  Tally {
+    cost: earlier.cost + (last.flow * scale) * (cost * scale),
+    excess: earlier.excess + (last.flow * scale) * ((cost - least) * scale),
     has_detour: earlier.has_detour or cost > least,
   }
 }

@@ -46,6 +46,8 @@ pub data Assignment {
   // The share of all the cost that would be saved if every unit of flow paid only what its demand's
   // cheapest path costs. The cost is the delay, or for a plan the marginal delay.
   gap: F64,
+  // The largest such share for any one demand, of what its own flow pays.
+  worst_gap: F64,
   rounds: Int,
   // The sum of load times delay, over all links.
   total_delay: F64,
@@ -179,13 +181,24 @@ pub fn solve(
     }
 
     gap = survey.gap()
+    worst_gap = survey.worst_gap
     is_converged = gap <= options.tolerance
     if is_converged or rounds == options.max_rounds {
       delays = delays_at(network, loads)
       total_delay = total_delay_of(loads, delays)
       if not total_delay.is_finite() { fail :out_of_range }
       unserved = unserved_among(is_served)
-      return Assignment { is_converged, gap, rounds, total_delay, loads, delays, routes, unserved }
+      return Assignment {
+        is_converged,
+        gap,
+        worst_gap,
+        rounds,
+        total_delay,
+        loads,
+        delays,
+        routes,
+        unserved,
+      }
     }
 
     explore(surveyor, edit traffic, edit routes)

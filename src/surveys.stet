@@ -1,10 +1,13 @@
-// Compares the routes in use with the cheapest paths at the current costs. That measures the gap,
+// Compares the routes in use with the cheapest paths at the current costs. That measures the gaps,
 // and finds the routes to try next.
 
 must not panic
 
 import parallel
-import ./gaps { Tally, has_least, senders_by_origin, tally_of, tally_of_group, tally_of_groups }
+import ./gaps {
+  Tally, has_least, magnification, own_tally, scaled_tally, senders_by_origin, tally_of,
+  tally_of_group, tally_of_groups,
+}
 import ./moderation { are_within, least_is_finite, max_cost }
 import ./networks { Demand, Exit, Network }
 import ./problems { Problem }
@@ -55,6 +58,8 @@ internal data Survey {
   excess: F64 = 0.0,
   // Whether any route is dearer than it need be. Tiny products round to 0, so `excess` may not say.
   has_detour: Bool = false,
+  // The largest of the demands' own gaps.
+  worst_gap: F64 = 0.0,
   shortcuts: List<Shortcut> = [],
 }
 
@@ -141,6 +146,7 @@ internal fn Surveyor.survey(
     whole.cost += part.cost
     whole.excess += part.excess
     whole.has_detour = whole.has_detour or part.has_detour
+    whole.worst_gap = max(whole.worst_gap, part.worst_gap)
     whole.shortcuts.append(part.shortcuts)
   }
 
@@ -189,6 +195,7 @@ fn Surveyor.survey_from(self, origin: Origin, routes: [List<Route>], link_costs:
     proof least_is_finite(@network, link_costs, origin.node, target, least)
     if not least.is_finite() { fail :out_of_range }
     proof is_the_least(@network, link_costs, origin.node, target, tree.path(target))
+    survey.worst_gap = max(survey.worst_gap, own_gap(routes[demand], link_costs, least))
     has_cheapest = survey.count(routes[demand], link_costs, least)
     if not has_cheapest {
       survey.shortcuts.push(Shortcut { demand, links: tree.path_to(target) })
@@ -226,4 +233,36 @@ internal fn Survey.gap(self) -> F64 fails Problem {
   if not @has_detour { return 0.0 }
   if @cost < F64.smallest_normal() { fail :out_of_range }
   @excess / @cost
+}
+
+// The share of what one demand's flow pays that it would save, if all of it paid only `least`.
+internal fn own_gap(routes: [Route], link_costs: [F64], least: F64) -> F64 {
+  proved require stay_below(routes, link_costs.size)
+  claim identical(result, own_tally(routes, link_costs, least).gap())
+
+  var own = survey_alone(routes, link_costs, least, 1.0)
+  if own.cost < F64.smallest_normal() {
+    own = survey_alone(routes, link_costs, least, magnification)
+  }
+
+  if own.has_detour { own.excess / own.cost } else { 0.0 }
+}
+
+// Counts one demand by itself, with its flows and its costs both multiplied by `scale`.
+fn survey_alone(routes: [Route], link_costs: [F64], least: F64, scale: F64) -> Survey {
+  proved require stay_below(routes, link_costs.size)
+  claim identical(result.tally(), scaled_tally(routes, link_costs, least, scale))
+
+  var survey = Survey {}
+  for route in routes {
+    cost = path_cost(route.links, link_costs)
+
+    // A free route pays nothing, and its flow may be too large to scale.
+    if cost == 0.0 { continue }
+    survey.cost += (route.flow * scale) * (cost * scale)
+    survey.excess += (route.flow * scale) * ((cost - least) * scale)
+    if cost > least { survey.has_detour = true }
+  }
+
+  survey
 }

@@ -27,3 +27,13 @@ test "totals beyond a float's range are refused, and not taken for a gap of 0" {
   scale = each(1e-200, 1e200)
   expect survey_of(scale, [scale, scale, 0.5 * scale]).gap() fails :out_of_range
 }
+
+test "a demand's own gap is measured however little it pays" {
+  (flow, unit) = (each(5e-324, 1.0.ldexp(-530), 1.0), each(5e-324, 1.0.ldexp(-530), 1.0))
+  expect survey_of(flow, [3.0 * unit, 5.0 * unit, unit]).worst_gap == 0.75
+}
+
+test "a trickle that pays, beside a flood that doesn't, could save all that its demand pays" {
+  routes: List<Route> = [Route { links: [0], flow: 1e300 }, Route { links: [1], flow: 5e-324 }]
+  expect own_gap(routes, [0.0, each(5e-324, 1.0, 1e300)], 0.0) == 1.0
+}

@@ -37,6 +37,7 @@ test "extreme numbers are solved or refused" {
       continue
     }
 
+    expect 0.0 <= found.worst_gap <= 1.0
     expect 0.0 <= found.gap <= 1.0 and found.total_delay.is_finite()
     expect (found.loads + found.delays).all(x => x.is_finite() and x >= 0.0)
     answered += 1
