@@ -1,11 +1,11 @@
 # Notes
 
 ## Open questions about the spec
-- **Which gap?** The spec doesn't define it. It's taken to be the usual relative gap: the share of all the cost that would be saved if every unit of flow paid only its demand's cheapest route's cost. It's an average, so a demand that pays a tiny share of all the cost can be far from its best route. Add a separate road at 150 times its capacity to README.md's example, and it converges with 1,500 travelers taking 40 minutes where 30 would do, so that closing link 1 seems to save 15,000 minutes when it saves none. The alternative is the worst gap of any one demand, which would take more rounds.
+None.
 
 ## Rules that must always hold
 1. No traffic is lost or invented: a served demand's route flows are nonnegative, and add up to it within rounding.
-2. I'm told that it converged only when the gap, measured on the very flows that I get, meets my tolerance.
+2. I'm told that it converged only when, on the very flows that I get, the gap meets my tolerance and every demand's own gap meets my demand tolerance.
 3. A demand is listed as unserved exactly when it has no path, and then it loads no link.
 4. Every route really leads from its demand's origin to its destination, and never over a closed link.
 5. A link's load is the sum of the flows of the routes that cross it.
@@ -25,3 +25,4 @@
 - When there's no delay at all, the gap is 0 and the price of anarchy is 1.
 - A call fails with `:bad_delay` if a curve is negative, falling or not finite at a load that the work reaches, even in an early round. For a plan, its marginal delay must be finite too.
 - It fails with `:out_of_range` if the total demand is over half the largest float, or a total delay overflows, or is too small for the gap to be measured.
+- A demand's own gap is measured however little it pays, and is never a reason to refuse input.

@@ -116,6 +116,7 @@ test "running out of rounds is reported, with the gap that's left" {
   expect assign(pigou(), [demand(0, 1, 4.0)], options: Options {
     tolerance: 0.75,
     max_rounds: 0,
+    demand_tolerance: 0.75,
   }).is_converged
 }
 
@@ -201,6 +202,7 @@ test "closing a road that nobody uses is no gain" {
 test "a jammed road doesn't hide everyone else's bad routes" {
   found = assign(jammed(), jammed_demands)
   expect found.is_converged and are_near(found.loads, [500.0, 1000.0, 1500.0])
+  expect found.worst_gap <= 1e-3
 
   closure = compare_with_closure(jammed(), jammed_demands, [1])
   expect closure.effect is :changes_delay(change) and change.abs() < 100.0
@@ -220,16 +222,52 @@ test "the worst gap shows what the gap hides" {
 
 expect assign(jammed(), []).worst_gap == 0.0
 
-test "a jam elsewhere hides a closure's effect, until the tolerance is tighter" {
+test "nothing has converged while one demand lags" {
+  no_rounds = Options { max_rounds: 0 }
+  expect not assign(jammed(), jammed_demands, each(Goal.all), no_rounds).is_converged
+  expect compare_with_plan(jammed(), jammed_demands, no_rounds).price_of_anarchy is none
+
+  closure = compare_with_closure(jammed(), jammed_demands, [1], options: no_rounds)
+  expect closure.effect == :not_converged
+}
+
+test "a demand may lag by as much as the demand tolerance" {
+  found = assign(jammed(), jammed_demands, options: Options { demand_tolerance: each(0.25, 1.0) })
+  expect found.is_converged and found.rounds == 0
+  expect found.loads == [0.0, 1500.0, 1500.0] and found.worst_gap == 0.25
+}
+
+test "one traveler counts as much as a million" {
+  found = assign(lopsided(), lopsided_demands)
+  expect found.is_converged and are_near(found.loads, [1e6, 0.1, 0.9])
+}
+
+test "a demand that pays nothing, has no flow or is unserved has no gap of its own" {
+  network = Network(3, [link(0, 1, Curve.constant(0.0)), link(0, 2, Curve.constant(5.0))])
+  demands = [demand(0, 1, 5.0), demand(0, 2, 0.0), demand(1, 0, 5.0), demand(2, 2, 5.0)]
+  found = assign(network, demands, options: Options { tolerance: 0.0, demand_tolerance: 0.0 })
+  expect found.is_converged and found.worst_gap == 0.0 and found.unserved == [2]
+}
+
+test "every call refuses a bad demand tolerance" {
+  options = Options { demand_tolerance: each(-1.0, F64.infinity(), F64.nan()) }
+  expect assign(jammed(), jammed_demands, :selfish, options) fails :bad_options
+  expect compare_with_plan(jammed(), jammed_demands, options) fails :bad_options
+  expect compare_with_closure(jammed(), jammed_demands, [1], :selfish, options) fails :bad_options
+}
+
+test "by the gap alone, a jam hides a closure's effect until the tolerance is tighter" {
   network = Network(4, [
     link(0, 1, Curve.constant(30.0)),
     link(0, 1, Curve.linear(10.0, 0.02)),
     link(2, 3, Curve.bpr(1.0, 10.0)),
   ])
   demands = [demand(0, 1, 1500.0), demand(2, 3, 1500.0)]
-  loose = compare_with_closure(network, demands, [1])
+  loose = compare_with_closure(network, demands, [1], options: Options { demand_tolerance: 1.0 })
   expect loose.effect is :changes_delay(error) and error.abs() <= 1e-6 * loose.before.total_delay
-  expect compare_with_closure(network, demands, [1], options: exact).effect == :changes_delay(0.0)
+
+  tight = Options { ..exact, demand_tolerance: 1.0 }
+  expect compare_with_closure(network, demands, [1], options: tight).effect == :changes_delay(0.0)
 }
 
 test "a closure that cuts flow off says so, though the total delay falls" {

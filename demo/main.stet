@@ -20,7 +20,12 @@ fn trips(from: Place, to: Place, cars: F64) -> Demand {
 }
 
 fn show(title: Str, network: Network, demands: [Demand], found: Assignment) {
-  status = if found.is_converged { "converged" } else { "stopped at a gap of {found.gap}" }
+  status = if found.is_converged {
+    "converged"
+  } else {
+    "stopped at a gap of {found.gap}, and {found.worst_gap} at worst"
+  }
+
   Console.print("{title}: {found.total_delay.to_fixed(0)} minutes in all ({status})")
   for index, demand in demands {
     origin = Place.all[demand.from].title

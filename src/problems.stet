@@ -26,7 +26,8 @@ Problem is Shown {
       :bad_demand_end(demand) =>
         "demand {demand} starts or ends at a node that isn't in the network"
       :bad_amount(demand) => "demand {demand} has an amount that's negative or not finite"
-      :bad_options => "the tolerance must be finite, and neither it nor max_rounds may be negative"
+      :bad_options =>
+        "both tolerances must be finite, and neither they nor max_rounds may be negative"
       :bad_delay(link) =>
         "link {link} has a delay that's negative, falling or not finite at its load"
       :out_of_range => "the total demand or delay is beyond a float's range, so use other units"

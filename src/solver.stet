@@ -30,14 +30,18 @@ const sweeps_per_trend = 2
 const batch_size = 16
 
 pub data Options {
-  // The work stops once the gap is no more than this.
+  // The work stops once the gap is no more than this, and `demand_tolerance` is met too.
   tolerance: F64 = 1e-6,
   // It also stops after this many rounds of shifting flow, converged or not.
   max_rounds: Int = 1000,
+  // The most that any one demand's own gap may be. At 1, only `tolerance` counts.
+  demand_tolerance: F64 = 1e-3,
 }
 
 pub spec fn Options.is_valid(self) -> Bool {
-  0.0 <= @tolerance < F64.infinity() and @max_rounds >= 0
+  0.0 <= @tolerance < F64.infinity()
+    and 0.0 <= @demand_tolerance < F64.infinity()
+    and @max_rounds >= 0
 }
 
 // Where the flow goes. Links and demands are numbered as they were given.
@@ -76,7 +80,7 @@ pub spec fn Assignment.is_sound(
   goal: Goal,
   options: Options,
 ) -> Bool {
-  @is_converged == (@gap <= options.tolerance)
+  @is_converged == (@gap <= options.tolerance and @worst_gap <= options.demand_tolerance)
     and 0 <= @rounds <= options.max_rounds
     and (@is_converged or @rounds == options.max_rounds)
     and options.is_valid()
@@ -152,7 +156,11 @@ pub fn solve(
   claim if succeeds { result.is_sound(network, demands, goal, options) }
   claim if fails problem { is_fair_refusal(problem, network, demands, options) }
 
-  if not is_amount(options.tolerance) or options.max_rounds < 0 { fail :bad_options }
+  if not (is_amount(options.tolerance) and is_amount(options.demand_tolerance)) {
+    fail :bad_options
+  }
+
+  if options.max_rounds < 0 { fail :bad_options }
   network.check_demands(demands)
 
   // Rounding can take a sum of flows a little past the total demand, and that mustn't overflow.
@@ -182,7 +190,7 @@ pub fn solve(
 
     gap = survey.gap()
     worst_gap = survey.worst_gap
-    is_converged = gap <= options.tolerance
+    is_converged = gap <= options.tolerance and worst_gap <= options.demand_tolerance
     if is_converged or rounds == options.max_rounds {
       delays = delays_at(network, loads)
       total_delay = total_delay_of(loads, delays)

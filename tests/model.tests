@@ -253,11 +253,12 @@ fn World.judge(self, found: Assignment, goal: Goal, options: Options) {
   expect is_close(found.total_delay, total_delay)
   expect found.gap.is_near(if total == 0.0 { 0.0 } else { 1.0 - least_total / total }, 1e-13)
   expect found.worst_gap.is_near(worst_gap, 1e-13)
-  expect found.is_converged == (found.gap <= options.tolerance and found.worst_gap <= 1e-3)
+  expect found.is_converged
+    == (found.gap <= options.tolerance and found.worst_gap <= options.demand_tolerance)
 }
 
 test "an answer obeys the rules however early the work stops" (seed: Int) {
-  world = each(World(seed), World.mixed(seed))
+  world = each(World(seed), World.mixed(seed), World.beside_jam(seed), World.uneven(seed))
   for goal in Goal.all {
     for max_rounds in 0..3 {
       options = Options { max_rounds }
