@@ -14,13 +14,17 @@ import ./routes {
 }
 import ./shifting { Traffic }
 import ./shortest { cost_of, path_cost }
-import ./surveys { Origin, Surveyor }
+import ./surveys { Origin, Surveyor, own_gap }
 import ./trends { Trend }
 
 // A sweep over the known routes is much cheaper than a survey. So a round keeps sweeping until it
 // has cut the excess to this share of what its survey found, or has made this many sweeps.
 const sweep_target = 0.05
 const max_sweeps = 30
+
+// A lagging demand is brought to this share of the demand tolerance, so that the others' moves
+// seldom push it back over.
+const lag_target = 0.25
 
 // How many sweeps it takes to see which way the flows are drifting.
 const sweeps_per_trend = 2
@@ -210,7 +214,14 @@ pub fn solve(
     }
 
     explore(surveyor, edit traffic, edit routes)
-    sweep(edit traffic, edit routes, demands, survey.excess * sweep_target)
+    sweep(edit traffic, edit routes, demands, :excess(survey.excess * sweep_target))
+
+    // That sweep passes over the demands that pay little of the whole cost. Most fall into line as
+    // the gap closes, so they get a sweep of their own only once they're all that's left.
+    if gap <= options.tolerance {
+      sweep(edit traffic, edit routes, demands, :own_gap(options.demand_tolerance * lag_target))
+    }
+
     rounds += 1
   }
 }
@@ -262,6 +273,35 @@ fn balance_each(
   excess
 }
 
+// Balances those of the chosen demands whose own gap on known routes is over the limit, and returns
+// whether there were any.
+fn balance_lagging(
+  edit traffic: Traffic,
+  edit routes: [List<Route>],
+  demands: [Demand],
+  chosen: [Int],
+  limit: F64,
+) -> Bool {
+  proved require routes.size == demands.size and every index in chosen { 0 <= index < demands.size }
+  proved require every its_routes in routes { stay_below(its_routes, traffic.links.size) }
+  claim identical(traffic.links, old traffic.links)
+  claim if (old traffic).is_bounded() and are_small(demands) { traffic.is_bounded() }
+  claim every demand, its_routes in routes { have_same_paths(its_routes, (old routes)[demand]) }
+
+  var any_lagged = false
+  for demand in chosen {
+    var least = F64.infinity()
+    for route in routes[demand] { least = min(least, path_cost(route.links, traffic.costs)) }
+    if own_gap(routes[demand], traffic.costs, least) > limit {
+      // A tiny demand's excess can round to 0, so not even that is negligible.
+      _ = traffic.balance(edit routes[demand], demands[demand].amount, negligible: -1.0)
+      any_lagged = true
+    }
+  }
+
+  any_lagged
+}
+
 // Gives each demand from these origins its cheapest path. A demand's first route takes all of it,
 // and later ones start empty.
 fn add_routes(surveyor: Surveyor, origins: [Origin], edit routes: [List<Route>], traffic: Traffic)
@@ -287,8 +327,11 @@ fn add_routes(surveyor: Surveyor, origins: [Origin], edit routes: [List<Route>],
   }
 }
 
-// Balances the demands in turn, over and over, until their excess on known routes meets the target.
-fn sweep(edit traffic: Traffic, edit routes: [List<Route>], demands: [Demand], target: F64) {
+// A limit on the excess of all the demands together, or on each one's own gap.
+type Target = excess(F64) | own_gap(F64)
+
+// Balances the demands in turn, over and over, until they meet the target on their known routes.
+fn sweep(edit traffic: Traffic, edit routes: [List<Route>], demands: [Demand], target: Target) {
   proved require routes.size == demands.size
   proved require every its_routes in routes { stay_below(its_routes, traffic.links.size) }
   claim if (old traffic).is_bounded() and are_small(demands) { traffic.is_bounded() }
@@ -300,16 +343,21 @@ fn sweep(edit traffic: Traffic, edit routes: [List<Route>], demands: [Demand], t
     if its_routes.size > 1 { split.push(demand) }
   }
 
-  // Together, the demands that are passed over can't use up the target.
-  negligible = 0.5 * target / F64(split.size)
   var earlier = flows_of(routes, split)
   for _ in 0..max_sweeps / sweeps_per_trend {
-    var excess = 0.0
+    var is_met = false
     for _ in 0..sweeps_per_trend {
-      excess = balance_each(edit traffic, edit routes, demands, split, negligible)
+      is_met = match target {
+        :excess(limit) => {
+          // Together, the demands that are passed over can't use up the limit.
+          negligible = 0.5 * limit / F64(split.size)
+          balance_each(edit traffic, edit routes, demands, split, negligible) <= limit
+        }
+        :own_gap(limit) => not balance_lagging(edit traffic, edit routes, demands, split, limit)
+      }
     }
 
-    if excess <= target { return }
+    if is_met { return }
 
     // The next trends include this move too, so a steady drift gathers speed.
     flows = flows_of(routes, split)

@@ -19,20 +19,25 @@ fn any_curve(edit rng: random.Rng) -> Curve {
   }
 }
 
+fn any_problem(seed: Int) -> (Network, List<Demand>) {
+  var rng = random.new(seed)
+  links = List.filled_by(6, _ => Link {
+    from: rng.below(2),
+    to: 1 + rng.below(2),
+    curve: any_curve(edit rng),
+  })
+
+  demands =
+    List.filled_by(2, _ => Demand { from: 0, to: 1 + rng.below(2), amount: extreme(edit rng) })
+  (Network(3, links), demands)
+}
+
 test "extreme numbers are solved or refused" {
   var answered = 0
   for seed in 0..5000 {
-    var rng = random.new(seed)
-    links = List.filled_by(6, _ => Link {
-      from: rng.below(2),
-      to: 1 + rng.below(2),
-      curve: any_curve(edit rng),
-    })
-
-    demands =
-      List.filled_by(2, _ => Demand { from: 0, to: 1 + rng.below(2), amount: extreme(edit rng) })
+    (network, demands) = any_problem(seed)
     goal = Goal.all[seed % 2]
-    found = wardrop.assign(Network(3, links), demands, goal, Options { max_rounds: 30 }) catch e {
+    found = wardrop.assign(network, demands, goal, Options { max_rounds: 30 }) catch e {
       expect e is :out_of_range | :bad_delay(_)
       continue
     }
@@ -44,6 +49,31 @@ test "extreme numbers are solved or refused" {
   }
 
   expect answered > 2000
+}
+
+test "the demand tolerance is never a reason to refuse" {
+  strict = Options { max_rounds: 5 }
+  lax = Options { ..strict, demand_tolerance: 1.0 }
+  seed = each(0..2000)
+  (network, demands) = any_problem(seed)
+  goal = Goal.all[seed % 2]
+  _ = wardrop.assign(network, demands, goal, lax) catch _ { return }
+  expect wardrop.assign(network, demands, goal, strict).worst_gap <= 1.0
+}
+
+test "a demand is brought into line even if what it pays rounds to 0" {
+  (amount, delay) = (each(1e-300, 1e-200), each(1e-300, 1e-200))
+  network = Network(3, [
+    Link { from: 0, to: 1, curve: Curve.constant(1.0) },
+    Link { from: 0, to: 2, curve: Curve.linear(delay, 4.0 * delay / amount) },
+    Link { from: 0, to: 2, curve: Curve.constant(2.0 * delay) },
+  ])
+  demands = [Demand { from: 0, to: 1, amount: 1.0 }, Demand { from: 0, to: 2, amount }]
+  start = wardrop.assign(network, demands, options: Options { max_rounds: 0 })
+  expect start.gap == 0.0 and start.worst_gap.is_near(0.6, 1e-15) and not start.is_converged
+
+  found = wardrop.assign(network, demands)
+  expect found.is_converged and (found.loads[1] / amount).is_near(0.25, 1e-9)
 }
 
 // The proof of this leaves out the powers other than 4.
