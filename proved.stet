@@ -1,7 +1,10 @@
 // What follows from the calls' claims, in a user's terms.
 
 import ./wardrop { Assignment, Curve, Demand, Goal, Network, Options }
-import ./src/gaps { costs_at, gap_hides_nothing, no_switch_saves_over }
+import ./src/gaps {
+  costs_at, gap_hides_nothing, no_demand_saves_over, no_switch_saves_over, own_gap_of,
+  worst_gap_hides_nothing,
+}
 import ./src/moderation {
   has_no_free_path, is_bounded, is_bounded_at, is_costly, is_costly_at, max_load, min_load,
   product_grows, sum_grows,
@@ -26,6 +29,31 @@ pub proof fn converged_leaves_little_to_gain(
   }
 
   gap_hides_nothing(found.gap, network, demands, found.routes, link_costs)
+}
+
+// Nor could it save more than the demand tolerance, as a share of what its own demand pays, however
+// much the others pay.
+pub proof fn converged_leaves_no_demand_behind(
+  found: Assignment,
+  network: Network,
+  demands: [Demand],
+  goal: Goal,
+  options: Options,
+) {
+  spec link_costs = costs_at(network.links, goal, found.loads)
+
+  require found.is_sound(network, demands, goal, options)
+
+  claim 0.0 <= found.worst_gap <= 1.0
+  claim every index in 0..demands.size {
+    0.0 <= own_gap_of(network, demands, found.routes, link_costs, index) <= found.worst_gap
+  }
+
+  claim if found.is_converged {
+    no_demand_saves_over(options.demand_tolerance, network, demands, found.routes, link_costs)
+  }
+
+  worst_gap_hides_nothing(found.gap, found.worst_gap, network, demands, found.routes, link_costs)
 }
 
 // The rest show that ordinary networks are moderate, and so are never refused.

@@ -1,9 +1,10 @@
 // What the gaps mean. Nothing here runs: it's what the surveys are proved to work out. Floats give
 // another sum in another order, so it says the order too.
 
-part proofs/gaps
+part proofs/gaps, proofs/own_gaps
 
 import ./curves { Goal }
+import ./moderation { product_grows, sum_grows }
 import ./networks { Demand, Link, Network }
 import ./reach { Path }
 import ./routes { Route, are_routes, sends }
@@ -60,6 +61,35 @@ pub spec fn no_switch_saves_over(
       route_saves_at_most(share, total, network, demand, route, link_costs)
     }
   }
+}
+
+// The same, as a share of what the route's own demand pays, unless that's too little for a float.
+pub spec fn no_demand_saves_over(
+  share: F64,
+  network: Network,
+  demands: [Demand],
+  routes: [List<Route>],
+  link_costs: [F64],
+) -> Bool {
+  routes.size == demands.size and every index, demand in demands {
+    every route in routes[index] {
+      if paid_by(routes[index], link_costs) >= F64.smallest_normal() {
+        route_saves_at_most(
+          share,
+          paid_by(routes[index], link_costs),
+          network,
+          demand,
+          route,
+          link_costs,
+        )
+      }
+    }
+  }
+}
+
+spec fn paid_by(routes: [Route], link_costs: [F64]) -> F64 {
+  last = routes.last() else return 0.0
+  paid_by(routes[..routes.size - 1], link_costs) + last.flow * cost_of(last.links, link_costs)
 }
 
 spec fn route_saves_at_most(
@@ -156,6 +186,36 @@ internal spec fn Tally.plus(self, routes: [Route], link_costs: [F64], least: F64
     excess: earlier.excess + last.flow * (cost - least),
     has_detour: earlier.has_detour or cost > least,
   }
+}
+
+// Whether this is the largest of the demands' own gaps, or 0 if there are none. That they're all
+// numbers from 0 to 1 is shown in proved.stet.
+pub spec fn is_worst_gap(
+  worst: F64,
+  network: Network,
+  demands: [Demand],
+  routes: [List<Route>],
+  link_costs: [F64],
+) -> Bool {
+  (every index in 0..demands.size {
+    not (own_gap_of(network, demands, routes, link_costs, index) > worst)
+  })
+    and (worst == 0.0 or any index in 0..demands.size {
+      identical(own_gap_of(network, demands, routes, link_costs, index), worst)
+    })
+}
+
+// The gap of one demand's routes alone.
+pub spec fn own_gap_of(
+  network: Network,
+  demands: [Demand],
+  routes: [List<Route>],
+  link_costs: [F64],
+  index: Int,
+) -> F64 {
+  if not (0 <= index < demands.size and index < routes.size) { return 0.0 }
+  least = least_cost(network, link_costs, demands[index].from, demands[index].to)
+  own_tally(routes[index], link_costs, least).gap()
 }
 
 // A demand that pays too little for a float to hold is counted in smaller units.

@@ -1,7 +1,7 @@
 // Alternates between finding the cheapest paths and shifting flow toward them.
 
 import ./curves { Goal, is_amount }
-import ./gaps { costs_at, is_gap }
+import ./gaps { costs_at, is_gap, is_worst_gap }
 import ./moderation {
   are_bounded, are_small, are_within, delay_is_absorbed, is_bounded, is_due_to_curves, is_moderate,
   loads_are_bounded, max_cost, max_load, max_subtotal, tally_is_in_range,
@@ -93,6 +93,7 @@ pub spec fn Assignment.is_sound(
     and @loads.size == network.links.size
     and (every link, load in @loads { identical(load, load_on(link, @routes)) })
     and is_gap(@gap, network, demands, @routes, costs_at(network.links, goal, @loads))
+    and is_worst_gap(@worst_gap, network, demands, @routes, costs_at(network.links, goal, @loads))
     and @delays.size == @loads.size
     and (every link, load in @loads {
       identical(@delays[link], network.links[link].curve.delay(load))

@@ -5,8 +5,8 @@ must not panic
 
 import parallel
 import ./gaps {
-  Tally, has_least, magnification, own_tally, scaled_tally, senders_by_origin, tally_of,
-  tally_of_group, tally_of_groups,
+  Tally, has_least, is_worst_gap, magnification, own_gap_of, own_tally, scaled_tally,
+  senders_by_origin, tally_of, tally_of_group, tally_of_groups,
 }
 import ./moderation { are_within, least_is_finite, max_cost }
 import ./networks { Demand, Exit, Network }
@@ -76,6 +76,23 @@ internal spec fn Survey.leaves_none_out(self, demands: [Int], routes: [List<Rout
   }
 }
 
+// Whether this is the largest of the chosen demands' own gaps, or 0 if none is larger.
+spec fn Surveyor.is_worst_of(
+  self,
+  worst: F64,
+  chosen: [Int],
+  routes: [List<Route>],
+  link_costs: [F64],
+) -> Bool {
+  not (worst < 0.0)
+    and (every index in chosen {
+      not (own_gap_of(@network, @demands, routes, link_costs, index) > worst)
+    })
+    and (worst == 0.0 or any index in chosen {
+      identical(own_gap_of(@network, @demands, routes, link_costs, index), worst)
+    })
+}
+
 internal fn Surveyor.new(network: Network, demands: [Demand], is_served: [Bool]) -> Surveyor {
   proved require every demand in demands {
     network.has_node(demand.from) and network.has_node(demand.to)
@@ -127,6 +144,7 @@ internal fn Surveyor.survey(
 
   claim if succeeds and origins == @origins {
     identical(result.tally(), tally_of(@network, @demands, routes, link_costs))
+      and is_worst_gap(result.worst_gap, @network, @demands, routes, link_costs)
   }
 
   claim if succeeds {
@@ -142,6 +160,18 @@ internal fn Surveyor.survey(
       whole.tally(),
       tally_of_groups(@network, @demands, routes, link_costs, groups_of(origins)[..done]),
     )
+
+    invariant every origin in origins[..done] { whole.leaves_none_out(origin.demands, routes) }
+    invariant not (whole.worst_gap < 0.0)
+    invariant every origin in origins[..done] {
+      every index in origin.demands {
+        not (own_gap_of(@network, @demands, routes, link_costs, index) > whole.worst_gap)
+      }
+    }
+
+    invariant whole.worst_gap == 0.0 or any index in 0..@demands.size {
+      identical(own_gap_of(@network, @demands, routes, link_costs, index), whole.worst_gap)
+    }
 
     whole.cost += part.cost
     whole.excess += part.excess
@@ -176,6 +206,10 @@ fn Surveyor.survey_from(self, origin: Origin, routes: [List<Route>], link_costs:
     every demand in origin.demands { has_least(@network, link_costs, @demands[demand]) }
   }
 
+  claim if succeeds {
+    @is_worst_of(result.worst_gap, origin.demands, routes, link_costs)
+  }
+
   tree = Tree(
     @network,
     @exits,
@@ -189,6 +223,8 @@ fn Surveyor.survey_from(self, origin: Origin, routes: [List<Route>], link_costs:
       survey.tally(),
       tally_of_group(@network, @demands, routes, link_costs, origin.demands[..done]),
     )
+
+    invariant @is_worst_of(survey.worst_gap, origin.demands[..done], routes, link_costs)
 
     target = @demands[demand].to
     least = tree.cost_to(target)
@@ -209,7 +245,7 @@ fn Surveyor.survey_from(self, origin: Origin, routes: [List<Route>], link_costs:
 fn Survey.count(edit self, routes: [Route], link_costs: [F64], least: F64) -> Bool {
   proved require stay_below(routes, link_costs.size)
   claim identical(@tally(), (old self).tally().plus(routes, link_costs, least))
-  claim @shortcuts == old @shortcuts
+  claim @shortcuts == old @shortcuts and identical(@worst_gap, old @worst_gap)
   claim if result { not routes.is_empty() }
 
   var has_cheapest = false

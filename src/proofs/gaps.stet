@@ -38,7 +38,7 @@ spec fn Tally.includes_all(
   routes: [Route],
   link_costs: [F64],
 ) -> Bool {
-  every route in routes {
+  paid_by(routes, link_costs) <= @cost and every route in routes {
     @includes(route, link_costs, least_cost(network, link_costs, demand.from, demand.to))
   }
 }
@@ -53,6 +53,7 @@ proof fn saving_is_a_share(flow: F64, cost: F64, least: F64) {
 proof fn shares_add(part: F64, whole: F64, more_part: F64, more_whole: F64) {
   require 0.0 <= part <= whole, 0.0 <= more_part <= more_whole
   claim part <= part + more_part, more_part <= part + more_part
+  claim whole <= whole + more_whole, more_whole <= whole + more_whole
   claim part + more_part <= whole + more_whole
 
   prove part + more_part <= whole + more_part
@@ -65,6 +66,7 @@ proof fn routes_are_included(start: Tally, routes: [Route], link_costs: [F64], l
 
   claim tally.is_a_share(), start.excess <= tally.excess, if start.has_detour { tally.has_detour }
   claim every route in routes { tally.includes(route, link_costs, least) }
+  claim start.cost <= tally.cost, 0.0 <= paid_by(routes, link_costs) <= tally.cost
 
   if routes.last() is some(last) {
     routes_are_included(start, routes[..routes.size - 1], link_costs, least)
@@ -72,6 +74,8 @@ proof fn routes_are_included(start: Tally, routes: [Route], link_costs: [F64], l
     cost = cost_of(last.links, link_costs)
     saving_is_a_share(last.flow, cost, least)
     shares_add(earlier.excess, earlier.cost, last.flow * (cost - least), last.flow * cost)
+    paid = paid_by(routes[..routes.size - 1], link_costs)
+    sum_grows(paid, last.flow * cost, earlier.cost, last.flow * cost)
   }
 }
 
@@ -168,6 +172,12 @@ pub proof fn gap_hides_nothing(
 
   claim 0.0 <= gap <= 1.0
   claim no_switch_saves_over(gap, network, demands, routes, link_costs)
+  claim every index, demand in demands {
+    if sends(network, demand) {
+      is_countable(network, demands, routes, link_costs, index)
+        and paid_by(routes[index], link_costs) < F64.infinity()
+    }
+  }
 
   senders_are_grouped(network, demands, network.node_count)
   prove every index, demand in demands {
