@@ -2,7 +2,7 @@
 // panic, or return something that isn't a number.
 
 import random
-import wardrop { Curve, Demand, Goal, Link, Network, Options }
+import wardrop { Curve, Demand, Goal, Link, Network, Options, Route }
 
 fn extreme(edit rng: random.Rng) -> F64 {
   ends = [5e-324, F64.smallest_normal(), 1e-200, 1e-17, 1e17, 1e200, F64.max_value()]
@@ -98,4 +98,47 @@ test "the largest demand can be split, and one whose flows could overflow is ref
   expect wardrop.assign(network, [
     Demand { ..largest, amount: F64.max_value() },
   ]) fails :out_of_range
+}
+
+// To within 2^-51 of the amount. It's the error that's scaled, since a tiny limit would be rounded.
+fn add_up_to(routes: [Route], amount: F64) -> Bool {
+  var total = 0.0
+  for route in routes { total += route.flow }
+  (total - amount).abs().ldexp(51) <= amount
+}
+
+test "a tiny or a huge demand is split evenly, and adds up" {
+  amount = each(1e-300, 1e300)
+  link = Link { from: 0, to: 1, curve: Curve.linear(1.0, 1.0 / amount) }
+  network = Network(2, [link, link])
+  demands = [Demand { from: 0, to: 1, amount }]
+  found = wardrop.assign(network, demands)
+  expect found.is_converged and found.loads.all(load => (load / amount).is_near(0.5, 1e-9))
+  expect add_up_to(found.routes[0], amount)
+
+  start = wardrop.assign(network, demands, options: Options { max_rounds: 0 })
+  expect start.worst_gap.is_near(0.5, 1e-15)
+}
+
+test "flows add up at every size, from the smallest float to the largest demand" {
+  exponent = each(-1074..1023)
+  var rng = random.new(exponent)
+  amount = (1.0 + rng.float()).ldexp(exponent)
+  var links = List.filled_by(2 + rng.below(6), _ => Link {
+    from: 0,
+    to: 1,
+    curve: Curve.bpr(0.01 * (1.0 + rng.float()), amount, 20.0),
+  })
+
+  // An ordinary demand elsewhere keeps the total cost large enough to measure.
+  links.push(Link { from: 1, to: 0, curve: Curve.constant(1.0) })
+  demands = [Demand { from: 0, to: 1, amount }, Demand { from: 1, to: 0, amount: 1.0 }]
+  network = Network(2, links)
+  for max_rounds in [1, 3, 10] {
+    routes = wardrop.assign(network, demands, options: Options { max_rounds }).routes[0]
+    expect add_up_to(routes, amount) and routes.all(route => route.flow > 0.0)
+
+    // The very smallest amounts have too few digits to be split.
+    expect routes.size > 1 or exponent < -1070
+  }
 }
