@@ -4,7 +4,7 @@
 None.
 
 ## Rules that must always hold
-1. No traffic is lost or invented: a served demand's route flows are nonnegative, and add up to it within rounding.
+1. No traffic is lost or invented: a served demand's route flows are nonnegative, and add up to it within rounding, whatever its size.
 2. I'm told that it converged only when, on the very flows that I get, the gap meets my tolerance and every demand's own gap meets my demand tolerance.
 3. A demand is listed as unserved exactly when it has no path, and then it loads no link.
 4. Every route really leads from its demand's origin to its destination, and never over a closed link.

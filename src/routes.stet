@@ -3,6 +3,9 @@
 import ./networks { Demand, Network, are_below }
 import ./reach { has_path }
 
+// A demand's flows add up to it to within one part in this many, which is 2^51.
+const precision = 2_251_799_813_685_248.0
+
 // The links that some of a demand's flow crosses, in order. There are none if the demand ends where
 // it starts.
 pub data Route { links: List<u32>, flow: F64 }
@@ -59,15 +62,26 @@ internal fn settle(edit routes: List<Route>, amount: F64) {
 
   var busiest = routes.remove(routes.find_max_by(route => route.flow) else return)
   routes.retain(route => route.flow > 0.0)
-
-  // Rounding could only leave the busiest nothing if there were many millions of routes.
-  while not routes.is_empty() and total_flow(routes) >= amount { _ = routes.pop() }
-
-  others = total_flow(routes)
-  prove 0.0 <= others < amount  // So what's left for the busiest is positive.
-  proof remainder_restores(others, amount)
-  busiest.flow = amount - others
+  busiest.flow = amount - make_room(edit routes, amount)
   routes.push(busiest)
+}
+
+// Drops routes from the end until one more can carry the rest of the amount, and returns their
+// total flow. Rounding could only make it drop any if there were many millions of routes.
+fn make_room(edit routes: List<Route>, amount: F64) -> F64 {
+  proved require amount > 0.0 and amount.is_finite() and every route in routes { route.flow > 0.0 }
+  claim identical(result, flow_of(routes)) and 0.0 <= result < amount
+  claim is_within_rounding(result + (amount - result), amount)
+  claim routes.size <= (old routes).size and identical(routes, (old routes)[..routes.size])
+
+  while not routes.is_empty() {
+    others = total_flow(routes)
+    if can_top_up(others, amount) { return others }
+    _ = routes.pop()
+  }
+
+  proof lone_flow_is_exact(amount)
+  0.0
 }
 
 fn ends_with_remainder(routes: [Route], amount: F64) -> Bool {
@@ -76,7 +90,19 @@ fn ends_with_remainder(routes: [Route], amount: F64) -> Bool {
 
   last = routes.last() else return false
   others = total_flow(routes[..routes.size - 1])
-  last.flow == amount - others
+  last.flow == amount - others and can_top_up(others, amount)
+}
+
+// Whether one more flow can bring the others up to the amount, within rounding. It can whenever
+// they're less than the amount, but the prover only follows a rounding error for numbers of
+// moderate size. Testing the sum is what lets `add_up_to` be claimed at every size.
+fn can_top_up(others: F64, amount: F64) -> Bool {
+  claim result == (others < amount and is_within_rounding(others + (amount - others), amount))
+  claim if 0.0 <= others < amount and 1e-50 <= amount <= 1e50 { result }
+
+  total = others + (amount - others)
+  prove if 0.0 <= others < amount and amount <= 1e50 { (total - amount).abs() <= 1e36 }
+  others < amount and (total - amount).abs() * precision <= amount
 }
 
 fn total_flow(routes: [Route]) -> F64 {
@@ -97,24 +123,28 @@ pub spec fn flow_of(routes: [Route]) -> F64 {
   flow_of(routes[..routes.size - 1]) + last.flow
 }
 
-// Every flow is positive, and the last is what the others leave of the amount. The prover can only
-// bound a rounding error for numbers of moderate size, so that part has a range.
+// Every flow is positive, the last is what the others leave of the amount, and their sum is within
+// rounding of it.
 pub spec fn add_up_to(routes: [Route], amount: F64) -> Bool {
   last = routes.last() else return amount == 0.0
   (every route in routes { 0.0 < route.flow <= amount })
     and identical(last.flow, amount - flow_of(routes[..routes.size - 1]))
-    and if 1e-50 <= amount <= 1e50 { is_within_rounding(flow_of(routes), amount) }
+    and is_within_rounding(flow_of(routes), amount)
 }
 
+// It's the error that's scaled, since a tiny limit would be rounded.
 spec fn is_within_rounding(total: F64, amount: F64) -> Bool {
   opaque
 
-  (total - amount).abs() <= 2.0 * F64.epsilon() * amount
+  (total - amount).abs() * precision <= amount
 }
 
-proof fn remainder_restores(part: F64, whole: F64) {
-  require 0.0 <= part < whole
-  claim if 1e-50 <= whole <= 1e50 { is_within_rounding(part + (whole - part), whole) }
+proof fn lone_flow_is_exact(amount: F64) {
+  require amount > 0.0, amount.is_finite()
+  claim is_within_rounding(0.0 + (amount - 0.0), amount)
+
+  prove identical(0.0 + (amount - 0.0), amount)
+  prove amount - amount == 0.0
 }
 
 // Whether the routes carry all of a demand, each along a real path.

@@ -1,3 +1,5 @@
+import random
+
 fn route(take links: List<u32>, flow: F64) -> Route { Route { links, flow } }
 
 expect link_loads(4, [[route([0, 1], 1.0), route([2], 2.0)], [], [route([1], 4.0)]])
@@ -35,4 +37,16 @@ test "the busiest route keeps some flow, even if the others have drifted past th
   var routes: List<Route> = [route([0], 3.0), route([1], 2.0), route([2], 2.0)]
   settle(edit routes, 4.0)
   expect routes == [route([1], 2.0), route([0], 2.0)]
+}
+
+test "rounding never costs a demand a route, at any size that's accepted" {
+  var rng = random.new(1)
+  for exponent in -1074..1023 {
+    for _ in 0..200 {
+      digits = [1.0, 1.0 + rng.float(), 2.0 - F64.epsilon()][rng.below(3)]
+      amount = digits.ldexp(exponent)
+      others = amount * rng.float().ldexp(-rng.below(1 + rng.below(60)))
+      expect can_top_up(others, amount) == (others < amount)
+    }
+  }
 }
