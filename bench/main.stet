@@ -1,5 +1,6 @@
 // Times both goals on a congested street grid, with a demand between every two of its zones.
-// The arguments are the grid's side, the number of zones and the tolerance, as in `100 300 1e-5`.
+// The arguments are the grid's side, the number of zones, the tolerance and the demand tolerance,
+// as in `100 300 1e-5 1e-3`. The last may be left out.
 
 import random
 import wardrop { Curve, Demand, Goal, Link, Network, Options }
@@ -39,11 +40,19 @@ fn trips(side: Int, zone_count: Int, edit rng: random.Rng) -> List<Demand> {
 }
 
 fn main() -> u8 {
-  [side_text, zones_text, tolerance_text] = Env.args() else return usage()
+  args = Env.args()
+  [side_text, zones_text, tolerance_text, ..] = args else return usage()
   side = side_text.to_int() else return usage()
   zone_count = zones_text.to_int() else return usage()
   tolerance = tolerance_text.to_float() else return usage()
-  if not (1 <= side <= 65_535 and 1 <= zone_count <= side * side) { return usage() }
+  if args.size > 4 or not (1 <= side <= 65_535 and 1 <= zone_count <= side * side) {
+    return usage()
+  }
+
+  var options = Options { tolerance }
+  if args.get(3) is some(text) {
+    options.demand_tolerance = text.to_float() else return usage()
+  }
 
   var rng = random.new(1)
   network = street_grid(side, edit rng)
@@ -51,13 +60,14 @@ fn main() -> u8 {
   Console.print("{network.links.size} links, {demands.size} demands")
   for goal in Goal.all {
     start = Clock.monotonic()
-    found = wardrop.assign(network, demands, goal, Options { tolerance })
+    found = wardrop.assign(network, demands, goal, options)
     seconds = (Clock.monotonic() - start).float_seconds()
     route_count = found.routes.sum(routes => routes.size)
     Console.print(
       "{goal.name}: total delay {found.total_delay.to_fixed(0)} on {route_count} routes"
     )
-    Console.print("  gap {found.gap} after {found.rounds} rounds and {seconds.to_fixed(2)} s")
+    Console.print("  gap {found.gap}, and {found.worst_gap} at worst")
+    Console.print("  after {found.rounds} rounds and {seconds.to_fixed(2)} s")
     if not found.is_converged { return 1 }
   }
 
@@ -65,6 +75,6 @@ fn main() -> u8 {
 }
 
 fn usage() -> u8 {
-  Log.line("usage: bench SIDE ZONES TOLERANCE")
+  Log.line("usage: bench SIDE ZONES TOLERANCE [DEMAND_TOLERANCE]")
   2
 }
