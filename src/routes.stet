@@ -80,7 +80,6 @@ fn make_room(edit routes: List<Route>, amount: F64) -> F64 {
     _ = routes.pop()
   }
 
-  proof lone_flow_is_exact(amount)
   0.0
 }
 
@@ -137,14 +136,6 @@ spec fn is_within_rounding(total: F64, amount: F64) -> Bool {
   opaque
 
   (total - amount).abs() * precision <= amount
-}
-
-proof fn lone_flow_is_exact(amount: F64) {
-  require amount > 0.0, amount.is_finite()
-  claim is_within_rounding(0.0 + (amount - 0.0), amount)
-
-  prove identical(0.0 + (amount - 0.0), amount)
-  prove amount - amount == 0.0
 }
 
 // Whether the routes carry all of a demand, each along a real path.

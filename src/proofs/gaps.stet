@@ -182,11 +182,6 @@ pub proof fn gap_hides_nothing(
   senders_are_grouped(network, demands, network.node_count)
   prove every index, demand in demands {
     if sends(network, demand) { is_countable(network, demands, routes, link_costs, index) }
-  } by {
-    least = least_cost(network, link_costs, demand.from, demand.to)
-    prove every route in routes[index] {
-      least <= cost_of(Path { links: route.links }.links, link_costs)
-    }
   }
 
   groups_are_included(
@@ -203,8 +198,6 @@ pub proof fn gap_hides_nothing(
     }
   } by {
     least = least_cost(network, link_costs, demand.from, demand.to)
-    prove sends(network, demand)
-    prove tally.includes_all(network, demand, routes[index], link_costs)
     included_route_saves_little(tally, network, demand, route, link_costs, least)
   }
 }

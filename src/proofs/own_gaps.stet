@@ -31,7 +31,6 @@ proof fn magnified_factor_fits(factor: F64, other: F64) {
   if factor > 1e17 { product_grows(1e17, 5e-324, factor, other) }
   product_grows(5e-324, magnification, factor, magnification)
   product_grows(factor, magnification, 1e17, magnification)
-  if factor <= 1e-150 { product_grows(factor, magnification, 1e-150, magnification) }
 }
 
 // If a product underflows, neither factor is huge and one is tiny. So there's room to magnify both.
@@ -46,6 +45,8 @@ proof fn magnified_payment_fits(flow: F64, cost: F64, least: F64) {
   magnified_factor_fits(flow, cost)
   magnified_factor_fits(cost, flow)
   product_grows(1e-143, 1e-143, flow * magnification, cost * magnification)
+
+  // Either factor can be the tiny one. If neither were, the product wouldn't underflow.
   if flow <= 1e-150 {
     product_grows(flow * magnification, cost * magnification, 1e31, 1e198)
   } else if cost <= 1e-150 {
@@ -151,9 +152,7 @@ pub proof fn worst_gap_hides_nothing(
   } by {
     least = least_cost(network, link_costs, demand.from, demand.to)
     tally = own_tally(routes[index], link_costs, least)
-    prove sends(network, demand)
     own_tally_fits(routes[index], link_costs, least)
-    prove own_gap_of(network, demands, routes, link_costs, index) <= worst
     included_route_saves_little(tally, network, demand, route, link_costs, least)
   }
 }
