@@ -20,7 +20,7 @@ None.
 - A demand that ends where it starts is served by one route with no links.
 - Demands with the same two ends are kept apart, each with its own routes.
 - Routes come in no particular order. Where several splits give the same loads, any one may be returned.
-- The work after a closure starts from the routes before it. So `after` can differ from a plain `assign` on the closed network, as two answers that meet the tolerance can.
+- The work after a closure starts from the routes before it. So `after` can differ from a plain `assign` on the closed network, as two answers that meet the tolerances can.
 - A closed link has a load of 0, and the delay that it would have when empty.
 - When there's no delay at all, the gap is 0 and the price of anarchy is 1.
 - A call fails with `:bad_delay` if a curve is negative, falling or not finite at a load that the work reaches, even in an early round. For a plan, its marginal delay must be finite too.

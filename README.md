@@ -15,7 +15,7 @@ fn main() {
   demands = [Demand { from: 0, to: 1, amount: 1500.0 }]
 
   found = wardrop.assign(network, demands)
-  if not found.is_converged { Console.print("stopped at a gap of {found.gap}") }
+  if not found.is_converged { Console.print("gap {found.gap}, and {found.worst_gap} at worst") }
   for index in found.unserved { Console.print("demand {index} has no path") }
   for route in found.routes[0] {
     Console.print("{route.flow} take links {route.links} in {found.route_delay(route)} minutes")
@@ -51,11 +51,17 @@ Nodes are numbered from 0, and links and demands by their place in your lists. U
 | `compare_with_plan(network, demands, options)` | The `selfish` and `planned` assignments, and if both converged, `price_of_anarchy`, the ratio of their total delays. |
 | `compare_with_closure(network, demands, closed, goal, options)` | The assignments `before` and `after`, and the `effect`: the demands that are cut off, or if none is, the change in total delay. |
 
-An `Assignment` has each link's `loads` and `delays`, each demand's `routes` (with their `links` and `flow`), the `unserved` demands, `total_delay`, `gap`, `rounds` and `is_converged`. Bad input fails with a `Problem`, which names the link or demand at fault if there is one.
+An `Assignment` has each link's `loads` and `delays`, each demand's `routes` (with their `links` and `flow`), the `unserved` demands, `total_delay`, `gap`, `worst_gap`, `rounds` and `is_converged`. Bad input fails with a `Problem`, which names the link or demand at fault if there is one.
 
-The **gap** is the share of all the cost that would be saved if every unit of flow paid only what its demand's cheapest path costs now. The cost is the delay, or for a plan the marginal delay, which also counts the delay caused to others. The work stops when the gap meets the tolerance or the rounds run out, and the default is `Options { tolerance: 1e-6, max_rounds: 1000 }`. Running out isn't a failure, so look at `is_converged`. A demand gains at most one route in a round, so one that spreads over hundreds of routes can need more rounds than the default. Of 400,000 small random networks, some with very steep links and some with free ones, all reached 1e-6 in the default rounds, and all but one reached 1e-11.
+The **gap** is the share of all the cost that would be saved if every unit of flow paid only what its demand's cheapest path costs now. The cost is the delay, or for a plan the marginal delay, which also counts the delay caused to others.
 
-The gap is a share of the whole, so one badly jammed link can hide what's left to gain everywhere else. And a total delay can be off by many times the tolerance, as a share of it. Before you trust a closure's effect that's small beside the totals, try a tighter tolerance.
+One badly jammed link can pay nearly all of that cost, and hide what's left to gain everywhere else. So each demand also has its **own gap**, which is the same share of just what its own flow pays. It's 0 for a demand that's unserved, has no flow or pays nothing. `worst_gap` is the largest of these, and a tiny demand counts as much as a huge one.
+
+The work has converged when `gap` is at most `tolerance` and `worst_gap` is at most `demand_tolerance`. It stops then, or when the rounds run out. The default is `Options { tolerance: 1e-6, max_rounds: 1000, demand_tolerance: 1e-3 }`, and with a `demand_tolerance` of 1, only the gap counts.
+
+Running out isn't a failure, so look at `is_converged`. A demand gains at most one route in a round, so one that spreads over hundreds of routes can need more rounds than the default. One whose right split needs a flow too small for a float never converges. Of over a million small random networks, with very steep links, free links, jams and demands of very different sizes, about one in a million missed the defaults.
+
+A total delay can be off by many times the tolerance, as a share of it. Before you trust a closure's effect that's small beside the totals, try tighter tolerances.
 
 | Curve | Delay |
 |-|-|
@@ -72,14 +78,15 @@ Every curve, of any kind, must be finite up to the total demand and a rounding e
 A custom delay must be continuous and never fall, though it may be flat. For a plan to be the best one, `load * delay` must also be convex, as it is for the other curves. A plan needn't converge unless the slope is continuous too, and it says so if it didn't. So round off the corners of a curve that's made of straight pieces.
 
 ## What's proved
-The proofs are about real floating-point arithmetic, so a sum here is a rounded one, in a fixed order. They assume that a custom curve's functions return, and that memory doesn't run out. The claims are in wardrop.stet and proved.stet, and no rule rests on a check at run time.
+The proofs are about real floating-point arithmetic, so a sum here is a rounded one, in a fixed order. They assume that a custom curve's functions return, and that memory doesn't run out. The claims are in wardrop.stet and proved.stet.
 
 **Every assignment that's returned,** converged or not:
 - `unserved` lists exactly the demands that no path of open links serves, in order and once each. They have no routes, and so load no link.
-- Every other demand's routes are real paths over open links. Their flows are positive, and the last is the demand less the sum of the others. So they add up to within 2^-51 of the demand, as a share of it. That figure is proved for demands from 1e-50 to 1e50, and only tested beyond them.
+- Every other demand's routes are real paths over open links. Their flows are positive, and the last is the demand less the sum of the others. They add up to within 2^-51 of the demand, as a share of it, whatever its size. From 1e-50 to 1e50 that follows from the arithmetic. Beyond those, it holds because the sum is checked on every call, and routes would be merged until it passed.
 - A link's load is the sum of the flows that cross it, and its delay is its curve's at that load. `total_delay` is the sum of load times delay, and `route_delay` is the sum of a route's delays.
 - `gap` is from 0 to 1, and is the gap of the returned routes, at the returned loads, against the cheapest of all paths.
-- `is_converged` is true exactly when that gap meets the tolerance, and otherwise every allowed round was used. If it's true, then at those costs no route's flow could save more than the tolerance, as a share of all the cost, on any other path.
+- `worst_gap` is from 0 to 1, and is the largest own gap of any demand, measured in the same way. What a demand pays is never too large or too small for that to be measured.
+- `is_converged` is true exactly when both meet their tolerances, and otherwise every allowed round was used. If it's true, then at those costs no route's flow could save more than the tolerance, as a share of all the cost, on any other path. Nor could it save more than the demand tolerance, as a share of what its own demand pays, where that's at least the smallest normal float, about 2e-308.
 
 **The comparisons:**
 - The price of anarchy is given exactly when both sides converged. It's the selfish total delay divided by the planned one, or 1 if they're equal.
@@ -97,17 +104,21 @@ The proof also covers any other curve that stays within the limits in src/modera
 ## What's only tested
 - That the work converges, and that a plan is the best one. The shifting of flow is only proved to be harmless.
 - The BPR and queue formulas, every curve's marginal delay, and which parameters are valid. The proofs take these from the code. The constant, linear and custom delays are proved.
+- That the check on the flows' sum never has to merge routes, for demands under 1e-50 or over 1e50. That's drawn at every power of two.
 - That valid input outside the limits above is accepted.
 - That closing links that carry nothing changes nothing.
 - That the answer is the same on any number of cores, by test/any_cores.stet.
 
-The tests use textbook examples, and numbers from all over a float's range. A model that lists every path judges thousands of drawn networks, with every kind of curve, with closures, and with up to 40 origins.
+The tests use textbook examples, and numbers from all over a float's range. A model that lists every path judges thousands of drawn networks, with every kind of curve, with closures, beside jams, and with up to 40 origins.
 
 ## Speed
 bench/main.stet times a congested street grid. Its searches use every core, and the answer doesn't depend on how many there are. Time grows with the number of origins times the size of the network, however short the trips are, and every node takes memory even if no link uses it. On four cores:
 
-| Links | Demands | Tolerance | Selfish | Planned | Memory |
-|-:|-:|-:|-:|-:|-:|
-| 3,480 | 10,000 | 1e-6 | 0.06 s | 0.15 s | |
-| 39,600 | 90,000 | 1e-5 | 7 s | 15 s | 140 MB |
-| 39,600 | 1,000,000 | 1e-4 | 18 s | 39 s | 1.1 GB |
+| Links | Demands | Tolerance | Demand tolerance | Selfish | Planned | Memory |
+|-:|-:|-:|-:|-:|-:|-:|
+| 3,480 | 10,000 | 1e-6 | 1e-3 or 1 | 0.07 s | 0.17 s | 13 MB |
+| 39,600 | 90,000 | 1e-5 | 1e-3 or 1 | 10 s | 20 s | 140 MB |
+| 39,600 | 1,000,000 | 1e-4 | 1 | 28 s | 64 s | 1.1 GB |
+| 39,600 | 1,000,000 | 1e-4 | 1e-3 | 57 s | 132 s | 1.2 GB |
+
+The default demand tolerance costs nothing if every demand meets it by the time that the gap meets the tolerance, as in the first two rows. Otherwise it takes more rounds, and slower ones: three more doubled the time of the largest grid. A town with one jammed road takes about as long as it would without the jam, where the gap alone would stop at once.
