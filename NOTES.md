@@ -1,20 +1,20 @@
 # Notes
 
 ## Open questions about the spec
-None.
+- Callers that use no classes must still compile. Does that cover a `match` that lists every `Problem` with no `else`, or a pattern that lists every field of a `Demand` or an `Assignment` with no `..`? I took it not to, since any new case or field breaks those. A missing class could be refused as `:bad_demand_end`, but that would blame ends that are valid (rule 7).
 
 ## Rules that must always hold
 1. No traffic is lost or invented: a served demand's route flows are nonnegative, and add up to it within rounding, whatever its size.
-2. I'm told that it converged only when, on the very flows that I get, the gap meets my tolerance and every demand's own gap meets my demand tolerance.
-3. A demand is listed as unserved exactly when it has no path, and then it loads no link.
-4. Every route really leads from its demand's origin to its destination, and never over a closed link.
-5. A link's load is the sum of the flows of the routes that cross it.
+2. I'm told that it converged only when, at each class's own costs and on the very flows that I get, the gap meets my tolerance and every demand's own gap meets my demand tolerance.
+3. A demand is listed as unserved exactly when no open path is allowed to its class, and then it loads no link.
+4. Every route really leads from its demand's origin to its destination, and never over a closed link. Converged or not, it never uses a link that's barred to its class, or passes through one of its no-through nodes.
+5. A link's load is the sum of the flows of the routes that cross it, each times its class's weight.
 6. A closure never looks like a gain just because it cut some travelers off, and closing links that carry nothing changes nothing.
 7. Valid input of ordinary size isn't refused, and a refusal never blames something that's valid.
 8. Solving never crashes or hangs my program, and gives the same answer on any number of cores.
 
 ## Other rules
-- A plan has the least total delay, even if some travelers are then slower than others.
+- A plan has the least total delay that the bars and no-through nodes allow, whatever the tolls, even if some travelers are then slower than others.
 - A demand that names a node outside the network is refused, and not listed as unserved.
 - A demand of 0 has no routes. It's still listed as unserved if it has no path, but a closure doesn't count it as cut off.
 - A demand that ends where it starts is served by one route with no links.
@@ -24,5 +24,6 @@ None.
 - A closed link has a load of 0, and the delay that it would have when empty.
 - When there's no delay at all, the gap is 0 and the price of anarchy is 1.
 - A call fails with `:bad_delay` if a curve is negative, falling or not finite at a load that the work reaches, even in an early round. For a plan, its marginal delay must be finite too.
-- It fails with `:out_of_range` if the total demand is over half the largest float, or a total delay overflows, or is too small for the gap to be measured.
+- It fails with `:out_of_range` if the total demand, weighted or not, is over half the largest float. It also does if a total delay, cost or sum of tolls overflows, weighted or not, or the total cost is too small for the gap to be measured.
 - A demand's own gap is measured however little it pays, and is never a reason to refuse input.
+- A flow times its weight is rounded like any product, so a load that's too small for a float is 0, and isn't refused.
