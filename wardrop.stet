@@ -6,6 +6,7 @@ pub module
 must only panic explicitly
 must terminate
 
+import ./src/classes
 import ./src/comparisons
 import ./src/curves
 import ./src/moderation { is_moderate }
@@ -16,6 +17,7 @@ import ./src/solver { is_fair_refusal }
 
 pub type Curve = curves.Curve
 pub type Goal = curves.Goal
+pub type Class = classes.Class
 pub type Demand = networks.Demand
 pub type Link = networks.Link
 pub type Network = networks.Network
@@ -33,7 +35,7 @@ pub spec fn is_acceptable(network: Network, demands: [Demand], options: Options)
 }
 
 // Spreads the demands over the network. Running out of rounds isn't a failure, so look at
-// `is_converged`, and at `unserved` for the demands that have no path.
+// `is_converged`, and at `unserved` for the demands whose class may take no path.
 pub fn assign(
   network: Network,
   demands: [Demand],

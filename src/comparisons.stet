@@ -87,8 +87,8 @@ pub spec fn ClosureComparison.is_sound(
     and every index, demand in demands {
       (@effect is :strands(stranded) and stranded.has(index))
         == (demand.amount > 0.0
-          and has_path(network, demand.from, demand.to)
-          and not has_path(reduced, demand.from, demand.to))
+          and has_path(network, demand.from, demand.to, demand.class)
+          and not has_path(reduced, demand.from, demand.to, demand.class))
     }
 }
 
@@ -136,14 +136,16 @@ fn still_open(
   demands: [Demand],
   routes: [List<Route>],
 ) -> List<List<Route>> {
-  proved require identical(reduced.links, network.links) and can_start(network, demands, routes)
+  proved require identical(reduced.links, network.links)
+    and identical(reduced.classes, network.classes)
+  proved require can_start(network, demands, routes)
   claim can_start(reduced, demands, result)
 
   var kept = List.filled(demands.size, List<Route>())
   for index, demand in demands {
     for route in routes[index] {
       if route.links.any(link => not reduced.is_open[link]) { continue }
-      proof path_stays_open(reduced, network, route.links, demand.from, demand.to)
+      proof path_stays_open(reduced, network, route.links, demand.from, demand.to, demand.class)
       kept[index].push(route)
     }
   }
@@ -151,12 +153,20 @@ fn still_open(
   kept
 }
 
-proof fn path_stays_open(reduced: Network, network: Network, path: [u32], from: Int, to: Int) {
-  require identical(reduced.links, network.links), network.is_path(path, from, to)
+proof fn path_stays_open(
+  reduced: Network,
+  network: Network,
+  path: [u32],
+  from: Int,
+  to: Int,
+  class: Int,
+) {
+  require identical(reduced.links, network.links), identical(reduced.classes, network.classes)
+  require network.is_path_for(path, from, to, class)
   require every link in path { reduced.is_open[link] }
-  claim reduced.is_path(path, from, to), has_path(reduced, from, to)
+  claim reduced.is_path_for(path, from, to, class), has_path(reduced, from, to, class)
 
   if path.last() is some(last) {
-    path_stays_open(reduced, network, path[..path.size - 1], from, network.links[last].from)
+    path_stays_open(reduced, network, path[..path.size - 1], from, network.links[last].from, class)
   }
 }

@@ -43,8 +43,8 @@ pub spec fn is_gap(
 }
 
 internal spec fn has_least(network: Network, link_costs: [F64], demand: Demand) -> Bool {
-  least = least_cost(network, link_costs, demand.from, demand.to)
-  least.is_finite() and is_least(network, link_costs, demand.from, demand.to, least)
+  least = least_cost(network, link_costs, demand.from, demand.to, demand.class)
+  least.is_finite() and is_least(network, link_costs, demand.from, demand.to, demand.class, least)
 }
 
 // No route's flow would save more than this share of all the cost, on any other path.
@@ -102,7 +102,7 @@ spec fn route_saves_at_most(
 ) -> Bool {
   cost = cost_of(route.links, link_costs)
   every path: Path {
-    if network.is_path(path.links, demand.from, demand.to)
+    if network.is_path_for(path.links, demand.from, demand.to, demand.class)
         and cost_of(path.links, link_costs) < cost {
       route.flow * (cost - cost_of(path.links, link_costs)) / total <= share
     }
@@ -131,17 +131,30 @@ pub spec fn tally_of(
   )
 }
 
-// The demands that send flow, in a group for each of the first nodes that has any.
+// The demands that send flow from the first nodes, in a group for each node and class.
 internal spec fn senders_by_origin(
   network: Network,
   demands: [Demand],
   node_count: Int,
 ) -> [List<Int>] {
   if node_count <= 0 { return [] }
-  earlier = senders_by_origin(network, demands, node_count - 1)
+  senders_by_origin(network, demands, node_count - 1)
+    + senders_by_class(network, demands, node_count - 1, network.classes.size)
+}
+
+// The demands that send flow from this node, in a group for each of the first classes that has any.
+internal spec fn senders_by_class(
+  network: Network,
+  demands: [Demand],
+  node: Int,
+  class_count: Int,
+) -> [List<Int>] {
+  if class_count <= 0 { return [] }
+  earlier = senders_by_class(network, demands, node, class_count - 1)
   group = range_list(0, demands.size)
-    .filter(index => demands[index].from == node_count - 1)
+    .filter(index => demands[index].from == node)
     .filter(index => sends(network, demands[index]))
+    .filter(index => demands[index].class == class_count - 1)
   if group.is_empty() { earlier } else { earlier + [group] }
 }
 
@@ -172,7 +185,7 @@ internal spec fn tally_of_group(
   last = group.last() else return Tally {}
   earlier = tally_of_group(network, demands, routes, link_costs, group[..group.size - 1])
   if not (0 <= last < demands.size and last < routes.size) { return earlier }
-  least = least_cost(network, link_costs, demands[last].from, demands[last].to)
+  least = least_cost(network, link_costs, demands[last].from, demands[last].to, demands[last].class)
   earlier.plus(routes[last], link_costs, least)
 }
 
@@ -214,7 +227,8 @@ pub spec fn own_gap_of(
   index: Int,
 ) -> F64 {
   if not (0 <= index < demands.size and index < routes.size) { return 0.0 }
-  least = least_cost(network, link_costs, demands[index].from, demands[index].to)
+  least =
+    least_cost(network, link_costs, demands[index].from, demands[index].to, demands[index].class)
   own_tally(routes[index], link_costs, least).gap()
 }
 

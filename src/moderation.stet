@@ -37,7 +37,7 @@ pub spec fn is_moderate(network: Network, demands: [Demand]) -> Bool {
 
 pub spec fn has_no_free_path(network: Network, demand: Demand) -> Bool {
   every path: Path {
-    if network.is_path(path.links, demand.from, demand.to) {
+    if network.is_path_for(path.links, demand.from, demand.to, demand.class) {
       has_costly_link(network.links, path.links)
     }
   }

@@ -1,5 +1,6 @@
 // The links, the demands on them, and what counts as a path.
 
+import ./classes { Class }
 import ./curves { Curve, is_amount }
 import ./problems { Problem }
 
@@ -9,20 +10,25 @@ const max_count = 0xffff_ffff
 // A one-way link. A two-way road is two links.
 pub data Link { from: Int, to: Int, curve: Curve }
 
-// An amount of flow that has to get from one node to another.
-pub data Demand { from: Int, to: Int, amount: F64 }
+// An amount of one class's flow that has to get from one node to another.
+pub data Demand { from: Int, to: Int, amount: F64, class: Int = 0 }
 
 // A way out of a node, by an open link.
 internal data Exit { link: u32, to: u32 }
 
-// Nodes are numbered from 0, and a link's number is its index in `links`.
+// Where one class may go: its ways out of each node, and whether it may pass through that node.
+internal data RoadMap { exits: List<List<Exit>>, is_through: List<Bool> }
+
+// Nodes are numbered from 0. A link's number is its index in `links`, and a class's in `classes`.
 pub type Network {
   pub readonly node_count: Size,
   pub readonly links: List<Link>,
   pub readonly is_open: List<Bool>,
+  pub readonly classes: List<Class>,
 }
   claim @node_count <= max_count and @links.size <= max_count and @is_open.size == @links.size
   claim every link in @links { 0 <= link.from < @node_count and 0 <= link.to < @node_count }
+  claim every class in @classes { class.is_valid(@node_count, @links.size) }
 
 // Parallel links, loops and nodes with no links are all allowed.
 pub fn Network.new(node_count: Int, take links: List<Link>) -> Network fails Problem {
@@ -35,6 +41,7 @@ pub fn Network.new(node_count: Int, take links: List<Link>) -> Network fails Pro
     result.node_count == node_count
       and identical(result.links, old links)
       and result.is_open.all(is_open => is_open)
+      and identical(result.classes, [Class {}])
   }
 
   claim if fails problem { is_fault_of(problem, node_count, old links) }
@@ -46,7 +53,7 @@ pub fn Network.new(node_count: Int, take links: List<Link>) -> Network fails Pro
   }
 
   is_open = List.filled(links.size, true)
-  Network { node_count, links, is_open }
+  Network { node_count, links, is_open, classes: [Class {}] }
 }
 
 // Whether the problem is a real fault in this size, or in the link that it names.
@@ -67,6 +74,7 @@ pub fn Network.without(self, closed: [Int]) -> Network fails Problem {
   claim if succeeds {
     result.node_count == @node_count
       and identical(result.links, @links)
+      and identical(result.classes, @classes)
       and every link in 0..@links.size {
         result.is_open[link] == (@is_open[link] and not closed.has(link))
       }
@@ -86,11 +94,51 @@ pub spec fn Network.lacks_link(self, links: [Int], problem: Problem) -> Bool {
   problem is :no_such_link(link) and links.has(link) and not (0 <= link < @links.size)
 }
 
+// The same network with these classes, in place of those that it has.
+pub fn Network.with_classes(self, classes: [Class]) -> Network fails Problem {
+  claim succeeds
+    == (not classes.is_empty()
+      and every class in classes { class.is_valid(@node_count, @links.size) })
+
+  claim if fails problem { @has_bad_class(classes, problem) }
+  claim if succeeds {
+    result.node_count == @node_count
+      and identical(result.links, @links)
+      and result.is_open == @is_open
+      and identical(result.classes, classes)
+  }
+
+  if classes.is_empty() { fail :no_classes }
+  for index, class in classes {
+    if not class.has_links_below(@links.size) { fail :bad_class_link(index) }
+    if not class.has_nodes_below(@node_count) { fail :bad_class_node(index) }
+  }
+
+  Network { ..self, classes }
+}
+
+// Whether the problem is a real fault in this list, or in the class that it names.
+pub spec fn Network.has_bad_class(self, classes: [Class], problem: Problem) -> Bool {
+  match problem {
+    :no_classes => classes.is_empty()
+    :bad_class_link(index) =>
+      classes.get(index) is some(class) and not class.has_links_below(@links.size)
+    :bad_class_node(index) =>
+      classes.get(index) is some(class) and not class.has_nodes_below(@node_count)
+    else => false
+  }
+}
+
 internal fn Network.has_node(self, node: Int) -> Bool { 0 <= node < @node_count }
+
+internal fn Network.has_class(self, class: Int) -> Bool { 0 <= class < @classes.size }
 
 pub spec fn Network.can_take(self, demands: [Demand]) -> Bool {
   every demand in demands {
-    @has_node(demand.from) and @has_node(demand.to) and is_amount(demand.amount)
+    @has_node(demand.from)
+      and @has_node(demand.to)
+      and is_amount(demand.amount)
+      and @has_class(demand.class)
   }
 }
 
@@ -100,6 +148,7 @@ pub spec fn Network.has_bad_demand(self, demands: [Demand], problem: Problem) ->
     :bad_demand_end(index) =>
       demands.get(index) is some(demand) and not (@has_node(demand.from) and @has_node(demand.to))
     :bad_amount(index) => demands.get(index) is some(demand) and not is_amount(demand.amount)
+    :bad_demand_class(index) => demands.get(index) is some(demand) and not @has_class(demand.class)
     else => false
   }
 }
@@ -111,32 +160,49 @@ internal fn Network.check_demands(self, demands: [Demand]) fails Problem {
   for index, demand in demands {
     if not (@has_node(demand.from) and @has_node(demand.to)) { fail :bad_demand_end(index) }
     if not is_amount(demand.amount) { fail :bad_amount(index) }
+    if not @has_class(demand.class) { fail :bad_demand_class(index) }
   }
 }
 
-// The ways out of each node.
-internal fn Network.exits(self) -> List<List<Exit>> {
-  claim @has_exits(result)
+internal fn Network.road_map(self, class: Int) -> RoadMap {
+  proved require @has_class(class)
+  claim @has_map(result, class)
+
+  var is_allowed = copy @is_open, is_through = List.filled(@node_count, true)
+  for link in @classes[class].barred_links { is_allowed[link] = false }
+  for node in @classes[class].no_through_nodes { is_through[node] = false }
 
   var exits = List.filled(@node_count, List<Exit>())
   for index, link in @links {
-    if @is_open[index] {
+    if is_allowed[index] {
       exits[link.from].push(Exit { link: u32(index), to: u32(link.to) })
     }
   }
 
-  exits
+  RoadMap { exits, is_through }
 }
 
-// Whether `exits` lists exactly the open links, each under the node that it leaves.
-internal spec fn Network.has_exits(self, exits: [List<Exit>]) -> Bool {
-  exits.size == @node_count
-    and (every node, ways in exits {
-      every exit in ways { @leads(exit.link, node, exit.to) }
+// Whether a path from the origin may go on from this node.
+internal fn RoadMap.can_leave(self, node: Int, origin: Int) -> Bool {
+  proved require 0 <= node < @is_through.size
+
+  node == origin or @is_through[node]
+}
+
+// Whether the map lists exactly the links that the class may use, each under the node that it
+// leaves, and marks exactly the nodes that the class may pass through.
+internal spec fn Network.has_map(self, map: RoadMap, class: Int) -> Bool {
+  map.exits.size == @node_count
+    and map.is_through.size == @node_count
+    and (every node, is_through in map.is_through { is_through == @lets_through(node, class) })
+    and (every node, ways in map.exits {
+      every exit in ways {
+        @leads(exit.link, node, exit.to) and @allows(exit.link, class)
+      }
     })
     and every index, link in @links {
-      if @is_open[index] {
-        exits[link.from].has(Exit { link: u32(index), to: u32(link.to) })
+      if @allows(index, class) {
+        map.exits[link.from].has(Exit { link: u32(index), to: u32(link.to) })
       }
     }
 }
@@ -146,15 +212,32 @@ pub spec fn Network.leads(self, link: Int, from: Int, to: Int) -> Bool {
   0 <= link < @links.size and @is_open[link] and @links[link].from == from and @links[link].to == to
 }
 
-// Whether these are open links that lead, end to end, from one node to the other.
-pub spec fn Network.is_path(self, path: [u32], from: Int, to: Int) -> Bool {
+// Whether this link is open, and isn't barred to the class.
+pub spec fn Network.allows(self, link: Int, class: Int) -> Bool {
+  0 <= link < @links.size
+    and @is_open[link]
+    and 0 <= class < @classes.size
+    and not @classes[class].barred_links.has(link)
+}
+
+pub spec fn Network.lets_through(self, node: Int, class: Int) -> Bool {
+  0 <= class < @classes.size and not @classes[class].no_through_nodes.has(node)
+}
+
+// Whether these links lead, end to end, from one node to the other, by a way that the class may go.
+pub spec fn Network.is_path_for(self, path: [u32], from: Int, to: Int, class: Int) -> Bool {
   claim if result { are_below(path, @links.size) }
 
   last = path.last() else return from == to
-  last < @links.size
-    and @is_open[last]
+  @allows(last, class)
     and @links[last].to == to
-    and @is_path(path[..path.size - 1], from, @links[last].from)
+    and (path.size == 1 or @lets_through(@links[last].from, class))
+    and @is_path_for(path[..path.size - 1], from, @links[last].from, class)
+}
+
+// The same, for the claims of a caller that uses no classes.
+pub spec fn Network.is_path(self, path: [u32], from: Int, to: Int) -> Bool {
+  @is_path_for(path, from, to, 0)
 }
 
 pub spec fn are_below(links: [u32], link_count: Int) -> Bool {

@@ -9,7 +9,7 @@ expect Network(2, [Link { from: 0, to: 1, curve: Curve.linear(1.0, -1.0) }]) fai
 test "a closed link keeps its number, and is no way out" {
   network = Network(2, [link(0, 1), link(0, 1), link(1, 0)]).without([0])
   expect network.links.size == 3
-  expect network.exits() == [[Exit { link: 1, to: 1 }], [Exit { link: 2, to: 0 }]]
+  expect network.road_map(0).exits == [[Exit { link: 1, to: 1 }], [Exit { link: 2, to: 0 }]]
   expect network.without([2, 2]).is_open == [false, true, false]
   expect network.without([3]) fails :no_such_link(3)
   expect network.without([-1]) fails :no_such_link(-1)

@@ -1,4 +1,4 @@
-// Why a call was refused. Links and demands are named by their index in the caller's list.
+// Why a call was refused. Links, classes and demands are named by their index in the caller's list.
 
 pub type Problem =
   | bad_size
@@ -10,6 +10,10 @@ pub type Problem =
   | bad_options
   | bad_delay(Int)
   | out_of_range
+  | no_classes
+  | bad_class_link(Int)
+  | bad_class_node(Int)
+  | bad_demand_class(Int)
 
 // Whether it's about the numbers that the work reached, on a network with this many links.
 pub spec fn Problem.is_numeric(self, link_count: Int) -> Bool {
@@ -31,6 +35,10 @@ Problem is Shown {
       :bad_delay(link) =>
         "link {link} has a delay that's negative, falling or not finite at its load"
       :out_of_range => "the total demand or delay is beyond a float's range, so use other units"
+      :no_classes => "a network needs at least one class"
+      :bad_class_link(class) => "class {class} lists a link that isn't in the network"
+      :bad_class_node(class) => "class {class} lists a node that isn't in the network"
+      :bad_demand_class(demand) => "demand {demand} has a class that isn't in the network"
     }
   }
 }

@@ -146,12 +146,13 @@ pub spec fn carries(network: Network, routes: [Route], demand: Demand) -> Bool {
 
 // Whether this is a path for the demand, which goes nowhere if it ends where it starts.
 pub spec fn serves(network: Network, path: [u32], demand: Demand) -> Bool {
-  network.is_path(path, demand.from, demand.to) and path.is_empty() == (demand.from == demand.to)
+  network.is_path_for(path, demand.from, demand.to, demand.class)
+    and path.is_empty() == (demand.from == demand.to)
 }
 
 // Whether the demand has flow to send, and a path to send it on.
 pub spec fn sends(network: Network, demand: Demand) -> Bool {
-  demand.amount > 0.0 and has_path(network, demand.from, demand.to)
+  demand.amount > 0.0 and has_path(network, demand.from, demand.to, demand.class)
 }
 
 // What's true of the routes throughout the work, whatever their flows.

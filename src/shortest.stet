@@ -3,10 +3,10 @@
 
 part proofs/shortest
 
-import ./networks { Exit, Network, are_below }
+import ./networks { Network, RoadMap, are_below }
 import ./reach { Path }
 
-// The cheapest paths from one origin.
+// One class's cheapest paths from one origin.
 internal type Tree {
   origin: Int,
   costs: List<F64>,
@@ -32,10 +32,10 @@ pub spec fn cost_of(path: [u32], link_costs: [F64]) -> F64 {
 }
 
 // What the cheapest path costs: the one float that some path costs, and that none is under.
-pub spec fn least_cost(network: Network, link_costs: [F64], from: Int, to: Int) -> F64 {
+pub spec fn least_cost(network: Network, link_costs: [F64], from: Int, to: Int, class: Int) -> F64 {
   opaque
 
-  all_floats().first_where(cost => is_least(network, link_costs, from, to, cost))
+  all_floats().first_where(cost => is_least(network, link_costs, from, to, class, cost))
     else F64.infinity()
 }
 
@@ -45,9 +45,17 @@ spec fn all_floats() -> [F64] {
   range_list(0, 1 << 64).map(bits => F64.from_bits(u64(bits)))
 }
 
-pub spec fn is_least(network: Network, link_costs: [F64], from: Int, to: Int, cost: F64) -> Bool {
-  no_path_is_under(network, link_costs, from, to, cost) and any path: Path {
-    network.is_path(path.links, from, to) and identical(cost, cost_of(path.links, link_costs))
+pub spec fn is_least(
+  network: Network,
+  link_costs: [F64],
+  from: Int,
+  to: Int,
+  class: Int,
+  cost: F64,
+) -> Bool {
+  no_path_is_under(network, link_costs, from, to, class, cost) and any path: Path {
+    network.is_path_for(path.links, from, to, class)
+      and identical(cost, cost_of(path.links, link_costs))
   }
 }
 
@@ -56,32 +64,34 @@ pub spec fn no_path_is_under(
   link_costs: [F64],
   from: Int,
   to: Int,
+  class: Int,
   cost: F64,
 ) -> Bool {
   every path: Path {
-    if network.is_path(path.links, from, to) { cost <= cost_of(path.links, link_costs) }
+    if network.is_path_for(path.links, from, to, class) { cost <= cost_of(path.links, link_costs) }
   }
 }
 
 // Searches until it has reached every target, so the tree can only be asked about those.
 internal fn Tree.new(
   network: Network,
-  exits: [List<Exit>],
+  class: Int,
+  map: RoadMap,
   link_costs: [F64],
   origin: Int,
   targets: [Int],
 ) -> Tree {
-  proved require network.has_exits(exits) and network.has_node(origin)
+  proved require network.has_map(map, class) and network.has_node(origin)
   proved require every target in targets { network.has_node(target) }
   proved require link_costs.size == network.links.size and every cost in link_costs { cost >= 0.0 }
   claim result.node_count() == network.node_count and result.path(origin).is_empty()
   claim every target in targets {
-    no_path_is_under(network, link_costs, origin, target, result.cost_to(target))
+    no_path_is_under(network, link_costs, origin, target, class, result.cost_to(target))
   }
 
   claim every target in targets {
     result.cost_to(target) == F64.infinity()
-      or (network.is_path(result.path(target), origin, target)
+      or (network.is_path_for(result.path(target), origin, target, class)
         and identical(result.cost_to(target), cost_of(result.path(target), link_costs)))
   }
 
@@ -107,7 +117,7 @@ internal fn Tree.new(
     invariant is_settled.count(settled => not settled) == network.node_count - settled_count
     invariant every path in paths { path.links.size <= settled_count }
     invariant spells_out(arrivals, paths, costs, origin)
-    invariant are_priced(network, link_costs, origin, paths, costs)
+    invariant are_priced(network, link_costs, origin, class, paths, costs)
     invariant every node, cost in costs {
       cost == F64.infinity() or node == origin or is_settled[arrivals[node].from]
     }
@@ -116,8 +126,8 @@ internal fn Tree.new(
     invariant is_split_at(horizon, costs, is_settled)
     invariant is_frontier(frontier.items(), costs, is_settled)
     invariant every node, settled in is_settled {
-      if settled {
-        every exit in exits[node] { costs[exit.to] <= costs[node] + link_costs[exit.link] }
+      if settled and map.can_leave(node, origin) {
+        every exit in map.exits[node] { costs[exit.to] <= costs[node] + link_costs[exit.link] }
       }
     }
 
@@ -130,11 +140,12 @@ internal fn Tree.new(
     if replace(edit is_awaited[nearest.node], false) { targets_left -= 1 }
     so_far = costs[nearest.node]
     spec horizon = so_far
-    for done, exit in exits[nearest.node] {
+    if not map.can_leave(nearest.node, origin) { continue }
+    for done, exit in map.exits[nearest.node] {
       invariant every path in paths { path.links.size <= settled_count + 1 }
       invariant paths[nearest.node].links.size <= settled_count
       invariant spells_out(arrivals, paths, costs, origin)
-      invariant are_priced(network, link_costs, origin, paths, costs)
+      invariant are_priced(network, link_costs, origin, class, paths, costs)
       invariant every node, cost in costs {
         cost == F64.infinity() or node == origin or is_settled[arrivals[node].from]
       }
@@ -143,12 +154,12 @@ internal fn Tree.new(
       invariant is_split_at(horizon, costs, is_settled)
       invariant is_frontier(frontier.items(), costs, is_settled)
       invariant every node, settled in is_settled {
-        if settled and node != nearest.node {
-          every way in exits[node] { costs[way.to] <= costs[node] + link_costs[way.link] }
+        if settled and node != nearest.node and map.can_leave(node, origin) {
+          every way in map.exits[node] { costs[way.to] <= costs[node] + link_costs[way.link] }
         }
       }
 
-      invariant every way in exits[nearest.node][..done] {
+      invariant every way in map.exits[nearest.node][..done] {
         costs[way.to] <= so_far + link_costs[way.link]
       }
 
@@ -168,16 +179,16 @@ internal fn Tree.new(
   spec limit = if targets_left > 0 { F64.infinity() } else { horizon }
   prove is_split_at(limit, costs, is_settled)
   prove every target in targets {
-    no_path_is_under(network, link_costs, origin, target, costs[target])
+    no_path_is_under(network, link_costs, origin, target, class, costs[target])
   } by {
     prove costs[target] <= limit
     prove every path: Path {
-      if network.is_path(path.links, origin, target) {
+      if network.is_path_for(path.links, origin, target, class) {
         costs[target] <= cost_of(path.links, link_costs)
       }
     } by {
       no_path_beats_settled(
-        network, link_costs, costs, is_settled, limit, path.links, origin, target,
+        network, link_costs, costs, is_settled, limit, path.links, origin, target, class,
       )
     }
   }

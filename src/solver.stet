@@ -64,7 +64,7 @@ pub data Assignment {
   delays: List<F64>,
   // For each demand, the routes that carry some of it.
   routes: List<List<Route>>,
-  // The demands that have no path, in order.
+  // The demands whose class may take no path, in order.
   unserved: List<Int>,
 }
 
@@ -102,7 +102,7 @@ pub spec fn Assignment.is_sound(
     and (every index in @unserved { 0 <= index < demands.size })
     and is_increasing(@unserved)
     and every index, demand in demands {
-      if reach.has_path(network, demand.from, demand.to) {
+      if reach.has_path(network, demand.from, demand.to, demand.class) {
         not @unserved.has(index) and carries(network, @routes[index], demand)
       } else {
         @unserved.has(index) and @routes[index].is_empty()
@@ -119,11 +119,13 @@ pub spec fn is_fair_refusal(
 ) -> Bool {
   match problem {
     :bad_options => not options.is_valid()
-    :bad_demand_end(_) | :bad_amount(_) => network.has_bad_demand(demands, problem)
+    :bad_demand_end(_) | :bad_amount(_) | :bad_demand_class(_) =>
+      network.has_bad_demand(demands, problem)
     :bad_delay(link) => 0 <= link < network.links.size
       and not (is_bounded(network.links[link].curve) and are_small(demands))
     :out_of_range => not is_moderate(network, demands)
     :bad_size | :bad_link_end(_) | :bad_curve(_) | :no_such_link(_) => false
+    :no_classes | :bad_class_link(_) | :bad_class_node(_) => false
   }
 }
 
@@ -381,7 +383,9 @@ fn settle_all(network: Network, demands: [Demand], edit routes: [List<Route>]) {
   proved require every demand in demands { is_amount(demand.amount) }
   claim are_all_routed(network, demands, routes)
   claim every index, demand in demands {
-    if reach.has_path(network, demand.from, demand.to) { carries(network, routes[index], demand) }
+    if reach.has_path(network, demand.from, demand.to, demand.class) {
+      carries(network, routes[index], demand)
+    }
   }
 
   for index, edit its_routes in routes { settle(edit its_routes, demands[index].amount) }

@@ -9,7 +9,7 @@ import ./gaps {
   senders_by_origin, tally_of, tally_of_group, tally_of_groups,
 }
 import ./moderation { are_within, least_is_finite, max_cost }
-import ./networks { Demand, Exit, Network }
+import ./networks { Demand, Network, RoadMap }
 import ./problems { Problem }
 import ./reach { has_path }
 import ./routes { Route, are_routes, sends, serves, stay_below }
@@ -18,11 +18,12 @@ import ./shortest { Tree, is_least, is_the_least, least_cost, path_cost }
 // What stays the same from one survey to the next.
 internal type Surveyor {
   pub readonly network: read Network,
-  exits: List<List<Exit>>,
+  maps: List<RoadMap>,
   pub readonly demands: [Demand],
   pub readonly origins: List<Origin>,
 }
-  claim @network.has_exits(@exits)
+  claim @maps.size == @network.classes.size
+  claim every class, map in @maps { @network.has_map(map, class) }
   claim groups_of(@origins) == senders_by_origin(@network, @demands, @network.node_count)
   claim every demand in @demands { @network.has_node(demand.to) }
   claim every origin in @origins { origin.fits(@network, @demands) }
@@ -32,12 +33,16 @@ internal type Surveyor {
     }
   }
 
-// A node, and the demands from it that have flow to send and a path to send it on.
-internal data Origin { node: Int, demands: List<Int> }
+// A node, and one class's demands from it that have flow to send and a path to send it on. They all
+// share one search.
+internal data Origin { node: Int, class: Int, demands: List<Int> }
 
 internal spec fn Origin.fits(self, network: Network, demands: [Demand]) -> Bool {
-  network.has_node(@node) and every index in @demands {
-    0 <= index < demands.size and demands[index].from == @node and sends(network, demands[index])
+  network.has_node(@node) and network.has_class(@class) and every index in @demands {
+    0 <= index < demands.size
+      and demands[index].from == @node
+      and demands[index].class == @class
+      and sends(network, demands[index])
   }
 }
 
@@ -94,13 +99,9 @@ spec fn Surveyor.is_worst_of(
 }
 
 internal fn Surveyor.new(network: Network, demands: [Demand], is_served: [Bool]) -> Surveyor {
-  proved require every demand in demands {
-    network.has_node(demand.from) and network.has_node(demand.to)
-  }
-
-  proved require is_served.size == demands.size
+  proved require network.can_take(demands) and is_served.size == demands.size
   proved require every index, demand in demands {
-    is_served[index] == has_path(network, demand.from, demand.to)
+    is_served[index] == has_path(network, demand.from, demand.to, demand.class)
   }
 
   claim identical(result.network, network) and identical(result.demands, demands)
@@ -116,10 +117,14 @@ internal fn Surveyor.new(network: Network, demands: [Demand], is_served: [Bool])
 
     sending = group.filter(demand => is_served[demand] and demands[demand].amount > 0.0)
     prove sending == group.filter(index => sends(network, demands[index]))
-    if not sending.is_empty() { origins.push(Origin { node, demands: sending }) }
+    for class in 0..network.classes.size {
+      members = sending.filter(demand => demands[demand].class == class)
+      if not members.is_empty() { origins.push(Origin { node, class, demands: members }) }
+    }
   }
 
-  Surveyor { network, exits: network.exits(), demands, origins }
+  maps = List.filled_by(network.classes.size, class => network.road_map(class))
+  Surveyor { network, maps, demands, origins }
 }
 
 // The origins are searched side by side, but added up in order, so the answer is the same on any
@@ -212,7 +217,8 @@ fn Surveyor.survey_from(self, origin: Origin, routes: [List<Route>], link_costs:
 
   tree = Tree(
     @network,
-    @exits,
+    origin.class,
+    @maps[origin.class],
     link_costs,
     origin.node,
     origin.demands.map(demand => @demands[demand].to),
@@ -228,9 +234,9 @@ fn Surveyor.survey_from(self, origin: Origin, routes: [List<Route>], link_costs:
 
     target = @demands[demand].to
     least = tree.cost_to(target)
-    proof least_is_finite(@network, link_costs, origin.node, target, least)
+    proof least_is_finite(@network, link_costs, origin.node, target, origin.class, least)
     if not least.is_finite() { fail :out_of_range }
-    proof is_the_least(@network, link_costs, origin.node, target, tree.path(target))
+    proof is_the_least(@network, link_costs, origin.node, target, origin.class, tree.path(target))
     survey.worst_gap = max(survey.worst_gap, own_gap(routes[demand], link_costs, least))
     has_cheapest = survey.count(routes[demand], link_costs, least)
     if not has_cheapest {

@@ -27,7 +27,7 @@ spec fn is_countable(
     and are_countable(
       routes[index],
       link_costs,
-      least_cost(network, link_costs, demands[index].from, demands[index].to),
+      least_cost(network, link_costs, demands[index].from, demands[index].to, demands[index].class),
     )
 }
 
@@ -39,7 +39,11 @@ spec fn Tally.includes_all(
   link_costs: [F64],
 ) -> Bool {
   paid_by(routes, link_costs) <= @cost and every route in routes {
-    @includes(route, link_costs, least_cost(network, link_costs, demand.from, demand.to))
+    @includes(
+      route,
+      link_costs,
+      least_cost(network, link_costs, demand.from, demand.to, demand.class),
+    )
   }
 }
 
@@ -98,7 +102,8 @@ proof fn group_is_included(
   if group.last() is some(last) {
     group_is_included(network, demands, routes, link_costs, group[..group.size - 1])
     earlier = tally_of_group(network, demands, routes, link_costs, group[..group.size - 1])
-    least = least_cost(network, link_costs, demands[last].from, demands[last].to)
+    least =
+      least_cost(network, link_costs, demands[last].from, demands[last].to, demands[last].class)
     routes_are_included(earlier, routes[last], link_costs, least)
   }
 }
@@ -197,7 +202,7 @@ pub proof fn gap_hides_nothing(
       route_saves_at_most(gap, tally.cost, network, demand, route, link_costs)
     }
   } by {
-    least = least_cost(network, link_costs, demand.from, demand.to)
+    least = least_cost(network, link_costs, demand.from, demand.to, demand.class)
     included_route_saves_little(tally, network, demand, route, link_costs, least)
   }
 }
@@ -212,7 +217,7 @@ proof fn included_route_saves_little(
 ) {
   require tally.is_in_range(), tally.includes(route, link_costs, least)
   require route.flow > 0.0, route.flow.is_finite(), least >= 0.0
-  require no_path_is_under(network, link_costs, demand.from, demand.to, least)
+  require no_path_is_under(network, link_costs, demand.from, demand.to, demand.class, least)
   claim route_saves_at_most(tally.gap(), tally.cost, network, demand, route, link_costs)
 
   cost = cost_of(route.links, link_costs)

@@ -96,9 +96,11 @@ internal proof fn least_is_finite(
   link_costs: [F64],
   from: Int,
   to: Int,
+  class: Int,
   least: F64,
 ) {
-  require has_path(network, from, to), no_path_is_under(network, link_costs, from, to, least)
+  require has_path(network, from, to, class),
+    no_path_is_under(network, link_costs, from, to, class, least)
   claim if are_within(link_costs, max_cost) { least <= max_path_cost }
 
   if are_within(link_costs, max_cost) {
@@ -141,7 +143,13 @@ spec fn stays_put(
 ) -> Bool {
   0 <= index < demands.size
     and index < routes.size
-    and least_cost(network, link_costs, demands[index].from, demands[index].to) >= 0.0
+    and least_cost(
+      network,
+      link_costs,
+      demands[index].from,
+      demands[index].to,
+      demands[index].class,
+    ) >= 0.0
     and every route in routes[index] { route.links.is_empty() }
 }
 
@@ -166,7 +174,8 @@ proof fn group_is_bounded(
   if group.last() is some(last) {
     group_is_bounded(network, demands, routes, link_costs, group[..group.size - 1])
     earlier = tally_of_group(network, demands, routes, link_costs, group[..group.size - 1])
-    least = least_cost(network, link_costs, demands[last].from, demands[last].to)
+    least =
+      least_cost(network, link_costs, demands[last].from, demands[last].to, demands[last].class)
     payments_are_bounded(earlier, routes[last], link_costs, least)
   }
 }
@@ -228,7 +237,8 @@ proof fn busy_route_pays(network: Network, demand: Demand, route: Route, goal: G
   require loads.size == network.links.size,
     are_within(loads, max_load),
     are_within(link_costs, max_cost)
-  require has_no_free_path(network, demand), network.is_path(route.links, demand.from, demand.to)
+  require has_no_free_path(network, demand),
+    network.is_path_for(route.links, demand.from, demand.to, demand.class)
   require min_load <= route.flow <= max_amount,
     every link in route.links { route.flow <= loads[link] }
 
@@ -262,7 +272,7 @@ internal proof fn tally_is_in_range(
   require every index, demand in demands {
     if sends(network, demand) {
       add_up_to(routes[index], demand.amount)
-        and least_cost(network, link_costs, demand.from, demand.to) >= 0.0
+        and least_cost(network, link_costs, demand.from, demand.to, demand.class) >= 0.0
     }
   }
 
@@ -301,17 +311,26 @@ internal proof fn delay_is_absorbed(total: F64, load: F64, delay: F64) {
 }
 
 spec fn is_part_of(reduced: Network, network: Network) -> Bool {
-  identical(reduced.links, network.links) and every link, is_open in reduced.is_open {
-    if is_open { network.is_open[link] }
-  }
+  identical(reduced.links, network.links)
+    and identical(reduced.classes, network.classes)
+    and every link, is_open in reduced.is_open {
+      if is_open { network.is_open[link] }
+    }
 }
 
-proof fn path_was_open(reduced: Network, network: Network, path: [u32], from: Int, to: Int) {
-  require is_part_of(reduced, network), reduced.is_path(path, from, to)
-  claim network.is_path(path, from, to)
+proof fn path_was_open(
+  reduced: Network,
+  network: Network,
+  path: [u32],
+  from: Int,
+  to: Int,
+  class: Int,
+) {
+  require is_part_of(reduced, network), reduced.is_path_for(path, from, to, class)
+  claim network.is_path_for(path, from, to, class)
 
   if path.last() is some(last) {
-    path_was_open(reduced, network, path[..path.size - 1], from, network.links[last].from)
+    path_was_open(reduced, network, path[..path.size - 1], from, network.links[last].from, class)
   }
 }
 
@@ -323,11 +342,11 @@ internal proof fn closure_stays_moderate(reduced: Network, network: Network, dem
     if has_no_free_path(network, demand) { has_no_free_path(reduced, demand) }
   } by {
     prove every path: Path {
-      if reduced.is_path(path.links, demand.from, demand.to) {
+      if reduced.is_path_for(path.links, demand.from, demand.to, demand.class) {
         has_costly_link(reduced.links, path.links)
       }
     } by {
-      path_was_open(reduced, network, path.links, demand.from, demand.to)
+      path_was_open(reduced, network, path.links, demand.from, demand.to, demand.class)
     }
   }
 }

@@ -130,7 +130,7 @@ pub proof fn worst_gap_hides_nothing(
       own_tally_fits(
         routes[index],
         link_costs,
-        least_cost(network, link_costs, demand.from, demand.to),
+        least_cost(network, link_costs, demand.from, demand.to, demand.class),
       )
     }
   }
@@ -150,7 +150,7 @@ pub proof fn worst_gap_hides_nothing(
       }
     }
   } by {
-    least = least_cost(network, link_costs, demand.from, demand.to)
+    least = least_cost(network, link_costs, demand.from, demand.to, demand.class)
     tally = own_tally(routes[index], link_costs, least)
     own_tally_fits(routes[index], link_costs, least)
     included_route_saves_little(tally, network, demand, route, link_costs, least)

@@ -22,13 +22,14 @@ spec fn are_priced(
   network: Network,
   link_costs: [F64],
   origin: Int,
+  class: Int,
   paths: [Path],
   costs: [F64],
 ) -> Bool {
   paths.size == costs.size and every node, cost in costs {
     cost >= 0.0
       and if cost != F64.infinity() {
-        network.is_path(paths[node].links, origin, node)
+        network.is_path_for(paths[node].links, origin, node, class)
           and identical(cost, cost_of(paths[node].links, link_costs))
       }
   }
@@ -69,24 +70,29 @@ proof fn no_path_beats_settled(
   path: [u32],
   from: Int,
   to: Int,
+  class: Int,
 ) {
   require link_costs.size == network.links.size, every cost in link_costs { cost >= 0.0 }
   require costs.size == network.node_count, every cost in costs { cost >= 0.0 }
   require is_split_at(horizon, costs, is_settled), 0 <= from < costs.size, costs[from] == 0.0
   require every index, link in network.links {
-    if network.is_open[index] and is_settled[link.from] {
+    if network.allows(index, class)
+        and is_settled[link.from]
+        and (link.from == from or network.lets_through(link.from, class)) {
       costs[link.to] <= costs[link.from] + link_costs[index]
     }
   }
 
-  require network.is_path(path, from, to)
+  require network.is_path_for(path, from, to, class)
   claim 0 <= to < costs.size and cost_of(path, link_costs) >= 0.0
   claim costs[to] <= cost_of(path, link_costs) or horizon <= cost_of(path, link_costs)
 
   if path.last() is some(last) {
     start = path[..path.size - 1]
     middle = network.links[last].from
-    no_path_beats_settled(network, link_costs, costs, is_settled, horizon, start, from, middle)
+    no_path_beats_settled(
+      network, link_costs, costs, is_settled, horizon, start, from, middle, class,
+    )
     before = cost_of(start, link_costs)
     prove identical(cost_of(path, link_costs), before + link_costs[last])
     prove before <= before + link_costs[last]
@@ -98,12 +104,20 @@ internal proof fn is_the_least(
   link_costs: [F64],
   from: Int,
   to: Int,
+  class: Int,
   path: [u32],
 ) {
-  require network.is_path(path, from, to), every cost in link_costs { cost >= 0.0 }
-  require no_path_is_under(network, link_costs, from, to, cost_of(path, link_costs))
-  claim identical(least_cost(network, link_costs, from, to), cost_of(path, link_costs))
-  claim is_least(network, link_costs, from, to, least_cost(network, link_costs, from, to))
+  require network.is_path_for(path, from, to, class), every cost in link_costs { cost >= 0.0 }
+  require no_path_is_under(network, link_costs, from, to, class, cost_of(path, link_costs))
+  claim identical(least_cost(network, link_costs, from, to, class), cost_of(path, link_costs))
+  claim is_least(
+    network,
+    link_costs,
+    from,
+    to,
+    class,
+    least_cost(network, link_costs, from, to, class),
+  )
 
   least = cost_of(Path { links: path }.links, link_costs)
   prove all_floats().size == 1 << 64 and identical(all_floats()[least.bits()], least)
