@@ -56,7 +56,7 @@ pub fn Curve.custom(take delay: fn(F64) -> F64, take slope: fn(F64) -> F64) -> C
 
 internal fn is_amount(x: F64) -> Bool { x.is_finite() and x >= 0.0 }
 
-fn is_positive(x: F64) -> Bool { x.is_finite() and x > 0.0 }
+internal fn is_positive(x: F64) -> Bool { x.is_finite() and x > 0.0 }
 
 // Whether the parameters give a delay that's never negative and never falls. A custom curve can
 // only be judged by its values, as they're used.

@@ -14,15 +14,23 @@ import ./shortest { cost_of, is_least, least_cost, no_path_is_under }
 pub const magnification = 4.149515568880993e180
 
 // What some flow pays, how much of that it would save on the cheapest paths, and whether any of it
-// is on a dearer one.
-pub spec data Tally { cost: F64 = 0.0, excess: F64 = 0.0, has_detour: Bool = false }
+// is on a dearer one. Each flow counts by its weight.
+pub spec data Tally {
+  cost: F64 = 0.0,
+  excess: F64 = 0.0,
+  has_detour: Bool = false,
+  // A demand's own gap isn't weighted, so this mustn't overflow either.
+  unweighted_cost: F64 = 0.0,
+}
 
 pub spec fn Tally.gap(self) -> F64 {
   if @has_detour { @excess / @cost } else { 0.0 }
 }
 
 pub spec fn Tally.is_in_range(self) -> Bool {
-  @cost.is_finite() and if @has_detour { @cost >= F64.smallest_normal() }
+  @cost.is_finite()
+    and @unweighted_cost.is_finite()
+    and if @has_detour { @cost >= F64.smallest_normal() }
 }
 
 // Whether this is the gap of these routes, against each demand's cheapest path.
@@ -58,7 +66,15 @@ pub spec fn no_switch_saves_over(
   total = tally_of(network, demands, routes, link_costs).cost
   routes.size == demands.size and every index, demand in demands {
     every route in routes[index] {
-      route_saves_at_most(share, total, network, demand, route, link_costs)
+      route_saves_at_most(
+        share,
+        total,
+        network,
+        demand,
+        route,
+        demand.weight_in(network.classes),
+        link_costs,
+      )
     }
   }
 }
@@ -80,6 +96,7 @@ pub spec fn no_demand_saves_over(
           network,
           demand,
           route,
+          1.0,
           link_costs,
         )
       }
@@ -98,13 +115,14 @@ spec fn route_saves_at_most(
   network: Network,
   demand: Demand,
   route: Route,
+  weight: F64,
   link_costs: [F64],
 ) -> Bool {
   cost = cost_of(route.links, link_costs)
   every path: Path {
     if network.is_path_for(path.links, demand.from, demand.to, demand.class)
         and cost_of(path.links, link_costs) < cost {
-      route.flow * (cost - cost_of(path.links, link_costs)) / total <= share
+      route.flow * weight * (cost - cost_of(path.links, link_costs)) / total <= share
     }
   }
 }
@@ -172,6 +190,7 @@ internal spec fn tally_of_groups(
     cost: earlier.cost + part.cost,
     excess: earlier.excess + part.excess,
     has_detour: earlier.has_detour or part.has_detour,
+    unweighted_cost: earlier.unweighted_cost + part.unweighted_cost,
   }
 }
 
@@ -186,18 +205,27 @@ internal spec fn tally_of_group(
   earlier = tally_of_group(network, demands, routes, link_costs, group[..group.size - 1])
   if not (0 <= last < demands.size and last < routes.size) { return earlier }
   least = least_cost(network, link_costs, demands[last].from, demands[last].to, demands[last].class)
-  earlier.plus(routes[last], link_costs, least)
+  earlier.plus(routes[last], demands[last].weight_in(network.classes), link_costs, least)
 }
 
 // Adds one demand's routes, where `least` is what its cheapest path costs.
-internal spec fn Tally.plus(self, routes: [Route], link_costs: [F64], least: F64) -> Tally {
+internal spec fn Tally.plus(
+  self,
+  routes: [Route],
+  weight: F64,
+  link_costs: [F64],
+  least: F64,
+) -> Tally {
+  claim if result.cost.is_finite() { @cost.is_finite() }
+
   last = routes.last() else return self
-  earlier = @plus(routes[..routes.size - 1], link_costs, least)
+  earlier = @plus(routes[..routes.size - 1], weight, link_costs, least)
   cost = cost_of(last.links, link_costs)
   Tally {
-    cost: earlier.cost + last.flow * cost,
-    excess: earlier.excess + last.flow * (cost - least),
+    cost: earlier.cost + last.flow * weight * cost,
+    excess: earlier.excess + last.flow * weight * (cost - least),
     has_detour: earlier.has_detour or cost > least,
+    unweighted_cost: earlier.unweighted_cost + last.flow * cost,
   }
 }
 

@@ -6,6 +6,7 @@
 
 part proofs/moderation
 
+import ./classes { Class }
 import ./curves { Curve, Goal }
 import ./gaps {
   Tally, costs_at, senders_are_grouped, senders_by_origin, tally_of, tally_of_group,
@@ -21,6 +22,7 @@ import ./shortest { cost_of, least_cost, no_path_is_under }
 
 pub const min_amount = 1e-12
 pub const max_amount = 1e12
+pub const min_weight = 0.01
 pub const min_load = 1e-30
 pub const max_load = 1e29
 pub const min_cost = 1e-200
@@ -30,7 +32,9 @@ pub const max_cost = 1e200
 pub spec fn is_moderate(network: Network, demands: [Demand]) -> Bool {
   cannot_overflow(network, demands) and every demand in demands {
     if demand.amount > 0.0 and demand.from != demand.to {
-      demand.amount >= min_amount and has_no_free_path(network, demand)
+      demand.amount >= min_amount
+        and demand.weight_in(network.classes) >= min_weight
+        and has_no_free_path(network, demand)
     }
   }
 }
@@ -61,11 +65,16 @@ pub spec fn is_costly_at(curve: Curve, load: F64) -> Bool {
 }
 
 pub spec fn cannot_overflow(network: Network, demands: [Demand]) -> Bool {
-  are_bounded(network.links) and are_small(demands)
+  are_bounded(network.links) and are_small(demands, network.classes)
 }
 
-pub spec fn are_small(demands: [Demand]) -> Bool {
-  every demand in demands { 0.0 <= demand.amount <= max_amount }
+pub spec fn are_small(demands: [Demand], classes: [Class]) -> Bool {
+  every demand in demands { is_small(demand.amount, demand.weight_in(classes)) }
+}
+
+// Whether this much flow is within the limit, weighted or not.
+pub spec fn is_small(flow: F64, weight: F64) -> Bool {
+  0.0 <= flow <= max_amount and 0.0 < weight < F64.infinity() and 0.0 <= flow * weight <= max_amount
 }
 
 // At any load up to the limit, the curve isn't negative, falling or huge, under either goal.
@@ -97,6 +106,12 @@ internal spec fn are_within(values: [F64], limit: F64) -> Bool {
   every value in values { 0.0 <= value <= limit }
 }
 
-internal spec fn are_light(routes: [Route]) -> Bool {
-  every route in routes { 0.0 <= route.flow <= max_amount }
+internal spec fn are_light(routes: [Route], weight: F64) -> Bool {
+  every route in routes { is_small(route.flow, weight) }
+}
+
+internal spec fn are_all_light(classes: [Class], demands: [Demand], routes: [List<Route>]) -> Bool {
+  routes.size <= demands.size and every index, its_routes in routes {
+    are_light(its_routes, demands[index].weight_in(classes))
+  }
 }

@@ -1,7 +1,7 @@
 // The links, the demands on them, and what counts as a path.
 
 import ./classes { Class }
-import ./curves { Curve, is_amount }
+import ./curves { Curve, is_amount, is_positive }
 import ./problems { Problem }
 
 // Routes take most of the memory, so they hold their links' numbers as u32s.
@@ -110,6 +110,7 @@ pub fn Network.with_classes(self, classes: [Class]) -> Network fails Problem {
 
   if classes.is_empty() { fail :no_classes }
   for index, class in classes {
+    if not is_positive(class.weight) { fail :bad_weight(index) }
     if not class.has_links_below(@links.size) { fail :bad_class_link(index) }
     if not class.has_nodes_below(@node_count) { fail :bad_class_node(index) }
   }
@@ -121,6 +122,7 @@ pub fn Network.with_classes(self, classes: [Class]) -> Network fails Problem {
 pub spec fn Network.has_bad_class(self, classes: [Class], problem: Problem) -> Bool {
   match problem {
     :no_classes => classes.is_empty()
+    :bad_weight(index) => classes.get(index) is some(class) and not is_positive(class.weight)
     :bad_class_link(index) =>
       classes.get(index) is some(class) and not class.has_links_below(@links.size)
     :bad_class_node(index) =>
@@ -140,6 +142,15 @@ pub spec fn Network.can_take(self, demands: [Demand]) -> Bool {
       and is_amount(demand.amount)
       and @has_class(demand.class)
   }
+}
+
+pub spec fn have_classes(demands: [Demand], classes: [Class]) -> Bool {
+  every demand in demands { 0 <= demand.class < classes.size }
+}
+
+// The load that one unit of its flow puts on a link.
+pub spec fn Demand.weight_in(self, classes: [Class]) -> F64 {
+  if 0 <= @class < classes.size { classes[@class].weight } else { 1.0 }
 }
 
 // Whether the problem names a demand that really has that fault.

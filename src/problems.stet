@@ -11,6 +11,7 @@ pub type Problem =
   | bad_delay(Int)
   | out_of_range
   | no_classes
+  | bad_weight(Int)
   | bad_class_link(Int)
   | bad_class_node(Int)
   | bad_demand_class(Int)
@@ -36,6 +37,7 @@ Problem is Shown {
         "link {link} has a delay that's negative, falling or not finite at its load"
       :out_of_range => "the total demand or delay is beyond a float's range, so use other units"
       :no_classes => "a network needs at least one class"
+      :bad_weight(class) => "class {class} has a weight that isn't positive and finite"
       :bad_class_link(class) => "class {class} lists a link that isn't in the network"
       :bad_class_node(class) => "class {class} lists a node that isn't in the network"
       :bad_demand_class(demand) => "demand {demand} has a class that isn't in the network"

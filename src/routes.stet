@@ -1,6 +1,7 @@
 // The routes that carry a demand, the loads that they put on links, and the rules that they obey.
 
-import ./networks { Demand, Network, are_below }
+import ./classes { Class }
+import ./networks { Demand, Network, are_below, have_classes }
 import ./reach { has_path }
 
 // A demand's flows add up to it to within one part in this many, which is 2^51.
@@ -11,30 +12,46 @@ const precision = 2_251_799_813_685_248.0
 pub data Route { links: List<u32>, flow: F64 }
 
 // Each link's load, given each demand's routes.
-internal fn link_loads(link_count: Size, routes: [List<Route>]) -> List<F64> {
-  proved require every its_routes in routes { stay_below(its_routes, link_count) }
-  claim result.size == link_count
-  claim every link in 0..link_count { identical(result[link], load_on(link, routes)) }
+internal fn link_loads(network: Network, demands: [Demand], routes: [List<Route>]) -> List<F64> {
+  proved require routes.size == demands.size and have_classes(demands, network.classes)
+  proved require every its_routes in routes { stay_below(its_routes, network.links.size) }
+  claim result.size == network.links.size
+  claim every link, load in result {
+    identical(load, load_on(link, network.classes, demands, routes))
+  }
 
-  var loads = List.filled(link_count, 0.0)
-  for its_routes in routes {
-    for route in its_routes {
-      for crossed in route.links { loads[crossed] += route.flow }
-    }
+  var loads = List.filled(network.links.size, 0.0)
+  for index, its_routes in routes {
+    spread(edit loads, its_routes, network.classes[demands[index].class].weight)
   }
 
   loads
 }
 
-// The sum of the flows that cross a link, added in order.
-pub spec fn load_on(link: Int, routes: [List<Route>]) -> F64 {
-  last = routes.last() else return 0.0
-  plus_routes(load_on(link, routes[..routes.size - 1]), link, last)
+// Adds each route's flow, times the weight, to every link that it crosses.
+fn spread(edit loads: [F64], routes: [Route], weight: F64) {
+  proved require stay_below(routes, loads.size)
+  claim every link, load in loads {
+    identical(load, plus_routes((old loads)[link], link, routes, weight))
+  }
+
+  for route in routes {
+    for crossed in route.links { loads[crossed] += route.flow * weight }
+  }
 }
 
-internal spec fn plus_routes(load: F64, link: Int, routes: [Route]) -> F64 {
+// The sum of the flows that cross a link, each times its weight, added in order.
+pub spec fn load_on(link: Int, classes: [Class], demands: [Demand], routes: [List<Route>]) -> F64 {
+  last = routes.last() else return 0.0
+  earlier = load_on(link, classes, demands, routes[..routes.size - 1])
+  demand = demands.get(routes.size - 1) else return earlier
+  plus_routes(earlier, link, last, demand.weight_in(classes))
+}
+
+internal spec fn plus_routes(load: F64, link: Int, routes: [Route], weight: F64) -> F64 {
   last = routes.last() else return load
-  plus_crossings(plus_routes(load, link, routes[..routes.size - 1]), link, last.links, last.flow)
+  earlier = plus_routes(load, link, routes[..routes.size - 1], weight)
+  plus_crossings(earlier, link, last.links, last.flow * weight)
 }
 
 internal spec fn plus_crossings(load: F64, link: Int, path: [u32], flow: F64) -> F64 {

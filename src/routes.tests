@@ -1,9 +1,19 @@
 import random
+import ./curves { Curve }
+import ./networks { Link }
 
 fn route(take links: List<u32>, flow: F64) -> Route { Route { links, flow } }
 
-expect link_loads(4, [[route([0, 1], 1.0), route([2], 2.0)], [], [route([1], 4.0)]])
-  == [1.0, 5.0, 2.0, 0.0]
+test "a load is the sum of flow times weight" {
+  links = List.filled(4, Link { from: 0, to: 0, curve: Curve.constant(1.0) })
+  network = Network(1, links).with_classes([Class {}, Class { weight: 2.5 }])
+  routes: List<List<Route>> = [[route([0, 1], 1.0), route([2], 2.0)], [], [route([1], 4.0)]]
+  var demands = [3.0, 0.0, 4.0].map(amount => Demand { from: 0, to: 0, amount })
+  expect link_loads(network, demands, routes) == [1.0, 5.0, 2.0, 0.0]
+
+  demands[2].class = 1
+  expect link_loads(network, demands, routes) == [1.0, 11.0, 2.0, 0.0]
+}
 
 // To within one rounding for each route, and two at most.
 fn adds_up(routes: [Route], amount: F64) -> Bool {

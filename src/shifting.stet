@@ -3,12 +3,14 @@
 
 must not panic
 
+import ./classes { Class }
 import ./curves { Goal, is_amount }
 import ./gaps { costs_at }
 import ./moderation {
-  are_within, is_bounded, is_bounded_at, is_due_to_curves, max_amount, max_cost, max_load,
+  are_within, is_bounded, is_bounded_at, is_due_to_curves, is_small, less_is_small, max_amount,
+  max_cost, max_load,
 }
-import ./networks { Link, are_below }
+import ./networks { Demand, Link, are_below }
 import ./problems { Problem }
 import ./routes { Route, have_same_paths, stay_below }
 import ./shortest { path_cost }
@@ -20,6 +22,7 @@ const allowed_overshoot = 0.25
 // The state of every link under one goal.
 internal type Traffic {
   pub readonly links: [Link],
+  pub readonly classes: [Class],
   goal: Goal,
   pub readonly loads: List<F64>,
   pub readonly costs: List<F64>,
@@ -33,7 +36,9 @@ internal type Traffic {
   claim @loads.size == @links.size and @costs.size == @links.size
   claim @slopes.size == @links.size and @is_marked.size == @links.size
   claim are_below(@leaving, @links.size) and are_below(@joining, @links.size)
-  claim every method { identical(@links, old @links) }
+  claim every method {
+    identical(@links, old @links) and identical(@classes, old @classes)
+  }
 
 // No load is huge, and nor is the cost of any link whose curve is bounded.
 internal spec fn Traffic.is_bounded(self) -> Bool {
@@ -42,13 +47,20 @@ internal spec fn Traffic.is_bounded(self) -> Bool {
   }
 }
 
-internal fn Traffic.new(links: [Link], goal: Goal, take loads: List<F64>) -> Traffic fails Problem {
+internal fn Traffic.new(
+  links: [Link],
+  classes: [Class],
+  goal: Goal,
+  take loads: List<F64>,
+) -> Traffic fails Problem {
   proved require loads.size == links.size
   claim if are_within(loads, max_load) and succeeds { result.is_bounded() }
   claim if are_within(loads, max_load) and fails problem { is_due_to_curves(problem, links) }
   claim if fails problem { problem.is_numeric(links.size) }
   claim if succeeds {
-    identical(result.links, links) and identical(result.costs, costs_at(links, goal, loads))
+    identical(result.links, links)
+      and identical(result.classes, classes)
+      and identical(result.costs, costs_at(links, goal, loads))
   }
 
   var costs = List<F64>(), slopes = List<F64>()
@@ -62,7 +74,7 @@ internal fn Traffic.new(links: [Link], goal: Goal, take loads: List<F64>) -> Tra
     slopes.push(cost.slope)
   }
 
-  Traffic { links, goal, loads, costs, slopes, is_marked: List.filled(links.size, false) }
+  Traffic { links, classes, goal, loads, costs, slopes, is_marked: List.filled(links.size, false) }
 }
 
 // Each link's cost, for a search. A shift can take a custom curve to a load where it's negative,
@@ -86,11 +98,18 @@ internal fn Traffic.cost_at(self, link: Int, load: F64) -> F64 {
 }
 
 // Shifts flow to the cheapest of one demand's routes. It returns their excess before that, which is
-// what their flow paid above the cheapest one's cost. If that's `negligible`, nothing moves.
-internal fn Traffic.balance(edit self, edit routes: [Route], amount: F64, negligible: F64) -> F64 {
-  proved require stay_below(routes, @links.size)
+// what their load paid above the cheapest one's cost. If that's `negligible`, nothing moves.
+internal fn Traffic.balance(
+  edit self,
+  edit routes: [Route],
+  demand: Demand,
+  negligible: F64,
+) -> F64 {
+  proved require stay_below(routes, @links.size) and 0 <= demand.class < @classes.size
   claim have_same_paths(routes, old routes)
-  claim if (old self).is_bounded() and 0.0 <= amount <= max_amount { @is_bounded() }
+  claim if (old self).is_bounded() and is_small(demand.amount, demand.weight_in(@classes)) {
+    @is_bounded()
+  }
 
   var cheapest = 0, least = F64.infinity(), flow = 0.0, excess = 0.0
   for index, route in routes {
@@ -105,12 +124,15 @@ internal fn Traffic.balance(edit self, edit routes: [Route], amount: F64, neglig
     flow += route.flow
   }
 
+  weight = @classes[demand.class].weight
+  excess *= weight
   if excess <= negligible { return excess }
   for index in 0..routes.size {
     // Rounding can leave a route a hair more than the whole amount.
-    available = min(routes[index].flow, amount)
+    available = min(routes[index].flow, demand.amount)
     if index == cheapest or not (available > 0.0) { continue }
-    moved = @shift(routes[index].links, routes[cheapest].links, available)
+    proof less_is_small(available, demand.amount, weight)
+    moved = @shift(routes[index].links, routes[cheapest].links, available, weight)
     routes[index].flow -= moved
     routes[cheapest].flow += moved
   }
@@ -119,19 +141,25 @@ internal fn Traffic.balance(edit self, edit routes: [Route], amount: F64, neglig
 }
 
 // Changes the flows of one demand's routes by this much each.
-internal fn Traffic.adjust(edit self, edit routes: [Route], changes: [F64], amount: F64) {
+internal fn Traffic.adjust(edit self, edit routes: [Route], changes: [F64], demand: Demand) {
+  proved require 0 <= demand.class < @classes.size
   proved require stay_below(routes, @links.size) and changes.size == routes.size
   claim have_same_paths(routes, old routes)
-  claim if (old self).is_bounded() and 0.0 <= amount <= max_amount { @is_bounded() }
+  claim if (old self).is_bounded() and is_small(demand.amount, demand.weight_in(@classes)) {
+    @is_bounded()
+  }
 
+  weight = @classes[demand.class].weight
   for index, change in changes {
     if not (change.abs() > 0.0) { continue }
 
     // Rounding can make a change a hair more than the whole amount.
-    step = min(change.abs(), amount)
+    step = min(change.abs(), demand.amount)
     routes[index].flow += if change > 0.0 { step } else { -step }
+    load = step * weight
+    proof less_is_small(step, demand.amount, weight)
     for link in routes[index].links {
-      @loads[link] = if change > 0.0 { more(@loads[link], step) } else { less(@loads[link], step) }
+      @loads[link] = if change > 0.0 { more(@loads[link], load) } else { less(@loads[link], load) }
       _ = @reprice(link, @loads[link])
     }
   }
@@ -139,17 +167,18 @@ internal fn Traffic.adjust(edit self, edit routes: [Route], changes: [F64], amou
 
 // Moves up to `available` from one path to the other, until they cost about the same, and returns
 // how much it moved.
-fn Traffic.shift(edit self, from: [u32], to: [u32], available: F64) -> F64 {
+fn Traffic.shift(edit self, from: [u32], to: [u32], available: F64, weight: F64) -> F64 {
   proved require are_below(from, @links.size) and are_below(to, @links.size)
-  claim if (old self).is_bounded() and 0.0 <= available <= max_amount { @is_bounded() }
+  claim if (old self).is_bounded() and is_small(available, weight) { @is_bounded() }
 
   @find_difference(from, to)
   leaving_cost = path_cost(@leaving, @costs)
   advantage = leaving_cost - path_cost(@joining, @costs)
   if not (advantage > F64.epsilon() * leaving_cost.abs()) { return 0.0 }
 
-  step = @find_step(advantage, available)
-  @move_load(step)
+  step = @find_step(advantage, available, weight)
+  proof less_is_small(step, available, weight)
+  @move_load(step * weight)
   step
 }
 
@@ -176,12 +205,12 @@ fn Traffic.find_difference(edit self, from: [u32], to: [u32]) {
   }
 }
 
-// Chooses how much to move, and leaves the costs as they'll be once it has moved. Newton's step
-// nearly always does. Where the slopes mislead, a search takes over.
-fn Traffic.find_step(edit self, advantage: F64, available: F64) -> F64 {
+// Chooses how much flow to move, and leaves the costs as they'll be once it has moved. Newton's
+// step nearly always does. Where the slopes mislead, a search takes over.
+fn Traffic.find_step(edit self, advantage: F64, available: F64, weight: F64) -> F64 {
   proved require advantage > 0.0
   claim if 0.0 <= available { 0.0 <= result <= available }
-  claim if (old self).is_bounded() and 0.0 <= available <= max_amount { @is_bounded() }
+  claim if (old self).is_bounded() and is_small(available, weight) { @is_bounded() }
 
   joining_slope = path_cost(@joining, @slopes)
   slope = path_cost(@leaving, @slopes) + joining_slope
@@ -190,12 +219,13 @@ fn Traffic.find_step(edit self, advantage: F64, available: F64) -> F64 {
   // load^2 each time, and the gap would stay at 1 until the costs underflowed.
   is_free = joining_slope == 0.0 and path_cost(@joining, @costs) == 0.0
   guess = if slope.is_finite() and slope > 0.0 and not is_free {
-    min(advantage / slope, available)
+    min(advantage / slope / weight, available)
   } else {
     available
   }
 
-  if @advantage_after(guess) >= -allowed_overshoot * advantage { return guess }
+  proof less_is_small(guess, available, weight)
+  if @advantage_after(guess * weight) >= -allowed_overshoot * advantage { return guess }
 
   // The right step can be smaller by any number of powers of ten, as on a curve like load^0.1. So
   // after one plain halving this halves the floats that are left, which takes at most 64 tries.
@@ -203,21 +233,23 @@ fn Traffic.find_step(edit self, advantage: F64, available: F64) -> F64 {
   for _ in 0..=64 {
     invariant too_small >= 0.0 and too_small.bits() < 1 << 63
     invariant if 0.0 <= available { too_small <= available and too_large <= available }
-    invariant if (old self).is_bounded() and 0.0 <= available <= max_amount { @is_bounded() }
+    invariant if (old self).is_bounded() and is_small(available, weight) { @is_bounded() }
 
     if not (too_small < step < too_large) { break }
-    remaining = @advantage_after(step)
+    proof less_is_small(step, available, weight)
+    remaining = @advantage_after(step * weight)
     if remaining.abs() <= allowed_overshoot * advantage { return step }
     if remaining > 0.0 { too_small = step } else { too_large = step }
     step = F64.from_bits((too_small.bits() + too_large.bits()) / 2)
   }
 
-  _ = @advantage_after(too_small)
+  proof less_is_small(too_small, available, weight)
+  _ = @advantage_after(too_small * weight)
   too_small
 }
 
-// Sets the costs to what they'd be after this step, and returns how much cheaper the joining links
-// would still be.
+// Sets the costs to what they'd be if this much load moved, and returns how much cheaper the
+// joining links would still be.
 fn Traffic.advantage_after(edit self, step: F64) -> F64 {
   claim if (old self).is_bounded() and 0.0 <= step <= max_amount { @is_bounded() }
 

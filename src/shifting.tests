@@ -1,11 +1,15 @@
 import ./curves { Curve }
 
+const cars = [Class {}]
+
+fn trips(amount: F64) -> Demand { Demand { from: 0, to: 0, amount } }
+
 // Starts with all of the flow on the first of two parallel links, which share a third.
 fn balanced(first: Curve, second: Curve, amount: F64, times: Int) -> List<F64> {
   links = [first, second, Curve.linear(1.0, 100.0)].map(curve => Link { from: 0, to: 0, curve })
   var routes = [Route { links: [2, 0], flow: amount }, Route { links: [2, 1], flow: 0.0 }]
-  var traffic = Traffic(links, :selfish, [amount, 0.0, amount])
-  for _ in 0..times { _ = traffic.balance(edit routes, amount, 0.0) }
+  var traffic = Traffic(links, cars, :selfish, [amount, 0.0, amount])
+  for _ in 0..times { _ = traffic.balance(edit routes, trips(amount), 0.0) }
 
   expect traffic.loads == [routes[0].flow, routes[1].flow, amount]
   expect traffic.costs == List.filled_by(3, i => links[i].curve.delay(traffic.loads[i]))
@@ -34,9 +38,9 @@ test "a curve that's vertical when empty gets its tiny share" {
 test "balancing returns the excess, and leaves a negligible one alone" {
   links = [5.0, 2.0, 3.0].map(delay => Link { from: 0, to: 1, curve: Curve.constant(delay) })
   var routes = List.filled_by(3, link => Route { links: [u32(link)], flow: 2.0 })
-  var traffic = Traffic(links, :selfish, [2.0, 2.0, 2.0])
-  expect traffic.balance(edit routes, 6.0, 8.0) == 8.0
-  expect traffic.balance(edit routes, 6.0, 7.0) == 8.0
+  var traffic = Traffic(links, cars, :selfish, [2.0, 2.0, 2.0])
+  expect traffic.balance(edit routes, trips(6.0), 8.0) == 8.0
+  expect traffic.balance(edit routes, trips(6.0), 7.0) == 8.0
   expect routes.map(route => route.flow) == [0.0, 6.0, 0.0]
 }
 
@@ -51,7 +55,7 @@ test "a delay that's falling, negative or infinite is refused" {
     Curve.custom(minus_one, zero),
     Curve.linear(0.0, 1e308),
   ] {
-    expect Traffic([Link { from: 0, to: 1, curve }], goal, [2.0]) fails :bad_delay(0)
+    expect Traffic([Link { from: 0, to: 1, curve }], cars, goal, [2.0]) fails :bad_delay(0)
   }
 }
 
@@ -59,7 +63,7 @@ test "a cost that a shift has made negative isn't given to a search" {
   links =
     [Curve.constant(20.0), Curve.custom(falling, zero)].map(curve => Link { from: 0, to: 0, curve })
   var routes = [Route { links: [0], flow: 15.0 }, Route { links: [1], flow: 0.0 }]
-  var traffic = Traffic(links, :selfish, [15.0, 0.0])
-  _ = traffic.balance(edit routes, 15.0, 0.0)
+  var traffic = Traffic(links, cars, :selfish, [15.0, 0.0])
+  _ = traffic.balance(edit routes, trips(15.0), 0.0)
   expect traffic.checked_costs() fails :bad_delay(1)
 }

@@ -1,12 +1,13 @@
 // Alternates between finding the cheapest paths and shifting flow toward them.
 
+import ./classes { Class }
 import ./curves { Goal, is_amount }
 import ./gaps { costs_at, is_gap, is_worst_gap }
 import ./moderation {
   are_bounded, are_small, are_within, delay_is_absorbed, is_bounded, is_due_to_curves, is_moderate,
   loads_are_bounded, max_cost, max_load, max_subtotal, tally_is_in_range,
 }
-import ./networks { Demand, Network }
+import ./networks { Demand, Network, have_classes }
 import ./problems { Problem }
 import ./reach
 import ./routes {
@@ -59,7 +60,7 @@ pub data Assignment {
   rounds: Int,
   // The sum of load times delay, over all links.
   total_delay: F64,
-  // For each link, its load and its delay at that load.
+  // For each link, its load, which is the sum of flow times weight, and its delay at that load.
   loads: List<F64>,
   delays: List<F64>,
   // For each demand, the routes that carry some of it.
@@ -91,7 +92,9 @@ pub spec fn Assignment.is_sound(
     and network.can_take(demands)
     and @routes.size == demands.size
     and @loads.size == network.links.size
-    and (every link, load in @loads { identical(load, load_on(link, @routes)) })
+    and (every link, load in @loads {
+      identical(load, load_on(link, network.classes, demands, @routes))
+    })
     and is_gap(@gap, network, demands, @routes, costs_at(network.links, goal, @loads))
     and is_worst_gap(@worst_gap, network, demands, @routes, costs_at(network.links, goal, @loads))
     and @delays.size == @loads.size
@@ -122,10 +125,10 @@ pub spec fn is_fair_refusal(
     :bad_demand_end(_) | :bad_amount(_) | :bad_demand_class(_) =>
       network.has_bad_demand(demands, problem)
     :bad_delay(link) => 0 <= link < network.links.size
-      and not (is_bounded(network.links[link].curve) and are_small(demands))
+      and not (is_bounded(network.links[link].curve) and are_small(demands, network.classes))
     :out_of_range => not is_moderate(network, demands)
     :bad_size | :bad_link_end(_) | :bad_curve(_) | :no_such_link(_) => false
-    :no_classes | :bad_class_link(_) | :bad_class_node(_) => false
+    :no_classes | :bad_weight(_) | :bad_class_link(_) | :bad_class_node(_) => false
   }
 }
 
@@ -171,15 +174,15 @@ pub fn solve(
   network.check_demands(demands)
 
   // Rounding can take a sum of flows a little past the total demand, and that mustn't overflow.
-  if total_amount(demands) > F64.max_value() / 2.0 { fail :out_of_range }
+  if total_amount(demands, network.classes) > F64.max_value() / 2.0 { fail :out_of_range }
 
   is_served = reach.served(network, demands)
   surveyor = Surveyor(network, demands, is_served)
 
   var routes = start, rounds = 0
-  first_loads = link_loads(network.links.size, routes)
-  proof loads_are_bounded(first_loads, routes)
-  first = Traffic(network.links, goal, first_loads)
+  first_loads = link_loads(network, demands, routes)
+  proof loads_are_bounded(first_loads, network.classes, demands, routes)
+  first = Traffic(network.links, network.classes, goal, first_loads)
   add_routes(surveyor, surveyor.origins, edit routes, first)
   loop {
     invariant are_all_routed(network, demands, routes)
@@ -187,9 +190,9 @@ pub fn solve(
 
     // Each round adds the loads up afresh, so the gap is measured on exactly what's returned.
     settle_all(network, demands, edit routes)
-    loads = link_loads(network.links.size, routes)
-    proof loads_are_bounded(loads, routes)
-    var traffic = Traffic(network.links, goal, loads)
+    loads = link_loads(network, demands, routes)
+    proof loads_are_bounded(loads, network.classes, demands, routes)
+    var traffic = Traffic(network.links, network.classes, goal, loads)
     survey = surveyor.survey(surveyor.origins, routes, traffic.checked_costs())
     proof if is_moderate(network, demands) {
       tally_is_in_range(network, demands, routes, goal, loads)
@@ -235,10 +238,16 @@ pub fn solve(
 // rounds.
 fn explore(surveyor: Surveyor, edit traffic: Traffic, edit routes: [List<Route>]) fails Problem {
   proved require traffic.links.size == surveyor.network.links.size
+  proved require have_classes(surveyor.demands, traffic.classes)
   proved require are_all_routed(surveyor.network, surveyor.demands, routes)
   claim if fails problem { problem.is_numeric(surveyor.network.links.size) }
-  claim if (old traffic).is_bounded() and are_small(surveyor.demands) { traffic.is_bounded() }
-  claim if (old traffic).is_bounded() and are_small(surveyor.demands) and fails problem {
+  claim if (old traffic).is_bounded() and are_small(surveyor.demands, traffic.classes) {
+    traffic.is_bounded()
+  }
+
+  claim if (old traffic).is_bounded()
+      and are_small(surveyor.demands, traffic.classes)
+      and fails problem {
     is_due_to_curves(problem, traffic.links)
   }
 
@@ -262,14 +271,18 @@ fn balance_each(
 ) -> F64 {
   proved require routes.size == demands.size and every index in chosen { 0 <= index < demands.size }
   proved require every its_routes in routes { stay_below(its_routes, traffic.links.size) }
-  claim identical(traffic.links, old traffic.links)
-  claim if (old traffic).is_bounded() and are_small(demands) { traffic.is_bounded() }
+  proved require have_classes(demands, traffic.classes)
+  claim identical(traffic.links, old traffic.links), identical(traffic.classes, old traffic.classes)
+  claim if (old traffic).is_bounded() and are_small(demands, traffic.classes) {
+    traffic.is_bounded()
+  }
+
   claim every demand, its_routes in routes { have_same_paths(its_routes, (old routes)[demand]) }
 
   var excess = 0.0
   for demand in chosen {
     if routes[demand].size > 1 {
-      excess += traffic.balance(edit routes[demand], demands[demand].amount, negligible)
+      excess += traffic.balance(edit routes[demand], demands[demand], negligible)
     }
   }
 
@@ -287,8 +300,12 @@ fn balance_lagging(
 ) -> Bool {
   proved require routes.size == demands.size and every index in chosen { 0 <= index < demands.size }
   proved require every its_routes in routes { stay_below(its_routes, traffic.links.size) }
-  claim identical(traffic.links, old traffic.links)
-  claim if (old traffic).is_bounded() and are_small(demands) { traffic.is_bounded() }
+  proved require have_classes(demands, traffic.classes)
+  claim identical(traffic.links, old traffic.links), identical(traffic.classes, old traffic.classes)
+  claim if (old traffic).is_bounded() and are_small(demands, traffic.classes) {
+    traffic.is_bounded()
+  }
+
   claim every demand, its_routes in routes { have_same_paths(its_routes, (old routes)[demand]) }
 
   var any_lagged = false
@@ -297,7 +314,7 @@ fn balance_lagging(
     for route in routes[demand] { least = min(least, path_cost(route.links, traffic.costs)) }
     if own_gap(routes[demand], traffic.costs, least) > limit {
       // A tiny demand's excess can round to 0, so not even that is negligible.
-      _ = traffic.balance(edit routes[demand], demands[demand].amount, negligible: -1.0)
+      _ = traffic.balance(edit routes[demand], demands[demand], negligible: -1.0)
       any_lagged = true
     }
   }
@@ -337,7 +354,10 @@ type Target = excess(F64) | own_gap(F64)
 fn sweep(edit traffic: Traffic, edit routes: [List<Route>], demands: [Demand], target: Target) {
   proved require routes.size == demands.size
   proved require every its_routes in routes { stay_below(its_routes, traffic.links.size) }
-  claim if (old traffic).is_bounded() and are_small(demands) { traffic.is_bounded() }
+  proved require have_classes(demands, traffic.classes)
+  claim if (old traffic).is_bounded() and are_small(demands, traffic.classes) {
+    traffic.is_bounded()
+  }
 
   claim every demand, its_routes in routes { have_same_paths(its_routes, (old routes)[demand]) }
 
@@ -397,13 +417,20 @@ spec fn are_all_routed(network: Network, demands: [Demand], routes: [List<Route>
   }
 }
 
-fn total_amount(demands: [Demand]) -> F64 {
-  claim if are_small(demands) { result <= max_load }
+// The total demand, weighted or not, whichever is more.
+fn total_amount(demands: [Demand], classes: [Class]) -> F64 {
+  proved require have_classes(demands, classes)
+  claim if are_small(demands, classes) { result <= max_load }
 
-  var total = 0.0
-  for demand in demands { total += demand.amount }
+  var flow = 0.0, load = 0.0
+  for demand in demands {
+    invariant if are_small(demands, classes) { flow <= max_load and load <= max_load }
 
-  total
+    flow += demand.amount
+    load += demand.amount * classes[demand.class].weight
+  }
+
+  max(flow, load)
 }
 
 fn delays_at(network: Network, loads: [F64]) -> List<F64> {

@@ -58,18 +58,19 @@ internal spec fn Shortcut.fits(self, network: Network, demands: [Demand]) -> Boo
 }
 
 internal data Survey {
-  // What all the flow pays, and how much of that it would save on the cheapest paths.
+  // What all the flow pays, by weight, and how much of that it would save on the cheapest paths.
   cost: F64 = 0.0,
   excess: F64 = 0.0,
   // Whether any route is dearer than it need be. Tiny products round to 0, so `excess` may not say.
   has_detour: Bool = false,
+  unweighted_cost: F64 = 0.0,
   // The largest of the demands' own gaps.
   worst_gap: F64 = 0.0,
   shortcuts: List<Shortcut> = [],
 }
 
 internal spec fn Survey.tally(self) -> Tally {
-  Tally { cost: @cost, excess: @excess, has_detour: @has_detour }
+  Tally { cost: @cost, excess: @excess, has_detour: @has_detour, unweighted_cost: @unweighted_cost }
 }
 
 // Each of these demands has a route already, or is offered one.
@@ -181,6 +182,7 @@ internal fn Surveyor.survey(
     whole.cost += part.cost
     whole.excess += part.excess
     whole.has_detour = whole.has_detour or part.has_detour
+    whole.unweighted_cost += part.unweighted_cost
     whole.worst_gap = max(whole.worst_gap, part.worst_gap)
     whole.shortcuts.append(part.shortcuts)
   }
@@ -223,6 +225,7 @@ fn Surveyor.survey_from(self, origin: Origin, routes: [List<Route>], link_costs:
     origin.node,
     origin.demands.map(demand => @demands[demand].to),
   )
+  weight = @network.classes[origin.class].weight
   var survey = Survey {}
   for done, demand in origin.demands {
     invariant identical(
@@ -238,7 +241,7 @@ fn Surveyor.survey_from(self, origin: Origin, routes: [List<Route>], link_costs:
     if not least.is_finite() { fail :out_of_range }
     proof is_the_least(@network, link_costs, origin.node, target, origin.class, tree.path(target))
     survey.worst_gap = max(survey.worst_gap, own_gap(routes[demand], link_costs, least))
-    has_cheapest = survey.count(routes[demand], link_costs, least)
+    has_cheapest = survey.count(routes[demand], weight, link_costs, least)
     if not has_cheapest {
       survey.shortcuts.push(Shortcut { demand, links: tree.path_to(target) })
     }
@@ -248,17 +251,18 @@ fn Surveyor.survey_from(self, origin: Origin, routes: [List<Route>], link_costs:
 }
 
 // Counts one demand's routes, and returns whether any is as cheap as its cheapest path.
-fn Survey.count(edit self, routes: [Route], link_costs: [F64], least: F64) -> Bool {
+fn Survey.count(edit self, routes: [Route], weight: F64, link_costs: [F64], least: F64) -> Bool {
   proved require stay_below(routes, link_costs.size)
-  claim identical(@tally(), (old self).tally().plus(routes, link_costs, least))
+  claim identical(@tally(), (old self).tally().plus(routes, weight, link_costs, least))
   claim @shortcuts == old @shortcuts and identical(@worst_gap, old @worst_gap)
   claim if result { not routes.is_empty() }
 
   var has_cheapest = false
   for route in routes {
     cost = path_cost(route.links, link_costs)
-    @cost += route.flow * cost
-    @excess += route.flow * (cost - least)
+    @cost += route.flow * weight * cost
+    @excess += route.flow * weight * (cost - least)
+    @unweighted_cost += route.flow * cost
     if cost > least { @has_detour = true } else { has_cheapest = true }
   }
 
@@ -271,7 +275,7 @@ internal fn Survey.gap(self) -> F64 fails Problem {
   claim if succeeds { identical(result, @tally().gap()) }
   claim succeeds == @tally().is_in_range()
 
-  if not @cost.is_finite() { fail :out_of_range }
+  if not (@cost.is_finite() and @unweighted_cost.is_finite()) { fail :out_of_range }
   if not @has_detour { return 0.0 }
   if @cost < F64.smallest_normal() { fail :out_of_range }
   @excess / @cost

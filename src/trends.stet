@@ -7,7 +7,7 @@
 must not panic
 
 import ./moderation { are_small }
-import ./networks { Demand }
+import ./networks { Demand, have_classes }
 import ./routes { Route, have_same_paths, stay_below }
 import ./shifting { Traffic }
 
@@ -59,27 +59,37 @@ internal fn follow(
 ) {
   proved require routes.size == demands.size and every trend in trends { trend.fits(routes) }
   proved require every its_routes in routes { stay_below(its_routes, traffic.links.size) }
-  claim identical(traffic.links, old traffic.links)
-  claim if (old traffic).is_bounded() and are_small(demands) { traffic.is_bounded() }
+  proved require have_classes(demands, traffic.classes)
+  claim identical(traffic.links, old traffic.links), identical(traffic.classes, old traffic.classes)
+  claim if (old traffic).is_bounded() and are_small(demands, traffic.classes) {
+    traffic.is_bounded()
+  }
+
   claim every demand, its_routes in routes { have_same_paths(its_routes, (old routes)[demand]) }
 
-  repeats = best_repeats(trends, traffic, routes)
+  repeats = best_repeats(trends, traffic, routes, demands)
   if repeats == 0.0 { return }
   for trend in trends {
     changes = trend.changes.map(change => change * min(repeats, trend.limit))
-    traffic.adjust(edit routes[trend.demand], changes, demands[trend.demand].amount)
+    traffic.adjust(edit routes[trend.demand], changes, demands[trend.demand])
   }
 }
 
 // The stride doubles until it goes too far, and then halves.
-fn best_repeats(trends: [Trend], traffic: Traffic, routes: [List<Route>]) -> F64 {
+fn best_repeats(
+  trends: [Trend],
+  traffic: Traffic,
+  routes: [List<Route>],
+  demands: [Demand],
+) -> F64 {
+  proved require routes.size == demands.size and have_classes(demands, traffic.classes)
   proved require every trend in trends { trend.fits(routes) }
   proved require every its_routes in routes { stay_below(its_routes, traffic.links.size) }
 
   var loads = copy traffic.loads, repeats = 0.0, stride = 1.0, growth = 2.0
   for _ in 0..max_strides {
     if stride < 1.0 { break }
-    changes = load_changes(trends, routes, loads.size, repeats, repeats + stride)
+    changes = load_changes(trends, traffic, routes, demands, repeats, repeats + stride)
     if is_gain(traffic, loads, changes) {
       for link, change in changes { loads[link] += change }
       repeats += stride
@@ -96,20 +106,23 @@ fn best_repeats(trends: [Trend], traffic: Traffic, routes: [List<Route>]) -> F64
 // How each link's load changes, between two numbers of repeats.
 fn load_changes(
   trends: [Trend],
+  traffic: Traffic,
   routes: [List<Route>],
-  link_count: Size,
+  demands: [Demand],
   from: F64,
   to: F64,
 ) -> List<F64> {
+  proved require routes.size == demands.size and have_classes(demands, traffic.classes)
   proved require every trend in trends { trend.fits(routes) }
-  proved require every its_routes in routes { stay_below(its_routes, link_count) }
-  claim result.size == link_count
+  proved require every its_routes in routes { stay_below(its_routes, traffic.links.size) }
+  claim result.size == traffic.links.size
 
-  var changes = List.filled(link_count, 0.0)
+  var changes = List.filled(traffic.links.size, 0.0)
   for trend in trends {
     repeats = min(to, trend.limit) - min(from, trend.limit)
+    weight = traffic.classes[demands[trend.demand].class].weight
     for index, route in routes[trend.demand] {
-      change = repeats * trend.changes[index]
+      change = repeats * trend.changes[index] * weight
       if change == 0.0 { continue }
       for link in route.links { changes[link] += change }
     }

@@ -1,5 +1,8 @@
+import ./classes { Class }
 import ./curves { Curve }
 import ./networks { Link }
+
+const cars = [Class {}]
 
 test "a trend can be repeated until a route is empty" {
   expect Trend(7, [9.0, 1.0], [8.0, 2.0]) == Trend { demand: 7, changes: [-1.0, 1.0], limit: 8.0 }
@@ -19,7 +22,7 @@ fn followed(first: Curve, second: Curve) -> List<F64> {
     routes.push([Route { links: [u32(own)], flow: 50.0 }, Route { links: [2], flow: 50.0 }])
   }
 
-  var traffic = Traffic(links, :selfish, [50.0, 50.0, 100.0])
+  var traffic = Traffic(links, cars, :selfish, [50.0, 50.0, 100.0])
   trends = [Trend(0, [51.0, 49.0], [50.0, 50.0]), Trend(1, [49.0, 51.0], [50.0, 50.0])]
   follow(trends, edit traffic, edit routes, demands)
 

@@ -2,7 +2,7 @@
 // panic, or return something that isn't a number.
 
 import random
-import wardrop { Curve, Demand, Goal, Link, Network, Options, Route }
+import wardrop { Class, Curve, Demand, Goal, Link, Network, Options, Route }
 
 fn extreme(edit rng: random.Rng) -> F64 {
   ends = [5e-324, F64.smallest_normal(), 1e-200, 1e-17, 1e17, 1e200, F64.max_value()]
@@ -141,4 +141,20 @@ test "flows add up at every size, from the smallest float to the largest demand"
     // The very smallest amounts have too few digits to be split.
     expect routes.size > 1 or exponent < -1070
   }
+}
+
+test "a weighted amount that overflows is refused, and no link is blamed" {
+  network = Network(2, [Link { from: 0, to: 1, curve: Curve.constant(1.0) }])
+  heavy = network.with_classes([Class { weight: 1e200 }])
+  expect wardrop.assign(heavy, [Demand { from: 0, to: 1, amount: 1e200 }]) fails :out_of_range
+}
+
+test "a light class whose vehicles pay more than a float holds isn't taken to have no gap" {
+  network = Network(2, [
+    Link { from: 0, to: 1, curve: Curve.linear(1e8, 1e8) },
+    Link { from: 0, to: 1, curve: Curve.constant(1.5e8) },
+  ]).with_classes([Class { weight: 1e-300 }])
+  demands = [Demand { from: 0, to: 1, amount: 1e300 }]
+  options = Options { tolerance: 1.0, max_rounds: 0 }
+  expect wardrop.assign(network, demands, :selfish, options) fails :out_of_range
 }

@@ -2,11 +2,11 @@
 
 part of gaps
 
-spec fn Tally.is_a_share(self) -> Bool { 0.0 <= @excess <= @cost }
+spec fn Tally.is_a_share(self) -> Bool { 0.0 <= @excess <= @cost and 0.0 <= @unweighted_cost }
 
-spec fn Tally.includes(self, route: Route, link_costs: [F64], least: F64) -> Bool {
+spec fn Tally.includes(self, route: Route, weight: F64, link_costs: [F64], least: F64) -> Bool {
   cost = cost_of(route.links, link_costs)
-  route.flow * (cost - least) <= @excess and if cost > least { @has_detour }
+  route.flow * weight * (cost - least) <= @excess and if cost > least { @has_detour }
 }
 
 spec fn are_countable(routes: [Route], link_costs: [F64], least: F64) -> Bool {
@@ -38,9 +38,10 @@ spec fn Tally.includes_all(
   routes: [Route],
   link_costs: [F64],
 ) -> Bool {
-  paid_by(routes, link_costs) <= @cost and every route in routes {
+  paid_by(routes, link_costs) <= @unweighted_cost and every route in routes {
     @includes(
       route,
+      demand.weight_in(network.classes),
       link_costs,
       least_cost(network, link_costs, demand.from, demand.to, demand.class),
     )
@@ -48,7 +49,8 @@ spec fn Tally.includes_all(
 }
 
 proof fn saving_is_a_share(flow: F64, cost: F64, least: F64) {
-  require flow > 0.0, flow.is_finite(), least.is_finite(), 0.0 <= least <= cost
+  require flow >= 0.0, flow.is_finite(), least.is_finite(), 0.0 <= least <= cost
+  require flow > 0.0 or cost.is_finite()
   claim 0.0 <= flow * (cost - least) <= flow * cost
 
   prove 0.0 <= cost - least <= cost
@@ -63,23 +65,32 @@ proof fn shares_add(part: F64, whole: F64, more_part: F64, more_whole: F64) {
   prove part + more_part <= whole + more_part
 }
 
-proof fn routes_are_included(start: Tally, routes: [Route], link_costs: [F64], least: F64) {
-  spec tally = start.plus(routes, link_costs, least)
+proof fn routes_are_included(
+  start: Tally,
+  routes: [Route],
+  weight: F64,
+  link_costs: [F64],
+  least: F64,
+) {
+  spec tally = start.plus(routes, weight, link_costs, least)
 
-  require start.is_a_share(), are_countable(routes, link_costs, least)
+  require are_countable(routes, link_costs, least), weight > 0.0, tally.cost.is_finite()
+  require start.is_a_share()
 
   claim tally.is_a_share(), start.excess <= tally.excess, if start.has_detour { tally.has_detour }
-  claim every route in routes { tally.includes(route, link_costs, least) }
-  claim start.cost <= tally.cost, 0.0 <= paid_by(routes, link_costs) <= tally.cost
+  claim every route in routes { tally.includes(route, weight, link_costs, least) }
+  claim start.unweighted_cost <= tally.unweighted_cost
+  claim 0.0 <= paid_by(routes, link_costs) <= tally.unweighted_cost
 
   if routes.last() is some(last) {
-    routes_are_included(start, routes[..routes.size - 1], link_costs, least)
-    earlier = start.plus(routes[..routes.size - 1], link_costs, least)
+    routes_are_included(start, routes[..routes.size - 1], weight, link_costs, least)
+    earlier = start.plus(routes[..routes.size - 1], weight, link_costs, least)
     cost = cost_of(last.links, link_costs)
-    saving_is_a_share(last.flow, cost, least)
-    shares_add(earlier.excess, earlier.cost, last.flow * (cost - least), last.flow * cost)
+    load = last.flow * weight
+    saving_is_a_share(load, cost, least)
+    shares_add(earlier.excess, earlier.cost, load * (cost - least), load * cost)
     paid = paid_by(routes[..routes.size - 1], link_costs)
-    sum_grows(paid, last.flow * cost, earlier.cost, last.flow * cost)
+    sum_grows(paid, last.flow * cost, earlier.unweighted_cost, last.flow * cost)
   }
 }
 
@@ -92,6 +103,7 @@ proof fn group_is_included(
 ) {
   spec tally = tally_of_group(network, demands, routes, link_costs, group)
 
+  require tally.cost.is_finite()
   require every index in group { is_countable(network, demands, routes, link_costs, index) }
 
   claim tally.is_a_share()
@@ -104,7 +116,8 @@ proof fn group_is_included(
     earlier = tally_of_group(network, demands, routes, link_costs, group[..group.size - 1])
     least =
       least_cost(network, link_costs, demands[last].from, demands[last].to, demands[last].class)
-    routes_are_included(earlier, routes[last], link_costs, least)
+    weight = demands[last].weight_in(network.classes)
+    routes_are_included(earlier, routes[last], weight, link_costs, least)
   }
 }
 
@@ -117,6 +130,7 @@ proof fn groups_are_included(
 ) {
   spec tally = tally_of_groups(network, demands, routes, link_costs, groups)
 
+  require tally.cost.is_finite()
   require every group in groups {
     every index in group { is_countable(network, demands, routes, link_costs, index) }
   }
@@ -154,7 +168,7 @@ internal proof fn senders_are_grouped(network: Network, demands: [Demand], node_
 }
 
 proof fn saving_is_bounded(flow: F64, cost: F64, other: F64, least: F64, excess: F64, total: F64) {
-  require flow > 0.0, flow.is_finite(), 0.0 <= least <= other < cost
+  require flow >= 0.0, 0.0 <= least <= other < cost
   require flow * (cost - least) <= excess, total > 0.0, total.is_finite()
   claim flow * (cost - other) / total <= excess / total
 
@@ -199,11 +213,20 @@ pub proof fn gap_hides_nothing(
   tally = tally_of(network, demands, routes, link_costs)
   prove every index, demand in demands {
     every route in routes[index] {
-      route_saves_at_most(gap, tally.cost, network, demand, route, link_costs)
+      route_saves_at_most(
+        gap,
+        tally.cost,
+        network,
+        demand,
+        route,
+        demand.weight_in(network.classes),
+        link_costs,
+      )
     }
   } by {
     least = least_cost(network, link_costs, demand.from, demand.to, demand.class)
-    included_route_saves_little(tally, network, demand, route, link_costs, least)
+    weight = demand.weight_in(network.classes)
+    included_route_saves_little(tally, network, demand, route, weight, link_costs, least)
   }
 }
 
@@ -212,18 +235,21 @@ proof fn included_route_saves_little(
   network: Network,
   demand: Demand,
   route: Route,
+  weight: F64,
   link_costs: [F64],
   least: F64,
 ) {
-  require tally.is_in_range(), tally.includes(route, link_costs, least)
-  require route.flow > 0.0, route.flow.is_finite(), least >= 0.0
+  require tally.is_in_range(), tally.includes(route, weight, link_costs, least)
+  require route.flow * weight >= 0.0, least >= 0.0
   require no_path_is_under(network, link_costs, demand.from, demand.to, demand.class, least)
-  claim route_saves_at_most(tally.gap(), tally.cost, network, demand, route, link_costs)
+  claim route_saves_at_most(tally.gap(), tally.cost, network, demand, route, weight, link_costs)
 
   cost = cost_of(route.links, link_costs)
   prove every other: F64 {
-    if least <= other < cost { route.flow * (cost - other) / tally.cost <= tally.gap() }
+    if least <= other < cost {
+      route.flow * weight * (cost - other) / tally.cost <= tally.gap()
+    }
   } by {
-    saving_is_bounded(route.flow, cost, other, least, tally.excess, tally.cost)
+    saving_is_bounded(route.flow * weight, cost, other, least, tally.excess, tally.cost)
   }
 }

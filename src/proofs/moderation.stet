@@ -7,6 +7,9 @@ const max_payment = 1e230
 internal const max_subtotal = 1e247
 const max_total = 1e264
 
+// Even at the least weight, this much flow is at least the least load.
+const min_flow = 1.005e-28
+
 pub proof fn sum_grows(a: F64, b: F64, larger_a: F64, larger_b: F64) {
   require 0.0 <= a <= larger_a, 0.0 <= b <= larger_b
   claim a <= a + b, b <= a + b, a + b <= larger_a + larger_b
@@ -21,6 +24,12 @@ pub proof fn product_grows(a: F64, b: F64, larger_a: F64, larger_b: F64) {
   prove a * b <= larger_a * b
 }
 
+internal proof fn less_is_small(flow: F64, amount: F64, weight: F64) {
+  claim if is_small(amount, weight) and 0.0 <= flow <= amount { is_small(flow, weight) } by {
+    product_grows(flow, weight, amount, weight)
+  }
+}
+
 proof fn crossings_are_bounded(load: F64, link: Int, path: [u32], flow: F64) {
   require 0.0 <= load <= max_load, 0.0 <= flow <= max_amount
   claim load <= plus_crossings(load, link, path, flow) <= max_load
@@ -31,45 +40,71 @@ proof fn crossings_are_bounded(load: F64, link: Int, path: [u32], flow: F64) {
   }
 }
 
-spec fn bears(load: F64, link: Int, routes: [Route]) -> Bool {
+spec fn bears(load: F64, link: Int, routes: [Route], weight: F64) -> Bool {
   every route in routes {
-    if route.links.any(crossed => crossed == link) { route.flow <= load }
+    if route.links.any(crossed => crossed == link) { route.flow * weight <= load }
   }
 }
 
-proof fn routes_are_bounded(load: F64, link: Int, routes: [Route]) {
-  require 0.0 <= load <= max_load, are_light(routes)
-  claim load <= plus_routes(load, link, routes) <= max_load
-  claim bears(plus_routes(load, link, routes), link, routes)
+proof fn routes_are_bounded(load: F64, link: Int, routes: [Route], weight: F64) {
+  require 0.0 <= load <= max_load, are_light(routes, weight)
+  claim load <= plus_routes(load, link, routes, weight) <= max_load
+  claim bears(plus_routes(load, link, routes, weight), link, routes, weight)
 
   if routes.last() is some(last) {
-    routes_are_bounded(load, link, routes[..routes.size - 1])
+    routes_are_bounded(load, link, routes[..routes.size - 1], weight)
     crossings_are_bounded(
-      plus_routes(load, link, routes[..routes.size - 1]),
+      plus_routes(load, link, routes[..routes.size - 1], weight),
       link,
       last.links,
-      last.flow,
+      last.flow * weight,
     )
   }
 }
 
-proof fn load_is_bounded(link: Int, routes: [List<Route>]) {
-  require every its_routes in routes { are_light(its_routes) }
-  claim 0.0 <= load_on(link, routes) <= max_load
-  claim every its_routes in routes { bears(load_on(link, routes), link, its_routes) }
+proof fn load_is_bounded(link: Int, classes: [Class], demands: [Demand], routes: [List<Route>]) {
+  spec load = load_on(link, classes, demands, routes)
+
+  require are_all_light(classes, demands, routes)
+
+  claim 0.0 <= load <= max_load
+  claim every index, its_routes in routes {
+    bears(load, link, its_routes, demands[index].weight_in(classes))
+  }
 
   if routes.last() is some(last) {
-    load_is_bounded(link, routes[..routes.size - 1])
-    routes_are_bounded(load_on(link, routes[..routes.size - 1]), link, last)
+    earlier = routes[..routes.size - 1]
+    load_is_bounded(link, classes, demands, earlier)
+    weight = demands[earlier.size].weight_in(classes)
+    routes_are_bounded(load_on(link, classes, demands, earlier), link, last, weight)
   }
 }
 
-internal proof fn loads_are_bounded(loads: [F64], routes: [List<Route>]) {
-  require every link, load in loads { identical(load, load_on(link, routes)) }
-  claim if every its_routes in routes { are_light(its_routes) } { are_within(loads, max_load) }
+internal proof fn loads_are_bounded(
+  loads: [F64],
+  classes: [Class],
+  demands: [Demand],
+  routes: [List<Route>],
+) {
+  require every link, load in loads { identical(load, load_on(link, classes, demands, routes)) }
+  require routes.size == demands.size and every index, demand in demands {
+    every route in routes[index] { 0.0 < route.flow <= demand.amount }
+  }
 
-  if every its_routes in routes { are_light(its_routes) } {
-    prove every link, load in loads { 0.0 <= load <= max_load } by { load_is_bounded(link, routes) }
+  claim if are_small(demands, classes) {
+    are_all_light(classes, demands, routes) and are_within(loads, max_load)
+  }
+
+  if are_small(demands, classes) {
+    prove every index, demand in demands {
+      every route in routes[index] { is_small(route.flow, demand.weight_in(classes)) }
+    } by {
+      less_is_small(route.flow, demand.amount, demand.weight_in(classes))
+    }
+
+    prove every link, load in loads { 0.0 <= load <= max_load } by {
+      load_is_bounded(link, classes, demands, routes)
+    }
   }
 }
 
@@ -110,27 +145,39 @@ internal proof fn least_is_finite(
   }
 }
 
-spec fn pays_for(tally: Tally, routes: [Route], link_costs: [F64]) -> Bool {
-  every route in routes { route.flow * cost_of(route.links, link_costs) <= tally.cost }
+spec fn pays_for(tally: Tally, routes: [Route], weight: F64, link_costs: [F64]) -> Bool {
+  every route in routes {
+    route.flow * weight * cost_of(route.links, link_costs) <= tally.cost
+  }
 }
 
-proof fn payments_are_bounded(start: Tally, routes: [Route], link_costs: [F64], least: F64) {
-  spec tally = start.plus(routes, link_costs, least)
+proof fn payments_are_bounded(
+  start: Tally,
+  routes: [Route],
+  weight: F64,
+  link_costs: [F64],
+  least: F64,
+) {
+  spec tally = start.plus(routes, weight, link_costs, least)
 
-  require 0.0 <= start.cost <= max_subtotal, are_light(routes), are_within(link_costs, max_cost)
+  require 0.0 <= start.cost <= max_subtotal, 0.0 <= start.unweighted_cost <= max_subtotal
+  require are_light(routes, weight), are_within(link_costs, max_cost)
 
-  claim start.cost <= tally.cost <= max_subtotal, pays_for(tally, routes, link_costs)
+  claim start.cost <= tally.cost <= max_subtotal, pays_for(tally, routes, weight, link_costs)
+  claim 0.0 <= tally.unweighted_cost <= max_subtotal
   claim if least >= 0.0 and every route in routes { route.links.is_empty() } {
     tally.has_detour == start.has_detour
   }
 
   if routes.last() is some(last) {
-    payments_are_bounded(start, routes[..routes.size - 1], link_costs, least)
-    earlier = start.plus(routes[..routes.size - 1], link_costs, least)
+    payments_are_bounded(start, routes[..routes.size - 1], weight, link_costs, least)
+    earlier = start.plus(routes[..routes.size - 1], weight, link_costs, least)
     cost = cost_of(last.links, link_costs)
     path_is_bounded(last.links, link_costs)
     product_grows(last.flow, cost, max_amount, max_path_cost)
-    sum_grows(earlier.cost, last.flow * cost, max_subtotal, max_payment)
+    sum_grows(earlier.unweighted_cost, last.flow * cost, max_subtotal, max_payment)
+    product_grows(last.flow * weight, cost, max_amount, max_path_cost)
+    sum_grows(earlier.cost, last.flow * weight * cost, max_subtotal, max_payment)
   }
 }
 
@@ -162,11 +209,14 @@ proof fn group_is_bounded(
 ) {
   spec tally = tally_of_group(network, demands, routes, link_costs, group)
 
-  require are_within(link_costs, max_cost), every its_routes in routes { are_light(its_routes) }
+  require are_within(link_costs, max_cost), are_all_light(network.classes, demands, routes)
   require routes.size == demands.size, every index in group { 0 <= index < demands.size }
 
-  claim 0.0 <= tally.cost <= max_subtotal
-  claim every index in group { pays_for(tally, routes[index], link_costs) }
+  claim 0.0 <= tally.cost <= max_subtotal, 0.0 <= tally.unweighted_cost <= max_subtotal
+  claim every index in group {
+    pays_for(tally, routes[index], demands[index].weight_in(network.classes), link_costs)
+  }
+
   claim if every index in group { stays_put(network, demands, routes, link_costs, index) } {
     not tally.has_detour
   }
@@ -176,7 +226,8 @@ proof fn group_is_bounded(
     earlier = tally_of_group(network, demands, routes, link_costs, group[..group.size - 1])
     least =
       least_cost(network, link_costs, demands[last].from, demands[last].to, demands[last].class)
-    payments_are_bounded(earlier, routes[last], link_costs, least)
+    weight = demands[last].weight_in(network.classes)
+    payments_are_bounded(earlier, routes[last], weight, link_costs, least)
   }
 }
 
@@ -189,15 +240,17 @@ proof fn groups_are_bounded(
 ) {
   spec tally = tally_of_groups(network, demands, routes, link_costs, groups)
 
-  require are_within(link_costs, max_cost), every its_routes in routes { are_light(its_routes) }
+  require are_within(link_costs, max_cost), are_all_light(network.classes, demands, routes)
   require routes.size == demands.size,
     every group in groups {
       every index in group { 0 <= index < demands.size }
     }
 
-  claim 0.0 <= tally.cost <= max_total
+  claim 0.0 <= tally.cost <= max_total, 0.0 <= tally.unweighted_cost <= max_total
   claim every group in groups {
-    every index in group { pays_for(tally, routes[index], link_costs) }
+    every index in group {
+      pays_for(tally, routes[index], demands[index].weight_in(network.classes), link_costs)
+    }
   }
 
   claim if every group in groups {
@@ -212,44 +265,45 @@ proof fn groups_are_bounded(
     earlier = tally_of_groups(network, demands, routes, link_costs, groups[..groups.size - 1])
     part = tally_of_group(network, demands, routes, link_costs, last)
     sum_grows(earlier.cost, part.cost, max_total, max_subtotal)
+    sum_grows(earlier.unweighted_cost, part.unweighted_cost, max_total, max_subtotal)
   }
 }
 
 proof fn trickles_stay_small(routes: [Route]) {
-  require every route in routes { 0.0 < route.flow <= min_load }
-  claim flow_of(routes) <= min_amount / 10.0
+  require every route in routes { 0.0 < route.flow <= min_flow }
+  claim flow_of(routes) <= 0.95 * min_amount
 
   if routes.last() is some(last) { trickles_stay_small(routes[..routes.size - 1]) }
 }
 
 proof fn some_route_is_busy(routes: [Route], amount: F64) {
   require add_up_to(routes, amount), min_amount <= amount <= max_amount
-  claim any route in routes { route.flow >= min_load }
+  claim any route in routes { route.flow >= min_flow }
 
-  if every route in routes { route.flow < min_load } {
+  if every route in routes { route.flow < min_flow } {
     trickles_stay_small(routes[..routes.size - 1])
   }
 }
 
 proof fn busy_route_pays(network: Network, demand: Demand, route: Route, goal: Goal, loads: [F64]) {
   spec link_costs = costs_at(network.links, goal, loads)
+  spec load = route.flow * demand.weight_in(network.classes)
 
   require loads.size == network.links.size,
     are_within(loads, max_load),
     are_within(link_costs, max_cost)
   require has_no_free_path(network, demand),
     network.is_path_for(route.links, demand.from, demand.to, demand.class)
-  require min_load <= route.flow <= max_amount,
-    every link in route.links { route.flow <= loads[link] }
+  require min_load <= load <= max_amount, every link in route.links { load <= loads[link] }
 
-  claim route.flow * cost_of(route.links, link_costs) >= F64.smallest_normal()
+  claim load * cost_of(route.links, link_costs) >= F64.smallest_normal()
 
   prove every link in route.links {
     if is_costly(network.links[link].curve) { link_costs[link] >= min_cost }
   }
 
   path_is_bounded(route.links, link_costs)
-  product_grows(min_load, min_cost, route.flow, cost_of(route.links, link_costs))
+  product_grows(min_load, min_cost, load, cost_of(route.links, link_costs))
 }
 
 internal proof fn tally_is_in_range(
@@ -268,7 +322,11 @@ internal proof fn tally_is_in_range(
   require loads.size == network.links.size,
     are_within(loads, max_load),
     are_within(link_costs, max_cost)
-  require every link, load in loads { identical(load, load_on(link, routes)) }
+  require every link, load in loads {
+    identical(load, load_on(link, network.classes, demands, routes))
+  }
+
+  require are_all_light(network.classes, demands, routes)
   require every index, demand in demands {
     if sends(network, demand) {
       add_up_to(routes[index], demand.amount)
@@ -289,11 +347,13 @@ internal proof fn tally_is_in_range(
   prove every index, demand in demands {
     if sends(network, demand) and demand.from != demand.to { tally.cost >= F64.smallest_normal() }
   } by {
-    prove pays_for(tally, routes[index], link_costs)
+    prove pays_for(tally, routes[index], demands[index].weight_in(network.classes), link_costs)
     some_route_is_busy(routes[index], demand.amount)
-    if routes[index].first_where(route => route.flow >= min_load) is some(busy) {
-      prove every link in busy.links { busy.flow <= loads[link] } by {
-        load_is_bounded(link, routes)
+    if routes[index].first_where(route => route.flow >= min_flow) is some(busy) {
+      weight = demand.weight_in(network.classes)
+      product_grows(min_flow, min_weight, busy.flow, weight)
+      prove every link in busy.links { busy.flow * weight <= loads[link] } by {
+        load_is_bounded(link, network.classes, demands, routes)
       }
 
       busy_route_pays(network, demand, busy, goal, loads)

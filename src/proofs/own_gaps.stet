@@ -10,7 +10,7 @@ proof fn plain_tally_includes(routes: [Route], link_costs: [F64], least: F64) {
 
   claim tally.is_a_share(), tally.cost == paid_by(routes, link_costs)
   claim every route in routes {
-    tally.includes(route, link_costs, least)
+    tally.includes(route, 1.0, link_costs, least)
       and route.flow * cost_of(route.links, link_costs) <= tally.cost
   }
 
@@ -91,7 +91,7 @@ proof fn own_tally_fits(routes: [Route], link_costs: [F64], least: F64) {
   claim tally.is_in_range(), 0.0 <= tally.gap() <= 1.0
   claim if paid_by(routes, link_costs) >= F64.smallest_normal() {
     identical(tally.cost, paid_by(routes, link_costs))
-      and every route in routes { tally.includes(route, link_costs, least) }
+      and every route in routes { tally.includes(route, 1.0, link_costs, least) }
   }
 
   plain_tally_includes(routes, link_costs, least)
@@ -145,6 +145,7 @@ pub proof fn worst_gap_hides_nothing(
           network,
           demand,
           route,
+          1.0,
           link_costs,
         )
       }
@@ -153,6 +154,6 @@ pub proof fn worst_gap_hides_nothing(
     least = least_cost(network, link_costs, demand.from, demand.to, demand.class)
     tally = own_tally(routes[index], link_costs, least)
     own_tally_fits(routes[index], link_costs, least)
-    included_route_saves_little(tally, network, demand, route, link_costs, least)
+    included_route_saves_little(tally, network, demand, route, 1.0, link_costs, least)
   }
 }
