@@ -2,7 +2,7 @@
 
 import ./wardrop { Assignment, Curve, Demand, Goal, Network, Options }
 import ./src/gaps {
-  costs_at, gap_hides_nothing, no_demand_saves_over, no_switch_saves_over, own_gap_of,
+  class_costs_at, gap_hides_nothing, no_demand_saves_over, no_switch_saves_over, own_gap_of,
   worst_gap_hides_nothing,
 }
 import ./src/moderation {
@@ -19,16 +19,16 @@ pub proof fn converged_leaves_little_to_gain(
   goal: Goal,
   options: Options,
 ) {
-  spec link_costs = costs_at(network.links, goal, found.loads)
+  spec costs = class_costs_at(network, goal, found.loads)
 
   require found.is_sound(network, demands, goal, options)
 
   claim 0.0 <= found.gap <= 1.0
   claim if found.is_converged {
-    no_switch_saves_over(options.tolerance, network, demands, found.routes, link_costs)
+    no_switch_saves_over(options.tolerance, network, demands, found.routes, costs)
   }
 
-  gap_hides_nothing(found.gap, network, demands, found.routes, link_costs)
+  gap_hides_nothing(found.gap, network, demands, found.routes, costs)
 }
 
 // Nor could it save more than the demand tolerance, as a share of what its own demand pays, however
@@ -40,20 +40,20 @@ pub proof fn converged_leaves_no_demand_behind(
   goal: Goal,
   options: Options,
 ) {
-  spec link_costs = costs_at(network.links, goal, found.loads)
+  spec costs = class_costs_at(network, goal, found.loads)
 
   require found.is_sound(network, demands, goal, options)
 
   claim 0.0 <= found.worst_gap <= 1.0
   claim every index in 0..demands.size {
-    0.0 <= own_gap_of(network, demands, found.routes, link_costs, index) <= found.worst_gap
+    0.0 <= own_gap_of(network, demands, found.routes, costs, index) <= found.worst_gap
   }
 
   claim if found.is_converged {
-    no_demand_saves_over(options.demand_tolerance, network, demands, found.routes, link_costs)
+    no_demand_saves_over(options.demand_tolerance, network, demands, found.routes, costs)
   }
 
-  worst_gap_hides_nothing(found.gap, found.worst_gap, network, demands, found.routes, link_costs)
+  worst_gap_hides_nothing(found.gap, found.worst_gap, network, demands, found.routes, costs)
 }
 
 // The rest show that ordinary networks are moderate, and so are never refused.

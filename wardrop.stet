@@ -18,6 +18,7 @@ import ./src/solver { is_fair_refusal }
 pub type Curve = curves.Curve
 pub type Goal = curves.Goal
 pub type Class = classes.Class
+pub type Toll = classes.Toll
 pub type Demand = networks.Demand
 pub type Link = networks.Link
 pub type Network = networks.Network

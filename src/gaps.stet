@@ -13,6 +13,13 @@ import ./shortest { cost_of, is_least, least_cost, no_path_is_under }
 // This is 2^600. Multiplying by it is exact, and no product of two magnified numbers underflows.
 pub const magnification = 4.149515568880993e180
 
+// What each link costs each class.
+pub spec data Costs { by_class: List<List<F64>> }
+
+pub spec fn Costs.of(self, demand: Demand) -> [F64] {
+  if 0 <= demand.class < @by_class.size { @by_class[demand.class] } else { [] }
+}
+
 // What some flow pays, how much of that it would save on the cheapest paths, and whether any of it
 // is on a dearer one. Each flow counts by its weight.
 pub spec data Tally {
@@ -39,20 +46,28 @@ pub spec fn is_gap(
   network: Network,
   demands: [Demand],
   routes: [List<Route>],
-  link_costs: [F64],
+  costs: Costs,
 ) -> Bool {
-  tally = tally_of(network, demands, routes, link_costs)
+  tally = tally_of(network, demands, routes, costs)
   identical(gap, tally.gap())
     and tally.is_in_range()
-    and (every cost in link_costs { cost >= 0.0 })
+    and (every link_costs in costs.by_class {
+      every cost in link_costs { cost >= 0.0 }
+    })
     and every demand in demands {
-      if sends(network, demand) { has_least(network, link_costs, demand) }
+      if sends(network, demand) { has_least(network, costs, demand) }
     }
 }
 
-internal spec fn has_least(network: Network, link_costs: [F64], demand: Demand) -> Bool {
-  least = least_cost(network, link_costs, demand.from, demand.to, demand.class)
-  least.is_finite() and is_least(network, link_costs, demand.from, demand.to, demand.class, least)
+// What the cheapest path costs, of those that the demand's class may take.
+pub spec fn least_for(network: Network, costs: Costs, demand: Demand) -> F64 {
+  least_cost(network, costs.of(demand), demand.from, demand.to, demand.class)
+}
+
+internal spec fn has_least(network: Network, costs: Costs, demand: Demand) -> Bool {
+  least = least_for(network, costs, demand)
+  least.is_finite()
+    and is_least(network, costs.of(demand), demand.from, demand.to, demand.class, least)
 }
 
 // No route's flow would save more than this share of all the cost, on any other path.
@@ -61,9 +76,9 @@ pub spec fn no_switch_saves_over(
   network: Network,
   demands: [Demand],
   routes: [List<Route>],
-  link_costs: [F64],
+  costs: Costs,
 ) -> Bool {
-  total = tally_of(network, demands, routes, link_costs).cost
+  total = tally_of(network, demands, routes, costs).cost
   routes.size == demands.size and every index, demand in demands {
     every route in routes[index] {
       route_saves_at_most(
@@ -73,7 +88,7 @@ pub spec fn no_switch_saves_over(
         demand,
         route,
         demand.weight_in(network.classes),
-        link_costs,
+        costs.of(demand),
       )
     }
   }
@@ -85,19 +100,19 @@ pub spec fn no_demand_saves_over(
   network: Network,
   demands: [Demand],
   routes: [List<Route>],
-  link_costs: [F64],
+  costs: Costs,
 ) -> Bool {
   routes.size == demands.size and every index, demand in demands {
     every route in routes[index] {
-      if paid_by(routes[index], link_costs) >= F64.smallest_normal() {
+      if paid_by(routes[index], costs.of(demand)) >= F64.smallest_normal() {
         route_saves_at_most(
           share,
-          paid_by(routes[index], link_costs),
+          paid_by(routes[index], costs.of(demand)),
           network,
           demand,
           route,
           1.0,
-          link_costs,
+          costs.of(demand),
         )
       }
     }
@@ -127,7 +142,18 @@ spec fn route_saves_at_most(
   }
 }
 
-// Each link's cost at these loads.
+// What each link costs each class at these loads.
+pub spec fn class_costs_at(network: Network, goal: Goal, loads: [F64]) -> Costs {
+  require loads.size == network.links.size
+
+  with_tolls(network, goal, costs_at(network.links, goal, loads))
+}
+
+pub spec fn with_tolls(network: Network, goal: Goal, link_costs: [F64]) -> Costs {
+  Costs { by_class: network.classes.map(class => class.costs(goal, link_costs)) }
+}
+
+// Each link's cost at these loads, before any toll.
 pub spec fn costs_at(links: [Link], goal: Goal, loads: [F64]) -> [F64] {
   require loads.size == links.size
 
@@ -138,13 +164,13 @@ pub spec fn tally_of(
   network: Network,
   demands: [Demand],
   routes: [List<Route>],
-  link_costs: [F64],
+  costs: Costs,
 ) -> Tally {
   tally_of_groups(
     network,
     demands,
     routes,
-    link_costs,
+    costs,
     senders_by_origin(network, demands, network.node_count),
   )
 }
@@ -180,12 +206,12 @@ internal spec fn tally_of_groups(
   network: Network,
   demands: [Demand],
   routes: [List<Route>],
-  link_costs: [F64],
+  costs: Costs,
   groups: [List<Int>],
 ) -> Tally {
   last = groups.last() else return Tally {}
-  earlier = tally_of_groups(network, demands, routes, link_costs, groups[..groups.size - 1])
-  part = tally_of_group(network, demands, routes, link_costs, last)
+  earlier = tally_of_groups(network, demands, routes, costs, groups[..groups.size - 1])
+  part = tally_of_group(network, demands, routes, costs, last)
   Tally {
     cost: earlier.cost + part.cost,
     excess: earlier.excess + part.excess,
@@ -198,14 +224,19 @@ internal spec fn tally_of_group(
   network: Network,
   demands: [Demand],
   routes: [List<Route>],
-  link_costs: [F64],
+  costs: Costs,
   group: [Int],
 ) -> Tally {
   last = group.last() else return Tally {}
-  earlier = tally_of_group(network, demands, routes, link_costs, group[..group.size - 1])
+  earlier = tally_of_group(network, demands, routes, costs, group[..group.size - 1])
   if not (0 <= last < demands.size and last < routes.size) { return earlier }
-  least = least_cost(network, link_costs, demands[last].from, demands[last].to, demands[last].class)
-  earlier.plus(routes[last], demands[last].weight_in(network.classes), link_costs, least)
+  least = least_for(network, costs, demands[last])
+  earlier.plus(
+    routes[last],
+    demands[last].weight_in(network.classes),
+    costs.of(demands[last]),
+    least,
+  )
 }
 
 // Adds one demand's routes, where `least` is what its cheapest path costs.
@@ -236,13 +267,13 @@ pub spec fn is_worst_gap(
   network: Network,
   demands: [Demand],
   routes: [List<Route>],
-  link_costs: [F64],
+  costs: Costs,
 ) -> Bool {
   (every index in 0..demands.size {
-    not (own_gap_of(network, demands, routes, link_costs, index) > worst)
+    not (own_gap_of(network, demands, routes, costs, index) > worst)
   })
     and (worst == 0.0 or any index in 0..demands.size {
-      identical(own_gap_of(network, demands, routes, link_costs, index), worst)
+      identical(own_gap_of(network, demands, routes, costs, index), worst)
     })
 }
 
@@ -251,13 +282,12 @@ pub spec fn own_gap_of(
   network: Network,
   demands: [Demand],
   routes: [List<Route>],
-  link_costs: [F64],
+  costs: Costs,
   index: Int,
 ) -> F64 {
   if not (0 <= index < demands.size and index < routes.size) { return 0.0 }
-  least =
-    least_cost(network, link_costs, demands[index].from, demands[index].to, demands[index].class)
-  own_tally(routes[index], link_costs, least).gap()
+  least = least_for(network, costs, demands[index])
+  own_tally(routes[index], costs.of(demands[index]), least).gap()
 }
 
 // A demand that pays too little for a float to hold is counted in smaller units.

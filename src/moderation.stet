@@ -9,8 +9,8 @@ part proofs/moderation
 import ./classes { Class }
 import ./curves { Curve, Goal }
 import ./gaps {
-  Tally, costs_at, senders_are_grouped, senders_by_origin, tally_of, tally_of_group,
-  tally_of_groups,
+  Costs, Tally, costs_at, least_for, senders_are_grouped, senders_by_origin, tally_of,
+  tally_of_group, tally_of_groups, with_tolls,
 }
 import ./networks { Demand, Link, Network }
 import ./problems { Problem }
@@ -18,11 +18,12 @@ import ./reach { Path, has_path }
 import ./routes {
   Route, add_up_to, are_routes, flow_of, load_on, plus_crossings, plus_routes, sends,
 }
-import ./shortest { cost_of, least_cost, no_path_is_under }
+import ./shortest { cost_of, no_path_is_under }
 
 pub const min_amount = 1e-12
 pub const max_amount = 1e12
 pub const min_weight = 0.01
+pub const max_toll = 1e24
 pub const min_load = 1e-30
 pub const max_load = 1e29
 pub const min_cost = 1e-200
@@ -65,7 +66,18 @@ pub spec fn is_costly_at(curve: Curve, load: F64) -> Bool {
 }
 
 pub spec fn cannot_overflow(network: Network, demands: [Demand]) -> Bool {
-  are_bounded(network.links) and are_small(demands, network.classes)
+  are_bounded(network.links)
+    and are_small(demands, network.classes)
+    and have_small_tolls(network.classes)
+}
+
+// Whether every toll is within the limit, both as money and as delay.
+pub spec fn have_small_tolls(classes: [Class]) -> Bool {
+  every class in classes {
+    every toll in class.tolls {
+      toll.price <= max_toll and toll.price / class.value_of_time <= max_toll
+    }
+  }
 }
 
 pub spec fn are_small(demands: [Demand], classes: [Class]) -> Bool {
@@ -102,8 +114,17 @@ internal spec fn is_due_to_curves(problem: Problem, links: [Link]) -> Bool {
   }
 }
 
+// The same, except that a huge toll can also take a total out of range.
+internal spec fn is_due_to_costs(problem: Problem, links: [Link], classes: [Class]) -> Bool {
+  is_due_to_curves(problem, links) or (problem is :out_of_range and not have_small_tolls(classes))
+}
+
 internal spec fn are_within(values: [F64], limit: F64) -> Bool {
   every value in values { 0.0 <= value <= limit }
+}
+
+internal spec fn are_all_within(costs: Costs, limit: F64) -> Bool {
+  every link_costs in costs.by_class { are_within(link_costs, limit) }
 }
 
 internal spec fn are_light(routes: [Route], weight: F64) -> Bool {

@@ -111,8 +111,11 @@ pub fn Network.with_classes(self, classes: [Class]) -> Network fails Problem {
   if classes.is_empty() { fail :no_classes }
   for index, class in classes {
     if not is_positive(class.weight) { fail :bad_weight(index) }
+    if not is_positive(class.value_of_time) { fail :bad_value_of_time(index) }
     if not class.has_links_below(@links.size) { fail :bad_class_link(index) }
     if not class.has_nodes_below(@node_count) { fail :bad_class_node(index) }
+    if not class.has_valid_prices() { fail :bad_toll(index) }
+    if class.repeats_a_toll() { fail :repeated_toll(index) }
   }
 
   Network { ..self, classes }
@@ -123,10 +126,14 @@ pub spec fn Network.has_bad_class(self, classes: [Class], problem: Problem) -> B
   match problem {
     :no_classes => classes.is_empty()
     :bad_weight(index) => classes.get(index) is some(class) and not is_positive(class.weight)
+    :bad_value_of_time(index) =>
+      classes.get(index) is some(class) and not is_positive(class.value_of_time)
     :bad_class_link(index) =>
       classes.get(index) is some(class) and not class.has_links_below(@links.size)
     :bad_class_node(index) =>
       classes.get(index) is some(class) and not class.has_nodes_below(@node_count)
+    :bad_toll(index) => classes.get(index) is some(class) and not class.has_valid_prices()
+    :repeated_toll(index) => classes.get(index) is some(class) and class.repeats_a_toll()
     else => false
   }
 }

@@ -12,8 +12,11 @@ pub type Problem =
   | out_of_range
   | no_classes
   | bad_weight(Int)
+  | bad_value_of_time(Int)
   | bad_class_link(Int)
   | bad_class_node(Int)
+  | bad_toll(Int)
+  | repeated_toll(Int)
   | bad_demand_class(Int)
 
 // Whether it's about the numbers that the work reached, on a network with this many links.
@@ -38,8 +41,13 @@ Problem is Shown {
       :out_of_range => "the total demand or delay is beyond a float's range, so use other units"
       :no_classes => "a network needs at least one class"
       :bad_weight(class) => "class {class} has a weight that isn't positive and finite"
+      :bad_value_of_time(class) =>
+        "class {class} has a value of time that isn't positive and finite"
       :bad_class_link(class) => "class {class} lists a link that isn't in the network"
       :bad_class_node(class) => "class {class} lists a node that isn't in the network"
+      :bad_toll(class) =>
+        "class {class} has a toll that's negative, or not finite once divided by its value of time"
+      :repeated_toll(class) => "class {class} has two tolls on one link"
       :bad_demand_class(demand) => "demand {demand} has a class that isn't in the network"
     }
   }

@@ -13,7 +13,7 @@ import ./moderation {
 import ./networks { Demand, Link, are_below }
 import ./problems { Problem }
 import ./routes { Route, have_same_paths, stay_below }
-import ./shortest { path_cost }
+import ./shortest { ClassCosts, path_cost }
 
 // A step may turn a route's advantage into a disadvantage of this share of it. Newton's method
 // often overshoots a little, and correcting that would cost more than it gains.
@@ -25,8 +25,11 @@ internal type Traffic {
   pub readonly classes: [Class],
   goal: Goal,
   pub readonly loads: List<F64>,
+  // What each link costs before any toll.
   pub readonly costs: List<F64>,
   slopes: List<F64>,
+  // For each class, what its tolls add to those costs.
+  tolls: List<List<F64>>,
   // The links that a shift takes flow off, and those that it puts flow on.
   leaving: List<u32> = [],
   joining: List<u32> = [],
@@ -35,6 +38,8 @@ internal type Traffic {
 }
   claim @loads.size == @links.size and @costs.size == @links.size
   claim @slopes.size == @links.size and @is_marked.size == @links.size
+  claim @tolls.size == @classes.size
+  claim every tolls in @tolls { tolls.is_empty() or tolls.size == @links.size }
   claim are_below(@leaving, @links.size) and are_below(@joining, @links.size)
   claim every method {
     identical(@links, old @links) and identical(@classes, old @classes)
@@ -54,6 +59,7 @@ internal fn Traffic.new(
   take loads: List<F64>,
 ) -> Traffic fails Problem {
   proved require loads.size == links.size
+  proved require every class in classes { class.has_links_below(links.size) }
   claim if are_within(loads, max_load) and succeeds { result.is_bounded() }
   claim if are_within(loads, max_load) and fails problem { is_due_to_curves(problem, links) }
   claim if fails problem { problem.is_numeric(links.size) }
@@ -74,7 +80,17 @@ internal fn Traffic.new(
     slopes.push(cost.slope)
   }
 
-  Traffic { links, classes, goal, loads, costs, slopes, is_marked: List.filled(links.size, false) }
+  tolls = classes.map(class => class.toll_costs(goal, links.size))
+  Traffic {
+    links,
+    classes,
+    goal,
+    loads,
+    costs,
+    slopes,
+    tolls,
+    is_marked: List.filled(links.size, false),
+  }
 }
 
 // Each link's cost, for a search. A shift can take a custom curve to a load where it's negative,
@@ -90,7 +106,15 @@ internal fn Traffic.checked_costs(self) -> [F64] fails Problem {
   @costs
 }
 
-// What a link would cost at another load.
+internal fn Traffic.costs_for(self, class: Int) -> ClassCosts {
+  proved require 0 <= class < @classes.size
+  claim result.base.size == @links.size
+  claim result.tolls.is_empty() or result.tolls.size == @links.size
+
+  ClassCosts { base: @costs, tolls: @tolls[class] }
+}
+
+// What a link would cost at another load, before any toll.
 internal fn Traffic.cost_at(self, link: Int, load: F64) -> F64 {
   proved require 0 <= link < @links.size
 
@@ -113,7 +137,7 @@ internal fn Traffic.balance(
 
   var cheapest = 0, least = F64.infinity(), flow = 0.0, excess = 0.0
   for index, route in routes {
-    cost = path_cost(route.links, @costs)
+    cost = @costs_for(demand.class).of_path(route.links)
     if cost >= least {
       excess += route.flow * (cost - least)
     } else {
@@ -132,7 +156,7 @@ internal fn Traffic.balance(
     available = min(routes[index].flow, demand.amount)
     if index == cheapest or not (available > 0.0) { continue }
     proof less_is_small(available, demand.amount, weight)
-    moved = @shift(routes[index].links, routes[cheapest].links, available, weight)
+    moved = @shift(routes[index].links, routes[cheapest].links, available, demand.class)
     routes[index].flow -= moved
     routes[cheapest].flow += moved
   }
@@ -165,18 +189,20 @@ internal fn Traffic.adjust(edit self, edit routes: [Route], changes: [F64], dema
   }
 }
 
-// Moves up to `available` from one path to the other, until they cost about the same, and returns
-// how much it moved.
-fn Traffic.shift(edit self, from: [u32], to: [u32], available: F64, weight: F64) -> F64 {
+// Moves up to `available` from one path to the other, until they cost the class about the same, and
+// returns how much it moved.
+fn Traffic.shift(edit self, from: [u32], to: [u32], available: F64, class: Int) -> F64 {
+  proved require 0 <= class < @classes.size
   proved require are_below(from, @links.size) and are_below(to, @links.size)
-  claim if (old self).is_bounded() and is_small(available, weight) { @is_bounded() }
+  claim if (old self).is_bounded() and is_small(available, @classes[class].weight) { @is_bounded() }
 
   @find_difference(from, to)
-  leaving_cost = path_cost(@leaving, @costs)
-  advantage = leaving_cost - path_cost(@joining, @costs)
+  leaving_cost = @costs_for(class).of_path(@leaving)
+  advantage = leaving_cost - @costs_for(class).of_path(@joining)
   if not (advantage > F64.epsilon() * leaving_cost.abs()) { return 0.0 }
 
-  step = @find_step(advantage, available, weight)
+  step = @find_step(advantage, available, class)
+  weight = @classes[class].weight
   proof less_is_small(step, available, weight)
   @move_load(step * weight)
   step
@@ -207,17 +233,20 @@ fn Traffic.find_difference(edit self, from: [u32], to: [u32]) {
 
 // Chooses how much flow to move, and leaves the costs as they'll be once it has moved. Newton's
 // step nearly always does. Where the slopes mislead, a search takes over.
-fn Traffic.find_step(edit self, advantage: F64, available: F64, weight: F64) -> F64 {
+fn Traffic.find_step(edit self, advantage: F64, available: F64, class: Int) -> F64 {
+  proved require 0 <= class < @classes.size
   proved require advantage > 0.0
   claim if 0.0 <= available { 0.0 <= result <= available }
-  claim if (old self).is_bounded() and is_small(available, weight) { @is_bounded() }
+  claim if (old self).is_bounded() and is_small(available, @classes[class].weight) { @is_bounded() }
 
+  weight = @classes[class].weight
+  tolls_saved = @costs_for(class).tolls_on(@leaving) - @costs_for(class).tolls_on(@joining)
   joining_slope = path_cost(@joining, @slopes)
   slope = path_cost(@leaving, @slopes) + joining_slope
 
   // Free links should get everything. Newton's method would only take a share off a curve like
   // load^2 each time, and the gap would stay at 1 until the costs underflowed.
-  is_free = joining_slope == 0.0 and path_cost(@joining, @costs) == 0.0
+  is_free = joining_slope == 0.0 and @costs_for(class).of_path(@joining) == 0.0
   guess = if slope.is_finite() and slope > 0.0 and not is_free {
     min(advantage / slope / weight, available)
   } else {
@@ -225,7 +254,9 @@ fn Traffic.find_step(edit self, advantage: F64, available: F64, weight: F64) -> 
   }
 
   proof less_is_small(guess, available, weight)
-  if @advantage_after(guess * weight) >= -allowed_overshoot * advantage { return guess }
+  if @advantage_after(guess * weight) + tolls_saved >= -allowed_overshoot * advantage {
+    return guess
+  }
 
   // The right step can be smaller by any number of powers of ten, as on a curve like load^0.1. So
   // after one plain halving this halves the floats that are left, which takes at most 64 tries.
@@ -237,7 +268,7 @@ fn Traffic.find_step(edit self, advantage: F64, available: F64, weight: F64) -> 
 
     if not (too_small < step < too_large) { break }
     proof less_is_small(step, available, weight)
-    remaining = @advantage_after(step * weight)
+    remaining = @advantage_after(step * weight) + tolls_saved
     if remaining.abs() <= allowed_overshoot * advantage { return step }
     if remaining > 0.0 { too_small = step } else { too_large = step }
     step = F64.from_bits((too_small.bits() + too_large.bits()) / 2)
@@ -249,7 +280,7 @@ fn Traffic.find_step(edit self, advantage: F64, available: F64, weight: F64) -> 
 }
 
 // Sets the costs to what they'd be if this much load moved, and returns how much cheaper the
-// joining links would still be.
+// joining links would still be, before any toll.
 fn Traffic.advantage_after(edit self, step: F64) -> F64 {
   claim if (old self).is_bounded() and 0.0 <= step <= max_amount { @is_bounded() }
 

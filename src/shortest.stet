@@ -16,6 +16,40 @@ internal type Tree {
   claim spells_out(@arrivals, @paths, @costs, @origin)
   claim every path in @paths { path.links.size <= @costs.size }
 
+// What each link costs one class. The parts are kept apart, since all classes share the first, and
+// it changes with every shift of flow. `tolls` is empty if none count.
+internal data ClassCosts { base: [F64], tolls: [F64] }
+
+internal spec fn ClassCosts.all(self) -> [F64] {
+  range_list(0, @base.size)
+    .map(link => if link < @tolls.size { @base[link] + @tolls[link] } else { @base[link] })
+}
+
+fn ClassCosts.of_link(self, link: u32) -> F64 {
+  proved require link < @base.size
+  claim identical(result, @all()[link])
+
+  if link < @tolls.size { @base[link] + @tolls[link] } else { @base[link] }
+}
+
+// This adds in the same order as the search, so even after rounding no path costs less than the
+// tree's.
+internal fn ClassCosts.of_path(self, path: [u32]) -> F64 {
+  proved require are_below(path, @base.size)
+  claim identical(result, cost_of(path, @all()))
+
+  var total = 0.0
+  for link in path { total += @of_link(link) }
+  total
+}
+
+// The part of a path's cost that's tolls.
+internal fn ClassCosts.tolls_on(self, path: [u32]) -> F64 {
+  proved require @tolls.is_empty() or are_below(path, @tolls.size)
+
+  if @tolls.is_empty() { 0.0 } else { path_cost(path, @tolls) }
+}
+
 // The last step of the cheapest path to a node.
 data Arrival { link: u32, from: u32 }
 data Candidate { cost: F64, node: u32 }
@@ -77,10 +111,12 @@ internal fn Tree.new(
   network: Network,
   class: Int,
   map: RoadMap,
-  link_costs: [F64],
+  class_costs: ClassCosts,
   origin: Int,
   targets: [Int],
 ) -> Tree {
+  spec link_costs = class_costs.all()
+
   proved require network.has_map(map, class) and network.has_node(origin)
   proved require every target in targets { network.has_node(target) }
   proved require link_costs.size == network.links.size and every cost in link_costs { cost >= 0.0 }
@@ -163,7 +199,7 @@ internal fn Tree.new(
         costs[way.to] <= so_far + link_costs[way.link]
       }
 
-      cost = so_far + link_costs[exit.link]
+      cost = so_far + class_costs.of_link(exit.link)
       prove cost >= so_far
       if cost < costs[exit.to] {
         prove not is_settled[exit.to]
@@ -285,8 +321,6 @@ internal fn Tree.path_to(self, target: Int) -> List<u32> {
   path
 }
 
-// This adds in the same order as the search, so even after rounding no path costs less than the
-// tree's.
 internal fn path_cost(path: [u32], link_costs: [F64]) -> F64 {
   proved require are_below(path, link_costs.size)
   claim identical(result, cost_of(path, link_costs))

@@ -18,7 +18,14 @@ test "the search agrees with relaxing every link over and over" (
   }
 
   network = Network(6, links)
-  tree = Tree(network, 0, network.road_map(0), link_costs, 0, targets.map(node => Int(node)))
+  tree = Tree(
+    network,
+    0,
+    network.road_map(0),
+    ClassCosts { base: link_costs, tolls: [] },
+    0,
+    targets.map(node => Int(node)),
+  )
   for target in targets {
     expect tree.cost_to(target) == least[target]
     if not least[target].is_finite() { continue }

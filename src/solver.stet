@@ -2,9 +2,9 @@
 
 import ./classes { Class }
 import ./curves { Goal, is_amount }
-import ./gaps { costs_at, is_gap, is_worst_gap }
+import ./gaps { class_costs_at, is_gap, is_worst_gap }
 import ./moderation {
-  are_bounded, are_small, are_within, delay_is_absorbed, is_bounded, is_due_to_curves, is_moderate,
+  are_bounded, are_small, are_within, delay_is_absorbed, is_bounded, is_due_to_costs, is_moderate,
   loads_are_bounded, max_cost, max_load, max_subtotal, tally_is_in_range,
 }
 import ./networks { Demand, Network, have_classes }
@@ -53,7 +53,8 @@ pub spec fn Options.is_valid(self) -> Bool {
 pub data Assignment {
   is_converged: Bool,
   // The share of all the cost that would be saved if every unit of flow paid only what its demand's
-  // cheapest path costs. The cost is the delay, or for a plan the marginal delay.
+  // cheapest path costs, counting each by its weight. The cost is the delay plus the toll divided
+  // by the value of time, or for a plan the marginal delay.
   gap: F64,
   // The largest such share for any one demand, of what its own flow pays.
   worst_gap: F64,
@@ -95,8 +96,8 @@ pub spec fn Assignment.is_sound(
     and (every link, load in @loads {
       identical(load, load_on(link, network.classes, demands, @routes))
     })
-    and is_gap(@gap, network, demands, @routes, costs_at(network.links, goal, @loads))
-    and is_worst_gap(@worst_gap, network, demands, @routes, costs_at(network.links, goal, @loads))
+    and is_gap(@gap, network, demands, @routes, class_costs_at(network, goal, @loads))
+    and is_worst_gap(@worst_gap, network, demands, @routes, class_costs_at(network, goal, @loads))
     and @delays.size == @loads.size
     and (every link, load in @loads {
       identical(@delays[link], network.links[link].curve.delay(load))
@@ -129,6 +130,7 @@ pub spec fn is_fair_refusal(
     :out_of_range => not is_moderate(network, demands)
     :bad_size | :bad_link_end(_) | :bad_curve(_) | :no_such_link(_) => false
     :no_classes | :bad_weight(_) | :bad_class_link(_) | :bad_class_node(_) => false
+    :bad_value_of_time(_) | :bad_toll(_) | :repeated_toll(_) => false
   }
 }
 
@@ -177,7 +179,7 @@ pub fn solve(
   if total_amount(demands, network.classes) > F64.max_value() / 2.0 { fail :out_of_range }
 
   is_served = reach.served(network, demands)
-  surveyor = Surveyor(network, demands, is_served)
+  surveyor = Surveyor(network, demands, goal, is_served)
 
   var routes = start, rounds = 0
   first_loads = link_loads(network, demands, routes)
@@ -248,7 +250,7 @@ fn explore(surveyor: Surveyor, edit traffic: Traffic, edit routes: [List<Route>]
   claim if (old traffic).is_bounded()
       and are_small(surveyor.demands, traffic.classes)
       and fails problem {
-    is_due_to_curves(problem, traffic.links)
+    is_due_to_costs(problem, traffic.links, surveyor.network.classes)
   }
 
   claim are_all_routed(surveyor.network, surveyor.demands, routes)
@@ -310,9 +312,10 @@ fn balance_lagging(
 
   var any_lagged = false
   for demand in chosen {
+    costs = traffic.costs_for(demands[demand].class)
     var least = F64.infinity()
-    for route in routes[demand] { least = min(least, path_cost(route.links, traffic.costs)) }
-    if own_gap(routes[demand], traffic.costs, least) > limit {
+    for route in routes[demand] { least = min(least, costs.of_path(route.links)) }
+    if own_gap(routes[demand], costs, least) > limit {
       // A tiny demand's excess can round to 0, so not even that is negligible.
       _ = traffic.balance(edit routes[demand], demands[demand], negligible: -1.0)
       any_lagged = true
@@ -330,7 +333,10 @@ fn add_routes(surveyor: Surveyor, origins: [Origin], edit routes: [List<Route>],
   proved require every origin in origins { origin.fits(surveyor.network, surveyor.demands) }
   proved require are_routes(surveyor.network, surveyor.demands, routes)
   claim if fails problem { problem.is_numeric(surveyor.network.links.size) }
-  claim if traffic.is_bounded() and fails problem { is_due_to_curves(problem, traffic.links) }
+  claim if traffic.is_bounded() and fails problem {
+    is_due_to_costs(problem, traffic.links, surveyor.network.classes)
+  }
+
   claim are_routes(surveyor.network, surveyor.demands, routes)
   claim every demand, its_routes in routes { its_routes.size >= (old routes)[demand].size }
   claim if succeeds {

@@ -4,26 +4,33 @@
 must not panic
 
 import parallel
+import ./curves { Goal }
 import ./gaps {
-  Tally, has_least, is_worst_gap, magnification, own_gap_of, own_tally, scaled_tally,
-  senders_by_origin, tally_of, tally_of_group, tally_of_groups,
+  Costs, Tally, has_least, is_worst_gap, magnification, own_gap_of, own_tally, scaled_tally,
+  senders_by_origin, tally_of, tally_of_group, tally_of_groups, with_tolls,
 }
-import ./moderation { are_within, least_is_finite, max_cost }
+import ./moderation { are_within, have_small_tolls, least_is_finite, max_cost, tolls_only_add }
 import ./networks { Demand, Network, RoadMap }
 import ./problems { Problem }
 import ./reach { has_path }
 import ./routes { Route, are_routes, sends, serves, stay_below }
-import ./shortest { Tree, is_least, is_the_least, least_cost, path_cost }
+import ./shortest { ClassCosts, Tree, is_the_least }
 
 // What stays the same from one survey to the next.
 internal type Surveyor {
   pub readonly network: read Network,
+  pub readonly goal: Goal,
+  // For each class, where it may go and what its tolls cost it.
   maps: List<RoadMap>,
+  tolls: List<List<F64>>,
   pub readonly demands: [Demand],
   pub readonly origins: List<Origin>,
 }
-  claim @maps.size == @network.classes.size
+  claim @maps.size == @network.classes.size and @tolls.size == @network.classes.size
   claim every class, map in @maps { @network.has_map(map, class) }
+  claim every class, tolls in @tolls {
+    @network.classes[class].has_toll_costs(tolls, @goal, @network.links.size)
+  }
   claim groups_of(@origins) == senders_by_origin(@network, @demands, @network.node_count)
   claim every demand in @demands { @network.has_node(demand.to) }
   claim every origin in @origins { origin.fits(@network, @demands) }
@@ -88,24 +95,30 @@ spec fn Surveyor.is_worst_of(
   worst: F64,
   chosen: [Int],
   routes: [List<Route>],
-  link_costs: [F64],
+  costs: Costs,
 ) -> Bool {
   not (worst < 0.0)
     and (every index in chosen {
-      not (own_gap_of(@network, @demands, routes, link_costs, index) > worst)
+      not (own_gap_of(@network, @demands, routes, costs, index) > worst)
     })
     and (worst == 0.0 or any index in chosen {
-      identical(own_gap_of(@network, @demands, routes, link_costs, index), worst)
+      identical(own_gap_of(@network, @demands, routes, costs, index), worst)
     })
 }
 
-internal fn Surveyor.new(network: Network, demands: [Demand], is_served: [Bool]) -> Surveyor {
+internal fn Surveyor.new(
+  network: Network,
+  demands: [Demand],
+  goal: Goal,
+  is_served: [Bool],
+) -> Surveyor {
   proved require network.can_take(demands) and is_served.size == demands.size
   proved require every index, demand in demands {
     is_served[index] == has_path(network, demand.from, demand.to, demand.class)
   }
 
   claim identical(result.network, network) and identical(result.demands, demands)
+  claim result.goal == goal
 
   var origins = List<Origin>()
   for node, group in reach.by_origin(network.node_count, demands) {
@@ -125,7 +138,8 @@ internal fn Surveyor.new(network: Network, demands: [Demand], is_served: [Bool])
   }
 
   maps = List.filled_by(network.classes.size, class => network.road_map(class))
-  Surveyor { network, maps, demands, origins }
+  tolls = network.classes.map(class => class.toll_costs(goal, network.links.size))
+  Surveyor { network, goal, maps, tolls, demands, origins }
 }
 
 // The origins are searched side by side, but added up in order, so the answer is the same on any
@@ -136,10 +150,16 @@ internal fn Surveyor.survey(
   routes: [List<Route>],
   link_costs: [F64],
 ) -> Survey fails Problem {
+  spec costs = with_tolls(@network, @goal, link_costs)
+
   proved require every origin in origins { origin.fits(@network, @demands) }
   proved require link_costs.size == @network.links.size and every cost in link_costs { cost >= 0.0 }
   proved require are_routes(@network, @demands, routes)
-  claim if fails { fails :out_of_range and not are_within(link_costs, max_cost) }
+  claim if fails {
+    fails :out_of_range
+      and not (are_within(link_costs, max_cost) and have_small_tolls(@network.classes))
+  }
+
   claim if succeeds {
     every shortcut in result.shortcuts { shortcut.fits(@network, @demands) }
   }
@@ -149,13 +169,13 @@ internal fn Surveyor.survey(
   }
 
   claim if succeeds and origins == @origins {
-    identical(result.tally(), tally_of(@network, @demands, routes, link_costs))
-      and is_worst_gap(result.worst_gap, @network, @demands, routes, link_costs)
+    identical(result.tally(), tally_of(@network, @demands, routes, costs))
+      and is_worst_gap(result.worst_gap, @network, @demands, routes, costs)
   }
 
   claim if succeeds {
     every origin in origins {
-      every demand in origin.demands { has_least(@network, link_costs, @demands[demand]) }
+      every demand in origin.demands { has_least(@network, costs, @demands[demand]) }
     }
   }
 
@@ -164,19 +184,19 @@ internal fn Surveyor.survey(
   for done, part in take parts {
     invariant identical(
       whole.tally(),
-      tally_of_groups(@network, @demands, routes, link_costs, groups_of(origins)[..done]),
+      tally_of_groups(@network, @demands, routes, costs, groups_of(origins)[..done]),
     )
 
     invariant every origin in origins[..done] { whole.leaves_none_out(origin.demands, routes) }
     invariant not (whole.worst_gap < 0.0)
     invariant every origin in origins[..done] {
       every index in origin.demands {
-        not (own_gap_of(@network, @demands, routes, link_costs, index) > whole.worst_gap)
+        not (own_gap_of(@network, @demands, routes, costs, index) > whole.worst_gap)
       }
     }
 
     invariant whole.worst_gap == 0.0 or any index in 0..@demands.size {
-      identical(own_gap_of(@network, @demands, routes, link_costs, index), whole.worst_gap)
+      identical(own_gap_of(@network, @demands, routes, costs, index), whole.worst_gap)
     }
 
     whole.cost += part.cost
@@ -192,10 +212,16 @@ internal fn Surveyor.survey(
 
 fn Surveyor.survey_from(self, origin: Origin, routes: [List<Route>], link_costs: [F64]) -> Survey
     fails Problem {
+  spec costs = with_tolls(@network, @goal, link_costs)
+
   proved require origin.fits(@network, @demands)
   proved require link_costs.size == @network.links.size and every cost in link_costs { cost >= 0.0 }
   proved require are_routes(@network, @demands, routes)
-  claim if fails { fails :out_of_range and not are_within(link_costs, max_cost) }
+  claim if fails {
+    fails :out_of_range
+      and not (are_within(link_costs, max_cost) and have_small_tolls(@network.classes))
+  }
+
   claim if succeeds {
     every shortcut in result.shortcuts { shortcut.fits(@network, @demands) }
   }
@@ -203,25 +229,23 @@ fn Surveyor.survey_from(self, origin: Origin, routes: [List<Route>], link_costs:
   claim if succeeds { result.leaves_none_out(origin.demands, routes) }
 
   claim if succeeds {
-    identical(
-      result.tally(),
-      tally_of_group(@network, @demands, routes, link_costs, origin.demands),
-    )
+    identical(result.tally(), tally_of_group(@network, @demands, routes, costs, origin.demands))
   }
 
   claim if succeeds {
-    every demand in origin.demands { has_least(@network, link_costs, @demands[demand]) }
+    every demand in origin.demands { has_least(@network, costs, @demands[demand]) }
   }
 
   claim if succeeds {
-    @is_worst_of(result.worst_gap, origin.demands, routes, link_costs)
+    @is_worst_of(result.worst_gap, origin.demands, routes, costs)
   }
 
+  own_costs = @costs_for(origin.class, link_costs)
   tree = Tree(
     @network,
     origin.class,
     @maps[origin.class],
-    link_costs,
+    own_costs,
     origin.node,
     origin.demands.map(demand => @demands[demand].to),
   )
@@ -230,18 +254,25 @@ fn Surveyor.survey_from(self, origin: Origin, routes: [List<Route>], link_costs:
   for done, demand in origin.demands {
     invariant identical(
       survey.tally(),
-      tally_of_group(@network, @demands, routes, link_costs, origin.demands[..done]),
+      tally_of_group(@network, @demands, routes, costs, origin.demands[..done]),
     )
 
-    invariant @is_worst_of(survey.worst_gap, origin.demands[..done], routes, link_costs)
+    invariant @is_worst_of(survey.worst_gap, origin.demands[..done], routes, costs)
 
     target = @demands[demand].to
     least = tree.cost_to(target)
-    proof least_is_finite(@network, link_costs, origin.node, target, origin.class, least)
+    proof least_is_finite(@network, own_costs.all(), origin.node, target, origin.class, least)
     if not least.is_finite() { fail :out_of_range }
-    proof is_the_least(@network, link_costs, origin.node, target, origin.class, tree.path(target))
-    survey.worst_gap = max(survey.worst_gap, own_gap(routes[demand], link_costs, least))
-    has_cheapest = survey.count(routes[demand], weight, link_costs, least)
+    proof is_the_least(
+      @network,
+      own_costs.all(),
+      origin.node,
+      target,
+      origin.class,
+      tree.path(target),
+    )
+    survey.worst_gap = max(survey.worst_gap, own_gap(routes[demand], own_costs, least))
+    has_cheapest = survey.count(routes[demand], weight, own_costs, least)
     if not has_cheapest {
       survey.shortcuts.push(Shortcut { demand, links: tree.path_to(target) })
     }
@@ -250,16 +281,29 @@ fn Surveyor.survey_from(self, origin: Origin, routes: [List<Route>], link_costs:
   survey
 }
 
+fn Surveyor.costs_for(self, class: Int, link_costs: [F64]) -> ClassCosts {
+  proved require @network.has_class(class)
+  proved require link_costs.size == @network.links.size and every cost in link_costs { cost >= 0.0 }
+  claim identical(result.all(), with_tolls(@network, @goal, link_costs).by_class[class])
+  claim result.base.size == link_costs.size and every cost in result.all() { cost >= 0.0 }
+  claim if are_within(link_costs, max_cost) and have_small_tolls(@network.classes) {
+    are_within(result.all(), max_cost)
+  }
+
+  proof tolls_only_add(@network, @goal, link_costs)
+  ClassCosts { base: link_costs, tolls: @tolls[class] }
+}
+
 // Counts one demand's routes, and returns whether any is as cheap as its cheapest path.
-fn Survey.count(edit self, routes: [Route], weight: F64, link_costs: [F64], least: F64) -> Bool {
-  proved require stay_below(routes, link_costs.size)
-  claim identical(@tally(), (old self).tally().plus(routes, weight, link_costs, least))
+fn Survey.count(edit self, routes: [Route], weight: F64, costs: ClassCosts, least: F64) -> Bool {
+  proved require stay_below(routes, costs.base.size)
+  claim identical(@tally(), (old self).tally().plus(routes, weight, costs.all(), least))
   claim @shortcuts == old @shortcuts and identical(@worst_gap, old @worst_gap)
   claim if result { not routes.is_empty() }
 
   var has_cheapest = false
   for route in routes {
-    cost = path_cost(route.links, link_costs)
+    cost = costs.of_path(route.links)
     @cost += route.flow * weight * cost
     @excess += route.flow * weight * (cost - least)
     @unweighted_cost += route.flow * cost
@@ -282,26 +326,24 @@ internal fn Survey.gap(self) -> F64 fails Problem {
 }
 
 // The share of what one demand's flow pays that it would save, if all of it paid only `least`.
-internal fn own_gap(routes: [Route], link_costs: [F64], least: F64) -> F64 {
-  proved require stay_below(routes, link_costs.size)
-  claim identical(result, own_tally(routes, link_costs, least).gap())
+internal fn own_gap(routes: [Route], costs: ClassCosts, least: F64) -> F64 {
+  proved require stay_below(routes, costs.base.size)
+  claim identical(result, own_tally(routes, costs.all(), least).gap())
 
-  var own = survey_alone(routes, link_costs, least, 1.0)
-  if own.cost < F64.smallest_normal() {
-    own = survey_alone(routes, link_costs, least, magnification)
-  }
+  var own = survey_alone(routes, costs, least, 1.0)
+  if own.cost < F64.smallest_normal() { own = survey_alone(routes, costs, least, magnification) }
 
   if own.has_detour { own.excess / own.cost } else { 0.0 }
 }
 
 // Counts one demand by itself, with its flows and its costs both multiplied by `scale`.
-fn survey_alone(routes: [Route], link_costs: [F64], least: F64, scale: F64) -> Survey {
-  proved require stay_below(routes, link_costs.size)
-  claim identical(result.tally(), scaled_tally(routes, link_costs, least, scale))
+fn survey_alone(routes: [Route], costs: ClassCosts, least: F64, scale: F64) -> Survey {
+  proved require stay_below(routes, costs.base.size)
+  claim identical(result.tally(), scaled_tally(routes, costs.all(), least, scale))
 
   var survey = Survey {}
   for route in routes {
-    cost = path_cost(route.links, link_costs)
+    cost = costs.of_path(route.links)
 
     // A free route pays nothing, and its flow may be too large to scale.
     if cost == 0.0 { continue }

@@ -6,7 +6,7 @@ fn survey_of(flow: F64, link_costs: [F64]) -> Survey {
   network = Network(2, List.filled(3, Link { from: 0, to: 1, curve: Curve.constant(0.0) }))
   demands = [Demand { from: 0, to: 1, amount: 2.0 * flow }]
   routes: List<Route> = [Route { links: [0], flow }, Route { links: [1], flow }]
-  surveyor = Surveyor(network, demands, [true])
+  surveyor = Surveyor(network, demands, :selfish, [true])
   surveyor.survey(surveyor.origins, [routes], link_costs)
 }
 
@@ -35,5 +35,6 @@ test "a demand's own gap is measured however little it pays" {
 
 test "a trickle that pays, beside a flood that doesn't, could save all that its demand pays" {
   routes: List<Route> = [Route { links: [0], flow: 1e300 }, Route { links: [1], flow: 5e-324 }]
-  expect own_gap(routes, [0.0, each(5e-324, 1.0, 1e300)], 0.0) == 1.0
+  base = [0.0, each(5e-324, 1.0, 1e300)]
+  expect own_gap(routes, ClassCosts { base, tolls: [] }, 0.0) == 1.0
 }

@@ -89,8 +89,8 @@ fn best_repeats(
   var loads = copy traffic.loads, repeats = 0.0, stride = 1.0, growth = 2.0
   for _ in 0..max_strides {
     if stride < 1.0 { break }
-    changes = load_changes(trends, traffic, routes, demands, repeats, repeats + stride)
-    if is_gain(traffic, loads, changes) {
+    (changes, extra_tolls) = effects(trends, traffic, routes, demands, repeats, repeats + stride)
+    if is_gain(traffic, loads, changes, extra_tolls) {
       for link, change in changes { loads[link] += change }
       repeats += stride
     } else {
@@ -103,40 +103,43 @@ fn best_repeats(
   repeats
 }
 
-// How each link's load changes, between two numbers of repeats.
-fn load_changes(
+// How each link's load changes between two numbers of repeats, and how much more the tolls then
+// cost, by weight. When two classes trade places, only the tolls may change.
+fn effects(
   trends: [Trend],
   traffic: Traffic,
   routes: [List<Route>],
   demands: [Demand],
   from: F64,
   to: F64,
-) -> List<F64> {
+) -> (List<F64>, F64) {
   proved require routes.size == demands.size and have_classes(demands, traffic.classes)
   proved require every trend in trends { trend.fits(routes) }
   proved require every its_routes in routes { stay_below(its_routes, traffic.links.size) }
-  claim result.size == traffic.links.size
+  claim result.0.size == traffic.links.size
 
-  var changes = List.filled(traffic.links.size, 0.0)
+  var changes = List.filled(traffic.links.size, 0.0), extra_tolls = 0.0
   for trend in trends {
     repeats = min(to, trend.limit) - min(from, trend.limit)
-    weight = traffic.classes[demands[trend.demand].class].weight
+    class = demands[trend.demand].class
+    weight = traffic.classes[class].weight
     for index, route in routes[trend.demand] {
       change = repeats * trend.changes[index] * weight
       if change == 0.0 { continue }
       for link in route.links { changes[link] += change }
+      extra_tolls += change * traffic.costs_for(class).tolls_on(route.links)
     }
   }
 
-  changes
+  (changes, extra_tolls)
 }
 
 // Whether flow is still going to cheaper links at the end of these changes. Costs only rise with
 // load, so then it was all the way.
-fn is_gain(traffic: Traffic, loads: [F64], changes: [F64]) -> Bool {
+fn is_gain(traffic: Traffic, loads: [F64], changes: [F64], extra_tolls: F64) -> Bool {
   proved require loads.size == traffic.links.size and changes.size == loads.size
 
-  var extra_cost = 0.0
+  var extra_cost = extra_tolls
   for link, change in changes {
     if change != 0.0 {
       extra_cost += change * traffic.cost_at(link, max(loads[link] + change, 0.0))

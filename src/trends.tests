@@ -1,4 +1,4 @@
-import ./classes { Class }
+import ./classes { Class, Toll }
 import ./curves { Curve }
 import ./networks { Link }
 
@@ -42,4 +42,24 @@ test "they stop at the last repeat that's a gain" {
 
 test "a trend toward dearer links isn't followed" {
   expect followed(Curve.constant(100.0), Curve.constant(101.0)) == [50.0, 50.0, 100.0]
+}
+
+test "classes trade places if that saves only tolls, and not if it costs more of them" {
+  (value_of_time, expected) = each((0.9, 100.0), (1.1, 50.0))
+  tolls: List<Toll> = [Toll { link: 1, price: 1.0 }]
+  classes = [Class { tolls }, Class { weight: 2.0, tolls, value_of_time }]
+  links = List.filled(2, Link { from: 0, to: 1, curve: Curve.linear(0.0, 1.0) })
+  demands = [
+    Demand { from: 0, to: 1, amount: 100.0 },
+    Demand { from: 0, to: 1, amount: 50.0, class: 1 },
+  ]
+  var routes = List<List<Route>>()
+  for flow in [50.0, 25.0] {
+    routes.push([Route { links: [0], flow }, Route { links: [1], flow }])
+  }
+
+  var traffic = Traffic(links, classes, :selfish, [100.0, 100.0])
+  trends = [Trend(0, [52.0, 48.0], [50.0, 50.0]), Trend(1, [24.0, 26.0], [25.0, 25.0])]
+  follow(trends, edit traffic, edit routes, demands)
+  expect traffic.loads == [100.0, 100.0] and routes[0][1].flow == expected
 }

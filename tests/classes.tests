@@ -1,6 +1,6 @@
 // Worked examples in which classes of traffic share the roads.
 
-import wardrop { Class, Curve, Demand, Goal, Link, Network, Options }
+import wardrop { Class, Curve, Demand, Goal, Link, Network, Options, Toll }
 
 const cars = Class {}
 const trucks = Class { weight: 2.5, barred_links: [0] }
@@ -88,19 +88,84 @@ test "a route may start or end at a no-through node, but never passes through on
   expect wardrop.compare_with_closure(network, demands, [2], goal).effect == :strands([0])
 }
 
+fn on_short_road(price: F64) -> List<Toll> { [Toll { link: 1, price }] }
+
+// Both classes pay the same toll, but it's worth 4 minutes to the first and 10 to the second.
+fn toll_road() -> Network {
+  tolls = on_short_road(4.0)
+  two_roads().with_classes([Class { tolls }, Class { tolls, value_of_time: 0.4 }])
+}
+
+test "a toll road goes first to those who value their time most" {
+  both = wardrop.compare_with_plan(toll_road(), [trips(300.0, 0), trips(1200.0, 1)])
+  expect both.price_of_anarchy is some(price) and price.is_near(1.0, 1e-9)
+
+  found = both.selfish
+  expect found.total_delay.is_near(40_000.0, 1e-6)
+  expect found.routes[0].map(route => route.links) == [[1]]
+  expect found.route_delay(found.routes[0][0]).is_near(20.0, 1e-9)
+}
+
+test "if there are enough of those, nobody else takes it" {
+  found = wardrop.assign(toll_road(), [trips(900.0, 0), trips(600.0, 1)])
+  expect found.is_converged and found.total_delay.is_near(41_800.0, 1e-6)
+}
+
+test "both gaps count what a toll is worth to each class" {
+  found = wardrop.assign(toll_road(), [trips(300.0, 0), trips(1200.0, 1)], options: no_rounds)
+  expect not found.is_converged and found.loads == [0.0, 1500.0]
+  expect found.gap == 47.0 / 122.0 and found.worst_gap == 0.4
+}
+
+test "a toll is for each vehicle, whatever its weight" {
+  network = two_roads().with_classes([Class { weight: 2.0, tolls: on_short_road(4.0) }])
+  found = wardrop.assign(network, [trips(750.0, 0)])
+  expect found.is_converged and are_near(found.loads, [700.0, 800.0])
+  expect found.total_delay.is_near(41_800.0, 1e-6)
+}
+
+test "a toll that keeps everyone off a road doesn't sway a plan" {
+  network = two_roads().with_classes([Class { weight: 2.0, tolls: on_short_road(100.0) }])
+  both = wardrop.compare_with_plan(network, [trips(750.0, 0)])
+  expect both.selfish.is_converged and both.selfish.loads == [1500.0, 0.0]
+
+  plan = each(both.planned, wardrop.assign(network, [trips(750.0, 0)], :planned))
+  expect plan.is_converged and are_near(plan.loads, [1000.0, 500.0])
+}
+
 fn beside_cars(class: Class) -> Network { two_roads().with_classes([cars, class]) }
 
 expect two_roads().with_classes([]) fails :no_classes
 
-test "a class whose weight isn't positive and finite is named" {
+test "a class whose weight or value of time isn't positive and finite is named" {
   bad = each(0.0, -1.0, F64.nan(), F64.infinity())
   expect beside_cars(Class { weight: bad }) fails :bad_weight(1)
+  expect beside_cars(Class { value_of_time: bad }) fails :bad_value_of_time(1)
 }
 
 test "a class that lists a link or a node that the network lacks is named" {
   missing = each(-1, 2)
   expect beside_cars(Class { barred_links: [missing] }) fails :bad_class_link(1)
+  expect beside_cars(Class { tolls: [Toll { link: missing, price: 1.0 }] }) fails :bad_class_link(1)
   expect beside_cars(Class { no_through_nodes: [missing] }) fails :bad_class_node(1)
+}
+
+test "a class with a toll that's negative, or isn't finite as a delay, is named" {
+  (price, value_of_time) =
+    each((-1.0, 1.0), (F64.nan(), 1.0), (F64.infinity(), 1.0), (1e300, 1e-300), (-1e-300, 1e300))
+  expect beside_cars(Class { tolls: on_short_road(price), value_of_time }) fails :bad_toll(1)
+}
+
+test "a class with two tolls on one link is named, even if they agree" {
+  tolls = on_short_road(1.0) + [Toll { link: 0, price: 1.0 }] + on_short_road(each(0.0, 1.0, 2.0))
+  expect beside_cars(Class { tolls }) fails :repeated_toll(1)
+}
+
+test "other repeats are harmless, as is a toll on a barred link" {
+  tolls: List<Toll> = [Toll { link: 0, price: 3.0 }]
+  network = beside_cars(Class { barred_links: [0, 0], no_through_nodes: [1, 1], tolls })
+  found = wardrop.assign(network, [trips(1500.0, 0)])
+  expect found.is_converged and are_near(found.loads, [500.0, 1000.0])
 }
 
 test "every call names a demand whose class doesn't exist" {

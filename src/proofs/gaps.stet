@@ -19,15 +19,15 @@ spec fn is_countable(
   network: Network,
   demands: [Demand],
   routes: [List<Route>],
-  link_costs: [F64],
+  costs: Costs,
   index: Int,
 ) -> Bool {
   0 <= index < demands.size
     and index < routes.size
     and are_countable(
       routes[index],
-      link_costs,
-      least_cost(network, link_costs, demands[index].from, demands[index].to, demands[index].class),
+      costs.of(demands[index]),
+      least_for(network, costs, demands[index]),
     )
 }
 
@@ -36,15 +36,11 @@ spec fn Tally.includes_all(
   network: Network,
   demand: Demand,
   routes: [Route],
-  link_costs: [F64],
+  costs: Costs,
 ) -> Bool {
-  paid_by(routes, link_costs) <= @unweighted_cost and every route in routes {
-    @includes(
-      route,
-      demand.weight_in(network.classes),
-      link_costs,
-      least_cost(network, link_costs, demand.from, demand.to, demand.class),
-    )
+  weight = demand.weight_in(network.classes)
+  paid_by(routes, costs.of(demand)) <= @unweighted_cost and every route in routes {
+    @includes(route, weight, costs.of(demand), least_for(network, costs, demand))
   }
 }
 
@@ -98,26 +94,25 @@ proof fn group_is_included(
   network: Network,
   demands: [Demand],
   routes: [List<Route>],
-  link_costs: [F64],
+  costs: Costs,
   group: [Int],
 ) {
-  spec tally = tally_of_group(network, demands, routes, link_costs, group)
+  spec tally = tally_of_group(network, demands, routes, costs, group)
 
   require tally.cost.is_finite()
-  require every index in group { is_countable(network, demands, routes, link_costs, index) }
+  require every index in group { is_countable(network, demands, routes, costs, index) }
 
   claim tally.is_a_share()
   claim every index in group {
-    tally.includes_all(network, demands[index], routes[index], link_costs)
+    tally.includes_all(network, demands[index], routes[index], costs)
   }
 
   if group.last() is some(last) {
-    group_is_included(network, demands, routes, link_costs, group[..group.size - 1])
-    earlier = tally_of_group(network, demands, routes, link_costs, group[..group.size - 1])
-    least =
-      least_cost(network, link_costs, demands[last].from, demands[last].to, demands[last].class)
+    group_is_included(network, demands, routes, costs, group[..group.size - 1])
+    earlier = tally_of_group(network, demands, routes, costs, group[..group.size - 1])
+    least = least_for(network, costs, demands[last])
     weight = demands[last].weight_in(network.classes)
-    routes_are_included(earlier, routes[last], weight, link_costs, least)
+    routes_are_included(earlier, routes[last], weight, costs.of(demands[last]), least)
   }
 }
 
@@ -125,28 +120,28 @@ proof fn groups_are_included(
   network: Network,
   demands: [Demand],
   routes: [List<Route>],
-  link_costs: [F64],
+  costs: Costs,
   groups: [List<Int>],
 ) {
-  spec tally = tally_of_groups(network, demands, routes, link_costs, groups)
+  spec tally = tally_of_groups(network, demands, routes, costs, groups)
 
   require tally.cost.is_finite()
   require every group in groups {
-    every index in group { is_countable(network, demands, routes, link_costs, index) }
+    every index in group { is_countable(network, demands, routes, costs, index) }
   }
 
   claim tally.is_a_share()
   claim every group in groups {
     every index in group {
-      tally.includes_all(network, demands[index], routes[index], link_costs)
+      tally.includes_all(network, demands[index], routes[index], costs)
     }
   }
 
   if groups.last() is some(last) {
-    groups_are_included(network, demands, routes, link_costs, groups[..groups.size - 1])
-    group_is_included(network, demands, routes, link_costs, last)
-    earlier = tally_of_groups(network, demands, routes, link_costs, groups[..groups.size - 1])
-    part = tally_of_group(network, demands, routes, link_costs, last)
+    groups_are_included(network, demands, routes, costs, groups[..groups.size - 1])
+    group_is_included(network, demands, routes, costs, last)
+    earlier = tally_of_groups(network, demands, routes, costs, groups[..groups.size - 1])
+    part = tally_of_group(network, demands, routes, costs, last)
     shares_add(earlier.excess, earlier.cost, part.excess, part.cost)
   }
 }
@@ -181,36 +176,36 @@ pub proof fn gap_hides_nothing(
   network: Network,
   demands: [Demand],
   routes: [List<Route>],
-  link_costs: [F64],
+  costs: Costs,
 ) {
-  require is_gap(gap, network, demands, routes, link_costs), are_routes(network, demands, routes)
+  require is_gap(gap, network, demands, routes, costs), are_routes(network, demands, routes)
   require every demand in demands { network.has_node(demand.from) }
   require every its_routes in routes {
     every route in its_routes { route.flow > 0.0 and route.flow.is_finite() }
   }
 
   claim 0.0 <= gap <= 1.0
-  claim no_switch_saves_over(gap, network, demands, routes, link_costs)
+  claim no_switch_saves_over(gap, network, demands, routes, costs)
   claim every index, demand in demands {
     if sends(network, demand) {
-      is_countable(network, demands, routes, link_costs, index)
-        and paid_by(routes[index], link_costs) < F64.infinity()
+      is_countable(network, demands, routes, costs, index)
+        and paid_by(routes[index], costs.of(demand)) < F64.infinity()
     }
   }
 
   senders_are_grouped(network, demands, network.node_count)
   prove every index, demand in demands {
-    if sends(network, demand) { is_countable(network, demands, routes, link_costs, index) }
+    if sends(network, demand) { is_countable(network, demands, routes, costs, index) }
   }
 
   groups_are_included(
     network,
     demands,
     routes,
-    link_costs,
+    costs,
     senders_by_origin(network, demands, network.node_count),
   )
-  tally = tally_of(network, demands, routes, link_costs)
+  tally = tally_of(network, demands, routes, costs)
   prove every index, demand in demands {
     every route in routes[index] {
       route_saves_at_most(
@@ -220,13 +215,13 @@ pub proof fn gap_hides_nothing(
         demand,
         route,
         demand.weight_in(network.classes),
-        link_costs,
+        costs.of(demand),
       )
     }
   } by {
-    least = least_cost(network, link_costs, demand.from, demand.to, demand.class)
+    least = least_for(network, costs, demand)
     weight = demand.weight_in(network.classes)
-    included_route_saves_little(tally, network, demand, route, weight, link_costs, least)
+    included_route_saves_little(tally, network, demand, route, weight, costs.of(demand), least)
   }
 }
 

@@ -108,6 +108,45 @@ internal proof fn loads_are_bounded(
   }
 }
 
+proof fn toll_only_adds(class: Class, link: Int, cost: F64) {
+  spec toll = class.price_of(link) / class.value_of_time
+
+  require class.has_valid_prices(), class.value_of_time > 0.0, cost >= 0.0
+
+  claim cost <= cost + toll
+  claim if cost <= max_cost and toll <= max_toll { cost + toll <= max_cost } by {
+    sum_grows(cost, toll, max_cost, max_toll)
+  }
+
+  prove toll >= 0.0
+}
+
+internal proof fn tolls_only_add(network: Network, goal: Goal, link_costs: [F64]) {
+  spec costs = with_tolls(network, goal, link_costs)
+
+  require every cost in link_costs { cost >= 0.0 }
+
+  claim every own_costs in costs.by_class {
+    own_costs.size == link_costs.size
+      and every link, cost in own_costs { 0.0 <= link_costs[link] <= cost }
+  }
+
+  claim if are_within(link_costs, max_cost) and have_small_tolls(network.classes) {
+    are_all_within(costs, max_cost)
+  }
+
+  prove every class in network.classes {
+    every link, cost in class.costs(goal, link_costs) {
+      link_costs[link] <= cost
+        and if link_costs[link] <= max_cost and have_small_tolls(network.classes) {
+          cost <= max_cost
+        }
+    }
+  } by {
+    toll_only_adds(class, link, link_costs[link])
+  }
+}
+
 proof fn path_is_bounded(path: [u32], link_costs: [F64]) {
   require are_within(link_costs, max_cost)
   claim 0.0 <= cost_of(path, link_costs) <= max_path_cost
@@ -185,18 +224,12 @@ spec fn stays_put(
   network: Network,
   demands: [Demand],
   routes: [List<Route>],
-  link_costs: [F64],
+  costs: Costs,
   index: Int,
 ) -> Bool {
   0 <= index < demands.size
     and index < routes.size
-    and least_cost(
-      network,
-      link_costs,
-      demands[index].from,
-      demands[index].to,
-      demands[index].class,
-    ) >= 0.0
+    and least_for(network, costs, demands[index]) >= 0.0
     and every route in routes[index] { route.links.is_empty() }
 }
 
@@ -204,30 +237,34 @@ proof fn group_is_bounded(
   network: Network,
   demands: [Demand],
   routes: [List<Route>],
-  link_costs: [F64],
+  costs: Costs,
   group: [Int],
 ) {
-  spec tally = tally_of_group(network, demands, routes, link_costs, group)
+  spec tally = tally_of_group(network, demands, routes, costs, group)
 
-  require are_within(link_costs, max_cost), are_all_light(network.classes, demands, routes)
+  require are_all_within(costs, max_cost), are_all_light(network.classes, demands, routes)
   require routes.size == demands.size, every index in group { 0 <= index < demands.size }
 
   claim 0.0 <= tally.cost <= max_subtotal, 0.0 <= tally.unweighted_cost <= max_subtotal
   claim every index in group {
-    pays_for(tally, routes[index], demands[index].weight_in(network.classes), link_costs)
+    pays_for(
+      tally,
+      routes[index],
+      demands[index].weight_in(network.classes),
+      costs.of(demands[index]),
+    )
   }
 
-  claim if every index in group { stays_put(network, demands, routes, link_costs, index) } {
+  claim if every index in group { stays_put(network, demands, routes, costs, index) } {
     not tally.has_detour
   }
 
   if group.last() is some(last) {
-    group_is_bounded(network, demands, routes, link_costs, group[..group.size - 1])
-    earlier = tally_of_group(network, demands, routes, link_costs, group[..group.size - 1])
-    least =
-      least_cost(network, link_costs, demands[last].from, demands[last].to, demands[last].class)
+    group_is_bounded(network, demands, routes, costs, group[..group.size - 1])
+    earlier = tally_of_group(network, demands, routes, costs, group[..group.size - 1])
+    least = least_for(network, costs, demands[last])
     weight = demands[last].weight_in(network.classes)
-    payments_are_bounded(earlier, routes[last], weight, link_costs, least)
+    payments_are_bounded(earlier, routes[last], weight, costs.of(demands[last]), least)
   }
 }
 
@@ -235,12 +272,12 @@ proof fn groups_are_bounded(
   network: Network,
   demands: [Demand],
   routes: [List<Route>],
-  link_costs: [F64],
+  costs: Costs,
   groups: [List<Int>],
 ) {
-  spec tally = tally_of_groups(network, demands, routes, link_costs, groups)
+  spec tally = tally_of_groups(network, demands, routes, costs, groups)
 
-  require are_within(link_costs, max_cost), are_all_light(network.classes, demands, routes)
+  require are_all_within(costs, max_cost), are_all_light(network.classes, demands, routes)
   require routes.size == demands.size,
     every group in groups {
       every index in group { 0 <= index < demands.size }
@@ -249,21 +286,26 @@ proof fn groups_are_bounded(
   claim 0.0 <= tally.cost <= max_total, 0.0 <= tally.unweighted_cost <= max_total
   claim every group in groups {
     every index in group {
-      pays_for(tally, routes[index], demands[index].weight_in(network.classes), link_costs)
+      pays_for(
+        tally,
+        routes[index],
+        demands[index].weight_in(network.classes),
+        costs.of(demands[index]),
+      )
     }
   }
 
   claim if every group in groups {
-    every index in group { stays_put(network, demands, routes, link_costs, index) }
+    every index in group { stays_put(network, demands, routes, costs, index) }
   } {
     not tally.has_detour
   }
 
   if groups.last() is some(last) {
-    groups_are_bounded(network, demands, routes, link_costs, groups[..groups.size - 1])
-    group_is_bounded(network, demands, routes, link_costs, last)
-    earlier = tally_of_groups(network, demands, routes, link_costs, groups[..groups.size - 1])
-    part = tally_of_group(network, demands, routes, link_costs, last)
+    groups_are_bounded(network, demands, routes, costs, groups[..groups.size - 1])
+    group_is_bounded(network, demands, routes, costs, last)
+    earlier = tally_of_groups(network, demands, routes, costs, groups[..groups.size - 1])
+    part = tally_of_group(network, demands, routes, costs, last)
     sum_grows(earlier.cost, part.cost, max_total, max_subtotal)
     sum_grows(earlier.unweighted_cost, part.unweighted_cost, max_total, max_subtotal)
   }
@@ -287,23 +329,26 @@ proof fn some_route_is_busy(routes: [Route], amount: F64) {
 
 proof fn busy_route_pays(network: Network, demand: Demand, route: Route, goal: Goal, loads: [F64]) {
   spec link_costs = costs_at(network.links, goal, loads)
+  spec own_costs = with_tolls(network, goal, link_costs).of(demand)
   spec load = route.flow * demand.weight_in(network.classes)
 
   require loads.size == network.links.size,
     are_within(loads, max_load),
     are_within(link_costs, max_cost)
+  require have_small_tolls(network.classes), network.has_class(demand.class)
   require has_no_free_path(network, demand),
     network.is_path_for(route.links, demand.from, demand.to, demand.class)
   require min_load <= load <= max_amount, every link in route.links { load <= loads[link] }
 
-  claim load * cost_of(route.links, link_costs) >= F64.smallest_normal()
+  claim load * cost_of(route.links, own_costs) >= F64.smallest_normal()
 
   prove every link in route.links {
     if is_costly(network.links[link].curve) { link_costs[link] >= min_cost }
   }
 
-  path_is_bounded(route.links, link_costs)
-  product_grows(min_load, min_cost, load, cost_of(route.links, link_costs))
+  tolls_only_add(network, goal, link_costs)
+  path_is_bounded(route.links, own_costs)
+  product_grows(min_load, min_cost, load, cost_of(route.links, own_costs))
 }
 
 internal proof fn tally_is_in_range(
@@ -314,7 +359,8 @@ internal proof fn tally_is_in_range(
   loads: [F64],
 ) {
   spec link_costs = costs_at(network.links, goal, loads)
-  spec tally = tally_of(network, demands, routes, link_costs)
+  spec costs = with_tolls(network, goal, link_costs)
+  spec tally = tally_of(network, demands, routes, costs)
 
   require is_moderate(network, demands),
     network.can_take(demands),
@@ -329,25 +375,30 @@ internal proof fn tally_is_in_range(
   require are_all_light(network.classes, demands, routes)
   require every index, demand in demands {
     if sends(network, demand) {
-      add_up_to(routes[index], demand.amount)
-        and least_cost(network, link_costs, demand.from, demand.to, demand.class) >= 0.0
+      add_up_to(routes[index], demand.amount) and least_for(network, costs, demand) >= 0.0
     }
   }
 
   claim tally.is_in_range()
 
+  tolls_only_add(network, goal, link_costs)
   senders_are_grouped(network, demands, network.node_count)
   groups_are_bounded(
     network,
     demands,
     routes,
-    link_costs,
+    costs,
     senders_by_origin(network, demands, network.node_count),
   )
   prove every index, demand in demands {
     if sends(network, demand) and demand.from != demand.to { tally.cost >= F64.smallest_normal() }
   } by {
-    prove pays_for(tally, routes[index], demands[index].weight_in(network.classes), link_costs)
+    prove pays_for(
+      tally,
+      routes[index],
+      demands[index].weight_in(network.classes),
+      costs.of(demands[index]),
+    )
     some_route_is_busy(routes[index], demand.amount)
     if routes[index].first_where(route => route.flow >= min_flow) is some(busy) {
       weight = demand.weight_in(network.classes)

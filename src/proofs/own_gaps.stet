@@ -106,10 +106,10 @@ pub proof fn worst_gap_hides_nothing(
   network: Network,
   demands: [Demand],
   routes: [List<Route>],
-  link_costs: [F64],
+  costs: Costs,
 ) {
-  require is_gap(gap, network, demands, routes, link_costs), are_routes(network, demands, routes)
-  require is_worst_gap(worst, network, demands, routes, link_costs)
+  require is_gap(gap, network, demands, routes, costs), are_routes(network, demands, routes)
+  require is_worst_gap(worst, network, demands, routes, costs)
   require every demand in demands { network.has_node(demand.from) }
   require every its_routes in routes {
     every route in its_routes { route.flow > 0.0 and route.flow.is_finite() }
@@ -117,43 +117,39 @@ pub proof fn worst_gap_hides_nothing(
 
   claim 0.0 <= worst <= 1.0
   claim every index in 0..demands.size {
-    0.0 <= own_gap_of(network, demands, routes, link_costs, index) <= worst
+    0.0 <= own_gap_of(network, demands, routes, costs, index) <= worst
   }
 
-  claim no_demand_saves_over(worst, network, demands, routes, link_costs)
+  claim no_demand_saves_over(worst, network, demands, routes, costs)
 
-  gap_hides_nothing(gap, network, demands, routes, link_costs)
+  gap_hides_nothing(gap, network, demands, routes, costs)
   prove every index, demand in demands {
-    0.0 <= own_gap_of(network, demands, routes, link_costs, index) <= 1.0
+    0.0 <= own_gap_of(network, demands, routes, costs, index) <= 1.0
   } by {
     if sends(network, demand) {
-      own_tally_fits(
-        routes[index],
-        link_costs,
-        least_cost(network, link_costs, demand.from, demand.to, demand.class),
-      )
+      own_tally_fits(routes[index], costs.of(demand), least_for(network, costs, demand))
     }
   }
 
   prove 0.0 <= worst <= 1.0
   prove every index, demand in demands {
     every route in routes[index] {
-      if paid_by(routes[index], link_costs) >= F64.smallest_normal() {
+      if paid_by(routes[index], costs.of(demand)) >= F64.smallest_normal() {
         route_saves_at_most(
           worst,
-          paid_by(routes[index], link_costs),
+          paid_by(routes[index], costs.of(demand)),
           network,
           demand,
           route,
           1.0,
-          link_costs,
+          costs.of(demand),
         )
       }
     }
   } by {
-    least = least_cost(network, link_costs, demand.from, demand.to, demand.class)
-    tally = own_tally(routes[index], link_costs, least)
-    own_tally_fits(routes[index], link_costs, least)
-    included_route_saves_little(tally, network, demand, route, 1.0, link_costs, least)
+    least = least_for(network, costs, demand)
+    tally = own_tally(routes[index], costs.of(demand), least)
+    own_tally_fits(routes[index], costs.of(demand), least)
+    included_route_saves_little(tally, network, demand, route, 1.0, costs.of(demand), least)
   }
 }
