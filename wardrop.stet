@@ -14,6 +14,7 @@ import ./src/networks
 import ./src/problems
 import ./src/routes
 import ./src/solver { is_fair_refusal }
+import ./src/totals
 
 pub type Curve = curves.Curve
 pub type Goal = curves.Goal
@@ -26,6 +27,7 @@ pub type Problem = problems.Problem
 pub type Route = routes.Route
 pub type Options = solver.Options
 pub type Assignment = solver.Assignment
+pub type ClassTotals = totals.ClassTotals
 pub type PlanComparison = comparisons.PlanComparison
 pub type ClosureComparison = comparisons.ClosureComparison
 pub type Effect = comparisons.Effect

@@ -16,7 +16,7 @@ import ./networks { Demand, Link, Network }
 import ./problems { Problem }
 import ./reach { Path, has_path }
 import ./routes {
-  Route, add_up_to, are_routes, flow_of, load_on, plus_crossings, plus_routes, sends,
+  Route, add_up_to, are_routes, flow_of, flow_on, load_on, plus_crossings, plus_routes, sends,
 }
 import ./shortest { cost_of, no_path_is_under }
 

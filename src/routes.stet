@@ -28,6 +28,26 @@ internal fn link_loads(network: Network, demands: [Demand], routes: [List<Route>
   loads
 }
 
+// One class's flow on each link.
+internal fn link_flows(
+  link_count: Size,
+  class: Int,
+  demands: [Demand],
+  routes: [List<Route>],
+) -> List<F64> {
+  proved require routes.size == demands.size
+  proved require every its_routes in routes { stay_below(its_routes, link_count) }
+  claim result.size == link_count
+  claim every link, flow in result { identical(flow, flow_on(link, class, demands, routes)) }
+
+  var flows = List.filled(link_count, 0.0)
+  for index, its_routes in routes {
+    if demands[index].class == class { spread(edit flows, its_routes, 1.0) }
+  }
+
+  flows
+}
+
 // Adds each route's flow, times the weight, to every link that it crosses.
 fn spread(edit loads: [F64], routes: [Route], weight: F64) {
   proved require stay_below(routes, loads.size)
@@ -46,6 +66,14 @@ pub spec fn load_on(link: Int, classes: [Class], demands: [Demand], routes: [Lis
   earlier = load_on(link, classes, demands, routes[..routes.size - 1])
   demand = demands.get(routes.size - 1) else return earlier
   plus_routes(earlier, link, last, demand.weight_in(classes))
+}
+
+// The sum of one class's flows that cross a link, added in order.
+pub spec fn flow_on(link: Int, class: Int, demands: [Demand], routes: [List<Route>]) -> F64 {
+  last = routes.last() else return 0.0
+  earlier = flow_on(link, class, demands, routes[..routes.size - 1])
+  demand = demands.get(routes.size - 1) else return earlier
+  if demand.class == class { plus_routes(earlier, link, last, 1.0) } else { earlier }
 }
 
 internal spec fn plus_routes(load: F64, link: Int, routes: [Route], weight: F64) -> F64 {

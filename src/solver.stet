@@ -4,8 +4,8 @@ import ./classes { Class }
 import ./curves { Goal, is_amount }
 import ./gaps { class_costs_at, is_gap, is_worst_gap }
 import ./moderation {
-  are_bounded, are_small, are_within, delay_is_absorbed, is_bounded, is_due_to_costs, is_moderate,
-  loads_are_bounded, max_cost, max_load, max_subtotal, tally_is_in_range,
+  are_bounded, are_small, are_within, is_bounded, is_due_to_costs, is_moderate, loads_are_bounded,
+  max_cost, max_load, tally_is_in_range,
 }
 import ./networks { Demand, Network, have_classes }
 import ./problems { Problem }
@@ -16,6 +16,7 @@ import ./routes {
 import ./shifting { Traffic }
 import ./shortest { cost_of, path_cost }
 import ./surveys { Origin, Surveyor, own_gap }
+import ./totals { ClassTotals, sum_of_products, total_of }
 import ./trends { Trend }
 
 // A sweep over the known routes is much cheaper than a survey. So a round keeps sweeping until it
@@ -49,7 +50,7 @@ pub spec fn Options.is_valid(self) -> Bool {
     and @max_rounds >= 0
 }
 
-// Where the flow goes. Links and demands are numbered as they were given.
+// Where the flow goes. Links, classes and demands are numbered as they were given.
 pub data Assignment {
   is_converged: Bool,
   // The share of all the cost that would be saved if every unit of flow paid only what its demand's
@@ -68,6 +69,8 @@ pub data Assignment {
   routes: List<List<Route>>,
   // The demands whose class may take no path, in order.
   unserved: List<Int>,
+  // For each class, its flows, and what they suffer and pay.
+  by_class: List<ClassTotals> = [],
 }
 
 // How long one of this assignment's routes takes.
@@ -103,6 +106,10 @@ pub spec fn Assignment.is_sound(
       identical(@delays[link], network.links[link].curve.delay(load))
     })
     and identical(@total_delay, sum_of_products(@loads, @delays))
+    and @by_class.size == network.classes.size
+    and (every class, its_totals in @by_class {
+      its_totals.is_sound(network, class, demands, @routes, @delays)
+    })
     and (every index in @unserved { 0 <= index < demands.size })
     and is_increasing(@unserved)
     and every index, demand in demands {
@@ -139,13 +146,6 @@ pub spec fn is_increasing(indexes: [Int]) -> Bool {
   every later in 0..indexes.size {
     every earlier in 0..later { indexes[earlier] < indexes[later] }
   }
-}
-
-spec fn sum_of_products(loads: [F64], delays: [F64]) -> F64 {
-  require loads.size <= delays.size
-
-  load = loads.last() else return 0.0
-  sum_of_products(loads[..loads.size - 1], delays) + load * delays[loads.size - 1]
 }
 
 // Whether the work can begin from these routes. They needn't carry all of their demands.
@@ -205,8 +205,9 @@ pub fn solve(
     is_converged = gap <= options.tolerance and worst_gap <= options.demand_tolerance
     if is_converged or rounds == options.max_rounds {
       delays = delays_at(network, loads)
-      total_delay = total_delay_of(loads, delays)
+      total_delay = total_of(loads, delays)
       if not total_delay.is_finite() { fail :out_of_range }
+      by_class = totals.by_class(network, demands, routes, delays)
       unserved = unserved_among(is_served)
       return Assignment {
         is_converged,
@@ -218,6 +219,7 @@ pub fn solve(
         delays,
         routes,
         unserved,
+        by_class,
       }
     }
 
@@ -451,24 +453,6 @@ fn delays_at(network: Network, loads: [F64]) -> List<F64> {
   }
 
   List.filled_by(loads.size, link => network.links[link].curve.delay(loads[link]))
-}
-
-fn total_delay_of(loads: [F64], delays: [F64]) -> F64 {
-  require loads.size == delays.size
-  claim identical(result, sum_of_products(loads, delays))
-  claim if are_within(loads, max_load) and are_within(delays, max_cost) { result.is_finite() }
-
-  var total = 0.0
-  for link, load in loads {
-    invariant if are_within(loads, max_load) and are_within(delays, max_cost) {
-      0.0 <= total <= max_subtotal
-    }
-
-    proof delay_is_absorbed(total, load, delays[link])
-    total += load * delays[link]
-  }
-
-  total
 }
 
 fn unserved_among(is_served: [Bool]) -> List<Int> {

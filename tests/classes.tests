@@ -1,6 +1,6 @@
 // Worked examples in which classes of traffic share the roads.
 
-import wardrop { Class, Curve, Demand, Goal, Link, Network, Options, Toll }
+import wardrop { Assignment, Class, ClassTotals, Curve, Demand, Goal, Link, Network, Options, Toll }
 
 const cars = Class {}
 const trucks = Class { weight: 2.5, barred_links: [0] }
@@ -21,11 +21,19 @@ fn are_near(found: [F64], expected: [F64]) -> Bool {
   found.size == expected.size and every i, x in found { x.is_near(expected[i], 1e-6) }
 }
 
+// Each class's flows on the two roads, one class after another.
+fn flows(found: Assignment) -> List<F64> { found.by_class.flat_map(class => class.flows) }
+
+fn suffered(found: Assignment) -> List<F64> { found.by_class.map(class => class.total_delay) }
+fn paid(found: Assignment) -> List<F64> { found.by_class.map(class => class.tolls_paid) }
+
 test "trucks take more room than cars, and all suffer one delay" {
   network = two_roads().with_classes([cars, trucks])
   found = wardrop.assign(network, cars_and_trucks)
   expect found.is_converged and are_near(found.loads, [500.0, 1000.0])
   expect found.total_delay.is_near(45_000.0, 1e-6)
+  expect are_near(flows(found), [500.0, 500.0, 0.0, 200.0])
+  expect are_near(suffered(found), [30_000.0, 6000.0])
 }
 
 test "a plan leaves the short road to the trucks" {
@@ -36,6 +44,8 @@ test "a plan leaves the short road to the trucks" {
   plan = each(both.planned, wardrop.assign(network, cars_and_trucks, :planned))
   expect plan.is_converged and are_near(plan.loads, [1000.0, 500.0])
   expect plan.total_delay.is_near(40_000.0, 1e-6)
+  expect are_near(flows(plan), [1000.0, 0.0, 0.0, 200.0])
+  expect are_near(suffered(plan), [30_000.0, 4000.0])
 }
 
 test "the gap counts each flow by its weight, against a path that its class may take" {
@@ -103,12 +113,16 @@ test "a toll road goes first to those who value their time most" {
   found = both.selfish
   expect found.total_delay.is_near(40_000.0, 1e-6)
   expect found.routes[0].map(route => route.links) == [[1]]
+  expect are_near(flows(found), [0.0, 300.0, 1000.0, 200.0])
+  expect are_near(paid(found), [1200.0, 800.0])
   expect found.route_delay(found.routes[0][0]).is_near(20.0, 1e-9)
 }
 
 test "if there are enough of those, nobody else takes it" {
   found = wardrop.assign(toll_road(), [trips(900.0, 0), trips(600.0, 1)])
   expect found.is_converged and found.total_delay.is_near(41_800.0, 1e-6)
+  expect are_near(flows(found), [100.0, 800.0, 600.0, 0.0])
+  expect are_near(paid(found), [3200.0, 0.0])
 }
 
 test "both gaps count what a toll is worth to each class" {
@@ -122,15 +136,19 @@ test "a toll is for each vehicle, whatever its weight" {
   found = wardrop.assign(network, [trips(750.0, 0)])
   expect found.is_converged and are_near(found.loads, [700.0, 800.0])
   expect found.total_delay.is_near(41_800.0, 1e-6)
+  expect are_near(flows(found), [350.0, 400.0])
+  expect are_near(suffered(found), [20_900.0]) and are_near(paid(found), [1600.0])
 }
 
 test "a toll that keeps everyone off a road doesn't sway a plan" {
   network = two_roads().with_classes([Class { weight: 2.0, tolls: on_short_road(100.0) }])
   both = wardrop.compare_with_plan(network, [trips(750.0, 0)])
   expect both.selfish.is_converged and both.selfish.loads == [1500.0, 0.0]
+  expect paid(both.selfish) == [0.0]
 
   plan = each(both.planned, wardrop.assign(network, [trips(750.0, 0)], :planned))
   expect plan.is_converged and are_near(plan.loads, [1000.0, 500.0])
+  expect are_near(flows(plan), [500.0, 250.0]) and are_near(paid(plan), [25_000.0])
 }
 
 fn beside_cars(class: Class) -> Network { two_roads().with_classes([cars, class]) }
@@ -166,6 +184,7 @@ test "other repeats are harmless, as is a toll on a barred link" {
   network = beside_cars(Class { barred_links: [0, 0], no_through_nodes: [1, 1], tolls })
   found = wardrop.assign(network, [trips(1500.0, 0)])
   expect found.is_converged and are_near(found.loads, [500.0, 1000.0])
+  expect found.by_class[1] == ClassTotals { flows: [0.0, 0.0], total_delay: 0.0, tolls_paid: 0.0 }
 }
 
 test "every call names a demand whose class doesn't exist" {

@@ -2,7 +2,7 @@
 // panic, or return something that isn't a number.
 
 import random
-import wardrop { Class, Curve, Demand, Goal, Link, Network, Options, Route }
+import wardrop { Class, Curve, Demand, Goal, Link, Network, Options, Route, Toll }
 
 fn extreme(edit rng: random.Rng) -> F64 {
   ends = [5e-324, F64.smallest_normal(), 1e-200, 1e-17, 1e17, 1e200, F64.max_value()]
@@ -157,4 +157,11 @@ test "a light class whose vehicles pay more than a float holds isn't taken to ha
   demands = [Demand { from: 0, to: 1, amount: 1e300 }]
   options = Options { tolerance: 1.0, max_rounds: 0 }
   expect wardrop.assign(network, demands, :selfish, options) fails :out_of_range
+}
+
+test "tolls that add up to more than a float holds are refused, and no link is blamed" {
+  class = Class { tolls: [Toll { link: 0, price: 1e308 }], value_of_time: each(1.0, 1e308) }
+  network = Network(2, [Link { from: 0, to: 1, curve: Curve.constant(1.0) }]).with_classes([class])
+  demands = [Demand { from: 0, to: 1, amount: 2.0 }]
+  expect wardrop.assign(network, demands, each(Goal.all)) fails :out_of_range
 }

@@ -108,6 +108,34 @@ internal proof fn loads_are_bounded(
   }
 }
 
+proof fn flow_is_bounded(link: Int, class: Int, demands: [Demand], routes: [List<Route>]) {
+  require every its_routes in routes { are_light(its_routes, 1.0) }
+  claim 0.0 <= flow_on(link, class, demands, routes) <= max_load
+
+  if routes.last() is some(last) {
+    earlier = routes[..routes.size - 1]
+    flow_is_bounded(link, class, demands, earlier)
+    routes_are_bounded(flow_on(link, class, demands, earlier), link, last, 1.0)
+  }
+}
+
+internal proof fn flows_are_bounded(
+  flows: [F64],
+  class: Int,
+  classes: [Class],
+  demands: [Demand],
+  routes: [List<Route>],
+) {
+  require every link, flow in flows { identical(flow, flow_on(link, class, demands, routes)) }
+  claim if are_all_light(classes, demands, routes) { are_within(flows, max_load) }
+
+  if are_all_light(classes, demands, routes) {
+    prove every link, flow in flows { 0.0 <= flow <= max_load } by {
+      flow_is_bounded(link, class, demands, routes)
+    }
+  }
+}
+
 proof fn toll_only_adds(class: Class, link: Int, cost: F64) {
   spec toll = class.price_of(link) / class.value_of_time
 
