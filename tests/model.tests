@@ -2,7 +2,7 @@
 // and uses only the package's public calls.
 
 import random
-import wardrop { Assignment, Curve, Demand, Effect, Goal, Link, Network, Options }
+import wardrop { Assignment, Class, Curve, Demand, Effect, Goal, Link, Network, Options, Toll }
 
 type Kind = street | queue | custom | free
 
@@ -20,7 +20,12 @@ data Road {
   is_open: Bool,
 }
 
-data World { node_count: Int, roads: List<Road>, demands: List<Demand> }
+data World {
+  node_count: Int,
+  roads: List<Road>,
+  demands: List<Demand>,
+  classes: List<Class> = [Class {}],
+}
 
 fn Road.cost(self, goal: Goal, load: F64) -> F64 {
   match @kind {
@@ -184,9 +189,54 @@ fn World.ring(node_count: Int, seed: Int) -> World {
   World { node_count, roads, demands }
 }
 
+// The same world, with each demand split among a few classes. Some pay the same tolls and value
+// their time almost alike, so that they gain very little by trading places.
+fn World.with_classes(self, seed: Int) -> World {
+  var world = World { ..self, demands: [], classes: [] }, rng = random.stream(seed, 6)
+  var tolls = List<Toll>()
+  for _ in 0..1 + rng.below(4) {
+    if rng.chance(0.5) {
+      tolled = some_below(@roads.size, 0.4, edit rng)
+      tolls = tolled.map(link => Toll { link, price: F64(rng.below(5)) / 2.0 })
+    }
+
+    world.classes.push(Class {
+      weight: [0.2, 1.0, 1.0, 2.5, 40.0][rng.below(5)],
+      barred_links: some_below(@roads.size, 0.15 * F64(rng.below(2)), edit rng),
+      no_through_nodes: some_below(@node_count, 0.3 * F64(rng.below(2)), edit rng),
+      tolls,
+      value_of_time: [0.25, 0.3, 1.0, 1.001, 20.0][rng.below(5)],
+    })
+  }
+
+  for demand in @demands {
+    for class in some_below(world.classes.size, 0.7, edit rng) {
+      amount = demand.amount / F64(world.classes.size)
+      world.demands.push(Demand { ..demand, amount, class })
+    }
+  }
+
+  world
+}
+
+// Some of the numbers below `count`, in no order.
+fn some_below(count: Int, chance: F64, edit rng: random.Rng) -> List<Int> {
+  var chosen = List<Int>()
+  for number in 0..count {
+    if rng.chance(chance) { chosen.push(number) }
+  }
+
+  rng.shuffle(edit chosen)
+  chosen
+}
+
+fn price(class: Class, link: Int) -> F64 {
+  add_up(class.tolls.filter(toll => toll.link == link).map(toll => toll.price))
+}
+
 fn World.network(self) -> Network {
   closed = List.filled_by(@roads.size, index => index).filter(index => not @roads[index].is_open)
-  Network(@node_count, @roads.map(road => road.link())).without(closed)
+  Network(@node_count, @roads.map(road => road.link())).without(closed).with_classes(@classes)
 }
 
 fn World.without(self, closed: [Int]) -> World {
@@ -206,6 +256,14 @@ fn World.paths(self, from: Int, to: Int, visited: [Int] = []) -> List<List<u32>>
   found
 }
 
+fn World.allowed_paths(self, demand: Demand) -> List<List<u32>> {
+  class = @classes[demand.class]
+  @paths(demand.from, demand.to).filter(path => every at, link in path {
+    not class.barred_links.has(link)
+      and (at == 0 or not class.no_through_nodes.has(@roads[link].from))
+  })
+}
+
 fn add_up(xs: [F64]) -> F64 {
   var total = 0.0
   for x in xs { total += x }
@@ -216,10 +274,15 @@ fn is_close(a: F64, b: F64) -> Bool { a.is_near(b, 1e-13 * b.abs()) }
 
 fn World.judge(self, found: Assignment, goal: Goal, options: Options) {
   var loads = List.filled(@roads.size, 0.0), unserved = List<Int>(), least_total = 0.0
-  var worst_gap = 0.0
-  costs = List.filled_by(@roads.size, link => @roads[link].cost(goal, found.loads[link]))
+  var worst_gap = 0.0, total = 0.0
   for index, demand in @demands {
-    paths = @paths(demand.from, demand.to)
+    class = @classes[demand.class]
+    costs = List.filled_by(@roads.size, link => {
+      toll = if goal is :selfish { price(class, link) / class.value_of_time } else { 0.0 }
+      @roads[link].cost(goal, found.loads[link]) + toll
+    })
+
+    paths = @allowed_paths(demand)
     routes = found.routes[index]
     expect routes.all(route => route.flow > 0.0 and paths.has(route.links))
     expect Set.of(routes.map(route => route.links)).size == routes.size
@@ -229,24 +292,26 @@ fn World.judge(self, found: Assignment, goal: Goal, options: Options) {
     }
 
     expect is_close(add_up(routes.map(route => route.flow)), demand.amount)
-    least_total += demand.amount * least
+    least_total += class.weight * demand.amount * least
     paid = add_up(routes.map(route => route.flow * add_up(route.links.map(link => costs[link]))))
+    total += class.weight * paid
     if paid > 0.0 {
       worst_gap = max(worst_gap, 1.0 - demand.amount * least / paid)
     }
 
     for route in routes {
-      for link in route.links { loads[link] += route.flow }
+      for link in route.links { loads[link] += class.weight * route.flow }
     }
   }
 
   expect found.unserved == unserved
+  expect found.by_class.size == @classes.size
+  for class in 0..@classes.size { @judge_class(found, class) }
 
-  var total = 0.0, total_delay = 0.0
+  var total_delay = 0.0
   for link, road in @roads {
     expect is_close(found.loads[link], loads[link])
     expect is_close(found.delays[link], road.cost(:selfish, loads[link]))
-    total += loads[link] * costs[link]
     total_delay += loads[link] * road.cost(:selfish, loads[link])
   }
 
@@ -257,8 +322,26 @@ fn World.judge(self, found: Assignment, goal: Goal, options: Options) {
     == (found.gap <= options.tolerance and found.worst_gap <= options.demand_tolerance)
 }
 
+// This adds up route by route, where the package goes link by link.
+fn World.judge_class(self, found: Assignment, class: Int) {
+  var flows = List.filled(@roads.size, 0.0), suffered = 0.0, paid = 0.0
+  for index, demand in @demands {
+    if demand.class != class { continue }
+    for route in found.routes[index] {
+      suffered += route.flow * found.route_delay(route)
+      paid += route.flow * add_up(route.links.map(link => price(@classes[class], link)))
+      for link in route.links { flows[link] += route.flow }
+    }
+  }
+
+  totals = found.by_class[class]
+  for link, flow in flows { expect is_close(totals.flows[link], flow) }
+  expect is_close(totals.total_delay, suffered) and is_close(totals.tolls_paid, paid)
+}
+
 test "an answer obeys the rules however early the work stops" (seed: Int) {
-  world = each(World(seed), World.mixed(seed), World.beside_jam(seed), World.uneven(seed))
+  plain = each(World(seed), World.mixed(seed), World.beside_jam(seed), World.uneven(seed))
+  world = each(plain, plain.with_classes(seed))
   for goal in Goal.all {
     for max_rounds in 0..3 {
       options = Options { max_rounds }
@@ -306,16 +389,35 @@ test "every demand is brought into line, however little of the whole cost it pay
   }
 }
 
+test "classes converge together, in every kind of world" {
+  seed = each(0..1000)
+  plain = each(
+    World(seed),
+    World.mixed(seed),
+    World.free_when_empty(seed),
+    World.steep(seed),
+    World.beside_jam(seed),
+    World.uneven(seed),
+  )
+  world = plain.with_classes(seed)
+  for goal in Goal.all {
+    found = wardrop.assign(world.network(), world.demands, goal)
+    expect found.is_converged
+    world.judge(found, goal, Options {})
+  }
+}
+
 // This judges a plan by total delay alone, so it doesn't share the idea of a marginal cost.
 test "moving flow to another path never improves a plan" (seed: Int) {
-  world = each(World(seed), World.mixed(seed))
+  world = each(World(seed), World.mixed(seed), World.mixed(seed).with_classes(seed))
   plan = wardrop.assign(world.network(), world.demands, :planned, Options { tolerance: 1e-11 })
   for index, demand in world.demands {
     for route in plan.routes[index] {
-      for path in world.paths(demand.from, demand.to) {
+      moved = world.classes[demand.class].weight * route.flow / 100.0
+      for path in world.allowed_paths(demand) {
         var loads = copy plan.loads
-        for link in route.links { loads[link] -= route.flow / 100.0 }
-        for link in path { loads[link] += route.flow / 100.0 }
+        for link in route.links { loads[link] -= moved }
+        for link in path { loads[link] += moved }
         total = add_up(
           List.filled_by(
             loads.size,
@@ -330,7 +432,7 @@ test "moving flow to another path never improves a plan" (seed: Int) {
 
 test "a plan is never worse than selfish routing" {
   seed = each(0..1000)
-  world = each(World(seed), World.mixed(seed))
+  world = each(World(seed), World.mixed(seed), World.mixed(seed).with_classes(seed))
   found = wardrop.compare_with_plan(world.network(), world.demands)
   world.judge(found.selfish, :selfish, Options {})
   world.judge(found.planned, :planned, Options {})
@@ -347,8 +449,8 @@ fn World.judge_closure(self, closed: [Int], goal: Goal, options: Options) -> Eff
 
   var stranded = List<Int>()
   for index, demand in @demands {
-    had_path = not @paths(demand.from, demand.to).is_empty()
-    has_path = not reduced.paths(demand.from, demand.to).is_empty()
+    had_path = not @allowed_paths(demand).is_empty()
+    has_path = not reduced.allowed_paths(demand).is_empty()
     if demand.amount > 0.0 and had_path and not has_path { stranded.push(index) }
   }
 
@@ -369,9 +471,10 @@ fn World.judge_closure(self, closed: [Int], goal: Goal, options: Options) -> Eff
 
 test "a closure has the effect that the model expects" {
   goal = each(Goal.all)
+  has_classes = each(false, true)
   var effects = List<Effect>()
   for seed in 0..500 {
-    world = World.mixed(seed)
+    world = if has_classes { World.mixed(seed).with_classes(seed) } else { World.mixed(seed) }
     var rng = random.stream(seed, 2)
     closed = List.filled_by(min(rng.below(4), world.roads.size), _ => rng.below(world.roads.size))
     for max_rounds in [0, 1000] {
@@ -386,7 +489,7 @@ test "a closure has the effect that the model expects" {
 
 test "closing links that carry nothing changes nothing" {
   seed = each(0..1000)
-  world = each(World(seed), World.mixed(seed), World.steep(seed))
+  world = each(World(seed), World.mixed(seed), World.steep(seed), World(seed).with_classes(seed))
   options = each(Options {}, Options { tolerance: 0.01 })
   for goal in Goal.all {
     loads = wardrop.assign(world.network(), world.demands, goal, options).loads
@@ -403,6 +506,12 @@ test "every origin is served, in full batches and in a last short one" {
   goal = each(Goal.all)
   _ = world.judge_closure([0], goal, Options { max_rounds: 1 })
   expect world.judge_closure([0], goal, Options { tolerance: 1e-9 }) is :changes_delay(_)
+}
+
+test "every class is served from every origin, wherever a batch ends" {
+  seed = each(0..20)
+  world = World.ring(17, seed).with_classes(seed)
+  expect world.judge_closure([0], each(Goal.all), Options {}) is not :not_converged
 }
 
 // In the first, two demands must trade places on a steep link for a gain that's nearly flat.
