@@ -1,15 +1,17 @@
 // Times both goals on a congested street grid, with a demand between every two of its zones.
 // The arguments are the grid's side, the number of zones, the tolerance and the demand tolerance,
-// as in `100 300 1e-5 1e-3`. The last may be left out.
+// as in `100 300 1e-5 1e-3`. The last may be left out. `--classes` splits each demand in three.
 
 import random
-import wardrop { Curve, Demand, Goal, Link, Network, Options }
+import wardrop { Class, Curve, Demand, Goal, Link, Network, Options, Toll }
 
 // Every fifth street is a main road, which is quicker and wider.
-fn street_grid(side: Int, edit rng: random.Rng) -> Network {
+fn is_main_road(street: Int) -> Bool { street % 5 == 0 }
+
+pub fn street_grid(side: Int, edit rng: random.Rng) -> Network {
   var links = List<Link>()
   for street in 0..side {
-    (delay, capacity) = if street % 5 == 0 { (0.5, 2400.0) } else { (1.0, 600.0) }
+    (delay, capacity) = if is_main_road(street) { (0.5, 2400.0) } else { (1.0, 600.0) }
     for block in 0..side - 1 {
       across = street * side + block
       down = block * side + street
@@ -26,7 +28,7 @@ fn street_grid(side: Int, edit rng: random.Rng) -> Network {
 
 // The total grows with the side, as the capacity across the grid does, so any size is about as
 // busy.
-fn trips(side: Int, zone_count: Int, edit rng: random.Rng) -> List<Demand> {
+pub fn trips(side: Int, zone_count: Int, edit rng: random.Rng) -> List<Demand> {
   zones = List.filled_by(zone_count, _ => rng.below(side * side))
   mean = 2500.0 * F64(side) / F64(zone_count * zone_count)
   var demands = List<Demand>()
@@ -39,8 +41,37 @@ fn trips(side: Int, zone_count: Int, edit rng: random.Rng) -> List<Demand> {
   demands
 }
 
+// Two kinds of cars, which value their time almost alike, and trucks. All pay on the main roads.
+pub fn cars_and_trucks(side: Int) -> List<Class> {
+  links_per_street = 4 * (side - 1)
+  links = List.filled_by(side * links_per_street, link => link)
+  tolled = links.filter(link => is_main_road(link / links_per_street))
+  car_tolls = tolled.map(link => Toll { link, price: 0.05 })
+  [
+    Class { tolls: car_tolls, value_of_time: 0.25 },
+    Class { tolls: car_tolls, value_of_time: 0.3 },
+    Class {
+      weight: 2.5,
+      barred_links: links.filter(link => link % 17 == 0),
+      tolls: tolled.map(link => Toll { link, price: 0.15 }),
+    },
+  ]
+}
+
+pub fn split_in_three(demands: [Demand]) -> List<Demand> {
+  var parts = List<Demand>()
+  for demand in demands {
+    for class, share in [0.6, 0.3, 0.1] {
+      parts.push(Demand { ..demand, amount: share * demand.amount, class })
+    }
+  }
+
+  parts
+}
+
 fn main() -> u8 {
-  args = Env.args()
+  has_classes = Env.args().any(arg => arg == "--classes")
+  args = Env.args().filter(arg => arg != "--classes")
   [side_text, zones_text, tolerance_text, ..] = args else return usage()
   side = side_text.to_int() else return usage()
   zone_count = zones_text.to_int() else return usage()
@@ -55,8 +86,12 @@ fn main() -> u8 {
   }
 
   var rng = random.new(1)
-  network = street_grid(side, edit rng)
-  demands = trips(side, zone_count, edit rng)
+  var network = street_grid(side, edit rng), demands = trips(side, zone_count, edit rng)
+  if has_classes {
+    network = network.with_classes(cars_and_trucks(side))
+    demands = split_in_three(demands)
+  }
+
   Console.print("{network.links.size} links, {demands.size} demands")
   for goal in Goal.all {
     start = Clock.monotonic()
@@ -75,6 +110,6 @@ fn main() -> u8 {
 }
 
 fn usage() -> u8 {
-  Log.line("usage: bench SIDE ZONES TOLERANCE [DEMAND_TOLERANCE]")
+  Log.line("usage: bench SIDE ZONES TOLERANCE [DEMAND_TOLERANCE] [--classes]")
   2
 }

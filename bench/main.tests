@@ -6,6 +6,14 @@ test "a congested grid with a thousand demands converges in a few dozen rounds" 
   expect found.price_of_anarchy is some(price) and price > 1.01
 }
 
+test "three classes converge on the grid of 3,480 links" {
+  var rng = random.new(1)
+  network = street_grid(30, edit rng).with_classes(cars_and_trucks(30))
+  demands = split_in_three(trips(30, 100, edit rng))
+  expect network.links.size == 3480 and demands.size == 30_000
+  expect wardrop.assign(network, demands, each(Goal.all), Options { tolerance: 1e-5 }).is_converged
+}
+
 // Adds a node, and a road from it to the junction.
 fn with_access_road(grid: Network, junction: Int, capacity: F64) -> Network {
   road = Link { from: grid.node_count, to: junction, curve: Curve.bpr(1.0, capacity) }

@@ -1,10 +1,11 @@
-// Solves one problem on all of the machine's cores, and then on fewer and fewer. Every number of
+// Solves two problems on all of the machine's cores, and then on fewer and fewer. Every number of
 // the answer has to stay the same. This is a script so that the threads are real ones.
 
 import cores
 import io
 import random
-import wardrop { Curve, Demand, Link, Network, Options }
+import wardrop { Curve, Demand, Link, Network, Options, PlanComparison }
+import ../bench/main as bench
 
 const node_count = 600
 
@@ -20,13 +21,7 @@ fn tangle(edit rng: random.Rng) -> Network {
   Network(node_count, links)
 }
 
-fn main() -> u8 {
-  if cores.count() == 1 {
-    skip_file = Env.get("SKIP_FILE") else return 1
-    io.save("{skip_file}", "this machine has only one core")
-    return 0
-  }
-
+fn answers() -> List<PlanComparison> {
   var rng = random.new(1)
   network = tangle(edit rng)
   demands = List.filled_by(3000, _ => Demand {
@@ -35,11 +30,27 @@ fn main() -> u8 {
     amount: rng.float(),
   })
 
-  options = Options { max_rounds: 4 }
-  expected = wardrop.compare_with_plan(network, demands, options)
+  // This is the grid that's used for timing, with its three classes.
+  rng = random.new(1)
+  grid = bench.street_grid(30, edit rng).with_classes(bench.cars_and_trucks(30))
+  trips = bench.split_in_three(bench.trips(30, 100, edit rng))
+  [
+    wardrop.compare_with_plan(network, demands, Options { max_rounds: 4 }),
+    wardrop.compare_with_plan(grid, trips, Options { tolerance: 1e-5 }),
+  ]
+}
+
+fn main() -> u8 {
+  if cores.count() == 1 {
+    skip_file = Env.get("SKIP_FILE") else return 1
+    io.save("{skip_file}", "this machine has only one core")
+    return 0
+  }
+
+  expected = answers()
   for count in [3, 2, 1] {
     cores.at_most(count)
-    if wardrop.compare_with_plan(network, demands, options) != expected {
+    if answers() != expected {
       Log.line("the answer is different on {cores.count()} cores")
       return 1
     }
