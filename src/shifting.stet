@@ -135,21 +135,20 @@ internal fn Traffic.balance(
     @is_bounded()
   }
 
-  var cheapest = 0, least = F64.infinity(), flow = 0.0, excess = 0.0
+  weight = @classes[demand.class].weight
+  var cheapest = 0, least = F64.infinity(), load = 0.0, excess = 0.0
   for index, route in routes {
     cost = @costs_for(demand.class).of_path(route.links)
     if cost >= least {
-      excess += route.flow * (cost - least)
+      excess += route.flow * weight * (cost - least)
     } else {
-      if flow > 0.0 { excess += flow * (least - cost) }
+      if load > 0.0 { excess += load * (least - cost) }
       (cheapest, least) = (index, cost)
     }
 
-    flow += route.flow
+    load += route.flow * weight
   }
 
-  weight = @classes[demand.class].weight
-  excess *= weight
   if excess <= negligible { return excess }
   for index in 0..routes.size {
     // Rounding can leave a route a hair more than the whole amount.

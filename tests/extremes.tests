@@ -143,6 +143,57 @@ test "flows add up at every size, from the smallest float to the largest demand"
   }
 }
 
+fn any_class(edit rng: random.Rng) -> Class {
+  value_of_time = extreme(edit rng)
+  tolls = List.filled_by(rng.below(7), link => Toll { link, price: extreme(edit rng) })
+  Class {
+    weight: extreme(edit rng),
+    // The others are refused before any call can be made.
+    tolls: tolls.filter(toll => (toll.price / value_of_time).is_finite()),
+    value_of_time,
+  }
+}
+
+test "extreme classes are solved or refused" {
+  var answered = 0
+  for seed in 0..5000 {
+    var rng = random.stream(seed, 1)
+    (plain, trips) = any_problem(seed)
+    network = plain.with_classes([any_class(edit rng), any_class(edit rng)])
+    demands = [trips[0], Demand { ..trips[1], class: 1 }]
+    goal = Goal.all[seed % 2]
+    found = wardrop.assign(network, demands, goal, Options { max_rounds: 30 }) catch e {
+      expect e is :out_of_range | :bad_delay(_)
+      continue
+    }
+
+    expect 0.0 <= found.gap <= 1.0 and 0.0 <= found.worst_gap <= 1.0
+    var numbers = found.loads + found.delays + [found.total_delay]
+    for class in found.by_class {
+      numbers.extend(class.flows + [class.total_delay, class.tolls_paid])
+    }
+
+    expect numbers.all(x => x.is_finite() and x >= 0.0)
+    answered += 1
+  }
+
+  expect answered > 2000
+}
+
+test "the same load is split the same way, however it's made up of amount and weight" {
+  weight = each(1e-290, 1e-12, 1e12, 1e300)
+  network = Network(2, [
+    Link { from: 0, to: 1, curve: Curve.constant(30e-30) },
+    Link { from: 0, to: 1, curve: Curve.linear(10e-30, 0.02e-30) },
+  ]).with_classes([Class { weight }])
+  demands = [Demand { from: 0, to: 1, amount: 1500.0 / weight }]
+  start = wardrop.assign(network, demands, options: Options { max_rounds: 0 })
+  expect start.gap.is_near(0.25, 1e-14) and start.worst_gap.is_near(0.25, 1e-14)
+
+  found = wardrop.assign(network, demands)
+  expect found.is_converged and found.loads[1].is_near(1000.0, 1e-6)
+}
+
 test "a weighted amount that overflows is refused, and no link is blamed" {
   network = Network(2, [Link { from: 0, to: 1, curve: Curve.constant(1.0) }])
   heavy = network.with_classes([Class { weight: 1e200 }])
