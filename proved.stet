@@ -1,13 +1,105 @@
 // What follows from the calls' claims, in a user's terms.
 
-import ./wardrop { Assignment, Curve, Demand, Goal, Network, Options }
+import ./wardrop { Assignment, Class, Curve, Demand, Goal, Network, Options }
 import ./src/gaps {
-  class_costs_at, gap_hides_nothing, no_demand_saves_over, no_switch_saves_over, own_gap_of,
-  worst_gap_hides_nothing,
+  class_costs_at, costs_at, gap_hides_nothing, no_demand_saves_over, no_switch_saves_over,
+  own_gap_of, worst_gap_hides_nothing,
 }
 import ./src/moderation {
-  has_no_free_path, is_bounded, is_bounded_at, is_costly, is_costly_at, max_load, min_load,
-  product_grows, sum_grows,
+  are_small, has_no_free_path, have_small_tolls, is_bounded, is_bounded_at, is_costly, is_costly_at,
+  max_load, min_load, product_grows, sum_grows,
+}
+import ./src/reach { Path }
+
+// Whether the demand may take this path, said link by link. This doesn't rest on how the package
+// defines a path.
+pub spec fn may_take(network: Network, demand: Demand, path: [u32]) -> Bool {
+  class = network.classes.get(demand.class) else return false
+  (every link in path {
+    link < network.links.size and network.is_open[link] and not class.barred_links.has(link)
+  })
+    and (every at, link in path {
+      node = network.links[link].from
+      if at == 0 {
+        node == demand.from
+      } else {
+        node == network.links[path[at - 1]].to and not class.no_through_nodes.has(node)
+      }
+    })
+    and demand.to == if path.last() is some(last) { network.links[last].to } else { demand.from }
+}
+
+// Converged or not, no route uses a link that's barred to its class, or passes through one of its
+// no-through nodes.
+pub proof fn routes_keep_to_their_class(
+  found: Assignment,
+  network: Network,
+  demands: [Demand],
+  goal: Goal,
+  options: Options,
+) {
+  require found.is_sound(network, demands, goal, options)
+  claim every index, demand in demands {
+    every route in found.routes[index] { may_take(network, demand, route.links) }
+  } by {
+    paths_agree(network, demand, route.links)
+  }
+}
+
+// A demand is unserved exactly when there's no path that it may take.
+pub proof fn unserved_have_no_way(
+  found: Assignment,
+  network: Network,
+  demands: [Demand],
+  goal: Goal,
+  options: Options,
+) {
+  require found.is_sound(network, demands, goal, options)
+  claim every index, demand in demands {
+    found.unserved.has(index) == not any path: Path { may_take(network, demand, path.links) }
+  } by {
+    prove every path: Path {
+      may_take(network, demand, path.links)
+        == network.is_path_for(path.links, demand.from, demand.to, demand.class)
+    } by {
+      paths_agree(network, demand, path.links)
+    }
+  }
+}
+
+proof fn paths_agree(network: Network, demand: Demand, path: [u32]) {
+  require 0 <= demand.class < network.classes.size
+  claim may_take(network, demand, path)
+    == network.is_path_for(path, demand.from, demand.to, demand.class)
+
+  if path.last() is some(last) and last < network.links.size {
+    paths_agree(network, Demand { ..demand, to: network.links[last].from }, path[..path.size - 1])
+  }
+}
+
+// With the class that a network begins with, every open link and node may be used, a flow is its
+// own load, the costs have no tolls, and the limits on weights and tolls ask nothing more.
+pub proof fn default_class_changes_nothing(
+  network: Network,
+  demands: [Demand],
+  goal: Goal,
+  loads: [F64],
+) {
+  require identical(network.classes, [Class {}]),
+    network.can_take(demands),
+    loads.size == network.links.size
+  claim every link, is_open in network.is_open { network.allows(link, 0) == is_open }
+  claim every node: Int { network.lets_through(node, 0) }
+  claim every demand in demands {
+    demand.weight_in(network.classes) == 1.0
+      and identical(
+        class_costs_at(network, goal, loads).of(demand),
+        costs_at(network.links, goal, loads),
+      )
+  }
+
+  claim have_small_tolls(network.classes)
+  claim are_small(demands, network.classes) == every demand in demands { demand.amount <= 1e12 }
 }
 
 // In an answer that converged, no route's flow could save more than the tolerance, as a share of

@@ -86,12 +86,10 @@ fn main() -> u8 {
   }
 
   var rng = random.new(1)
-  var network = street_grid(side, edit rng), demands = trips(side, zone_count, edit rng)
-  if has_classes {
-    network = network.with_classes(cars_and_trucks(side))
-    demands = split_in_three(demands)
-  }
-
+  grid = street_grid(side, edit rng)
+  network = if has_classes { grid.with_classes(cars_and_trucks(side)) } else { grid }
+  var demands = trips(side, zone_count, edit rng)
+  if has_classes { demands = split_in_three(demands) }
   Console.print("{network.links.size} links, {demands.size} demands")
   for goal in Goal.all {
     start = Clock.monotonic()

@@ -25,7 +25,7 @@ pub spec fn Class.is_valid(self, node_count: Size, link_count: Size) -> Bool {
     and @has_nodes_below(node_count)
     and is_positive(@value_of_time)
     and @has_valid_prices()
-    and not @repeats_a_toll()
+    and @has_one_toll_per_link()
 }
 
 internal fn Class.has_links_below(self, link_count: Size) -> Bool {
@@ -41,13 +41,21 @@ internal fn Class.has_valid_prices(self) -> Bool {
   @tolls.all(toll => toll.price >= 0.0 and (toll.price / @value_of_time).is_finite())
 }
 
-internal fn Class.repeats_a_toll(self) -> Bool {
-  claim result == any later in 0..@tolls.size {
-    any earlier in 0..later { @tolls[earlier].link == @tolls[later].link }
+pub spec fn Class.has_one_toll_per_link(self) -> Bool {
+  every later in 0..@tolls.size {
+    every earlier in 0..later { @tolls[earlier].link != @tolls[later].link }
   }
+}
+
+internal fn Class.repeats_a_toll(self) -> Bool {
+  claim result == not @has_one_toll_per_link()
 
   var tolled = Set<Int>()
-  for toll in @tolls {
+  for done, toll in @tolls {
+    invariant every link: Int {
+      tolled.has(link) == any earlier in 0..done { @tolls[earlier].link == link }
+    }
+
     if tolled.has(toll.link) { return true }
     tolled.add(toll.link)
   }

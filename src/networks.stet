@@ -133,7 +133,7 @@ pub spec fn Network.has_bad_class(self, classes: [Class], problem: Problem) -> B
     :bad_class_node(index) =>
       classes.get(index) is some(class) and not class.has_nodes_below(@node_count)
     :bad_toll(index) => classes.get(index) is some(class) and not class.has_valid_prices()
-    :repeated_toll(index) => classes.get(index) is some(class) and class.repeats_a_toll()
+    :repeated_toll(index) => classes.get(index) is some(class) and not class.has_one_toll_per_link()
     else => false
   }
 }
@@ -186,18 +186,26 @@ internal fn Network.road_map(self, class: Int) -> RoadMap {
   proved require @has_class(class)
   claim @has_map(result, class)
 
-  var is_allowed = copy @is_open, is_through = List.filled(@node_count, true)
-  for link in @classes[class].barred_links { is_allowed[link] = false }
-  for node in @classes[class].no_through_nodes { is_through[node] = false }
-
+  is_allowed = all_except(@classes[class].barred_links, @links.size)
   var exits = List.filled(@node_count, List<Exit>())
   for index, link in @links {
-    if is_allowed[index] {
+    if @is_open[index] and is_allowed[index] {
       exits[link.from].push(Exit { link: u32(index), to: u32(link.to) })
     }
   }
 
-  RoadMap { exits, is_through }
+  RoadMap { exits, is_through: all_except(@classes[class].no_through_nodes, @node_count) }
+}
+
+// For each number below `count`, whether it's missing from the list.
+fn all_except(listed: [Int], count: Size) -> List<Bool> {
+  proved require listed.all(number => 0 <= number < count)
+  claim result.size == count
+    and every number, missing in result { missing == not listed.has(number) }
+
+  var is_missing = List.filled(count, true)
+  for number in listed { is_missing[number] = false }
+  is_missing
 }
 
 // Whether a path from the origin may go on from this node.

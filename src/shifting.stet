@@ -4,7 +4,7 @@
 must not panic
 
 import ./classes { Class }
-import ./curves { Goal, is_amount }
+import ./curves { Goal, is_amount, is_positive }
 import ./gaps { costs_at }
 import ./moderation {
   are_within, is_bounded, is_bounded_at, is_due_to_curves, is_small, less_is_small, max_amount,
@@ -38,7 +38,7 @@ internal type Traffic {
 }
   claim @loads.size == @links.size and @costs.size == @links.size
   claim @slopes.size == @links.size and @is_marked.size == @links.size
-  claim @tolls.size == @classes.size
+  claim @tolls.size == @classes.size and every class in @classes { is_positive(class.weight) }
   claim every tolls in @tolls { tolls.is_empty() or tolls.size == @links.size }
   claim are_below(@leaving, @links.size) and are_below(@joining, @links.size)
   claim every method {
@@ -59,7 +59,10 @@ internal fn Traffic.new(
   take loads: List<F64>,
 ) -> Traffic fails Problem {
   proved require loads.size == links.size
-  proved require every class in classes { class.has_links_below(links.size) }
+  proved require every class in classes {
+    is_positive(class.weight) and class.has_links_below(links.size)
+  }
+
   claim if are_within(loads, max_load) and succeeds { result.is_bounded() }
   claim if are_within(loads, max_load) and fails problem { is_due_to_curves(problem, links) }
   claim if fails problem { problem.is_numeric(links.size) }

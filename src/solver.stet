@@ -2,10 +2,10 @@
 
 import ./classes { Class }
 import ./curves { Goal, is_amount }
-import ./gaps { class_costs_at, is_gap, is_worst_gap }
+import ./gaps { class_costs_at, costs_at, has_least, is_gap, is_worst_gap, least_for, with_tolls }
 import ./moderation {
   are_bounded, are_small, are_within, is_bounded, is_due_to_costs, is_moderate, loads_are_bounded,
-  max_cost, max_load, tally_is_in_range,
+  max_cost, max_load, tally_is_in_range, tolls_only_add,
 }
 import ./networks { Demand, Network, have_classes }
 import ./problems { Problem }
@@ -196,6 +196,21 @@ pub fn solve(
     proof loads_are_bounded(loads, network.classes, demands, routes)
     var traffic = Traffic(network.links, network.classes, goal, loads)
     survey = surveyor.survey(surveyor.origins, routes, traffic.checked_costs())
+    spec costs = class_costs_at(network, goal, loads)
+    prove identical(with_tolls(surveyor.network, surveyor.goal, traffic.costs), costs)
+    proof tolls_only_add(network, goal, costs_at(network.links, goal, loads))
+    prove every link_costs in costs.by_class {
+      every cost in link_costs { cost >= 0.0 }
+    }
+
+    prove every demand in demands {
+      if sends(network, demand) { has_least(network, costs, demand) }
+    }
+
+    prove every demand in demands {
+      if sends(network, demand) { least_for(network, costs, demand) >= 0.0 }
+    }
+
     proof if is_moderate(network, demands) {
       tally_is_in_range(network, demands, routes, goal, loads)
     }

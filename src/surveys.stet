@@ -7,7 +7,8 @@ import parallel
 import ./curves { Goal }
 import ./gaps {
   Costs, Tally, has_least, is_worst_gap, magnification, own_gap_of, own_tally, scaled_tally,
-  senders_by_origin, tally_of, tally_of_group, tally_of_groups, with_tolls,
+  senders_are_grouped, senders_by_class, senders_by_origin, tally_of, tally_of_group,
+  tally_of_groups, with_tolls,
 }
 import ./moderation { are_within, have_small_tolls, least_is_finite, max_cost, tolls_only_add }
 import ./networks { Demand, Network, RoadMap }
@@ -123,20 +124,22 @@ internal fn Surveyor.new(
   var origins = List<Origin>()
   for node, group in reach.by_origin(network.node_count, demands) {
     invariant groups_of(origins) == senders_by_origin(network, demands, node)
-    invariant every index, demand in demands {
-      if demand.from < node and sends(network, demand) {
-        any origin in origins { origin.demands.has(index) }
-      }
-    }
+    invariant every origin in origins { origin.fits(network, demands) }
 
     sending = group.filter(demand => is_served[demand] and demands[demand].amount > 0.0)
     prove sending == group.filter(index => sends(network, demands[index]))
     for class in 0..network.classes.size {
+      invariant groups_of(origins)
+        == senders_by_origin(network, demands, node)
+          + senders_by_class(network, demands, node, class)
+      invariant every origin in origins { origin.fits(network, demands) }
+
       members = sending.filter(demand => demands[demand].class == class)
       if not members.is_empty() { origins.push(Origin { node, class, demands: members }) }
     }
   }
 
+  proof senders_are_grouped(network, demands, network.node_count)
   maps = List.filled_by(network.classes.size, class => network.road_map(class))
   tolls = network.classes.map(class => class.toll_costs(goal, network.links.size))
   Surveyor { network, goal, maps, tolls, demands, origins }

@@ -146,6 +146,22 @@ proof fn groups_are_included(
   }
 }
 
+proof fn classes_are_grouped(network: Network, demands: [Demand], node: Int, class_count: Int) {
+  spec groups = senders_by_class(network, demands, node, class_count)
+
+  claim every group in groups {
+    every index in group { 0 <= index < demands.size and sends(network, demands[index]) }
+  }
+
+  claim every index, demand in demands {
+    if sends(network, demand) and demand.from == node and 0 <= demand.class < class_count {
+      any group in groups { group.has(index) }
+    }
+  }
+
+  if class_count > 0 { classes_are_grouped(network, demands, node, class_count - 1) }
+}
+
 internal proof fn senders_are_grouped(network: Network, demands: [Demand], node_count: Int) {
   spec groups = senders_by_origin(network, demands, node_count)
 
@@ -154,12 +170,17 @@ internal proof fn senders_are_grouped(network: Network, demands: [Demand], node_
   }
 
   claim every index, demand in demands {
-    if sends(network, demand) and 0 <= demand.from < node_count {
+    if sends(network, demand)
+        and 0 <= demand.from < node_count
+        and network.has_class(demand.class) {
       any group in groups { group.has(index) }
     }
   }
 
-  if node_count > 0 { senders_are_grouped(network, demands, node_count - 1) }
+  if node_count > 0 {
+    senders_are_grouped(network, demands, node_count - 1)
+    classes_are_grouped(network, demands, node_count - 1, network.classes.size)
+  }
 }
 
 proof fn saving_is_bounded(flow: F64, cost: F64, other: F64, least: F64, excess: F64, total: F64) {
@@ -179,7 +200,7 @@ pub proof fn gap_hides_nothing(
   costs: Costs,
 ) {
   require is_gap(gap, network, demands, routes, costs), are_routes(network, demands, routes)
-  require every demand in demands { network.has_node(demand.from) }
+  require network.can_take(demands)
   require every its_routes in routes {
     every route in its_routes { route.flow > 0.0 and route.flow.is_finite() }
   }

@@ -110,7 +110,7 @@ pub proof fn worst_gap_hides_nothing(
 ) {
   require is_gap(gap, network, demands, routes, costs), are_routes(network, demands, routes)
   require is_worst_gap(worst, network, demands, routes, costs)
-  require every demand in demands { network.has_node(demand.from) }
+  require network.can_take(demands)
   require every its_routes in routes {
     every route in its_routes { route.flow > 0.0 and route.flow.is_finite() }
   }
