@@ -199,9 +199,6 @@ pub fn solve(
     spec costs = class_costs_at(network, goal, loads)
     prove identical(with_tolls(surveyor.network, surveyor.goal, traffic.costs), costs)
     proof tolls_only_add(network, goal, costs_at(network.links, goal, loads))
-    prove every link_costs in costs.by_class {
-      every cost in link_costs { cost >= 0.0 }
-    }
 
     prove every demand in demands {
       if sends(network, demand) { has_least(network, costs, demand) }

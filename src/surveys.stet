@@ -6,8 +6,8 @@ must not panic
 import parallel
 import ./curves { Goal }
 import ./gaps {
-  Costs, Tally, has_least, is_worst_gap, magnification, own_gap_of, own_tally, scaled_tally,
-  senders_are_grouped, senders_by_class, senders_by_origin, tally_of, tally_of_group,
+  Costs, Tally, has_least, is_worst_gap, least_for, magnification, own_gap_of, own_tally,
+  scaled_tally, senders_are_grouped, senders_by_class, senders_by_origin, tally_of, tally_of_group,
   tally_of_groups, with_tolls,
 }
 import ./moderation { are_within, have_small_tolls, least_is_finite, max_cost, tolls_only_add }
@@ -262,6 +262,11 @@ fn Surveyor.survey_from(self, origin: Origin, routes: [List<Route>], link_costs:
 
     invariant @is_worst_of(survey.worst_gap, origin.demands[..done], routes, costs)
 
+    // Without this, the proof needs a much longer search.
+    invariant every earlier in origin.demands[..done] {
+      has_least(@network, costs, @demands[earlier])
+    }
+
     target = @demands[demand].to
     least = tree.cost_to(target)
     proof least_is_finite(@network, own_costs.all(), origin.node, target, origin.class, least)
@@ -274,6 +279,10 @@ fn Surveyor.survey_from(self, origin: Origin, routes: [List<Route>], link_costs:
       origin.class,
       tree.path(target),
     )
+
+    // The search went by this demand's own costs and rules.
+    prove identical(least, least_for(@network, costs, @demands[demand]))
+      and has_least(@network, costs, @demands[demand])
     survey.worst_gap = max(survey.worst_gap, own_gap(routes[demand], own_costs, least))
     has_cheapest = survey.count(routes[demand], weight, own_costs, least)
     if not has_cheapest {

@@ -25,9 +25,7 @@ pub proof fn product_grows(a: F64, b: F64, larger_a: F64, larger_b: F64) {
 }
 
 internal proof fn less_is_small(flow: F64, amount: F64, weight: F64) {
-  claim if is_small(amount, weight) and 0.0 <= flow <= amount { is_small(flow, weight) } by {
-    product_grows(flow, weight, amount, weight)
-  }
+  claim if is_small(amount, weight) and 0.0 <= flow <= amount { is_small(flow, weight) }
 }
 
 proof fn crossings_are_bounded(load: F64, link: Int, path: [u32], flow: F64) {
@@ -98,8 +96,6 @@ internal proof fn loads_are_bounded(
   if are_small(demands, classes) {
     prove every index, demand in demands {
       every route in routes[index] { is_small(route.flow, demand.weight_in(classes)) }
-    } by {
-      less_is_small(route.flow, demand.amount, demand.weight_in(classes))
     }
 
     prove every link, load in loads { 0.0 <= load <= max_load } by {

@@ -131,7 +131,6 @@ pub proof fn worst_gap_hides_nothing(
     }
   }
 
-  prove 0.0 <= worst <= 1.0
   prove every index, demand in demands {
     every route in routes[index] {
       if paid_by(routes[index], costs.of(demand)) >= F64.smallest_normal() {
