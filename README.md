@@ -1,5 +1,5 @@
 # wardrop
-A Stet package that spreads origin-to-destination demands over links that slow down with use. It finds the **selfish** equilibrium, where nobody can arrive sooner by changing route, and the **planned** arrangement with the least total delay. It can compare the two, or show what closing a link would do.
+A Stet package that spreads origin-to-destination demands over links that slow down with use. It finds the **selfish** equilibrium, where nobody can arrive sooner by changing route, and the **planned** arrangement with the least total delay. It can compare the two, or show what closing a link would do. Cars, trucks and other **classes** of traffic can share the links, each under its own rules.
 
 Add it with `stet add PATH/TO/THIS/FOLDER local/wardrop`. Then:
 
@@ -40,26 +40,90 @@ closing link 0 adds 15000 minutes
 ```
 demo/main.stet is a longer example, of a town that's better off without its bridge. Build it with `stet build demo/main.stet -o tmp/demo`.
 
+## Cars, trucks, zones and a toll
+```stet
+import local/wardrop { Class, Curve, Demand, Link, Network, Toll }
+
+fn main() {
+  (suburb, center, village) = (0, 1, 2)
+  (old_road, bridge) = (0, 1)
+  roads = Network(3, [
+    Link { from: suburb, to: center, curve: Curve.constant(30.0) },
+    Link { from: suburb, to: center, curve: Curve.linear(10.0, 0.02) },
+    Link { from: suburb, to: village, curve: Curve.constant(2.0) },
+    Link { from: village, to: center, curve: Curve.constant(2.0) },
+  ])
+
+  // Trips start and end in the zones, but nobody may cut through one.
+  zones: List<Int> = [suburb, center, village]
+  (cars, trucks) = (0, 1)
+  network = roads.with_classes([
+    // A minute is worth 0.50 to a driver, so the toll is as bad as 4 minutes.
+    Class {
+      no_through_nodes: zones,
+      tolls: [Toll { link: bridge, price: 2.0 }],
+      value_of_time: 0.5,
+    },
+    Class {
+      weight: 2.5,
+      barred_links: [old_road],
+      no_through_nodes: zones,
+      tolls: [Toll { link: bridge, price: 5.0 }],
+    },
+  ])
+
+  found = wardrop.assign(network, [
+    Demand { from: suburb, to: center, amount: 1000.0, class: cars },
+    Demand { from: village, to: center, amount: 100.0, class: cars },
+    Demand { from: suburb, to: center, amount: 200.0, class: trucks },
+  ])
+  if not found.is_converged { Console.print("gap {found.gap}, and {found.worst_gap} at worst") }
+  for index in found.unserved { Console.print("demand {index} has no path that it may take") }
+  for class, name in ["cars", "trucks"] {
+    totals = found.by_class[class]
+    Console.print("{name}: {totals.flows}, {totals.total_delay} minutes, {totals.tolls_paid} paid")
+  }
+}
+```
+```text
+cars: [700, 300, 0, 100], 29000 minutes, 600 paid
+trucks: [0, 200, 0, 0], 5200 minutes, 1000 paid
+```
+A network begins with one class, `Class {}`, and a demand's `class` is 0 unless you say otherwise.
+
+| Field of a `Class` | Default | Meaning |
+|-|-|-|
+| `weight` | 1 | The load that one unit of its flow puts on a link. |
+| `barred_links` | none | The links that it never uses. |
+| `no_through_nodes` | none | The nodes where its routes may start or end, but that they never pass through. |
+| `tolls` | none | Each is a `link`, and the `price` for one unit of flow to cross it. |
+| `value_of_time` | 1 | The money that one unit of delay is worth. |
+
+Amounts and flows are in vehicles. A link's load is the sum of flow times weight, and all classes suffer its one delay. No reported delay includes a toll, and both comparisons compare total delays. A plan keeps to the bars and the no-through nodes, but tolls don't sway it. A demand is unserved when its own class has no path, so a closure can strand trucks while cars get through.
+
+`with_classes` refuses an empty list, a weight or value of time that isn't positive and finite, a link or node that the network lacks, a toll that's negative or isn't finite once divided by the value of time, and two of one class's tolls on one link. Other repeats are harmless, as is a toll on a barred link.
+
 ## Calls
-Nodes are numbered from 0, and links and demands by their place in your lists. Use any units, as long as they agree.
+Nodes are numbered from 0, and links, classes and demands by their place in your lists. Use any units, as long as they agree.
 
 | Call | What it gives |
 |-|-|
 | `Network(node_count, links)` | A network of one-way links. A two-way road is two links. |
 | `network.without(closed)` | The same network with those links closed. Every link keeps its number. |
+| `network.with_classes(classes)` | The same network with those classes, in place of the ones it has. Closed links stay closed. |
 | `assign(network, demands, goal, options)` | An `Assignment`. The goal is `:selfish`, the default, or `:planned`. |
 | `compare_with_plan(network, demands, options)` | The `selfish` and `planned` assignments, and if both converged, `price_of_anarchy`, the ratio of their total delays. |
 | `compare_with_closure(network, demands, closed, goal, options)` | The assignments `before` and `after`, and the `effect`: the demands that are cut off, or if none is, the change in total delay. |
 
-An `Assignment` has each link's `loads` and `delays`, each demand's `routes` (with their `links` and `flow`), the `unserved` demands, `total_delay`, `gap`, `worst_gap`, `rounds` and `is_converged`. Bad input fails with a `Problem`, which names the link or demand at fault if there is one.
+An `Assignment` has each link's `loads` and `delays`, each demand's `routes` (with their `links` and `flow`), the `unserved` demands, `total_delay`, `gap`, `worst_gap`, `rounds` and `is_converged`. `by_class` has each class's `flows` on every link, the `total_delay` that its vehicles suffer and its `tolls_paid`, in a plan too. None of those three is weighted. Bad input fails with a `Problem`, which names the link, class or demand at fault if there is one.
 
-The **gap** is the share of all the cost that would be saved if every unit of flow paid only what its demand's cheapest path costs now. The cost is the delay, or for a plan the marginal delay, which also counts the delay caused to others.
+The **gap** is the share of all the cost that would be saved if every unit of flow paid only what its demand's cheapest path costs now, of those that its class may take. Each flow counts by its weight. The cost is the delay plus the toll divided by the value of time, or for a plan just the marginal delay, which also counts the delay caused to others.
 
 One badly jammed link can pay nearly all of that cost, and hide what's left to gain everywhere else. So each demand also has its **own gap**, which is the same share of just what its own flow pays. It's 0 for a demand that's unserved, has no flow or pays nothing. `worst_gap` is the largest of these, and a tiny demand counts as much as a huge one.
 
 The work has converged when `gap` is at most `tolerance` and `worst_gap` is at most `demand_tolerance`. It stops then, or when the rounds run out. The default is `Options { tolerance: 1e-6, max_rounds: 1000, demand_tolerance: 1e-3 }`, and with a `demand_tolerance` of 1, only the gap counts.
 
-Running out isn't a failure, so look at `is_converged`. A demand gains at most one route in a round, so one that spreads over hundreds of routes can need more rounds than the default. One whose right split needs a flow too small for a float never converges. Of over a million small random networks, with very steep links, free links, jams and demands of very different sizes, about one in a million missed the defaults.
+Running out isn't a failure, so look at `is_converged`. A demand gains at most one route in a round, so one that spreads over hundreds of routes can need more rounds than the default. One whose right split needs a flow too small for a float never converges. Of over a million small random networks, with very steep links, free links, jams and demands of very different sizes, about one in a million missed the defaults, with classes or without.
 
 A total delay can be off by many times the tolerance, as a share of it. Before you trust a closure's effect that's small beside the totals, try tighter tolerances.
 
@@ -73,7 +137,7 @@ A total delay can be off by many times the tolerance, as a share of it. Before y
 
 A capacity is never a hard limit, so compare it with `loads` to find overloaded links.
 
-Every curve, of any kind, must be finite up to the total demand and a rounding error past it, and for a plan so must its marginal delay. One that overflows there may be refused with `:bad_delay`, even if it wouldn't at the answer. `Curve.bpr(1.0, 10.0, 1.0, 200.0)` with a demand of 1,000 is one.
+Every curve, of any kind, must be finite up to the total weighted demand and a rounding error past it, and for a plan so must its marginal delay. One that overflows there may be refused with `:bad_delay`, even if it wouldn't at the answer. `Curve.bpr(1.0, 10.0, 1.0, 200.0)` with a demand of 1,000 is one.
 
 A custom delay must be continuous and never fall, though it may be flat. For a plan to be the best one, `load * delay` must also be convex, as it is for the other curves. A plan needn't converge unless the slope is continuous too, and it says so if it didn't. So round off the corners of a curve that's made of straight pieces.
 
@@ -81,12 +145,13 @@ A custom delay must be continuous and never fall, though it may be flat. For a p
 The proofs are about real floating-point arithmetic, so a sum here is a rounded one, in a fixed order. They assume that a custom curve's functions return, and that memory doesn't run out. The claims are in wardrop.stet and proved.stet.
 
 **Every assignment that's returned,** converged or not:
-- `unserved` lists exactly the demands that no path of open links serves, in order and once each. They have no routes, and so load no link.
-- Every other demand's routes are real paths over open links. Their flows are positive, and the last is the demand less the sum of the others. They add up to within 2^-51 of the demand, as a share of it, whatever its size. From 1e-50 to 1e50 that follows from the arithmetic. Beyond those, it holds because the sum is checked on every call, and routes would be merged until it passed.
-- A link's load is the sum of the flows that cross it, and its delay is its curve's at that load. `total_delay` is the sum of load times delay, and `route_delay` is the sum of a route's delays.
-- `gap` is from 0 to 1, and is the gap of the returned routes, at the returned loads, against the cheapest of all paths.
+- `unserved` lists exactly the demands that have no path of open links that their class may take, in order and once each. They have no routes, and so load no link.
+- Every other demand's routes are real paths over open links. They use no link that's barred to their class, and pass through none of its no-through nodes. Their flows are positive, and the last is the demand less the sum of the others. They add up to within 2^-51 of the demand, as a share of it, whatever its size. From 1e-50 to 1e50 that follows from the arithmetic. Beyond those, it holds because the sum is checked on every call, and routes would be merged until it passed.
+- A link's load is the sum of the flows that cross it, each times its weight, and its delay is its curve's at that load. `total_delay` is the sum of load times delay, and `route_delay` is the sum of a route's delays.
+- A class's flow on a link is the sum of its routes' flows there. Its delay and its tolls are the sums of those flows times the links' delays and its prices.
+- `gap` is from 0 to 1, and is the gap of the returned routes, at the returned loads and each class's own costs, against the cheapest of all the paths that the class may take.
 - `worst_gap` is from 0 to 1, and is the largest own gap of any demand, measured in the same way. What a demand pays is never too large or too small for that to be measured.
-- `is_converged` is true exactly when both meet their tolerances, and otherwise every allowed round was used. If it's true, then at those costs no route's flow could save more than the tolerance, as a share of all the cost, on any other path. Nor could it save more than the demand tolerance, as a share of what its own demand pays, where that's at least the smallest normal float, about 2e-308.
+- `is_converged` is true exactly when both meet their tolerances, and otherwise every allowed round was used. If it's true, then at those costs no route's weighted flow could save more than the tolerance, as a share of all the cost, on any other path that it may take. Nor could its vehicles save more than the demand tolerance, as a share of what its own demand pays, where that's at least the smallest normal float, about 2e-308.
 
 **The comparisons:**
 - The price of anarchy is given exactly when both sides converged. It's the selfish total delay divided by the planned one, or 1 if they're equal.
@@ -94,8 +159,10 @@ The proofs are about real floating-point arithmetic, so a sum here is a rounded 
 
 **Every call ends, and none panics,** except `route_delay` if it's given a link that the network doesn't have.
 
-**Refusals.** `Network` and `without` refuse exactly the input that's invalid. The three main calls refuse bad options, demands and links to close. Whatever a refusal names is really at fault: for `:bad_delay`, that means that the link's own curve goes outside the limits in src/moderation.stet, unless an amount is over 1e12. The main calls refuse valid input only with `:bad_delay` or `:out_of_range`, and never if all of these hold, however large the network is:
+**Refusals.** `Network`, `without` and `with_classes` refuse exactly the input that's invalid. The three main calls refuse bad options, demands and links to close. Whatever a refusal names is really at fault: for `:bad_delay`, that means that the link's own curve goes outside the limits in src/moderation.stet, unless an amount, weighted or not, is over 1e12. The main calls refuse valid input only with `:bad_delay` or `:out_of_range`, and never if all of these hold, however large the network is:
 - Each amount is 0, or from 1e-12 to 1e12.
+- Each weight is at least 0.01, and no amount times its weight is over 1e12.
+- No toll is over 1e24, as it is or divided by its value of time.
 - Each curve is constant, linear, a queue with a knee of at most 0.99, or BPR with a power of 4, and its other parameters are 0 or from 1e-12 to 1e12.
 - No demand can get to another node wholly on links that have no delay at any load.
 
@@ -103,16 +170,16 @@ The proof also covers any other curve that stays within the limits in src/modera
 
 ## What's only tested
 - That the work converges, and that a plan is the best one. The shifting of flow is only proved to be harmless.
-- The BPR and queue formulas, every curve's marginal delay, and which parameters are valid. The proofs take these from the code. The constant, linear and custom delays are proved.
+- The BPR and queue formulas, every curve's marginal delay, and which parameters of a curve or a class are valid. The proofs take these from the code. The constant, linear and custom delays are proved.
 - That the check on the flows' sum never has to merge routes, for demands under 1e-50 or over 1e50. That's drawn at every power of two.
 - That valid input outside the limits above is accepted.
 - That closing links that carry nothing changes nothing.
 - That the answer is the same on any number of cores, by test/any_cores.stet.
 
-The tests use textbook examples, and numbers from all over a float's range. A model that lists every path judges thousands of drawn networks, with every kind of curve, with closures, beside jams, and with up to 40 origins.
+The tests use textbook examples, and numbers from all over a float's range. A model that lists every path judges thousands of drawn networks, with every kind of curve, with closures, with classes, beside jams, and with up to 40 origins.
 
 ## Speed
-bench/main.stet times a congested street grid. Its searches use every core, and the answer doesn't depend on how many there are. Time grows with the number of origins times the size of the network, however short the trips are, and every node takes memory even if no link uses it. On four cores:
+bench/main.stet times a congested street grid. Its searches use every core, and the answer doesn't depend on how many there are. Time grows with the number of origins, counted once for each class that leaves them, times the size of the network, however short the trips are, and every node takes memory even if no link uses it. On four cores:
 
 | Links | Demands | Tolerance | Demand tolerance | Selfish | Planned | Memory |
 |-:|-:|-:|-:|-:|-:|-:|
@@ -122,3 +189,12 @@ bench/main.stet times a congested street grid. Its searches use every core, and 
 | 39,600 | 1,000,000 | 1e-4 | 1e-3 | 57 s | 132 s | 1.2 GB |
 
 The default demand tolerance costs nothing if every demand meets it by the time that the gap meets the tolerance, as in the first two rows. Otherwise it takes more rounds, and slower ones: three more doubled the time of the largest grid. A town with one jammed road takes about as long as it would without the jam, where the gap alone would stop at once.
+
+**Three classes take 3 to 6 times as long as one,** and up to 3 times the memory. With `--classes`, the benchmark splits each demand among two kinds of cars and one of trucks, with tolls on the main roads. That's three times the searches and the demands, and it takes more rounds too. These were all timed together, on four cores that were faster than those above, with a tolerance of 1e-5:
+
+| Links | Classes | Demands | Selfish | Planned | Memory |
+|-:|-:|-:|-:|-:|-:|
+| 3,480 | 1 | 10,000 | 0.05 s | 0.07 s | 9 MB |
+| 3,480 | 3 | 30,000 | 0.18 s | 0.36 s | 21 MB |
+| 39,600 | 1 | 90,000 | 6 s | 12 s | 140 MB |
+| 39,600 | 3 | 270,000 | 19 s | 71 s | 400 MB |

@@ -4,7 +4,7 @@
 // is the arrangement with the least total delay.
 pub type Goal = selfish | planned
 
-// A curve of any kind may be refused if it overflows at a load up to the total of the demands.
+// A curve of any kind may be refused if it overflows at a load up to the total weighted demand.
 pub type Curve { shape: Shape }
 
 type Shape = linear(Linear) | bpr(Bpr) | queue(Queue) | custom(Custom)
@@ -45,9 +45,9 @@ pub fn Curve.queue(latency: F64, capacity: F64, knee: F64 = 0.99) -> Curve {
 }
 
 // A curve of your own, from two named functions of the load: the delay, and its derivative. The
-// delay must be continuous, never fall, and be finite up to the total of the demands and a rounding
-// error past it. For a plan to be the best one, `load * delay(load)` must be convex too. For it
-// to converge, the slope mustn't jump, as it does at a corner between two straight pieces.
+// delay must be continuous, never fall, and be finite up to the total weighted demand and a
+// rounding error past it. For a plan to be the best one, `load * delay(load)` must be convex too.
+// For it to converge, the slope mustn't jump, as it does at a corner between two straight pieces.
 pub fn Curve.custom(take delay: fn(F64) -> F64, take slope: fn(F64) -> F64) -> Curve {
   claim every load: F64 { identical(result.delay(load), delay(load)) }
 

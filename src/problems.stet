@@ -38,7 +38,8 @@ Problem is Shown {
         "both tolerances must be finite, and neither they nor max_rounds may be negative"
       :bad_delay(link) =>
         "link {link} has a delay that's negative, falling or not finite at its load"
-      :out_of_range => "the total demand or delay is beyond a float's range, so use other units"
+      :out_of_range =>
+        "the total demand, delay or toll is beyond a float's range, so use other units"
       :no_classes => "a network needs at least one class"
       :bad_weight(class) => "class {class} has a weight that isn't positive and finite"
       :bad_value_of_time(class) =>
