@@ -19,6 +19,9 @@ internal data Exit { link: u32, to: u32 }
 // Where one class may go: its ways out of each node, and whether it may pass through that node.
 internal data RoadMap { exits: List<List<Exit>>, is_through: List<Bool> }
 
+// Whether one class may use each link, and pass through each node.
+internal data Permit { is_allowed: List<Bool>, is_through: List<Bool> }
+
 // Nodes are numbered from 0. A link's number is its index in `links`, and a class's in `classes`.
 pub type Network {
   pub readonly node_count: Size,
@@ -195,6 +198,45 @@ internal fn Network.road_map(self, class: Int) -> RoadMap {
   }
 
   RoadMap { exits, is_through: all_except(@classes[class].no_through_nodes, @node_count) }
+}
+
+internal fn Network.permit(self, class: Int) -> Permit {
+  proved require @has_class(class)
+  claim @has_permit(result, class)
+
+  is_unbarred = all_except(@classes[class].barred_links, @links.size)
+  Permit {
+    is_allowed: List.filled_by(@links.size, link => @is_open[link] and is_unbarred[link]),
+    is_through: all_except(@classes[class].no_through_nodes, @node_count),
+  }
+}
+
+internal spec fn Network.has_permit(self, permit: Permit, class: Int) -> Bool {
+  permit.is_allowed.size == @links.size
+    and permit.is_through.size == @node_count
+    and (every link, is_allowed in permit.is_allowed { is_allowed == @allows(link, class) })
+    and every node, is_through in permit.is_through { is_through == @lets_through(node, class) }
+}
+
+// Whether the demand may take these links, which can be any numbers at all.
+internal fn Network.permits(self, permit: Permit, path: [u32], demand: Demand) -> Bool {
+  proved require @has_permit(permit, demand.class)
+  claim result == @is_path_for(path, demand.from, demand.to, demand.class)
+
+  var node = demand.to
+  for at, link in reverse path {
+    invariant @is_path_for(path, demand.from, demand.to, demand.class)
+      == @is_path_for(path[..at], demand.from, node, demand.class)
+
+    if not (link < @links.size and permit.is_allowed[link] and @links[link].to == node) {
+      return false
+    }
+
+    node = @links[link].from
+    if at > 0 and not permit.is_through[node] { return false }
+  }
+
+  node == demand.from
 }
 
 // For each number below `count`, whether it's missing from the list.

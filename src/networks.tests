@@ -27,3 +27,24 @@ test "a bad demand is named" {
   amount = each(-1.0, F64.nan(), F64.infinity())
   expect network.check_demands([good, Demand { ..good, amount }]) fails :bad_amount(1)
 }
+
+fn may_take(network: Network, path: [u32], from: Int, to: Int) -> Bool {
+  network.permits(network.permit(0), path, Demand { from, to, amount: 1.0 })
+}
+
+test "a path has to lead, link by link, from the origin to the destination" {
+  network = Network(3, [link(0, 1), link(1, 2), link(0, 2)])
+  expect may_take(network, [0, 1], 0, 2) and may_take(network, [], 1, 1)
+  expect not may_take(network, [0, 1], 1, 2) and not may_take(network, [0, 1], 0, 1)
+  expect not may_take(network, [0, 2], 0, 2) and not may_take(network, [], 0, 2)
+  expect not may_take(network, [0, 3], 0, 2)
+}
+
+test "a path can't use a closed or a barred link, or pass through a no-through node" {
+  network = Network(3, [link(0, 1), link(1, 2)])
+  blocked = each(0, 1)
+  expect not may_take(network.without([blocked]), [0, 1], 0, 2)
+  expect not may_take(network.with_classes([Class { barred_links: [blocked] }]), [0, 1], 0, 2)
+  expect not may_take(network.with_classes([Class { no_through_nodes: [1] }]), [0, 1], 0, 2)
+  expect may_take(network.with_classes([Class { no_through_nodes: [0, 2] }]), [0, 1], 0, 2)
+}
