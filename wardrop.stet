@@ -14,6 +14,7 @@ import ./src/networks
 import ./src/problems
 import ./src/routes
 import ./src/solver { is_fair_refusal }
+import ./src/starts
 import ./src/totals
 
 pub type Curve = curves.Curve
@@ -38,19 +39,31 @@ pub spec fn is_acceptable(network: Network, demands: [Demand], options: Options)
 }
 
 // Spreads the demands over the network. Running out of rounds isn't a failure, so look at
-// `is_converged`, and at `unserved` for the demands whose class may take no path.
+// `is_converged`, and at `unserved` for the demands whose class may take no path. If there's a
+// `start`, each demand begins on those of its routes there that it may still take.
 pub fn assign(
   network: Network,
   demands: [Demand],
   goal: Goal = :selfish,
   options: Options = Options {},
+  start: read Assignment? = none,
 ) -> Assignment fails Problem {
-  claim terminates
-  claim if is_acceptable(network, demands, options) { succeeds }
-  claim if succeeds { result.is_sound(network, demands, goal, options) }
-  claim if fails problem { is_fair_refusal(problem, network, demands, options) }
+  spec is_misfit = start is some(given) and not starts.fits(given, network, demands)
 
-  solver.solve(network, demands, goal, options, List.filled(demands.size, List<Route>()))
+  claim terminates
+  claim if is_acceptable(network, demands, options) and not is_misfit { succeeds }
+  claim if succeeds { result.is_sound(network, demands, goal, options) }
+  claim if is_misfit { fails :bad_start }
+  claim if fails problem {
+    is_misfit or is_fair_refusal(problem, network, demands, options)
+  }
+
+  first_routes = match start {
+    some(earlier) => starts.routes_from(earlier, network, demands)
+    none => List.filled(demands.size, List<Route>())
+  }
+
+  solver.solve(network, demands, goal, options, first_routes)
 }
 
 // Finds both the selfish equilibrium and the planned optimum.

@@ -18,6 +18,7 @@ pub type Problem =
   | bad_toll(Int)
   | repeated_toll(Int)
   | bad_demand_class(Int)
+  | bad_start
 
 // Whether it's about the numbers that the work reached, on a network with this many links.
 pub spec fn Problem.is_numeric(self, link_count: Int) -> Bool {
@@ -50,6 +51,8 @@ Problem is Shown {
         "class {class} has a toll that's negative, or not finite once divided by its value of time"
       :repeated_toll(class) => "class {class} has two tolls on one link"
       :bad_demand_class(demand) => "demand {demand} has a class that isn't in the network"
+      :bad_start =>
+        "the start doesn't fit: it has another number of demands, or more links than the network"
     }
   }
 }

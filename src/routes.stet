@@ -111,6 +111,24 @@ internal fn settle(edit routes: List<Route>, amount: F64) {
   routes.push(busiest)
 }
 
+// Makes the routes carry this amount, in the shares that they have. If they carry it already, their
+// flows are left exactly as they are.
+internal fn rescale(edit routes: List<Route>, amount: F64) {
+  proved require amount >= 0.0 and amount.is_finite() and every route in routes { route.flow > 0.0 }
+  claim if (old routes).is_empty() { routes.is_empty() } else { add_up_to(routes, amount) }
+  claim if add_up_to(old routes, amount) { identical(routes, old routes) }
+  claim every route in routes {
+    any earlier in old routes { earlier.links == route.links }
+  }
+
+  if ends_with_remainder(routes, amount) { return }
+
+  // The share comes first, since the ratio of the two amounts could overflow.
+  total = total_flow(routes)
+  for edit route in routes { route.flow = route.flow / total * amount }
+  settle(edit routes, amount)
+}
+
 // Drops routes from the end until one more can carry the rest of the amount, and returns their
 // total flow. Rounding could only make it drop any if there were many millions of routes.
 fn make_room(edit routes: List<Route>, amount: F64) -> F64 {

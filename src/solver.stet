@@ -135,7 +135,7 @@ pub spec fn is_fair_refusal(
     :bad_delay(link) => 0 <= link < network.links.size
       and not (is_bounded(network.links[link].curve) and are_small(demands, network.classes))
     :out_of_range => not is_moderate(network, demands)
-    :bad_size | :bad_link_end(_) | :bad_curve(_) | :no_such_link(_) => false
+    :bad_size | :bad_link_end(_) | :bad_curve(_) | :no_such_link(_) | :bad_start => false
     :no_classes | :bad_weight(_) | :bad_class_link(_) | :bad_class_node(_) => false
     :bad_value_of_time(_) | :bad_toll(_) | :repeated_toll(_) => false
   }

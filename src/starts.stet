@@ -1,0 +1,57 @@
+// Turns an earlier assignment into the routes that the work begins from.
+
+import ./curves { is_positive }
+import ./networks { Demand, Network, Permit }
+import ./problems { Problem }
+import ./routes { Route, carries, rescale, serves }
+import ./solver { Assignment, can_start }
+
+// Demands and links are matched by their numbers, and links may have been added at the end.
+pub spec fn fits(start: Assignment, network: Network, demands: [Demand]) -> Bool {
+  start.routes.size == demands.size and start.loads.size <= network.links.size
+}
+
+pub fn routes_from(start: Assignment, network: Network, demands: [Demand]) -> List<List<Route>>
+    fails Problem {
+  claim succeeds == (fits(start, network, demands) and network.can_take(demands))
+  claim if succeeds { can_start(network, demands, result) }
+  claim if fails problem {
+    if fits(start, network, demands) {
+      network.has_bad_demand(demands, problem)
+    } else {
+      problem is :bad_start
+    }
+  }
+
+  if start.routes.size != demands.size or start.loads.size > network.links.size { fail :bad_start }
+  network.check_demands(demands)
+
+  permits = List.filled_by(network.classes.size, class => network.permit(class))
+  var routes = List<List<Route>>()
+  for index, demand in demands {
+    routes.push(carried_over(start.routes[index], network, permits[demand.class], demand))
+  }
+
+  routes
+}
+
+// The earlier routes that the demand may still take, with all of its amount shared among them.
+fn carried_over(earlier: [Route], network: Network, permit: Permit, demand: Demand) -> List<Route> {
+  proved require network.has_permit(permit, demand.class)
+  proved require demand.amount >= 0.0 and demand.amount.is_finite()
+  claim result.is_empty() or carries(network, result, demand)
+
+  var kept = earlier.filter(route => is_usable(route, network, permit, demand))
+  rescale(edit kept, demand.amount)
+  kept
+}
+
+// Anything may have changed since the route was found, and a caller can make one by hand.
+fn is_usable(route: Route, network: Network, permit: Permit, demand: Demand) -> Bool {
+  proved require network.has_permit(permit, demand.class)
+  claim result == (is_positive(route.flow) and serves(network, route.links, demand))
+
+  is_positive(route.flow)
+    and route.links.is_empty() == (demand.from == demand.to)
+    and network.permits(permit, route.links, demand)
+}

@@ -1,0 +1,141 @@
+// Worked examples in which an assignment starts from an earlier one.
+
+import wardrop { Assignment, Class, Curve, Demand, Goal, Link, Network, Options, Problem, Toll }
+
+const no_rounds = Options { max_rounds: 0 }
+
+fn side_by_side(curves: [Curve]) -> Network {
+  Network(2, curves.map(curve => Link { from: 0, to: 1, curve }))
+}
+
+// A wide, slow road, and a short one that jams.
+fn two_roads() -> Network {
+  side_by_side([Curve.constant(30.0), Curve.linear(10.0, 0.02)])
+}
+
+fn three_roads() -> Network {
+  side_by_side([Curve.constant(30.0), Curve.linear(10.0, 0.02), Curve.constant(20.0)])
+}
+
+fn trips(amounts: [F64]) -> List<Demand> {
+  amounts.map(amount => Demand { from: 0, to: 1, amount })
+}
+
+// Its flows are 500 and 1,000.
+fn earlier() -> Assignment { wardrop.assign(two_roads(), trips([1500.0])) }
+
+// Where a selfish assignment begins.
+fn beginning(network: Network, demands: [Demand], start: Assignment) -> Assignment {
+  wardrop.assign(network, demands, :selfish, no_rounds, start)
+}
+
+fn are_near(found: [F64], expected: [F64]) -> Bool {
+  found.size == expected.size and every i, x in found { x.is_near(expected[i], 1e-6) }
+}
+
+// One demand's flow on each link.
+fn flows(found: Assignment, demand: Int) -> List<F64> {
+  var on_links = List.filled(found.loads.size, 0.0)
+  for route in found.routes[demand] {
+    for link in route.links { on_links[link] += route.flow }
+  }
+
+  on_links
+}
+
+test "a converged answer is given again, in no rounds" {
+  goal = each(Goal.all)
+  start = wardrop.assign(two_roads(), trips([1500.0]), goal)
+  expect start.is_converged and start.rounds > 0
+  expect wardrop.assign(two_roads(), trips([1500.0]), goal, start: start)
+    == Assignment { ..start, rounds: 0 }
+}
+
+test "a larger demand begins in the same shares" {
+  first = beginning(two_roads(), trips([3000.0]), earlier())
+  expect not first.is_converged and are_near(first.loads, [1000.0, 2000.0])
+  expect are_near([first.total_delay, first.gap, first.worst_gap], [130e3, 4.0 / 13.0, 4.0 / 13.0])
+
+  found = wardrop.assign(two_roads(), trips([3000.0]), start: earlier())
+  expect found.is_converged and are_near(found.loads, [2000.0, 1000.0])
+  expect found.total_delay.is_near(90_000.0, 1e-6)
+}
+
+test "a plan can start from a selfish answer, and from one that didn't converge" {
+  first = wardrop.assign(two_roads(), trips([1500.0]), :planned, no_rounds, earlier())
+  expect not first.is_converged and are_near(first.loads, [500.0, 1000.0])
+  expect first.routes == earlier().routes and first.gap.is_near(4.0 / 13.0, 1e-9)
+
+  found = wardrop.assign(two_roads(), trips([1500.0]), :planned, start: first)
+  expect found.is_converged and are_near(found.loads, [1000.0, 500.0])
+  expect found.total_delay.is_near(40_000.0, 1e-6)
+}
+
+test "a new toll is counted from the start" {
+  network = two_roads().with_classes([Class { tolls: [Toll { link: 1, price: 4.0 }] }])
+  first = beginning(network, trips([1500.0]), earlier())
+  expect are_near(first.loads, [500.0, 1000.0]) and first.gap.is_near(4.0 / 49.0, 1e-9)
+  expect first.by_class[0].tolls_paid.is_near(4000.0, 1e-6)
+
+  found = wardrop.assign(network, trips([1500.0]), start: earlier())
+  expect found.is_converged and are_near(found.loads, [700.0, 800.0])
+  expect found.by_class[0].tolls_paid.is_near(3200.0, 1e-6)
+}
+
+test "a demand that had no routes takes its cheapest path, at the loads that the others begin with" {
+  start = wardrop.assign(two_roads(), trips([1500.0, 0.0]))
+  busier = beginning(two_roads(), trips([1800.0, 100.0]), start)
+  expect are_near(flows(busier, 0), [600.0, 1200.0]) and flows(busier, 1) == [100.0, 0.0]
+
+  quieter = beginning(two_roads(), trips([1200.0, 100.0]), start)
+  expect are_near(flows(quieter, 0), [400.0, 800.0]) and flows(quieter, 1) == [0.0, 100.0]
+}
+
+test "a new road begins empty" {
+  first = beginning(three_roads(), trips([1500.0]), earlier())
+  expect are_near(first.loads, [500.0, 1000.0, 0.0]) and first.gap.is_near(1.0 / 3.0, 1e-9)
+
+  found = wardrop.assign(three_roads(), trips([1500.0]), start: earlier())
+  expect found.is_converged and are_near(found.loads, [0.0, 500.0, 1000.0])
+}
+
+test "a start with more links, or another number of demands, is refused" {
+  wider = wardrop.assign(three_roads(), trips([1500.0]), start: earlier())
+  expect wardrop.assign(two_roads(), trips([1500.0]), start: wider) fails :bad_start
+  expect wardrop.assign(two_roads(), trips([1500.0, 1.0]), start: earlier()) fails :bad_start
+  expect wardrop.assign(two_roads(), [], start: earlier()) fails :bad_start
+
+  // It makes no difference that the extra link carried nothing.
+  idle = beginning(three_roads(), trips([1500.0]), earlier())
+  expect wardrop.assign(two_roads(), trips([1500.0]), start: idle) fails :bad_start
+}
+
+expect "{Problem.bad_start}".starts_with("the start doesn't fit")
+
+test "a start that meets both tolerances is kept, though a fresh run would split otherwise" {
+  sloped = side_by_side([Curve.linear(0.0, 1.0), Curve.linear(0.0, 3.0)])
+  flat = side_by_side([Curve.constant(5.0), Curve.constant(5.0)])
+  found = wardrop.assign(flat, trips([40.0]), start: wardrop.assign(sloped, trips([40.0])))
+  expect found.is_converged and found.rounds == 0
+  expect are_near(found.loads, [30.0, 10.0]) and found.total_delay.is_near(200.0, 1e-9)
+}
+
+test "with a start, bad demands and options are still named" {
+  start = earlier()
+  good = Demand { from: 0, to: 1, amount: 1500.0 }
+  expect beginning(two_roads(), [Demand { ..good, to: 2 }], start) fails :bad_demand_end(0)
+  expect beginning(two_roads(), [Demand { ..good, amount: -1.0 }], start) fails :bad_amount(0)
+  expect beginning(two_roads(), [Demand { ..good, class: 1 }], start) fails :bad_demand_class(0)
+
+  options = Options { max_rounds: -1 }
+  expect wardrop.assign(two_roads(), [good], :selfish, options, start) fails :bad_options
+}
+
+test "each run of a study can start from the last" {
+  var last: Assignment? = none
+  for amount in [1500.0, 0.0, 3000.0, 3060.0] {
+    found = wardrop.assign(two_roads(), trips([amount]), start: last)
+    expect found.is_converged and found.loads[1].is_near(min(amount, 1000.0), 1e-6)
+    last = found
+  }
+}
