@@ -2,7 +2,7 @@
 // panic, or return something that isn't a number.
 
 import random
-import wardrop { Class, Curve, Demand, Goal, Link, Network, Options, Route, Toll }
+import wardrop { Assignment, Class, Curve, Demand, Goal, Link, Network, Options, Route, Toll }
 
 fn extreme(edit rng: random.Rng) -> F64 {
   ends = [5e-324, F64.smallest_normal(), 1e-200, 1e-17, 1e17, 1e200, F64.max_value()]
@@ -215,4 +215,44 @@ test "tolls that add up to more than a float holds are refused, and no link is b
   network = Network(2, [Link { from: 0, to: 1, curve: Curve.constant(1.0) }]).with_classes([class])
   demands = [Demand { from: 0, to: 1, amount: 2.0 }]
   expect wardrop.assign(network, demands, each(Goal.all)) fails :out_of_range
+}
+
+test "a start's shares are kept, however far the amount has moved" {
+  (before, after) = (each(1e-300, 1.0, 1e300), each(1e-300, 1.0, 1e300))
+  links = [1.0, 3.0].map(slope => Link { from: 0, to: 1, curve: Curve.linear(0.0, slope / before) })
+  start = wardrop.assign(Network(2, links), [Demand { from: 0, to: 1, amount: before }])
+
+  flat = Network(2, List.filled(2, Link { from: 0, to: 1, curve: Curve.constant(1.0) }))
+  found = wardrop.assign(flat, [Demand { from: 0, to: 1, amount: after }], start: start)
+  expect found.rounds == 0 and add_up_to(found.routes[0], after)
+  expect (found.loads[0] / after).is_near(0.75, 1e-9)
+}
+
+test "an extreme answer is given again exactly, and can start a run with any other amounts" {
+  options = Options { max_rounds: 30 }
+  var answered = 0
+  for seed in 0..5000 {
+    var rng = random.stream(seed, 2)
+    (network, demands) = any_problem(seed)
+    goal = Goal.all[seed % 2]
+    start = wardrop.assign(network, demands, goal, options) catch _ { continue }
+    if start.is_converged {
+      again = wardrop.assign(network, demands, goal, options, start)
+      expect again == Assignment { ..start, rounds: 0 }
+    }
+
+    changed = demands.map(demand => Demand { ..demand, amount: extreme(edit rng) })
+    found = wardrop.assign(network, changed, goal, Options { max_rounds: 0 }, start) catch e {
+      expect e is :out_of_range | :bad_delay(_)
+      continue
+    }
+
+    for index, routes in found.routes {
+      expect found.unserved.has(index) or add_up_to(routes, changed[index].amount)
+    }
+
+    answered += 1
+  }
+
+  expect answered > 2000
 }

@@ -1,6 +1,8 @@
 // Worked examples in which an assignment starts from an earlier one.
 
-import wardrop { Assignment, Class, Curve, Demand, Goal, Link, Network, Options, Problem, Toll }
+import wardrop {
+  Assignment, Class, Curve, Demand, Goal, Link, Network, Options, Problem, Route, Toll,
+}
 
 const no_rounds = Options { max_rounds: 0 }
 
@@ -138,4 +140,71 @@ test "each run of a study can start from the last" {
     expect found.is_converged and found.loads[1].is_near(min(amount, 1000.0), 1e-6)
     last = found
   }
+}
+
+// Three routes from node 0 to node 1, which carry 10, 20 and 30. The last goes by node 2.
+fn town_links() -> List<Link> {
+  [
+    Link { from: 0, to: 1, curve: Curve.linear(0.0, 6.0) },
+    Link { from: 0, to: 1, curve: Curve.linear(0.0, 3.0) },
+    Link { from: 0, to: 2, curve: Curve.linear(0.0, 2.0) },
+    Link { from: 2, to: 1, curve: Curve.constant(0.0) },
+  ]
+}
+
+fn town() -> Network { Network(3, town_links()) }
+
+fn town_answer() -> Assignment {
+  wardrop.assign(town(), trips([60.0]), options: Options { tolerance: 1e-13 })
+}
+
+test "a route that may no longer be taken is dropped, and the others share its flow" {
+  var moved = town_links()
+  moved[3].to = 0
+  network = each(
+    town().without([3]),
+    town().with_classes([Class { barred_links: [2] }]),
+    town().with_classes([Class { no_through_nodes: [2] }]),
+    Network(3, moved),
+  )
+  expect are_near(town_answer().loads, [10.0, 20.0, 30.0, 30.0])
+  expect are_near(beginning(network, trips([60.0]), town_answer()).loads, [20.0, 40.0, 0.0, 0.0])
+}
+
+test "a demand that has changed class keeps to its new class's rules" {
+  network = town().with_classes([Class {}, Class { weight: 2.0, barred_links: [1] }])
+  first = beginning(network, [Demand { from: 0, to: 1, amount: 60.0, class: 1 }], town_answer())
+  expect are_near(first.loads, [30.0, 0.0, 90.0, 90.0])
+}
+
+test "a demand with other ends begins afresh" {
+  demand = Demand { from: each(0..3), to: each(0, 2), amount: 60.0 }
+  expect beginning(town(), [demand], town_answer())
+    == wardrop.assign(town(), [demand], options: no_rounds)
+}
+
+test "a demand that has lost its last path is unserved, and is served again once it has one" {
+  cut_off = beginning(two_roads().without([0, 1]), trips([1500.0]), earlier())
+  expect cut_off.unserved == [0] and cut_off.routes == [[]] and cut_off.loads == [0.0, 0.0]
+
+  reopened = beginning(two_roads(), trips([1500.0]), cut_off)
+  expect reopened.unserved.is_empty() and reopened.loads == [0.0, 1500.0]
+}
+
+test "a demand that now ends where it starts doesn't go round a loop" {
+  network = Network(2, List.filled(2, Link { from: 0, to: 0, curve: Curve.constant(0.0) }))
+  first = beginning(network, [Demand { from: 0, to: 0, amount: 1500.0 }], earlier())
+  expect first.routes == [[Route { links: [], flow: 1500.0 }]]
+}
+
+test "a start that's made by hand can't put nonsense in the answer" {
+  nonsense = each(
+    Route { links: [1], flow: each(0.0, -1.0, F64.nan(), F64.infinity()) },
+    Route { links: [0xffff_ffff], flow: 1.0 },
+    Route { links: [1, 1], flow: 1.0 },
+    Route { links: [], flow: 1.0 },
+  )
+  start = Assignment { ..earlier(), routes: [[nonsense, Route { links: [0], flow: 1.0 }]] }
+  first = beginning(two_roads(), trips([1500.0]), start)
+  expect first.routes == [[Route { links: [0], flow: 1500.0 }]] and not first.is_converged
 }
