@@ -272,16 +272,20 @@ fn add_up(xs: [F64]) -> F64 {
 
 fn is_close(a: F64, b: F64) -> Bool { a.is_near(b, 1e-13 * b.abs()) }
 
+fn World.costs_for(self, demand: Demand, goal: Goal, loads: [F64]) -> List<F64> {
+  class = @classes[demand.class]
+  List.filled_by(@roads.size, link => {
+    toll = if goal is :selfish { price(class, link) / class.value_of_time } else { 0.0 }
+    @roads[link].cost(goal, loads[link]) + toll
+  })
+}
+
 fn World.judge(self, found: Assignment, goal: Goal, options: Options) {
   var loads = List.filled(@roads.size, 0.0), unserved = List<Int>(), least_total = 0.0
   var worst_gap = 0.0, total = 0.0
   for index, demand in @demands {
     class = @classes[demand.class]
-    costs = List.filled_by(@roads.size, link => {
-      toll = if goal is :selfish { price(class, link) / class.value_of_time } else { 0.0 }
-      @roads[link].cost(goal, found.loads[link]) + toll
-    })
-
+    costs = @costs_for(demand, goal, found.loads)
     paths = @allowed_paths(demand)
     routes = found.routes[index]
     expect routes.all(route => route.flow > 0.0 and paths.has(route.links))
@@ -534,4 +538,120 @@ test "the slowest network meets the default tolerance, and is honest about a tig
     expect wardrop.assign(world.network(), world.demands, goal).is_converged
     world.judge(wardrop.assign(world.network(), world.demands, goal, tight), goal, tight)
   }
+}
+
+// The same world in a later run of a study. Anything may have changed but the number of demands.
+fn World.later(self, seed: Int) -> World {
+  var world = copy self, rng = random.stream(seed, 7)
+  for edit road in world.roads {
+    if rng.chance(0.1) { road.is_open = not road.is_open }
+    if rng.chance(0.2) { road.capacity *= 0.5 + rng.float() }
+  }
+
+  world.roads.extend(World.mixed(rng.below(1_000_000)).roads.first_items(rng.below(3)))
+  if rng.chance(0.3) {
+    world.classes = world.with_classes(rng.below(1_000_000)).classes
+  }
+
+  for edit demand in world.demands {
+    if rng.chance(0.5) { demand.amount *= [0.0, 0.3, 1.02, 7.0][rng.below(4)] }
+    if demand.amount == 0.0 and rng.chance(0.5) { demand.amount = 1.0 }
+    if rng.chance(0.05) { demand.from = rng.below(@node_count) }
+    if rng.chance(0.05) { demand.to = rng.below(@node_count) }
+    if demand.class >= world.classes.size or rng.chance(0.1) {
+      demand.class = rng.below(world.classes.size)
+    }
+  }
+
+  world
+}
+
+// Judges the routes that the work began on, given the world before and its answer.
+fn World.judge_start(self, found: Assignment, goal: Goal, before: World, start: Assignment) {
+  var loads = List.filled(@roads.size, 0.0), newcomers = List<Int>()
+  for index, demand in @demands {
+    paths = @allowed_paths(demand)
+    kept = start.routes[index].filter(route => paths.has(route.links))
+    if demand.amount == 0.0 or paths.is_empty() { continue }
+    if kept.is_empty() {
+      newcomers.push(index)
+      continue
+    }
+
+    if kept == start.routes[index] and demand.amount == before.demands[index].amount {
+      expect found.routes[index] == kept
+    }
+
+    expect found.routes[index].size == kept.size
+    for route in kept {
+      flow = demand.amount * route.flow / add_up(kept.map(other => other.flow))
+      expect found.routes[index].any(it => it.links == route.links and is_close(it.flow, flow))
+      for link in route.links { loads[link] += @classes[demand.class].weight * flow }
+    }
+  }
+
+  for index in newcomers {
+    demand = @demands[index]
+    costs = @costs_for(demand, goal, loads)
+    expect found.routes[index].size == 1
+    paid = add_up(found.routes[index][0].links.map(link => costs[link]))
+    for path in @allowed_paths(demand) {
+      expect paid <= add_up(path.map(link => costs[link])) * (1.0 + 1e-12)
+    }
+  }
+}
+
+fn any_world(seed: Int) -> World {
+  plain = match seed % 6 {
+    0 => World(seed)
+    1 => World.mixed(seed)
+    2 => World.free_when_empty(seed)
+    3 => World.steep(seed)
+    4 => World.beside_jam(seed)
+    else => World.uneven(seed)
+  }
+
+  if seed / 6 % 2 == 0 { plain } else { plain.with_classes(seed) }
+}
+
+test "a start is carried over as the model expects, and the work converges from it" {
+  seed = each(0..3000)
+  before = any_world(seed)
+  earlier_options = Options { max_rounds: [0, 1, 1000, 1000, 1000][seed % 5] }
+  start = wardrop.assign(before.network(), before.demands, each(Goal.all), earlier_options)
+  world = before.later(seed)
+  no_rounds = Options { max_rounds: 0 }
+  for goal in Goal.all {
+    first = wardrop.assign(world.network(), world.demands, goal, no_rounds, start)
+    world.judge(first, goal, no_rounds)
+    world.judge_start(first, goal, before, start)
+
+    found = wardrop.assign(world.network(), world.demands, goal, start: start)
+    expect found.is_converged and (found.rounds == 0) == first.is_converged
+    world.judge(found, goal, Options {})
+  }
+}
+
+test "with nothing changed, a start is given again exactly, whether or not it converged" {
+  world = any_world(each(0..3000))
+  for goal in Goal.all {
+    start = wardrop.assign(world.network(), world.demands, goal)
+    expect wardrop.assign(world.network(), world.demands, goal, start: start)
+      == Assignment { ..start, rounds: 0 }
+
+    early = wardrop.assign(world.network(), world.demands, goal, Options { max_rounds: 1 })
+    expect wardrop.assign(world.network(), world.demands, goal, Options { max_rounds: 0 }, early)
+      == Assignment { ..early, rounds: 0 }
+  }
+}
+
+test "a start is carried over for many origins and classes" {
+  seed = each(0..20)
+  before = World.ring(33, seed).with_classes(seed)
+  start = wardrop.assign(before.network(), before.demands, options: Options { max_rounds: 2 })
+  world = before.later(seed)
+  no_rounds = Options { max_rounds: 0 }
+  first = wardrop.assign(world.network(), world.demands, :selfish, no_rounds, start)
+  world.judge(first, :selfish, no_rounds)
+  world.judge_start(first, :selfish, before, start)
 }
