@@ -1,9 +1,10 @@
 // Times both goals on a congested street grid, with a demand between every two of its zones.
 // The arguments are the grid's side, the number of zones, the tolerance and the demand tolerance,
 // as in `100 300 1e-5 1e-3`. The last may be left out. `--classes` splits each demand in three.
+// `--start` also times a run with 2% more traffic, from nothing and from the first answer.
 
 import random
-import wardrop { Class, Curve, Demand, Goal, Link, Network, Options, Toll }
+import wardrop { Assignment, Class, Curve, Demand, Goal, Link, Network, Options, Problem, Toll }
 
 // Every fifth street is a main road, which is quicker and wider.
 fn is_main_road(street: Int) -> Bool { street % 5 == 0 }
@@ -69,9 +70,14 @@ pub fn split_in_three(demands: [Demand]) -> List<Demand> {
   parts
 }
 
+pub fn next_year(demands: [Demand]) -> List<Demand> {
+  demands.map(demand => Demand { ..demand, amount: 1.02 * demand.amount })
+}
+
 fn main() -> u8 {
   has_classes = Env.args().any(arg => arg == "--classes")
-  args = Env.args().filter(arg => arg != "--classes")
+  has_start = Env.args().any(arg => arg == "--start")
+  args = Env.args().filter(arg => arg != "--classes" and arg != "--start")
   [side_text, zones_text, tolerance_text, ..] = args else return usage()
   side = side_text.to_int() else return usage()
   zone_count = zones_text.to_int() else return usage()
@@ -92,22 +98,35 @@ fn main() -> u8 {
   if has_classes { demands = split_in_three(demands) }
   Console.print("{network.links.size} links, {demands.size} demands")
   for goal in Goal.all {
-    start = Clock.monotonic()
-    found = wardrop.assign(network, demands, goal, options)
-    seconds = (Clock.monotonic() - start).float_seconds()
-    route_count = found.routes.sum(routes => routes.size)
-    Console.print(
-      "{goal.name}: total delay {found.total_delay.to_fixed(0)} on {route_count} routes"
-    )
-    Console.print("  gap {found.gap}, and {found.worst_gap} at worst")
-    Console.print("  after {found.rounds} rounds and {seconds.to_fixed(2)} s")
+    found = timed(goal.name, () => wardrop.assign(network, demands, goal, options))
     if not found.is_converged { return 1 }
+    if not has_start { continue }
+
+    more = next_year(demands)
+    if not timed("2% more", () => wardrop.assign(network, more, goal, options)).is_converged {
+      return 1
+    }
+
+    resumed =
+      timed("2% more, with a start", () => wardrop.assign(network, more, goal, options, found))
+    if not resumed.is_converged { return 1 }
   }
 
   0
 }
 
+fn timed(name: Str, run: fn() -> Assignment fails Problem) -> Assignment {
+  start = Clock.monotonic()
+  found = run()
+  seconds = (Clock.monotonic() - start).float_seconds()
+  route_count = found.routes.sum(routes => routes.size)
+  Console.print("{name}: total delay {found.total_delay.to_fixed(0)} on {route_count} routes")
+  Console.print("  gap {found.gap}, and {found.worst_gap} at worst")
+  Console.print("  after {found.rounds} rounds and {seconds.to_fixed(2)} s")
+  found
+}
+
 fn usage() -> u8 {
-  Log.line("usage: bench SIDE ZONES TOLERANCE [DEMAND_TOLERANCE] [--classes]")
+  Log.line("usage: bench SIDE ZONES TOLERANCE [DEMAND_TOLERANCE] [--classes] [--start]")
   2
 }

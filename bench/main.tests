@@ -14,6 +14,22 @@ test "three classes converge on the grid of 3,480 links" {
   expect wardrop.assign(network, demands, each(Goal.all), Options { tolerance: 1e-5 }).is_converged
 }
 
+test "on that grid an answer is given again exactly, and saves rounds with 2% more traffic" {
+  var rng = random.new(1), network = street_grid(30, edit rng), demands = trips(30, 100, edit rng)
+  if each(false, true) {
+    (network, demands) = (network.with_classes(cars_and_trucks(30)), split_in_three(demands))
+  }
+
+  (goal, options) = (each(Goal.all), Options { tolerance: 1e-5 })
+  start = wardrop.assign(network, demands, goal, options)
+  expect start.is_converged
+  expect wardrop.assign(network, demands, goal, options, start) == Assignment { ..start, rounds: 0 }
+
+  fresh = wardrop.assign(network, next_year(demands), goal, options)
+  resumed = wardrop.assign(network, next_year(demands), goal, options, start)
+  expect resumed.is_converged and resumed.rounds < fresh.rounds
+}
+
 // Adds a node, and a road from it to the junction.
 fn with_access_road(grid: Network, junction: Int, capacity: F64) -> Network {
   road = Link { from: grid.node_count, to: junction, curve: Curve.bpr(1.0, capacity) }

@@ -1,10 +1,10 @@
-// Solves two problems on all of the machine's cores, and then on fewer and fewer. Every number of
+// Solves three problems on all of the machine's cores, and then on fewer and fewer. Every number of
 // the answer has to stay the same. This is a script so that the threads are real ones.
 
 import cores
 import io
 import random
-import wardrop { Curve, Demand, Link, Network, Options, PlanComparison }
+import wardrop { Assignment, Curve, Demand, Link, Network, Options, PlanComparison }
 import ../bench/main as bench
 
 const node_count = 600
@@ -21,7 +21,7 @@ fn tangle(edit rng: random.Rng) -> Network {
   Network(node_count, links)
 }
 
-fn answers() -> List<PlanComparison> {
+fn answers() -> (List<PlanComparison>, Assignment) {
   var rng = random.new(1)
   network = tangle(edit rng)
   demands = List.filled_by(3000, _ => Demand {
@@ -34,10 +34,13 @@ fn answers() -> List<PlanComparison> {
   rng = random.new(1)
   grid = bench.street_grid(30, edit rng).with_classes(bench.cars_and_trucks(30))
   trips = bench.split_in_three(bench.trips(30, 100, edit rng))
-  [
-    wardrop.compare_with_plan(network, demands, Options { max_rounds: 4 }),
-    wardrop.compare_with_plan(grid, trips, Options { tolerance: 1e-5 }),
-  ]
+  options = Options { tolerance: 1e-5 }
+  town = wardrop.compare_with_plan(grid, trips, options)
+
+  // Some demands lose all of their routes to this closure.
+  reduced = grid.without([100, 1000])
+  later = wardrop.assign(reduced, bench.next_year(trips), :selfish, options, town.selfish)
+  ([wardrop.compare_with_plan(network, demands, Options { max_rounds: 4 }), town], later)
 }
 
 fn main() -> u8 {
