@@ -655,3 +655,18 @@ test "a start is carried over for many origins and classes" {
   world.judge(first, :selfish, no_rounds)
   world.judge_start(first, :selfish, before, start)
 }
+
+// Of 400,000 drawn runs with a start, these two missed the default tolerance. Classes have to trade
+// places on very steep links, and a run from nothing happens to begin closer.
+test "a start that's slow to converge says so, and gets there with more rounds" {
+  (seed, earlier_goal, max_rounds) = each((92_723, Goal.selfish, 1000), (103_605, Goal.planned, 0))
+  before = any_world(seed)
+  start = wardrop.assign(before.network(), before.demands, earlier_goal, Options { max_rounds })
+  world = before.later(seed)
+  world.judge(wardrop.assign(world.network(), world.demands, start: start), :selfish, Options {})
+
+  patient = Options { max_rounds: 100_000 }
+  found = wardrop.assign(world.network(), world.demands, :selfish, patient, start)
+  expect found.is_converged
+  world.judge(found, :selfish, patient)
+}
