@@ -13,7 +13,7 @@ import ./src/moderation { is_moderate }
 import ./src/networks
 import ./src/problems
 import ./src/routes
-import ./src/solver { is_fair_refusal }
+import ./src/solver { is_fair_refusal, keeps_flows }
 import ./src/starts
 import ./src/totals
 
@@ -58,9 +58,28 @@ pub fn assign(
     is_misfit or is_fair_refusal(problem, network, demands, options)
   }
 
+  claim if succeeds and start is some(given) and result.rounds == 0 {
+    keeps_flows(network, demands, given.routes, result.routes)
+  }
+
+  claim if succeeds
+      and start is some(given)
+      and starts.is_converged_answer(given, network, demands, goal, options) {
+    starts.repeats(result, given)
+  } by {
+    if start is some(earlier) {
+      starts.answer_is_repeated(earlier, result, network, demands, goal, options)
+    }
+  }
+
   first_routes = match start {
     some(earlier) => starts.routes_from(earlier, network, demands)
     none => List.filled(demands.size, List<Route>())
+  }
+
+  proof if start is some(earlier)
+      and starts.is_converged_answer(earlier, network, demands, goal, options) {
+    starts.answer_is_done(earlier, network, demands, goal, options, first_routes)
   }
 
   solver.solve(network, demands, goal, options, first_routes)

@@ -95,6 +95,7 @@ internal fn settle(edit routes: List<Route>, amount: F64) {
   proved require amount >= 0.0 and amount.is_finite()
   claim if (old routes).is_empty() { routes.is_empty() } else { add_up_to(routes, amount) }
   claim if add_up_to(old routes, amount) { identical(routes, old routes) }
+  claim if add_up_to(in_use(old routes), amount) { identical(routes, in_use(old routes)) }
   claim every route in routes {
     any earlier in old routes { earlier.links == route.links }
   }
@@ -225,6 +226,8 @@ pub spec fn are_routes(network: Network, demands: [Demand], routes: [List<Route>
       and every route in routes[index] { serves(network, route.links, demand) }
   }
 }
+
+internal spec fn in_use(routes: [Route]) -> [Route] { routes.filter(route => route.flow > 0.0) }
 
 internal spec fn have_same_paths(routes: [Route], others: [Route]) -> Bool {
   routes.size == others.size and every index, route in routes { route.links == others[index].links }

@@ -1,8 +1,13 @@
 // Alternates between finding the cheapest paths and shifting flow toward them.
 
+part proofs/solver
+
 import ./classes { Class }
 import ./curves { Goal, is_amount }
-import ./gaps { class_costs_at, costs_at, has_least, is_gap, is_worst_gap, least_for, with_tolls }
+import ./gaps {
+  class_costs_at, costs_at, has_least, is_gap, is_worst_gap, least_for, own_gap_of, tally_of,
+  with_tolls,
+}
 import ./moderation {
   are_bounded, are_small, are_within, is_bounded, is_due_to_costs, is_moderate, loads_are_bounded,
   max_cost, max_load, tally_is_in_range, tolls_only_add,
@@ -11,7 +16,8 @@ import ./networks { Demand, Network, have_classes }
 import ./problems { Problem }
 import ./reach
 import ./routes {
-  Route, are_routes, carries, have_same_paths, link_loads, load_on, sends, settle, stay_below,
+  Route, add_up_to, are_routes, carries, have_same_paths, in_use, link_loads, load_on, sends,
+  settle, stay_below,
 }
 import ./shifting { Traffic }
 import ./shortest { cost_of, path_cost }
@@ -155,6 +161,39 @@ pub spec fn can_start(network: Network, demands: [Demand], routes: [List<Route>]
   }
 }
 
+// Whether each demand that its earlier routes carry in full has just those, with the same flows.
+pub spec fn keeps_flows(
+  network: Network,
+  demands: [Demand],
+  earlier: [List<Route>],
+  routes: [List<Route>],
+) -> Bool {
+  earlier.size == demands.size and routes.size == demands.size and every index, demand in demands {
+    if carries(network, earlier[index], demand) { identical(routes[index], earlier[index]) }
+  }
+}
+
+// Whether these routes carry all that can be carried, and meet both tolerances.
+pub spec fn leave_nothing_to_do(
+  network: Network,
+  demands: [Demand],
+  goal: Goal,
+  options: Options,
+  routes: [List<Route>],
+) -> Bool {
+  costs = class_costs_at(network, goal, loads_of(network, demands, routes))
+  routes.size == demands.size
+    and tally_of(network, demands, routes, costs).gap() <= options.tolerance
+    and every index, demand in demands {
+      (not sends(network, demand) or carries(network, routes[index], demand))
+        and own_gap_of(network, demands, routes, costs, index) <= options.demand_tolerance
+    }
+}
+
+pub spec fn loads_of(network: Network, demands: [Demand], routes: [List<Route>]) -> [F64] {
+  range_list(0, network.links.size).map(link => load_on(link, network.classes, demands, routes))
+}
+
 // `start` has the routes to begin from, for each demand. If any demand has none, it begins on its
 // cheapest path.
 pub fn solve(
@@ -167,6 +206,13 @@ pub fn solve(
   proved require can_start(network, demands, start)
   claim if succeeds { result.is_sound(network, demands, goal, options) }
   claim if fails problem { is_fair_refusal(problem, network, demands, options) }
+  claim if succeeds and result.rounds == 0 {
+    keeps_flows(network, demands, old start, result.routes)
+  }
+
+  claim if succeeds and leave_nothing_to_do(network, demands, goal, options, old start) {
+    result.rounds == 0
+  }
 
   if not (is_amount(options.tolerance) and is_amount(options.demand_tolerance)) {
     fail :bad_options
@@ -181,6 +227,8 @@ pub fn solve(
   is_served = reach.served(network, demands)
   surveyor = Surveyor(network, demands, goal, is_served)
 
+  spec given = start
+  spec is_done = leave_nothing_to_do(network, demands, goal, options, given)
   var routes = start, rounds = 0
   first_loads = link_loads(network, demands, routes)
   proof loads_are_bounded(first_loads, network.classes, demands, routes)
@@ -188,10 +236,16 @@ pub fn solve(
   add_routes(surveyor, surveyor.origins, edit routes, first)
   loop {
     invariant are_all_routed(network, demands, routes)
+    invariant if rounds == 0 { only_offers(given, routes) } else { not is_done }
     decreases options.max_rounds - rounds
 
     // Each round adds the loads up afresh, so the gap is measured on exactly what's returned.
+    spec unsettled = routes
     settle_all(network, demands, edit routes)
+    proof if rounds == 0 {
+      offers_are_dropped(network, demands, given, unsettled, routes)
+    }
+
     loads = link_loads(network, demands, routes)
     proof loads_are_bounded(loads, network.classes, demands, routes)
     var traffic = Traffic(network.links, network.classes, goal, loads)
@@ -215,6 +269,10 @@ pub fn solve(
     gap = survey.gap()
     worst_gap = survey.worst_gap
     is_converged = gap <= options.tolerance and worst_gap <= options.demand_tolerance
+    proof if is_done {
+      is_done_at_once(network, demands, goal, options, given, routes, loads, gap, worst_gap)
+    }
+
     if is_converged or rounds == options.max_rounds {
       delays = delays_at(network, loads)
       total_delay = total_of(loads, delays)
@@ -353,6 +411,7 @@ fn add_routes(surveyor: Surveyor, origins: [Origin], edit routes: [List<Route>],
 
   claim are_routes(surveyor.network, surveyor.demands, routes)
   claim every demand, its_routes in routes { its_routes.size >= (old routes)[demand].size }
+  claim only_offers(old routes, routes)
   claim if succeeds {
     every origin in origins {
       every demand in origin.demands { not routes[demand].is_empty() }
@@ -364,6 +423,13 @@ fn add_routes(surveyor: Surveyor, origins: [Origin], edit routes: [List<Route>],
     edit its_routes = routes[shortcut.demand]
     flow = if its_routes.is_empty() { surveyor.demands[shortcut.demand].amount } else { 0.0 }
     its_routes.push(Route { links: shortcut.links, flow })
+  }
+}
+
+// Whether the demands that had routes have gained only ones that carry nothing.
+spec fn only_offers(earlier: [List<Route>], routes: [List<Route>]) -> Bool {
+  earlier.size == routes.size and every index, its_routes in earlier {
+    its_routes.is_empty() or identical(in_use(routes[index]), in_use(its_routes))
   }
 }
 
@@ -428,7 +494,18 @@ fn settle_all(network: Network, demands: [Demand], edit routes: [List<Route>]) {
     }
   }
 
+  claim keeps_whole(demands, old routes, routes)
+
   for index, edit its_routes in routes { settle(edit its_routes, demands[index].amount) }
+}
+
+// Whether the demands whose flows added up have lost just the routes that carried nothing.
+spec fn keeps_whole(demands: [Demand], earlier: [List<Route>], routes: [List<Route>]) -> Bool {
+  earlier.size == demands.size and routes.size == demands.size and every index, demand in demands {
+    if add_up_to(in_use(earlier[index]), demand.amount) {
+      identical(routes[index], in_use(earlier[index]))
+    }
+  }
 }
 
 spec fn are_all_routed(network: Network, demands: [Demand], routes: [List<Route>]) -> Bool {

@@ -1,0 +1,51 @@
+// Why the work leaves a start as it is, until a round is needed.
+
+part of solver
+
+proof fn offers_are_dropped(
+  network: Network,
+  demands: [Demand],
+  start: [List<Route>],
+  offered: [List<Route>],
+  settled: [List<Route>],
+) {
+  require only_offers(start, offered), keeps_whole(demands, offered, settled)
+  require are_routes(network, demands, settled)
+  claim keeps_flows(network, demands, start, settled)
+
+  prove every index, demand in demands {
+    if carries(network, start[index], demand) { identical(settled[index], start[index]) }
+  } by {
+    prove identical(in_use(start[index]), start[index])
+  }
+}
+
+proof fn is_done_at_once(
+  network: Network,
+  demands: [Demand],
+  goal: Goal,
+  options: Options,
+  start: [List<Route>],
+  routes: [List<Route>],
+  loads: [F64],
+  gap: F64,
+  worst_gap: F64,
+) {
+  require options.is_valid(), leave_nothing_to_do(network, demands, goal, options, start)
+  require are_routes(network, demands, start), are_routes(network, demands, routes)
+  require keeps_flows(network, demands, start, routes), loads.size == network.links.size
+  require every link, load in loads {
+    identical(load, load_on(link, network.classes, demands, routes))
+  }
+
+  require identical(
+    gap,
+    tally_of(network, demands, routes, class_costs_at(network, goal, loads)).gap(),
+  )
+  require is_worst_gap(worst_gap, network, demands, routes, class_costs_at(network, goal, loads))
+  claim gap <= options.tolerance, worst_gap <= options.demand_tolerance
+
+  prove every index in 0..demands.size { identical(routes[index], start[index]) }
+  prove identical(routes, start)
+  prove identical(loads, loads_of(network, demands, start))
+}
