@@ -225,6 +225,7 @@ internal fn Network.permits(self, permit: Permit, path: [u32], demand: Demand) -
 
   var node = demand.to
   for at, link in reverse path {
+    // The links from `at` on are fine, so the rest have to lead to where those begin.
     invariant @is_path_for(path, demand.from, demand.to, demand.class)
       == @is_path_for(path[..at], demand.from, node, demand.class)
 

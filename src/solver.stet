@@ -235,6 +235,7 @@ pub fn solve(
   first = Traffic(network.links, network.classes, goal, first_loads)
   add_routes(surveyor, surveyor.origins, edit routes, first)
   loop {
+    // Whatever a round does, every demand that sends flow has a real path for it.
     invariant are_all_routed(network, demands, routes)
     invariant if rounds == 0 { only_offers(given, routes) } else { not is_done }
     decreases options.max_rounds - rounds

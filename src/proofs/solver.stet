@@ -46,6 +46,4 @@ proof fn is_done_at_once(
   claim gap <= options.tolerance, worst_gap <= options.demand_tolerance
 
   prove every index in 0..demands.size { identical(routes[index], start[index]) }
-  prove identical(routes, start)
-  prove identical(loads, loads_of(network, demands, start))
 }

@@ -39,8 +39,6 @@ pub proof fn answer_is_done(
   claim leave_nothing_to_do(network, demands, goal, options, routes)
 
   own_gaps_are_shares(start, network, demands, goal, options)
-  prove every index in 0..demands.size { identical(routes[index], start.routes[index]) }
-  prove identical(routes, start.routes)
   prove identical(start.loads, loads_of(network, demands, start.routes))
 }
 
@@ -61,21 +59,10 @@ pub proof fn answer_is_repeated(
   prove every index in 0..demands.size { identical(found.routes[index], start.routes[index]) }
   prove identical(found.routes, start.routes)
   prove identical(found.loads, start.loads)
-  prove identical(found.delays, start.delays)
-  prove identical(found.gap, start.gap)
 
   own_gaps_are_shares(start, network, demands, goal, options)
-  own_gaps_are_shares(found, network, demands, goal, options)
   prove found.worst_gap == start.worst_gap
-  prove every class in 0..network.classes.size {
-    identical(found.by_class[class], start.by_class[class])
-  } by {
-    prove identical(found.by_class[class].flows, start.by_class[class].flows)
-  }
 
-  prove identical(found.by_class, start.by_class)
-  prove every index in found.unserved { start.unserved.has(index) }
-  prove every index in start.unserved { found.unserved.has(index) }
   same_indexes(found.unserved, start.unserved)
 }
 
@@ -83,6 +70,4 @@ proof fn same_indexes(a: [Int], b: [Int]) {
   require is_increasing(a), is_increasing(b)
   require every index in a { b.has(index) }, every index in b { a.has(index) }
   claim identical(a, b)
-
-  same_members_sorted(a, b, (x, y) => x < y)
 }
