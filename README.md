@@ -1,5 +1,5 @@
 # wardrop
-A Stet package that spreads origin-to-destination demands over links that slow down with use. It finds the **selfish** equilibrium, where nobody can arrive sooner by changing route, and the **planned** arrangement with the least total delay. It can compare the two, or show what closing a link would do. Cars, trucks and other **classes** of traffic can share the links, each under its own rules.
+A Stet package that spreads origin-to-destination demands over links that slow down with use. It finds the **selfish** equilibrium, where nobody can arrive sooner by changing route, and the **planned** arrangement with the least total delay. It can compare the two, or show what closing a link would do. Cars, trucks and other **classes** of traffic can share the links, each under its own rules. A run can **start** from an earlier answer, to save rounds.
 
 Add it with `stet add PATH/TO/THIS/FOLDER local/wardrop`. Then:
 
@@ -21,6 +21,10 @@ fn main() {
     Console.print("{route.flow} take links {route.links} in {found.route_delay(route)} minutes")
   }
 
+  // A second run, with 2% more traffic, starts from the first.
+  next_year = wardrop.assign(network, [Demand { ..demands[0], amount: 1530.0 }], start: found)
+  if next_year.is_converged { Console.print("next year's loads are {next_year.loads}") }
+
   if wardrop.compare_with_plan(network, demands).price_of_anarchy is some(price) {
     Console.print("selfishness costs {price.to_fixed(2)} times as much as a plan")
   }
@@ -35,6 +39,7 @@ fn main() {
 ```text
 1000 take links [1] in 30 minutes
 500 take links [0] in 30 minutes
+next year's loads are [530, 1000]
 selfishness costs 1.13 times as much as a plan
 closing link 0 adds 15000 minutes
 ```
@@ -103,6 +108,17 @@ Amounts and flows are in vehicles. A link's load is the sum of flow times weight
 
 `with_classes` refuses an empty list, a weight or value of time that isn't positive and finite, a link or node that the network lacks, a toll that's negative or isn't finite once divided by the value of time, and two of one class's tolls on one link. Other repeats are harmless, as is a toll on a barred link.
 
+## Starting from an earlier answer
+Give `assign` an earlier `Assignment` as its `start`, as the first example does. The network, the demands, the goal and the options may all have changed, and the earlier run needn't have converged. Demands and links are matched by their numbers, so add new links at the end. To leave room for a new demand, give it an amount of 0 in the earlier run.
+
+- Each demand begins on the routes that it had, in the same shares of its amount. If its amount hasn't changed, neither have its flows.
+- The exception is a route that the demand may no longer take, as when a link is closed or barred, or the demand has other ends. That route is dropped, and the others share the whole amount in the proportions that they had.
+- A demand that had no routes, or has none left, begins on its cheapest path, at the loads that those with routes begin with.
+- Rounds are counted from 0 again. If none is allowed, or the start already meets both tolerances, you get the starting routes, with everything else worked out afresh.
+- A start with another number of demands, or more links than the network has now, is refused with `:bad_start`.
+
+The answer can differ from that of a run from nothing, as any two answers that meet the tolerances can. The two comparisons take no start.
+
 ## Calls
 Nodes are numbered from 0, and links, classes and demands by their place in your lists. Use any units, as long as they agree.
 
@@ -111,7 +127,7 @@ Nodes are numbered from 0, and links, classes and demands by their place in your
 | `Network(node_count, links)` | A network of one-way links. A two-way road is two links. |
 | `network.without(closed)` | The same network with those links closed. Every link keeps its number. |
 | `network.with_classes(classes)` | The same network with those classes, in place of the ones it has. Closed links stay closed. |
-| `assign(network, demands, goal, options)` | An `Assignment`. The goal is `:selfish`, the default, or `:planned`. |
+| `assign(network, demands, goal, options, start)` | An `Assignment`. The goal is `:selfish`, the default, or `:planned`. The start is an earlier `Assignment`, or by default none. |
 | `compare_with_plan(network, demands, options)` | The `selfish` and `planned` assignments, and if both converged, `price_of_anarchy`, the ratio of their total delays. |
 | `compare_with_closure(network, demands, closed, goal, options)` | The assignments `before` and `after`, and the `effect`: the demands that are cut off, or if none is, the change in total delay. |
 
@@ -123,7 +139,7 @@ One badly jammed link can pay nearly all of that cost, and hide what's left to g
 
 The work has converged when `gap` is at most `tolerance` and `worst_gap` is at most `demand_tolerance`. It stops then, or when the rounds run out. The default is `Options { tolerance: 1e-6, max_rounds: 1000, demand_tolerance: 1e-3 }`, and with a `demand_tolerance` of 1, only the gap counts.
 
-Running out isn't a failure, so look at `is_converged`. A demand gains at most one route in a round, so one that spreads over hundreds of routes can need more rounds than the default. One whose right split needs a flow too small for a float never converges. Of over a million small random networks, with very steep links, free links, jams and demands of very different sizes, about one in a million missed the defaults, with classes or without.
+Running out isn't a failure, so look at `is_converged`. A demand gains at most one route in a round, so one that spreads over hundreds of routes can need more rounds than the default. One whose right split needs a flow too small for a float never converges. Of over a million small random networks, with very steep links, free links, jams and demands of very different sizes, about one in a million missed the defaults, with classes or without. From a start, 2 in 400,000 did, where a run from nothing converged.
 
 A total delay can be off by many times the tolerance, as a share of it. Before you trust a closure's effect that's small beside the totals, try tighter tolerances.
 
@@ -144,7 +160,7 @@ A custom delay must be continuous and never fall, though it may be flat. For a p
 ## What's proved
 The proofs are about real floating-point arithmetic, so a sum here is a rounded one, in a fixed order. They assume that a custom curve's functions return, and that memory doesn't run out. The claims are in wardrop.stet and proved.stet.
 
-**Every assignment that's returned,** converged or not:
+**Every assignment that's returned,** converged or not, and from any start or none:
 - `unserved` lists exactly the demands that have no path of open links that their class may take, in order and once each. They have no routes, and so load no link.
 - Every other demand's routes are real paths over open links. They use no link that's barred to their class, and pass through none of its no-through nodes. Their flows are positive, and the last is the demand less the sum of the others. They add up to within 2^-51 of the demand, as a share of it, whatever its size. From 1e-50 to 1e50 that follows from the arithmetic. Beyond those, it holds because the sum is checked on every call, and routes would be merged until it passed.
 - A link's load is the sum of the flows that cross it, each times its weight, and its delay is its curve's at that load. `total_delay` is the sum of load times delay, and `route_delay` is the sum of a route's delays.
@@ -153,13 +169,17 @@ The proofs are about real floating-point arithmetic, so a sum here is a rounded 
 - `worst_gap` is from 0 to 1, and is the largest own gap of any demand, measured in the same way. What a demand pays is never too large or too small for that to be measured.
 - `is_converged` is true exactly when both meet their tolerances, and otherwise every allowed round was used. If it's true, then at those costs no route's weighted flow could save more than the tolerance, as a share of all the cost, on any other path that it may take. Nor could its vehicles save more than the demand tolerance, as a share of what its own demand pays, where that's at least the smallest normal float, about 2e-308.
 
+**With a start:**
+- If it's a converged answer and nothing has changed, the answer that's returned is that one in every field, except that `rounds` is 0. That the call isn't refused is proved for the ordinary input below, and only tested beyond it.
+- If no round is run, a demand whose amount is the same, and that may still take all of its routes, has exactly those routes and flows.
+
 **The comparisons:**
 - The price of anarchy is given exactly when both sides converged. It's the selfish total delay divided by the planned one, or 1 if they're equal.
 - A closure's effect is `:strands` exactly when a demand with flow lost its last path, and it lists just those, in order and once each. Otherwise it's the total delay after less the total before if both sides converged, and `:not_converged` if not.
 
 **Every call ends, and none panics,** except `route_delay` if it's given a link that the network doesn't have.
 
-**Refusals.** `Network`, `without` and `with_classes` refuse exactly the input that's invalid. The three main calls refuse bad options, demands and links to close. Whatever a refusal names is really at fault: for `:bad_delay`, that means that the link's own curve goes outside the limits in src/moderation.stet, unless an amount, weighted or not, is over 1e12. The main calls refuse valid input only with `:bad_delay` or `:out_of_range`, and never if all of these hold, however large the network is:
+**Refusals.** `Network`, `without` and `with_classes` refuse exactly the input that's invalid. The three main calls refuse bad options, demands and links to close, and `assign` refuses a start as `:bad_start` exactly when it doesn't fit. Whatever a refusal names is really at fault: for `:bad_delay`, that means that the link's own curve goes outside the limits in src/moderation.stet, unless an amount, weighted or not, is over 1e12. The main calls refuse valid input only with `:bad_delay` or `:out_of_range`, and never if all of these hold, however large the network is, and whatever routes a start has:
 - Each amount is 0, or from 1e-12 to 1e12.
 - Each weight is at least 0.01, and no amount times its weight is over 1e12.
 - No toll is over 1e24, as it is or divided by its value of time.
@@ -173,10 +193,11 @@ The proof also covers any other curve that stays within the limits in src/modera
 - The BPR and queue formulas, every curve's marginal delay, and which parameters of a curve or a class are valid. The proofs take these from the code. The constant, linear and custom delays are proved.
 - That the check on the flows' sum never has to merge routes, for demands under 1e-50 or over 1e50. That's drawn at every power of two.
 - That valid input outside the limits above is accepted.
+- That a start's flows keep their shares when an amount changes or a route is dropped, and that a demand with no routes begins on its cheapest path. Also that a start saves rounds, and that one which meets the tolerances after a change takes none.
 - That closing links that carry nothing changes nothing.
 - That the answer is the same on any number of cores, by test/any_cores.stet.
 
-The tests use textbook examples, and numbers from all over a float's range. A model that lists every path judges thousands of drawn networks, with every kind of curve, with closures, with classes, beside jams, and with up to 40 origins.
+The tests use textbook examples, and numbers from all over a float's range. A model that lists every path judges thousands of drawn networks, with every kind of curve, with closures, with classes, from starts in networks that have changed, beside jams, and with up to 40 origins.
 
 ## Speed
 bench/main.stet times a congested street grid. Its searches use every core, and the answer doesn't depend on how many there are. Time grows with the number of origins, counted once for each class that leaves them, times the size of the network, however short the trips are, and every node takes memory even if no link uses it. On four cores:
@@ -198,3 +219,13 @@ The default demand tolerance costs nothing if every demand meets it by the time 
 | 3,480 | 3 | 30,000 | 0.18 s | 0.36 s | 21 MB |
 | 39,600 | 1 | 90,000 | 6 s | 12 s | 140 MB |
 | 39,600 | 3 | 270,000 | 19 s | 71 s | 400 MB |
+
+**With 2% more traffic, a start makes a run 2 to 9 times as fast.** With `--start`, the benchmark times that run from nothing, and from the first answer. The tolerance is 1e-5, or 1e-4 in the last row. The earlier answer stays in memory while you hold it, and the new one has its own copy of the routes.
+
+| Links | Classes | Demands | Selfish | With a start | Planned | With a start |
+|-:|-:|-:|-:|-:|-:|-:|
+| 3,480 | 1 | 10,000 | 6 rounds, 0.04 s | 2 rounds, 0.02 s | 9 rounds, 0.09 s | 3 rounds, 0.05 s |
+| 3,480 | 3 | 30,000 | 11 rounds, 0.21 s | 2 rounds, 0.05 s | 13 rounds, 0.49 s | 3 rounds, 0.15 s |
+| 39,600 | 1 | 90,000 | 16 rounds, 6 s | 3 rounds, 1.2 s | 24 rounds, 16 s | 7 rounds, 5 s |
+| 39,600 | 3 | 270,000 | 22 rounds, 23 s | 4 rounds, 5 s | 44 rounds, 81 s | 8 rounds, 22 s |
+| 39,600 | 1 | 1,000,000 | 13 rounds, 47 s | 2 rounds, 5 s | 18 rounds, 79 s | 5 rounds, 20 s |
