@@ -23,7 +23,7 @@ fn main() {
 
   // A second run, with 2% more traffic, starts from the first.
   next_year = wardrop.assign(network, [Demand { ..demands[0], amount: 1530.0 }], start: found)
-  if next_year.is_converged { Console.print("next year's loads are {next_year.loads}") }
+  if next_year.is_converged { Console.print("next year {next_year.loads[0].round()} take link 0") }
 
   if wardrop.compare_with_plan(network, demands).price_of_anarchy is some(price) {
     Console.print("selfishness costs {price.to_fixed(2)} times as much as a plan")
@@ -39,7 +39,7 @@ fn main() {
 ```text
 1000 take links [1] in 30 minutes
 500 take links [0] in 30 minutes
-next year's loads are [530, 1000]
+next year 530 take link 0
 selfishness costs 1.13 times as much as a plan
 closing link 0 adds 15000 minutes
 ```
