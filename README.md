@@ -167,7 +167,13 @@ The proofs are about real floating-point arithmetic, so a sum here is a rounded 
 - A class's flow on a link is the sum of its routes' flows there. Its delay and its tolls are the sums of those flows times the links' delays and its prices.
 - `gap` is from 0 to 1, and is the gap of the returned routes, at the returned loads and each class's own costs, against the cheapest of all the paths that the class may take.
 - `worst_gap` is from 0 to 1, and is the largest own gap of any demand, measured in the same way. What a demand pays is never too large or too small for that to be measured.
-- `is_converged` is true exactly when both meet their tolerances, and otherwise every allowed round was used. If it's true, then at those costs no route's weighted flow could save more than the tolerance, as a share of all the cost, on any other path that it may take. Nor could its vehicles save more than the demand tolerance, as a share of what its own demand pays, where that's at least the smallest normal float, about 2e-308.
+- `is_converged` is true exactly when both meet their tolerances, and otherwise every allowed round was used.
+
+**In a converged answer,** little would be saved by moving any route's flow to another path that it may take, at the costs as they stand:
+- Counted by its weight, the saving is at most `tolerance`, as a share of all the cost.
+- It's at most `demand_tolerance`, as a share of what its whole demand pays, if that demand pays at least about 2e-308.
+
+Both limit the saving in total, so a route with very little flow can still be much slower than the best. Nothing is proved about how near the loads and totals are to an exact equilibrium's. Where a toll makes a quick route and a slow one cost about the same, two converged answers can have very different total delays and tolls, and so can give very different comparisons.
 
 **With a start:**
 - If it's a converged answer and nothing has changed, the answer that's returned is that one in every field, except that `rounds` is 0. That the call isn't refused is proved for the ordinary input below, and only tested beyond it.
@@ -179,7 +185,13 @@ The proofs are about real floating-point arithmetic, so a sum here is a rounded 
 
 **Every call ends, and none panics,** except `route_delay` if it's given a link that the network doesn't have.
 
-**Refusals.** `Network`, `without` and `with_classes` refuse exactly the input that's invalid. The three main calls refuse bad options, demands and links to close, and `assign` refuses a start as `:bad_start` exactly when it doesn't fit. Whatever a refusal names is really at fault: for `:bad_delay`, that means that the link's own curve goes outside the limits in src/moderation.stet, unless an amount, weighted or not, is over 1e12. The main calls refuse valid input only with `:bad_delay` or `:out_of_range`, and never if all of these hold, however large the network is, and whatever routes a start has:
+**Refusals:**
+- `Network`, `without` and `with_classes` refuse exactly the input that's invalid, except that `Network` accepts any custom curve.
+- `assign` and the two comparisons refuse bad options, demands and links to close. `assign` refuses a start as `:bad_start` exactly when it doesn't fit.
+- Whatever a refusal names is really at fault. Less is proved of `:bad_delay`: only that the named link's curve is negative, falling, not a number or over 1e200, in delay or marginal delay, at some load up to 1e29. Even that needs every amount, weighted or not, to be at most 1e12.
+- Valid input is refused only with `:bad_delay` or `:out_of_range`.
+
+**Ordinary input is never refused,** however large the network is, and whatever routes a start has. That's valid input for which all of these hold:
 - Each amount is 0, or from 1e-12 to 1e12.
 - Each weight is at least 0.01, and no amount times its weight is over 1e12.
 - No toll is over 1e24, as it is or divided by its value of time.
@@ -188,8 +200,10 @@ The proofs are about real floating-point arithmetic, so a sum here is a rounded 
 
 The proof also covers any other curve that stays within the limits in src/moderation.stet, but nothing shows that yours does.
 
+**A custom curve is taken on trust.** Nothing proves or checks that its slope is its delay's derivative, or that `load * delay` is convex. If either is false, a plan can be called converged and be far from the best.
+
 ## What's only tested
-- That the work converges, and that a plan is the best one. The shifting of flow is only proved to be harmless.
+- That the work converges, and that a plan is the best one. Shifting flow is proved to keep the rules above, but not to make progress.
 - The BPR and queue formulas, every curve's marginal delay, and which parameters of a curve or a class are valid. The proofs take these from the code. The constant, linear and custom delays are proved.
 - That the check on the flows' sum never has to merge routes, for demands under 1e-50 or over 1e50. That's drawn at every power of two.
 - That valid input outside the limits above is accepted.
