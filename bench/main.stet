@@ -115,7 +115,7 @@ fn main() -> u8 {
   0
 }
 
-fn timed(name: Str, run: fn() -> Assignment fails Problem) -> Assignment {
+pub fn timed(name: Str, run: fn() -> Assignment fails Problem) -> Assignment {
   start = Clock.monotonic()
   found = run()
   seconds = (Clock.monotonic() - start).float_seconds()
