@@ -25,3 +25,24 @@ test "a trip table converges within 50 rounds, however it's listed" {
   demands = listed(trip_table(network, 2.0), each(Order.all))
   expect converged_at(wardrop.assign(network, demands, each(Goal.all), few_rounds), 1755.98)
 }
+
+test "the order of the demands makes little difference to the rounds, on drawn meshes" {
+  var rng = random.new(each(0..6))
+  has_queues = rng.chance(0.5)
+  side = 7 + rng.below(3)
+  network = mesh(side, () => if has_queues {
+    Curve.queue(0.001 * (1.0 + 0.2 * rng.float()), 1000.0)
+  } else {
+    Curve.bpr(1.0 + 0.2 * rng.float(), 600.0)
+  })
+
+  // The links across the middle carry 700 to 900.
+  demands = trip_table(network, (2800.0 + 800.0 * rng.float()) / F64(side.pow(3)))
+  goal = each(Goal.all)
+  expected = wardrop.assign(network, listed(demands, :shuffled), goal)
+  by_offset = demands.sorted_by(demand => demand.to - demand.from)
+  for sorted in [demands, demands.reversed(), listed(demands, :by_destination), by_offset] {
+    found = wardrop.assign(network, sorted, goal, Options { max_rounds: expected.rounds + 3 })
+    expect converged_at(found, expected.total_delay)
+  }
+}
