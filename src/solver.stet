@@ -16,26 +16,21 @@ import ./networks { Demand, Network, have_classes }
 import ./problems { Problem }
 import ./reach
 import ./routes {
-  Route, add_up_to, are_routes, carries, have_same_paths, in_use, link_loads, load_on, sends,
-  settle, stay_below,
+  Route, add_up_to, are_routes, carries, in_use, link_loads, load_on, sends, settle,
 }
 import ./shifting { Traffic }
 import ./shortest { cost_of, path_cost }
-import ./surveys { Origin, Surveyor, own_gap }
+import ./surveys { Origin, Surveyor }
+import ./sweeps { balance_each, sweep }
 import ./totals { ClassTotals, sum_of_products, total_of }
-import ./trends { Trend }
 
 // A sweep over the known routes is much cheaper than a survey. So a round keeps sweeping until it
-// has cut the excess to this share of what its survey found, or has made this many sweeps.
+// has cut the excess to this share of what its survey found.
 const sweep_target = 0.05
-const max_sweeps = 30
 
 // A lagging demand is brought to this share of the demand tolerance, so that the others' moves
 // seldom push it back over.
 const lag_target = 0.25
-
-// How many sweeps it takes to see which way the flows are drifting.
-const sweeps_per_trend = 2
 
 // How many origins are searched side by side. It's fixed, so that the cores don't affect the
 // answer.
@@ -336,68 +331,6 @@ fn explore(surveyor: Surveyor, edit traffic: Traffic, edit routes: [List<Route>]
   }
 }
 
-// Balances the chosen demands in turn, and returns their excess.
-fn balance_each(
-  edit traffic: Traffic,
-  edit routes: [List<Route>],
-  demands: [Demand],
-  chosen: [Int],
-  negligible: F64,
-) -> F64 {
-  proved require routes.size == demands.size and every index in chosen { 0 <= index < demands.size }
-  proved require every its_routes in routes { stay_below(its_routes, traffic.links.size) }
-  proved require have_classes(demands, traffic.classes)
-  claim identical(traffic.links, old traffic.links), identical(traffic.classes, old traffic.classes)
-  claim if (old traffic).is_bounded() and are_small(demands, traffic.classes) {
-    traffic.is_bounded()
-  }
-
-  claim every demand, its_routes in routes { have_same_paths(its_routes, (old routes)[demand]) }
-
-  var excess = 0.0
-  for demand in chosen {
-    if routes[demand].size > 1 {
-      excess += traffic.balance(edit routes[demand], demands[demand], negligible)
-    }
-  }
-
-  excess
-}
-
-// Balances those of the chosen demands whose own gap on known routes is over the limit, and returns
-// whether there were any.
-fn balance_lagging(
-  edit traffic: Traffic,
-  edit routes: [List<Route>],
-  demands: [Demand],
-  chosen: [Int],
-  limit: F64,
-) -> Bool {
-  proved require routes.size == demands.size and every index in chosen { 0 <= index < demands.size }
-  proved require every its_routes in routes { stay_below(its_routes, traffic.links.size) }
-  proved require have_classes(demands, traffic.classes)
-  claim identical(traffic.links, old traffic.links), identical(traffic.classes, old traffic.classes)
-  claim if (old traffic).is_bounded() and are_small(demands, traffic.classes) {
-    traffic.is_bounded()
-  }
-
-  claim every demand, its_routes in routes { have_same_paths(its_routes, (old routes)[demand]) }
-
-  var any_lagged = false
-  for demand in chosen {
-    costs = traffic.costs_for(demands[demand].class)
-    var least = F64.infinity()
-    for route in routes[demand] { least = min(least, costs.of_path(route.links)) }
-    if own_gap(routes[demand], costs, least) > limit {
-      // A tiny demand's excess can round to 0, so not even that is negligible.
-      _ = traffic.balance(edit routes[demand], demands[demand], negligible: -1.0)
-      any_lagged = true
-    }
-  }
-
-  any_lagged
-}
-
 // Gives each demand from these origins its cheapest path. A demand's first route takes all of it,
 // and later ones start empty.
 fn add_routes(surveyor: Surveyor, origins: [Origin], edit routes: [List<Route>], traffic: Traffic)
@@ -432,57 +365,6 @@ spec fn only_offers(earlier: [List<Route>], routes: [List<Route>]) -> Bool {
   earlier.size == routes.size and every index, its_routes in earlier {
     its_routes.is_empty() or identical(in_use(routes[index]), in_use(its_routes))
   }
-}
-
-// A limit on the excess of all the demands together, or on each one's own gap.
-type Target = excess(F64) | own_gap(F64)
-
-// Balances the demands in turn, over and over, until they meet the target on their known routes.
-fn sweep(edit traffic: Traffic, edit routes: [List<Route>], demands: [Demand], target: Target) {
-  proved require routes.size == demands.size
-  proved require every its_routes in routes { stay_below(its_routes, traffic.links.size) }
-  proved require have_classes(demands, traffic.classes)
-  claim if (old traffic).is_bounded() and are_small(demands, traffic.classes) {
-    traffic.is_bounded()
-  }
-
-  claim every demand, its_routes in routes { have_same_paths(its_routes, (old routes)[demand]) }
-
-  var split = List<Int>()
-  for demand, its_routes in routes {
-    if its_routes.size > 1 { split.push(demand) }
-  }
-
-  var earlier = flows_of(routes, split)
-  for _ in 0..max_sweeps / sweeps_per_trend {
-    var is_met = false
-    for _ in 0..sweeps_per_trend {
-      is_met = match target {
-        :excess(limit) => {
-          // Together, the demands that are passed over can't use up the limit.
-          negligible = 0.5 * limit / F64(split.size)
-          balance_each(edit traffic, edit routes, demands, split, negligible) <= limit
-        }
-        :own_gap(limit) => not balance_lagging(edit traffic, edit routes, demands, split, limit)
-      }
-    }
-
-    if is_met { return }
-
-    // The next trends include this move too, so a steady drift gathers speed.
-    flows = flows_of(routes, split)
-    drift = List.filled_by(split.size, at => Trend(split[at], earlier[at], flows[at]))
-    trends.follow(drift, edit traffic, edit routes, demands)
-    earlier = flows
-  }
-}
-
-fn flows_of(routes: [List<Route>], chosen: [Int]) -> List<List<F64>> {
-  proved require every demand in chosen { 0 <= demand < routes.size }
-  claim result.size == chosen.size
-  claim every at, demand in chosen { result[at].size == routes[demand].size }
-
-  chosen.map(demand => routes[demand].map(route => route.flow))
 }
 
 fn settle_all(network: Network, demands: [Demand], edit routes: [List<Route>]) {

@@ -1,0 +1,132 @@
+// Balances the demands in turn, on the routes that they already have.
+
+import ./moderation { are_small }
+import ./networks { Demand, have_classes }
+import ./routes { Route, have_same_paths, stay_below }
+import ./shifting { Traffic }
+import ./surveys { own_gap }
+import ./trends { Trend }
+
+// After this many sweeps, a round gives up on its target.
+const max_sweeps = 30
+
+// How many sweeps it takes to see which way the flows are drifting.
+const sweeps_per_trend = 2
+
+// A limit on the excess of all the demands together, or on each one's own gap.
+internal type Target = excess(F64) | own_gap(F64)
+
+// Balances the demands in turn, over and over, until they meet the target on their known routes.
+internal fn sweep(
+  edit traffic: Traffic,
+  edit routes: [List<Route>],
+  demands: [Demand],
+  target: Target,
+) {
+  proved require routes.size == demands.size
+  proved require every its_routes in routes { stay_below(its_routes, traffic.links.size) }
+  proved require have_classes(demands, traffic.classes)
+  claim if (old traffic).is_bounded() and are_small(demands, traffic.classes) {
+    traffic.is_bounded()
+  }
+
+  claim every demand, its_routes in routes { have_same_paths(its_routes, (old routes)[demand]) }
+
+  var split = List<Int>()
+  for demand, its_routes in routes {
+    if its_routes.size > 1 { split.push(demand) }
+  }
+
+  var earlier = flows_of(routes, split)
+  for _ in 0..max_sweeps / sweeps_per_trend {
+    var is_met = false
+    for _ in 0..sweeps_per_trend {
+      is_met = match target {
+        :excess(limit) => {
+          // Together, the demands that are passed over can't use up the limit.
+          negligible = 0.5 * limit / F64(split.size)
+          balance_each(edit traffic, edit routes, demands, split, negligible) <= limit
+        }
+        :own_gap(limit) => not balance_lagging(edit traffic, edit routes, demands, split, limit)
+      }
+    }
+
+    if is_met { return }
+
+    // The next trends include this move too, so a steady drift gathers speed.
+    flows = flows_of(routes, split)
+    drift = List.filled_by(split.size, at => Trend(split[at], earlier[at], flows[at]))
+    trends.follow(drift, edit traffic, edit routes, demands)
+    earlier = flows
+  }
+}
+
+// Balances the chosen demands in turn, and returns their excess.
+internal fn balance_each(
+  edit traffic: Traffic,
+  edit routes: [List<Route>],
+  demands: [Demand],
+  chosen: [Int],
+  negligible: F64,
+) -> F64 {
+  proved require routes.size == demands.size and every index in chosen { 0 <= index < demands.size }
+  proved require every its_routes in routes { stay_below(its_routes, traffic.links.size) }
+  proved require have_classes(demands, traffic.classes)
+  claim identical(traffic.links, old traffic.links), identical(traffic.classes, old traffic.classes)
+  claim if (old traffic).is_bounded() and are_small(demands, traffic.classes) {
+    traffic.is_bounded()
+  }
+
+  claim every demand, its_routes in routes { have_same_paths(its_routes, (old routes)[demand]) }
+
+  var excess = 0.0
+  for demand in chosen {
+    if routes[demand].size > 1 {
+      excess += traffic.balance(edit routes[demand], demands[demand], negligible)
+    }
+  }
+
+  excess
+}
+
+// Balances those of the chosen demands whose own gap on known routes is over the limit, and returns
+// whether there were any.
+fn balance_lagging(
+  edit traffic: Traffic,
+  edit routes: [List<Route>],
+  demands: [Demand],
+  chosen: [Int],
+  limit: F64,
+) -> Bool {
+  proved require routes.size == demands.size and every index in chosen { 0 <= index < demands.size }
+  proved require every its_routes in routes { stay_below(its_routes, traffic.links.size) }
+  proved require have_classes(demands, traffic.classes)
+  claim identical(traffic.links, old traffic.links), identical(traffic.classes, old traffic.classes)
+  claim if (old traffic).is_bounded() and are_small(demands, traffic.classes) {
+    traffic.is_bounded()
+  }
+
+  claim every demand, its_routes in routes { have_same_paths(its_routes, (old routes)[demand]) }
+
+  var any_lagged = false
+  for demand in chosen {
+    costs = traffic.costs_for(demands[demand].class)
+    var least = F64.infinity()
+    for route in routes[demand] { least = min(least, costs.of_path(route.links)) }
+    if own_gap(routes[demand], costs, least) > limit {
+      // A tiny demand's excess can round to 0, so not even that is negligible.
+      _ = traffic.balance(edit routes[demand], demands[demand], negligible: -1.0)
+      any_lagged = true
+    }
+  }
+
+  any_lagged
+}
+
+fn flows_of(routes: [List<Route>], chosen: [Int]) -> List<List<F64>> {
+  proved require every demand in chosen { 0 <= demand < routes.size }
+  claim result.size == chosen.size
+  claim every at, demand in chosen { result[at].size == routes[demand].size }
+
+  chosen.map(demand => routes[demand].map(route => route.flow))
+}
