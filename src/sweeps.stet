@@ -1,5 +1,6 @@
 // Balances the demands in turn, on the routes that they already have.
 
+import random
 import ./moderation { are_small }
 import ./networks { Demand, have_classes }
 import ./routes { Route, have_same_paths, stay_below }
@@ -12,6 +13,8 @@ const max_sweeps = 30
 
 // How many sweeps it takes to see which way the flows are drifting.
 const sweeps_per_trend = 2
+
+const links_per_cache_line = 16
 
 // A limit on the excess of all the demands together, or on each one's own gap.
 internal type Target = excess(F64) | own_gap(F64)
@@ -32,11 +35,8 @@ internal fn sweep(
 
   claim every demand, its_routes in routes { have_same_paths(its_routes, (old routes)[demand]) }
 
-  var split = List<Int>()
-  for demand, its_routes in routes {
-    if its_routes.size > 1 { split.push(demand) }
-  }
-
+  split = split_demands(routes)
+  turns = shuffled(split)
   var earlier = flows_of(routes, split)
   for _ in 0..max_sweeps / sweeps_per_trend {
     var is_met = false
@@ -45,9 +45,9 @@ internal fn sweep(
         :excess(limit) => {
           // Together, the demands that are passed over can't use up the limit.
           negligible = 0.5 * limit / F64(split.size)
-          balance_each(edit traffic, edit routes, demands, split, negligible) <= limit
+          balance_each(edit traffic, edit routes, demands, turns, negligible) <= limit
         }
-        :own_gap(limit) => not balance_lagging(edit traffic, edit routes, demands, split, limit)
+        :own_gap(limit) => not balance_lagging(edit traffic, edit routes, demands, turns, limit)
       }
     }
 
@@ -59,6 +59,29 @@ internal fn sweep(
     trends.follow(drift, edit traffic, edit routes, demands)
     earlier = flows
   }
+}
+
+// The demands that have more than one route.
+fn split_demands(routes: [List<Route>]) -> List<Int> {
+  claim every demand in result { 0 <= demand < routes.size }
+
+  var split = List<Int>()
+  for demand, its_routes in routes {
+    if its_routes.size > 1 { split.push(demand) }
+  }
+
+  split
+}
+
+// The order in which the demands take turns. Neighbors in a sorted table share most of their links,
+// and if they move one after another, it takes up to a hundred times as many rounds. The seed is
+// fixed, so that the same input gives the same answer.
+fn shuffled(chosen: [Int]) -> List<Int> {
+  claim every demand in result { chosen.has(demand) }
+
+  var turns = copy chosen, rng = random.new(7)
+  rng.shuffle(edit turns)
+  turns
 }
 
 // Balances the chosen demands in turn, and returns their excess.
@@ -80,7 +103,8 @@ internal fn balance_each(
   claim every demand, its_routes in routes { have_same_paths(its_routes, (old routes)[demand]) }
 
   var excess = 0.0
-  for demand in chosen {
+  for at, demand in chosen {
+    fetch_ahead(routes, demands, chosen[at..])
     if routes[demand].size > 1 {
       excess += traffic.balance(edit routes[demand], demands[demand], negligible)
     }
@@ -109,7 +133,8 @@ fn balance_lagging(
   claim every demand, its_routes in routes { have_same_paths(its_routes, (old routes)[demand]) }
 
   var any_lagged = false
-  for demand in chosen {
+  for at, demand in chosen {
+    fetch_ahead(routes, demands, chosen[at..])
     costs = traffic.costs_for(demands[demand].class)
     var least = F64.infinity()
     for route in routes[demand] { least = min(least, costs.of_path(route.links)) }
@@ -121,6 +146,20 @@ fn balance_lagging(
   }
 
   any_lagged
+}
+
+// Shuffled demands lie all over memory, and waiting for each would double the time of a large
+// sweep. A demand's links are three pointers away, so this follows one of them every second turn.
+inline fn fetch_ahead(routes: [List<Route>], demands: [Demand], coming: [Int]) {
+  proved require every demand in coming { 0 <= demand < routes.size }
+
+  [_, _, near, _, middle, _, far, ..] = coming else return
+  demands.prefetch(far)
+  routes.prefetch(far)
+  for route in 0..routes[middle].size { routes[middle].prefetch(route) }
+  for route in routes[near] {
+    for at in 0..route.links.size by links_per_cache_line { route.links.prefetch(at) }
+  }
 }
 
 fn flows_of(routes: [List<Route>], chosen: [Int]) -> List<List<F64>> {
