@@ -78,6 +78,24 @@ test "a busy queue goes to the demand that gains more from it" {
   expect found.is_converged and are_near(found.loads, [0.01, 1.0, 0.99, 0.0, 0.99])
 }
 
+test "five overloaded queues converge, in every order of their demands" {
+  network = Network(4, [
+    link(2, 3, Curve.queue(0.001, 10.0)),
+    link(0, 1, Curve.queue(0.01, 10.0)),
+    link(3, 1, Curve.queue(0.001, 1.0)),
+    link(0, 3, Curve.queue(0.0, 1.0)),
+    link(3, 0, Curve.queue(0.001, 1000.0)),
+  ])
+  var demands = List<Demand>()
+  for (from, amount) in [(3, 0.8), (2, 13.0), (3, 18.3), (0, 5.0)] {
+    demands.insert(each(0..demands.size + 1), demand(from, 1, amount))
+  }
+
+  (goal, total_delay) = each((Goal.selfish, 100_841.0), (Goal.planned, 99_260.0))
+  found = assign(network, demands, goal)
+  expect found.is_converged and found.total_delay.is_near(total_delay, 0.0005 * total_delay)
+}
+
 fn power_of(load: F64, power: F64) -> F64 { load.pow(power) }
 fn slope_of(load: F64, power: F64) -> F64 { power * load.pow(power - 1.0) }
 

@@ -46,3 +46,12 @@ test "the order of the demands makes little difference to the rounds, on drawn m
     expect converged_at(found, expected.total_delay)
   }
 }
+
+expect uneven_queues(8, 1, 1.0).1 == [Demand { from: 9, to: 16, amount: 1.0 }]
+expect uneven_queues(20, 1, 1.0).1 == [Demand { from: 112, to: 265, amount: 1.0 }]
+
+test "a plan for queues that are nearly full, or overloaded, converges" {
+  (amount, total_delay) = each((23.0, 2609.5), (28.0, 54_723.0))
+  (network, demands) = uneven_queues(8, 250, amount)
+  expect converged_at(wardrop.assign(network, demands, :planned), total_delay)
+}
