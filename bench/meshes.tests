@@ -55,3 +55,9 @@ test "a plan for queues that are nearly full, or overloaded, converges" {
   (network, demands) = uneven_queues(8, 250, amount)
   expect converged_at(wardrop.assign(network, demands, :planned), total_delay)
 }
+
+test "drawn meshes converge within 50 rounds, from half full to many times overloaded" {
+  (network, demands) =
+    uneven_queues(7, 150, each(15.0, 25.0, 35.0, 50.0, 80.0, 250.0), seed: each(1..9))
+  expect wardrop.assign(network, demands, each(Goal.all), few_rounds).is_converged
+}

@@ -136,6 +136,31 @@ fn World.steep(seed: Int) -> World {
   world
 }
 
+// Queues of very different capacities, most of which have to take far more than they can.
+fn World.overloaded(seed: Int) -> World {
+  var rng = random.new(seed)
+  node_count = 4 + rng.below(4)
+  roads = List.filled_by(3 * node_count, _ => Road {
+    from: rng.below(node_count),
+    to: rng.below(node_count),
+    kind: :queue,
+    base: [0.0, 0.001, 0.01, 1.0][rng.below(4)],
+    capacity: [1.0, 10.0, 100.0, 1000.0][rng.below(4)],
+    power: 1.0,
+    knee: 0.99,
+    is_open: true,
+  })
+
+  largest = [2.0, 20.0, 200.0][rng.below(3)]
+  demands = List.filled_by(1 + rng.below(12), _ => Demand {
+    from: rng.below(node_count),
+    to: rng.below(node_count),
+    amount: largest * rng.float(),
+  })
+
+  World { node_count, roads, demands }
+}
+
 // A steep world, beside a separate one that's so overloaded that it pays nearly all the cost.
 fn World.beside_jam(seed: Int) -> World {
   var world = World.steep(seed), rng = random.stream(seed, 4)
@@ -380,6 +405,16 @@ test "networks with very steep links converge too" {
     found = wardrop.assign(world.network(), world.demands, goal)
     expect found.is_converged
     world.judge(found, goal, Options {})
+  }
+}
+
+test "overloaded queues converge in a tenth of the default rounds" {
+  world = World.overloaded(each(0..10_000))
+  options = Options { max_rounds: 100 }
+  for goal in Goal.all {
+    found = wardrop.assign(world.network(), world.demands, goal, options)
+    expect found.is_converged
+    world.judge(found, goal, options)
   }
 }
 
