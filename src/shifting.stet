@@ -4,7 +4,7 @@
 must not panic
 
 import ./classes { Class }
-import ./curves { Goal, is_amount, is_positive }
+import ./curves { Cost, Goal, is_amount, is_positive }
 import ./gaps { costs_at }
 import ./moderation {
   are_within, is_bounded, is_bounded_at, is_due_to_curves, is_small, less_is_small, max_amount,
@@ -19,6 +19,11 @@ import ./shortest { ClassCosts, path_cost }
 // often overshoots a little, and correcting that would cost more than it gains.
 const allowed_overshoot = 0.25
 
+// A softened link feels only a share of how far its load is from the anchor.
+data Cushion { anchor: F64, share: F64 }
+
+fn Cushion.felt(self, load: F64) -> F64 { @anchor + @share * (load - @anchor) }
+
 // The state of every link under one goal.
 internal type Traffic {
   pub readonly links: [Link],
@@ -27,7 +32,9 @@ internal type Traffic {
   pub readonly loads: List<F64>,
   // What each link costs before any toll.
   pub readonly costs: List<F64>,
-  slopes: List<F64>,
+  pub readonly slopes: List<F64>,
+  // One for each link while the links are softened, and otherwise none.
+  cushions: List<Cushion> = [],
   // For each class, what its tolls add to those costs.
   tolls: List<List<F64>>,
   // The links that a shift takes flow off, and those that it puts flow on.
@@ -45,9 +52,9 @@ internal type Traffic {
     identical(@links, old @links) and identical(@classes, old @classes)
   }
 
-// No load is huge, and nor is the cost of any link whose curve is bounded.
+// No link is softened, no load is huge, and nor is the cost of any link whose curve is bounded.
 internal spec fn Traffic.is_bounded(self) -> Bool {
-  are_within(@loads, max_load) and every index, link in @links {
+  @cushions.is_empty() and are_within(@loads, max_load) and every index, link in @links {
     if is_bounded(link.curve) { 0.0 <= @costs[index] <= max_cost }
   }
 }
@@ -118,10 +125,36 @@ internal fn Traffic.costs_for(self, class: Int) -> ClassCosts {
 }
 
 // What a link would cost at another load, before any toll.
-internal fn Traffic.cost_at(self, link: Int, load: F64) -> F64 {
+internal fn Traffic.cost_at(self, link: Int, load: F64) -> Cost {
   proved require 0 <= link < @links.size
 
-  @links[link].curve.cost(@goal, load).value
+  curve = @links[link].curve
+  cushion = @cushions.get(link) else return curve.cost(@goal, load)
+  cost = curve.cost(@goal, cushion.felt(load))
+  Cost { ..cost, slope: cushion.share * cost.slope }
+}
+
+// Makes each link that's steeper than `limit` about that steep. It's anchored at the load that it
+// feels now, so each call takes that a little nearer to its real load.
+internal fn Traffic.soften(edit self, limit: F64) {
+  @cushions = List.filled_by(@links.size, link => {
+    anchor = if @cushions.get(link) is some(cushion) {
+      cushion.felt(@loads[link])
+    } else {
+      @loads[link]
+    }
+
+    slope = @links[link].curve.cost(@goal, anchor).slope
+    Cushion { anchor, share: if slope.is_finite() and slope > limit { limit / slope } else { 1.0 } }
+  })
+
+  @reprice_all()
+}
+
+// Gives every link its real cost again.
+internal fn Traffic.harden(edit self) {
+  @cushions.clear()
+  @reprice_all()
 }
 
 // Shifts flow to the cheapest of one demand's routes. It returns their excess before that, which is
@@ -300,11 +333,15 @@ fn Traffic.advantage_after(edit self, step: F64) -> F64 {
   advantage
 }
 
-fn Traffic.reprice(edit self, link: u32, load: F64) -> F64 {
-  proved require link < @links.size
+fn Traffic.reprice_all(edit self) {
+  for link in 0..@links.size { _ = @reprice(link, @loads[link]) }
+}
+
+fn Traffic.reprice(edit self, link: Int, load: F64) -> F64 {
+  proved require 0 <= link < @links.size
   claim if (old self).is_bounded() and 0.0 <= load <= max_load { @is_bounded() }
 
-  cost = @links[link].curve.cost(@goal, load)
+  cost = @cost_at(link, load)
   @costs[link] = cost.value
   @slopes[link] = cost.slope
   cost.value

@@ -44,6 +44,21 @@ test "balancing returns the excess, and leaves a negligible one alone" {
   expect routes.map(route => route.flow) == [0.0, 6.0, 0.0]
 }
 
+test "a softened link feels a share of a change in its load, and then more of the rest" {
+  links = [1.0, 4.0].map(slope => Link { from: 0, to: 0, curve: Curve.linear(0.0, slope) })
+  var routes = [Route { links: [0, 1], flow: 0.0 }]
+  var traffic = Traffic(links, cars, :selfish, [0.0, 0.0])
+  traffic.soften(2.0)
+  traffic.adjust(edit routes, [8.0], trips(8.0))
+  expect traffic.costs == [8.0, 16.0] and traffic.slopes == [1.0, 2.0]
+
+  traffic.soften(2.0)
+  expect traffic.costs == [8.0, 24.0]
+
+  traffic.harden()
+  expect traffic.costs == [8.0, 32.0] and traffic.slopes == [1.0, 4.0]
+}
+
 fn falling(load: F64) -> F64 { 10.0 - load }
 fn minus_one(_load: F64) -> F64 { -1.0 }
 fn zero(_load: F64) -> F64 { 0.0 }

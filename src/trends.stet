@@ -142,7 +142,7 @@ fn is_gain(traffic: Traffic, loads: [F64], changes: [F64], extra_tolls: F64) -> 
   var extra_cost = extra_tolls
   for link, change in changes {
     if change != 0.0 {
-      extra_cost += change * traffic.cost_at(link, max(loads[link] + change, 0.0))
+      extra_cost += change * traffic.cost_at(link, max(loads[link] + change, 0.0)).value
     }
   }
 
