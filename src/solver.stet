@@ -4,6 +4,7 @@ part proofs/solver
 
 import ./classes { Class }
 import ./curves { Goal, is_amount }
+import ./easing { Easer }
 import ./gaps {
   class_costs_at, costs_at, has_least, is_gap, is_worst_gap, least_for, own_gap_of, tally_of,
   with_tolls,
@@ -224,7 +225,7 @@ pub fn solve(
 
   spec given = start
   spec is_done = leave_nothing_to_do(network, demands, goal, options, given)
-  var routes = start, rounds = 0
+  var routes = start, rounds = 0, easer = Easer(), has_met_target = true
   first_loads = link_loads(network, demands, routes)
   proof loads_are_bounded(first_loads, network.classes, demands, routes)
   first = Traffic(network.links, network.classes, goal, first_loads)
@@ -290,12 +291,18 @@ pub fn solve(
     }
 
     explore(surveyor, edit traffic, edit routes)
-    sweep(edit traffic, edit routes, demands, :excess(survey.excess * sweep_target))
+    has_stalled = easer.notices_stall(gap)
+    if has_stalled or not has_met_target {
+      easer.ease(edit traffic, edit routes, demands, survey.excess)
+    }
+
+    has_met_target =
+      sweep(edit traffic, edit routes, demands, :excess(survey.excess * sweep_target))
 
     // That sweep passes over the demands that pay little of the whole cost. Most fall into line as
     // the gap closes, so they get a sweep of their own only once they're all that's left.
     if gap <= options.tolerance {
-      sweep(edit traffic, edit routes, demands, :own_gap(options.demand_tolerance * lag_target))
+      _ = sweep(edit traffic, edit routes, demands, :own_gap(options.demand_tolerance * lag_target))
     }
 
     rounds += 1

@@ -20,12 +20,13 @@ const links_per_cache_line = 16
 internal type Target = excess(F64) | own_gap(F64)
 
 // Balances the demands in turn, over and over, until they meet the target on their known routes.
+// It returns false if it gave up first.
 internal fn sweep(
   edit traffic: Traffic,
   edit routes: [List<Route>],
   demands: [Demand],
   target: Target,
-) {
+) -> Bool {
   proved require routes.size == demands.size
   proved require every its_routes in routes { stay_below(its_routes, traffic.links.size) }
   proved require have_classes(demands, traffic.classes)
@@ -51,18 +52,20 @@ internal fn sweep(
       }
     }
 
-    if is_met { return }
+    if is_met { return true }
 
     // The next trends include this move too, so a steady drift gathers speed.
     flows = flows_of(routes, split)
     drift = List.filled_by(split.size, at => Trend(split[at], earlier[at], flows[at]))
-    trends.follow(drift, edit traffic, edit routes, demands)
+    _ = trends.follow(drift, edit traffic, edit routes, demands)
     earlier = flows
   }
+
+  false
 }
 
 // The demands that have more than one route.
-fn split_demands(routes: [List<Route>]) -> List<Int> {
+internal fn split_demands(routes: [List<Route>]) -> List<Int> {
   claim every demand in result { 0 <= demand < routes.size }
 
   var split = List<Int>()
@@ -76,7 +79,7 @@ fn split_demands(routes: [List<Route>]) -> List<Int> {
 // The order in which the demands take turns. Neighbors in a sorted table share most of their links,
 // and if they move one after another, it takes up to a hundred times as many rounds. The seed is
 // fixed, so that the same input gives the same answer.
-fn shuffled(chosen: [Int]) -> List<Int> {
+internal fn shuffled(chosen: [Int]) -> List<Int> {
   claim every demand in result { chosen.has(demand) }
 
   var turns = copy chosen, rng = random.new(7)

@@ -50,13 +50,13 @@ internal fn Trend.new(demand: Int, earlier: [F64], flows: [F64]) -> Trend {
   Trend { demand, changes, limit }
 }
 
-// Repeats all the trends together, for as long as that gains something.
+// Repeats all the trends together, for as long as that gains something, and returns how often.
 internal fn follow(
   trends: [Trend],
   edit traffic: Traffic,
   edit routes: [List<Route>],
   demands: [Demand],
-) {
+) -> F64 {
   proved require routes.size == demands.size and every trend in trends { trend.fits(routes) }
   proved require every its_routes in routes { stay_below(its_routes, traffic.links.size) }
   proved require have_classes(demands, traffic.classes)
@@ -68,11 +68,13 @@ internal fn follow(
   claim every demand, its_routes in routes { have_same_paths(its_routes, (old routes)[demand]) }
 
   repeats = best_repeats(trends, traffic, routes, demands)
-  if repeats == 0.0 { return }
+  if repeats == 0.0 { return 0.0 }
   for trend in trends {
     changes = trend.changes.map(change => change * min(repeats, trend.limit))
     traffic.adjust(edit routes[trend.demand], changes, demands[trend.demand])
   }
+
+  repeats
 }
 
 // The stride doubles until it goes too far, and then halves.

@@ -24,7 +24,7 @@ fn followed(first: Curve, second: Curve) -> List<F64> {
 
   var traffic = Traffic(links, cars, :selfish, [50.0, 50.0, 100.0])
   trends = [Trend(0, [51.0, 49.0], [50.0, 50.0]), Trend(1, [49.0, 51.0], [50.0, 50.0])]
-  follow(trends, edit traffic, edit routes, demands)
+  _ = follow(trends, edit traffic, edit routes, demands)
 
   shared = routes[0][1].flow + routes[1][1].flow
   expect traffic.loads == [routes[0][0].flow, routes[1][0].flow, shared]
@@ -60,6 +60,6 @@ test "classes trade places if that saves only tolls, and not if it costs more of
 
   var traffic = Traffic(links, classes, :selfish, [100.0, 100.0])
   trends = [Trend(0, [52.0, 48.0], [50.0, 50.0]), Trend(1, [24.0, 26.0], [25.0, 25.0])]
-  follow(trends, edit traffic, edit routes, demands)
+  _ = follow(trends, edit traffic, edit routes, demands)
   expect traffic.loads == [100.0, 100.0] and routes[0][1].flow == expected
 }

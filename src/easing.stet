@@ -1,0 +1,142 @@
+// Gets the work moving again when steep links have brought it to a stand.
+//
+// A queue that's nearly full can be millions of times as steep as the links around it. A trend gets
+// demands past a few such links, but not past dozens that each need a trade of their own. So this
+// tries the sweeps on a copy in which the steep links are softened, where demands trade places
+// freely. Stage by stage, the links grow steep again, and the cost of any that has taken too much
+// keeps rising until it sheds that load. This is the method of multipliers, with a rising penalty.
+//
+// The copy only proposes. The real flows move toward its flows for as long as that's a gain at the
+// real costs.
+
+import ./moderation { are_small }
+import ./networks { Demand, have_classes }
+import ./routes { Route, have_same_paths, stay_below }
+import ./shifting { Traffic }
+import ./sweeps { balance_each, shuffled, split_demands }
+import ./trends { Trend }
+
+// The work has stalled if this many rounds haven't halved the gap.
+const patience = 3
+
+// With fewer of these, a large mesh takes more rounds, and with more it takes longer.
+const stage_count = 50
+const sweeps_per_stage = 2
+
+// The way to a proposal is cut into this many steps.
+const step_count = 1024.0
+
+// After a poor proposal, the next one's links begin this many times as steep.
+const caution_growth = 10.0
+
+// What's remembered from one round to the next.
+internal type Easer {
+  gap_to_beat: F64 = F64.infinity(),
+  idle_rounds: Int where 0 <= it < patience = 0,
+  // Very soft links stir up so much that the stages can't settle it all. This firms them up.
+  caution: F64 = 1.0,
+}
+
+internal fn Easer.new() -> Easer { Easer {} }
+
+// Records a round's gap, and returns whether the work has stalled.
+internal fn Easer.notices_stall(edit self, gap: F64) -> Bool {
+  if gap < @gap_to_beat {
+    (@gap_to_beat, @idle_rounds) = (gap / 2.0, 0)
+    return false
+  }
+
+  @idle_rounds = (@idle_rounds + 1) % patience
+  @idle_rounds == 0
+}
+
+// Makes a proposal, and follows it as far as it gains. `excess` is what the last survey found.
+internal fn Easer.ease(
+  edit self,
+  edit traffic: Traffic,
+  edit routes: [List<Route>],
+  demands: [Demand],
+  excess: F64,
+) {
+  proved require routes.size == demands.size and have_classes(demands, traffic.classes)
+  proved require every its_routes in routes { stay_below(its_routes, traffic.links.size) }
+  claim identical(traffic.links, old traffic.links), identical(traffic.classes, old traffic.classes)
+  claim if (old traffic).is_bounded() and are_small(demands, traffic.classes) {
+    traffic.is_bounded()
+  }
+
+  claim every demand, its_routes in routes { have_same_paths(its_routes, (old routes)[demand]) }
+
+  turns = shuffled(split_demands(routes))
+  movers = turns.map(demand => demands[demand])
+  var proposal = turns.map(demand => copy routes[demand])
+
+  // At this slope, what's left to gain is about enough to move whole demands.
+  var squares = 0.0
+  for mover in movers {
+    squares += (mover.amount * traffic.classes[mover.class].weight).powi(2)
+  }
+
+  softest = @caution * excess / squares
+  steepest = steepest_slope(traffic, proposal)
+  if not (0.0 < softest < steepest) {
+    @caution = 1.0
+    return
+  }
+
+  balance_in_stages(copy traffic, edit proposal, movers, softest, steepest)
+  steps = List.filled_by(turns.size, at => step_toward(turns[at], routes[turns[at]], proposal[at]))
+  taken = trends.follow(steps, edit traffic, edit routes, demands)
+  if taken < step_count / 2.0 { @caution *= caution_growth }
+}
+
+// A curve like a square root is vertical only when it's empty, so that doesn't count.
+fn steepest_slope(traffic: Traffic, routes: [List<Route>]) -> F64 {
+  proved require every its_routes in routes { stay_below(its_routes, traffic.links.size) }
+
+  var steepest = 0.0
+  for its_routes in routes {
+    for route in its_routes {
+      for link in route.links {
+        if traffic.slopes[link].is_finite() { steepest = max(steepest, traffic.slopes[link]) }
+      }
+    }
+  }
+
+  steepest
+}
+
+// The limit on the slopes grows by the same factor at each stage, and the last has none.
+fn balance_in_stages(
+  take traffic: Traffic,
+  edit routes: [List<Route>],
+  demands: [Demand],
+  softest: F64,
+  steepest: F64,
+) {
+  proved require routes.size == demands.size and have_classes(demands, traffic.classes)
+  proved require every its_routes in routes { stay_below(its_routes, traffic.links.size) }
+  claim every demand, its_routes in routes { have_same_paths(its_routes, (old routes)[demand]) }
+
+  everyone = List.filled_by(demands.size, demand => demand)
+  for stage in 0..=stage_count {
+    if stage < stage_count {
+      progress = F64(stage) / F64(stage_count)
+      traffic.soften(softest.pow(1.0 - progress) * steepest.pow(progress))
+    } else {
+      traffic.harden()
+    }
+
+    for _ in 0..sweeps_per_stage {
+      _ = balance_each(edit traffic, edit routes, demands, everyone, 0.0)
+    }
+  }
+}
+
+fn step_toward(demand: Int, routes: [Route], proposal: [Route]) -> Trend {
+  proved require proposal.size == routes.size
+  claim result.demand == demand and result.changes.size == routes.size
+
+  changes = List.filled_by(routes.size, at => (proposal[at].flow - routes[at].flow) / step_count)
+  Trend { demand, changes, limit: step_count }
+}

@@ -1,0 +1,32 @@
+import ./classes { Class }
+import ./curves { Curve }
+import ./networks { Link }
+
+const cars = [Class {}]
+
+test "the work has stalled whenever three rounds haven't halved the gap" {
+  var easer = Easer(), stalls = List<Int>()
+  for round, gap in [0.8, 0.5, 0.3, 0.2, 0.4, 0.2, 0.2, 0.2, 0.2, 0.1] {
+    if easer.notices_stall(gap) { stalls.push(round) }
+  }
+
+  expect stalls == [5, 8]
+}
+
+// Two demands of 100 each have a link of their own, and send half their flow by a very steep one.
+test "one easing lets two demands trade places on a steep link" {
+  curves = [Curve.constant(1e6 + 1.0), Curve.constant(1e6), Curve.linear(0.0, 1e4)]
+  links = curves.map(curve => Link { from: 0, to: 1, curve })
+  demands = List.filled(2, Demand { from: 0, to: 1, amount: 100.0 })
+  var routes = List<List<Route>>()
+  for own in 0..2 {
+    routes.push([Route { links: [u32(own)], flow: 50.0 }, Route { links: [2], flow: 50.0 }])
+  }
+
+  var traffic = Traffic(links, cars, :selfish, [50.0, 50.0, 100.0]), easer = Easer()
+  easer.ease(edit traffic, edit routes, demands, excess: 50.0)
+  for link, expected in [0.0, 100.0, 100.0] {
+    expect traffic.loads[link].is_near(expected, 0.1)
+    expect traffic.costs[link] == curves[link].delay(traffic.loads[link])
+  }
+}
