@@ -208,3 +208,17 @@ test "a start that's made by hand can't put nonsense in the answer" {
   first = beginning(two_roads(), trips([1500.0]), start)
   expect first.routes == [[Route { links: [0], flow: 1500.0 }]] and not first.is_converged
 }
+
+// A start for one demand, on a network of at least two links.
+fn by_hand(take routes: List<Route>) -> Assignment { Assignment { ..earlier(), routes: [routes] } }
+
+test "a start whose route crosses a link twice converges" {
+  network = Network(2, [
+    Link { from: 0, to: 1, curve: Curve.linear(1.0, 1.0) },
+    Link { from: 1, to: 0, curve: Curve.constant(0.0) },
+  ])
+  start = by_hand([Route { links: [0, 1, 0], flow: 10.0 }])
+  found = wardrop.assign(network, trips([10.0]), each(Goal.all), start: start)
+  expect found.is_converged and are_near(found.loads, [10.0, 0.0])
+  expect found.total_delay.is_near(110.0, 1e-6)
+}
