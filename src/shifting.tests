@@ -44,6 +44,21 @@ test "balancing returns the excess, and leaves a negligible one alone" {
   expect routes.map(route => route.flow) == [0.0, 6.0, 0.0]
 }
 
+test "loads and costs keep up with the flows, however often routes cross a link" (
+  paths: List<List<u8>>,
+) {
+  links = [1.0, 2.0, 7.0].map(slope => Link { from: 0, to: 0, curve: Curve.linear(1.0, slope) })
+  network = networks.Network(1, links)
+  var its_routes = paths.map(path => Route { links: path.map(link => u32(link % 3)), flow: 1.0 })
+  demand = trips(F64(paths.size))
+  var traffic = Traffic(links, cars, :selfish, routes.link_loads(network, [demand], [its_routes]))
+  _ = traffic.balance(edit its_routes, demand, 0.0)
+  for link, load in routes.link_loads(network, [demand], [its_routes]) {
+    expect traffic.loads[link].is_near(load, 1e-6)
+    expect traffic.costs[link] == links[link].curve.delay(traffic.loads[link])
+  }
+}
+
 test "a softened link feels a share of a change in its load, and then more of the rest" {
   links = [1.0, 4.0].map(slope => Link { from: 0, to: 0, curve: Curve.linear(0.0, slope) })
   var routes = [Route { links: [0, 1], flow: 0.0 }]

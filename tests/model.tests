@@ -2,7 +2,9 @@
 // and uses only the package's public calls.
 
 import random
-import wardrop { Assignment, Class, Curve, Demand, Effect, Goal, Link, Network, Options, Toll }
+import wardrop {
+  Assignment, Class, Curve, Demand, Effect, Goal, Link, Network, Options, Route, Toll,
+}
 
 type Kind = street | queue | custom | free
 
@@ -704,4 +706,40 @@ test "a start that's slow to converge says so, and gets there with more rounds" 
   found = wardrop.assign(world.network(), world.demands, :selfish, patient, start)
   expect found.is_converged
   world.judge(found, :selfish, patient)
+}
+
+// A route that may go round any loops on its way, or none if it got lost.
+fn World.wander(self, demand: Demand, edit rng: random.Rng) -> Route? {
+  var links = List<u32>(), node = demand.from
+  for _ in 0..30 {
+    exits = List
+      .filled_by(@roads.size, link => link)
+      .filter(link => @roads[link].from == node and @roads[link].is_open)
+    exit = try rng.choice(exits)
+    links.push(u32(exit))
+    node = @roads[exit].to
+    if node == demand.to and rng.chance(0.4) { return Route { links, flow: 0.1 + rng.float() } }
+  }
+
+  none
+}
+
+test "the work converges from routes that wander, to as good a plan as it does from nothing" {
+  var repeats = 0
+  for seed in 0..3000 {
+    world = any_world(seed)
+    fresh = wardrop.assign(world.network(), world.demands, :planned)
+    var start = copy fresh, rng = random.stream(seed, 8)
+    for index, demand in world.demands {
+      start.routes[index] = [0, 1, 2].filter_map(_ => world.wander(demand, edit rng))
+      repeats += start.routes[index].count(route => Set.of(route.links).size < route.links.size)
+    }
+
+    expect wardrop.assign(world.network(), world.demands, :selfish, start: start).is_converged
+    plan = wardrop.assign(world.network(), world.demands, :planned, start: start)
+    expect plan.is_converged
+    expect plan.total_delay.is_near(fresh.total_delay, 1e-3 * fresh.total_delay)
+  }
+
+  expect repeats > 3000
 }
