@@ -37,13 +37,16 @@ internal type Traffic {
   cushions: List<Cushion> = [],
   // For each class, what its tolls add to those costs.
   tolls: List<List<F64>>,
-  // The links that a shift takes flow off, and those that it puts flow on.
+  // The links that a shift takes flow off, and those that it puts flow on, once for each crossing.
   leaving: List<u32> = [],
   joining: List<u32> = [],
+  // What those links' loads would be after the step that was tried last.
+  tried_loads: List<F64>,
   // Scratch space for comparing two paths. It's all false between shifts.
   is_marked: List<Bool>,
 }
   claim @loads.size == @links.size and @costs.size == @links.size
+  claim @tried_loads.size == @links.size
   claim @slopes.size == @links.size and @is_marked.size == @links.size
   claim @tolls.size == @classes.size and every class in @classes { is_positive(class.weight) }
   claim every tolls in @tolls { tolls.is_empty() or tolls.size == @links.size }
@@ -54,9 +57,12 @@ internal type Traffic {
 
 // No link is softened, no load is huge, and nor is the cost of any link whose curve is bounded.
 internal spec fn Traffic.is_bounded(self) -> Bool {
-  @cushions.is_empty() and are_within(@loads, max_load) and every index, link in @links {
-    if is_bounded(link.curve) { 0.0 <= @costs[index] <= max_cost }
-  }
+  @cushions.is_empty()
+    and are_within(@loads, max_load)
+    and are_within(@tried_loads, max_load)
+    and every index, link in @links {
+      if is_bounded(link.curve) { 0.0 <= @costs[index] <= max_cost }
+    }
 }
 
 internal fn Traffic.new(
@@ -99,6 +105,7 @@ internal fn Traffic.new(
     costs,
     slopes,
     tolls,
+    tried_loads: List.filled(links.size, 0.0),
     is_marked: List.filled(links.size, false),
   }
 }
@@ -237,26 +244,28 @@ fn Traffic.shift(edit self, from: [u32], to: [u32], available: F64, class: Int) 
   if not (advantage > F64.epsilon() * leaving_cost.abs()) { return 0.0 }
 
   step = @find_step(advantage, available, class)
-  weight = @classes[class].weight
-  proof less_is_small(step, available, weight)
-  @move_load(step * weight)
+  @keep_tried_loads()
   step
 }
 
-fn Traffic.move_load(edit self, step: F64) {
-  claim if (old self).is_bounded() and 0.0 <= step <= max_amount { @is_bounded() }
+fn Traffic.keep_tried_loads(edit self) {
+  claim if (old self).is_bounded() { @is_bounded() }
 
-  for link in @leaving { @loads[link] = less(@loads[link], step) }
-  for link in @joining { @loads[link] = more(@loads[link], step) }
+  for link in @leaving { @loads[link] = @tried_loads[link] }
+  for link in @joining { @loads[link] = @tried_loads[link] }
 }
 
-// Links that both paths cross keep their load, so a shift leaves them out.
+// Links that both paths cross keep their load, so a shift leaves them out. A start's route may
+// cross a link again, and each further crossing is listed.
 fn Traffic.find_difference(edit self, from: [u32], to: [u32]) {
   proved require are_below(from, @links.size) and are_below(to, @links.size)
 
   @leaving.clear()
   @joining.clear()
-  for link in from { @is_marked[link] = true }
+  for link in from {
+    if replace(edit @is_marked[link], true) { @leaving.push(link) }
+  }
+
   for link in to {
     if not replace(edit @is_marked[link], false) { @joining.push(link) }
   }
@@ -266,8 +275,8 @@ fn Traffic.find_difference(edit self, from: [u32], to: [u32]) {
   }
 }
 
-// Chooses how much flow to move, and leaves the costs as they'll be once it has moved. Newton's
-// step nearly always does. Where the slopes mislead, a search takes over.
+// Chooses how much flow to move, and tries that step last. Newton's step nearly always does.
+// Where the slopes mislead, a search takes over.
 fn Traffic.find_step(edit self, advantage: F64, available: F64, class: Int) -> F64 {
   proved require 0 <= class < @classes.size
   proved require advantage > 0.0
@@ -319,18 +328,28 @@ fn Traffic.find_step(edit self, advantage: F64, available: F64, class: Int) -> F
 fn Traffic.advantage_after(edit self, step: F64) -> F64 {
   claim if (old self).is_bounded() and 0.0 <= step <= max_amount { @is_bounded() }
 
+  @try_loads(step)
   var advantage = 0.0
   for index in 0..@leaving.size {
     link = @leaving[index]
-    advantage += @reprice(link, less(@loads[link], step))
+    advantage += @reprice(link, @tried_loads[link])
   }
 
   for index in 0..@joining.size {
     link = @joining[index]
-    advantage -= @reprice(link, more(@loads[link], step))
+    advantage -= @reprice(link, @tried_loads[link])
   }
 
   advantage
+}
+
+fn Traffic.try_loads(edit self, step: F64) {
+  claim if (old self).is_bounded() and 0.0 <= step <= max_amount { @is_bounded() }
+
+  for link in @leaving { @tried_loads[link] = @loads[link] }
+  for link in @joining { @tried_loads[link] = @loads[link] }
+  for link in @leaving { @tried_loads[link] = less(@tried_loads[link], step) }
+  for link in @joining { @tried_loads[link] = more(@tried_loads[link], step) }
 }
 
 fn Traffic.reprice_all(edit self) {
