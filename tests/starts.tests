@@ -222,3 +222,11 @@ test "a start whose route crosses a link twice converges" {
   expect found.is_converged and are_near(found.loads, [10.0, 0.0])
   expect found.total_delay.is_near(110.0, 1e-6)
 }
+
+test "a start keeps its shares even if its flows add up to more than a float holds" {
+  (first, second, expected) = each((1e308, 1e308, [20.0, 20.0]), (1.5e308, 0.5e308, [30.0, 10.0]))
+  start = by_hand([Route { links: [0], flow: first }, Route { links: [1], flow: second }])
+  flat = side_by_side([Curve.constant(5.0), Curve.constant(5.0)])
+  found = wardrop.assign(flat, trips([40.0]), start: start)
+  expect found.is_converged and found.rounds == 0 and flows(found, 0) == expected
+}
