@@ -228,6 +228,25 @@ test "a start's shares are kept, however far the amount has moved" {
   expect (found.loads[0] / after).is_near(0.75, 1e-9)
 }
 
+test "only the shares of a start's flows count, at every size that a float has" {
+  exponent = each(-1074..=1020)
+  flat = Network(2, List.filled(40, Link { from: 0, to: 1, curve: Curve.constant(1.0) }))
+  var rng = random.new(exponent), start = wardrop.assign(flat, [])
+  parts = List.filled_by(each(2, 5, 40), _ => 1 + rng.below(15))
+  start.routes.push(List.filled_by(parts.size, link => Route {
+    links: [u32(link)],
+    flow: F64(parts[link]).ldexp(exponent),
+  }))
+
+  for amount in [1e-300, 40.0, 1e300] {
+    found = wardrop.assign(flat, [Demand { from: 0, to: 1, amount }], start: start)
+    expect found.rounds == 0 and add_up_to(found.routes[0], amount)
+    for link, part in parts {
+      expect (found.loads[link] / amount).is_near(F64(part) / F64(parts.sum()), 1e-14)
+    }
+  }
+}
+
 test "an extreme answer is given again exactly, and can start a run with any other amounts" {
   options = Options { max_rounds: 30 }
   var answered = 0
