@@ -7,6 +7,9 @@ import ./reach { has_path }
 // A demand's flows add up to it to within one part in this many, which is 2^51.
 const precision = 2_251_799_813_685_248.0
 
+// This is 2^64. Dividing by it keeps the flows' shares, and then no sum of them can overflow.
+const headroom = 18_446_744_073_709_551_616.0
+
 // The links that some of a demand's flow crosses, in order. There are none if the demand ends where
 // it starts.
 pub data Route { links: List<u32>, flow: F64 }
@@ -123,6 +126,10 @@ internal fn rescale(edit routes: List<Route>, amount: F64) {
   }
 
   if ends_with_remainder(routes, amount) { return }
+
+  if not total_flow(routes).is_finite() {
+    for edit route in routes { route.flow /= headroom }
+  }
 
   // The share comes first, since the ratio of the two amounts could overflow.
   total = total_flow(routes)
