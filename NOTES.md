@@ -21,7 +21,7 @@
 - A demand of 0 has no routes. It's still listed as unserved if it has no path, but a closure doesn't count it as cut off.
 - A demand that ends where it starts is served by one route with no links.
 - Demands with the same two ends are kept apart, each with its own routes.
-- Routes come in no particular order. Where several splits give the same loads, any one may be returned.
+- Routes come in no particular order. Where several splits give the same loads, any one may be returned, and so may any split among the classes that meets both tolerances.
 - The work after a closure starts from the routes before it. So `after` can differ from a plain `assign` on the closed network, as two answers that meet the tolerances can.
 - A closed link has a load of 0, and the delay that it would have when empty.
 - When there's no delay at all, the gap is 0 and the price of anarchy is 1.

@@ -108,6 +108,21 @@ Amounts and flows are in vehicles. A link's load is the sum of flow times weight
 
 `with_classes` refuses an empty list, a weight or value of time that isn't positive and finite, a link or node that the network lacks, a toll that's negative or isn't finite once divided by the value of time, and two of one class's tolls on one link. Other repeats are harmless, as is a toll on a barred link.
 
+### Which totals you can rely on
+**A plan's totals for each class may be just one choice of many.** A plan cares how much load each link has, and not whose it is. So any split among the classes that meets both tolerances may be returned, and you may get another if you renumber the classes, reorder the demands or give a start. No tolerance settles it.
+
+Take the first example's two roads. Send 1,000 cars that pay 2 on the short one, and 200 trucks of weight 2.5 that pay 10 there. Both of these plans have a gap of 0, as does any mix of them:
+
+| On the short road | Loads | `total_delay` | Cars' delay | Trucks' delay | All tolls |
+|-|-|-:|-:|-:|-:|
+| 200 trucks | 1,000 and 500 | 40,000 | 30,000 | 4,000 | 2,000 |
+| 500 cars | 1,000 and 500 | 40,000 | 25,000 | 6,000 | 1,000 |
+
+- **Rely on** `unserved`, and as nearly as the tolerances allow, on the plan's own `total_delay`, and on the load and delay of each link with a built-in curve that rises. Load can move freely between flat links that tie.
+- **Don't rely on** a demand's `routes`, or on a class's `flows`, `total_delay` or `tolls_paid`, or even on their sums over all classes. They're true of the plan that you got, but needn't be of another that's as good.
+
+A selfish answer's split is open in the same way, wherever several classes are each torn between the same routes.
+
 ## Starting from an earlier answer
 Give `assign` an earlier `Assignment` as its `start`, as the first example does. The network, the demands, the goal and the options may all have changed, and the earlier run needn't have converged. Demands and links are matched by their numbers, so add new links at the end. To leave room for a new demand, give it an amount of 0 in the earlier run.
 
@@ -131,7 +146,7 @@ Nodes are numbered from 0, and links, classes and demands by their place in your
 | `compare_with_plan(network, demands, options)` | The `selfish` and `planned` assignments, and if both converged, `price_of_anarchy`, the ratio of their total delays. |
 | `compare_with_closure(network, demands, closed, goal, options)` | The assignments `before` and `after`, and the `effect`: the demands that are cut off, or if none is, the change in total delay. |
 
-An `Assignment` has each link's `loads` and `delays`, each demand's `routes` (with their `links` and `flow`), the `unserved` demands, `total_delay`, `gap`, `worst_gap`, `rounds` and `is_converged`. `by_class` has each class's `flows` on every link, the `total_delay` that its vehicles suffer and its `tolls_paid`, in a plan too. None of those three is weighted. Bad input fails with a `Problem`, which names the link, class or demand at fault if there is one.
+An `Assignment` has each link's `loads` and `delays`, each demand's `routes` (with their `links` and `flow`), the `unserved` demands, `total_delay`, `gap`, `worst_gap`, `rounds` and `is_converged`. `by_class` has each class's `flows` on every link, the `total_delay` that its vehicles suffer and its `tolls_paid`, in a plan too. None of those three is weighted, and they [may be one choice of many](#which-totals-you-can-rely-on). Bad input fails with a `Problem`, which names the link, class or demand at fault if there is one.
 
 The **gap** is the share of all the cost that would be saved if every unit of flow paid only what its demand's cheapest path costs now, of those that its class may take. Each flow counts by its weight. The cost is the delay plus the toll divided by the value of time, or for a plan just the marginal delay, which also counts the delay caused to others.
 

@@ -71,7 +71,8 @@ pub data Assignment {
   routes: List<List<Route>>,
   // The demands whose class may take no path, in order.
   unserved: List<Int>,
-  // For each class, its flows, and what they suffer and pay.
+  // For each class, its flows, and what they suffer and pay. Another answer that's as good may
+  // split the loads otherwise among the classes, above all in a plan.
   by_class: List<ClassTotals> = [],
 }
 

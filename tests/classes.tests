@@ -194,3 +194,21 @@ test "every call names a demand whose class doesn't exist" {
   expect wardrop.compare_with_plan(network, demands) fails :bad_demand_class(2)
   expect wardrop.compare_with_closure(network, demands, [0]) fails :bad_demand_class(2)
 }
+
+// README.md's example. Any split of the short road between the classes is as good a plan.
+test "however the classes are numbered, a plan has the same loads and total delay" {
+  var classes = [
+    Class { tolls: [Toll { link: 1, price: 2.0 }] },
+    Class { weight: 2.5, tolls: [Toll { link: 1, price: 10.0 }] },
+  ]
+  (car, truck) = each((0, 1), (1, 0))
+  if car == 1 { classes.reverse() }
+  plan = wardrop.assign(
+    two_roads().with_classes(classes),
+    [trips(1000.0, car), trips(200.0, truck)],
+    :planned,
+  )
+  expect plan.is_converged and are_near(plan.loads, [1000.0, 500.0])
+  expect plan.total_delay.is_near(40_000.0, 1e-6)
+  expect 1000.0 <= paid(plan)[car] + paid(plan)[truck] <= 2000.0
+}
