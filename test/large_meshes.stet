@@ -3,7 +3,7 @@
 import wardrop { Assignment, Curve, Goal, Options }
 import ../bench/meshes { even_queues, mesh, trip_table, uneven_queues }
 
-type Missed { low: F64, high: F64, total_delay: F64, is_converged: Bool }
+data Missed { low: F64, high: F64, total_delay: F64, is_converged: Bool }
 
 fn check(found: Assignment, low: F64, high: F64) {
   if not (found.is_converged and low <= found.total_delay <= high) {
