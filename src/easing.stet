@@ -19,6 +19,10 @@ import ./trends { Trend }
 // The work has stalled if this many rounds haven't halved the gap.
 const patience = 3
 
+// If this many haven't, easing isn't helping, as when only rounding is left. It takes as long as
+// several rounds, so from then on it's only tried this often.
+const long_stall = 30
+
 // With fewer of these, a large mesh takes more rounds, and with more it takes longer.
 const stage_count = 50
 const sweeps_per_stage = 2
@@ -32,22 +36,23 @@ const caution_growth = 10.0
 // What's remembered from one round to the next.
 internal type Easer {
   gap_to_beat: F64 = F64.infinity(),
-  idle_rounds: Int where 0 <= it < patience = 0,
+  // The last round that halved the gap.
+  last_good_round: Int where it >= 0 = 0,
   // Very soft links stir up so much that the stages can't settle it all. This firms them up.
   caution: F64 = 1.0,
 }
 
 internal fn Easer.new() -> Easer { Easer {} }
 
-// Records a round's gap, and returns whether the work has stalled.
-internal fn Easer.notices_stall(edit self, gap: F64) -> Bool {
-  if gap < @gap_to_beat {
-    (@gap_to_beat, @idle_rounds) = (gap / 2.0, 0)
-    return false
-  }
+// Records a round's gap, and returns whether to ease in that round. It's due if the last round's
+// sweeps missed their target, or the work has stalled.
+internal fn Easer.is_due(edit self, round: Int, gap: F64, has_met_target: Bool) -> Bool {
+  proved require round >= 0
 
-  @idle_rounds = (@idle_rounds + 1) % patience
-  @idle_rounds == 0
+  if gap < @gap_to_beat { (@gap_to_beat, @last_good_round) = (gap / 2.0, round) }
+  idle = round - @last_good_round
+  if idle >= long_stall { return idle % long_stall == 0 }
+  not has_met_target or (idle > 0 and idle % patience == 0)
 }
 
 // Makes a proposal, and follows it as far as it gains. `excess` is what the last survey found.

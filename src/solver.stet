@@ -292,8 +292,7 @@ pub fn solve(
     }
 
     explore(surveyor, edit traffic, edit routes)
-    has_stalled = easer.notices_stall(gap)
-    if has_stalled or not has_met_target {
+    if easer.is_due(rounds, gap, has_met_target) {
       easer.ease(edit traffic, edit routes, demands, survey.excess)
     }
 
