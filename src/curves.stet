@@ -87,7 +87,7 @@ internal data Cost { value: F64, slope: F64 }
 
 // A selfish traveler counts only their own delay. A planner also counts what one more traveler adds
 // to everyone else's, which gives the marginal cost, `delay + load * slope`.
-internal fn Curve.cost(self, goal: Goal, load: F64) -> Cost {
+internal inline fn Curve.cost(self, goal: Goal, load: F64) -> Cost {
   match @shape {
     :linear(line) => line.cost(goal, load)
     :bpr(road) => road.cost(goal, load)
@@ -101,7 +101,7 @@ fn Linear.cost(self, goal: Goal, load: F64) -> Cost {
   Cost { value: @free_delay + weight * (@slope * load), slope: weight * @slope }
 }
 
-fn Bpr.cost(self, goal: Goal, load: F64) -> Cost {
+inline fn Bpr.cost(self, goal: Goal, load: F64) -> Cost {
   scale = @free_delay * @alpha * if goal is :planned { @power + 1.0 } else { 1.0 }
 
   // These flat curves would otherwise multiply zero by infinity.

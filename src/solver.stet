@@ -230,7 +230,7 @@ pub fn solve(
   first_loads = link_loads(network, demands, routes)
   proof loads_are_bounded(first_loads, network.classes, demands, routes)
   first = Traffic(network.links, network.classes, goal, first_loads)
-  add_routes(surveyor, surveyor.origins, edit routes, first)
+  add_routes(surveyor, lacking_routes(surveyor, routes), edit routes, first)
   loop {
     // Whatever a round does, every demand that sends flow has a real path for it.
     invariant are_all_routed(network, demands, routes)
@@ -336,6 +336,32 @@ fn explore(surveyor: Surveyor, edit traffic: Traffic, edit routes: [List<Route>]
       _ = balance_each(edit traffic, edit routes, surveyor.demands, origin.demands, 0.0)
     }
   }
+}
+
+// The origins that have a demand with no route. After a start there are usually few.
+fn lacking_routes(surveyor: Surveyor, routes: [List<Route>]) -> List<Origin> {
+  proved require routes.size == surveyor.demands.size
+  claim every origin in result { origin.fits(surveyor.network, surveyor.demands) }
+  claim every index, demand in surveyor.demands {
+    if sends(surveyor.network, demand) and routes[index].is_empty() {
+      any origin in result { origin.demands.has(index) }
+    }
+  }
+
+  var lacking = List<Origin>()
+  for done, origin in surveyor.origins {
+    invariant every earlier in surveyor.origins[..done] {
+      every demand in earlier.demands {
+        if routes[demand].is_empty() {
+          any kept in lacking { kept.demands.has(demand) }
+        }
+      }
+    }
+
+    if origin.demands.any(demand => routes[demand].is_empty()) { lacking.push(origin) }
+  }
+
+  lacking
 }
 
 // Gives each demand from these origins its cheapest path. A demand's first route takes all of it,
