@@ -1,4 +1,4 @@
-// Solves three problems on all of the machine's cores, and then on fewer and fewer. Every number of
+// Solves four problems on all of the machine's cores, and then on fewer and fewer. Every number of
 // the answer has to stay the same. This is a script so that the threads are real ones.
 
 import cores
@@ -6,6 +6,7 @@ import io
 import random
 import wardrop { Assignment, Curve, Demand, Link, Network, Options, PlanComparison }
 import ../bench/main as bench
+import ../bench/meshes
 
 const node_count = 600
 
@@ -40,7 +41,13 @@ fn answers() -> (List<PlanComparison>, Assignment) {
   // Some demands lose all of their routes to this closure.
   reduced = grid.without([100, 1000])
   later = wardrop.assign(reduced, bench.next_year(trips), :selfish, options, town.selfish)
-  ([wardrop.compare_with_plan(network, demands, Options { max_rounds: 4 }), town], later)
+
+  (queues, messages) = meshes.uneven_queues(12, 800, 12.0)
+  overloaded = wardrop.compare_with_plan(queues, messages)
+  (
+    [wardrop.compare_with_plan(network, demands, Options { max_rounds: 4 }), town, overloaded],
+    later,
+  )
 }
 
 fn main() -> u8 {

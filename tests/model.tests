@@ -567,13 +567,13 @@ test "networks where one demand at a time can barely move converge tightly" {
   }
 }
 
-// This is the only seed under 100,000, of any kind of world, that misses 1e-11.
-test "the slowest network meets the default tolerance, and is honest about a tighter one" {
+test "a network that stalls the sweeps meets the default tolerance, and a much tighter one" {
   world = World.free_when_empty(16624)
-  tight = Options { tolerance: 1e-11 }
+  options = each(Options {}, Options { tolerance: 1e-11 })
   for goal in Goal.all {
-    expect wardrop.assign(world.network(), world.demands, goal).is_converged
-    world.judge(wardrop.assign(world.network(), world.demands, goal, tight), goal, tight)
+    found = wardrop.assign(world.network(), world.demands, goal, options)
+    expect found.is_converged
+    world.judge(found, goal, options)
   }
 }
 
@@ -693,19 +693,14 @@ test "a start is carried over for many origins and classes" {
   world.judge_start(first, :selfish, before, start)
 }
 
-// Of 400,000 drawn runs with a start, these two missed the default tolerance. Classes have to trade
-// places on very steep links, and a run from nothing happens to begin closer.
-test "a start that's slow to converge says so, and gets there with more rounds" {
+test "the work converges from starts where classes have to trade places on very steep links" {
   (seed, earlier_goal, max_rounds) = each((92_723, Goal.selfish, 1000), (103_605, Goal.planned, 0))
   before = any_world(seed)
   start = wardrop.assign(before.network(), before.demands, earlier_goal, Options { max_rounds })
   world = before.later(seed)
-  world.judge(wardrop.assign(world.network(), world.demands, start: start), :selfish, Options {})
-
-  patient = Options { max_rounds: 100_000 }
-  found = wardrop.assign(world.network(), world.demands, :selfish, patient, start)
+  found = wardrop.assign(world.network(), world.demands, start: start)
   expect found.is_converged
-  world.judge(found, :selfish, patient)
+  world.judge(found, :selfish, Options {})
 }
 
 // A route that may go round any loops on its way, or none if it got lost.
