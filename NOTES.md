@@ -1,7 +1,7 @@
 # Notes
 
 ## Open questions about the spec
-- A demand begins on the routes that it had, but what if it may no longer take one? A link may have been closed, barred or moved, a node made no-through, or the demand given other ends or another class. Rule 4 outranks the ticket there, so I drop that route, and the demand's other routes share all of its amount in the proportions that they had. If none is left, it begins like a demand that had no routes. The start isn't refused for it (rule 7).
+None.
 
 ## Rules that must always hold
 1. No traffic is lost or invented: a served demand's route flows are nonnegative, and add up to it within rounding, whatever its size.
@@ -11,9 +11,11 @@
 5. A link's load is the sum of the flows of the routes that cross it, each times its class's weight.
 6. A closure never looks like a gain just because it cut some travelers off, and closing links that carry nothing changes nothing.
 7. Valid input of ordinary size isn't refused, and a refusal never blames something that's valid.
-8. Solving never crashes or hangs my program, and gives the same answer on any number of cores.
+8. Solving never crashes or hangs my program, and gives exactly the same answer on every run, and on any number of cores.
 9. Starting from a converged answer, with nothing changed, gives me exactly that answer again, in 0 rounds.
 10. A start makes no difference to the answers or the time of callers that give none.
+11. The order of my demands makes little difference to how long a run takes, and every answer and refusal goes by my own numbering.
+12. No change makes the street grids that are used for timing slower, with classes and starts or without.
 
 ## Other rules
 - A plan has the least total delay that the bars and no-through nodes allow, whatever the tolls, even if some travelers are then slower than others.
@@ -29,7 +31,7 @@
 - It fails with `:out_of_range` if the total demand, weighted or not, is over half the largest float. It also does if a total delay, cost or sum of tolls overflows, weighted or not, or the total cost is too small for the gap to be measured.
 - A demand's own gap is measured however little it pays, and is never a reason to refuse input.
 - A flow times its weight is rounded like any product, so a load that's too small for a float is 0, and isn't refused.
-- A start's flows are scaled by their shares, so a route is dropped if its share or its new flow is too small for a float.
-- A start's route is kept if it still leads where it should, even if links have moved so that it visits a node twice.
+- A start's flows are scaled by their shares, even if they add up to more than a float holds. A route is dropped if its share or its new flow is too small for a float.
+- A start's route is kept if it still leads where it should, even if it visits a node or crosses a link twice. Each crossing loads the link, and the work converges from it as from any other.
 - Only a start's routes and its number of links are read. In one that was made by hand, a route is dropped if its flow isn't positive and finite, or it names a link that the network lacks.
 - A caller that lists every kind of refusal, or every field of a record, may have to change when one is added.

@@ -219,14 +219,15 @@ The proof also covers any other curve that stays within the limits in src/modera
 
 ## What's only tested
 - That the work converges, and that a plan is the best one. Shifting flow is proved to keep the rules above, but not to make progress.
+- That it takes few rounds in any order of the demands, and with queues that are full or overloaded, and that it converges from a start whose routes go round loops.
 - The BPR and queue formulas, every curve's marginal delay, and which parameters of a curve or a class are valid. The proofs take these from the code. The constant, linear and custom delays are proved.
 - That the check on the flows' sum never has to merge routes, for demands under 1e-50 or over 1e50. That's drawn at every power of two.
 - That valid input outside the limits above is accepted.
-- That a start's flows keep their shares when an amount changes or a route is dropped, and that a demand with no routes begins on its cheapest path. Also that a start saves rounds, and that one which meets the tolerances after a change takes none.
+- That a start's flows keep their shares when an amount changes, a route is dropped or their sum overflows, and that a demand with no routes begins on its cheapest path. Also that a start saves rounds, and that one which meets the tolerances after a change takes none.
 - That closing links that carry nothing changes nothing.
 - That the answer is the same on any number of cores, by test/any_cores.stet.
 
-The tests use textbook examples, and numbers from all over a float's range. A model that lists every path judges thousands of drawn networks, with every kind of curve, with closures, with classes, from starts in networks that have changed, beside jams, and with up to 40 origins.
+The tests use textbook examples, and numbers from all over a float's range. A model that lists every path judges thousands of drawn networks, with every kind of curve, with closures, with classes, from starts in networks that have changed, beside jams, with overloaded queues, and with up to 40 origins.
 
 ## Speed
 bench/main.stet times a congested street grid. Its searches use every core, and the answer doesn't depend on how many there are. Time grows with the number of origins, counted once for each class that leaves them, times the size of the network, however short the trips are, and every node takes memory even if no link uses it. On four cores:
