@@ -296,8 +296,9 @@ pub fn solve(
       easer.ease(edit traffic, edit routes, demands, survey.excess)
     }
 
-    has_met_target =
-      sweep(edit traffic, edit routes, demands, :excess(survey.excess * sweep_target))
+    // Once the gap is met, there's no need to keep cutting it by as much in every round.
+    excess = max(survey.excess, options.tolerance * survey.cost)
+    has_met_target = sweep(edit traffic, edit routes, demands, :excess(excess * sweep_target))
 
     // That sweep passes over the demands that pay little of the whole cost. Most fall into line as
     // the gap closes, so they get a sweep of their own only once they're all that's left.

@@ -40,7 +40,6 @@ internal fn sweep(
   turns = shuffled(split)
   var earlier = flows_of(routes, split)
   for _ in 0..max_sweeps / sweeps_per_trend {
-    var is_met = false
     for _ in 0..sweeps_per_trend {
       is_met = match target {
         :excess(limit) => {
@@ -50,9 +49,9 @@ internal fn sweep(
         }
         :own_gap(limit) => not balance_lagging(edit traffic, edit routes, demands, turns, limit)
       }
-    }
 
-    if is_met { return true }
+      if is_met { return true }
+    }
 
     // The next trends include this move too, so a steady drift gathers speed.
     flows = flows_of(routes, split)
@@ -160,6 +159,7 @@ inline fn fetch_ahead(routes: [List<Route>], demands: [Demand], coming: [Int]) {
   demands.prefetch(far)
   routes.prefetch(far)
   for route in 0..routes[middle].size { routes[middle].prefetch(route) }
+  if routes[near].size == 1 { return }
   for route in routes[near] {
     for at in 0..route.links.size by links_per_cache_line { route.links.prefetch(at) }
   }
