@@ -297,13 +297,21 @@ pub fn solve(
     }
 
     // Once the gap is met, there's no need to keep cutting it by as much in every round.
+    is_finishing = gap <= options.tolerance
     excess = max(survey.excess, options.tolerance * survey.cost)
-    has_met_target = sweep(edit traffic, edit routes, demands, :excess(excess * sweep_target))
+    has_met_target =
+      sweep(edit traffic, edit routes, demands, :excess(excess * sweep_target), is_finishing)
 
     // That sweep passes over the demands that pay little of the whole cost. Most fall into line as
     // the gap closes, so they get a sweep of their own only once they're all that's left.
-    if gap <= options.tolerance {
-      _ = sweep(edit traffic, edit routes, demands, :own_gap(options.demand_tolerance * lag_target))
+    if is_finishing {
+      _ = sweep(
+        edit traffic,
+        edit routes,
+        demands,
+        :own_gap(options.demand_tolerance * lag_target),
+        is_finishing,
+      )
     }
 
     rounds += 1

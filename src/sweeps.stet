@@ -20,12 +20,14 @@ const links_per_cache_line = 16
 internal type Target = excess(F64) | own_gap(F64)
 
 // Balances the demands in turn, over and over, until they meet the target on their known routes.
-// It returns false if it gave up first.
+// It returns false if it gave up first. Sweeps come in pairs, since a spare one often saves a
+// round, but not when the gap is met and the work `is_finishing`.
 internal fn sweep(
   edit traffic: Traffic,
   edit routes: [List<Route>],
   demands: [Demand],
   target: Target,
+  is_finishing: Bool,
 ) -> Bool {
   proved require routes.size == demands.size
   proved require every its_routes in routes { stay_below(its_routes, traffic.links.size) }
@@ -40,6 +42,7 @@ internal fn sweep(
   turns = shuffled(split)
   var earlier = flows_of(routes, split)
   for _ in 0..max_sweeps / sweeps_per_trend {
+    var is_met = false
     for _ in 0..sweeps_per_trend {
       is_met = match target {
         :excess(limit) => {
@@ -50,8 +53,10 @@ internal fn sweep(
         :own_gap(limit) => not balance_lagging(edit traffic, edit routes, demands, turns, limit)
       }
 
-      if is_met { return true }
+      if is_met and is_finishing { break }
     }
+
+    if is_met { return true }
 
     // The next trends include this move too, so a steady drift gathers speed.
     flows = flows_of(routes, split)
