@@ -1,13 +1,6 @@
+import ./tests/examples { are_near, demand, link, no_rounds, side_by_side, two_roads }
+
 const exact = Options { tolerance: 1e-13 }
-
-fn link(from: Int, to: Int, take curve: Curve) -> Link { Link { from, to, curve } }
-fn demand(from: Int, to: Int, amount: F64) -> Demand { Demand { from, to, amount } }
-
-fn are_near(found: [F64], expected: [F64]) -> Bool {
-  found.size == expected.size and every i, x in found { x.is_near(expected[i], 1e-6) }
-}
-
-fn side_by_side(curves: [Curve]) -> Network { Network(2, curves.map(curve => link(0, 1, curve))) }
 
 // Pigou's example: a wide, slow road beside a short one that jams.
 fn pigou() -> Network { side_by_side([Curve.constant(1.0), Curve.linear(0.0, 1.0)]) }
@@ -23,13 +16,9 @@ fn braess() -> Network {
   ])
 }
 
-// README.md's example, beside a road at 150 times its capacity.
+// The two roads, beside one at 150 times its capacity.
 fn jammed() -> Network {
-  Network(4, [
-    link(0, 1, Curve.constant(30.0)),
-    link(0, 1, Curve.linear(10.0, 0.02)),
-    link(2, 3, Curve.bpr(10.0, 10.0)),
-  ])
+  Network(4, two_roads().links + [link(2, 3, Curve.bpr(10.0, 10.0))])
 }
 
 const jammed_demands = [demand(0, 1, 1500.0), demand(2, 3, 1500.0)]
@@ -128,7 +117,7 @@ test "only demands with no path are unserved, whatever their amounts" {
 expect assign(Network(0, []), []).is_converged
 
 test "running out of rounds is reported, with the gap that's left" {
-  found = assign(pigou(), [demand(0, 1, 4.0)], options: Options { max_rounds: 0 })
+  found = assign(pigou(), [demand(0, 1, 4.0)], options: no_rounds)
   expect not found.is_converged and found.rounds == 0
   expect found.loads == [0.0, 4.0] and found.gap == 0.75
   expect assign(pigou(), [demand(0, 1, 4.0)], options: Options {
@@ -190,7 +179,7 @@ test "Pigou's example has a price of anarchy of 4/3" {
 expect compare_with_plan(pigou(), []).price_of_anarchy == 1.0
 
 test "there's no price of anarchy unless both sides converged" {
-  found = compare_with_plan(pigou(), [demand(0, 1, 1.0)], Options { max_rounds: 0 })
+  found = compare_with_plan(pigou(), [demand(0, 1, 1.0)], no_rounds)
   expect found.selfish.is_converged and not found.planned.is_converged
   expect found.price_of_anarchy is none
 }
@@ -230,7 +219,6 @@ test "a jammed road doesn't hide everyone else's bad routes" {
 }
 
 test "the worst gap shows what the gap hides" {
-  no_rounds = Options { max_rounds: 0 }
   found = assign(jammed(), jammed_demands, :selfish, no_rounds)
   expect found.loads == [0.0, 1500.0, 1500.0]
   expect found.gap.is_near(1.317e-8, 1e-11) and found.worst_gap == 0.25
@@ -241,7 +229,6 @@ test "the worst gap shows what the gap hides" {
 expect assign(jammed(), []).worst_gap == 0.0
 
 test "nothing has converged while one demand lags" {
-  no_rounds = Options { max_rounds: 0 }
   expect not assign(jammed(), jammed_demands, each(Goal.all), no_rounds).is_converged
   expect compare_with_plan(jammed(), jammed_demands, no_rounds).price_of_anarchy is none
 
@@ -275,11 +262,7 @@ test "every call refuses a bad demand tolerance" {
 }
 
 test "by the gap alone, a jam hides a closure's effect until the tolerance is tighter" {
-  network = Network(4, [
-    link(0, 1, Curve.constant(30.0)),
-    link(0, 1, Curve.linear(10.0, 0.02)),
-    link(2, 3, Curve.bpr(1.0, 10.0)),
-  ])
+  network = Network(4, two_roads().links + [link(2, 3, Curve.bpr(1.0, 10.0))])
   demands = [demand(0, 1, 1500.0), demand(2, 3, 1500.0)]
   loose = compare_with_closure(network, demands, [1], options: Options { demand_tolerance: 1.0 })
   expect loose.effect is :changes_delay(error) and error.abs() <= 1e-6 * loose.before.total_delay
@@ -299,8 +282,7 @@ test "a closure that cuts flow off says so, though the total delay falls" {
 }
 
 test "a closure's effect on delay isn't given unless both sides converged" {
-  found =
-    compare_with_closure(pigou(), [demand(0, 1, 4.0)], [1], options: Options { max_rounds: 0 })
+  found = compare_with_closure(pigou(), [demand(0, 1, 4.0)], [1], options: no_rounds)
   expect found.after.is_converged and found.effect == :not_converged
 }
 

@@ -1,25 +1,11 @@
 // Worked examples in which classes of traffic share the roads.
 
-import wardrop { Assignment, Class, ClassTotals, Curve, Demand, Goal, Link, Network, Options, Toll }
+import wardrop { Assignment, Class, ClassTotals, Curve, Demand, Goal, Link, Network, Toll }
+import ./examples { are_near, demand, no_rounds, two_roads }
 
 const cars = Class {}
 const trucks = Class { weight: 2.5, barred_links: [0] }
-const cars_and_trucks = [trips(1000.0, 0), trips(200.0, 1)]
-const no_rounds = Options { max_rounds: 0 }
-
-// A wide, slow road, and a short one that jams.
-fn two_roads() -> Network {
-  Network(2, [
-    Link { from: 0, to: 1, curve: Curve.constant(30.0) },
-    Link { from: 0, to: 1, curve: Curve.linear(10.0, 0.02) },
-  ])
-}
-
-fn trips(amount: F64, class: Int) -> Demand { Demand { from: 0, to: 1, amount, class } }
-
-fn are_near(found: [F64], expected: [F64]) -> Bool {
-  found.size == expected.size and every i, x in found { x.is_near(expected[i], 1e-6) }
-}
+const cars_and_trucks = [demand(0, 1, 1000.0, class: 0), demand(0, 1, 200.0, class: 1)]
 
 // Each class's flows on the two roads, one class after another.
 fn flows(found: Assignment) -> List<F64> { found.by_class.flat_map(class => class.flows) }
@@ -107,7 +93,10 @@ fn toll_road() -> Network {
 }
 
 test "a toll road goes first to those who value their time most" {
-  both = wardrop.compare_with_plan(toll_road(), [trips(300.0, 0), trips(1200.0, 1)])
+  both = wardrop.compare_with_plan(toll_road(), [
+    demand(0, 1, 300.0, class: 0),
+    demand(0, 1, 1200.0, class: 1),
+  ])
   expect both.price_of_anarchy is some(price) and price.is_near(1.0, 1e-9)
 
   found = both.selfish
@@ -119,21 +108,26 @@ test "a toll road goes first to those who value their time most" {
 }
 
 test "if there are enough of those, nobody else takes it" {
-  found = wardrop.assign(toll_road(), [trips(900.0, 0), trips(600.0, 1)])
+  found =
+    wardrop.assign(toll_road(), [demand(0, 1, 900.0, class: 0), demand(0, 1, 600.0, class: 1)])
   expect found.is_converged and found.total_delay.is_near(41_800.0, 1e-6)
   expect are_near(flows(found), [100.0, 800.0, 600.0, 0.0])
   expect are_near(paid(found), [3200.0, 0.0])
 }
 
 test "both gaps count what a toll is worth to each class" {
-  found = wardrop.assign(toll_road(), [trips(300.0, 0), trips(1200.0, 1)], options: no_rounds)
+  found = wardrop.assign(
+    toll_road(),
+    [demand(0, 1, 300.0, class: 0), demand(0, 1, 1200.0, class: 1)],
+    options: no_rounds,
+  )
   expect not found.is_converged and found.loads == [0.0, 1500.0]
   expect found.gap == 47.0 / 122.0 and found.worst_gap == 0.4
 }
 
 test "a toll is for each vehicle, whatever its weight" {
   network = two_roads().with_classes([Class { weight: 2.0, tolls: on_short_road(4.0) }])
-  found = wardrop.assign(network, [trips(750.0, 0)])
+  found = wardrop.assign(network, [demand(0, 1, 750.0, class: 0)])
   expect found.is_converged and are_near(found.loads, [700.0, 800.0])
   expect found.total_delay.is_near(41_800.0, 1e-6)
   expect are_near(flows(found), [350.0, 400.0])
@@ -142,11 +136,11 @@ test "a toll is for each vehicle, whatever its weight" {
 
 test "a toll that keeps everyone off a road doesn't sway a plan" {
   network = two_roads().with_classes([Class { weight: 2.0, tolls: on_short_road(100.0) }])
-  both = wardrop.compare_with_plan(network, [trips(750.0, 0)])
+  both = wardrop.compare_with_plan(network, [demand(0, 1, 750.0, class: 0)])
   expect both.selfish.is_converged and both.selfish.loads == [1500.0, 0.0]
   expect paid(both.selfish) == [0.0]
 
-  plan = each(both.planned, wardrop.assign(network, [trips(750.0, 0)], :planned))
+  plan = each(both.planned, wardrop.assign(network, [demand(0, 1, 750.0, class: 0)], :planned))
   expect plan.is_converged and are_near(plan.loads, [1000.0, 500.0])
   expect are_near(flows(plan), [500.0, 250.0]) and are_near(paid(plan), [25_000.0])
 }
@@ -182,14 +176,18 @@ test "a class with two tolls on one link is named, even if they agree" {
 test "other repeats are harmless, as is a toll on a barred link" {
   tolls: List<Toll> = [Toll { link: 0, price: 3.0 }]
   network = beside_cars(Class { barred_links: [0, 0], no_through_nodes: [1, 1], tolls })
-  found = wardrop.assign(network, [trips(1500.0, 0)])
+  found = wardrop.assign(network, [demand(0, 1, 1500.0, class: 0)])
   expect found.is_converged and are_near(found.loads, [500.0, 1000.0])
   expect found.by_class[1] == ClassTotals { flows: [0.0, 0.0], total_delay: 0.0, tolls_paid: 0.0 }
 }
 
 test "every call names a demand whose class doesn't exist" {
   network = beside_cars(trucks)
-  demands = [trips(1.0, 1), trips(1.0, 0), trips(each(0.0, 1.0), each(-1, 2))]
+  demands = [
+    demand(0, 1, 1.0, class: 1),
+    demand(0, 1, 1.0, class: 0),
+    demand(0, 1, each(0.0, 1.0), class: each(-1, 2)),
+  ]
   expect wardrop.assign(network, demands) fails :bad_demand_class(2)
   expect wardrop.compare_with_plan(network, demands) fails :bad_demand_class(2)
   expect wardrop.compare_with_closure(network, demands, [0]) fails :bad_demand_class(2)
@@ -205,7 +203,7 @@ test "however the classes are numbered, a plan has the same loads and total dela
   if car == 1 { classes.reverse() }
   plan = wardrop.assign(
     two_roads().with_classes(classes),
-    [trips(1000.0, car), trips(200.0, truck)],
+    [demand(0, 1, 1000.0, class: car), demand(0, 1, 200.0, class: truck)],
     :planned,
   )
   expect plan.is_converged and are_near(plan.loads, [1000.0, 500.0])

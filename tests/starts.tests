@@ -3,42 +3,26 @@
 import wardrop {
   Assignment, Class, Curve, Demand, Goal, Link, Network, Options, Problem, Route, Toll,
 }
+import ./examples { are_near, demand, no_rounds, side_by_side, two_roads }
 
-const no_rounds = Options { max_rounds: 0 }
-
-fn side_by_side(curves: [Curve]) -> Network {
-  Network(2, curves.map(curve => Link { from: 0, to: 1, curve }))
-}
-
-// A wide, slow road, and a short one that jams.
-fn two_roads() -> Network {
-  side_by_side([Curve.constant(30.0), Curve.linear(10.0, 0.02)])
-}
+const commuters = [demand(0, 1, 1500.0)]
 
 fn three_roads() -> Network {
   side_by_side([Curve.constant(30.0), Curve.linear(10.0, 0.02), Curve.constant(20.0)])
 }
 
-fn trips(amounts: [F64]) -> List<Demand> {
-  amounts.map(amount => Demand { from: 0, to: 1, amount })
-}
-
 // Its flows are 500 and 1,000.
-fn earlier() -> Assignment { wardrop.assign(two_roads(), trips([1500.0])) }
+fn earlier() -> Assignment { wardrop.assign(two_roads(), commuters) }
 
 // Where a selfish assignment begins.
 fn beginning(network: Network, demands: [Demand], start: Assignment) -> Assignment {
   wardrop.assign(network, demands, :selfish, no_rounds, start)
 }
 
-fn are_near(found: [F64], expected: [F64]) -> Bool {
-  found.size == expected.size and every i, x in found { x.is_near(expected[i], 1e-6) }
-}
-
 // One demand's flow on each link.
-fn flows(found: Assignment, demand: Int) -> List<F64> {
+fn flows(found: Assignment, index: Int) -> List<F64> {
   var on_links = List.filled(found.loads.size, 0.0)
-  for route in found.routes[demand] {
+  for route in found.routes[index] {
     for link in route.links { on_links[link] += route.flow }
   }
 
@@ -47,69 +31,73 @@ fn flows(found: Assignment, demand: Int) -> List<F64> {
 
 test "a converged answer is given again, in no rounds" {
   goal = each(Goal.all)
-  start = wardrop.assign(two_roads(), trips([1500.0]), goal)
+  start = wardrop.assign(two_roads(), commuters, goal)
   expect start.is_converged and start.rounds > 0
-  expect wardrop.assign(two_roads(), trips([1500.0]), goal, start: start)
+  expect wardrop.assign(two_roads(), commuters, goal, start: start)
     == Assignment { ..start, rounds: 0 }
 }
 
 test "a larger demand begins in the same shares" {
-  first = beginning(two_roads(), trips([3000.0]), earlier())
+  first = beginning(two_roads(), [demand(0, 1, 3000.0)], earlier())
   expect not first.is_converged and are_near(first.loads, [1000.0, 2000.0])
   expect are_near([first.total_delay, first.gap, first.worst_gap], [130e3, 4.0 / 13.0, 4.0 / 13.0])
 
-  found = wardrop.assign(two_roads(), trips([3000.0]), start: earlier())
+  found = wardrop.assign(two_roads(), [demand(0, 1, 3000.0)], start: earlier())
   expect found.is_converged and are_near(found.loads, [2000.0, 1000.0])
   expect found.total_delay.is_near(90_000.0, 1e-6)
 }
 
 test "a plan can start from a selfish answer, and from one that didn't converge" {
-  first = wardrop.assign(two_roads(), trips([1500.0]), :planned, no_rounds, earlier())
+  first = wardrop.assign(two_roads(), commuters, :planned, no_rounds, earlier())
   expect not first.is_converged and are_near(first.loads, [500.0, 1000.0])
   expect first.routes == earlier().routes and first.gap.is_near(4.0 / 13.0, 1e-9)
 
-  found = wardrop.assign(two_roads(), trips([1500.0]), :planned, start: first)
+  found = wardrop.assign(two_roads(), commuters, :planned, start: first)
   expect found.is_converged and are_near(found.loads, [1000.0, 500.0])
   expect found.total_delay.is_near(40_000.0, 1e-6)
 }
 
 test "a new toll is counted from the start" {
   network = two_roads().with_classes([Class { tolls: [Toll { link: 1, price: 4.0 }] }])
-  first = beginning(network, trips([1500.0]), earlier())
+  first = beginning(network, commuters, earlier())
   expect are_near(first.loads, [500.0, 1000.0]) and first.gap.is_near(4.0 / 49.0, 1e-9)
   expect first.by_class[0].tolls_paid.is_near(4000.0, 1e-6)
 
-  found = wardrop.assign(network, trips([1500.0]), start: earlier())
+  found = wardrop.assign(network, commuters, start: earlier())
   expect found.is_converged and are_near(found.loads, [700.0, 800.0])
   expect found.by_class[0].tolls_paid.is_near(3200.0, 1e-6)
 }
 
 test "a demand that had no routes takes its cheapest path, at the loads that the others begin with" {
-  start = wardrop.assign(two_roads(), trips([1500.0, 0.0]))
-  busier = beginning(two_roads(), trips([1800.0, 100.0]), start)
+  start = wardrop.assign(two_roads(), [demand(0, 1, 1500.0), demand(0, 1, 0.0)])
+  busier = beginning(two_roads(), [demand(0, 1, 1800.0), demand(0, 1, 100.0)], start)
   expect are_near(flows(busier, 0), [600.0, 1200.0]) and flows(busier, 1) == [100.0, 0.0]
 
-  quieter = beginning(two_roads(), trips([1200.0, 100.0]), start)
+  quieter = beginning(two_roads(), [demand(0, 1, 1200.0), demand(0, 1, 100.0)], start)
   expect are_near(flows(quieter, 0), [400.0, 800.0]) and flows(quieter, 1) == [0.0, 100.0]
 }
 
 test "a new road begins empty" {
-  first = beginning(three_roads(), trips([1500.0]), earlier())
+  first = beginning(three_roads(), commuters, earlier())
   expect are_near(first.loads, [500.0, 1000.0, 0.0]) and first.gap.is_near(1.0 / 3.0, 1e-9)
 
-  found = wardrop.assign(three_roads(), trips([1500.0]), start: earlier())
+  found = wardrop.assign(three_roads(), commuters, start: earlier())
   expect found.is_converged and are_near(found.loads, [0.0, 500.0, 1000.0])
 }
 
 test "a start with more links, or another number of demands, is refused" {
-  wider = wardrop.assign(three_roads(), trips([1500.0]), start: earlier())
-  expect wardrop.assign(two_roads(), trips([1500.0]), start: wider) fails :bad_start
-  expect wardrop.assign(two_roads(), trips([1500.0, 1.0]), start: earlier()) fails :bad_start
+  wider = wardrop.assign(three_roads(), commuters, start: earlier())
+  expect wardrop.assign(two_roads(), commuters, start: wider) fails :bad_start
+  expect wardrop.assign(
+    two_roads(),
+    [demand(0, 1, 1500.0), demand(0, 1, 1.0)],
+    start: earlier(),
+  ) fails :bad_start
   expect wardrop.assign(two_roads(), [], start: earlier()) fails :bad_start
 
   // It makes no difference that the extra link carried nothing.
-  idle = beginning(three_roads(), trips([1500.0]), earlier())
-  expect wardrop.assign(two_roads(), trips([1500.0]), start: idle) fails :bad_start
+  idle = beginning(three_roads(), commuters, earlier())
+  expect wardrop.assign(two_roads(), commuters, start: idle) fails :bad_start
 }
 
 expect "{Problem.bad_start}".starts_with("the start doesn't fit")
@@ -117,14 +105,15 @@ expect "{Problem.bad_start}".starts_with("the start doesn't fit")
 test "a start that meets both tolerances is kept, though a fresh run would split otherwise" {
   sloped = side_by_side([Curve.linear(0.0, 1.0), Curve.linear(0.0, 3.0)])
   flat = side_by_side([Curve.constant(5.0), Curve.constant(5.0)])
-  found = wardrop.assign(flat, trips([40.0]), start: wardrop.assign(sloped, trips([40.0])))
+  found =
+    wardrop.assign(flat, [demand(0, 1, 40.0)], start: wardrop.assign(sloped, [demand(0, 1, 40.0)]))
   expect found.is_converged and found.rounds == 0
   expect are_near(found.loads, [30.0, 10.0]) and found.total_delay.is_near(200.0, 1e-9)
 }
 
 test "with a start, bad demands and options are still named" {
   start = earlier()
-  good = Demand { from: 0, to: 1, amount: 1500.0 }
+  good = demand(0, 1, 1500.0)
   expect beginning(two_roads(), [Demand { ..good, to: 2 }], start) fails :bad_demand_end(0)
   expect beginning(two_roads(), [Demand { ..good, amount: -1.0 }], start) fails :bad_amount(0)
   expect beginning(two_roads(), [Demand { ..good, class: 1 }], start) fails :bad_demand_class(0)
@@ -136,7 +125,7 @@ test "with a start, bad demands and options are still named" {
 test "each run of a study can start from the last" {
   var last: Assignment? = none
   for amount in [1500.0, 0.0, 3000.0, 3060.0] {
-    found = wardrop.assign(two_roads(), trips([amount]), start: last)
+    found = wardrop.assign(two_roads(), [demand(0, 1, amount)], start: last)
     expect found.is_converged and found.loads[1].is_near(min(amount, 1000.0), 1e-6)
     last = found
   }
@@ -155,7 +144,7 @@ fn town_links() -> List<Link> {
 fn town() -> Network { Network(3, town_links()) }
 
 fn town_answer() -> Assignment {
-  wardrop.assign(town(), trips([60.0]), options: Options { tolerance: 1e-13 })
+  wardrop.assign(town(), [demand(0, 1, 60.0)], options: Options { tolerance: 1e-13 })
 }
 
 test "a route that may no longer be taken is dropped, and the others share its flow" {
@@ -168,32 +157,34 @@ test "a route that may no longer be taken is dropped, and the others share its f
     Network(3, moved),
   )
   expect are_near(town_answer().loads, [10.0, 20.0, 30.0, 30.0])
-  expect are_near(beginning(network, trips([60.0]), town_answer()).loads, [20.0, 40.0, 0.0, 0.0])
+  expect are_near(beginning(network, [demand(0, 1, 60.0)], town_answer()).loads, [
+    20.0, 40.0, 0.0, 0.0,
+  ])
 }
 
 test "a demand that has changed class keeps to its new class's rules" {
   network = town().with_classes([Class {}, Class { weight: 2.0, barred_links: [1] }])
-  first = beginning(network, [Demand { from: 0, to: 1, amount: 60.0, class: 1 }], town_answer())
+  first = beginning(network, [demand(0, 1, 60.0, class: 1)], town_answer())
   expect are_near(first.loads, [30.0, 0.0, 90.0, 90.0])
 }
 
 test "a demand with other ends begins afresh" {
-  demand = Demand { from: each(0..3), to: each(0, 2), amount: 60.0 }
-  expect beginning(town(), [demand], town_answer())
-    == wardrop.assign(town(), [demand], options: no_rounds)
+  moved = demand(each(0..3), each(0, 2), 60.0)
+  expect beginning(town(), [moved], town_answer())
+    == wardrop.assign(town(), [moved], options: no_rounds)
 }
 
 test "a demand that has lost its last path is unserved, and is served again once it has one" {
-  cut_off = beginning(two_roads().without([0, 1]), trips([1500.0]), earlier())
+  cut_off = beginning(two_roads().without([0, 1]), commuters, earlier())
   expect cut_off.unserved == [0] and cut_off.routes == [[]] and cut_off.loads == [0.0, 0.0]
 
-  reopened = beginning(two_roads(), trips([1500.0]), cut_off)
+  reopened = beginning(two_roads(), commuters, cut_off)
   expect reopened.unserved.is_empty() and reopened.loads == [0.0, 1500.0]
 }
 
 test "a demand that now ends where it starts doesn't go round a loop" {
   network = Network(2, List.filled(2, Link { from: 0, to: 0, curve: Curve.constant(0.0) }))
-  first = beginning(network, [Demand { from: 0, to: 0, amount: 1500.0 }], earlier())
+  first = beginning(network, [demand(0, 0, 1500.0)], earlier())
   expect first.routes == [[Route { links: [], flow: 1500.0 }]]
 }
 
@@ -205,7 +196,7 @@ test "a start that's made by hand can't put nonsense in the answer" {
     Route { links: [], flow: 1.0 },
   )
   start = Assignment { ..earlier(), routes: [[nonsense, Route { links: [0], flow: 1.0 }]] }
-  first = beginning(two_roads(), trips([1500.0]), start)
+  first = beginning(two_roads(), commuters, start)
   expect first.routes == [[Route { links: [0], flow: 1500.0 }]] and not first.is_converged
 }
 
@@ -218,7 +209,7 @@ test "a start whose route crosses a link twice converges" {
     Link { from: 1, to: 0, curve: Curve.constant(0.0) },
   ])
   start = by_hand([Route { links: [0, 1, 0], flow: 10.0 }])
-  found = wardrop.assign(network, trips([10.0]), each(Goal.all), start: start)
+  found = wardrop.assign(network, [demand(0, 1, 10.0)], each(Goal.all), start: start)
   expect found.is_converged and are_near(found.loads, [10.0, 0.0])
   expect found.total_delay.is_near(110.0, 1e-6)
 }
@@ -227,6 +218,6 @@ test "a start keeps its shares even if its flows add up to more than a float hol
   (first, second, expected) = each((1e308, 1e308, [20.0, 20.0]), (1.5e308, 0.5e308, [30.0, 10.0]))
   start = by_hand([Route { links: [0], flow: first }, Route { links: [1], flow: second }])
   flat = side_by_side([Curve.constant(5.0), Curve.constant(5.0)])
-  found = wardrop.assign(flat, trips([40.0]), start: start)
+  found = wardrop.assign(flat, [demand(0, 1, 40.0)], start: start)
   expect found.is_converged and found.rounds == 0 and flows(found, 0) == expected
 }
