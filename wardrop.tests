@@ -1,4 +1,4 @@
-import ./tests/examples { are_near, demand, link, no_rounds, side_by_side, two_roads }
+import ./tests/examples { are_near, demand, link, no_rounds, refusal_of, side_by_side, two_roads }
 
 const exact = Options { tolerance: 1e-13 }
 
@@ -170,6 +170,23 @@ test "a load that overflows is refused" {
   expect assign(network, [demand(0, 1, 1e308), demand(0, 1, 1e308)]) fails :out_of_range
 }
 
+test "every call refuses a curve that overflows, and names its link" {
+  network = side_by_side([Curve.bpr(1.0, 10.0, alpha: 1.0, power: 200.0)])
+  demands = [demand(0, 1, 1000.0)]
+  expect assign(network, demands) fails :bad_delay(0)
+  expect compare_with_plan(network, demands) fails :bad_delay(0)
+  expect compare_with_closure(network, demands, [0]) fails :bad_delay(0)
+  expect "{Problem.bad_delay(0)}"
+    == "link 0 has a delay that's negative, falling or not finite at its load"
+}
+
+test "a refusal's message names the demand or the link at fault" {
+  expect refusal_of(() => assign(two_roads(), [demand(0, 1, 5.0), demand(0, 1, -1.0)]))
+    == "demand 1 has an amount that's negative or not finite"
+  expect refusal_of(() => compare_with_closure(two_roads(), [demand(0, 1, 5.0)], [7]))
+    == "the network has no link 7"
+}
+
 test "Pigou's example has a price of anarchy of 4/3" {
   found = compare_with_plan(pigou(), [demand(0, 1, 1.0)])
   expect found.price_of_anarchy == 4.0 / 3.0
@@ -269,6 +286,28 @@ test "by the gap alone, a jam hides a closure's effect until the tolerance is ti
 
   tight = Options { ..exact, demand_tolerance: 1.0 }
   expect compare_with_closure(network, demands, [1], options: tight).effect == :changes_delay(0.0)
+}
+
+// README.md's warning about a closure's small effect.
+test "a tight tolerance gives a closure's true effect, though the same travelers cross a jam" {
+  network = Network(3, two_roads().links + [link(1, 2, Curve.bpr(10.0, 10.0))])
+  (goal, closed, expected) = each(
+    (Goal.selfish, 0, 15_000.0),
+    (Goal.selfish, 1, 0.0),
+    (Goal.planned, 0, 20_000.0),
+    (Goal.planned, 1, 5000.0),
+  )
+  tight = Options { tolerance: 1e-12 }
+  found = compare_with_closure(network, [demand(0, 2, 1500.0)], [closed], goal, tight)
+  expect found.effect is :changes_delay(change) and change.is_near(expected, 1.0)
+}
+
+test "closing a closed link again changes nothing, and closing the last open one strands" {
+  (network, demands, goal) = (two_roads().without([1]), [demand(0, 1, 1500.0)], each(Goal.all))
+  found = compare_with_closure(network, demands, [1, 1], goal)
+  expect found.effect == :changes_delay(0.0)
+  expect found.after.loads == [1500.0, 0.0] and found.after.delays == [30.0, 10.0]
+  expect compare_with_closure(network, demands, [0], goal).effect == :strands([0])
 }
 
 test "a closure that cuts flow off says so, though the total delay falls" {

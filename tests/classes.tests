@@ -1,7 +1,7 @@
 // Worked examples in which classes of traffic share the roads.
 
-import wardrop { Assignment, Class, ClassTotals, Curve, Demand, Goal, Link, Network, Toll }
-import ./examples { are_near, demand, no_rounds, two_roads }
+import wardrop { Assignment, Class, ClassTotals, Curve, Demand, Goal, Link, Network, Options, Toll }
+import ./examples { are_near, demand, no_rounds, refusal_of, side_by_side, two_roads }
 
 const cars = Class {}
 const trucks = Class { weight: 2.5, barred_links: [0] }
@@ -145,6 +145,18 @@ test "a toll that keeps everyone off a road doesn't sway a plan" {
   expect are_near(flows(plan), [500.0, 250.0]) and are_near(paid(plan), [25_000.0])
 }
 
+// README.md's warning about tolls that make routes tie.
+test "a tight tolerance settles a tie that a toll makes, whichever link is listed first" {
+  var curves = [Curve.bpr(10.0, 2000.0), Curve.bpr(6.0, 2000.0)]
+  tolled = each(0, 1)
+  if tolled == 0 { curves.reverse() }
+  class = Class { tolls: [Toll { link: tolled, price: 2.0 }], value_of_time: 0.5 }
+  network = side_by_side(curves).with_classes([class])
+  found = wardrop.assign(network, [demand(0, 1, 100.0)], options: Options { tolerance: 1e-12 })
+  expect found.is_converged and found.loads[tolled].is_near(53.19, 0.01)
+  expect found.total_delay.is_near(787.25, 0.01) and paid(found)[0].is_near(106.38, 0.01)
+}
+
 fn beside_cars(class: Class) -> Network { two_roads().with_classes([cars, class]) }
 
 expect two_roads().with_classes([]) fails :no_classes
@@ -172,6 +184,9 @@ test "a class with two tolls on one link is named, even if they agree" {
   tolls = on_short_road(1.0) + [Toll { link: 0, price: 1.0 }] + on_short_road(each(0.0, 1.0, 2.0))
   expect beside_cars(Class { tolls }) fails :repeated_toll(1)
 }
+
+expect refusal_of(() => beside_cars(Class { tolls: on_short_road(1.0) + on_short_road(2.0) }))
+  == "class 1 has two tolls on one link"
 
 test "other repeats are harmless, as is a toll on a barred link" {
   tolls: List<Toll> = [Toll { link: 0, price: 3.0 }]

@@ -1,6 +1,6 @@
 // The small networks and the checks that the worked examples share.
 
-import wardrop { Curve, Demand, Link, Network, Options }
+import wardrop { Curve, Demand, Link, Network, Options, Problem }
 
 pub const no_rounds = Options { max_rounds: 0 }
 
@@ -22,4 +22,10 @@ pub fn two_roads() -> Network {
 
 pub fn are_near(found: [F64], expected: [F64]) -> Bool {
   found.size == expected.size and every i, x in found { x.is_near(expected[i], 1e-6) }
+}
+
+// What a call's problem prints as, or none if it isn't refused.
+pub fn refusal_of<T>(call: fn() -> T fails Problem) -> Text? {
+  _ = call() catch problem { return "{problem}" }
+  none
 }

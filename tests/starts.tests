@@ -3,13 +3,16 @@
 import wardrop {
   Assignment, Class, Curve, Demand, Goal, Link, Network, Options, Problem, Route, Toll,
 }
-import ./examples { are_near, demand, no_rounds, side_by_side, two_roads }
+import ./examples { are_near, demand, link, no_rounds, side_by_side, two_roads }
 
 const commuters = [demand(0, 1, 1500.0)]
 
 fn three_roads() -> Network {
   side_by_side([Curve.constant(30.0), Curve.linear(10.0, 0.02), Curve.constant(20.0)])
 }
+
+// Any split between these is an equilibrium.
+fn flat_roads() -> Network { side_by_side([Curve.constant(5.0), Curve.constant(5.0)]) }
 
 // Its flows are 500 and 1,000.
 fn earlier() -> Assignment { wardrop.assign(two_roads(), commuters) }
@@ -23,7 +26,7 @@ fn beginning(network: Network, demands: [Demand], start: Assignment) -> Assignme
 fn flows(found: Assignment, index: Int) -> List<F64> {
   var on_links = List.filled(found.loads.size, 0.0)
   for route in found.routes[index] {
-    for link in route.links { on_links[link] += route.flow }
+    for crossed in route.links { on_links[crossed] += route.flow }
   }
 
   on_links
@@ -104,9 +107,9 @@ expect "{Problem.bad_start}".starts_with("the start doesn't fit")
 
 test "a start that meets both tolerances is kept, though a fresh run would split otherwise" {
   sloped = side_by_side([Curve.linear(0.0, 1.0), Curve.linear(0.0, 3.0)])
-  flat = side_by_side([Curve.constant(5.0), Curve.constant(5.0)])
-  found =
-    wardrop.assign(flat, [demand(0, 1, 40.0)], start: wardrop.assign(sloped, [demand(0, 1, 40.0)]))
+  found = wardrop.assign(flat_roads(), [demand(0, 1, 40.0)], start: wardrop.assign(sloped, [
+    demand(0, 1, 40.0),
+  ]))
   expect found.is_converged and found.rounds == 0
   expect are_near(found.loads, [30.0, 10.0]) and found.total_delay.is_near(200.0, 1e-9)
 }
@@ -134,10 +137,10 @@ test "each run of a study can start from the last" {
 // Three routes from node 0 to node 1, which carry 10, 20 and 30. The last goes by node 2.
 fn town_links() -> List<Link> {
   [
-    Link { from: 0, to: 1, curve: Curve.linear(0.0, 6.0) },
-    Link { from: 0, to: 1, curve: Curve.linear(0.0, 3.0) },
-    Link { from: 0, to: 2, curve: Curve.linear(0.0, 2.0) },
-    Link { from: 2, to: 1, curve: Curve.constant(0.0) },
+    link(0, 1, Curve.linear(0.0, 6.0)),
+    link(0, 1, Curve.linear(0.0, 3.0)),
+    link(0, 2, Curve.linear(0.0, 2.0)),
+    link(2, 1, Curve.constant(0.0)),
   ]
 }
 
@@ -183,7 +186,7 @@ test "a demand that has lost its last path is unserved, and is served again once
 }
 
 test "a demand that now ends where it starts doesn't go round a loop" {
-  network = Network(2, List.filled(2, Link { from: 0, to: 0, curve: Curve.constant(0.0) }))
+  network = Network(2, List.filled(2, link(0, 0, Curve.constant(0.0))))
   first = beginning(network, [demand(0, 0, 1500.0)], earlier())
   expect first.routes == [[Route { links: [], flow: 1500.0 }]]
 }
@@ -203,13 +206,22 @@ test "a start that's made by hand can't put nonsense in the answer" {
 // A start for one demand, on a network of at least two links.
 fn by_hand(take routes: List<Route>) -> Assignment { Assignment { ..earlier(), routes: [routes] } }
 
+fn there_and_back() -> Network {
+  Network(2, [link(0, 1, Curve.linear(1.0, 1.0)), link(1, 0, Curve.constant(0.0))])
+}
+
+test "a start's route that crosses a link twice loads it twice" {
+  route = Route { links: [0, 1, 0], flow: 10.0 }
+  start = by_hand([route])
+  first = wardrop.assign(there_and_back(), [demand(0, 1, 10.0)], each(Goal.all), no_rounds, start)
+  expect first.routes == [[route]] and first.route_delay(route) == 42.0
+  expect first.loads == [20.0, 10.0] and first.total_delay == 420.0
+  expect first.gap == 0.5 and first.worst_gap == 0.5 and not first.is_converged
+}
+
 test "a start whose route crosses a link twice converges" {
-  network = Network(2, [
-    Link { from: 0, to: 1, curve: Curve.linear(1.0, 1.0) },
-    Link { from: 1, to: 0, curve: Curve.constant(0.0) },
-  ])
   start = by_hand([Route { links: [0, 1, 0], flow: 10.0 }])
-  found = wardrop.assign(network, [demand(0, 1, 10.0)], each(Goal.all), start: start)
+  found = wardrop.assign(there_and_back(), [demand(0, 1, 10.0)], each(Goal.all), start: start)
   expect found.is_converged and are_near(found.loads, [10.0, 0.0])
   expect found.total_delay.is_near(110.0, 1e-6)
 }
@@ -217,7 +229,26 @@ test "a start whose route crosses a link twice converges" {
 test "a start keeps its shares even if its flows add up to more than a float holds" {
   (first, second, expected) = each((1e308, 1e308, [20.0, 20.0]), (1.5e308, 0.5e308, [30.0, 10.0]))
   start = by_hand([Route { links: [0], flow: first }, Route { links: [1], flow: second }])
-  flat = side_by_side([Curve.constant(5.0), Curve.constant(5.0)])
-  found = wardrop.assign(flat, [demand(0, 1, 40.0)], start: start)
+  found = wardrop.assign(flat_roads(), [demand(0, 1, 40.0)], start: start)
   expect found.is_converged and found.rounds == 0 and flows(found, 0) == expected
+}
+
+test "a start's route is dropped if its share is too small for a float" {
+  start = by_hand([Route { links: [0], flow: 1e-300 }, Route { links: [1], flow: 1e300 }])
+  found = wardrop.assign(flat_roads(), [demand(0, 1, 40.0)], start: start)
+  expect found.is_converged and found.rounds == 0
+  expect found.routes == [[Route { links: [1], flow: 40.0 }]]
+}
+
+// README.md's warning about a slow route with very little flow.
+test "a trickle stays on a route that's twice as slow, until the tolerance is tighter" {
+  network = side_by_side([Curve.constant(60.0), Curve.linear(10.0, 0.02)])
+  demands = [demand(0, 1, 1000.0005)]
+  start = by_hand([Route { links: [0], flow: 0.0005 }, Route { links: [1], flow: 1000.0 }])
+  loose = wardrop.assign(network, demands, start: start)
+  expect loose.is_converged and loose.rounds == 0
+  expect loose.routes[0].size == 2 and loose.gap.is_near(5e-7, 1e-9)
+
+  tight = wardrop.assign(network, demands, :selfish, Options { tolerance: 1e-12 }, start)
+  expect tight.is_converged and tight.loads[0] < 1e-8
 }
