@@ -5,8 +5,8 @@ import cores
 import io
 import random
 import wardrop { Assignment, Curve, Demand, Link, Network, Options, PlanComparison }
-import ../bench/main as bench
-import ../bench/meshes
+import ../bench/grids
+import ../bench/queue_meshes
 
 const node_count = 600
 
@@ -33,16 +33,16 @@ fn answers() -> (List<PlanComparison>, Assignment) {
 
   // This is the grid that's used for timing, with its three classes.
   rng = random.new(1)
-  grid = bench.street_grid(30, edit rng).with_classes(bench.cars_and_trucks(30))
-  trips = bench.split_in_three(bench.trips(30, 100, edit rng))
+  grid = grids.street_grid(30, edit rng).with_classes(grids.cars_and_trucks(30))
+  trips = grids.split_in_three(grids.trips(30, 100, edit rng))
   options = Options { tolerance: 1e-5 }
   town = wardrop.compare_with_plan(grid, trips, options)
 
   // Some demands lose all of their routes to this closure.
   reduced = grid.without([100, 1000])
-  later = wardrop.assign(reduced, bench.next_year(trips), :selfish, options, town.selfish)
+  later = wardrop.assign(reduced, grids.next_year(trips), :selfish, options, town.selfish)
 
-  (queues, messages) = meshes.uneven_queues(12, 800, 12.0)
+  (queues, messages) = queue_meshes.uneven_queues(12, 800, 12.0)
   overloaded = wardrop.compare_with_plan(queues, messages)
   (
     [wardrop.compare_with_plan(network, demands, Options { max_rounds: 4 }), town, overloaded],

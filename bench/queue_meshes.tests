@@ -1,11 +1,8 @@
 import random
-import wardrop { Assignment, Options }
+import wardrop { Goal, Options }
+import ./runs { converged_at }
 
 const few_rounds = Options { max_rounds: 50 }
-
-fn converged_at(found: Assignment, total_delay: F64) -> Bool {
-  found.is_converged and found.total_delay.is_near(total_delay, 0.0005 * total_delay)
-}
 
 type Order = by_origin | by_destination | shuffled
 

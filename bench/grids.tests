@@ -1,3 +1,5 @@
+import wardrop { Assignment, Goal, Options }
+
 test "a congested grid with a thousand demands converges in a few dozen rounds" {
   var rng = random.new(1)
   network = street_grid(15, edit rng)
