@@ -6,14 +6,17 @@ pub module
 must only panic explicitly
 must terminate
 
+import ./src/assignments
 import ./src/classes
 import ./src/comparisons
 import ./src/curves
 import ./src/moderation { is_moderate }
 import ./src/networks
+import ./src/options
 import ./src/problems
+import ./src/refusals { is_fair_refusal }
 import ./src/routes
-import ./src/solver { is_fair_refusal, keeps_flows }
+import ./src/solver { keeps_flows }
 import ./src/starts
 import ./src/totals
 
@@ -26,8 +29,8 @@ pub type Link = networks.Link
 pub type Network = networks.Network
 pub type Problem = problems.Problem
 pub type Route = routes.Route
-pub type Options = solver.Options
-pub type Assignment = solver.Assignment
+pub type Options = options.Options
+pub type Assignment = assignments.Assignment
 pub type ClassTotals = totals.ClassTotals
 pub type PlanComparison = comparisons.PlanComparison
 pub type ClosureComparison = comparisons.ClosureComparison

@@ -1,12 +1,15 @@
 // Sets an outcome beside a planned one, or beside the one with some links closed.
 
+import ./assignments { Assignment, is_increasing }
 import ./curves { Goal }
 import ./moderation { closure_stays_moderate }
 import ./networks { Demand, Network }
+import ./options { Options }
 import ./problems { Problem }
 import ./reach { has_path }
+import ./refusals { is_fair_refusal }
 import ./routes { Route }
-import ./solver { Assignment, Options, can_start, is_fair_refusal, is_increasing, solve }
+import ./solver { can_start, solve }
 
 pub data PlanComparison {
   selfish: Assignment,

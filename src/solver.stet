@@ -2,28 +2,27 @@
 
 part proofs/solver
 
-import ./classes { Class }
+import ./assignments { Assignment, delays_at, unserved_among }
 import ./curves { Goal, is_amount }
 import ./easing { Easer }
 import ./gaps {
-  class_costs_at, costs_at, has_least, is_gap, is_worst_gap, least_for, own_gap_of, tally_of,
-  with_tolls,
+  class_costs_at, costs_at, has_least, is_worst_gap, least_for, own_gap_of, tally_of, with_tolls,
 }
 import ./moderation {
-  are_bounded, are_small, are_within, is_bounded, is_due_to_costs, is_moderate, loads_are_bounded,
-  max_cost, max_load, tally_is_in_range, tolls_only_add,
+  are_small, is_due_to_costs, is_moderate, loads_are_bounded, tally_is_in_range, tolls_only_add,
 }
 import ./networks { Demand, Network, have_classes }
+import ./options { Options }
 import ./problems { Problem }
 import ./reach
+import ./refusals { check_input, is_fair_refusal }
 import ./routes {
   Route, add_up_to, are_routes, carries, in_use, link_loads, load_on, sends, settle,
 }
 import ./shifting { Traffic }
-import ./shortest { cost_of, path_cost }
 import ./surveys { Origin, Surveyor }
 import ./sweeps { balance_each, sweep }
-import ./totals { ClassTotals, sum_of_products, total_of }
+import ./totals { total_of }
 
 // A sweep over the known routes is much cheaper than a survey. So a round keeps sweeping until it
 // has cut the excess to this share of what its survey found.
@@ -36,120 +35,6 @@ const lag_target = 0.25
 // How many origins are searched side by side. It's fixed, so that the cores don't affect the
 // answer.
 const batch_size = 16
-
-pub data Options {
-  // The work stops once the gap is no more than this, and `demand_tolerance` is met too.
-  tolerance: F64 = 1e-6,
-  // It also stops after this many rounds of shifting flow, converged or not.
-  max_rounds: Int = 1000,
-  // The most that any one demand's own gap may be. At 1, only `tolerance` counts.
-  demand_tolerance: F64 = 1e-3,
-}
-
-pub spec fn Options.is_valid(self) -> Bool {
-  0.0 <= @tolerance < F64.infinity()
-    and 0.0 <= @demand_tolerance < F64.infinity()
-    and @max_rounds >= 0
-}
-
-// Where the flow goes. Links, classes and demands are numbered as they were given.
-pub data Assignment {
-  is_converged: Bool,
-  // The share of all the cost that would be saved if every unit of flow paid only what its demand's
-  // cheapest path costs, counting each by its weight. The cost is the delay plus the toll divided
-  // by the value of time, or for a plan the marginal delay.
-  gap: F64,
-  // The largest such share for any one demand, of what its own flow pays.
-  worst_gap: F64,
-  rounds: Int,
-  // The sum of load times delay, over all links.
-  total_delay: F64,
-  // For each link, its load, which is the sum of flow times weight, and its delay at that load.
-  loads: List<F64>,
-  delays: List<F64>,
-  // For each demand, the routes that carry some of it.
-  routes: List<List<Route>>,
-  // The demands whose class may take no path, in order.
-  unserved: List<Int>,
-  // For each class, its flows, and what they suffer and pay. Another answer that's as good may
-  // split the loads otherwise among the classes, above all in a plan.
-  by_class: List<ClassTotals> = [],
-}
-
-// How long one of this assignment's routes takes.
-pub fn Assignment.route_delay(self, route: Route) -> F64 {
-  claim identical(result, cost_of(route.links, @delays))
-
-  if route.links.any(link => link >= @delays.size) { panic("the route is from another network") }
-  path_cost(route.links, @delays)
-}
-
-// The rules that every answer obeys, whether or not it converged.
-pub spec fn Assignment.is_sound(
-  self,
-  network: Network,
-  demands: [Demand],
-  goal: Goal,
-  options: Options,
-) -> Bool {
-  @is_converged == (@gap <= options.tolerance and @worst_gap <= options.demand_tolerance)
-    and 0 <= @rounds <= options.max_rounds
-    and (@is_converged or @rounds == options.max_rounds)
-    and options.is_valid()
-    and network.can_take(demands)
-    and @routes.size == demands.size
-    and @loads.size == network.links.size
-    and (every link, load in @loads {
-      identical(load, load_on(link, network.classes, demands, @routes))
-    })
-    and is_gap(@gap, network, demands, @routes, class_costs_at(network, goal, @loads))
-    and is_worst_gap(@worst_gap, network, demands, @routes, class_costs_at(network, goal, @loads))
-    and @delays.size == @loads.size
-    and (every link, load in @loads {
-      identical(@delays[link], network.links[link].curve.delay(load))
-    })
-    and identical(@total_delay, sum_of_products(@loads, @delays))
-    and @by_class.size == network.classes.size
-    and (every class, its_totals in @by_class {
-      its_totals.is_sound(network, class, demands, @routes, @delays)
-    })
-    and (every index in @unserved { 0 <= index < demands.size })
-    and is_increasing(@unserved)
-    and every index, demand in demands {
-      if reach.has_path(network, demand.from, demand.to, demand.class) {
-        not @unserved.has(index) and carries(network, @routes[index], demand)
-      } else {
-        @unserved.has(index) and @routes[index].is_empty()
-      }
-    }
-}
-
-// A refusal names a real fault in the input, or else the input isn't moderate.
-pub spec fn is_fair_refusal(
-  problem: Problem,
-  network: Network,
-  demands: [Demand],
-  options: Options,
-) -> Bool {
-  match problem {
-    :bad_options => not options.is_valid()
-    :bad_demand_end(_) | :bad_amount(_) | :bad_demand_class(_) =>
-      network.has_bad_demand(demands, problem)
-    :bad_delay(link) => 0 <= link < network.links.size
-      and not (is_bounded(network.links[link].curve) and are_small(demands, network.classes))
-    :out_of_range => not is_moderate(network, demands)
-    :bad_size | :bad_link_end(_) | :bad_curve(_) | :no_such_link(_) | :bad_start => false
-    :no_classes | :bad_weight(_) | :bad_class_link(_) | :bad_class_node(_) => false
-    :bad_value_of_time(_) | :bad_toll(_) | :repeated_toll(_) => false
-  }
-}
-
-// Whether the indexes are in order, with no repeats.
-pub spec fn is_increasing(indexes: [Int]) -> Bool {
-  every later in 0..indexes.size {
-    every earlier in 0..later { indexes[earlier] < indexes[later] }
-  }
-}
 
 // Whether the work can begin from these routes. They needn't carry all of their demands.
 pub spec fn can_start(network: Network, demands: [Demand], routes: [List<Route>]) -> Bool {
@@ -211,16 +96,7 @@ pub fn solve(
     result.rounds == 0
   }
 
-  if not (is_amount(options.tolerance) and is_amount(options.demand_tolerance)) {
-    fail :bad_options
-  }
-
-  if options.max_rounds < 0 { fail :bad_options }
-  network.check_demands(demands)
-
-  // Rounding can take a sum of flows a little past the total demand, and that mustn't overflow.
-  if total_amount(demands, network.classes) > F64.max_value() / 2.0 { fail :out_of_range }
-
+  check_input(network, demands, options)
   is_served = reach.served(network, demands)
   surveyor = Surveyor(network, demands, goal, is_served)
 
@@ -437,47 +313,4 @@ spec fn are_all_routed(network: Network, demands: [Demand], routes: [List<Route>
   are_routes(network, demands, routes) and every index, demand in demands {
     if sends(network, demand) { not routes[index].is_empty() }
   }
-}
-
-// The total demand, weighted or not, whichever is more.
-fn total_amount(demands: [Demand], classes: [Class]) -> F64 {
-  proved require have_classes(demands, classes)
-  claim if are_small(demands, classes) { result <= max_load }
-
-  var flow = 0.0, load = 0.0
-  for demand in demands {
-    invariant if are_small(demands, classes) { flow <= max_load and load <= max_load }
-
-    flow += demand.amount
-    load += demand.amount * classes[demand.class].weight
-  }
-
-  max(flow, load)
-}
-
-fn delays_at(network: Network, loads: [F64]) -> List<F64> {
-  proved require loads.size == network.links.size
-  claim result.size == loads.size
-  claim every link, load in loads {
-    identical(result[link], network.links[link].curve.delay(load))
-  }
-
-  claim if are_bounded(network.links) and are_within(loads, max_load) {
-    are_within(result, max_cost)
-  }
-
-  List.filled_by(loads.size, link => network.links[link].curve.delay(loads[link]))
-}
-
-fn unserved_among(is_served: [Bool]) -> List<Int> {
-  claim is_increasing(result)
-  claim every index in result { 0 <= index < is_served.size }
-  claim every index, served in is_served { result.has(index) == not served }
-
-  var unserved = List<Int>()
-  for index, served in is_served {
-    if not served { unserved.push(index) }
-  }
-
-  unserved
 }

@@ -2,14 +2,14 @@
 
 part proofs/starts
 
+import ./assignments { Assignment, is_increasing }
 import ./curves { Goal, is_positive }
 import ./gaps { class_costs_at, worst_gap_hides_nothing }
 import ./networks { Demand, Network, Permit }
+import ./options { Options }
 import ./problems { Problem }
 import ./routes { Route, are_routes, carries, rescale, serves }
-import ./solver {
-  Assignment, Options, can_start, is_increasing, keeps_flows, leave_nothing_to_do, loads_of,
-}
+import ./solver { can_start, keeps_flows, leave_nothing_to_do, loads_of }
 
 // Demands and links are matched by their numbers, and links may have been added at the end.
 pub spec fn fits(start: Assignment, network: Network, demands: [Demand]) -> Bool {

@@ -2,6 +2,8 @@
 
 part of solver
 
+import ../options
+
 proof fn offers_are_dropped(
   network: Network,
   demands: [Demand],

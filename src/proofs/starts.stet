@@ -2,6 +2,9 @@
 
 part of starts
 
+import ../options
+import ../assignments
+
 proof fn own_gaps_are_shares(
   found: Assignment,
   network: Network,
