@@ -1,5 +1,6 @@
 // An answer, and the rules that it obeys.
 
+import ./costs { cost_of, sum_over }
 import ./curves { Goal }
 import ./gaps { class_costs_at, is_gap, is_worst_gap }
 import ./moderation { are_bounded, are_within, max_cost, max_load }
@@ -7,7 +8,6 @@ import ./networks { Demand, Network }
 import ./options { Options }
 import ./reach
 import ./routes { Route, load_on }
-import ./shortest { cost_of, path_cost }
 import ./totals { ClassTotals, sum_of_products }
 
 // Where the flow goes. Links, classes and demands are numbered as they were given.
@@ -39,7 +39,7 @@ pub fn Assignment.route_delay(self, route: Route) -> F64 {
   claim identical(result, cost_of(route.links, @delays))
 
   if route.links.any(link => link >= @delays.size) { panic("the route is from another network") }
-  path_cost(route.links, @delays)
+  sum_over(route.links, @delays)
 }
 
 // The rules that every answer obeys, whether or not it converged.

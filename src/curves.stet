@@ -97,8 +97,8 @@ internal inline fn Curve.cost(self, goal: Goal, load: F64) -> Cost {
 }
 
 fn Linear.cost(self, goal: Goal, load: F64) -> Cost {
-  weight = if goal is :planned { 2.0 } else { 1.0 }
-  Cost { value: @free_delay + weight * (@slope * load), slope: weight * @slope }
+  factor = if goal is :planned { 2.0 } else { 1.0 }
+  Cost { value: @free_delay + factor * (@slope * load), slope: factor * @slope }
 }
 
 inline fn Bpr.cost(self, goal: Goal, load: F64) -> Cost {

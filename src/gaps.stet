@@ -3,12 +3,13 @@
 
 part proofs/gaps, proofs/own_gaps
 
+import ./costs { cost_of }
 import ./curves { Goal }
 import ./moderation { product_grows, sum_grows }
 import ./networks { Demand, Link, Network }
 import ./reach { Path }
 import ./routes { Route, are_routes, sends }
-import ./shortest { cost_of, is_least, least_cost, no_path_is_under }
+import ./shortest { is_least, least_cost, no_path_is_under }
 
 // This is 2^600. Multiplying by it is exact, and no product of two magnified numbers underflows.
 pub const magnification = 4.149515568880993e180

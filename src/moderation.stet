@@ -7,6 +7,7 @@
 part proofs/moderation
 
 import ./classes { Class }
+import ./costs { cost_of }
 import ./curves { Curve, Goal }
 import ./gaps {
   Costs, Tally, costs_at, least_for, senders_are_grouped, senders_by_origin, tally_of,
@@ -18,7 +19,7 @@ import ./reach { Path, has_path }
 import ./routes {
   Route, add_up_to, are_routes, flow_of, flow_on, load_on, plus_crossings, plus_routes, sends,
 }
-import ./shortest { cost_of, no_path_is_under }
+import ./shortest { no_path_is_under }
 
 pub const min_amount = 1e-12
 pub const max_amount = 1e12

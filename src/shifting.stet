@@ -4,16 +4,15 @@
 must not panic
 
 import ./classes { Class }
+import ./costs { ClassCosts, sum_over }
 import ./curves { Cost, Goal, is_amount, is_positive }
 import ./gaps { costs_at }
 import ./moderation {
-  are_within, is_bounded, is_bounded_at, is_due_to_curves, is_small, less_is_small, max_amount,
-  max_cost, max_load,
+  are_within, is_bounded, is_due_to_curves, is_small, less_is_small, max_amount, max_cost, max_load,
 }
 import ./networks { Demand, Link, are_below }
 import ./problems { Problem }
 import ./routes { Route, have_same_paths, stay_below }
-import ./shortest { ClassCosts, path_cost }
 
 // A step may turn a route's advantage into a disadvantage of this share of it. Newton's method
 // often overshoots a little, and correcting that would cost more than it gains.
@@ -285,8 +284,8 @@ fn Traffic.find_step(edit self, advantage: F64, available: F64, class: Int) -> F
 
   weight = @classes[class].weight
   tolls_saved = @costs_for(class).tolls_on(@leaving) - @costs_for(class).tolls_on(@joining)
-  joining_slope = path_cost(@joining, @slopes)
-  slope = path_cost(@leaving, @slopes) + joining_slope
+  joining_slope = sum_over(@joining, @slopes)
+  slope = sum_over(@leaving, @slopes) + joining_slope
 
   // Free links should get everything. Newton's method would only take a share off a curve like
   // load^2 each time, and the gap would stay at 1 until the costs underflowed.

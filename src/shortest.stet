@@ -3,7 +3,8 @@
 
 part proofs/shortest
 
-import ./networks { Network, RoadMap, are_below }
+import ./costs { ClassCosts, cost_of }
+import ./networks { Network, RoadMap }
 import ./reach { Path }
 
 // One class's cheapest paths from one origin.
@@ -16,54 +17,11 @@ internal type Tree {
   claim spells_out(@arrivals, @paths, @costs, @origin)
   claim every path in @paths { path.links.size <= @costs.size }
 
-// What each link costs one class. The parts are kept apart, since all classes share the first, and
-// it changes with every shift of flow. `tolls` is empty if none count.
-internal data ClassCosts { base: [F64], tolls: [F64] }
-
-internal spec fn ClassCosts.all(self) -> [F64] {
-  range_list(0, @base.size)
-    .map(link => if link < @tolls.size { @base[link] + @tolls[link] } else { @base[link] })
-}
-
-fn ClassCosts.of_link(self, link: u32) -> F64 {
-  proved require link < @base.size
-  claim identical(result, @all()[link])
-
-  if link < @tolls.size { @base[link] + @tolls[link] } else { @base[link] }
-}
-
-// This adds in the same order as the search, so even after rounding no path costs less than the
-// tree's.
-internal fn ClassCosts.of_path(self, path: [u32]) -> F64 {
-  proved require are_below(path, @base.size)
-  claim identical(result, cost_of(path, @all()))
-
-  var total = 0.0
-  for link in path { total += @of_link(link) }
-  total
-}
-
-// The part of a path's cost that's tolls.
-internal fn ClassCosts.tolls_on(self, path: [u32]) -> F64 {
-  proved require @tolls.is_empty() or are_below(path, @tolls.size)
-
-  if @tolls.is_empty() { 0.0 } else { path_cost(path, @tolls) }
-}
-
 // The last step of the cheapest path to a node.
 data Arrival { link: u32, from: u32 }
 data Candidate { cost: F64, node: u32 }
 
 fn is_cheaper(a: Candidate, b: Candidate) -> Bool { a.cost < b.cost }
-
-// The sum of the links' costs, added from the start of the path.
-pub spec fn cost_of(path: [u32], link_costs: [F64]) -> F64 {
-  claim not identical(result, -0.0)
-  claim if every cost in link_costs { cost >= 0.0 } { result >= 0.0 }
-
-  last = path.last() else return 0.0
-  cost_of(path[..path.size - 1], link_costs) + (link_costs.get(last) else 0.0)
-}
 
 // What the cheapest path costs: the one float that some path costs, and that none is under.
 pub spec fn least_cost(network: Network, link_costs: [F64], from: Int, to: Int, class: Int) -> F64 {
@@ -319,13 +277,4 @@ internal fn Tree.path_to(self, target: Int) -> List<u32> {
   path.reverse()
   path.shrink_to_fit()
   path
-}
-
-internal fn path_cost(path: [u32], link_costs: [F64]) -> F64 {
-  proved require are_below(path, link_costs.size)
-  claim identical(result, cost_of(path, link_costs))
-
-  var total = 0.0
-  for link in path { total += link_costs[link] }
-  total
 }

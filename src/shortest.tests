@@ -1,3 +1,4 @@
+import ./costs { sum_over }
 import ./curves { Curve }
 import ./networks { Link }
 
@@ -31,7 +32,7 @@ test "the search agrees with relaxing every link over and over" (
     if not least[target].is_finite() { continue }
 
     path = tree.path_to(target)
-    expect path_cost(path, link_costs) == least[target]
+    expect sum_over(path, link_costs) == least[target]
     expect [0] + path.map(link => links[link].to)
       == path.map(link => links[link].from) + [Int(target)]
   }

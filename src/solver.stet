@@ -20,7 +20,7 @@ import ./routes {
   Route, add_up_to, are_routes, carries, in_use, link_loads, load_on, sends, settle,
 }
 import ./shifting { Traffic }
-import ./surveys { Origin, Surveyor }
+import ./surveys { DemandGroup, Surveyor }
 import ./sweeps { balance_each, sweep }
 import ./totals { total_of }
 
@@ -32,8 +32,8 @@ const sweep_target = 0.05
 // seldom push it back over.
 const lag_target = 0.25
 
-// How many origins are searched side by side. It's fixed, so that the cores don't affect the
-// answer.
+// How many groups of demands are searched side by side. It's fixed, so that the cores don't affect
+// the answer.
 const batch_size = 16
 
 // Whether the work can begin from these routes. They needn't carry all of their demands.
@@ -123,7 +123,7 @@ pub fn solve(
     loads = link_loads(network, demands, routes)
     proof loads_are_bounded(loads, network.classes, demands, routes)
     var traffic = Traffic(network.links, network.classes, goal, loads)
-    survey = surveyor.survey(surveyor.origins, routes, traffic.checked_costs())
+    survey = surveyor.survey(surveyor.groups, routes, traffic.checked_costs())
     spec costs = class_costs_at(network, goal, loads)
     prove identical(with_tolls(surveyor.network, surveyor.goal, traffic.costs), costs)
     proof tolls_only_add(network, goal, costs_at(network.links, goal, loads))
@@ -194,7 +194,7 @@ pub fn solve(
   }
 }
 
-// Offers each demand its cheapest path, and shifts flow to it. This searches a few origins at a
+// Offers each demand its cheapest path, and shifts flow to it. This searches a few groups at a
 // time, at the latest costs. With one search for all, everyone would be offered the same few
 // shortcuts, the first comers would fill them, and a large problem would take several times as many
 // rounds.
@@ -215,27 +215,27 @@ fn explore(surveyor: Surveyor, edit traffic: Traffic, edit routes: [List<Route>]
 
   claim are_all_routed(surveyor.network, surveyor.demands, routes)
 
-  for batch in surveyor.origins.chunks(batch_size) {
+  for batch in surveyor.groups.chunks(batch_size) {
     add_routes(surveyor, batch, edit routes, traffic)
-    for origin in batch {
-      _ = balance_each(edit traffic, edit routes, surveyor.demands, origin.demands, 0.0)
+    for group in batch {
+      _ = balance_each(edit traffic, edit routes, surveyor.demands, group.demands, 0.0)
     }
   }
 }
 
-// The origins that have a demand with no route. After a start there are usually few.
-fn lacking_routes(surveyor: Surveyor, routes: [List<Route>]) -> List<Origin> {
+// The groups that have a demand with no route. After a start there are usually few.
+fn lacking_routes(surveyor: Surveyor, routes: [List<Route>]) -> List<DemandGroup> {
   proved require routes.size == surveyor.demands.size
-  claim every origin in result { origin.fits(surveyor.network, surveyor.demands) }
+  claim every group in result { group.fits(surveyor.network, surveyor.demands) }
   claim every index, demand in surveyor.demands {
     if sends(surveyor.network, demand) and routes[index].is_empty() {
-      any origin in result { origin.demands.has(index) }
+      any group in result { group.demands.has(index) }
     }
   }
 
-  var lacking = List<Origin>()
-  for done, origin in surveyor.origins {
-    invariant every earlier in surveyor.origins[..done] {
+  var lacking = List<DemandGroup>()
+  for done, group in surveyor.groups {
+    invariant every earlier in surveyor.groups[..done] {
       every demand in earlier.demands {
         if routes[demand].is_empty() {
           any kept in lacking { kept.demands.has(demand) }
@@ -243,18 +243,22 @@ fn lacking_routes(surveyor: Surveyor, routes: [List<Route>]) -> List<Origin> {
       }
     }
 
-    if origin.demands.any(demand => routes[demand].is_empty()) { lacking.push(origin) }
+    if group.demands.any(demand => routes[demand].is_empty()) { lacking.push(group) }
   }
 
   lacking
 }
 
-// Gives each demand from these origins its cheapest path. A demand's first route takes all of it,
+// Gives each demand from these groups its cheapest path. A demand's first route takes all of it,
 // and later ones start empty.
-fn add_routes(surveyor: Surveyor, origins: [Origin], edit routes: [List<Route>], traffic: Traffic)
-    fails Problem {
+fn add_routes(
+  surveyor: Surveyor,
+  groups: [DemandGroup],
+  edit routes: [List<Route>],
+  traffic: Traffic,
+) fails Problem {
   proved require traffic.links.size == surveyor.network.links.size
-  proved require every origin in origins { origin.fits(surveyor.network, surveyor.demands) }
+  proved require every group in groups { group.fits(surveyor.network, surveyor.demands) }
   proved require are_routes(surveyor.network, surveyor.demands, routes)
   claim if fails problem { problem.is_numeric(surveyor.network.links.size) }
   claim if traffic.is_bounded() and fails problem {
@@ -265,12 +269,12 @@ fn add_routes(surveyor: Surveyor, origins: [Origin], edit routes: [List<Route>],
   claim every demand, its_routes in routes { its_routes.size >= (old routes)[demand].size }
   claim only_offers(old routes, routes)
   claim if succeeds {
-    every origin in origins {
-      every demand in origin.demands { not routes[demand].is_empty() }
+    every group in groups {
+      every demand in group.demands { not routes[demand].is_empty() }
     }
   }
 
-  survey = surveyor.survey(origins, routes, traffic.checked_costs())
+  survey = surveyor.survey(groups, routes, traffic.checked_costs())
   for shortcut in take survey.shortcuts {
     edit its_routes = routes[shortcut.demand]
     flow = if its_routes.is_empty() { surveyor.demands[shortcut.demand].amount } else { 0.0 }

@@ -4,6 +4,7 @@
 must not panic
 
 import parallel
+import ./costs { ClassCosts }
 import ./curves { Goal }
 import ./gaps {
   Costs, Tally, has_least, is_worst_gap, least_for, magnification, own_gap_of, own_tally,
@@ -15,7 +16,7 @@ import ./networks { Demand, Network, RoadMap }
 import ./problems { Problem }
 import ./reach { has_path }
 import ./routes { Route, are_routes, sends, serves, stay_below }
-import ./shortest { ClassCosts, Tree, is_the_least }
+import ./shortest { Tree, is_the_least }
 
 // What stays the same from one survey to the next.
 internal type Surveyor {
@@ -25,36 +26,36 @@ internal type Surveyor {
   maps: List<RoadMap>,
   tolls: List<List<F64>>,
   pub readonly demands: [Demand],
-  pub readonly origins: List<Origin>,
+  pub readonly groups: List<DemandGroup>,
 }
   claim @maps.size == @network.classes.size and @tolls.size == @network.classes.size
   claim every class, map in @maps { @network.has_map(map, class) }
   claim every class, tolls in @tolls {
     @network.classes[class].has_toll_costs(tolls, @goal, @network.links.size)
   }
-  claim groups_of(@origins) == senders_by_origin(@network, @demands, @network.node_count)
+  claim members_of(@groups) == senders_by_origin(@network, @demands, @network.node_count)
   claim every demand in @demands { @network.has_node(demand.to) }
-  claim every origin in @origins { origin.fits(@network, @demands) }
+  claim every group in @groups { group.fits(@network, @demands) }
   claim every index, demand in @demands {
     if sends(@network, demand) {
-      any origin in @origins { origin.demands.has(index) }
+      any group in @groups { group.demands.has(index) }
     }
   }
 
-// A node, and one class's demands from it that have flow to send and a path to send it on. They all
+// One class's demands from one origin that have flow to send and a path to send it on. They all
 // share one search.
-internal data Origin { node: Int, class: Int, demands: List<Int> }
+internal data DemandGroup { origin: Int, class: Int, demands: List<Int> }
 
-internal spec fn Origin.fits(self, network: Network, demands: [Demand]) -> Bool {
-  network.has_node(@node) and network.has_class(@class) and every index in @demands {
+internal spec fn DemandGroup.fits(self, network: Network, demands: [Demand]) -> Bool {
+  network.has_node(@origin) and network.has_class(@class) and every index in @demands {
     0 <= index < demands.size
-      and demands[index].from == @node
+      and demands[index].from == @origin
       and demands[index].class == @class
       and sends(network, demands[index])
   }
 }
 
-spec fn groups_of(origins: [Origin]) -> [List<Int>] { origins.map(origin => origin.demands) }
+spec fn members_of(groups: [DemandGroup]) -> [List<Int>] { groups.map(group => group.demands) }
 
 // A path that's cheaper than every route that its demand has.
 internal data Shortcut { demand: Int, links: List<u32> }
@@ -121,41 +122,43 @@ internal fn Surveyor.new(
   claim identical(result.network, network) and identical(result.demands, demands)
   claim result.goal == goal
 
-  var origins = List<Origin>()
-  for node, group in reach.by_origin(network.node_count, demands) {
-    invariant groups_of(origins) == senders_by_origin(network, demands, node)
-    invariant every origin in origins { origin.fits(network, demands) }
+  var groups = List<DemandGroup>()
+  for node, leaving in reach.by_origin(network.node_count, demands) {
+    invariant members_of(groups) == senders_by_origin(network, demands, node)
+    invariant every group in groups { group.fits(network, demands) }
 
-    sending = group.filter(demand => is_served[demand] and demands[demand].amount > 0.0)
-    prove sending == group.filter(index => sends(network, demands[index]))
+    sending = leaving.filter(demand => is_served[demand] and demands[demand].amount > 0.0)
+    prove sending == leaving.filter(index => sends(network, demands[index]))
     for class in 0..network.classes.size {
-      invariant groups_of(origins)
+      invariant members_of(groups)
         == senders_by_origin(network, demands, node)
           + senders_by_class(network, demands, node, class)
-      invariant every origin in origins { origin.fits(network, demands) }
+      invariant every group in groups { group.fits(network, demands) }
 
       members = sending.filter(demand => demands[demand].class == class)
-      if not members.is_empty() { origins.push(Origin { node, class, demands: members }) }
+      if not members.is_empty() {
+        groups.push(DemandGroup { origin: node, class, demands: members })
+      }
     }
   }
 
   proof senders_are_grouped(network, demands, network.node_count)
   maps = List.filled_by(network.classes.size, class => network.road_map(class))
   tolls = network.classes.map(class => class.toll_costs(goal, network.links.size))
-  Surveyor { network, goal, maps, tolls, demands, origins }
+  Surveyor { network, goal, maps, tolls, demands, groups }
 }
 
-// The origins are searched side by side, but added up in order, so the answer is the same on any
+// The groups are searched side by side, but added up in order, so the answer is the same on any
 // number of cores.
 internal fn Surveyor.survey(
   self,
-  origins: [Origin],
+  groups: [DemandGroup],
   routes: [List<Route>],
   link_costs: [F64],
 ) -> Survey fails Problem {
   spec costs = with_tolls(@network, @goal, link_costs)
 
-  proved require every origin in origins { origin.fits(@network, @demands) }
+  proved require every group in groups { group.fits(@network, @demands) }
   proved require link_costs.size == @network.links.size and every cost in link_costs { cost >= 0.0 }
   proved require are_routes(@network, @demands, routes)
   claim if fails {
@@ -168,32 +171,32 @@ internal fn Surveyor.survey(
   }
 
   claim if succeeds {
-    every origin in origins { result.leaves_none_out(origin.demands, routes) }
+    every group in groups { result.leaves_none_out(group.demands, routes) }
   }
 
-  claim if succeeds and origins == @origins {
+  claim if succeeds and groups == @groups {
     identical(result.tally(), tally_of(@network, @demands, routes, costs))
       and is_worst_gap(result.worst_gap, @network, @demands, routes, costs)
   }
 
   claim if succeeds {
-    every origin in origins {
-      every demand in origin.demands { has_least(@network, costs, @demands[demand]) }
+    every group in groups {
+      every demand in group.demands { has_least(@network, costs, @demands[demand]) }
     }
   }
 
-  parts = parallel.map(origins, origin => @survey_from(origin, routes, link_costs))
+  parts = parallel.map(groups, group => @survey_from(group, routes, link_costs))
   var whole = Survey {}
   for done, part in take parts {
     invariant identical(
       whole.tally(),
-      tally_of_groups(@network, @demands, routes, costs, groups_of(origins)[..done]),
+      tally_of_groups(@network, @demands, routes, costs, members_of(groups)[..done]),
     )
 
-    invariant every origin in origins[..done] { whole.leaves_none_out(origin.demands, routes) }
+    invariant every group in groups[..done] { whole.leaves_none_out(group.demands, routes) }
     invariant not (whole.worst_gap < 0.0)
-    invariant every origin in origins[..done] {
-      every index in origin.demands {
+    invariant every group in groups[..done] {
+      every index in group.demands {
         not (own_gap_of(@network, @demands, routes, costs, index) > whole.worst_gap)
       }
     }
@@ -213,11 +216,15 @@ internal fn Surveyor.survey(
   whole
 }
 
-fn Surveyor.survey_from(self, origin: Origin, routes: [List<Route>], link_costs: [F64]) -> Survey
-    fails Problem {
+fn Surveyor.survey_from(
+  self,
+  group: DemandGroup,
+  routes: [List<Route>],
+  link_costs: [F64],
+) -> Survey fails Problem {
   spec costs = with_tolls(@network, @goal, link_costs)
 
-  proved require origin.fits(@network, @demands)
+  proved require group.fits(@network, @demands)
   proved require link_costs.size == @network.links.size and every cost in link_costs { cost >= 0.0 }
   proved require are_routes(@network, @demands, routes)
   claim if fails {
@@ -229,54 +236,52 @@ fn Surveyor.survey_from(self, origin: Origin, routes: [List<Route>], link_costs:
     every shortcut in result.shortcuts { shortcut.fits(@network, @demands) }
   }
 
-  claim if succeeds { result.leaves_none_out(origin.demands, routes) }
+  claim if succeeds { result.leaves_none_out(group.demands, routes) }
 
   claim if succeeds {
-    identical(result.tally(), tally_of_group(@network, @demands, routes, costs, origin.demands))
+    identical(result.tally(), tally_of_group(@network, @demands, routes, costs, group.demands))
   }
 
   claim if succeeds {
-    every demand in origin.demands { has_least(@network, costs, @demands[demand]) }
+    every demand in group.demands { has_least(@network, costs, @demands[demand]) }
   }
 
-  claim if succeeds {
-    @is_worst_of(result.worst_gap, origin.demands, routes, costs)
-  }
+  claim if succeeds { @is_worst_of(result.worst_gap, group.demands, routes, costs) }
 
-  own_costs = @costs_for(origin.class, link_costs)
+  own_costs = @costs_for(group.class, link_costs)
   tree = Tree(
     @network,
-    origin.class,
-    @maps[origin.class],
+    group.class,
+    @maps[group.class],
     own_costs,
-    origin.node,
-    origin.demands.map(demand => @demands[demand].to),
+    group.origin,
+    group.demands.map(demand => @demands[demand].to),
   )
-  weight = @network.classes[origin.class].weight
+  weight = @network.classes[group.class].weight
   var survey = Survey {}
-  for done, demand in origin.demands {
+  for done, demand in group.demands {
     invariant identical(
       survey.tally(),
-      tally_of_group(@network, @demands, routes, costs, origin.demands[..done]),
+      tally_of_group(@network, @demands, routes, costs, group.demands[..done]),
     )
 
-    invariant @is_worst_of(survey.worst_gap, origin.demands[..done], routes, costs)
+    invariant @is_worst_of(survey.worst_gap, group.demands[..done], routes, costs)
 
     // Without this, the proof needs a much longer search.
-    invariant every earlier in origin.demands[..done] {
+    invariant every earlier in group.demands[..done] {
       has_least(@network, costs, @demands[earlier])
     }
 
     target = @demands[demand].to
     least = tree.cost_to(target)
-    proof least_is_finite(@network, own_costs.all(), origin.node, target, origin.class, least)
+    proof least_is_finite(@network, own_costs.all(), group.origin, target, group.class, least)
     if not least.is_finite() { fail :out_of_range }
     proof is_the_least(
       @network,
       own_costs.all(),
-      origin.node,
+      group.origin,
       target,
-      origin.class,
+      group.class,
       tree.path(target),
     )
 
@@ -342,27 +347,34 @@ internal fn own_gap(routes: [Route], costs: ClassCosts, least: F64) -> F64 {
   proved require stay_below(routes, costs.base.size)
   claim identical(result, own_tally(routes, costs.all(), least).gap())
 
-  var own = survey_alone(routes, costs, least, 1.0)
-  if own.cost < F64.smallest_normal() { own = survey_alone(routes, costs, least, magnification) }
+  var own = own_sums(routes, costs, least, 1.0)
+  if own.cost < F64.smallest_normal() { own = own_sums(routes, costs, least, magnification) }
 
   if own.has_detour { own.excess / own.cost } else { 0.0 }
 }
 
-// Counts one demand by itself, with its flows and its costs both multiplied by `scale`.
-fn survey_alone(routes: [Route], costs: ClassCosts, least: F64, scale: F64) -> Survey {
+// What one demand's flow pays, unweighted, and how much of that it would save on its cheapest path.
+data OwnSums { cost: F64 = 0.0, excess: F64 = 0.0, has_detour: Bool = false }
+
+spec fn OwnSums.tally(self) -> Tally {
+  Tally { cost: @cost, excess: @excess, has_detour: @has_detour }
+}
+
+// The flows and the costs are both multiplied by `scale`.
+fn own_sums(routes: [Route], costs: ClassCosts, least: F64, scale: F64) -> OwnSums {
   proved require stay_below(routes, costs.base.size)
   claim identical(result.tally(), scaled_tally(routes, costs.all(), least, scale))
 
-  var survey = Survey {}
+  var sums = OwnSums {}
   for route in routes {
     cost = costs.of_path(route.links)
 
     // A free route pays nothing, and its flow may be too large to scale.
     if cost == 0.0 { continue }
-    survey.cost += (route.flow * scale) * (cost * scale)
-    survey.excess += (route.flow * scale) * ((cost - least) * scale)
-    if cost > least { survey.has_detour = true }
+    sums.cost += (route.flow * scale) * (cost * scale)
+    sums.excess += (route.flow * scale) * ((cost - least) * scale)
+    if cost > least { sums.has_detour = true }
   }
 
-  survey
+  sums
 }

@@ -7,7 +7,7 @@ fn survey_of(flow: F64, link_costs: [F64]) -> Survey {
   demands = [Demand { from: 0, to: 1, amount: 2.0 * flow }]
   routes: List<Route> = [Route { links: [0], flow }, Route { links: [1], flow }]
   surveyor = Surveyor(network, demands, :selfish, [true])
-  surveyor.survey(surveyor.origins, [routes], link_costs)
+  surveyor.survey(surveyor.groups, [routes], link_costs)
 }
 
 test "the gap counts a cheaper path that isn't in use, and offers it" {
