@@ -1,6 +1,6 @@
 // Gets the work moving again when steep links have brought it to a stand.
 //
-// A queue that's nearly full can be millions of times as steep as the links around it. A trend gets
+// A queue that's nearly full can be millions of times as steep as the links around it. A drift gets
 // demands past a few such links, but not past dozens that each need a trade of their own. So this
 // tries the sweeps on a copy in which the steep links are softened, where demands trade places
 // freely. Stage by stage, the links grow steep again, and the cost of any that has taken too much
@@ -10,11 +10,11 @@
 // real costs.
 
 import ./moderation { are_small }
+import ./moves { Move }
 import ./networks { Demand, have_classes }
 import ./routes { Route, have_same_paths, stay_below }
 import ./shifting { Traffic }
 import ./sweeps { balance_each, shuffled, split_demands }
-import ./trends { Trend }
 
 // The work has stalled if this many rounds haven't halved the gap.
 const patience = 3
@@ -90,8 +90,11 @@ internal fn Easer.ease(
   }
 
   balance_in_stages(copy traffic, edit proposal, movers, softest, steepest)
-  steps = List.filled_by(turns.size, at => step_toward(turns[at], routes[turns[at]], proposal[at]))
-  taken = trends.follow(steps, edit traffic, edit routes, demands)
+  steps = List.filled_by(
+    turns.size,
+    at => Move.toward(turns[at], routes[turns[at]], proposal[at], step_count),
+  )
+  taken = moves.follow(steps, edit traffic, edit routes, demands)
   if taken < step_count / 2.0 { @caution *= caution_growth }
 }
 
@@ -136,12 +139,4 @@ fn balance_in_stages(
       _ = balance_each(edit traffic, edit routes, demands, everyone, 0.0)
     }
   }
-}
-
-fn step_toward(demand: Int, routes: [Route], proposal: [Route]) -> Trend {
-  proved require proposal.size == routes.size
-  claim result.demand == demand and result.changes.size == routes.size
-
-  changes = List.filled_by(routes.size, at => (proposal[at].flow - routes[at].flow) / step_count)
-  Trend { demand, changes, limit: step_count }
 }

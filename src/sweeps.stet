@@ -2,17 +2,17 @@
 
 import random
 import ./moderation { are_small }
+import ./moves { Move }
 import ./networks { Demand, have_classes }
 import ./routes { Route, have_same_paths, stay_below }
 import ./shifting { Traffic }
 import ./surveys { own_gap }
-import ./trends { Trend }
 
 // After this many sweeps, a round gives up on its target.
 const max_sweeps = 30
 
 // How many sweeps it takes to see which way the flows are drifting.
-const sweeps_per_trend = 2
+const sweeps_per_drift = 2
 
 const links_per_cache_line = 16
 
@@ -41,9 +41,9 @@ internal fn sweep(
   split = split_demands(routes)
   turns = shuffled(split)
   var earlier = flows_of(routes, split)
-  for _ in 0..max_sweeps / sweeps_per_trend {
+  for _ in 0..max_sweeps / sweeps_per_drift {
     var is_met = false
-    for _ in 0..sweeps_per_trend {
+    for _ in 0..sweeps_per_drift {
       is_met = match target {
         :excess(limit) => {
           // Together, the demands that are passed over can't use up the limit.
@@ -58,10 +58,10 @@ internal fn sweep(
 
     if is_met { return true }
 
-    // The next trends include this move too, so a steady drift gathers speed.
+    // The next drift includes these moves too, so a steady one gathers speed.
     flows = flows_of(routes, split)
-    drift = List.filled_by(split.size, at => Trend(split[at], earlier[at], flows[at]))
-    _ = trends.follow(drift, edit traffic, edit routes, demands)
+    drift = List.filled_by(split.size, at => Move.from_drift(split[at], earlier[at], flows[at]))
+    _ = moves.follow(drift, edit traffic, edit routes, demands)
     earlier = flows
   }
 

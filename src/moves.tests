@@ -4,12 +4,13 @@ import ./networks { Link }
 
 const cars = [Class {}]
 
-test "a trend can be repeated until a route is empty" {
-  expect Trend(7, [9.0, 1.0], [8.0, 2.0]) == Trend { demand: 7, changes: [-1.0, 1.0], limit: 8.0 }
+test "a drift can be repeated until a route is empty" {
+  expect Move.from_drift(7, [9.0, 1.0], [8.0, 2.0])
+    == Move { demand: 7, changes: [-1.0, 1.0], max_repeats: 8.0 }
 }
 
 test "the busiest route gives what an emptied one no longer can" {
-  expect Trend(0, [1.0, 8.0, 1.0], [0.0, 8.0, 2.0]).changes == [0.0, -1.0, 1.0]
+  expect Move.from_drift(0, [1.0, 8.0, 1.0], [0.0, 8.0, 2.0]).changes == [0.0, -1.0, 1.0]
 }
 
 // Two demands of 100 each have a link of their own, and share a steep one that takes 100 as it is.
@@ -23,8 +24,11 @@ fn followed(first: Curve, second: Curve) -> List<F64> {
   }
 
   var traffic = Traffic(links, cars, :selfish, [50.0, 50.0, 100.0])
-  trends = [Trend(0, [51.0, 49.0], [50.0, 50.0]), Trend(1, [49.0, 51.0], [50.0, 50.0])]
-  _ = follow(trends, edit traffic, edit routes, demands)
+  drift = [
+    Move.from_drift(0, [51.0, 49.0], [50.0, 50.0]),
+    Move.from_drift(1, [49.0, 51.0], [50.0, 50.0]),
+  ]
+  _ = follow(drift, edit traffic, edit routes, demands)
 
   shared = routes[0][1].flow + routes[1][1].flow
   expect traffic.loads == [routes[0][0].flow, routes[1][0].flow, shared]
@@ -40,7 +44,7 @@ test "they stop at the last repeat that's a gain" {
   expect followed(Curve.constant(101.0), Curve.linear(29.5, 1.0)) == [29.0, 71.0, 100.0]
 }
 
-test "a trend toward dearer links isn't followed" {
+test "a drift toward dearer links isn't followed" {
   expect followed(Curve.constant(100.0), Curve.constant(101.0)) == [50.0, 50.0, 100.0]
 }
 
@@ -59,7 +63,10 @@ test "classes trade places if that saves only tolls, and not if it costs more of
   }
 
   var traffic = Traffic(links, classes, :selfish, [100.0, 100.0])
-  trends = [Trend(0, [52.0, 48.0], [50.0, 50.0]), Trend(1, [24.0, 26.0], [25.0, 25.0])]
-  _ = follow(trends, edit traffic, edit routes, demands)
+  drift = [
+    Move.from_drift(0, [52.0, 48.0], [50.0, 50.0]),
+    Move.from_drift(1, [24.0, 26.0], [25.0, 25.0]),
+  ]
+  _ = follow(drift, edit traffic, edit routes, demands)
   expect traffic.loads == [100.0, 100.0] and routes[0][1].flow == expected
 }

@@ -1,4 +1,4 @@
-// Carries on in the direction that the flows have been drifting.
+// Moves many demands' flows together, for as far as that gains.
 //
 // Two demands often have to trade places on a steep link. Either alone can move only a sliver
 // before that link's cost stops it, so balancing them in turn would take many thousands of sweeps.
@@ -14,15 +14,15 @@ import ./shifting { Traffic }
 // This is enough to double a stride to 2^40 and halve it back to 1.
 const max_strides = 80
 
-// How each of one demand's route flows changed, and how many times that can happen again before a
-// route is empty.
-internal data Trend { demand: Int, changes: List<F64>, limit: F64 }
+// A change in each of one demand's route flows, and how many times it may be made.
+internal data Move { demand: Int, changes: List<F64>, max_repeats: F64 }
 
-internal spec fn Trend.fits(self, routes: [List<Route>]) -> Bool {
+internal spec fn Move.fits(self, routes: [List<Route>]) -> Bool {
   0 <= @demand < routes.size and @changes.size == routes[@demand].size
 }
 
-internal fn Trend.new(demand: Int, earlier: [F64], flows: [F64]) -> Trend {
+// Carries on in the direction that the flows have been drifting, until a route is empty.
+internal fn Move.from_drift(demand: Int, earlier: [F64], flows: [F64]) -> Move {
   proved require earlier.size == flows.size
   claim result.demand == demand and result.changes.size == flows.size
 
@@ -42,22 +42,31 @@ internal fn Trend.new(demand: Int, earlier: [F64], flows: [F64]) -> Trend {
     changes[busiest] = -others
   }
 
-  var limit = F64.infinity()
+  var max_repeats = F64.infinity()
   for route, change in changes {
-    if change < 0.0 { limit = min(limit, flows[route] / -change) }
+    if change < 0.0 { max_repeats = min(max_repeats, flows[route] / -change) }
   }
 
-  Trend { demand, changes, limit }
+  Move { demand, changes, max_repeats }
 }
 
-// Repeats all the trends together, for as long as that gains something, and returns how often.
+// One of this many equal steps from the routes' flows to the proposed ones.
+internal fn Move.toward(demand: Int, routes: [Route], proposal: [Route], step_count: F64) -> Move {
+  proved require proposal.size == routes.size
+  claim result.demand == demand and result.changes.size == routes.size
+
+  changes = List.filled_by(routes.size, at => (proposal[at].flow - routes[at].flow) / step_count)
+  Move { demand, changes, max_repeats: step_count }
+}
+
+// Repeats all the moves together, for as long as that gains something, and returns how often.
 internal fn follow(
-  trends: [Trend],
+  moves: [Move],
   edit traffic: Traffic,
   edit routes: [List<Route>],
   demands: [Demand],
 ) -> F64 {
-  proved require routes.size == demands.size and every trend in trends { trend.fits(routes) }
+  proved require routes.size == demands.size and every move in moves { move.fits(routes) }
   proved require every its_routes in routes { stay_below(its_routes, traffic.links.size) }
   proved require have_classes(demands, traffic.classes)
   claim identical(traffic.links, old traffic.links), identical(traffic.classes, old traffic.classes)
@@ -67,31 +76,26 @@ internal fn follow(
 
   claim every demand, its_routes in routes { have_same_paths(its_routes, (old routes)[demand]) }
 
-  repeats = best_repeats(trends, traffic, routes, demands)
+  repeats = best_repeats(moves, traffic, routes, demands)
   if repeats == 0.0 { return 0.0 }
-  for trend in trends {
-    changes = trend.changes.map(change => change * min(repeats, trend.limit))
-    traffic.adjust(edit routes[trend.demand], changes, demands[trend.demand])
+  for move in moves {
+    changes = move.changes.map(change => change * min(repeats, move.max_repeats))
+    traffic.adjust(edit routes[move.demand], changes, demands[move.demand])
   }
 
   repeats
 }
 
 // The stride doubles until it goes too far, and then halves.
-fn best_repeats(
-  trends: [Trend],
-  traffic: Traffic,
-  routes: [List<Route>],
-  demands: [Demand],
-) -> F64 {
+fn best_repeats(moves: [Move], traffic: Traffic, routes: [List<Route>], demands: [Demand]) -> F64 {
   proved require routes.size == demands.size and have_classes(demands, traffic.classes)
-  proved require every trend in trends { trend.fits(routes) }
+  proved require every move in moves { move.fits(routes) }
   proved require every its_routes in routes { stay_below(its_routes, traffic.links.size) }
 
   var loads = copy traffic.loads, repeats = 0.0, stride = 1.0, growth = 2.0
   for _ in 0..max_strides {
     if stride < 1.0 { break }
-    (changes, extra_tolls) = effects(trends, traffic, routes, demands, repeats, repeats + stride)
+    (changes, extra_tolls) = effects(moves, traffic, routes, demands, repeats, repeats + stride)
     if is_gain(traffic, loads, changes, extra_tolls) {
       for link, change in changes { loads[link] += change }
       repeats += stride
@@ -108,7 +112,7 @@ fn best_repeats(
 // How each link's load changes between two numbers of repeats, and how much more the tolls then
 // cost, by weight. When two classes trade places, only the tolls may change.
 fn effects(
-  trends: [Trend],
+  moves: [Move],
   traffic: Traffic,
   routes: [List<Route>],
   demands: [Demand],
@@ -116,17 +120,17 @@ fn effects(
   to: F64,
 ) -> (List<F64>, F64) {
   proved require routes.size == demands.size and have_classes(demands, traffic.classes)
-  proved require every trend in trends { trend.fits(routes) }
+  proved require every move in moves { move.fits(routes) }
   proved require every its_routes in routes { stay_below(its_routes, traffic.links.size) }
   claim result.0.size == traffic.links.size
 
   var changes = List.filled(traffic.links.size, 0.0), extra_tolls = 0.0
-  for trend in trends {
-    repeats = min(to, trend.limit) - min(from, trend.limit)
-    class = demands[trend.demand].class
+  for move in moves {
+    repeats = min(to, move.max_repeats) - min(from, move.max_repeats)
+    class = demands[move.demand].class
     weight = traffic.classes[class].weight
-    for index, route in routes[trend.demand] {
-      change = repeats * trend.changes[index] * weight
+    for index, route in routes[move.demand] {
+      change = repeats * move.changes[index] * weight
       if change == 0.0 { continue }
       for link in route.links { changes[link] += change }
       extra_tolls += change * traffic.costs_for(class).tolls_on(route.links)
