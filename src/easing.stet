@@ -9,10 +9,9 @@
 // The copy only proposes. The real flows move toward its flows for as long as that's a gain at the
 // real costs.
 
-import ./moderation { are_small }
+import ./flows { Flows }
 import ./moves { Move }
-import ./networks { Demand, have_classes }
-import ./routes { Route, have_same_paths, stay_below }
+import ./routes { Route, all_have_same_paths, stay_below }
 import ./shifting { Traffic }
 import ./sweeps { balance_each, shuffled, split_demands }
 
@@ -56,45 +55,32 @@ internal fn Easer.is_due(edit self, round: Int, gap: F64, has_met_target: Bool) 
 }
 
 // Makes a proposal, and follows it as far as it gains. `excess` is what the last survey found.
-internal fn Easer.ease(
-  edit self,
-  edit traffic: Traffic,
-  edit routes: [List<Route>],
-  demands: [Demand],
-  excess: F64,
-) {
-  proved require routes.size == demands.size and have_classes(demands, traffic.classes)
-  proved require every its_routes in routes { stay_below(its_routes, traffic.links.size) }
-  claim identical(traffic.links, old traffic.links), identical(traffic.classes, old traffic.classes)
-  claim if (old traffic).is_bounded() and are_small(demands, traffic.classes) {
-    traffic.is_bounded()
-  }
+internal fn Easer.ease(edit self, edit flows: Flows, excess: F64) {
+  claim flows.is_shifted_from(old flows)
 
-  claim every demand, its_routes in routes { have_same_paths(its_routes, (old routes)[demand]) }
-
-  turns = shuffled(split_demands(routes))
-  movers = turns.map(demand => demands[demand])
-  var proposal = turns.map(demand => copy routes[demand])
+  turns = shuffled(split_demands(flows.routes))
+  movers = turns.map(demand => flows.demands[demand])
+  their_routes = turns.map(demand => copy flows.routes[demand])
 
   // At this slope, what's left to gain is about enough to move whole demands.
   var squares = 0.0
   for mover in movers {
-    squares += (mover.amount * traffic.classes[mover.class].weight).powi(2)
+    squares += (mover.amount * flows.traffic.classes[mover.class].weight).powi(2)
   }
 
   softest = @caution * excess / squares
-  steepest = steepest_slope(traffic, proposal)
+  steepest = steepest_slope(flows.traffic, their_routes)
   if not (0.0 < softest < steepest) {
     @caution = 1.0
     return
   }
 
-  balance_in_stages(copy traffic, edit proposal, movers, softest, steepest)
+  proposal = balance_in_stages(Flows(movers, their_routes, copy flows.traffic), softest, steepest)
   steps = List.filled_by(
     turns.size,
-    at => Move.toward(turns[at], routes[turns[at]], proposal[at], step_count),
+    at => Move.toward(turns[at], flows.routes[turns[at]], proposal[at], step_count),
   )
-  taken = moves.follow(steps, edit traffic, edit routes, demands)
+  taken = moves.follow(steps, edit flows)
   if taken < step_count / 2.0 { @caution *= caution_growth }
 }
 
@@ -115,28 +101,20 @@ fn steepest_slope(traffic: Traffic, routes: [List<Route>]) -> F64 {
 }
 
 // The limit on the slopes grows by the same factor at each stage, and the last has none.
-fn balance_in_stages(
-  take traffic: Traffic,
-  edit routes: [List<Route>],
-  demands: [Demand],
-  softest: F64,
-  steepest: F64,
-) {
-  proved require routes.size == demands.size and have_classes(demands, traffic.classes)
-  proved require every its_routes in routes { stay_below(its_routes, traffic.links.size) }
-  claim every demand, its_routes in routes { have_same_paths(its_routes, (old routes)[demand]) }
+fn balance_in_stages(take flows: Flows, softest: F64, steepest: F64) -> List<List<Route>> {
+  claim all_have_same_paths(result, (old flows).routes)
 
-  everyone = List.filled_by(demands.size, demand => demand)
+  everyone = List.filled_by(flows.demands.size, demand => demand)
   for stage in 0..=stage_count {
     if stage < stage_count {
       progress = F64(stage) / F64(stage_count)
-      traffic.soften(softest.pow(1.0 - progress) * steepest.pow(progress))
+      flows.soften(softest.pow(1.0 - progress) * steepest.pow(progress))
     } else {
-      traffic.harden()
+      flows.harden()
     }
 
-    for _ in 0..sweeps_per_stage {
-      _ = balance_each(edit traffic, edit routes, demands, everyone, 0.0)
-    }
+    for _ in 0..sweeps_per_stage { _ = balance_each(edit flows, everyone, 0.0) }
   }
+
+  flows.into_routes()
 }

@@ -1,6 +1,6 @@
 import ./classes { Class }
 import ./curves { Curve }
-import ./networks { Link }
+import ./networks { Demand, Link }
 
 const cars = [Class {}]
 
@@ -31,10 +31,11 @@ test "one easing lets two demands trade places on a steep link" {
     routes.push([Route { links: [u32(own)], flow: 50.0 }, Route { links: [2], flow: 50.0 }])
   }
 
-  var traffic = Traffic(links, cars, :selfish, [50.0, 50.0, 100.0]), easer = Easer()
-  easer.ease(edit traffic, edit routes, demands, excess: 50.0)
+  var flows = Flows(demands, routes, Traffic(links, cars, :selfish, [50.0, 50.0, 100.0]))
+  var easer = Easer()
+  easer.ease(edit flows, excess: 50.0)
   for link, expected in [0.0, 100.0, 100.0] {
-    expect traffic.loads[link].is_near(expected, 0.1)
-    expect traffic.costs[link] == curves[link].delay(traffic.loads[link])
+    expect flows.traffic.loads[link].is_near(expected, 0.1)
+    expect flows.traffic.costs[link] == curves[link].delay(flows.traffic.loads[link])
   }
 }

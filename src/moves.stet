@@ -6,9 +6,8 @@
 
 must not panic
 
-import ./moderation { are_small }
-import ./networks { Demand, have_classes }
-import ./routes { Route, have_same_paths, stay_below }
+import ./flows { Flows }
+import ./routes { Route }
 import ./shifting { Traffic }
 
 // This is enough to double a stride to 2^40 and halve it back to 1.
@@ -60,43 +59,28 @@ internal fn Move.toward(demand: Int, routes: [Route], proposal: [Route], step_co
 }
 
 // Repeats all the moves together, for as long as that gains something, and returns how often.
-internal fn follow(
-  moves: [Move],
-  edit traffic: Traffic,
-  edit routes: [List<Route>],
-  demands: [Demand],
-) -> F64 {
-  proved require routes.size == demands.size and every move in moves { move.fits(routes) }
-  proved require every its_routes in routes { stay_below(its_routes, traffic.links.size) }
-  proved require have_classes(demands, traffic.classes)
-  claim identical(traffic.links, old traffic.links), identical(traffic.classes, old traffic.classes)
-  claim if (old traffic).is_bounded() and are_small(demands, traffic.classes) {
-    traffic.is_bounded()
-  }
+internal fn follow(moves: [Move], edit flows: Flows) -> F64 {
+  proved require every move in moves { move.fits(flows.routes) }
+  claim flows.is_shifted_from(old flows)
 
-  claim every demand, its_routes in routes { have_same_paths(its_routes, (old routes)[demand]) }
-
-  repeats = best_repeats(moves, traffic, routes, demands)
+  repeats = best_repeats(moves, flows)
   if repeats == 0.0 { return 0.0 }
   for move in moves {
-    changes = move.changes.map(change => change * min(repeats, move.max_repeats))
-    traffic.adjust(edit routes[move.demand], changes, demands[move.demand])
+    flows.adjust(move.demand, move.changes.map(change => change * min(repeats, move.max_repeats)))
   }
 
   repeats
 }
 
 // The stride doubles until it goes too far, and then halves.
-fn best_repeats(moves: [Move], traffic: Traffic, routes: [List<Route>], demands: [Demand]) -> F64 {
-  proved require routes.size == demands.size and have_classes(demands, traffic.classes)
-  proved require every move in moves { move.fits(routes) }
-  proved require every its_routes in routes { stay_below(its_routes, traffic.links.size) }
+fn best_repeats(moves: [Move], flows: Flows) -> F64 {
+  proved require every move in moves { move.fits(flows.routes) }
 
-  var loads = copy traffic.loads, repeats = 0.0, stride = 1.0, growth = 2.0
+  var loads = copy flows.traffic.loads, repeats = 0.0, stride = 1.0, growth = 2.0
   for _ in 0..max_strides {
     if stride < 1.0 { break }
-    (changes, extra_tolls) = effects(moves, traffic, routes, demands, repeats, repeats + stride)
-    if is_gain(traffic, loads, changes, extra_tolls) {
+    (changes, extra_tolls) = effects(moves, flows, repeats, repeats + stride)
+    if is_gain(flows.traffic, loads, changes, extra_tolls) {
       for link, change in changes { loads[link] += change }
       repeats += stride
     } else {
@@ -111,29 +95,20 @@ fn best_repeats(moves: [Move], traffic: Traffic, routes: [List<Route>], demands:
 
 // How each link's load changes between two numbers of repeats, and how much more the tolls then
 // cost, by weight. When two classes trade places, only the tolls may change.
-fn effects(
-  moves: [Move],
-  traffic: Traffic,
-  routes: [List<Route>],
-  demands: [Demand],
-  from: F64,
-  to: F64,
-) -> (List<F64>, F64) {
-  proved require routes.size == demands.size and have_classes(demands, traffic.classes)
-  proved require every move in moves { move.fits(routes) }
-  proved require every its_routes in routes { stay_below(its_routes, traffic.links.size) }
-  claim result.0.size == traffic.links.size
+fn effects(moves: [Move], flows: Flows, from: F64, to: F64) -> (List<F64>, F64) {
+  proved require every move in moves { move.fits(flows.routes) }
+  claim result.0.size == flows.traffic.links.size
 
-  var changes = List.filled(traffic.links.size, 0.0), extra_tolls = 0.0
+  var changes = List.filled(flows.traffic.links.size, 0.0), extra_tolls = 0.0
   for move in moves {
     repeats = min(to, move.max_repeats) - min(from, move.max_repeats)
-    class = demands[move.demand].class
-    weight = traffic.classes[class].weight
-    for index, route in routes[move.demand] {
+    class = flows.demands[move.demand].class
+    weight = flows.traffic.classes[class].weight
+    for index, route in flows.routes[move.demand] {
       change = repeats * move.changes[index] * weight
       if change == 0.0 { continue }
       for link in route.links { changes[link] += change }
-      extra_tolls += change * traffic.costs_for(class).tolls_on(route.links)
+      extra_tolls += change * flows.traffic.costs_for(class).tolls_on(route.links)
     }
   }
 

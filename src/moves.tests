@@ -1,6 +1,6 @@
 import ./classes { Class, Toll }
 import ./curves { Curve }
-import ./networks { Link }
+import ./networks { Demand, Link }
 
 const cars = [Class {}]
 
@@ -23,17 +23,17 @@ fn followed(first: Curve, second: Curve) -> List<F64> {
     routes.push([Route { links: [u32(own)], flow: 50.0 }, Route { links: [2], flow: 50.0 }])
   }
 
-  var traffic = Traffic(links, cars, :selfish, [50.0, 50.0, 100.0])
+  var flows = Flows(demands, routes, Traffic(links, cars, :selfish, [50.0, 50.0, 100.0]))
   drift = [
     Move.from_drift(0, [51.0, 49.0], [50.0, 50.0]),
     Move.from_drift(1, [49.0, 51.0], [50.0, 50.0]),
   ]
-  _ = follow(drift, edit traffic, edit routes, demands)
+  _ = follow(drift, edit flows)
 
-  shared = routes[0][1].flow + routes[1][1].flow
-  expect traffic.loads == [routes[0][0].flow, routes[1][0].flow, shared]
-  expect traffic.costs == List.filled_by(3, i => links[i].curve.delay(traffic.loads[i]))
-  traffic.loads
+  shared = flows.routes[0][1].flow + flows.routes[1][1].flow
+  expect flows.traffic.loads == [flows.routes[0][0].flow, flows.routes[1][0].flow, shared]
+  expect flows.traffic.costs == List.filled_by(3, i => links[i].curve.delay(flows.traffic.loads[i]))
+  flows.traffic.loads
 }
 
 test "demands trade places entirely if that's a gain all the way" {
@@ -62,11 +62,11 @@ test "classes trade places if that saves only tolls, and not if it costs more of
     routes.push([Route { links: [0], flow }, Route { links: [1], flow }])
   }
 
-  var traffic = Traffic(links, classes, :selfish, [100.0, 100.0])
+  var flows = Flows(demands, routes, Traffic(links, classes, :selfish, [100.0, 100.0]))
   drift = [
     Move.from_drift(0, [52.0, 48.0], [50.0, 50.0]),
     Move.from_drift(1, [24.0, 26.0], [25.0, 25.0]),
   ]
-  _ = follow(drift, edit traffic, edit routes, demands)
-  expect traffic.loads == [100.0, 100.0] and routes[0][1].flow == expected
+  _ = follow(drift, edit flows)
+  expect flows.traffic.loads == [100.0, 100.0] and flows.routes[0][1].flow == expected
 }

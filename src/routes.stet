@@ -240,6 +240,11 @@ internal spec fn have_same_paths(routes: [Route], others: [Route]) -> Bool {
   routes.size == others.size and every index, route in routes { route.links == others[index].links }
 }
 
+internal spec fn all_have_same_paths(routes: [List<Route>], others: [List<Route>]) -> Bool {
+  routes.size == others.size
+    and every demand, its_routes in routes { have_same_paths(its_routes, others[demand]) }
+}
+
 internal spec fn stay_below(routes: [Route], link_count: Int) -> Bool {
   every route in routes { are_below(route.links, link_count) }
 }

@@ -5,13 +5,14 @@ part proofs/solver
 import ./assignments { Assignment, delays_at, unserved_among }
 import ./curves { Goal, is_amount }
 import ./easing { Easer }
+import ./flows { Flows }
 import ./gaps {
   class_costs_at, costs_at, has_least, is_worst_gap, least_for, own_gap_of, tally_of, with_tolls,
 }
 import ./moderation {
-  are_small, is_due_to_costs, is_moderate, loads_are_bounded, tally_is_in_range, tolls_only_add,
+  is_due_to_costs, is_moderate, loads_are_bounded, tally_is_in_range, tolls_only_add,
 }
-import ./networks { Demand, Network, have_classes }
+import ./networks { Demand, Network }
 import ./options { Options }
 import ./problems { Problem }
 import ./reach
@@ -122,7 +123,7 @@ pub fn solve(
 
     loads = link_loads(network, demands, routes)
     proof loads_are_bounded(loads, network.classes, demands, routes)
-    var traffic = Traffic(network.links, network.classes, goal, loads)
+    traffic = Traffic(network.links, network.classes, goal, loads)
     survey = surveyor.survey(surveyor.groups, routes, traffic.checked_costs())
     spec costs = class_costs_at(network, goal, loads)
     prove identical(with_tolls(surveyor.network, surveyor.goal, traffic.costs), costs)
@@ -167,29 +168,22 @@ pub fn solve(
       }
     }
 
-    explore(surveyor, edit traffic, edit routes)
-    if easer.is_due(rounds, gap, has_met_target) {
-      easer.ease(edit traffic, edit routes, demands, survey.excess)
-    }
+    var flows = Flows(demands, routes, traffic)
+    explore(surveyor, edit flows)
+    if easer.is_due(rounds, gap, has_met_target) { easer.ease(edit flows, survey.excess) }
 
     // Once the gap is met, there's no need to keep cutting it by as much in every round.
     is_finishing = gap <= options.tolerance
     excess = max(survey.excess, options.tolerance * survey.cost)
-    has_met_target =
-      sweep(edit traffic, edit routes, demands, :excess(excess * sweep_target), is_finishing)
+    has_met_target = sweep(edit flows, :excess(excess * sweep_target), is_finishing)
 
     // That sweep passes over the demands that pay little of the whole cost. Most fall into line as
     // the gap closes, so they get a sweep of their own only once they're all that's left.
     if is_finishing {
-      _ = sweep(
-        edit traffic,
-        edit routes,
-        demands,
-        :own_gap(options.demand_tolerance * lag_target),
-        is_finishing,
-      )
+      _ = sweep(edit flows, :own_gap(options.demand_tolerance * lag_target), is_finishing)
     }
 
+    routes = flows.into_routes()
     rounds += 1
   }
 }
@@ -198,28 +192,21 @@ pub fn solve(
 // time, at the latest costs. With one search for all, everyone would be offered the same few
 // shortcuts, the first comers would fill them, and a large problem would take several times as many
 // rounds.
-fn explore(surveyor: Surveyor, edit traffic: Traffic, edit routes: [List<Route>]) fails Problem {
-  proved require traffic.links.size == surveyor.network.links.size
-  proved require have_classes(surveyor.demands, traffic.classes)
-  proved require are_all_routed(surveyor.network, surveyor.demands, routes)
-  claim if fails problem { problem.is_numeric(surveyor.network.links.size) }
-  claim if (old traffic).is_bounded() and are_small(surveyor.demands, traffic.classes) {
-    traffic.is_bounded()
-  }
+fn explore(surveyor: Surveyor, edit flows: Flows) fails Problem {
+  spec network = surveyor.network
 
-  claim if (old traffic).is_bounded()
-      and are_small(surveyor.demands, traffic.classes)
-      and fails problem {
-    is_due_to_costs(problem, traffic.links, surveyor.network.classes)
+  proved require identical(flows.traffic.links, network.links)
+  proved require are_all_routed(network, surveyor.demands, flows.routes)
+  claim flows.continues(old flows), are_all_routed(network, surveyor.demands, flows.routes)
+  claim if fails problem { problem.is_numeric(network.links.size) }
+  claim if (old flows).is_bounded() and fails problem {
+    is_due_to_costs(problem, network.links, network.classes)
   }
-
-  claim are_all_routed(surveyor.network, surveyor.demands, routes)
 
   for batch in surveyor.groups.chunks(batch_size) {
-    add_routes(surveyor, batch, edit routes, traffic)
-    for group in batch {
-      _ = balance_each(edit traffic, edit routes, surveyor.demands, group.demands, 0.0)
-    }
+    survey = surveyor.survey(batch, flows.routes, flows.traffic.checked_costs())
+    for shortcut in take survey.shortcuts { flows.add_route(shortcut.demand, shortcut.links) }
+    for group in batch { _ = balance_each(edit flows, group.demands, 0.0) }
   }
 }
 

@@ -1,11 +1,10 @@
 // Balances the demands in turn, on the routes that they already have.
 
 import random
-import ./moderation { are_small }
+import ./flows { Flows }
 import ./moves { Move }
-import ./networks { Demand, have_classes }
-import ./routes { Route, have_same_paths, stay_below }
-import ./shifting { Traffic }
+import ./networks { Demand }
+import ./routes { Route }
 import ./surveys { own_gap }
 
 // After this many sweeps, a round gives up on its target.
@@ -22,25 +21,12 @@ internal type Target = excess(F64) | own_gap(F64)
 // Balances the demands in turn, over and over, until they meet the target on their known routes.
 // It returns false if it gave up first. Sweeps come in pairs, since a spare one often saves a
 // round, but not when the gap is met and the work `is_finishing`.
-internal fn sweep(
-  edit traffic: Traffic,
-  edit routes: [List<Route>],
-  demands: [Demand],
-  target: Target,
-  is_finishing: Bool,
-) -> Bool {
-  proved require routes.size == demands.size
-  proved require every its_routes in routes { stay_below(its_routes, traffic.links.size) }
-  proved require have_classes(demands, traffic.classes)
-  claim if (old traffic).is_bounded() and are_small(demands, traffic.classes) {
-    traffic.is_bounded()
-  }
+internal fn sweep(edit flows: Flows, target: Target, is_finishing: Bool) -> Bool {
+  claim flows.is_shifted_from(old flows)
 
-  claim every demand, its_routes in routes { have_same_paths(its_routes, (old routes)[demand]) }
-
-  split = split_demands(routes)
+  split = split_demands(flows.routes)
   turns = shuffled(split)
-  var earlier = flows_of(routes, split)
+  var earlier = flows_of(flows.routes, split)
   for _ in 0..max_sweeps / sweeps_per_drift {
     var is_met = false
     for _ in 0..sweeps_per_drift {
@@ -48,9 +34,9 @@ internal fn sweep(
         :excess(limit) => {
           // Together, the demands that are passed over can't use up the limit.
           negligible = 0.5 * limit / F64(split.size)
-          balance_each(edit traffic, edit routes, demands, turns, negligible) <= limit
+          balance_each(edit flows, turns, negligible) <= limit
         }
-        :own_gap(limit) => not balance_lagging(edit traffic, edit routes, demands, turns, limit)
+        :own_gap(limit) => not balance_lagging(edit flows, turns, limit)
       }
 
       if is_met and is_finishing { break }
@@ -59,10 +45,10 @@ internal fn sweep(
     if is_met { return true }
 
     // The next drift includes these moves too, so a steady one gathers speed.
-    flows = flows_of(routes, split)
-    drift = List.filled_by(split.size, at => Move.from_drift(split[at], earlier[at], flows[at]))
-    _ = moves.follow(drift, edit traffic, edit routes, demands)
-    earlier = flows
+    latest = flows_of(flows.routes, split)
+    drift = List.filled_by(split.size, at => Move.from_drift(split[at], earlier[at], latest[at]))
+    _ = moves.follow(drift, edit flows)
+    earlier = latest
   }
 
   false
@@ -92,29 +78,14 @@ internal fn shuffled(chosen: [Int]) -> List<Int> {
 }
 
 // Balances the chosen demands in turn, and returns their excess.
-internal fn balance_each(
-  edit traffic: Traffic,
-  edit routes: [List<Route>],
-  demands: [Demand],
-  chosen: [Int],
-  negligible: F64,
-) -> F64 {
-  proved require routes.size == demands.size and every index in chosen { 0 <= index < demands.size }
-  proved require every its_routes in routes { stay_below(its_routes, traffic.links.size) }
-  proved require have_classes(demands, traffic.classes)
-  claim identical(traffic.links, old traffic.links), identical(traffic.classes, old traffic.classes)
-  claim if (old traffic).is_bounded() and are_small(demands, traffic.classes) {
-    traffic.is_bounded()
-  }
-
-  claim every demand, its_routes in routes { have_same_paths(its_routes, (old routes)[demand]) }
+internal fn balance_each(edit flows: Flows, chosen: [Int], negligible: F64) -> F64 {
+  proved require every demand in chosen { 0 <= demand < flows.demands.size }
+  claim flows.is_shifted_from(old flows)
 
   var excess = 0.0
   for at, demand in chosen {
-    fetch_ahead(routes, demands, chosen[at..])
-    if routes[demand].size > 1 {
-      excess += traffic.balance(edit routes[demand], demands[demand], negligible)
-    }
+    fetch_ahead(flows.routes, flows.demands, chosen[at..])
+    if flows.routes[demand].size > 1 { excess += flows.balance(demand, negligible) }
   }
 
   excess
@@ -122,32 +93,20 @@ internal fn balance_each(
 
 // Balances those of the chosen demands whose own gap on known routes is over the limit, and returns
 // whether there were any.
-fn balance_lagging(
-  edit traffic: Traffic,
-  edit routes: [List<Route>],
-  demands: [Demand],
-  chosen: [Int],
-  limit: F64,
-) -> Bool {
-  proved require routes.size == demands.size and every index in chosen { 0 <= index < demands.size }
-  proved require every its_routes in routes { stay_below(its_routes, traffic.links.size) }
-  proved require have_classes(demands, traffic.classes)
-  claim identical(traffic.links, old traffic.links), identical(traffic.classes, old traffic.classes)
-  claim if (old traffic).is_bounded() and are_small(demands, traffic.classes) {
-    traffic.is_bounded()
-  }
-
-  claim every demand, its_routes in routes { have_same_paths(its_routes, (old routes)[demand]) }
+fn balance_lagging(edit flows: Flows, chosen: [Int], limit: F64) -> Bool {
+  proved require every demand in chosen { 0 <= demand < flows.demands.size }
+  claim flows.is_shifted_from(old flows)
 
   var any_lagged = false
   for at, demand in chosen {
-    fetch_ahead(routes, demands, chosen[at..])
-    costs = traffic.costs_for(demands[demand].class)
+    fetch_ahead(flows.routes, flows.demands, chosen[at..])
+    routes = flows.routes[demand]
+    costs = flows.traffic.costs_for(flows.demands[demand].class)
     var least = F64.infinity()
-    for route in routes[demand] { least = min(least, costs.of_path(route.links)) }
-    if own_gap(routes[demand], costs, least) > limit {
+    for route in routes { least = min(least, costs.of_path(route.links)) }
+    if own_gap(routes, costs, least) > limit {
       // A tiny demand's excess can round to 0, so not even that is negligible.
-      _ = traffic.balance(edit routes[demand], demands[demand], negligible: -1.0)
+      _ = flows.balance(demand, negligible: -1.0)
       any_lagged = true
     }
   }
