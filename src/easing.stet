@@ -12,8 +12,8 @@
 import ./flows { Flows }
 import ./moves { Move }
 import ./routes { Route, all_have_same_paths, stay_below }
-import ./shifting { Traffic }
 import ./sweeps { balance_each, shuffled, split_demands }
+import ./traffic { Traffic }
 
 // The work has stalled if this many rounds haven't halved the gap.
 const patience = 3

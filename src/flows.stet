@@ -5,14 +5,17 @@ must not panic
 import ./moderation { are_small }
 import ./networks { Demand, are_below, have_classes }
 import ./routes { Route, all_have_same_paths, stay_below }
-import ./shifting { Traffic }
+import ./shifting { Shifter }
+import ./traffic { Traffic }
 
 internal type Flows {
   pub readonly demands: [Demand],
   // For each demand, the routes that it knows. Some may carry nothing.
   pub readonly routes: List<List<Route>>,
   pub readonly traffic: Traffic,
+  shifter: Shifter,
 }
+  claim @shifter.link_count == @traffic.links.size
   claim @routes.size == @demands.size and have_classes(@demands, @traffic.classes)
   claim every its_routes in @routes { stay_below(its_routes, @traffic.links.size) }
 
@@ -44,7 +47,8 @@ internal fn Flows.new(
   claim identical(result.demands, demands), identical(result.routes, old routes)
   claim identical(result.traffic, old traffic)
 
-  Flows { demands, routes, traffic }
+  shifter = Shifter(traffic.links.size)
+  Flows { demands, routes, traffic, shifter }
 }
 
 internal fn Flows.into_routes(take self) -> List<List<Route>> { take @routes }
@@ -70,7 +74,7 @@ internal fn Flows.balance(edit self, demand: Int, negligible: F64) -> F64 {
   proved require 0 <= demand < @demands.size
   claim @is_shifted_from(old self)
 
-  @traffic.balance(edit @routes[demand], @demands[demand], negligible)
+  @shifter.balance(edit @traffic, edit @routes[demand], @demands[demand], negligible)
 }
 
 // Changes the flows of a demand's routes by this much each.

@@ -8,7 +8,7 @@ must not panic
 
 import ./flows { Flows }
 import ./routes { Route }
-import ./shifting { Traffic }
+import ./traffic { Traffic }
 
 // This is enough to double a stride to 2^40 and halve it back to 1.
 const max_strides = 80

@@ -1,4 +1,6 @@
+import ./classes { Class }
 import ./curves { Curve }
+import ./networks { Link }
 
 const cars = [Class {}]
 
@@ -9,7 +11,10 @@ fn balanced(first: Curve, second: Curve, amount: F64, times: Int) -> List<F64> {
   links = [first, second, Curve.linear(1.0, 100.0)].map(curve => Link { from: 0, to: 0, curve })
   var routes = [Route { links: [2, 0], flow: amount }, Route { links: [2, 1], flow: 0.0 }]
   var traffic = Traffic(links, cars, :selfish, [amount, 0.0, amount])
-  for _ in 0..times { _ = traffic.balance(edit routes, trips(amount), 0.0) }
+  var shifter = Shifter(links.size)
+  for _ in 0..times {
+    _ = shifter.balance(edit traffic, edit routes, trips(amount), 0.0)
+  }
 
   expect traffic.loads == [routes[0].flow, routes[1].flow, amount]
   expect traffic.costs == List.filled_by(3, i => links[i].curve.delay(traffic.loads[i]))
@@ -39,8 +44,9 @@ test "balancing returns the excess, and leaves a negligible one alone" {
   links = [5.0, 2.0, 3.0].map(delay => Link { from: 0, to: 1, curve: Curve.constant(delay) })
   var routes = List.filled_by(3, link => Route { links: [u32(link)], flow: 2.0 })
   var traffic = Traffic(links, cars, :selfish, [2.0, 2.0, 2.0])
-  expect traffic.balance(edit routes, trips(6.0), 8.0) == 8.0
-  expect traffic.balance(edit routes, trips(6.0), 7.0) == 8.0
+  var shifter = Shifter(links.size)
+  expect shifter.balance(edit traffic, edit routes, trips(6.0), 8.0) == 8.0
+  expect shifter.balance(edit traffic, edit routes, trips(6.0), 7.0) == 8.0
   expect routes.map(route => route.flow) == [0.0, 6.0, 0.0]
 }
 
@@ -52,48 +58,23 @@ test "loads and costs keep up with the flows, however often routes cross a link"
   var its_routes = paths.map(path => Route { links: path.map(link => u32(link % 3)), flow: 1.0 })
   demand = trips(F64(paths.size))
   var traffic = Traffic(links, cars, :selfish, routes.link_loads(network, [demand], [its_routes]))
-  _ = traffic.balance(edit its_routes, demand, 0.0)
+  var shifter = Shifter(links.size)
+  _ = shifter.balance(edit traffic, edit its_routes, demand, 0.0)
   for link, load in routes.link_loads(network, [demand], [its_routes]) {
     expect traffic.loads[link].is_near(load, 1e-6)
     expect traffic.costs[link] == links[link].curve.delay(traffic.loads[link])
   }
 }
 
-test "a softened link feels a share of a change in its load, and then more of the rest" {
-  links = [1.0, 4.0].map(slope => Link { from: 0, to: 0, curve: Curve.linear(0.0, slope) })
-  var routes = [Route { links: [0, 1], flow: 0.0 }]
-  var traffic = Traffic(links, cars, :selfish, [0.0, 0.0])
-  traffic.soften(2.0)
-  traffic.adjust(edit routes, [8.0], trips(8.0))
-  expect traffic.costs == [8.0, 16.0] and traffic.slopes == [1.0, 2.0]
-
-  traffic.soften(2.0)
-  expect traffic.costs == [8.0, 24.0]
-
-  traffic.harden()
-  expect traffic.costs == [8.0, 32.0] and traffic.slopes == [1.0, 4.0]
-}
-
 fn falling(load: F64) -> F64 { 10.0 - load }
-fn minus_one(_load: F64) -> F64 { -1.0 }
 fn zero(_load: F64) -> F64 { 0.0 }
-
-test "a delay that's falling, negative or infinite is refused" {
-  goal = each(Goal.all)
-  for curve in [
-    Curve.custom(falling, minus_one),
-    Curve.custom(minus_one, zero),
-    Curve.linear(0.0, 1e308),
-  ] {
-    expect Traffic([Link { from: 0, to: 1, curve }], cars, goal, [2.0]) fails :bad_delay(0)
-  }
-}
 
 test "a cost that a shift has made negative isn't given to a search" {
   links =
     [Curve.constant(20.0), Curve.custom(falling, zero)].map(curve => Link { from: 0, to: 0, curve })
   var routes = [Route { links: [0], flow: 15.0 }, Route { links: [1], flow: 0.0 }]
   var traffic = Traffic(links, cars, :selfish, [15.0, 0.0])
-  _ = traffic.balance(edit routes, trips(15.0), 0.0)
+  var shifter = Shifter(links.size)
+  _ = shifter.balance(edit traffic, edit routes, trips(15.0), 0.0)
   expect traffic.checked_costs() fails :bad_delay(1)
 }

@@ -20,10 +20,10 @@ import ./refusals { check_input, is_fair_refusal }
 import ./routes {
   Route, add_up_to, are_routes, carries, in_use, link_loads, load_on, sends, settle,
 }
-import ./shifting { Traffic }
 import ./surveys { DemandGroup, Surveyor }
 import ./sweeps { balance_each, sweep }
 import ./totals { total_of }
+import ./traffic { Traffic }
 
 // A sweep over the known routes is much cheaper than a survey. So a round keeps sweeping until it
 // has cut the excess to this share of what its survey found.
