@@ -11,6 +11,7 @@
 
 import ./flows { Flows }
 import ./moves { Move }
+import ./pricing { Pricing }
 import ./routes { Route, all_have_same_paths, stay_below }
 import ./sweeps { balance_each, shuffled, split_demands }
 import ./traffic { Traffic }
@@ -106,13 +107,15 @@ fn balance_in_stages(take flows: Flows, softest: F64, steepest: F64) -> List<Lis
 
   everyone = List.filled_by(flows.demands.size, demand => demand)
   for stage in 0..=stage_count {
-    if stage < stage_count {
+    pricing = if stage < stage_count {
       progress = F64(stage) / F64(stage_count)
-      flows.soften(softest.pow(1.0 - progress) * steepest.pow(progress))
+      limit = softest.pow(1.0 - progress) * steepest.pow(progress)
+      flows.traffic.pricing.softened(flows.traffic.links, flows.traffic.loads, limit)
     } else {
-      flows.harden()
+      Pricing(flows.traffic.pricing.goal)
     }
 
+    flows.reprice(pricing)
     for _ in 0..sweeps_per_stage { _ = balance_each(edit flows, everyone, 0.0) }
   }
 

@@ -4,6 +4,7 @@ must not panic
 
 import ./moderation { are_small }
 import ./networks { Demand, are_below, have_classes }
+import ./pricing { Pricing }
 import ./routes { Route, all_have_same_paths, stay_below }
 import ./shifting { Shifter }
 import ./traffic { Traffic }
@@ -85,6 +86,4 @@ internal fn Flows.adjust(edit self, demand: Int, changes: [F64]) {
   @traffic.adjust(edit @routes[demand], changes, @demands[demand])
 }
 
-internal fn Flows.soften(edit self, limit: F64) { @traffic.soften(limit) }
-
-internal fn Flows.harden(edit self) { @traffic.harden() }
+internal fn Flows.reprice(edit self, take pricing: Pricing) { @traffic.reprice(pricing) }

@@ -10,13 +10,9 @@ import ./moderation {
   are_within, is_bounded, is_due_to_curves, is_small, less_is_small, max_amount, max_cost, max_load,
 }
 import ./networks { Demand, Link }
+import ./pricing { Pricing }
 import ./problems { Problem }
 import ./routes { Route, have_same_paths, stay_below }
-
-// A softened link feels only a share of how far its load is from the anchor.
-data Cushion { anchor: F64, share: F64 }
-
-fn Cushion.felt(self, load: F64) -> F64 { @anchor + @share * (load - @anchor) }
 
 // A link's load, and its cost at that load.
 internal data LinkState { link: u32, load: F64, cost: Cost }
@@ -31,13 +27,11 @@ internal spec fn LinkState.is_bounded(self, links: [Link]) -> Bool {
 internal type Traffic {
   pub readonly links: [Link],
   pub readonly classes: [Class],
-  goal: Goal,
+  pub readonly pricing: Pricing,
   pub readonly loads: List<F64>,
   // What each link costs before any toll.
   pub readonly costs: List<F64>,
   pub readonly slopes: List<F64>,
-  // One for each link while the links are softened, and otherwise none.
-  cushions: List<Cushion> = [],
   // For each class, what its tolls add to those costs.
   tolls: List<List<F64>>,
 }
@@ -48,9 +42,9 @@ internal type Traffic {
     identical(@links, old @links) and identical(@classes, old @classes)
   }
 
-// No link is softened, no load is huge, and nor is the cost of any link whose curve is bounded.
+// No load is huge, and the cost of a link whose curve is bounded neither is nor can become so.
 internal spec fn Traffic.is_bounded(self) -> Bool {
-  @cushions.is_empty() and are_within(@loads, max_load) and every index, link in @links {
+  @pricing.keeps_bounds(@links) and are_within(@loads, max_load) and every index, link in @links {
     if is_bounded(link.curve) { 0.0 <= @costs[index] <= max_cost }
   }
 }
@@ -87,7 +81,7 @@ internal fn Traffic.new(
   }
 
   tolls = classes.map(class => class.toll_costs(goal, links.size))
-  Traffic { links, classes, goal, loads, costs, slopes, tolls }
+  Traffic { links, classes, pricing: Pricing(goal), loads, costs, slopes, tolls }
 }
 
 // Each link's cost, for a search. A shift can take a custom curve to a load where it's negative,
@@ -115,10 +109,7 @@ internal fn Traffic.costs_for(self, class: Int) -> ClassCosts {
 internal fn Traffic.cost_at(self, link: Int, load: F64) -> Cost {
   proved require 0 <= link < @links.size
 
-  curve = @links[link].curve
-  cushion = @cushions.get(link) else return curve.cost(@goal, load)
-  cost = curve.cost(@goal, cushion.felt(load))
-  Cost { ..cost, slope: cushion.share * cost.slope }
+  @pricing.cost_of(@links, link, load)
 }
 
 // The state that a link would have at another load.
@@ -139,27 +130,13 @@ internal fn Traffic.set(edit self, state: LinkState) {
   @slopes[state.link] = state.cost.slope
 }
 
-// Makes each link that's steeper than `limit` about that steep. It's anchored at the load that it
-// feels now, so each call takes that a little nearer to its real load.
-internal fn Traffic.soften(edit self, limit: F64) {
-  @cushions = List.filled_by(@links.size, link => {
-    anchor = if @cushions.get(link) is some(cushion) {
-      cushion.felt(@loads[link])
-    } else {
-      @loads[link]
-    }
-
-    slope = @links[link].curve.cost(@goal, anchor).slope
-    Cushion { anchor, share: if slope.is_finite() and slope > limit { limit / slope } else { 1.0 } }
-  })
-
-  @reprice_all()
-}
-
-// Gives every link its real cost again.
-internal fn Traffic.harden(edit self) {
-  @cushions.clear()
-  @reprice_all()
+// Works out every link's cost again, by another pricing.
+internal fn Traffic.reprice(edit self, take pricing: Pricing) {
+  @pricing = pricing
+  for link in 0..@links.size {
+    cost = @cost_at(link, @loads[link])
+    (@costs[link], @slopes[link]) = (cost.value, cost.slope)
+  }
 }
 
 // Changes the flows of one demand's routes by this much each.
@@ -184,13 +161,6 @@ internal fn Traffic.adjust(edit self, edit routes: [Route], changes: [F64], dema
       new_load = if change > 0.0 { more(@loads[link], load) } else { less(@loads[link], load) }
       @set(@state_at(link, new_load))
     }
-  }
-}
-
-fn Traffic.reprice_all(edit self) {
-  for link in 0..@links.size {
-    cost = @cost_at(link, @loads[link])
-    (@costs[link], @slopes[link]) = (cost.value, cost.slope)
   }
 }
 
