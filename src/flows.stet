@@ -86,4 +86,8 @@ internal fn Flows.adjust(edit self, demand: Int, changes: [F64]) {
   @traffic.adjust(edit @routes[demand], changes, @demands[demand])
 }
 
-internal fn Flows.reprice(edit self, take pricing: Pricing) { @traffic.reprice(pricing) }
+internal fn Flows.reprice(edit self, take pricing: Pricing) {
+  proved require pricing.goal == @traffic.pricing.goal
+
+  @traffic.reprice(pricing)
+}

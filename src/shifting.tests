@@ -76,5 +76,5 @@ test "a cost that a shift has made negative isn't given to a search" {
   var traffic = Traffic(links, cars, :selfish, [15.0, 0.0])
   var shifter = Shifter(links.size)
   _ = shifter.balance(edit traffic, edit routes, trips(15.0), 0.0)
-  expect traffic.checked_costs() fails :bad_delay(1)
+  expect traffic.check_costs() fails :bad_delay(1)
 }

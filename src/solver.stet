@@ -99,7 +99,7 @@ pub fn solve(
 
   check_input(network, demands, options)
   is_served = reach.served(network, demands)
-  surveyor = Surveyor(network, demands, goal, is_served)
+  surveyor = Surveyor(network, demands, is_served)
 
   spec given = start
   spec is_done = leave_nothing_to_do(network, demands, goal, options, given)
@@ -124,9 +124,10 @@ pub fn solve(
     loads = link_loads(network, demands, routes)
     proof loads_are_bounded(loads, network.classes, demands, routes)
     traffic = Traffic(network.links, network.classes, goal, loads)
-    survey = surveyor.survey(surveyor.groups, routes, traffic.checked_costs())
+    traffic.check_costs()
+    survey = surveyor.survey(surveyor.groups, routes, traffic)
     spec costs = class_costs_at(network, goal, loads)
-    prove identical(with_tolls(surveyor.network, surveyor.goal, traffic.costs), costs)
+    prove identical(with_tolls(surveyor.network, traffic.pricing.goal, traffic.costs), costs)
     proof tolls_only_add(network, goal, costs_at(network.links, goal, loads))
 
     prove every demand in demands {
@@ -195,7 +196,7 @@ pub fn solve(
 fn explore(surveyor: Surveyor, edit flows: Flows) fails Problem {
   spec network = surveyor.network
 
-  proved require identical(flows.traffic.links, network.links)
+  proved require flows.traffic.is_on(network)
   proved require are_all_routed(network, surveyor.demands, flows.routes)
   claim flows.continues(old flows), are_all_routed(network, surveyor.demands, flows.routes)
   claim if fails problem { problem.is_numeric(network.links.size) }
@@ -204,7 +205,8 @@ fn explore(surveyor: Surveyor, edit flows: Flows) fails Problem {
   }
 
   for batch in surveyor.groups.chunks(batch_size) {
-    survey = surveyor.survey(batch, flows.routes, flows.traffic.checked_costs())
+    flows.traffic.check_costs()
+    survey = surveyor.survey(batch, flows.routes, flows.traffic)
     for shortcut in take survey.shortcuts { flows.add_route(shortcut.demand, shortcut.links) }
     for group in batch { _ = balance_each(edit flows, group.demands, 0.0) }
   }
@@ -244,7 +246,7 @@ fn add_routes(
   edit routes: [List<Route>],
   traffic: Traffic,
 ) fails Problem {
-  proved require traffic.links.size == surveyor.network.links.size
+  proved require traffic.is_on(surveyor.network)
   proved require every group in groups { group.fits(surveyor.network, surveyor.demands) }
   proved require are_routes(surveyor.network, surveyor.demands, routes)
   claim if fails problem { problem.is_numeric(surveyor.network.links.size) }
@@ -261,7 +263,8 @@ fn add_routes(
     }
   }
 
-  survey = surveyor.survey(groups, routes, traffic.checked_costs())
+  traffic.check_costs()
+  survey = surveyor.survey(groups, routes, traffic)
   for shortcut in take survey.shortcuts {
     edit its_routes = routes[shortcut.demand]
     flow = if its_routes.is_empty() { surveyor.demands[shortcut.demand].amount } else { 0.0 }

@@ -5,7 +5,6 @@ must not panic
 
 import parallel
 import ./costs { ClassCosts }
-import ./curves { Goal }
 import ./gaps {
   Costs, Tally, has_least, is_worst_gap, least_for, magnification, own_gap_of, own_tally,
   scaled_tally, senders_are_grouped, senders_by_class, senders_by_origin, tally_of, tally_of_group,
@@ -17,22 +16,18 @@ import ./problems { Problem }
 import ./reach { has_path }
 import ./routes { Route, are_routes, sends, serves, stay_below }
 import ./shortest { Tree, is_the_least }
+import ./traffic { Traffic }
 
 // What stays the same from one survey to the next.
 internal type Surveyor {
   pub readonly network: read Network,
-  pub readonly goal: Goal,
-  // For each class, where it may go and what its tolls cost it.
+  // For each class, where it may go.
   maps: List<RoadMap>,
-  tolls: List<List<F64>>,
   pub readonly demands: [Demand],
   pub readonly groups: List<DemandGroup>,
 }
-  claim @maps.size == @network.classes.size and @tolls.size == @network.classes.size
+  claim @maps.size == @network.classes.size
   claim every class, map in @maps { @network.has_map(map, class) }
-  claim every class, tolls in @tolls {
-    @network.classes[class].has_toll_costs(tolls, @goal, @network.links.size)
-  }
   claim members_of(@groups) == senders_by_origin(@network, @demands, @network.node_count)
   claim every demand in @demands { @network.has_node(demand.to) }
   claim every group in @groups { group.fits(@network, @demands) }
@@ -108,19 +103,13 @@ spec fn Surveyor.is_worst_of(
     })
 }
 
-internal fn Surveyor.new(
-  network: Network,
-  demands: [Demand],
-  goal: Goal,
-  is_served: [Bool],
-) -> Surveyor {
+internal fn Surveyor.new(network: Network, demands: [Demand], is_served: [Bool]) -> Surveyor {
   proved require network.can_take(demands) and is_served.size == demands.size
   proved require every index, demand in demands {
     is_served[index] == has_path(network, demand.from, demand.to, demand.class)
   }
 
   claim identical(result.network, network) and identical(result.demands, demands)
-  claim result.goal == goal
 
   var groups = List<DemandGroup>()
   for node, leaving in reach.by_origin(network.node_count, demands) {
@@ -144,8 +133,7 @@ internal fn Surveyor.new(
 
   proof senders_are_grouped(network, demands, network.node_count)
   maps = List.filled_by(network.classes.size, class => network.road_map(class))
-  tolls = network.classes.map(class => class.toll_costs(goal, network.links.size))
-  Surveyor { network, goal, maps, tolls, demands, groups }
+  Surveyor { network, maps, demands, groups }
 }
 
 // The groups are searched side by side, but added up in order, so the answer is the same on any
@@ -154,16 +142,16 @@ internal fn Surveyor.survey(
   self,
   groups: [DemandGroup],
   routes: [List<Route>],
-  link_costs: [F64],
+  traffic: Traffic,
 ) -> Survey fails Problem {
-  spec costs = with_tolls(@network, @goal, link_costs)
+  spec costs = with_tolls(@network, traffic.pricing.goal, traffic.costs)
 
   proved require every group in groups { group.fits(@network, @demands) }
-  proved require link_costs.size == @network.links.size and every cost in link_costs { cost >= 0.0 }
+  proved require traffic.is_on(@network) and every cost in traffic.costs { cost >= 0.0 }
   proved require are_routes(@network, @demands, routes)
   claim if fails {
     fails :out_of_range
-      and not (are_within(link_costs, max_cost) and have_small_tolls(@network.classes))
+      and not (are_within(traffic.costs, max_cost) and have_small_tolls(@network.classes))
   }
 
   claim if succeeds {
@@ -185,7 +173,7 @@ internal fn Surveyor.survey(
     }
   }
 
-  parts = parallel.map(groups, group => @survey_from(group, routes, link_costs))
+  parts = parallel.map(groups, group => @survey_from(group, routes, traffic))
   var whole = Survey {}
   for done, part in take parts {
     invariant identical(
@@ -216,20 +204,16 @@ internal fn Surveyor.survey(
   whole
 }
 
-fn Surveyor.survey_from(
-  self,
-  group: DemandGroup,
-  routes: [List<Route>],
-  link_costs: [F64],
-) -> Survey fails Problem {
-  spec costs = with_tolls(@network, @goal, link_costs)
+fn Surveyor.survey_from(self, group: DemandGroup, routes: [List<Route>], traffic: Traffic) -> Survey
+    fails Problem {
+  spec costs = with_tolls(@network, traffic.pricing.goal, traffic.costs)
 
   proved require group.fits(@network, @demands)
-  proved require link_costs.size == @network.links.size and every cost in link_costs { cost >= 0.0 }
+  proved require traffic.is_on(@network) and every cost in traffic.costs { cost >= 0.0 }
   proved require are_routes(@network, @demands, routes)
   claim if fails {
     fails :out_of_range
-      and not (are_within(link_costs, max_cost) and have_small_tolls(@network.classes))
+      and not (are_within(traffic.costs, max_cost) and have_small_tolls(@network.classes))
   }
 
   claim if succeeds {
@@ -248,7 +232,9 @@ fn Surveyor.survey_from(
 
   claim if succeeds { @is_worst_of(result.worst_gap, group.demands, routes, costs) }
 
-  own_costs = @costs_for(group.class, link_costs)
+  own_costs = traffic.costs_for(group.class)
+  proof tolls_only_add(@network, traffic.pricing.goal, traffic.costs)
+  prove identical(own_costs.all(), costs.by_class[group.class])
   tree = Tree(
     @network,
     group.class,
@@ -296,19 +282,6 @@ fn Surveyor.survey_from(
   }
 
   survey
-}
-
-fn Surveyor.costs_for(self, class: Int, link_costs: [F64]) -> ClassCosts {
-  proved require @network.has_class(class)
-  proved require link_costs.size == @network.links.size and every cost in link_costs { cost >= 0.0 }
-  claim identical(result.all(), with_tolls(@network, @goal, link_costs).by_class[class])
-  claim result.base.size == link_costs.size and every cost in result.all() { cost >= 0.0 }
-  claim if are_within(link_costs, max_cost) and have_small_tolls(@network.classes) {
-    are_within(result.all(), max_cost)
-  }
-
-  proof tolls_only_add(@network, @goal, link_costs)
-  ClassCosts { base: link_costs, tolls: @tolls[class] }
 }
 
 // Counts one demand's routes, and returns whether any is as cheap as its cheapest path.

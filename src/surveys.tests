@@ -3,11 +3,12 @@ import ./networks { Link }
 
 // One demand, split evenly over the first two of three parallel links.
 fn survey_of(flow: F64, link_costs: [F64]) -> Survey {
-  network = Network(2, List.filled(3, Link { from: 0, to: 1, curve: Curve.constant(0.0) }))
+  network = Network(2, link_costs.map(cost => Link { from: 0, to: 1, curve: Curve.constant(cost) }))
   demands = [Demand { from: 0, to: 1, amount: 2.0 * flow }]
   routes: List<Route> = [Route { links: [0], flow }, Route { links: [1], flow }]
-  surveyor = Surveyor(network, demands, :selfish, [true])
-  surveyor.survey(surveyor.groups, [routes], link_costs)
+  surveyor = Surveyor(network, demands, [true])
+  traffic = Traffic(network.links, network.classes, :selfish, [flow, flow, 0.0])
+  surveyor.survey(surveyor.groups, [routes], traffic)
 }
 
 test "the gap counts a cheaper path that isn't in use, and offers it" {

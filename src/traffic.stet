@@ -9,7 +9,7 @@ import ./gaps { costs_at }
 import ./moderation {
   are_within, is_bounded, is_due_to_curves, is_small, less_is_small, max_amount, max_cost, max_load,
 }
-import ./networks { Demand, Link }
+import ./networks { Demand, Link, Network }
 import ./pricing { Pricing }
 import ./problems { Problem }
 import ./routes { Route, have_same_paths, stay_below }
@@ -37,10 +37,16 @@ internal type Traffic {
 }
   claim @loads.size == @links.size and @costs.size == @links.size and @slopes.size == @links.size
   claim @tolls.size == @classes.size and every class in @classes { is_positive(class.weight) }
-  claim every tolls in @tolls { tolls.is_empty() or tolls.size == @links.size }
+  claim every class, tolls in @tolls {
+    @classes[class].has_toll_costs(tolls, @pricing.goal, @links.size)
+  }
   claim every method {
     identical(@links, old @links) and identical(@classes, old @classes)
   }
+
+internal spec fn Traffic.is_on(self, network: Network) -> Bool {
+  identical(@links, network.links) and identical(@classes, network.classes)
+}
 
 // No load is huge, and the cost of a link whose curve is bounded neither is nor can become so.
 internal spec fn Traffic.is_bounded(self) -> Bool {
@@ -84,23 +90,22 @@ internal fn Traffic.new(
   Traffic { links, classes, pricing: Pricing(goal), loads, costs, slopes, tolls }
 }
 
-// Each link's cost, for a search. A shift can take a custom curve to a load where it's negative,
-// and a search would then never end.
-internal fn Traffic.checked_costs(self) -> [F64] fails Problem {
+// A shift can take a custom curve to a load where it's negative, and a search would then never end.
+internal fn Traffic.check_costs(self) fails Problem {
   claim if @is_bounded() and fails problem { is_due_to_curves(problem, @links) }
   claim if fails problem { problem.is_numeric(@links.size) }
   claim if succeeds {
-    identical(result, @costs) and every cost in result { is_amount(cost) }
+    every cost in @costs { is_amount(cost) }
   }
 
   if @costs.find_where(cost => not is_amount(cost)) is some(link) { fail :bad_delay(link) }
-  @costs
 }
 
 internal fn Traffic.costs_for(self, class: Int) -> ClassCosts {
   proved require 0 <= class < @classes.size
   claim result.base.size == @links.size
   claim result.tolls.is_empty() or result.tolls.size == @links.size
+  claim identical(result.all(), @classes[class].costs(@pricing.goal, @costs))
 
   ClassCosts { base: @costs, tolls: @tolls[class] }
 }
@@ -132,6 +137,8 @@ internal fn Traffic.set(edit self, state: LinkState) {
 
 // Works out every link's cost again, by another pricing.
 internal fn Traffic.reprice(edit self, take pricing: Pricing) {
+  proved require pricing.goal == @pricing.goal
+
   @pricing = pricing
   for link in 0..@links.size {
     cost = @cost_at(link, @loads[link])
