@@ -2,13 +2,17 @@
 
 import ./costs { cost_of, sum_over }
 import ./curves { Goal }
-import ./gaps { class_costs_at, is_gap, is_worst_gap }
-import ./moderation { are_bounded, are_within, max_cost, max_load }
+import ./gaps { class_costs_at, is_gap, is_worst_gap, with_tolls }
+import ./moderation { are_bounded, are_within, loads_are_bounded, max_cost, max_load }
 import ./networks { Demand, Network }
 import ./options { Options }
-import ./reach
-import ./routes { Route, load_on }
-import ./totals { ClassTotals, sum_of_products }
+import ./problems { Problem }
+import ./progress { Progress, is_traffic_of }
+import ./reach { marks_served }
+import ./refusals { is_due_to_extremes }
+import ./routes { Route, carry_all, load_on }
+import ./totals { ClassTotals, sum_of_products, total_of }
+import ./traffic { Traffic }
 
 // Where the flow goes. Links, classes and demands are numbered as they were given.
 pub data Assignment {
@@ -89,7 +93,61 @@ pub spec fn is_increasing(indexes: [Int]) -> Bool {
   }
 }
 
-pub fn delays_at(network: Network, loads: [F64]) -> List<F64> {
+// Works out the rest of an assignment, from the routes that the work ended with.
+internal fn answer(
+  network: Network,
+  demands: [Demand],
+  options: Options,
+  is_served: [Bool],
+  take routes: List<List<Route>>,
+  traffic: Traffic,
+  progress: Progress,
+  rounds: Int,
+) -> Assignment fails Problem {
+  proved require options.is_valid()
+    and network.can_take(demands)
+    and marks_served(is_served, network, demands)
+  proved require carry_all(network, demands, routes)
+    and is_traffic_of(traffic, network, demands, routes)
+  proved require progress.is_true_of(
+    network,
+    demands,
+    routes,
+    with_tolls(network, traffic.pricing.goal, traffic.costs),
+  )
+  proved require 0 <= rounds <= options.max_rounds
+    and (progress.meets(options) or rounds == options.max_rounds)
+  claim if succeeds {
+    result.is_sound(network, demands, traffic.pricing.goal, options)
+  }
+
+  claim if succeeds {
+    identical(result.routes, old routes) and result.rounds == rounds
+  }
+
+  claim if fails problem { is_due_to_extremes(problem, network, demands) }
+
+  proof loads_are_bounded(traffic.loads, network.classes, demands, routes)
+  delays = delays_at(network, traffic.loads)
+  total_delay = total_of(traffic.loads, delays)
+  if not total_delay.is_finite() { fail :out_of_range }
+
+  by_class = totals.by_class(network, demands, routes, delays)
+  Assignment {
+    is_converged: progress.meets(options),
+    gap: progress.gap,
+    worst_gap: progress.worst_gap,
+    rounds,
+    total_delay,
+    loads: traffic.loads,
+    delays,
+    routes,
+    unserved: unserved_among(is_served),
+    by_class,
+  }
+}
+
+fn delays_at(network: Network, loads: [F64]) -> List<F64> {
   proved require loads.size == network.links.size
   claim result.size == loads.size
   claim every link, load in loads {
@@ -103,7 +161,7 @@ pub fn delays_at(network: Network, loads: [F64]) -> List<F64> {
   List.filled_by(loads.size, link => network.links[link].curve.delay(loads[link]))
 }
 
-pub fn unserved_among(is_served: [Bool]) -> List<Int> {
+fn unserved_among(is_served: [Bool]) -> List<Int> {
   claim is_increasing(result)
   claim every index in result { 0 <= index < is_served.size }
   claim every index, served in is_served { result.has(index) == not served }

@@ -8,8 +8,8 @@ import ./options { Options }
 import ./problems { Problem }
 import ./reach { has_path }
 import ./refusals { is_fair_refusal }
-import ./routes { Route }
-import ./solver { can_start, solve }
+import ./routes { Route, can_start }
+import ./solver { solve }
 
 pub data PlanComparison {
   selfish: Assignment,

@@ -16,13 +16,6 @@ import ./routes { Route, all_have_same_paths, stay_below }
 import ./sweeps { balance_each, shuffled, split_demands }
 import ./traffic { Traffic }
 
-// The work has stalled if this many rounds haven't halved the gap.
-const patience = 3
-
-// If this many haven't, easing isn't helping, as when only rounding is left. It takes as long as
-// several rounds, so from then on it's only tried this often.
-const long_stall = 30
-
 // With fewer of these, a large mesh takes more rounds, and with more it takes longer.
 const stage_count = 50
 const sweeps_per_stage = 2
@@ -33,27 +26,13 @@ const step_count = 1024.0
 // After a poor proposal, the next one's links begin this many times as steep.
 const caution_growth = 10.0
 
-// What's remembered from one round to the next.
+// What's remembered from one easing to the next.
 internal type Easer {
-  gap_to_beat: F64 = F64.infinity(),
-  // The last round that halved the gap.
-  last_good_round: Int where it >= 0 = 0,
   // Very soft links stir up so much that the stages can't settle it all. This firms them up.
   caution: F64 = 1.0,
 }
 
 internal fn Easer.new() -> Easer { Easer {} }
-
-// Records a round's gap, and returns whether to ease in that round. It's due if the last round's
-// sweeps missed their target, or the work has stalled.
-internal fn Easer.is_due(edit self, round: Int, gap: F64, has_met_target: Bool) -> Bool {
-  proved require round >= 0
-
-  if gap < @gap_to_beat { (@gap_to_beat, @last_good_round) = (gap / 2.0, round) }
-  idle = round - @last_good_round
-  if idle >= long_stall { return idle % long_stall == 0 }
-  not has_met_target or (idle > 0 and idle % patience == 0)
-}
 
 // Makes a proposal, and follows it as far as it gains. `excess` is what the last survey found.
 internal fn Easer.ease(edit self, edit flows: Flows, excess: F64) {

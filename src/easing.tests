@@ -4,23 +4,6 @@ import ./networks { Demand, Link }
 
 const cars = [Class {}]
 
-test "easing is due whenever three rounds haven't halved the gap" {
-  var easer = Easer(), stalls = List<Int>()
-  for round, gap in [0.8, 0.5, 0.3, 0.2, 0.4, 0.2, 0.2, 0.2, 0.2, 0.1] {
-    if easer.is_due(round, gap, has_met_target: true) { stalls.push(round) }
-  }
-
-  expect stalls == [5, 8]
-}
-
-test "it's due whenever the sweeps miss their target, until it has long been no help" {
-  var easer = Easer()
-  for round in 0..100 {
-    is_due = easer.is_due(round, 1e-16, has_met_target: false)
-    expect is_due == (round is 0..=30 | 60 | 90)
-  }
-}
-
 // Two demands of 100 each have a link of their own, and send half their flow by a very steep one.
 test "one easing lets two demands trade places on a steep link" {
   curves = [Curve.constant(1e6 + 1.0), Curve.constant(1e6), Curve.linear(0.0, 1e4)]

@@ -9,13 +9,16 @@ pub spec fn has_path(network: Network, from: Int, to: Int, class: Int) -> Bool {
   any path: Path { network.is_path_for(path.links, from, to, class) }
 }
 
+pub spec fn marks_served(is_served: [Bool], network: Network, demands: [Demand]) -> Bool {
+  is_served.size == demands.size and every index, demand in demands {
+    is_served[index] == has_path(network, demand.from, demand.to, demand.class)
+  }
+}
+
 // For each demand, whether it has a path.
 pub fn served(network: Network, demands: [Demand]) -> List<Bool> {
   proved require network.can_take(demands)
-  claim result.size == demands.size
-  claim every index, demand in demands {
-    result[index] == has_path(network, demand.from, demand.to, demand.class)
-  }
+  claim marks_served(result, network, demands)
 
   groups = by_origin(network.node_count, demands)
   var is_served = List.filled(demands.size, false)

@@ -18,12 +18,20 @@ pub spec fn is_fair_refusal(
     :bad_options => not options.is_valid()
     :bad_demand_end(_) | :bad_amount(_) | :bad_demand_class(_) =>
       network.has_bad_demand(demands, problem)
-    :bad_delay(link) => 0 <= link < network.links.size
-      and not (is_bounded(network.links[link].curve) and are_small(demands, network.classes))
-    :out_of_range => not moderation.is_moderate(network, demands)
+    :bad_delay(_) | :out_of_range => is_due_to_extremes(problem, network, demands)
     :bad_size | :bad_link_end(_) | :bad_curve(_) | :no_such_link(_) | :bad_start => false
     :no_classes | :bad_weight(_) | :bad_class_link(_) | :bad_class_node(_) => false
     :bad_value_of_time(_) | :bad_toll(_) | :repeated_toll(_) => false
+  }
+}
+
+// Whether it's about the numbers that the work reached, and the input really isn't moderate.
+pub spec fn is_due_to_extremes(problem: Problem, network: Network, demands: [Demand]) -> Bool {
+  match problem {
+    :bad_delay(link) => 0 <= link < network.links.size
+      and not (is_bounded(network.links[link].curve) and are_small(demands, network.classes))
+    :out_of_range => not moderation.is_moderate(network, demands)
+    else => false
   }
 }
 

@@ -71,6 +71,17 @@ pub spec fn load_on(link: Int, classes: [Class], demands: [Demand], routes: [Lis
   plus_routes(earlier, link, last, demand.weight_in(classes))
 }
 
+internal spec fn are_loads_of(
+  loads: [F64],
+  network: Network,
+  demands: [Demand],
+  routes: [List<Route>],
+) -> Bool {
+  loads.size == network.links.size and every link, load in loads {
+    identical(load, load_on(link, network.classes, demands, routes))
+  }
+}
+
 // The sum of one class's flows that cross a link, added in order.
 pub spec fn flow_on(link: Int, class: Int, demands: [Demand], routes: [List<Route>]) -> F64 {
   last = routes.last() else return 0.0
@@ -231,6 +242,22 @@ pub spec fn are_routes(network: Network, demands: [Demand], routes: [List<Route>
   routes.size == demands.size and every index, demand in demands {
     (routes[index].is_empty() or sends(network, demand))
       and every route in routes[index] { serves(network, route.links, demand) }
+  }
+}
+
+// Whether the work can begin from these routes. They needn't carry all of their demands.
+pub spec fn can_start(network: Network, demands: [Demand], routes: [List<Route>]) -> Bool {
+  are_routes(network, demands, routes) and every index, demand in demands {
+    every route in routes[index] { 0.0 < route.flow <= demand.amount }
+  }
+}
+
+// Whether the routes carry all of every demand that has a path.
+internal spec fn carry_all(network: Network, demands: [Demand], routes: [List<Route>]) -> Bool {
+  are_routes(network, demands, routes) and every index, demand in demands {
+    if has_path(network, demand.from, demand.to, demand.class) {
+      carries(network, routes[index], demand)
+    }
   }
 }
 

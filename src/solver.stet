@@ -2,47 +2,28 @@
 
 part proofs/solver
 
-import ./assignments { Assignment, delays_at, unserved_among }
+import ./assignments { Assignment, answer }
 import ./curves { Goal, is_amount }
-import ./easing { Easer }
 import ./flows { Flows }
-import ./gaps {
-  class_costs_at, costs_at, has_least, is_worst_gap, least_for, own_gap_of, tally_of, with_tolls,
-}
-import ./moderation {
-  is_due_to_costs, is_moderate, loads_are_bounded, tally_is_in_range, tolls_only_add,
-}
+import ./gaps { class_costs_at, own_gap_of, tally_of }
+import ./moderation { is_due_to_costs }
 import ./networks { Demand, Network }
 import ./options { Options }
 import ./problems { Problem }
+import ./progress { Progress, measure, traffic_of }
 import ./reach
 import ./refusals { check_input, is_fair_refusal }
 import ./routes {
-  Route, add_up_to, are_routes, carries, in_use, link_loads, load_on, sends, settle,
+  Route, add_up_to, are_loads_of, are_routes, can_start, carries, in_use, load_on, sends, settle,
 }
+import ./steering { Steering }
 import ./surveys { DemandGroup, Surveyor }
-import ./sweeps { balance_each, sweep }
-import ./totals { total_of }
+import ./sweeps { balance_each }
 import ./traffic { Traffic }
-
-// A sweep over the known routes is much cheaper than a survey. So a round keeps sweeping until it
-// has cut the excess to this share of what its survey found.
-const sweep_target = 0.05
-
-// A lagging demand is brought to this share of the demand tolerance, so that the others' moves
-// seldom push it back over.
-const lag_target = 0.25
 
 // How many groups of demands are searched side by side. It's fixed, so that the cores don't affect
 // the answer.
 const batch_size = 16
-
-// Whether the work can begin from these routes. They needn't carry all of their demands.
-pub spec fn can_start(network: Network, demands: [Demand], routes: [List<Route>]) -> Bool {
-  are_routes(network, demands, routes) and every index, demand in demands {
-    every route in routes[index] { 0.0 < route.flow <= demand.amount }
-  }
-}
 
 // Whether each demand that its earlier routes carry in full has just those, with the same flows.
 pub spec fn keeps_flows(
@@ -103,10 +84,8 @@ pub fn solve(
 
   spec given = start
   spec is_done = leave_nothing_to_do(network, demands, goal, options, given)
-  var routes = start, rounds = 0, easer = Easer(), has_met_target = true
-  first_loads = link_loads(network, demands, routes)
-  proof loads_are_bounded(first_loads, network.classes, demands, routes)
-  first = Traffic(network.links, network.classes, goal, first_loads)
+  var routes = start, rounds = 0, steering = Steering(options)
+  first = traffic_of(network, demands, goal, routes)
   add_routes(surveyor, lacking_routes(surveyor, routes), edit routes, first)
   loop {
     // Whatever a round does, every demand that sends flow has a real path for it.
@@ -121,69 +100,19 @@ pub fn solve(
       offers_are_dropped(network, demands, given, unsettled, routes)
     }
 
-    loads = link_loads(network, demands, routes)
-    proof loads_are_bounded(loads, network.classes, demands, routes)
-    traffic = Traffic(network.links, network.classes, goal, loads)
-    traffic.check_costs()
-    survey = surveyor.survey(surveyor.groups, routes, traffic)
-    spec costs = class_costs_at(network, goal, loads)
-    prove identical(with_tolls(surveyor.network, traffic.pricing.goal, traffic.costs), costs)
-    proof tolls_only_add(network, goal, costs_at(network.links, goal, loads))
-
-    prove every demand in demands {
-      if sends(network, demand) { has_least(network, costs, demand) }
-    }
-
-    prove every demand in demands {
-      if sends(network, demand) { least_for(network, costs, demand) >= 0.0 }
-    }
-
-    proof if is_moderate(network, demands) {
-      tally_is_in_range(network, demands, routes, goal, loads)
-    }
-
-    gap = survey.gap()
-    worst_gap = survey.worst_gap
-    is_converged = gap <= options.tolerance and worst_gap <= options.demand_tolerance
+    traffic = traffic_of(network, demands, goal, routes)
+    progress = measure(surveyor, routes, traffic)
     proof if is_done {
-      is_done_at_once(network, demands, goal, options, given, routes, loads, gap, worst_gap)
+      is_done_at_once(network, demands, goal, options, given, routes, traffic.loads, progress)
     }
 
-    if is_converged or rounds == options.max_rounds {
-      delays = delays_at(network, loads)
-      total_delay = total_of(loads, delays)
-      if not total_delay.is_finite() { fail :out_of_range }
-      by_class = totals.by_class(network, demands, routes, delays)
-      unserved = unserved_among(is_served)
-      return Assignment {
-        is_converged,
-        gap,
-        worst_gap,
-        rounds,
-        total_delay,
-        loads,
-        delays,
-        routes,
-        unserved,
-        by_class,
-      }
+    if progress.meets(options) or rounds == options.max_rounds {
+      return answer(network, demands, options, is_served, routes, traffic, progress, rounds)
     }
 
     var flows = Flows(demands, routes, traffic)
     explore(surveyor, edit flows)
-    if easer.is_due(rounds, gap, has_met_target) { easer.ease(edit flows, survey.excess) }
-
-    // Once the gap is met, there's no need to keep cutting it by as much in every round.
-    is_finishing = gap <= options.tolerance
-    excess = max(survey.excess, options.tolerance * survey.cost)
-    has_met_target = sweep(edit flows, :excess(excess * sweep_target), is_finishing)
-
-    // That sweep passes over the demands that pay little of the whole cost. Most fall into line as
-    // the gap closes, so they get a sweep of their own only once they're all that's left.
-    if is_finishing {
-      _ = sweep(edit flows, :own_gap(options.demand_tolerance * lag_target), is_finishing)
-    }
-
+    steering.rebalance(edit flows, rounds, progress)
     routes = flows.into_routes()
     rounds += 1
   }

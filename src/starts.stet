@@ -8,8 +8,8 @@ import ./gaps { class_costs_at, worst_gap_hides_nothing }
 import ./networks { Demand, Network, Permit }
 import ./options { Options }
 import ./problems { Problem }
-import ./routes { Route, are_routes, carries, rescale, serves }
-import ./solver { can_start, keeps_flows, leave_nothing_to_do, loads_of }
+import ./routes { Route, are_routes, can_start, carries, rescale, serves }
+import ./solver { keeps_flows, leave_nothing_to_do, loads_of }
 
 // Demands and links are matched by their numbers, and links may have been added at the end.
 pub spec fn fits(start: Assignment, network: Network, demands: [Demand]) -> Bool {

@@ -18,10 +18,13 @@ const links_per_cache_line = 16
 // A limit on the excess of all the demands together, or on each one's own gap.
 internal type Target = excess(F64) | own_gap(F64)
 
+// When to stop, once the target is met. Sweeps come in pairs, and a spare one often saves a round.
+internal type Stop = after_pair | at_once
+
+internal type Outcome = met_target | gave_up
+
 // Balances the demands in turn, over and over, until they meet the target on their known routes.
-// It returns false if it gave up first. Sweeps come in pairs, since a spare one often saves a
-// round, but not when the gap is met and the work `is_finishing`.
-internal fn sweep(edit flows: Flows, target: Target, is_finishing: Bool) -> Bool {
+internal fn sweep(edit flows: Flows, target: Target, stop: Stop) -> Outcome {
   claim flows.is_shifted_from(old flows)
 
   split = split_demands(flows.routes)
@@ -39,10 +42,10 @@ internal fn sweep(edit flows: Flows, target: Target, is_finishing: Bool) -> Bool
         :own_gap(limit) => not balance_lagging(edit flows, turns, limit)
       }
 
-      if is_met and is_finishing { break }
+      if is_met and stop is :at_once { break }
     }
 
-    if is_met { return true }
+    if is_met { return :met_target }
 
     // The next drift includes these moves too, so a steady one gathers speed.
     latest = flows_of(flows.routes, split)
@@ -51,7 +54,7 @@ internal fn sweep(edit flows: Flows, target: Target, is_finishing: Bool) -> Bool
     earlier = latest
   }
 
-  false
+  :gave_up
 }
 
 // The demands that have more than one route.

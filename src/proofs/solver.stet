@@ -30,22 +30,14 @@ proof fn is_done_at_once(
   start: [List<Route>],
   routes: [List<Route>],
   loads: [F64],
-  gap: F64,
-  worst_gap: F64,
+  progress: Progress,
 ) {
   require options.is_valid(), leave_nothing_to_do(network, demands, goal, options, start)
   require are_routes(network, demands, start), are_routes(network, demands, routes)
-  require keeps_flows(network, demands, start, routes), loads.size == network.links.size
-  require every link, load in loads {
-    identical(load, load_on(link, network.classes, demands, routes))
-  }
-
-  require identical(
-    gap,
-    tally_of(network, demands, routes, class_costs_at(network, goal, loads)).gap(),
-  )
-  require is_worst_gap(worst_gap, network, demands, routes, class_costs_at(network, goal, loads))
-  claim gap <= options.tolerance, worst_gap <= options.demand_tolerance
+  require keeps_flows(network, demands, start, routes),
+    are_loads_of(loads, network, demands, routes)
+  require progress.is_true_of(network, demands, routes, class_costs_at(network, goal, loads))
+  claim progress.meets(options)
 
   prove every index in 0..demands.size { identical(routes[index], start[index]) }
 }
