@@ -252,6 +252,16 @@ pub spec fn can_start(network: Network, demands: [Demand], routes: [List<Route>]
   }
 }
 
+internal spec fn are_all_routed(
+  network: Network,
+  demands: [Demand],
+  routes: [List<Route>],
+) -> Bool {
+  are_routes(network, demands, routes) and every index, demand in demands {
+    if sends(network, demand) { not routes[index].is_empty() }
+  }
+}
+
 // Whether the routes carry all of every demand that has a path.
 internal spec fn carry_all(network: Network, demands: [Demand], routes: [List<Route>]) -> Bool {
   are_routes(network, demands, routes) and every index, demand in demands {

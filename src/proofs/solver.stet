@@ -4,24 +4,6 @@ part of solver
 
 import ../options
 
-proof fn offers_are_dropped(
-  network: Network,
-  demands: [Demand],
-  start: [List<Route>],
-  offered: [List<Route>],
-  settled: [List<Route>],
-) {
-  require only_offers(start, offered), keeps_whole(demands, offered, settled)
-  require are_routes(network, demands, settled)
-  claim keeps_flows(network, demands, start, settled)
-
-  prove every index, demand in demands {
-    if carries(network, start[index], demand) { identical(settled[index], start[index]) }
-  } by {
-    prove identical(in_use(start[index]), start[index])
-  }
-}
-
 proof fn is_done_at_once(
   network: Network,
   demands: [Demand],
