@@ -16,11 +16,9 @@ pub data Demand { from: Int, to: Int, amount: F64, class: Int = 0 }
 // A way out of a node, by an open link.
 internal data Exit { link: u32, to: u32 }
 
-// Where one class may go: its ways out of each node, and whether it may pass through that node.
-internal data RoadMap { exits: List<List<Exit>>, is_through: List<Bool> }
-
-// Whether one class may use each link, and pass through each node.
-internal data Permit { is_allowed: List<Bool>, is_through: List<Bool> }
+// Where one class may go: whether it may use each link, and pass through each node. `exits` lists
+// the allowed links by the node that they leave.
+internal data RoadMap { is_allowed: List<Bool>, is_through: List<Bool>, exits: List<List<Exit>> }
 
 // Nodes are numbered from 0. A link's number is its index in `links`, and a class's in `classes`.
 pub type Network {
@@ -185,42 +183,32 @@ internal fn Network.check_demands(self, demands: [Demand]) fails Problem {
   }
 }
 
+internal fn Network.road_maps(self) -> List<RoadMap> {
+  claim @has_maps(result)
+
+  List.filled_by(@classes.size, class => @road_map(class))
+}
+
 internal fn Network.road_map(self, class: Int) -> RoadMap {
   proved require @has_class(class)
   claim @has_map(result, class)
 
-  is_allowed = all_except(@classes[class].barred_links, @links.size)
+  is_unbarred = all_except(@classes[class].barred_links, @links.size)
+  is_allowed = List.filled_by(@links.size, link => @is_open[link] and is_unbarred[link])
   var exits = List.filled(@node_count, List<Exit>())
   for index, link in @links {
-    if @is_open[index] and is_allowed[index] {
+    if is_allowed[index] {
       exits[link.from].push(Exit { link: u32(index), to: u32(link.to) })
     }
   }
 
-  RoadMap { exits, is_through: all_except(@classes[class].no_through_nodes, @node_count) }
-}
-
-internal fn Network.permit(self, class: Int) -> Permit {
-  proved require @has_class(class)
-  claim @has_permit(result, class)
-
-  is_unbarred = all_except(@classes[class].barred_links, @links.size)
-  Permit {
-    is_allowed: List.filled_by(@links.size, link => @is_open[link] and is_unbarred[link]),
-    is_through: all_except(@classes[class].no_through_nodes, @node_count),
-  }
-}
-
-internal spec fn Network.has_permit(self, permit: Permit, class: Int) -> Bool {
-  permit.is_allowed.size == @links.size
-    and permit.is_through.size == @node_count
-    and (every link, is_allowed in permit.is_allowed { is_allowed == @allows(link, class) })
-    and every node, is_through in permit.is_through { is_through == @lets_through(node, class) }
+  is_through = all_except(@classes[class].no_through_nodes, @node_count)
+  RoadMap { is_allowed, is_through, exits }
 }
 
 // Whether the demand may take these links, which can be any numbers at all.
-internal fn Network.permits(self, permit: Permit, path: [u32], demand: Demand) -> Bool {
-  proved require @has_permit(permit, demand.class)
+internal fn Network.permits(self, map: RoadMap, path: [u32], demand: Demand) -> Bool {
+  proved require @has_map(map, demand.class)
   claim result == @is_path_for(path, demand.from, demand.to, demand.class)
 
   var node = demand.to
@@ -229,12 +217,12 @@ internal fn Network.permits(self, permit: Permit, path: [u32], demand: Demand) -
     invariant @is_path_for(path, demand.from, demand.to, demand.class)
       == @is_path_for(path[..at], demand.from, node, demand.class)
 
-    if not (link < @links.size and permit.is_allowed[link] and @links[link].to == node) {
+    if not (link < @links.size and map.is_allowed[link] and @links[link].to == node) {
       return false
     }
 
     node = @links[link].from
-    if at > 0 and not permit.is_through[node] { return false }
+    if at > 0 and not map.is_through[node] { return false }
   }
 
   node == demand.from
@@ -258,10 +246,16 @@ internal fn RoadMap.can_leave(self, node: Int, origin: Int) -> Bool {
   node == origin or @is_through[node]
 }
 
-// Whether the map lists exactly the links that the class may use, each under the node that it
-// leaves, and marks exactly the nodes that the class may pass through.
+internal spec fn Network.has_maps(self, maps: [RoadMap]) -> Bool {
+  maps.size == @classes.size and every class, map in maps { @has_map(map, class) }
+}
+
+// Whether the map marks exactly the links that the class may use and the nodes that it may pass
+// through, and lists just those links, each under the node that it leaves.
 internal spec fn Network.has_map(self, map: RoadMap, class: Int) -> Bool {
   map.exits.size == @node_count
+    and map.is_allowed.size == @links.size
+    and (every link, is_allowed in map.is_allowed { is_allowed == @allows(link, class) })
     and map.is_through.size == @node_count
     and (every node, is_through in map.is_through { is_through == @lets_through(node, class) })
     and (every node, ways in map.exits {

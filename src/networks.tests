@@ -29,7 +29,7 @@ test "a bad demand is named" {
 }
 
 fn may_take(network: Network, path: [u32], from: Int, to: Int) -> Bool {
-  network.permits(network.permit(0), path, Demand { from, to, amount: 1.0 })
+  network.permits(network.road_map(0), path, Demand { from, to, amount: 1.0 })
 }
 
 test "a path has to lead, link by link, from the origin to the destination" {

@@ -16,14 +16,13 @@ pub spec fn marks_served(is_served: [Bool], network: Network, demands: [Demand])
 }
 
 // For each demand, whether it has a path.
-pub fn served(network: Network, demands: [Demand]) -> List<Bool> {
-  proved require network.can_take(demands)
+internal fn served(network: Network, maps: [RoadMap], demands: [Demand]) -> List<Bool> {
+  proved require network.has_maps(maps) and network.can_take(demands)
   claim marks_served(result, network, demands)
 
   groups = by_origin(network.node_count, demands)
   var is_served = List.filled(demands.size, false)
-  for class in 0..network.classes.size {
-    map = network.road_map(class)
+  for class, map in maps {
     for origin, group in groups {
       if not group.any(member => demands[member].class == class) { continue }
       is_reached = reached(network, class, map, origin)

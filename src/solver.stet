@@ -75,8 +75,9 @@ pub fn solve(
   claim if succeeds and is_done { result.rounds == 0 }
 
   check_input(network, demands, options)
-  is_served = reach.served(network, demands)
-  surveyor = Surveyor(network, demands, is_served)
+  maps = network.road_maps()
+  is_served = reach.served(network, maps, demands)
+  surveyor = Surveyor(network, maps, demands, is_served)
   var routes = first_routes(surveyor, goal, start), steering = Steering(options), rounds = 0
   loop {
     // Whatever a round does, it leaves every demand that has a path carried in full.

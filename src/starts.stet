@@ -5,7 +5,7 @@ part proofs/starts
 import ./assignments { Assignment, is_increasing }
 import ./curves { Goal, is_positive }
 import ./gaps { class_costs_at, worst_gap_hides_nothing }
-import ./networks { Demand, Network, Permit }
+import ./networks { Demand, Network, RoadMap }
 import ./options { Options }
 import ./problems { Problem }
 import ./routes { Route, are_routes, can_start, carries, rescale, serves }
@@ -56,18 +56,18 @@ pub fn routes_from(start: Assignment, network: Network, demands: [Demand]) -> Li
   if start.routes.size != demands.size or start.loads.size > network.links.size { fail :bad_start }
   network.check_demands(demands)
 
-  permits = List.filled_by(network.classes.size, class => network.permit(class))
+  maps = network.road_maps()
   var routes = List<List<Route>>()
   for index, demand in demands {
-    routes.push(carried_over(start.routes[index], network, permits[demand.class], demand))
+    routes.push(carried_over(start.routes[index], network, maps[demand.class], demand))
   }
 
   routes
 }
 
 // The earlier routes that the demand may still take, with all of its amount shared among them.
-fn carried_over(earlier: [Route], network: Network, permit: Permit, demand: Demand) -> List<Route> {
-  proved require network.has_permit(permit, demand.class)
+fn carried_over(earlier: [Route], network: Network, map: RoadMap, demand: Demand) -> List<Route> {
+  proved require network.has_map(map, demand.class)
   proved require demand.amount >= 0.0 and demand.amount.is_finite()
   claim result.is_empty() or carries(network, result, demand)
   claim if earlier.is_empty() or carries(network, earlier, demand) { identical(result, earlier) }
@@ -76,7 +76,7 @@ fn carried_over(earlier: [Route], network: Network, permit: Permit, demand: Dema
   for done, route in earlier {
     invariant if carries(network, earlier, demand) { identical(kept, earlier[..done]) }
 
-    if is_usable(route, network, permit, demand) { kept.push(route) }
+    if is_usable(route, network, map, demand) { kept.push(route) }
   }
 
   rescale(edit kept, demand.amount)
@@ -84,11 +84,11 @@ fn carried_over(earlier: [Route], network: Network, permit: Permit, demand: Dema
 }
 
 // Anything may have changed since the route was found, and a caller can make one by hand.
-fn is_usable(route: Route, network: Network, permit: Permit, demand: Demand) -> Bool {
-  proved require network.has_permit(permit, demand.class)
+fn is_usable(route: Route, network: Network, map: RoadMap, demand: Demand) -> Bool {
+  proved require network.has_map(map, demand.class)
   claim result == (is_positive(route.flow) and serves(network, route.links, demand))
 
   is_positive(route.flow)
     and route.links.is_empty() == (demand.from == demand.to)
-    and network.permits(permit, route.links, demand)
+    and network.permits(map, route.links, demand)
 }

@@ -13,7 +13,7 @@ import ./gaps {
 import ./moderation { are_within, have_small_tolls, least_is_finite, max_cost, tolls_only_add }
 import ./networks { Demand, Network, RoadMap }
 import ./problems { Problem }
-import ./reach { has_path }
+import ./reach { marks_served }
 import ./routes { Route, are_routes, sends, serves, stay_below }
 import ./shortest { Tree, is_the_least }
 import ./traffic { Traffic }
@@ -26,8 +26,7 @@ internal type Surveyor {
   pub readonly demands: [Demand],
   pub readonly groups: List<DemandGroup>,
 }
-  claim @maps.size == @network.classes.size
-  claim every class, map in @maps { @network.has_map(map, class) }
+  claim @network.has_maps(@maps)
   claim members_of(@groups) == senders_by_origin(@network, @demands, @network.node_count)
   claim every demand in @demands { @network.has_node(demand.to) }
   claim every group in @groups { group.fits(@network, @demands) }
@@ -103,12 +102,14 @@ spec fn Surveyor.is_worst_of(
     })
 }
 
-internal fn Surveyor.new(network: Network, demands: [Demand], is_served: [Bool]) -> Surveyor {
-  proved require network.can_take(demands) and is_served.size == demands.size
-  proved require every index, demand in demands {
-    is_served[index] == has_path(network, demand.from, demand.to, demand.class)
-  }
-
+internal fn Surveyor.new(
+  network: Network,
+  take maps: List<RoadMap>,
+  demands: [Demand],
+  is_served: [Bool],
+) -> Surveyor {
+  proved require network.has_maps(maps) and network.can_take(demands)
+  proved require marks_served(is_served, network, demands)
   claim identical(result.network, network) and identical(result.demands, demands)
 
   var groups = List<DemandGroup>()
@@ -132,7 +133,6 @@ internal fn Surveyor.new(network: Network, demands: [Demand], is_served: [Bool])
   }
 
   proof senders_are_grouped(network, demands, network.node_count)
-  maps = List.filled_by(network.classes.size, class => network.road_map(class))
   Surveyor { network, maps, demands, groups }
 }
 

@@ -6,7 +6,7 @@ fn survey_of(flow: F64, link_costs: [F64]) -> Survey {
   network = Network(2, link_costs.map(cost => Link { from: 0, to: 1, curve: Curve.constant(cost) }))
   demands = [Demand { from: 0, to: 1, amount: 2.0 * flow }]
   routes: List<Route> = [Route { links: [0], flow }, Route { links: [1], flow }]
-  surveyor = Surveyor(network, demands, [true])
+  surveyor = Surveyor(network, network.road_maps(), demands, [true])
   traffic = Traffic(network.links, network.classes, :selfish, [flow, flow, 0.0])
   surveyor.survey(surveyor.groups, [routes], traffic)
 }
