@@ -8,8 +8,9 @@ import ./options { Options }
 import ./problems { Problem }
 import ./reach { has_path }
 import ./refusals { is_fair_refusal }
-import ./routes { Route, can_start }
+import ./routes { Route }
 import ./solver { solve }
+import ./starts { routes_after_closure }
 
 pub data PlanComparison {
   selfish: Assignment,
@@ -117,7 +118,7 @@ pub fn with_closure(
   // Starting afresh would stop at another point within the tolerance, and that difference would
   // pass for the closure's effect.
   after =
-    solve(reduced, demands, goal, options, still_open(network, reduced, demands, before.routes))
+    solve(reduced, demands, goal, options, routes_after_closure(before.routes, reduced, demands))
   already_unserved = Set.of(before.unserved)
   stranded =
     after.unserved.filter(index => demands[index].amount > 0.0 and not already_unserved.has(index))
@@ -130,46 +131,4 @@ pub fn with_closure(
   }
 
   ClosureComparison { before, after, effect }
-}
-
-// For each demand, its routes that cross no closed link.
-fn still_open(
-  network: Network,
-  reduced: Network,
-  demands: [Demand],
-  routes: [List<Route>],
-) -> List<List<Route>> {
-  proved require identical(reduced.links, network.links)
-    and identical(reduced.classes, network.classes)
-  proved require can_start(network, demands, routes)
-  claim can_start(reduced, demands, result)
-
-  var kept = List.filled(demands.size, List<Route>())
-  for index, demand in demands {
-    for route in routes[index] {
-      if route.links.any(link => not reduced.is_open[link]) { continue }
-      proof path_stays_open(reduced, network, route.links, demand.from, demand.to, demand.class)
-      kept[index].push(route)
-    }
-  }
-
-  kept
-}
-
-proof fn path_stays_open(
-  reduced: Network,
-  network: Network,
-  path: [u32],
-  from: Int,
-  to: Int,
-  class: Int,
-) {
-  require identical(reduced.links, network.links), identical(reduced.classes, network.classes)
-  require network.is_path_for(path, from, to, class)
-  require every link in path { reduced.is_open[link] }
-  claim reduced.is_path_for(path, from, to, class), has_path(reduced, from, to, class)
-
-  if path.last() is some(last) {
-    path_stays_open(reduced, network, path[..path.size - 1], from, network.links[last].from, class)
-  }
 }

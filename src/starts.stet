@@ -1,4 +1,8 @@
 // Turns an earlier assignment into the routes that the work begins from.
+//
+// A start and a closure both drop the routes that can't be taken any more, but they differ in where
+// the dropped flow goes. A start shares it out, and after a closure the busiest route gets it all.
+// Answers depend on which is done, so neither can stand in for the other.
 
 part proofs/starts
 
@@ -33,6 +37,7 @@ pub spec fn repeats(found: Assignment, start: Assignment) -> Bool {
     and identical(found, Assignment { ..start, rounds: 0, worst_gap: found.worst_gap })
 }
 
+// For a start, each demand's whole amount is shared among its usable routes.
 pub fn routes_from(start: Assignment, network: Network, demands: [Demand]) -> List<List<Route>>
     fails Problem {
   claim succeeds == (fits(start, network, demands) and network.can_take(demands))
@@ -59,17 +64,45 @@ pub fn routes_from(start: Assignment, network: Network, demands: [Demand]) -> Li
   maps = network.road_maps()
   var routes = List<List<Route>>()
   for index, demand in demands {
-    routes.push(carried_over(start.routes[index], network, maps[demand.class], demand))
+    var kept = usable_routes(start.routes[index], network, maps[demand.class], demand)
+    rescale(edit kept, demand.amount)
+    routes.push(kept)
   }
 
   routes
 }
 
-// The earlier routes that the demand may still take, with all of its amount shared among them.
-fn carried_over(earlier: [Route], network: Network, map: RoadMap, demand: Demand) -> List<Route> {
-  proved require network.has_map(map, demand.class)
-  proved require demand.amount >= 0.0 and demand.amount.is_finite()
-  claim result.is_empty() or carries(network, result, demand)
+// After a closure, the usable routes keep their flows, and may fall short of their demand. The
+// solver gives the rest to the busiest when it settles them, once the demands that lost every route
+// have chosen a new one.
+pub fn routes_after_closure(
+  before: [List<Route>],
+  reduced: Network,
+  demands: [Demand],
+) -> List<List<Route>> {
+  proved require reduced.can_take(demands) and before.size == demands.size
+  proved require every index, demand in demands {
+    every route in before[index] { route.flow <= demand.amount }
+  }
+
+  claim can_start(reduced, demands, result)
+
+  maps = reduced.road_maps()
+  var routes = List<List<Route>>()
+  for index, demand in demands {
+    routes.push(usable_routes(before[index], reduced, maps[demand.class], demand))
+  }
+
+  routes
+}
+
+// The earlier routes that the demand may still take.
+fn usable_routes(earlier: [Route], network: Network, map: RoadMap, demand: Demand) -> List<Route> {
+  proved require network.has_map(map, demand.class) and demand.amount.is_finite()
+  claim every route in result {
+    earlier.has(route) and route.flow > 0.0 and serves(network, route.links, demand)
+  }
+
   claim if earlier.is_empty() or carries(network, earlier, demand) { identical(result, earlier) }
 
   var kept = List<Route>()
@@ -79,7 +112,6 @@ fn carried_over(earlier: [Route], network: Network, map: RoadMap, demand: Demand
     if is_usable(route, network, map, demand) { kept.push(route) }
   }
 
-  rescale(edit kept, demand.amount)
   kept
 }
 

@@ -165,6 +165,17 @@ test "a route that may no longer be taken is dropped, and the others share its f
   ])
 }
 
+test "after a closure, the busiest route that's left gets all of the dropped flow" {
+  // These are loose enough that no round is run after the closure.
+  options = Options { tolerance: 0.2, demand_tolerance: 0.2 }
+  demands = [demand(0, 1, 60.0)]
+  found = wardrop.compare_with_closure(town(), demands, [0], :selfish, options)
+  (before, after) = (found.before.loads, found.after.loads)
+  expect found.after.rounds == 0 and 0.0 < before[0] and 0.0 < before[1] < before[2]
+  expect after[1] == before[1] and after[2].is_near(before[2] + before[0], 1e-9)
+  expect beginning(town().without([0]), demands, found.before).loads[1] > before[1] + 1.0
+}
+
 test "a demand that has changed class keeps to its new class's rules" {
   network = town().with_classes([Class {}, Class { weight: 2.0, barred_links: [1] }])
   first = beginning(network, [demand(0, 1, 60.0, class: 1)], town_answer())
