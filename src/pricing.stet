@@ -32,7 +32,7 @@ internal spec fn Pricing.keeps_bounds(self, links: [Link]) -> Bool {
 internal fn Pricing.new(goal: Goal) -> Pricing { Pricing { goal } }
 
 // What a link costs at this load, before any toll.
-internal fn Pricing.cost_of(self, links: [Link], link: Int, load: F64) -> Cost {
+internal inline fn Pricing.cost_of(self, links: [Link], link: Int, load: F64) -> Cost {
   proved require 0 <= link < links.size
 
   curve = links[link].curve

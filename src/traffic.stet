@@ -111,14 +111,14 @@ internal fn Traffic.costs_for(self, class: Int) -> ClassCosts {
 }
 
 // What a link would cost at another load, before any toll.
-internal fn Traffic.cost_at(self, link: Int, load: F64) -> Cost {
+internal inline fn Traffic.cost_at(self, link: Int, load: F64) -> Cost {
   proved require 0 <= link < @links.size
 
   @pricing.cost_of(@links, link, load)
 }
 
 // The state that a link would have at another load.
-internal fn Traffic.state_at(self, link: u32, load: F64) -> LinkState {
+internal inline fn Traffic.state_at(self, link: u32, load: F64) -> LinkState {
   proved require link < @links.size
   claim result.link == link
   claim if @is_bounded() and 0.0 <= load <= max_load { result.is_bounded(@links) }
