@@ -50,7 +50,10 @@ internal fn route_newcomers(surveyor: Surveyor, traffic: Traffic, edit routes: [
 
   traffic.check_costs()
   survey = surveyor.survey(lacking_routes(surveyor, routes), routes, traffic)
-  for shortcut in take survey.shortcuts {
+  spec shortcuts = survey.shortcuts
+  for done, shortcut in take survey.shortcuts {
+    invariant every earlier in shortcuts[..done] { not routes[earlier.demand].is_empty() }
+
     edit its_routes = routes[shortcut.demand]
     if its_routes.is_empty() {
       its_routes.push(Route {

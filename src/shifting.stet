@@ -4,7 +4,7 @@
 must not panic
 
 import ./costs { sum_over }
-import ./moderation { is_small, less_is_small }
+import ./moderation { is_small, less_is_small, max_amount, max_load }
 import ./networks { Demand, are_below }
 import ./routes { Route, have_same_paths, stay_below }
 import ./traffic { LinkState, Traffic, less, more }
@@ -198,12 +198,7 @@ fn Shifter.plan_step(edit self, traffic: Traffic, step: F64, weight: F64) {
   claim identical(@plan.step, step)
   claim if traffic.is_bounded() and is_small(step, weight) { @plan.is_bounded(traffic) }
 
-  load = step * weight
-  for link in @leaving { @loads[link] = traffic.loads[link] }
-  for link in @joining { @loads[link] = traffic.loads[link] }
-  for link in @leaving { @loads[link] = less(@loads[link], load) }
-  for link in @joining { @loads[link] = more(@loads[link], load) }
-
+  @plan_loads(traffic, step * weight)
   var advantage = 0.0
   @plan.states.clear()
   for link in @leaving {
@@ -219,4 +214,18 @@ fn Shifter.plan_step(edit self, traffic: Traffic, step: F64, weight: F64) {
   }
 
   (@plan.step, @plan.advantage) = (step, advantage)
+}
+
+// Works out what the links' loads would be, counting every crossing.
+fn Shifter.plan_loads(edit self, traffic: Traffic, load: F64) {
+  proved require @link_count == traffic.links.size
+  claim if traffic.is_bounded() and 0.0 <= load <= max_amount {
+    (every link in @leaving { 0.0 <= @loads[link] <= max_load })
+      and every link in @joining { 0.0 <= @loads[link] <= max_load }
+  }
+
+  for link in @leaving { @loads[link] = traffic.loads[link] }
+  for link in @joining { @loads[link] = traffic.loads[link] }
+  for link in @leaving { @loads[link] = less(@loads[link], load) }
+  for link in @joining { @loads[link] = more(@loads[link], load) }
 }
