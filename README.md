@@ -1,7 +1,10 @@
 # wardrop
-A Stet package that spreads origin-to-destination demands over links that slow down with use. It finds the **selfish** equilibrium, where nobody can arrive sooner by changing route, and the **planned** arrangement with the least total delay. It can compare the two, or show what closing a link would do. Cars, trucks and other **classes** of traffic can share the links, each under its own rules. A run can **start** from an earlier answer, to save rounds.
+This Stet package works out where traffic goes when links slow down with use, as roads and data links do. You give it a network, a delay curve for each link, and the demands that have to cross it. It gives you each link's load and the routes in use.
 
-Add it with `stet add PATH/TO/THIS/FOLDER local/wardrop`. Then:
+It finds either the **selfish** equilibrium, where nobody can arrive sooner by changing route, or the **planned** arrangement, which has the least total delay even if some travelers are then slower than others. It can also compare the two, or show what closing a link would do.
+
+## Assigning traffic
+Add the package to your project with `stet add PATH/TO/THIS/FOLDER local/wardrop`. Save this as src/main.stet, and run it with `stet run src/main.stet`.
 
 ```stet
 import local/wardrop { Curve, Demand, Link, Network }
@@ -12,18 +15,125 @@ fn main() {
     Link { from: 0, to: 1, curve: Curve.constant(30.0) },
     Link { from: 0, to: 1, curve: Curve.linear(10.0, 0.02) },
   ])
-  demands = [Demand { from: 0, to: 1, amount: 1500.0 }]
 
-  found = wardrop.assign(network, demands)
+  found = wardrop.assign(network, [Demand { from: 0, to: 1, amount: 1500.0 }])
   if not found.is_converged { Console.print("gap {found.gap}, and {found.worst_gap} at worst") }
   for index in found.unserved { Console.print("demand {index} has no path") }
   for route in found.routes[0] {
     Console.print("{route.flow} take links {route.links} in {found.route_delay(route)} minutes")
   }
+}
+```
+```text
+1000 take links [1] in 30 minutes
+500 take links [0] in 30 minutes
+```
+Travelers fill the short road until it's as slow as the wide one. Nodes are numbered from 0, and links and demands by their place in your lists. You can use any units, as long as they agree.
 
-  // A second run, with 2% more traffic, starts from the first.
-  next_year = wardrop.assign(network, [Demand { ..demands[0], amount: 1530.0 }], start: found)
-  if next_year.is_converged { Console.print("next year {next_year.loads[0].round()} take link 0") }
+The package works in **rounds**. Each one finds the quickest paths at the current delays, and shifts flow toward them. Two numbers say how much is left to gain:
+- The **gap** is the share of all the delay that would be saved if everyone took only as long as their quickest path takes now.
+- A demand's **own gap** is the same share of just its own delay, and `worst_gap` is the largest of these. It's there because one badly jammed link can have nearly all of the delay, and hide what's left to gain elsewhere.
+
+The work has **converged** when both are small enough, which by default is 1e-6 for the gap and 1e-3 for the worst gap. It stops then, or after 1,000 rounds. Running out of rounds isn't a failure, so always look at `is_converged`.
+
+## What's proved, and what's only tested
+These are proved of every answer, whether or not it converged:
+- No traffic is lost or invented. A served demand's route flows are positive, and add up to it within rounding.
+- Every route leads from its demand's origin to its destination, by a way that the demand may take.
+- Exactly the demands with no path are listed as unserved, and they load no link.
+- The loads, delays, totals and gaps are those of the routes that you get.
+- `is_converged` is true exactly when both gaps meet their tolerances.
+
+It's also proved that solving always ends and never panics, provided that your custom curves return.
+
+It's only tested that the work converges, that it does so quickly, and that a plan is the best one. Nothing is proved about how near a converged answer's loads and totals are to an exact equilibrium's. The full lists of [what's proved](#whats-proved-in-full) and [what's only tested](#whats-only-tested-in-full) are below.
+
+## Before you rely on an answer
+The examples here use the two roads above, unless they give other links.
+
+### A closure's effect may be wrong if it's small beside the totals
+A total delay can be off by many times the tolerance, as a share of it. So try tighter tolerances before you trust a small effect.
+
+A jam that the same travelers cross can hide their bad routes from both gaps, and even reverse the sign of the effect. Add a link 2 from node 1 to node 2 with `Curve.bpr(10.0, 10.0)`, and send the 1,500 on to node 2. With the default options the run converges at once, though everyone takes 40 minutes on link 1 beside an empty road of 30. A tolerance of 1e-12 gives the true changes in total delay:
+
+| Goal | Closed link | By default | With a tolerance of 1e-12 |
+|-|-:|-:|-:|
+| Selfish | 0 | 0 | +15,000 |
+| Selfish | 1 | -15,000 | 0 |
+| Planned | 0 | 0 | +20,000 |
+| Planned | 1 | -15,000 | +5,000 |
+
+### A toll can make routes tie
+Where a toll makes a quick route and a slow one cost about the same, two converged answers can have very different total delays and tolls, and so can give very different comparisons. Send 100 over `Curve.bpr(10.0, 2000.0)`, beside `Curve.bpr(6.0, 2000.0)` with a toll that's worth 4 minutes. The total delay is 600 or 1,000, depending on which link is listed first, and with a tolerance of 1e-12 it's 787 either way. If the curves are constant, no tolerance helps.
+
+### Each class's totals may be one choice of many
+A plan cares how much load each link has, and not whose it is. So any split among the classes that meets both tolerances may be returned, and you may get another if you renumber the classes, reorder the demands or give a start. No tolerance settles it.
+
+Send 1,000 cars that pay 2 on the short road, and 200 trucks of weight 2.5 that pay 10 there. Both of these plans have a gap of 0, as does any mix of them:
+
+| On the short road | Loads | `total_delay` | Cars' delay | Trucks' delay | All tolls |
+|-|-|-:|-:|-:|-:|
+| 200 trucks | 1,000 and 500 | 40,000 | 30,000 | 4,000 | 2,000 |
+| 500 cars | 1,000 and 500 | 40,000 | 25,000 | 6,000 | 1,000 |
+
+- **Rely on** `unserved`, and as nearly as the tolerances allow, on the plan's own `total_delay`, and on the load and delay of each link with a built-in curve that rises. Load can move freely between flat links that tie.
+- **Don't rely on** a demand's `routes`, or on a class's `flows`, `total_delay` or `tolls_paid`, or even on their sums over all classes. They're true of the plan that you got, but needn't be of another that's as good.
+
+A selfish answer's split is open in the same way, wherever several classes are each torn between the same routes.
+
+### A route with very little flow can be much slower than the best
+Both gaps limit what could be saved in total, and not what each traveler could. So a converged answer can leave 0.0005 of a demand of 1,000 on a route that takes twice as long as the other. A tighter tolerance leaves less there.
+
+### A demand with hundreds of routes can run out of rounds
+A demand gains at most one route in a round, so one that spreads over hundreds of routes can need a larger `max_rounds`. One whose right split needs a flow too small for a float never converges.
+
+### A custom curve is taken on trust
+Its delay must be continuous and never fall, though it may be flat. Its slope must be its delay's derivative, and for a plan to be the best one, `load * delay` must be convex, as it is for the other curves. Nothing proves or checks those last two. If either is false, a plan can be called converged and be far from the best.
+
+A plan needn't converge unless the slope is continuous too, and it says so if it didn't. So round off the corners of a curve that's made of straight pieces.
+
+### Loads can go far past a capacity
+A capacity is never a hard limit, so compare it with `loads` to find overloaded links.
+
+Every curve, of any kind, must be finite up to the total weighted demand and a rounding error past it, and for a plan so must its marginal delay. One that overflows there may be refused with `:bad_delay`, even if it wouldn't at the answer. `Curve.bpr(1.0, 10.0, 1.0, 200.0)` with a demand of 1,000 is one.
+
+## Calls
+| Call | What it gives |
+|-|-|
+| `Network(node_count, links)` | A network of one-way links. A two-way road is two links. |
+| `network.without(closed)` | The same network with those links closed. Every link keeps its number. |
+| `network.with_classes(classes)` | The same network with those classes, in place of the ones it has. Closed links stay closed. |
+| `assign(network, demands, goal, options, start)` | An `Assignment`. The goal is `:selfish`, the default, or `:planned`. The start is an earlier `Assignment`, or by default none. |
+| `compare_with_plan(network, demands, options)` | The `selfish` and `planned` assignments, and if both converged, `price_of_anarchy`, the ratio of their total delays. |
+| `compare_with_closure(network, demands, closed, goal, options)` | The assignments `before` and `after`, and the `effect`: the demands that are cut off, or if none is, the change in total delay. |
+
+An `Assignment` has each link's `loads` and `delays`, each demand's `routes` (with their `links` and `flow`), the `unserved` demands, `total_delay`, `gap`, `worst_gap`, `rounds` and `is_converged`. `by_class` has each class's `flows` on every link, the `total_delay` that its vehicles suffer and its `tolls_paid`, in a plan too. None of those three is weighted. Bad input fails with a `Problem`, which names the link, class or demand at fault if there is one.
+
+The default options are `Options { tolerance: 1e-6, max_rounds: 1000, demand_tolerance: 1e-3 }`. `tolerance` limits `gap`, and `demand_tolerance` limits `worst_gap`, so with a `demand_tolerance` of 1 only the gap counts.
+
+Strictly, both gaps are shares of **cost**. That's the delay plus the toll divided by the value of time, or for a plan just the marginal delay, which also counts the delay caused to others. Each demand is set against the cheapest path that its class may take. In the gap each flow counts by its weight, while in the worst gap a tiny demand counts as much as a huge one. A demand that's unserved, has no flow or pays nothing has an own gap of 0.
+
+## Curves
+| Curve | Delay |
+|-|-|
+| `Curve.constant(delay)` | `delay` |
+| `Curve.linear(free_delay, slope)` | `free_delay + slope * load` |
+| `Curve.bpr(free_delay, capacity, alpha = 0.15, power = 4)` | `free_delay * (1 + alpha * (load / capacity)^power)`, the usual curve for roads |
+| `Curve.queue(latency, capacity, knee = 0.99)` | `latency + 1 / (capacity - load)` up to a load of `knee * capacity`, and along its tangent from there |
+| `Curve.custom(delay, slope)` | Your own named functions of the load, for the delay and its derivative |
+
+## Comparisons
+This compares the two roads' equilibrium with a plan, with a closure, and with next year's traffic.
+
+```stet
+import local/wardrop { Curve, Demand, Link, Network }
+
+fn main() {
+  network = Network(2, [
+    Link { from: 0, to: 1, curve: Curve.constant(30.0) },
+    Link { from: 0, to: 1, curve: Curve.linear(10.0, 0.02) },
+  ])
+  demands = [Demand { from: 0, to: 1, amount: 1500.0 }]
 
   if wardrop.compare_with_plan(network, demands).price_of_anarchy is some(price) {
     Console.print("selfishness costs {price.to_fixed(2)} times as much as a plan")
@@ -34,18 +144,23 @@ fn main() {
     :strands(stranded) => "closing link 0 cuts off demands {stranded}"
     :not_converged => "more rounds are needed"
   })
+
+  // A second run, with 2% more traffic, starts from the first.
+  this_year = wardrop.assign(network, demands)
+  next_year = wardrop.assign(network, [Demand { ..demands[0], amount: 1530.0 }], start: this_year)
+  if next_year.is_converged { Console.print("next year {next_year.loads[0].round()} take link 0") }
 }
 ```
 ```text
-1000 take links [1] in 30 minutes
-500 take links [0] in 30 minutes
-next year 530 take link 0
 selfishness costs 1.13 times as much as a plan
 closing link 0 adds 15000 minutes
+next year 530 take link 0
 ```
-demo/main.stet is a longer example, of a town that's better off without its bridge. Build it with `stet build demo/main.stet -o tmp/demo`.
+demo/main.stet is a longer example, of a town that's better off without its bridge. Run it from this folder with `stet run demo/main.stet`.
 
 ## Cars, trucks, zones and a toll
+Several **classes** of traffic can share the links, each under its own rules. Classes are numbered by their place in your list.
+
 ```stet
 import local/wardrop { Class, Curve, Demand, Link, Network, Toll }
 
@@ -108,23 +223,8 @@ Amounts and flows are in vehicles. A link's load is the sum of flow times weight
 
 `with_classes` refuses an empty list, a weight or value of time that isn't positive and finite, a link or node that the network lacks, a toll that's negative or isn't finite once divided by the value of time, and two of one class's tolls on one link. Other repeats are harmless, as is a toll on a barred link.
 
-### Which totals you can rely on
-**A plan's totals for each class may be just one choice of many.** A plan cares how much load each link has, and not whose it is. So any split among the classes that meets both tolerances may be returned, and you may get another if you renumber the classes, reorder the demands or give a start. No tolerance settles it.
-
-Take the first example's two roads. Send 1,000 cars that pay 2 on the short one, and 200 trucks of weight 2.5 that pay 10 there. Both of these plans have a gap of 0, as does any mix of them:
-
-| On the short road | Loads | `total_delay` | Cars' delay | Trucks' delay | All tolls |
-|-|-|-:|-:|-:|-:|
-| 200 trucks | 1,000 and 500 | 40,000 | 30,000 | 4,000 | 2,000 |
-| 500 cars | 1,000 and 500 | 40,000 | 25,000 | 6,000 | 1,000 |
-
-- **Rely on** `unserved`, and as nearly as the tolerances allow, on the plan's own `total_delay`, and on the load and delay of each link with a built-in curve that rises. Load can move freely between flat links that tie.
-- **Don't rely on** a demand's `routes`, or on a class's `flows`, `total_delay` or `tolls_paid`, or even on their sums over all classes. They're true of the plan that you got, but needn't be of another that's as good.
-
-A selfish answer's split is open in the same way, wherever several classes are each torn between the same routes.
-
 ## Starting from an earlier answer
-Give `assign` an earlier `Assignment` as its `start`, as the first example does. The network, the demands, the goal and the options may all have changed, and the earlier run needn't have converged. Demands and links are matched by their numbers, so add new links at the end. To leave room for a new demand, give it an amount of 0 in the earlier run.
+Give `assign` an earlier `Assignment` as its `start` to save rounds, as the example of comparisons does. The network, the demands, the goal and the options may all have changed, and the earlier run needn't have converged. Demands and links are matched by their numbers, so add new links at the end. To leave room for a new demand, give it an amount of 0 in the earlier run.
 
 - Each demand begins on the routes that it had, in the same shares of its amount. If its amount hasn't changed, neither have its flows.
 - The exception is a route that the demand may no longer take, as when a link is closed or barred, or the demand has other ends. That route is dropped, and the others share the whole amount in the proportions that they had.
@@ -134,53 +234,7 @@ Give `assign` an earlier `Assignment` as its `start`, as the first example does.
 
 The answer can differ from that of a run from nothing, as any two answers that meet the tolerances can. The two comparisons take no start.
 
-## Calls
-Nodes are numbered from 0, and links, classes and demands by their place in your lists. Use any units, as long as they agree.
-
-| Call | What it gives |
-|-|-|
-| `Network(node_count, links)` | A network of one-way links. A two-way road is two links. |
-| `network.without(closed)` | The same network with those links closed. Every link keeps its number. |
-| `network.with_classes(classes)` | The same network with those classes, in place of the ones it has. Closed links stay closed. |
-| `assign(network, demands, goal, options, start)` | An `Assignment`. The goal is `:selfish`, the default, or `:planned`. The start is an earlier `Assignment`, or by default none. |
-| `compare_with_plan(network, demands, options)` | The `selfish` and `planned` assignments, and if both converged, `price_of_anarchy`, the ratio of their total delays. |
-| `compare_with_closure(network, demands, closed, goal, options)` | The assignments `before` and `after`, and the `effect`: the demands that are cut off, or if none is, the change in total delay. |
-
-An `Assignment` has each link's `loads` and `delays`, each demand's `routes` (with their `links` and `flow`), the `unserved` demands, `total_delay`, `gap`, `worst_gap`, `rounds` and `is_converged`. `by_class` has each class's `flows` on every link, the `total_delay` that its vehicles suffer and its `tolls_paid`, in a plan too. None of those three is weighted, and they [may be one choice of many](#which-totals-you-can-rely-on). Bad input fails with a `Problem`, which names the link, class or demand at fault if there is one.
-
-The **gap** is the share of all the cost that would be saved if every unit of flow paid only what its demand's cheapest path costs now, of those that its class may take. Each flow counts by its weight. The cost is the delay plus the toll divided by the value of time, or for a plan just the marginal delay, which also counts the delay caused to others.
-
-One badly jammed link can pay nearly all of that cost, and hide what's left to gain everywhere else. So each demand also has its **own gap**, which is the same share of just what its own flow pays. It's 0 for a demand that's unserved, has no flow or pays nothing. `worst_gap` is the largest of these, and a tiny demand counts as much as a huge one.
-
-The work has converged when `gap` is at most `tolerance` and `worst_gap` is at most `demand_tolerance`. It stops then, or when the rounds run out. The default is `Options { tolerance: 1e-6, max_rounds: 1000, demand_tolerance: 1e-3 }`, and with a `demand_tolerance` of 1, only the gap counts.
-
-Running out isn't a failure, so look at `is_converged`. A demand gains at most one route in a round, so one that spreads over hundreds of routes can need more rounds than the default. One whose right split needs a flow too small for a float never converges.
-
-No load on queues is known to run out of rounds, though that isn't proved. These drawn runs, half for each goal, all converged with the default options. They say nothing of larger networks, or of other mixes of curves.
-
-| Runs | Networks | Rounds |
-|-:|-|-|
-| 4 million | 2 to 9 nodes and up to 12 demands, often many times overloaded. Half have only queues, and half have every built-in curve. | 100 at most |
-| 4 million | The tests' worlds of 6 or 12 nodes, with very steep links, free links, jams and demands of very different sizes. Half have classes, and half a start. | 100 at most |
-| 800 | Meshes of 224 or 528 queues with 250 or 800 demands, from about 0.6 to 10 times the load that fills them, and with knees from 0.9 to 0.9999. | 30 at most |
-
-A total delay can be off by many times the tolerance, as a share of it. Before you trust a closure's effect that's small beside the totals, try tighter tolerances.
-
-| Curve | Delay |
-|-|-|
-| `Curve.constant(delay)` | `delay` |
-| `Curve.linear(free_delay, slope)` | `free_delay + slope * load` |
-| `Curve.bpr(free_delay, capacity, alpha = 0.15, power = 4)` | `free_delay * (1 + alpha * (load / capacity)^power)`, the usual curve for roads |
-| `Curve.queue(latency, capacity, knee = 0.99)` | `latency + 1 / (capacity - load)` up to a load of `knee * capacity`, and along its tangent from there |
-| `Curve.custom(delay, slope)` | Your own named functions of the load, for the delay and its derivative |
-
-A capacity is never a hard limit, so compare it with `loads` to find overloaded links.
-
-Every curve, of any kind, must be finite up to the total weighted demand and a rounding error past it, and for a plan so must its marginal delay. One that overflows there may be refused with `:bad_delay`, even if it wouldn't at the answer. `Curve.bpr(1.0, 10.0, 1.0, 200.0)` with a demand of 1,000 is one.
-
-A custom delay must be continuous and never fall, though it may be flat. For a plan to be the best one, `load * delay` must also be convex, as it is for the other curves. A plan needn't converge unless the slope is continuous too, and it says so if it didn't. So round off the corners of a curve that's made of straight pieces.
-
-## What's proved
+## What's proved, in full
 The proofs are about real floating-point arithmetic, so a sum here is a rounded one, in a fixed order. They assume that a custom curve's functions return, and that memory doesn't run out. The claims are in wardrop.stet and proved.stet.
 
 **Every assignment that's returned,** converged or not, and from any start or none:
@@ -195,8 +249,6 @@ The proofs are about real floating-point arithmetic, so a sum here is a rounded 
 **In a converged answer,** little would be saved by moving any route's flow to another path that it may take, at the costs as they stand:
 - Counted by its weight, the saving is at most `tolerance`, as a share of all the cost.
 - It's at most `demand_tolerance`, as a share of what its whole demand pays, if that demand pays at least about 2e-308.
-
-Both limit the saving in total, so a route with very little flow can still be much slower than the best. Nothing is proved about how near the loads and totals are to an exact equilibrium's. Where a toll makes a quick route and a slow one cost about the same, two converged answers can have very different total delays and tolls, and so can give very different comparisons.
 
 **With a start:**
 - If it's a converged answer and nothing has changed, the answer that's returned is that one in every field, except that `rounds` is 0. That the call isn't refused is proved for the ordinary input below, and only tested beyond it.
@@ -223,56 +275,26 @@ Both limit the saving in total, so a route with very little flow can still be mu
 
 The proof also covers any other curve that stays within the limits in src/moderation.stet, but nothing shows that yours does.
 
-**A custom curve is taken on trust.** Nothing proves or checks that its slope is its delay's derivative, or that `load * delay` is convex. If either is false, a plan can be called converged and be far from the best.
-
-## What's only tested
-- That the work converges, and that a plan is the best one. Shifting flow is proved to keep the rules above, but not to make progress.
-- That it takes few rounds in any order of the demands, and with queues that are full or overloaded, and that it converges from a start whose routes go round loops.
-- The BPR and queue formulas, every curve's marginal delay, and which parameters of a curve or a class are valid. The proofs take these from the code. The constant, linear and custom delays are proved.
-- That the check on the flows' sum never has to merge routes, for demands under 1e-50 or over 1e50. That's drawn at every power of two.
-- That valid input outside the limits above is accepted.
-- That a start's flows keep their shares when an amount changes, a route is dropped or their sum overflows, and that a demand with no routes begins on its cheapest path. Also that a start saves rounds, and that one which meets the tolerances after a change takes none.
-- That closing links that carry nothing changes nothing.
-- That the answer is the same on any number of cores, by test/any_cores.stet.
+## What's only tested, in full
+The tests check these, and no proof covers them:
+- The work converges, and a plan is the best one. Shifting flow is proved to keep the rules above, but not to make progress.
+- It takes few rounds in any order of the demands, and with queues that are full or overloaded. It also converges from a start whose routes go round loops.
+- The BPR and queue formulas are right, as are every curve's marginal delay and the rules for which parameters of a curve or a class are valid. The proofs take these from the code. The constant, linear and custom delays are proved.
+- The check on the flows' sum never has to merge routes, for demands under 1e-50 or over 1e50. That's drawn at every power of two.
+- Valid input outside the limits above is accepted, unless its numbers go beyond a float's range.
+- A start's flows keep their shares when an amount changes, a route is dropped or their sum overflows, and a demand with no routes begins on its cheapest path. A start saves rounds, and one that meets the tolerances after a change takes none.
+- Closing links that carry nothing changes nothing, and the work after a closure begins with the closed routes' flow on the busiest one that's left.
+- The answer is the same on any number of cores, which test/any_cores.stet checks.
 
 The tests use textbook examples, and numbers from all over a float's range. A model that lists every path judges thousands of drawn networks, with every kind of curve, with closures, with classes, from starts in networks that have changed, beside jams, with overloaded queues, and with up to 40 origins.
 
+No load on queues is known to run out of rounds, though that isn't proved. These drawn runs, half for each goal, all converged with the default options. They say nothing of larger networks, or of other mixes of curves.
+
+| Runs | Networks | Rounds |
+|-:|-|-|
+| 4 million | 2 to 9 nodes and up to 12 demands, often many times overloaded. Half have only queues, and half have every built-in curve. | 100 at most |
+| 4 million | The tests' worlds of 6 or 12 nodes, with very steep links, free links, jams and demands of very different sizes. Half have classes, and half a start. | 100 at most |
+| 800 | Meshes of 224 or 528 queues with 250 or 800 demands, from about 0.6 to 10 times the load that fills them, and with knees from 0.9 to 0.9999. | 30 at most |
+
 ## Speed
-bench/main.stet times a congested street grid. Its searches use every core, and the answer doesn't depend on how many there are. Time grows with the number of origins, counted once for each class that leaves them, times the size of the network, however short the trips are, and every node takes memory even if no link uses it. These times are from four cores of a machine whose speed varies by a third or more:
-
-| Links | Demands | Tolerance | Demand tolerance | Selfish | Planned | Memory |
-|-:|-:|-:|-:|-:|-:|-:|
-| 3,480 | 10,000 | 1e-6 | 1e-3 | 0.05 s | 0.12 s | 13 MB |
-| 39,600 | 90,000 | 1e-5 | 1e-3 | 6 s | 10 s | 140 MB |
-| 39,600 | 1,000,000 | 1e-4 | 1 | 19 s | 37 s | 1.1 GB |
-| 39,600 | 1,000,000 | 1e-4 | 1e-3 | 37 s | 44 s | 1.2 GB |
-
-The default demand tolerance costs nothing if every demand meets it by the time that the gap meets the tolerance. Otherwise it takes more rounds, and slower ones, which can double the time of the largest grid. A town with one jammed road takes about as long as it would without the jam, where the gap alone would stop at once.
-
-**Three classes take 3 to 5 times as long as one,** and up to 3 times the memory. With `--classes`, the benchmark splits each demand among two kinds of cars and one of trucks, with tolls on the main roads. That's three times the searches and the demands, and it takes more rounds too. The tolerance is 1e-5:
-
-| Links | Classes | Demands | Selfish | Planned | Memory |
-|-:|-:|-:|-:|-:|-:|
-| 3,480 | 1 | 10,000 | 0.05 s | 0.08 s | 9 MB |
-| 3,480 | 3 | 30,000 | 0.2 s | 0.35 s | 20 MB |
-| 39,600 | 1 | 90,000 | 6 s | 10 s | 140 MB |
-| 39,600 | 3 | 270,000 | 27 s | 49 s | 400 MB |
-
-**With 2% more traffic, a start makes a run 2 to 7 times as fast.** With `--start`, the benchmark times that run from nothing, and from the first answer. The tolerance is 1e-5, or 1e-4 in the last row. The earlier answer stays in memory while you hold it, and the new one has its own copy of the routes.
-
-| Links | Classes | Demands | Selfish | With a start | Planned | With a start |
-|-:|-:|-:|-:|-:|-:|-:|
-| 3,480 | 1 | 10,000 | 6 rounds, 0.05 s | 2 rounds, 0.02 s | 8 rounds, 0.1 s | 2 rounds, 0.03 s |
-| 3,480 | 3 | 30,000 | 8 rounds, 0.23 s | 2 rounds, 0.07 s | 9 rounds, 0.47 s | 2 rounds, 0.13 s |
-| 39,600 | 1 | 90,000 | 10 rounds, 7 s | 2 rounds, 1.2 s | 15 rounds, 14 s | 5 rounds, 6 s |
-| 39,600 | 3 | 270,000 | 13 rounds, 26 s | 2 rounds, 4 s | 16 rounds, 71 s | 4 rounds, 16 s |
-| 39,600 | 1 | 1,000,000 | 12 rounds, 40 s | 2 rounds, 8 s | 12 rounds, 50 s | 3 rounds, 14 s |
-
-**A sorted trip table takes as long as a shuffled one, and full queues take seconds.** bench/meshes.stet times square meshes of queues, with the default options:
-
-| Links | Demands | Arguments | Selfish | Planned |
-|-:|-|-|-:|-:|
-| 960 | 65,536, listed by origin | `16 0.88` | 8 rounds, 0.7 s | 10 rounds, 2.5 s |
-| 1,520 | 4,000, which leave room | `20 2.5 4000` | 11 rounds, 0.6 s | 12 rounds, 1 s |
-| 1,520 | 4,000, which nearly fill it | `20 2.95 4000` | 16 rounds, 1.3 s | 19 rounds, 1.8 s |
-| 1,520 | 4,000, which overload it | `20 4 4000` | 20 rounds, 2.1 s | 22 rounds, 3.2 s |
+On four cores, a congested street grid with 3,480 links and 10,000 demands takes about 0.1 s. One with 39,600 links takes 6 to 10 s for 90,000 demands, and about 40 s and 1.2 GB for a million. Three classes take 3 to 5 times as long as one, and a start makes a run with 2% more traffic 2 to 7 times as fast. [bench/README.md](bench/README.md) has all the timings, and says what they depend on.
