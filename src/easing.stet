@@ -1,10 +1,11 @@
 // Gets the work moving again when steep links have brought it to a stand.
 //
-// A queue that's nearly full can be millions of times as steep as the links around it. A drift gets
-// demands past a few such links, but not past dozens that each need a trade of their own. So this
-// tries the sweeps on a copy in which the steep links are softened, where demands trade places
-// freely. Stage by stage, the links grow steep again, and the cost of any that has taken too much
-// keeps rising until it sheds that load. This is the method of multipliers, with a rising penalty.
+// A queue that's nearly full can be millions of times as steep as the links around it. Following a
+// drift gets demands past a few such links, but not past dozens that each need a trade of their
+// own. So this tries the sweeps on a copy in which the steep links are softened, where demands
+// trade places freely. Stage by stage, the links grow steep again, and the cost of any that has
+// taken too much keeps rising until it sheds that load. This is the method of multipliers, with a
+// rising penalty.
 //
 // The copy only proposes. The real flows move toward its flows for as long as that's a gain at the
 // real costs.

@@ -115,11 +115,6 @@ internal spec fn is_due_to_curves(problem: Problem, links: [Link]) -> Bool {
   }
 }
 
-// The same, except that a huge toll can also take a total out of range.
-internal spec fn is_due_to_costs(problem: Problem, links: [Link], classes: [Class]) -> Bool {
-  is_due_to_curves(problem, links) or (problem is :out_of_range and not have_small_tolls(classes))
-}
-
 internal spec fn are_within(values: [F64], limit: F64) -> Bool {
   every value in values { 0.0 <= value <= limit }
 }
