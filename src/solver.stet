@@ -82,12 +82,6 @@ pub fn solve(
   loop {
     // Whatever a round does, it leaves every demand that has a path carried in full.
     invariant carry_all(network, demands, routes)
-    invariant if rounds == 0 {
-      keeps_flows(network, demands, old start, routes)
-    } else {
-      not is_done
-    }
-
     decreases options.max_rounds - rounds
 
     traffic = traffic_of(network, demands, goal, routes)

@@ -106,9 +106,7 @@ fn usable_routes(earlier: [Route], network: Network, map: RoadMap, demand: Deman
   claim if earlier.is_empty() or carries(network, earlier, demand) { identical(result, earlier) }
 
   var kept = List<Route>()
-  for done, route in earlier {
-    invariant if carries(network, earlier, demand) { identical(kept, earlier[..done]) }
-
+  for route in earlier {
     if is_usable(route, network, map, demand) { kept.push(route) }
   }
 

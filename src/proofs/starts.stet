@@ -64,6 +64,8 @@ pub proof fn answer_is_repeated(
   prove identical(found.loads, start.loads)
 
   own_gaps_are_shares(start, network, demands, goal, options)
+
+  // Both are the largest of the same own gaps, none of which is NaN.
   prove found.worst_gap == start.worst_gap
 
   same_indexes(found.unserved, start.unserved)
