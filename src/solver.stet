@@ -90,7 +90,7 @@ pub fn solve(
       is_done_at_once(network, demands, goal, options, old start, routes, traffic.loads, progress)
     }
 
-    if progress.meets(options) or rounds == options.max_rounds {
+    if progress.meets(options) or rounds >= options.max_rounds {
       return answer(network, demands, options, is_served, routes, traffic, progress, rounds)
     }
 

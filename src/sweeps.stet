@@ -31,6 +31,10 @@ internal fn sweep(edit flows: Flows, target: Target, stop: Stop) -> Outcome {
   turns = shuffled(split)
   var earlier = flows_of(flows.routes, split)
   for _ in 0..max_sweeps / sweeps_per_drift {
+    // A program that imports the package, and says `must terminate`, needs this to be written out.
+    invariant earlier.size == split.size
+      and every at, demand in split { earlier[at].size == (old flows).routes[demand].size }
+
     var is_met = false
     for _ in 0..sweeps_per_drift {
       is_met = match target {
