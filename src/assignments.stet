@@ -10,7 +10,7 @@ import ./problems { Problem }
 import ./progress { Progress, is_traffic_of }
 import ./reach { marks_served }
 import ./refusals { is_due_to_extremes }
-import ./routes { Route, carry_all, load_on }
+import ./routes { Route, carries, carry_all, load_on }
 import ./totals { ClassTotals, sum_of_products, total_of }
 import ./traffic { Traffic }
 
@@ -79,7 +79,7 @@ pub spec fn Assignment.is_sound(
     and is_increasing(@unserved)
     and every index, demand in demands {
       if reach.has_path(network, demand.from, demand.to, demand.class) {
-        not @unserved.has(index) and routes.carries(network, @routes[index], demand)
+        not @unserved.has(index) and carries(network, @routes[index], demand)
       } else {
         @unserved.has(index) and @routes[index].is_empty()
       }
