@@ -10,6 +10,8 @@
 // The copy only proposes. The real flows move toward its flows for as long as that's a gain at the
 // real costs.
 
+must not panic
+
 import ./flows { Flows }
 import ./moves { Move }
 import ./pricing { Pricing }
